@@ -1,0 +1,33 @@
+# Notes
+
+## Open questions about the spec
+Each has the answer that the app gives today.
+
+- **What is someone who has read both sides blocked from?** From those two matters, for good. Their other work goes on.
+- **Does an assignment close the other side, or only reading?** Only reading. A lawyer can be assigned to both sides while they've read neither. The officer is warned, and the first side that the lawyer opens closes the other.
+- **Can a conflict be taken back?** Only while nobody has read either side, since until then it has closed nothing. There are no client waivers.
+- **Does "leaves no mark" cover the audit trail?** Yes. An assignment only enters the trail when its notes are opened.
+- **May an officer read notes?** No. Officers work on both sides of every conflict, so they can't be assigned.
+
+## Who may do what
+- **A visitor** can only sign in. Nobody joins without an invitation.
+- **A lawyer** sees the matters that they're assigned to or have read, and the number, title and client of those that oppose them. They open the notes of their own matters, add notes, and edit or delete the ones that they wrote.
+- **A conflicts officer** lists, edits and archives matters, records conflicts, assigns and withdraws lawyers, and sees who has read what. They invite and disable lawyers.
+- **An admin** is a conflicts officer who also gives out roles.
+
+## Rules that must always hold
+1. Nobody opens both sides of a recorded conflict, even from two screens at once.
+2. Nobody sees or writes a matter's notes until the app has recorded that they opened them.
+3. Only a lawyer who is assigned to a matter sees or writes its notes.
+4. Having read a matter is never erased, whether the reader leaves the matter, changes role or leaves the firm.
+5. A matter that's closed to someone stays closed to them.
+6. An assignment that's withdrawn unread leaves no mark.
+7. Someone who has read both sides of a newly recorded conflict can see neither side's notes from then on.
+8. Nobody is given a matter that's closed to them.
+9. Nobody is assigned until the officer has been shown what that would close, and who would remain, as things stand at that moment.
+10. Only an officer changes matters, conflicts and assignments.
+11. Nothing in the audit trail is ever changed or removed.
+
+## Other rules that a user would notice
+- A conflict is between two matters, and doesn't spread. If A opposes B and B opposes C, a lawyer may read both A and C. Two matters of one client each need their own conflicts.
+- Opening counts as reading, even if there are no notes yet.

@@ -1,0 +1,36 @@
+// The dialogs in which an officer fills in a matter's details.
+import editing { Draft }
+import widgets/dialog { Dialog }
+import ../../src/matters { Details }
+import ./layout { Field }
+
+pub view NewMatterDialog(on.close) {
+  var draft = Draft<Details>.blank()
+
+  <Dialog aria-label="List a matter" on.close={on.close()}>
+    <form
+      edits={edit @draft}
+      key={1}
+      on.submit={
+        _ = await Server.matters.add(form)
+        on.close()
+      }
+    >
+      <h2>"List a matter"</h2>
+      <DetailsFields details={edit @draft}/>
+      <footer>
+        <button type="button" on.click={on.close()}>"Cancel"</button>
+        <button class="primary">"List matter"</button>
+      </footer>
+    </form>
+  </Dialog>
+}
+
+view DetailsFields(edit details: Draft<Details>) {
+  <p class="muted">
+    "Lawyers on the other side see the title and the client, so keep secrets out of them."
+  </p>
+  <Field label="Title" value={edit @details.title} required autofocus/>
+  <Field label="Client's name" value={edit @details.client} required/>
+  <Field label="Lawyers needed" type="number" value={edit @details.lawyers_needed} required/>
+}

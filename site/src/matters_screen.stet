@@ -1,0 +1,35 @@
+// The officer's list of every matter.
+import icons { Icon }
+import extra/data_table { DataTable }
+import ../../src/matters
+import ./layout { Shell }
+import ./matter_forms { NewMatterDialog }
+
+view MattersScreen() at "/" in Shell {
+  live listed = await Server.matters.list()
+  live columns = [
+    data_table.column("matter.title", "Matter", cell_class: "wrap"),
+    data_table.column("matter.client", "Client", filter: true, cell_class: "wrap"),
+    data_table.column("matter.id", "No."),
+    data_table.column("lawyers_needed", "Needs"),
+  ]
+  live table = data_table.table(@listed, row => "{row.matter.id}", @columns)
+  var is_adding = false
+
+  <title>"Matters"</title>
+  <header>
+    <hgroup><h1>"Matters"</h1><p>"Every piece of client work, newest first."</p></hgroup>
+    <button class="primary" on.click={@is_adding = true}>
+      <Icon name={icons.plus}/>"New matter"
+    </button>
+  </header>
+  <DataTable table={@table} label="Matters" empty="No matters have been listed yet.">
+    view cell(row, field) {
+      match field {
+        "matter.id" => "{row.matter.id}"
+        else => "{@table.cell_text(row, field)}"
+      }
+    }
+  </DataTable>
+  if @is_adding { <NewMatterDialog on.close={@is_adding = false}/> }
+}

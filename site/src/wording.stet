@@ -1,0 +1,8 @@
+// The words that several screens use for the same thing.
+import ../../src/roles { Role }
+
+pub table role(role: Role) -> Str {
+  :lawyer  => "Lawyer"
+  :officer => "Conflicts officer"
+  :admin   => "Admin"
+}

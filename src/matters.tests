@@ -1,0 +1,35 @@
+import test_tabs { css }
+import server/scenarios
+import ./account { signed_in }
+import ./main { play }
+
+with scenarios
+
+test "an officer lists matters, which are numbered in turn" with test_tabs {
+  play(() => {
+    tab = signed_in("admin").open_tab("/")
+    expect tab.is_visible("No matters have been listed yet.")
+    for (title, client) in [("Takeover bid", "Acme"), ("Bid defence", "Birch")] {
+      tab.click("New matter")
+      tab.type("Title", title)
+      tab.type("Client's name", client)
+      tab.type("Lawyers needed", "2")
+      tab.click("List matter")
+    }
+
+    expect tab.texts(css("tbody td"))
+      == ["Bid defence", "Birch", "1002", "2", "Takeover bid", "Acme", "1001", "2"]
+  })
+}
+
+test "a mistake in a matter's details is explained, and what was typed stays" with test_tabs {
+  play(() => {
+    tab = signed_in("admin").open_tab("/")
+    tab.click("New matter")
+    tab.type("Title", "Takeover bid")
+    tab.type("Client's name", "Acme")
+    tab.type("Lawyers needed", "0")
+    tab.click("List matter")
+    expect tab.is_visible("Enter a number from 1 to 99.") and tab.value("Title") == "Takeover bid"
+  })
+}

@@ -1,0 +1,17 @@
+// The rows that the server saves. A form shows the message that follows each `where`.
+
+pub type UserName = Text
+  where not it.is_blank() and it.char_count() <= 100, "Enter a name of up to 100 characters."
+
+// A matter is known by its number, which people also quote to each other.
+pub type MatterId = Int
+
+pub type Title = Text
+  where not it.is_blank() and it.char_count() <= 120, "Enter a title of up to 120 characters."
+
+pub type ClientName = Text
+  where not it.is_blank() and it.char_count() <= 100, "Enter a client of up to 100 characters."
+
+pub type TeamSize = Int where 1 <= it <= 99, "Enter a number from 1 to 99."
+
+pub data Matter { title: Title, client: ClientName, lawyers_needed: TeamSize }

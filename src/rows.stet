@@ -15,3 +15,19 @@ pub type ClientName = Text
 pub type TeamSize = Int where 1 <= it <= 99, "Enter a number from 1 to 99."
 
 pub data Matter { title: Title, client: ClientName, lawyers_needed: TeamSize }
+
+pub type Reason = Text
+  where not it.is_blank() and it.char_count() <= 300, "Give a reason of up to 300 characters."
+
+// Two matters that oppose each other. Their order means nothing.
+pub type Sides = (MatterId, MatterId)
+
+pub data Conflict { reason: Reason, officer_id: Text, at: Moment }
+
+// A lawyer's account, and a matter.
+pub type Seat = (Text, MatterId)
+
+pub data Assignment { officer_id: Text, at: Moment }
+
+// The first time that a lawyer opened a matter's notes.
+pub data Reading { at: Moment }

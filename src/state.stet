@@ -1,17 +1,43 @@
 // What the server saves, and the rules that every change has to follow. Rows are held in memory,
 // and each change is synced to a log on disk before the reply is sent.
+part walls
+
 import server/members
 import server/saved_state
 import server/store
 import ./roles { Role }
-import ./rows { Matter, MatterId, UserName }
+import ./rows { Assignment, Conflict, Matter, MatterId, Reading, Seat, Sides, UserName }
 
 pub type State {
   pub names: store.Table<Text, UserName> = store.Table(),  // by account
   pub matters: store.Table<MatterId, Matter> = store.Table(),
+  pub conflicts: store.Table<Sides, Conflict, store.InMemory, ConflictIndexes> = store.Table(),
+  pub assignments: store.Table<Seat, Assignment, store.InMemory, AssignmentIndexes> = store.Table(),
+  pub readings: store.Table<Seat, Reading, store.InMemory, ReadingIndexes> = store.Table(),
 }
 
 pub State is store.Tables
+
+pub data ConflictIndexes { side: store.Index<MatterId> }
+
+pub ConflictIndexes is store.Indexes<Sides, Conflict> {
+  fn add_keys(edit self, sides: Sides, _conflict: Conflict) {
+    @side.add(sides.0)
+    @side.add(sides.1)
+  }
+}
+
+pub data AssignmentIndexes { matter: store.Index<MatterId> }
+
+pub AssignmentIndexes is store.Indexes<Seat, Assignment> {
+  fn add_keys(edit self, seat: Seat, _assignment: Assignment) { @matter.add(seat.1) }
+}
+
+pub data ReadingIndexes { matter: store.Index<MatterId> }
+
+pub ReadingIndexes is store.Indexes<Seat, Reading> {
+  fn add_keys(edit self, seat: Seat, _reading: Reading) { @matter.add(seat.1) }
+}
 
 pub const database = saved_state.Database<State>.new()
 
@@ -32,14 +58,49 @@ pub State is saved_state.Stored {
   // These run after every change, and nothing is saved if one is broken. Each `proved require` also
   // has `stet prove` show that no mutation can break its rule.
   fn rules(before: State, after: State, edit tx: saved_state.Tx) {
-    State { names, matters } = after
+    State { names, matters, conflicts, assignments, readings } = after
     is_officer = tx.role >= Role.officer.rank()
 
     only_own_name = names.all_changes(before.names, (id, _, _) => id == tx.user_id)
     tx.guard_rule("only an officer sets someone else's name", only_own_name or is_officer)
 
     by_officer = matters.all_changes(before.matters, (_, _, _) => is_officer)
-    kept_by_officer = tx.keeps_rule("only an officer changes matters", by_officer)
+      and conflicts.all_changes(before.conflicts, (_, _, _) => is_officer)
+      and assignments.all_changes(before.assignments, (_, _, _) => is_officer)
+    kept_by_officer =
+      tx.keeps_rule("only an officer changes matters, conflicts and assignments", by_officer)
     proved require kept_by_officer
+
+    readings_stay = readings.all_old_rows(before.readings, _ => false)
+    kept_readings_stay = tx.keeps_rule("a reading is never erased", readings_stay)
+    proved require kept_readings_stay
+
+    opens_own = readings.all_changes(before.readings, (seat, _, _) => {
+      seat.0 == tx.user_id and not is_officer and before.assignments.has(seat)
+    })
+
+    kept_opens_own = tx.keeps_rule("lawyers only open their own matters", opens_own)
+    proved require kept_opens_own
+
+    one_side =
+      readings.all_changes(before.readings, (seat, _, _) => not after.is_walled(seat.0, seat.1))
+    kept_one_side = tx.keeps_rule("nobody opens both sides", one_side)
+    proved require kept_one_side
+
+    outside_walls = assignments.all_changes(before.assignments, (seat, _, assignment) => {
+      assignment is none or not after.is_walled(seat.0, seat.1)
+    })
+
+    kept_outside_walls =
+      tx.keeps_rule("nobody is given a matter that's closed to them", outside_walls)
+    proved require kept_outside_walls
+
+    conflicts_stay = conflicts.all_changes(before.conflicts, (sides, recorded, _) => {
+      recorded is none or (after.is_unread(sides.0) and after.is_unread(sides.1))
+    })
+
+    kept_conflicts_stay =
+      tx.keeps_rule("a conflict stays once a side has been read", conflicts_stay)
+    proved require kept_conflicts_stay
   }
 }

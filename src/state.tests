@@ -1,11 +1,27 @@
 // These tests break each rule in `State.rules` on purpose. The mutations never do, so nothing else
 // would notice if a rule were weakened or removed.
 
-const merger = Matter { title: "Merger", client: "Acme", lawyers_needed: 1 }
+const matter = Matter { title: "Merger", client: "Acme", lawyers_needed: 1 }
+const conflict = Conflict { reason: "A suit", officer_id: "olga", at: Moment.epoch() }
+const assignment = Assignment { officer_id: "olga", at: Moment.epoch() }
+const reading = Reading { at: Moment.epoch() }
 
-// Returns the name of the rule that this change breaks, or none if it's allowed.
+// Matters 2 and 3 each oppose 1, and 4 opposes 5. Ann is assigned to them all, and has read 1.
+fn example() -> State {
+  var db = State {}
+  for id in 1..=5 {
+    db.matters.insert(id, matter)
+    db.assignments.insert(("ann", id), assignment)
+  }
+
+  for sides in [(1, 2), (3, 1), (4, 5)] { db.conflicts.insert(sides, conflict) }
+  db.readings.insert(("ann", 1), reading)
+  db
+}
+
+// Returns the name of the rule that this change to the example breaks, or none if it's allowed.
 fn broken_by(user_id: Str, role: Role, change: fn(edit State)) -> Text? {
-  var before = State {}
+  before = example()
   var after = copy before, tx = saved_state.fake_tx(user_id, Moment.epoch(), role.rank())
   change(edit after)
   saved_state.run_rules(before, after, edit tx)
@@ -19,8 +35,69 @@ test "only an officer sets someone else's name" {
     == "only an officer sets someone else's name"
 }
 
-test "only an officer changes matters" {
-  expect broken_by("olga", :officer, db => db.matters.put(9, merger)) is none
-  expect broken_by("ann", :lawyer, db => db.matters.put(9, merger))
-    == "only an officer changes matters"
+test "only an officer changes matters, conflicts and assignments" {
+  role = each(Role.lawyer, Role.officer)
+  rule: Text? = if role is :lawyer {
+    "only an officer changes matters, conflicts and assignments"
+  } else {
+    none
+  }
+
+  expect broken_by("bo", role, db => db.matters.put(9, matter)) == rule
+  expect broken_by("bo", role, db => db.conflicts.put((2, 3), conflict)) == rule
+  expect broken_by("bo", role, db => db.conflicts.remove((4, 5))) == rule
+  expect broken_by("bo", role, db => db.assignments.put(("bo", 1), assignment)) == rule
+  expect broken_by("bo", role, db => db.assignments.remove(("ann", 1))) == rule
+}
+
+test "a reading is never erased or redated, even by an admin" {
+  (role, rule) = (each(Role.lawyer, Role.admin), "a reading is never erased")
+  later = Reading { at: Moment.epoch() + 1h }
+  expect broken_by("ann", role, db => db.readings.remove(("ann", 1))) == rule
+  expect broken_by("ann", role, db => db.readings.put(("ann", 1), later)) == rule
+}
+
+test "lawyers only open their own matters" {
+  rule = "lawyers only open their own matters"
+  expect broken_by("ann", :lawyer, db => db.readings.put(("ann", 4), reading)) is none
+  expect broken_by("ann", :officer, db => db.readings.put(("ann", 4), reading)) == rule
+  expect broken_by("bo", :lawyer, db => db.readings.put(("ann", 4), reading)) == rule
+  expect broken_by("bo", :lawyer, db => db.readings.put(("bo", 4), reading)) == rule
+}
+
+test "nobody opens both sides, in two changes or in one" {
+  rule = "nobody opens both sides"
+  expect broken_by("ann", :lawyer, db => db.readings.put(("ann", each(2, 3)), reading)) == rule
+  at_once = broken_by("ann", :lawyer, db => {
+    db.readings.put(("ann", 4), reading)
+    db.readings.put(("ann", 5), reading)
+  })
+
+  expect at_once == rule
+}
+
+test "nobody is given a matter that's closed to them" {
+  anew = Assignment { officer_id: "oscar", at: Moment.epoch() }
+  expect broken_by("oscar", :officer, db => db.assignments.put(("ann", each(2, 3)), anew))
+    == "nobody is given a matter that's closed to them"
+}
+
+test "a conflict stays once a side has been read" {
+  expect broken_by("olga", :admin, db => db.conflicts.remove(each((1, 2), (3, 1))))
+    == "a conflict stays once a side has been read"
+}
+
+test "a conflict doesn't spread to an opponent's opponent" {
+  var db = example()
+  db.readings.insert(("bo", 2), reading)
+  expect [1, 2, 3].map(id => db.standing("bo", id)) == [:walled, :left, :free]
+}
+
+test "a conflict between two matters that someone has read blocks them from just those" {
+  var db = example()
+  db.conflicts.remove((4, 5))
+  db.readings.insert(("ann", 4), reading)
+  expect [1, 4, 5].map(id => db.standing("ann", id)) == [:working, :working, :assigned]
+  db.conflicts.insert((1, 4), conflict)
+  expect [1, 4, 5].map(id => db.standing("ann", id)) == [:blocked, :blocked, :assigned]
 }

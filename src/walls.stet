@@ -1,0 +1,61 @@
+// What follows from the conflicts, and from who has read what. A wall is never saved. It's worked
+// out from those two tables each time, so it can't fall behind either of them.
+part of state
+
+pub fn State.opposes(self, one: MatterId, other: MatterId) -> Bool {
+  @conflicts.has((one, other)) or @conflicts.has((other, one))
+}
+
+pub fn State.has_read(self, lawyer_id: Text, id: MatterId) -> Bool {
+  @readings.has((lawyer_id, id))
+}
+
+pub fn State.is_assigned(self, lawyer_id: Text, id: MatterId) -> Bool {
+  @assignments.has((lawyer_id, id))
+}
+
+// The matters that oppose this one.
+pub fn State.opponents(self, id: MatterId) -> List<MatterId> {
+  claim every other: MatterId { result.has(other) == @opposes(id, other) }
+
+  @conflicts
+    .all_with_key(it => it.side, id)
+    .keys()
+    .map(sides => if sides.0 == id { sides.1 } else { sides.0 })
+}
+
+// Whether a matter is closed to a lawyer.
+pub fn State.is_walled(self, lawyer_id: Text, id: MatterId) -> Bool {
+  // The rules and the code both call this, so only this claim would notice a mistake in it.
+  claim result == any other: MatterId { @opposes(id, other) and @has_read(lawyer_id, other) }
+
+  @opponents(id).any(other => @has_read(lawyer_id, other))
+}
+
+pub fn State.is_unread(self, id: MatterId) -> Bool {
+  claim result == every lawyer_id: Text { not @has_read(lawyer_id, id) }
+
+  @readings.all_with_key(it => it.matter, id).keys().is_empty()
+}
+
+// Where a lawyer stands with a matter.
+pub type Standing =
+  | free      // They could be assigned.
+  | assigned  // They haven't opened its notes yet.
+  | working
+  | left     // They read it, and were then withdrawn.
+  | walled   // They've read an opposing matter.
+  | blocked  // They had read both sides when the conflict was recorded.
+
+pub fn State.standing(self, lawyer_id: Text, id: MatterId) -> Standing {
+  standing_for(@is_walled(lawyer_id, id), @has_read(lawyer_id, id), @is_assigned(lawyer_id, id))
+}
+
+table standing_for(is_walled: Bool, has_read: Bool, is_assigned: Bool) -> Standing {
+  true  | true  | _     => :blocked
+  true  | false | _     => :walled
+  false | true  | true  => :working
+  false | true  | false => :left
+  false | false | true  => :assigned
+  false | false | false => :free
+}

@@ -1,4 +1,5 @@
 // The firm's matters, as an officer lists them.
+import calls { Edit }
 import fields
 import server/backend { Staff }
 import ./labels { MatterLabel }
@@ -13,6 +14,16 @@ pub data ListedMatter { matter: MatterLabel, lawyers_needed: Int }
 
 pub ListedMatter is fields.Fields
 
+pub data MatterFile { details: Details }
+
+fn Details.of(saved: Matter) -> Details {
+  Details { title: saved.title, client: saved.client, lawyers_needed: saved.lawyers_needed }
+}
+
+pub fn find(db: State, id: MatterId) -> Matter {
+  db.matters.get(id) else fail calls.not_found("There's no matter with that number.")
+}
+
 // The newest come first.
 export query list(_: Staff, db: State) -> List<ListedMatter> {
   db.matters.all().reversed().to_list().map(((id, saved)) => ListedMatter {
@@ -21,9 +32,20 @@ export query list(_: Staff, db: State) -> List<ListedMatter> {
   })
 }
 
+export query one(_: Staff, db: State, id: MatterId) -> MatterFile {
+  MatterFile { details: Details.of(find(db, id)) }
+}
+
 export mutation add(_: Staff, edit db: State, details: Details) -> MatterId {
   Details { title, client, lawyers_needed } = details
   id = first_number + db.matters.size()
   db.matters.insert(id, Matter { title, client, lawyers_needed })
   id
+}
+
+export mutation update(_: Staff, edit db: State, id: MatterId, change: Edit<Details>) -> Details {
+  Details { title, client, lawyers_needed } = change.over(Details.of(find(db, id)))
+  edited = Matter { title, client, lawyers_needed }
+  db.matters.put(id, edited)
+  Details.of(edited)
 }

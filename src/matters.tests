@@ -1,6 +1,7 @@
 import test_tabs { css }
 import server/scenarios
 import ./account { signed_in }
+import ./firm { Firm, bid }
 import ./main { play }
 
 with scenarios
@@ -15,6 +16,8 @@ test "an officer lists matters, which are numbered in turn" with test_tabs {
       tab.type("Client's name", client)
       tab.type("Lawyers needed", "2")
       tab.click("List matter")
+      expect tab.texts(css("h1")) == [title]
+      tab.click("Matters")
     }
 
     expect tab.texts(css("tbody td"))
@@ -31,5 +34,29 @@ test "a mistake in a matter's details is explained, and what was typed stays" wi
     tab.type("Lawyers needed", "0")
     tab.click("List matter")
     expect tab.is_visible("Enter a number from 1 to 99.") and tab.value("Title") == "Takeover bid"
+  })
+}
+
+test "an edit doesn't overwrite another officer's" with test_tabs {
+  play(() => {
+    firm = Firm()
+    (olga, admin) =
+      (firm.olga.open_tab("/matters/{bid}"), signed_in("admin").open_tab("/matters/{bid}"))
+    olga.click("Edit")
+    admin.click("Edit")
+    olga.type("Title", "Hostile bid")
+    admin.type("Title", "Friendly bid")
+    olga.click("Save")
+    admin.click("Save")
+    expect admin.has_text(css("body"), "This changed to “Hostile bid” while you were editing")
+    expect olga.texts(css("h1")) == ["Hostile bid"]
+  })
+}
+
+test "an address with a wrong number says so" with test_tabs {
+  play(() => {
+    expect signed_in("admin")
+      .open_tab("/matters/7")
+      .is_visible("There's no matter with that number.")
   })
 }

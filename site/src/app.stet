@@ -3,6 +3,7 @@ import calls { CallError }
 import site
 import ./account_screen
 import ./layout { Layout, Lobby }
+import ./matter_screen
 import ./matters_screen
 import ./people_screen
 import ./reset_screens

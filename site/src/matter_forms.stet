@@ -1,5 +1,6 @@
 // The dialogs in which an officer fills in a matter's details.
 import editing { Draft }
+import router
 import widgets/dialog { Dialog }
 import ../../src/matters { Details }
 import ./layout { Field }
@@ -12,8 +13,8 @@ pub view NewMatterDialog(on.close) {
       edits={edit @draft}
       key={1}
       on.submit={
-        _ = await Server.matters.add(form)
-        on.close()
+        id = await Server.matters.add(form)
+        router.push("/matters/{id}")
       }
     >
       <h2>"List a matter"</h2>
@@ -21,6 +22,28 @@ pub view NewMatterDialog(on.close) {
       <footer>
         <button type="button" on.click={on.close()}>"Cancel"</button>
         <button class="primary">"List matter"</button>
+      </footer>
+    </form>
+  </Dialog>
+}
+
+pub view EditMatterDialog(id: Int, details: Details, on.close) {
+  var draft = Draft.of(details)
+
+  <Dialog aria-label="Edit this matter" on.close={on.close()}>
+    <form
+      edits={edit @draft}
+      key={id}
+      on.submit={
+        await Server.matters.update(id, form)
+        on.close()
+      }
+    >
+      <h2>"Edit this matter"</h2>
+      <DetailsFields details={edit @draft}/>
+      <footer>
+        <button type="button" on.click={on.close()}>"Cancel"</button>
+        <button class="primary">"Save"</button>
       </footer>
     </form>
   </Dialog>

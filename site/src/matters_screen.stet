@@ -26,6 +26,7 @@ view MattersScreen() at "/" in Shell {
   <DataTable table={@table} label="Matters" empty="No matters have been listed yet.">
     view cell(row, field) {
       match field {
+        "matter.title" => <a class="row-link" href="/matters/{row.matter.id}">{row.matter.title}</a>
         "matter.id" => "{row.matter.id}"
         else => "{@table.cell_text(row, field)}"
       }

@@ -1,0 +1,37 @@
+// A small firm for scenes to start from.
+import server/scenarios { TestClient }
+import ./matters { Details }
+import ./people { invited }
+import ./rows { ClientName, MatterId, Title }
+
+pub const bid = 1001
+pub const defense = 1002
+pub const lease = 1003
+
+pub data Colleague { client: TestClient, id: Text }
+
+// Olga is a conflicts officer, and the rest are lawyers.
+pub data Firm { olga: TestClient, ann: Colleague, bo: Colleague, cy: Colleague }
+
+pub fn Firm.new() -> Firm {
+  firm = Firm {
+    olga: invited("Olga", :officer).0,
+    ann: hire("Ann"),
+    bo: hire("Bo"),
+    cy: hire("Cy"),
+  }
+
+  expect firm.list("Takeover bid", "Acme") == bid
+  expect firm.list("Bid defense", "Birch") == defense
+  expect firm.list("Dock lease", "Cedar") == lease
+  firm
+}
+
+pub fn hire(name: Str) -> Colleague {
+  (client, id) = invited(name)
+  Colleague { client, id }
+}
+
+pub fn Firm.list(self, title: Title, client: ClientName) -> MatterId {
+  @olga.send(Server.matters.add(Details { title, client }))
+}

@@ -1,5 +1,6 @@
 // A small firm for scenes to start from.
 import server/scenarios { TestClient }
+import ./conflicts
 import ./matters { Details }
 import ./people { invited }
 import ./rows { ClientName, MatterId, Title }
@@ -34,4 +35,8 @@ pub fn hire(name: Str) -> Colleague {
 
 pub fn Firm.list(self, title: Title, client: ClientName) -> MatterId {
   @olga.send(Server.matters.add(Details { title, client }))
+}
+
+pub fn Firm.oppose(self, id: MatterId, other_id: MatterId) {
+  @olga.send(Server.conflicts.record(id, other_id, "They're on opposite sides."))
 }

@@ -14,7 +14,7 @@ pub data ListedMatter { matter: MatterLabel, lawyers_needed: Int }
 
 pub ListedMatter is fields.Fields
 
-pub data MatterFile { details: Details }
+pub data MatterFile { label: MatterLabel, details: Details }
 
 fn Details.of(saved: Matter) -> Details {
   Details { title: saved.title, client: saved.client, lawyers_needed: saved.lawyers_needed }
@@ -33,7 +33,8 @@ export query list(_: Staff, db: State) -> List<ListedMatter> {
 }
 
 export query one(_: Staff, db: State, id: MatterId) -> MatterFile {
-  MatterFile { details: Details.of(find(db, id)) }
+  saved = find(db, id)
+  MatterFile { label: labels.matter(db, id), details: Details.of(saved) }
 }
 
 export mutation add(_: Staff, edit db: State, details: Details) -> MatterId {

@@ -1,4 +1,5 @@
 // The words that several screens use for the same thing.
+import ../../src/labels { MatterLabel }
 import ../../src/roles { Role }
 
 pub table role(role: Role) -> Str {
@@ -6,3 +7,5 @@ pub table role(role: Role) -> Str {
   :officer => "Conflicts officer"
   :admin   => "Admin"
 }
+
+pub fn reference(matter: MatterLabel) -> Text { "{matter.client} · No. {matter.id}" }

@@ -1,0 +1,73 @@
+// Which matters oppose each other.
+import calls { Seen }
+import server/backend { Staff, Tx }
+import ./account
+import ./labels { MatterLabel }
+import ./matters
+import ./rows { Conflict, MatterId, Reason, Sides }
+import ./state { State }
+
+pub data Side { matter: MatterLabel }
+
+// A conflict as an officer saw it, when they chose to retract it.
+pub data Recorded { sides: Sides, reason: Text, at: Moment }
+
+pub data Wall { conflict: Recorded, officer: Text, near: Side, far: Side, may_retract: Bool }
+
+// A matter's conflicts, with that matter as the near side of each.
+export query around(_: Staff, db: State, id: MatterId) -> List<Wall> {
+  found = db.conflicts.all_with_key(it => it.side, id).to_list()
+  found.map(((sides, saved)) => wall(db, sides, saved, near_id: id))
+}
+
+fn wall(db: State, sides: Sides, saved: Conflict, near_id: MatterId) -> Wall {
+  Wall {
+    conflict: Recorded { sides, reason: saved.reason, at: saved.at },
+    officer: account.name_of(db, saved.officer_id),
+    near: side(db, near_id),
+    far: side(db, if sides.0 == near_id { sides.1 } else { sides.0 }),
+    may_retract: may_retract(db, sides),
+  }
+}
+
+fn side(db: State, id: MatterId) -> Side { Side { matter: labels.matter(db, id) } }
+
+fn may_retract(db: State, sides: Sides) -> Bool { db.is_unread(sides.0) and db.is_unread(sides.1) }
+
+// The matters that could be recorded as opposing this one, newest first.
+export query candidates(_: Staff, db: State, id: MatterId) -> List<MatterLabel> {
+  others =
+    db.matters.all().reversed().keys().filter(other => other != id and not db.opposes(id, other))
+  others.map(other => labels.matter(db, other))
+}
+
+export mutation record(
+  _: Staff,
+  edit db: State,
+  edit tx: Tx,
+  id: MatterId,
+  other_id: MatterId,
+  reason: Reason,
+) {
+  _ = matters.find(db, id)
+  _ = matters.find(db, other_id)
+  if id == other_id { fail calls.invalid("A matter can't oppose itself.") }
+  if db.opposes(id, other_id) {
+    fail calls.invalid("That conflict has already been recorded.")
+  }
+
+  db.conflicts.insert((id, other_id), Conflict { reason, officer_id: tx.user_id, at: tx.now })
+}
+
+// For a conflict that was recorded by mistake.
+export mutation retract(_: Staff, edit db: State, seen: Seen<Recorded>) {
+  sides = seen.value.sides
+  saved =
+    db.conflicts.get(sides) else fail calls.not_found("That conflict has already been retracted.")
+  seen.check_unchanged(Recorded { sides, reason: saved.reason, at: saved.at })
+  if not may_retract(db, sides) {
+    fail calls.forbidden("Someone has read one of its sides, so this conflict is permanent.")
+  }
+
+  db.conflicts.remove(sides)
+}

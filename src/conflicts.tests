@@ -1,0 +1,53 @@
+import test_tabs { css }
+import server/scenarios
+import ./firm { Firm, bid, defense, lease }
+import ./main { play }
+
+with scenarios
+
+test "an officer records a conflict, sees it from both sides, and retracts it" with test_tabs {
+  play(() => {
+    tab = Firm().olga.open_tab("/matters/{bid}")
+    tab.click("Record a conflict")
+    expect tab.texts(css("[role=option] small")) == ["Cedar · No. 1003", "Birch · No. 1002"]
+    tab.type("Opposing matter", "birch")
+    tab.click(css("[role=option]"))
+    tab.type("Reason, which only officers see", "Acme is bidding for Birch.")
+    tab.click("Record conflict")
+    expect tab.texts(css(".wall-side > p a")) == ["Takeover bid", "Bid defense"]
+
+    tab.click("Bid defense")
+    expect tab.texts(css(".wall-side > p a")) == ["Bid defense", "Takeover bid"]
+    expect tab.has_text(css(".wall"), "Acme is bidding for Birch.")
+      and tab.has_text(css(".wall"), "Recorded by Olga")
+    tab.click("Retract Bid defense against Takeover bid")
+    tab.click(css("dialog button", text: "Retract"))
+    expect tab.count(css(".wall")) == 0
+  })
+}
+
+test "a conflict needs two real matters, and is recorded once" {
+  play(() => {
+    firm = Firm()
+    firm.oppose(bid, defense)
+    expect firm.oppose(defense, bid) fails e
+      and e.message == "That conflict has already been recorded."
+    expect firm.oppose(bid, bid) fails e and e.message == "A matter can't oppose itself."
+    expect firm.oppose(bid, 7) fails e and e.kind is :not_found
+    expect firm.oppose(7, bid) fails e and e.kind is :not_found
+    expect firm.olga.send(Server.conflicts.candidates(defense)).map(it => it.id) == [lease]
+  })
+}
+
+test "a late retraction doesn't undo a conflict that has been recorded again" {
+  play(() => {
+    firm = Firm()
+    firm.oppose(bid, defense)
+    retraction =
+      Server.conflicts.retract(Seen.of(firm.olga.send(Server.conflicts.around(bid))[0].conflict))
+    firm.olga.send(retraction)
+    scenarios.wait(1m)
+    firm.oppose(bid, defense)
+    expect firm.olga.send(retraction) fails e and e.code == "changed_elsewhere"
+  })
+}

@@ -31,3 +31,6 @@ Each has the answer that the app gives today.
 ## Other rules that a user would notice
 - A conflict is between two matters, and doesn't spread. If A opposes B and B opposes C, a lawyer may read both A and C. Two matters of one client each need their own conflicts.
 - Opening counts as reading, even if there are no notes yet.
+- A lawyer is *available* for a matter if it isn't closed to them and their account is enabled. Someone who has been invited, and hasn't signed in yet, counts.
+- A preview lists apart the colleagues who are assigned to an opposing matter that they haven't opened, and doesn't count on them when it warns of a shortage.
+- A withdrawal is stopped once if the lawyer has opened the notes since the officer saw them as unread.

@@ -43,7 +43,10 @@ fn set_up_users(name: Str) -> Customer {
   Customer {
     people: [user],
     staff: [copy admin, copy officer],  // They may see every user's data.
-    staff_only: ["/_calls/conflicts/*", "/_calls/matters/*", "/_calls/people/*"],
+    staff_only: [
+      "/_calls/conflicts/*", "/_calls/matters/*", "/_calls/people/*", "/_calls/staffing/*",
+      "/_calls/ties/*",
+    ],
     refused: [(signed_out, "/_calls/account/me"), (officer, only_for_admins)],
     leavers: [(leaver, admin.new_call(Server.people.set_disabled(leaver_id, true)))],
   }

@@ -1,9 +1,14 @@
 // A small firm for scenes to start from.
+import calls { Seen }
 import server/scenarios { TestClient }
 import ./conflicts
 import ./matters { Details }
 import ./people { invited }
+import ./preview { Preview }
 import ./rows { ClientName, MatterId, Title }
+import ./staffing { Place }
+import ./state { Standing }
+import ./ties { Tie }
 
 pub const bid = 1001
 pub const defense = 1002
@@ -39,4 +44,31 @@ pub fn Firm.list(self, title: Title, client: ClientName) -> MatterId {
 
 pub fn Firm.oppose(self, id: MatterId, other_id: MatterId) {
   @olga.send(Server.conflicts.record(id, other_id, "They're on opposite sides."))
+}
+
+pub fn Firm.preview(self, lawyer: Colleague, id: MatterId) -> Preview {
+  match @olga.send(Server.staffing.propose(id, lawyer.id)) {
+    :possible(shown) => shown
+    :refused(reason) => fail calls.invalid(reason)
+  }
+}
+
+pub fn Firm.assign(self, lawyer: Colleague, id: MatterId) {
+  @olga.send(Server.staffing.assign(Seen.of(@preview(lawyer, id))))
+}
+
+fn Firm.tie(self, lawyer: Colleague, id: MatterId) -> Tie? {
+  @olga.send(Server.ties.of_matter(id)).first_where(it => it.lawyer.id == lawyer.id)
+}
+
+pub fn Firm.standing(self, lawyer: Colleague, id: MatterId) -> Standing {
+  @tie(lawyer, id)?.standing else :free
+}
+
+pub fn Firm.place(self, lawyer: Colleague, id: MatterId) -> Place {
+  @tie(lawyer, id)?.place else fail calls.not_found()
+}
+
+pub fn Firm.withdraw(self, lawyer: Colleague, id: MatterId) {
+  @olga.send(Server.staffing.withdraw(Seen.of(@place(lawyer, id))))
 }

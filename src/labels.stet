@@ -1,5 +1,6 @@
-// How a matter is named on a screen.
+// How matters and lawyers are named on a screen.
 import fields
+import ./account
 import ./rows { MatterId }
 import ./state { State }
 
@@ -8,6 +9,12 @@ pub data MatterLabel { key id: MatterId, title: Text, client: Text }
 pub MatterLabel is fields.Fields
 
 pub fn matter(db: State, id: MatterId) -> MatterLabel {
-  saved = db.matters.get(id) else panic("a matter is never removed")
+  saved = db.matter(id)
   MatterLabel { id, title: saved.title, client: saved.client }
 }
+
+pub data Lawyer { key id: Text, name: Text }
+
+pub Lawyer is fields.Fields
+
+pub fn lawyer(db: State, id: Str) -> Lawyer { Lawyer { id, name: account.name_of(db, id) } }

@@ -7,7 +7,9 @@ import ./conflicts
 import ./matters
 import ./people
 import ./reset
+import ./staffing
 import ./state { database }
+import ./ties
 
 pub fn config() -> http.Config {
   http.Config {
@@ -22,6 +24,8 @@ pub fn add(edit router: backend.Router) {
   matters.add_routes(edit router)
   people.add_routes(edit router)
   reset.add_routes(edit router)
+  staffing.add_routes(edit router)
+  ties.add_routes(edit router)
   backend.add_sign_out(edit router, database)
   router.background(() => account_mail.send_links(database))
 }

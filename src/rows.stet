@@ -3,6 +3,9 @@
 pub type UserName = Text
   where not it.is_blank() and it.char_count() <= 100, "Enter a name of up to 100 characters."
 
+// `is_practicing` means that they're a lawyer, and their account is enabled.
+pub data Profile { name: UserName, is_practicing: Bool = false }
+
 // A matter is known by its number, which people also quote to each other.
 pub type MatterId = Int
 

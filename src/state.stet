@@ -6,10 +6,10 @@ import server/members
 import server/saved_state
 import server/store
 import ./roles { Role }
-import ./rows { Assignment, Conflict, Matter, MatterId, Reading, Seat, Sides, UserName }
+import ./rows { Assignment, Conflict, Matter, MatterId, Profile, Reading, Seat, Sides }
 
 pub type State {
-  pub names: store.Table<Text, UserName> = store.Table(),  // by account
+  pub profiles: store.Table<Text, Profile> = store.Table(),  // by account
   pub matters: store.Table<MatterId, Matter> = store.Table(),
   pub conflicts: store.Table<Sides, Conflict, store.InMemory, ConflictIndexes> = store.Table(),
   pub assignments: store.Table<Seat, Assignment, store.InMemory, AssignmentIndexes> = store.Table(),
@@ -17,6 +17,11 @@ pub type State {
 }
 
 pub State is store.Tables
+
+// For an id that came from a saved row. `matters.find` is for one that came from a caller.
+pub fn State.matter(self, id: MatterId) -> Matter {
+  @matters.get(id) else panic("a matter is never removed")
+}
 
 pub data ConflictIndexes { side: store.Index<MatterId> }
 
@@ -58,11 +63,11 @@ pub State is saved_state.Stored {
   // These run after every change, and nothing is saved if one is broken. Each `proved require` also
   // has `stet prove` show that no mutation can break its rule.
   fn rules(before: State, after: State, edit tx: saved_state.Tx) {
-    State { names, matters, conflicts, assignments, readings } = after
+    State { profiles, matters, conflicts, assignments, readings } = after
     is_officer = tx.role >= Role.officer.rank()
 
-    only_own_name = names.all_changes(before.names, (id, _, _) => id == tx.user_id)
-    tx.guard_rule("only an officer sets someone else's name", only_own_name or is_officer)
+    only_own_profile = profiles.all_changes(before.profiles, (id, _, _) => id == tx.user_id)
+    tx.guard_rule("only an officer sets someone else's profile", only_own_profile or is_officer)
 
     by_officer = matters.all_changes(before.matters, (_, _, _) => is_officer)
       and conflicts.all_changes(before.conflicts, (_, _, _) => is_officer)

@@ -28,11 +28,11 @@ fn broken_by(user_id: Str, role: Role, change: fn(edit State)) -> Text? {
   tx.broken_rule.map(rule => "{rule.text()}")
 }
 
-test "only an officer sets someone else's name" {
-  expect broken_by("ann", :lawyer, db => db.names.put("ann", "Ann")) is none
-  expect broken_by("olga", :officer, db => db.names.put("ann", "Ann")) is none
-  expect broken_by("bo", :lawyer, db => db.names.put("ann", "Ann"))
-    == "only an officer sets someone else's name"
+test "only an officer sets someone else's profile" {
+  expect broken_by("ann", :lawyer, db => db.profiles.put("ann", Profile { name: "Ann" })) is none
+  expect broken_by("olga", :officer, db => db.profiles.put("ann", Profile { name: "Ann" })) is none
+  expect broken_by("bo", :lawyer, db => db.profiles.put("ann", Profile { name: "Ann" }))
+    == "only an officer sets someone else's profile"
 }
 
 test "only an officer changes matters, conflicts and assignments" {

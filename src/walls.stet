@@ -32,6 +32,11 @@ pub fn State.is_walled(self, lawyer_id: Text, id: MatterId) -> Bool {
   @opponents(id).any(other => @has_read(lawyer_id, other))
 }
 
+pub fn State.is_assigned_against(self, lawyer_id: Text, id: MatterId) -> Bool {
+  // An assignment that's already closed to them can never be opened, so it doesn't count.
+  @opponents(id).any(other => @standing(lawyer_id, other) is :assigned)
+}
+
 pub fn State.is_unread(self, id: MatterId) -> Bool {
   claim result == every lawyer_id: Text { not @has_read(lawyer_id, id) }
 

@@ -1,0 +1,55 @@
+// What an assignment would cost the firm, which an officer sees before making it.
+import ./labels { Lawyer, MatterLabel }
+import ./rows { MatterId }
+import ./state { State }
+
+pub data Preview {
+  matter: MatterLabel,
+  lawyer: Lawyer,
+  closures: List<Closure>,
+  already_closed: List<MatterLabel>,
+}
+
+// A matter that would close to the lawyer. Each colleague who'd remain is in one of the three
+// lists.
+pub data Closure {
+  matter: MatterLabel,
+  lawyers_needed: Int,
+  loses_place: Bool,  // The lawyer is assigned to this one too.
+  on_team: List<Lawyer>,
+  free: List<Lawyer>,
+  at_risk: List<Lawyer>,  // They've been assigned against it, and may open that side at any time.
+}
+
+// `lawyers` is everyone who is practicing.
+pub fn of(db: State, lawyers: [Lawyer], lawyer: Lawyer, id: MatterId) -> Preview {
+  already_closed = db.opponents(id).filter(other => db.is_walled(lawyer.id, other))
+  Preview {
+    matter: labels.matter(db, id),
+    lawyer,
+    closures: would_close(db, lawyer.id, id).map(other => closure(db, lawyers, lawyer.id, other)),
+    already_closed: already_closed.map(other => labels.matter(db, other)),
+  }
+}
+
+// The matters that would newly close to a lawyer who opened this one.
+pub fn would_close(db: State, lawyer_id: Text, id: MatterId) -> List<MatterId> {
+  claim every other: MatterId {
+    result.has(other) == (db.opposes(id, other) and not db.is_walled(lawyer_id, other))
+  }
+
+  db.opponents(id).filter(other => not db.is_walled(lawyer_id, other))
+}
+
+fn closure(db: State, lawyers: [Lawyer], lawyer_id: Text, id: MatterId) -> Closure {
+  remaining = lawyers.filter(it => it.id != lawyer_id and not db.is_walled(it.id, id))
+  safe = remaining.filter(it => not db.is_assigned_against(it.id, id))
+  Closure {
+    matter: labels.matter(db, id),
+    lawyers_needed: db.matter(id).lawyers_needed,
+    loses_place: db.is_assigned(lawyer_id, id),
+    on_team: safe.filter(it => db.is_assigned(it.id, id)),
+    free: safe.filter(it => not db.is_assigned(it.id, id)),
+    at_risk: remaining.filter(it => db.is_assigned_against(it.id, id)),
+  }
+}

@@ -1,0 +1,66 @@
+// Assigning lawyers to matters, and withdrawing them.
+import calls { Seen }
+import server/backend { Staff, Tx }
+import ./matters
+import ./preview { Preview }
+import ./roster
+import ./rows { Assignment, MatterId }
+import ./state { State }
+
+pub type Proposal = possible(Preview) | refused(reason: Text)
+
+export query propose(_: Staff, db: State, id: MatterId, lawyer_id: Text) -> Proposal {
+  :possible(checked_preview(db, lawyer_id, id) catch e { return :refused(e.message) })
+}
+
+// Fails, with the reason, if the lawyer can't be assigned.
+fn checked_preview(db: State, lawyer_id: Text, id: MatterId) -> Preview {
+  claim if succeeds { not db.is_walled(lawyer_id, id) }
+
+  _ = matters.find(db, id)
+  lawyers = roster.practicing(db)
+  lawyer = lawyers.first_where(it => it.id == lawyer_id)
+    else fail calls.invalid("Only a lawyer who is with the firm can be assigned.")
+  if db.is_walled(lawyer_id, id) {
+    fail calls.forbidden("This matter is closed to {lawyer.name}, who has read the other side.")
+  }
+
+  if db.is_assigned(lawyer_id, id) {
+    fail calls.invalid("{lawyer.name} is already on this matter.")
+  }
+
+  preview.of(db, lawyers, lawyer, id)
+}
+
+export mutation assign(_: Staff, edit db: State, edit tx: Tx, seen: Seen<Preview>) {
+  (lawyer_id, id) = (seen.value.lawyer.id, seen.value.matter.id)
+  current = checked_preview(db, lawyer_id, id)
+  seen.check_unchanged(
+    current,
+    "This preview has just changed. Look it over, and then assign again.",
+  )
+  db.assignments.insert((lawyer_id, id), Assignment { officer_id: tx.user_id, at: tx.now })
+}
+
+// An assignment as an officer saw it, when they chose to withdraw it. Whether it had been read
+// decides if the lawyer walks away free, so they're stopped if that has changed.
+pub data Place { lawyer_id: Text, matter_id: MatterId, assigned_at: Moment, is_read: Bool }
+
+pub fn place(db: State, lawyer_id: Text, id: MatterId) -> Place? {
+  saved = try db.assignments.get((lawyer_id, id))
+  Place { lawyer_id, matter_id: id, assigned_at: saved.at, is_read: db.has_read(lawyer_id, id) }
+}
+
+export mutation withdraw(_: Staff, edit db: State, seen: Seen<Place>) {
+  Place { lawyer_id, matter_id, .. } = seen.value
+  current =
+    place(db, lawyer_id, matter_id) else fail calls.not_found("They've already been withdrawn.")
+  if current.is_read and not seen.value.is_read {
+    fail calls.invalid(
+      "They've just opened the notes. You can still withdraw them, but their walls will stay."
+    )
+  }
+
+  seen.check_unchanged(current)
+  db.assignments.remove((lawyer_id, matter_id))
+}

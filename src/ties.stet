@@ -1,0 +1,40 @@
+// What ties a lawyer to a matter, or keeps them from it, as an officer sees that.
+import server/backend { Staff }
+import ./labels { Lawyer, MatterLabel }
+import ./matters
+import ./roster
+import ./rows { MatterId }
+import ./staffing { Place }
+import ./state { Standing, State }
+
+pub data Tie {
+  lawyer: Lawyer,
+  matter: MatterLabel,
+  standing: Standing,
+  is_practicing: Bool,
+  place: Place?,
+  read_at: Moment?,
+  read_against: List<MatterLabel>,  // The opposing matters that they've read.
+}
+
+// Everyone who is assigned to a matter, has read it or is walled off from it.
+export query of_matter(_: Staff, db: State, id: MatterId) -> List<Tie> {
+  _ = matters.find(db, id)
+  roster.everyone(db).filter_map(lawyer => tie(db, lawyer, id))
+}
+
+// Returns none if there's nothing between them.
+pub fn tie(db: State, lawyer: Lawyer, id: MatterId) -> Tie? {
+  standing = db.standing(lawyer.id, id)
+  if standing is :free { return none }
+  read_against = db.opponents(id).filter(other => db.has_read(lawyer.id, other))
+  Tie {
+    lawyer,
+    matter: labels.matter(db, id),
+    standing,
+    is_practicing: roster.is_practicing(db, lawyer.id),
+    place: staffing.place(db, lawyer.id, id),
+    read_at: db.readings.get((lawyer.id, id))?.at,
+    read_against: read_against.map(other => labels.matter(db, other)),
+  }
+}

@@ -34,3 +34,4 @@ Each has the answer that the app gives today.
 - A lawyer is *available* for a matter if it isn't closed to them and their account is enabled. Someone who has been invited, and hasn't signed in yet, counts.
 - A preview lists apart the colleagues who are assigned to an opposing matter that they haven't opened, and doesn't count on them when it warns of a shortage.
 - A withdrawal is stopped once if the lawyer has opened the notes since the officer saw them as unread.
+- A lawyer is told what opening a matter would close to them, and is stopped once if that has changed since. Someone who returns to a matter that they've read isn't asked again.

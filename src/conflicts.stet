@@ -38,7 +38,7 @@ fn may_retract(db: State, sides: Sides) -> Bool { db.is_unread(sides.0) and db.i
 export query candidates(_: Staff, db: State, id: MatterId) -> List<MatterLabel> {
   others =
     db.matters.all().reversed().keys().filter(other => other != id and not db.opposes(id, other))
-  others.map(other => labels.matter(db, other))
+  labels.matters(db, others)
 }
 
 export mutation record(

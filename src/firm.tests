@@ -1,7 +1,8 @@
 // A small firm for scenes to start from.
-import calls { Seen }
+import calls { ExportCall, Seen }
 import server/scenarios { TestClient }
 import ./conflicts
+import ./desk { Warning }
 import ./matters { Details }
 import ./people { invited }
 import ./preview { Preview }
@@ -71,4 +72,17 @@ pub fn Firm.place(self, lawyer: Colleague, id: MatterId) -> Place {
 
 pub fn Firm.withdraw(self, lawyer: Colleague, id: MatterId) {
   @olga.send(Server.staffing.withdraw(Seen.of(@place(lawyer, id))))
+}
+
+// The call that opens a matter, from a screen that shows it as it is now.
+pub fn Colleague.opening(self, id: MatterId) -> ExportCall<()> {
+  brief = @client.send(Server.desk.mine()).first_where(it => it.matter.id == id)
+  Server.desk.open(Seen.of(brief?.warning else Warning { id, closes: [] }))
+}
+
+pub fn Colleague.open(self, id: MatterId) { @client.send(@opening(id)) }
+
+pub fn Firm.put_to_work(self, lawyer: Colleague, id: MatterId) {
+  @assign(lawyer, id)
+  lawyer.open(id)
 }

@@ -13,6 +13,8 @@ pub fn matter(db: State, id: MatterId) -> MatterLabel {
   MatterLabel { id, title: saved.title, client: saved.client }
 }
 
+pub fn matters(db: State, ids: [MatterId]) -> List<MatterLabel> { ids.map(id => matter(db, id)) }
+
 pub data Lawyer { key id: Text, name: Text }
 
 pub Lawyer is fields.Fields

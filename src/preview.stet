@@ -28,7 +28,7 @@ pub fn of(db: State, lawyers: [Lawyer], lawyer: Lawyer, id: MatterId) -> Preview
     matter: labels.matter(db, id),
     lawyer,
     closures: would_close(db, lawyer.id, id).map(other => closure(db, lawyers, lawyer.id, other)),
-    already_closed: already_closed.map(other => labels.matter(db, other)),
+    already_closed: labels.matters(db, already_closed),
   }
 }
 

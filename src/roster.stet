@@ -4,6 +4,7 @@ import extra/text_order
 import server/backend { Tx }
 import ./labels { Lawyer }
 import ./roles { Role }
+import ./rows { MatterId }
 import ./state { State }
 
 // Someone who has been invited counts, so that their work can be ready when they arrive.
@@ -15,11 +16,18 @@ pub fn refresh(edit db: State, tx: Tx, id: Text) {
 
 pub fn is_practicing(db: State, id: Text) -> Bool { db.profiles.get(id)?.is_practicing else false }
 
-// Everyone who has an account, in order of name.
-pub fn everyone(db: State) -> List<Lawyer> {
-  var people = db.profiles.all().keys().map(id => labels.lawyer(db, id))
-  text_order.sort_by(edit people, person => person.name)
-  people
-}
+pub fn everyone(db: State) -> List<Lawyer> { by_name(db, db.profiles.all().keys()) }
 
 pub fn practicing(db: State) -> List<Lawyer> { everyone(db).filter(it => is_practicing(db, it.id)) }
+
+// Those who are assigned to a matter, and can work on it.
+pub fn team(db: State, id: MatterId) -> List<Lawyer> {
+  assigned = db.assignments.all_with_key(it => it.matter, id).keys().map(seat => seat.0)
+  by_name(db, assigned.filter(it => is_practicing(db, it) and not db.is_walled(it, id)))
+}
+
+fn by_name(db: State, ids: [Text]) -> List<Lawyer> {
+  var lawyers = ids.map(id => labels.lawyer(db, id))
+  text_order.sort_by(edit lawyers, lawyer => lawyer.name)
+  lawyers
+}

@@ -4,6 +4,7 @@ import server/http
 import ./account
 import ./account_mail
 import ./conflicts
+import ./desk
 import ./matters
 import ./people
 import ./reset
@@ -21,6 +22,7 @@ pub fn config() -> http.Config {
 pub fn add(edit router: backend.Router) {
   account.add_routes(edit router)
   conflicts.add_routes(edit router)
+  desk.add_routes(edit router)
   matters.add_routes(edit router)
   people.add_routes(edit router)
   reset.add_routes(edit router)

@@ -27,7 +27,6 @@ export query of_matter(_: Staff, db: State, id: MatterId) -> List<Tie> {
 pub fn tie(db: State, lawyer: Lawyer, id: MatterId) -> Tie? {
   standing = db.standing(lawyer.id, id)
   if standing is :free { return none }
-  read_against = db.opponents(id).filter(other => db.has_read(lawyer.id, other))
   Tie {
     lawyer,
     matter: labels.matter(db, id),
@@ -35,6 +34,6 @@ pub fn tie(db: State, lawyer: Lawyer, id: MatterId) -> Tie? {
     is_practicing: roster.is_practicing(db, lawyer.id),
     place: staffing.place(db, lawyer.id, id),
     read_at: db.readings.get((lawyer.id, id))?.at,
-    read_against: read_against.map(other => labels.matter(db, other)),
+    read_against: labels.matters(db, db.read_against(lawyer.id, id)),
   }
 }

@@ -32,6 +32,18 @@ pub fn State.is_walled(self, lawyer_id: Text, id: MatterId) -> Bool {
   @opponents(id).any(other => @has_read(lawyer_id, other))
 }
 
+// The opposing matters that a lawyer has read, which are why this one is closed to them.
+pub fn State.read_against(self, lawyer_id: Text, id: MatterId) -> List<MatterId> {
+  @opponents(id).filter(other => @has_read(lawyer_id, other))
+}
+
+// The matters that a lawyer is assigned to, has read or is walled off from, newest first.
+pub fn State.matters_tied_to(self, lawyer_id: Text) -> List<MatterId> {
+  assigned = @assignments.all().under(lawyer_id).keys().map(seat => seat.1)
+  opened = @readings.all().under(lawyer_id).keys().map(seat => seat.1)
+  Set.of(assigned + opened + opened.flat_map(id => @opponents(id))).into_list().sorted().reversed()
+}
+
 pub fn State.is_assigned_against(self, lawyer_id: Text, id: MatterId) -> Bool {
   // An assignment that's already closed to them can never be opened, so it doesn't count.
   @opponents(id).any(other => @standing(lawyer_id, other) is :assigned)

@@ -1,0 +1,71 @@
+// A lawyer's own matters, and the step of opening one.
+import calls { Seen }
+import server/backend { Tx, User }
+import ./access { Caller }
+import ./labels { MatterLabel }
+import ./preview
+import ./roster
+import ./rows { MatterId, Reading }
+import ./state { Standing, State }
+
+// What a lawyer gives up by opening a matter.
+pub data Warning { id: MatterId, closes: List<Forfeit> }
+
+pub data Forfeit { matter: MatterLabel, is_assigned: Bool }
+
+pub data Brief {
+  matter: MatterLabel,
+  standing: Standing,
+  read_at: Moment?,
+  read_against: List<MatterLabel>,
+  warning: Warning?,  // This is there while the matter is waiting to be opened.
+  colleagues: List<Text>,
+}
+
+// Every matter that they're assigned to, have read or are walled off from, newest first.
+export query mine(user: User, db: State) -> List<Brief> {
+  caller = Caller.of_query(user)
+  db.matters_tied_to(caller.id).map(id => brief(db, caller, id))
+}
+
+export query one(user: User, db: State, id: MatterId) -> Brief {
+  caller = Caller.of_query(user)
+  access.check_knows_of(db, caller, id)
+  brief(db, caller, id)
+}
+
+fn brief(db: State, caller: Caller, id: MatterId) -> Brief {
+  standing = db.standing(caller.id, id)
+  team = if standing is :assigned | :working { roster.team(db, id) } else { [] }
+  Brief {
+    matter: labels.matter(db, id),
+    standing,
+    read_at: db.readings.get((caller.id, id))?.at,
+    read_against: labels.matters(db, db.read_against(caller.id, id)),
+    warning: if standing is :assigned { warning(db, caller, id) } else { none },
+    colleagues: team.filter(it => it.id != caller.id).map(it => it.name),
+  }
+}
+
+fn warning(db: State, caller: Caller, id: MatterId) -> Warning {
+  closes = preview.would_close(db, caller.id, id).map(other => Forfeit {
+    matter: labels.matter(db, other),
+    is_assigned: db.is_assigned(caller.id, other),
+  })
+
+  Warning { id, closes }
+}
+
+// This returns no notes. A mutation's reply is kept, and sent again if the call is repeated, which
+// could be after its caller has been blocked.
+export mutation open(edit db: State, edit tx: Tx, seen: Seen<Warning>) {
+  (caller, id) = (Caller.of_change(tx), seen.value.id)
+  access.check_may_open(db, caller, id)
+  if db.has_read(caller.id, id) { return }  // They've opened it on another screen.
+
+  seen.check_unchanged(
+    warning(db, caller, id),
+    "What this would close to you has just changed. Look again before you open it.",
+  )
+  db.readings.insert((caller.id, id), Reading { at: tx.now })
+}

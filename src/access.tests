@@ -2,8 +2,10 @@ import server/access_test { Customer }
 import server/scenarios { anonymous }
 import server/two_worlds
 import ./account { signed_in }
+import ./firm { Firm, hire }
 import ./main { play }
 import ./people { invited }
+import ./rows { Title }
 
 // This fails if a lawyer can see or change what's another's, or use what's only for officers. It
 // finds each export by itself.
@@ -33,21 +35,37 @@ const only_for_admins = """
   /_calls/people/set_disabled
   """
 
-// This is called for each of two users, on one server. If the test can't make an export work, it
-// prints a line to add here, and a release waits for that.
+const only_for_officers: List<Text> = [
+  "/_calls/conflicts/*", "/_calls/matters/*", "/_calls/people/*", "/_calls/staffing/*",
+  "/_calls/ties/*",
+]
+
+// This is called for each of two lawyers, on one server. Each gets matters of their own.
 fn set_up_users(name: Str) -> Customer {
-  (user, signed_out, admin) = (invited(name).0, invited("old-{name}").0, signed_in("admin"))
-  expect signed_out.post("/_calls/sign_out", "").status() == 204
-  ((officer, _), (leaver, leaver_id)) =
-    (invited("officer-{name}", :officer), invited("left-{name}", :officer))
+  admin = signed_in("admin")
+  (lawyer, leaver, signed_out) = (hire(name), hire("left-{name}"), hire("old-{name}"))
+  expect signed_out.client.post("/_calls/sign_out", "").status() == 204
+  firm = Firm {
+    olga: invited("officer-{name}", :officer).0,
+    ann: lawyer,
+    bo: leaver,
+    cy: signed_out,
+  }
+
+  title = Title.of("The {name} suit") else panic("that's short enough")
+  (opened, opposing, unopened) =
+    (firm.list(title, "Acme"), firm.list(title, "Birch"), firm.list(title, "Cedar"))
+  firm.put_to_work(lawyer, opened)
+  firm.put_to_work(leaver, opened)
+  firm.assign(lawyer, unopened)
+
+  // Both set-ups have to send the same requests. After this, a preview would list the whole firm.
+  firm.oppose(opened, opposing)
   Customer {
-    people: [user],
-    staff: [copy admin, copy officer],  // They may see every user's data.
-    staff_only: [
-      "/_calls/conflicts/*", "/_calls/matters/*", "/_calls/people/*", "/_calls/staffing/*",
-      "/_calls/ties/*",
-    ],
-    refused: [(signed_out, "/_calls/account/me"), (officer, only_for_admins)],
-    leavers: [(leaver, admin.new_call(Server.people.set_disabled(leaver_id, true)))],
+    people: [lawyer.client],
+    staff: [copy admin, copy firm.olga],
+    staff_only: only_for_officers,
+    refused: [(signed_out.client, "/_calls/account/me"), (firm.olga, only_for_admins)],
+    leavers: [(leaver.client, admin.new_call(Server.people.set_disabled(leaver.id, true)))],
   }
 }

@@ -3,7 +3,7 @@
 part of state
 
 pub fn State.opposes(self, one: MatterId, other: MatterId) -> Bool {
-  @conflicts.has((one, other)) or @conflicts.has((other, one))
+  one != other and (@conflicts.has((one, other)) or @conflicts.has((other, one)))
 }
 
 pub fn State.has_read(self, lawyer_id: Text, id: MatterId) -> Bool {
@@ -18,10 +18,10 @@ pub fn State.is_assigned(self, lawyer_id: Text, id: MatterId) -> Bool {
 pub fn State.opponents(self, id: MatterId) -> List<MatterId> {
   claim every other: MatterId { result.has(other) == @opposes(id, other) }
 
-  @conflicts
-    .all_with_key(it => it.side, id)
-    .keys()
+  pairs = @conflicts.all_with_key(it => it.side, id).keys()
+  pairs
     .map(sides => if sides.0 == id { sides.1 } else { sides.0 })
+    .filter(other => @opposes(id, other))
 }
 
 // Whether a matter is closed to a lawyer.

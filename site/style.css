@@ -29,3 +29,17 @@ main, dialog { overflow-wrap: anywhere }
 .sign-in-again[open] { display: grid; gap: 1rem }
 .sign-in-again > .row { order: -1 }
 .sign-in-again::backdrop { background: var(--background) }
+
+/* Shared parts */
+.two-lines b { font-weight: 550 }
+.two-lines small { display: block; color: var(--muted-foreground) }
+
+/* A lawyer's screens */
+.tiles { display: grid; grid-template-columns: repeat(auto-fill, minmax(min(17rem, 100%), 1fr)); gap: 1rem }
+.tiles:empty { display: none }
+.tile { display: grid; grid-template-rows: auto 1fr auto; justify-items: start; gap: .75rem; color: inherit; text-decoration: none }
+.tile:hover { border-color: var(--primary-text) }
+.tile b { font: 600 1.25rem var(--font-heading) }
+.seal { display: grid; justify-items: center; gap: 1rem; width: min(36rem, 100%); margin: 2rem auto; padding: 2.25rem min(2.25rem, 5vw); text-align: center; border-top: 4px solid var(--primary-text) }
+.seal > svg { box-sizing: content-box; width: 1.75rem; height: 1.75rem; padding: 1rem; border-radius: 50%; color: var(--background); background: var(--primary-text); outline: 2px dotted var(--primary-text); outline-offset: 3px }
+.seal .list { width: 100%; text-align: start; padding-inline: 1rem; border-radius: var(--radius); background: var(--muted) }

@@ -1,10 +1,11 @@
 // The brief's rules, tried by calling the server as anyone could.
 import tasks
-import server/scenarios { kill, start }
+import test_tabs { css }
+import server/scenarios { becomes_true, kill, start }
 import ./account { signed_in }
+import ./conflicts
 import ./firm { Firm, bid, defense, lease }
 import ./main { play }
-import ./conflicts
 import ./people
 import ./staffing
 
@@ -113,5 +114,49 @@ test "nobody gives up a matter that their screen didn't warn them of" {
     firm.oppose(defense, bid)
     expect firm.ann.client.send(opening) fails e and e.message.contains("has just changed")
     expect firm.standing(firm.ann, bid) is :assigned
+  })
+}
+
+// ## Through the page
+
+test "a lawyer is warned, opens one side, and sees the other close on a second screen"
+    with test_tabs {
+  play(() => {
+    firm = Firm()
+    firm.oppose(bid, defense)
+    for id in [bid, defense] { firm.assign(firm.ann, id) }
+    (tab, phone) =
+      (firm.ann.client.open_tab("/"), firm.ann.client.open_tab("/desk/{defense}", browser: "phone"))
+    expect tab.texts(css(".tile p"))
+      == ["Opening it closes 1 matter to you", "Opening it closes 1 matter to you"]
+    tab.click("Takeover bid")
+    expect tab.texts(css(".seal li b")) == ["Bid defense"]
+      and tab.is_visible("Also assigned to you")
+
+    tab.click("Open the notes")
+    tab.click("Cancel")
+    expect firm.standing(firm.ann, bid) is :assigned
+    tab.click("Open the notes")
+    tab.click("Open for good")
+    expect becomes_true(5s, () => phone.is_visible("It opposes “Takeover bid”, which you've read."))
+    expect not phone.is_visible("Open the notes")
+  })
+}
+
+test "a lawyer's first screen sorts their matters into current, closed and past" with test_tabs {
+  play(() => {
+    firm = Firm()
+    expect firm.ann.client.open_tab("/").is_visible("You have no matters to work on right now.")
+    firm.assign(firm.bo, firm.list("Not hers", "Dune"))
+    firm.oppose(bid, defense)
+    for id in [bid, lease] { firm.put_to_work(firm.ann, id) }
+    for colleague in [copy firm.cy, copy firm.bo] { firm.assign(colleague, lease) }
+    firm.withdraw(firm.ann, bid)
+
+    tab = firm.ann.client.open_tab("/")
+    expect tab.texts(css("#current b")) == ["Dock lease"] and tab.is_visible("With Bo and Cy")
+    expect tab.texts(css("#closed b")) == ["Bid defense"]
+      and tab.is_visible("You've read “Takeover bid”")
+    expect tab.texts(css("#past b")) == ["Takeover bid"] and tab.is_visible("Opened Mar 1, 2027")
   })
 }

@@ -8,7 +8,7 @@ with scenarios
 
 test "an officer lists matters, which are numbered in turn" with test_tabs {
   play(() => {
-    tab = signed_in("admin").open_tab("/")
+    tab = signed_in("admin").open_tab("/matters")
     expect tab.is_visible("No matters have been listed yet.")
     for (title, client) in [("Takeover bid", "Acme"), ("Bid defence", "Birch")] {
       tab.click("New matter")
@@ -27,7 +27,7 @@ test "an officer lists matters, which are numbered in turn" with test_tabs {
 
 test "a mistake in a matter's details is explained, and what was typed stays" with test_tabs {
   play(() => {
-    tab = signed_in("admin").open_tab("/")
+    tab = signed_in("admin").open_tab("/matters")
     tab.click("New matter")
     tab.type("Title", "Takeover bid")
     tab.type("Client's name", "Acme")

@@ -2,6 +2,8 @@
 import calls { CallError }
 import site
 import ./account_screen
+import ./brief_screen
+import ./desk_screen
 import ./layout { Layout, Lobby }
 import ./matter_screen
 import ./matters_screen

@@ -32,8 +32,14 @@ pub view Shell(children: view()) in Layout {
     <header>
       <a class="brand" href="/"><Icon name={icons.brick_wall}/>"Conflict Walls"</a>
       <nav>
-        if @me.role is not :lawyer {
-          <a href="/" aria-current={current("")}><Icon name={icons.briefcase}/>"Matters"</a>
+        if @me.role is :lawyer {
+          <a href="/" aria-current={current("") else current("desk")}>
+            <Icon name={icons.briefcase}/>"My matters"
+          </a>
+        } else {
+          <a href="/matters" aria-current={current("matters")}>
+            <Icon name={icons.briefcase}/>"Matters"
+          </a>
           <a href="/people" aria-current={current("people")}><Icon name={icons.users}/>"People"</a>
         }
       </nav>

@@ -5,7 +5,7 @@ import ../../src/matters
 import ./layout { Shell }
 import ./matter_forms { NewMatterDialog }
 
-view MattersScreen() at "/" in Shell {
+view MattersScreen() at "/matters" in Shell {
   live listed = await Server.matters.list()
   live columns = [
     data_table.column("matter.title", "Matter", cell_class: "wrap"),

@@ -1,6 +1,9 @@
 // The words that several screens use for the same thing.
+import locale
+import time
 import ../../src/labels { MatterLabel }
 import ../../src/roles { Role }
+import ../../src/state { Standing }
 
 pub table role(role: Role) -> Str {
   :lawyer  => "Lawyer"
@@ -9,3 +12,25 @@ pub table role(role: Role) -> Str {
 }
 
 pub fn reference(matter: MatterLabel) -> Text { "{matter.client} · No. {matter.id}" }
+
+pub table standing(standing: Standing) -> Str {
+  :free     => "Available"
+  :assigned => "Not yet opened"
+  :working  => "Opened"
+  :left     => "Read, then left"
+  :walled   => "Walled off"
+  :blocked  => "Blocked"
+}
+
+// Gives "Ann, Bo and Cy".
+pub fn series(items: [Text]) -> Text {
+  last = items.last() else return ""
+  if items.size == 1 { last } else { "{items[..items.size - 1].join(", ")} and {last}" }
+}
+
+expect series([]) == "" and series(["Ann"]) == "Ann"
+expect series(["Ann", "Bo", "Cy"]) == "Ann, Bo and Cy"
+
+pub fn titles(matters: [MatterLabel]) -> Text { series(matters.map(it => "“{it.title}”")) }
+
+pub fn day(at: Moment) -> Text { locale.date(locale.local_date(at) else time.date(at)) }

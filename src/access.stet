@@ -2,8 +2,9 @@
 // officer may see everything but notes.
 import calls
 import server/backend { Tx, User }
+import server/private_rows { Private }
 import ./roles { Role }
-import ./rows { MatterId }
+import ./rows { MatterId, Note, NoteKey }
 import ./state { Standing, State }
 
 // Who is asking. Only this module can make one, so an export can't ask as someone else.
@@ -44,3 +45,26 @@ table refusal(standing: Standing) -> Str? {
   :walled               => "This matter is closed to you, because you've opened the other side."
   :blocked              => "You've read both sides of a conflict, so you're blocked from this matter."
 }
+
+pub fn check_has_opened(db: State, caller: Caller, id: MatterId) {
+  check_may_open(db, caller, id)
+  if not db.has_read(caller.id, id) { fail calls.forbidden("Open this matter's notes first.") }
+}
+
+// A matter's notes, newest first. No other code can look inside one, as a claim in main.stet says.
+pub fn notes(db: State, caller: Caller, id: MatterId) -> List<(NoteKey, Note)> {
+  claim succeeds
+    == (caller.is_lawyer
+      and db.is_assigned(caller.id, id)
+      and db.has_read(caller.id, id)
+      and not db.is_walled(caller.id, id))
+
+  check_has_opened(db, caller, id)
+  reader = private_rows.read_as("{id}")
+  db.notes.all().under(id).reversed().to_list().map(((key, stored)) => {
+    (key, copy (stored.read(reader) else panic("a note is kept under the matter that owns it")))
+  })
+}
+
+// A note's owner is its matter.
+pub fn sealed(id: MatterId, take note: Note) -> Private<Note> { Private("{id}", note) }

@@ -2,10 +2,11 @@ import server/access_test { Customer }
 import server/scenarios { anonymous }
 import server/two_worlds
 import ./account { signed_in }
-import ./firm { Firm, hire }
+import ./firm { Firm, bid, defense, hire }
 import ./main { play }
+import ./notes
 import ./people { invited }
-import ./rows { Title }
+import ./rows { NoteText, Title }
 
 // This fails if a lawyer can see or change what's another's, or use what's only for officers. It
 // finds each export by itself.
@@ -25,6 +26,26 @@ test "only an officer can tell what a lawyer's email address is" with scenarios 
       outsiders: [bo, anonymous()],
       () => admin.post_call(Server.people.invite("Ann", "ann@example.com", :lawyer)),
       () => admin.post_call(Server.people.invite("Ann", "amy@example.com", :lawyer)),
+    )
+  })
+}
+
+test "only those who have opened a note can tell what it says" with scenarios {
+  set_time_limit(5m)
+  two_worlds.run(play, worlds => {
+    firm = Firm()
+    firm.put_to_work(firm.ann, bid)
+    firm.assign(firm.bo, bid)
+    firm.put_to_work(firm.bo, defense)
+    for id in [bid, defense] { firm.put_to_work(firm.cy, id) }
+    firm.oppose(bid, defense)
+
+    // Bo and Cy are still assigned to the bid, but he's walled off and she's blocked.
+    _ = worlds.secretly_either(
+      owner: firm.ann.client,
+      outsiders: [copy firm.bo.client, copy firm.cy.client, copy firm.olga, anonymous()],
+      () => firm.ann.client.post_call(Server.notes.add(bid, "Settle")),
+      () => firm.ann.client.post_call(Server.notes.add(bid, "Fight to the end")),
     )
   })
 }
@@ -57,6 +78,7 @@ fn set_up_users(name: Str) -> Customer {
     (firm.list(title, "Acme"), firm.list(title, "Birch"), firm.list(title, "Cedar"))
   firm.put_to_work(lawyer, opened)
   firm.put_to_work(leaver, opened)
+  lawyer.client.send(Server.notes.add(opened, NoteText.of("A secret of {name}") else never))
   firm.assign(lawyer, unopened)
 
   // Both set-ups have to send the same requests. After this, a preview would list the whole firm.

@@ -6,6 +6,7 @@ import ./account_mail
 import ./conflicts
 import ./desk
 import ./matters
+import ./notes
 import ./people
 import ./reset
 import ./staffing
@@ -24,6 +25,7 @@ pub fn add(edit router: backend.Router) {
   conflicts.add_routes(edit router)
   desk.add_routes(edit router)
   matters.add_routes(edit router)
+  notes.add_routes(edit router)
   people.add_routes(edit router)
   reset.add_routes(edit router)
   staffing.add_routes(edit router)

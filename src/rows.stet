@@ -34,3 +34,11 @@ pub data Assignment { officer_id: Text, at: Moment }
 
 // The first time that a lawyer opened a matter's notes.
 pub data Reading { at: Moment }
+
+pub type NoteText = Text
+  where not it.is_blank() and it.char_count() <= 10_000, "Write a note of up to 10,000 characters."
+
+// The matter, the note's id and its author. Rules can read a key, though the row is private.
+pub type NoteKey = (MatterId, Text, Text)
+
+pub data Note { text: NoteText, at: Moment, is_edited: Bool = false }

@@ -3,10 +3,13 @@
 part walls
 
 import server/members
+import server/private_rows { Private }
 import server/saved_state
 import server/store
 import ./roles { Role }
-import ./rows { Assignment, Conflict, Matter, MatterId, Profile, Reading, Seat, Sides }
+import ./rows {
+  Assignment, Conflict, Matter, MatterId, Note, NoteKey, Profile, Reading, Seat, Sides,
+}
 
 pub type State {
   pub profiles: store.Table<Text, Profile> = store.Table(),  // by account
@@ -14,6 +17,7 @@ pub type State {
   pub conflicts: store.Table<Sides, Conflict, store.InMemory, ConflictIndexes> = store.Table(),
   pub assignments: store.Table<Seat, Assignment, store.InMemory, AssignmentIndexes> = store.Table(),
   pub readings: store.Table<Seat, Reading, store.InMemory, ReadingIndexes> = store.Table(),
+  pub notes: store.Table<NoteKey, Private<Note>> = store.Table(),
 }
 
 pub State is store.Tables
@@ -63,7 +67,7 @@ pub State is saved_state.Stored {
   // These run after every change, and nothing is saved if one is broken. Each `proved require` also
   // has `stet prove` show that no mutation can break its rule.
   fn rules(before: State, after: State, edit tx: saved_state.Tx) {
-    State { profiles, matters, conflicts, assignments, readings } = after
+    State { profiles, matters, conflicts, assignments, readings, notes } = after
     is_officer = tx.role >= Role.officer.rank()
 
     only_own_profile = profiles.all_changes(before.profiles, (id, _, _) => id == tx.user_id)
@@ -107,5 +111,15 @@ pub State is saved_state.Stored {
     kept_conflicts_stay =
       tx.keeps_rule("a conflict stays once a side has been read", conflicts_stay)
     proved require kept_conflicts_stay
+
+    by_author = notes.all_changes(before.notes, (key, _, _) => {
+      key.2 == tx.user_id and not is_officer and before.standing(tx.user_id, key.0) is :working
+    })
+
+    kept_by_author = tx.keeps_rule(
+      "a note is only written by its author, in a matter that's open to them",
+      by_author,
+    )
+    proved require kept_by_author
   }
 }

@@ -101,3 +101,12 @@ test "a conflict between two matters that someone has read blocks them from just
   db.conflicts.insert((1, 4), conflict)
   expect [1, 4, 5].map(id => db.standing("ann", id)) == [:blocked, :blocked, :assigned]
 }
+
+test "a note is only written by its author, in a matter that's open to them" {
+  rule = "a note is only written by its author, in a matter that's open to them"
+  note = Private("1", Note { text: "Settle.", at: Moment.epoch() })
+  expect broken_by("ann", :lawyer, db => db.notes.put((1, "n", "ann"), note)) is none
+  expect broken_by("ann", :lawyer, db => db.notes.put((1, "n", "bo"), note)) == rule
+  expect broken_by("ann", :officer, db => db.notes.put((1, "n", "ann"), note)) == rule
+  expect broken_by("ann", :lawyer, db => db.notes.put((each(2, 4), "n", "ann"), note)) == rule
+}

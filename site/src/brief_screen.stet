@@ -4,6 +4,7 @@ import icons { Icon }
 import widgets/dialog
 import ../../src/desk { Brief, Warning }
 import ./layout { Shell }
+import ./notebook { Notebook }
 import ./parts { MatterName, StandingBadge }
 import ./wording
 
@@ -23,7 +24,9 @@ view BriefScreen(id: Int) at "/desk/{id}" in Shell {
   </header>
   if @brief.warning is some(warning) {
     <Seal warning={warning}/>
-  } else if @brief.standing is not :working {
+  } else if @brief.standing is :working {
+    <Notebook matter_id={id}/>
+  } else {
     <NoEntry brief={@brief}/>
   }
 }

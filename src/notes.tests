@@ -1,0 +1,132 @@
+import test_tabs { css }
+import server/scenarios { anonymous, becomes_true, wait }
+import ./account { signed_in }
+import ./firm { Firm, bid, defense }
+import ./main { play }
+import ./people
+
+with scenarios
+
+const secret = "Acme will go to $40 a share."
+
+// Ann has opened the bid, and written a note.
+fn firm_with_note() -> Firm {
+  firm = Firm()
+  firm.put_to_work(firm.ann, bid)
+  firm.ann.client.send(Server.notes.add(bid, secret))
+  firm
+}
+
+test "notes are refused to everyone who hasn't opened them" {
+  play(() => {
+    firm = firm_with_note()
+    firm.assign(firm.bo, bid)
+    outsiders = [
+      (copy firm.bo.client, "Open this matter's notes first."),
+      (copy firm.cy.client, "That isn't one of your matters."),
+      (copy firm.olga, "Only a lawyer can open a matter's notes."),
+      (signed_in("admin"), "Only a lawyer can open a matter's notes."),
+    ]
+    for (outsider, reason) in outsiders {
+      expect outsider.send(Server.notes.list(bid)) fails e and e.message == reason
+      expect outsider.send(Server.notes.add(bid, "Hello")) fails e and e.message == reason
+    }
+
+    expect anonymous().send(Server.notes.list(bid)) fails e and e.kind is :signed_out
+  })
+}
+
+type Loss = withdrawn | blocked | promoted | disabled
+
+test "a lawyer who loses a matter can't read, add, edit or delete its notes" {
+  play(() => {
+    firm = firm_with_note()
+    ann = firm.ann.client
+    note = copy ann.send(Server.notes.list(bid))[0].note
+    loss = each(Loss.withdrawn, Loss.blocked, Loss.promoted, Loss.disabled)
+    kind: calls.CallErrorKind = if loss is :disabled { :signed_out } else { :forbidden }
+    match loss {
+      :withdrawn => firm.withdraw(firm.ann, bid)
+      :blocked => {
+        firm.put_to_work(firm.ann, defense)
+        firm.oppose(defense, bid)
+      }
+      :promoted => signed_in("admin").send(Server.people.set_role(firm.ann.id, :officer))
+      :disabled => firm.olga.send(Server.people.set_disabled(firm.ann.id, true))
+    }
+
+    expect ann.send(Server.notes.list(bid)) fails e and e.kind == kind
+    expect ann.send(Server.notes.add(bid, "More")) fails e and e.kind == kind
+    expect ann.send(Server.notes.update(bid, note.id, Edit.of(note.text, "Less"))) fails e
+      and e.kind == kind
+    expect ann.send(Server.notes.delete(Seen.of(note))) fails e and e.kind == kind
+  })
+}
+
+test "a colleague reads a note, but can't change it" {
+  play(() => {
+    firm = firm_with_note()
+    firm.put_to_work(firm.bo, bid)
+    ListedNote { note, author, is_mine, .. } = copy firm.bo.client.send(Server.notes.list(bid))[0]
+    expect note.text == secret and author == "Ann" and not is_mine
+    expect firm.bo.client.send(
+      Server.notes.update(bid, note.id, Edit.of(note.text, "Less"))
+    ) fails e and e.kind is :forbidden
+    expect firm.bo.client.send(Server.notes.delete(Seen.of(note))) fails e and e.kind is :forbidden
+  })
+}
+
+// ## Through the page
+
+test "a lawyer opens the notes, and adds, edits and deletes one" with test_tabs {
+  play(() => {
+    firm = firm_with_note()
+    firm.assign(firm.bo, bid)
+    tab = firm.bo.client.open_tab("/desk/{bid}")
+    expect not tab.screen().contains(secret)
+    tab.click("Open the notes")
+    tab.type("New note", "The board meets on Friday.")
+    tab.click("Add note")
+    expect tab.texts(css("article strong")) == ["Bo", "Ann"]
+
+    tab.click("Change this note")
+    tab.click("Edit")
+    tab.type("Note", "The board meets on Monday.")
+    tab.click("Save")
+    expect tab.texts(css(".note-text")) == ["The board meets on Monday.", secret]
+      and tab.screen().contains("edited")
+
+    tab.click("Change this note")
+    tab.click("Delete")
+    tab.click("Delete note")
+    expect tab.texts(css(".note-text")) == [secret]
+  })
+}
+
+test "notes leave an open screen as soon as their reader is blocked" with test_tabs {
+  play(() => {
+    firm = firm_with_note()
+    firm.put_to_work(firm.ann, defense)
+    tab = firm.ann.client.open_tab("/desk/{bid}")
+    expect tab.is_visible(secret)
+    firm.oppose(bid, defense)
+    expect becomes_true(2s, () => tab.is_visible("You're blocked from this matter"))
+    expect not tab.screen().contains(secret)
+  })
+}
+
+test "opening and writing each happen once, whatever the network does" with test_tabs {
+  play(() => {
+    firm = firm_with_note()
+    firm.assign(firm.bo, bid)
+    tab = firm.bo.client.open_tab("/desk/{bid}")
+    tab.set_network(:lost_reply(1))
+    tab.click("Open the notes")
+    expect becomes_true(45s, () => tab.is_visible(secret))
+    tab.type("New note", "Agreed.")
+    tab.set_network(each(:lost_request(1), :lost_reply(1), :repeat(5s)))
+    tab.click("Add note")
+    wait(45s)
+    expect tab.texts(css(".note-text")) == ["Agreed.", secret]
+  })
+}

@@ -43,3 +43,9 @@ main, dialog { overflow-wrap: anywhere }
 .seal { display: grid; justify-items: center; gap: 1rem; width: min(36rem, 100%); margin: 2rem auto; padding: 2.25rem min(2.25rem, 5vw); text-align: center; border-top: 4px solid var(--primary-text) }
 .seal > svg { box-sizing: content-box; width: 1.75rem; height: 1.75rem; padding: 1rem; border-radius: 50%; color: var(--background); background: var(--primary-text); outline: 2px dotted var(--primary-text); outline-offset: 3px }
 .seal .list { width: 100%; text-align: start; padding-inline: 1rem; border-radius: var(--radius); background: var(--muted) }
+
+/* An officer's screens */
+.ties > li { flex-wrap: wrap }
+.ties > li > div { flex: 1 1 12rem }
+.ties b { font-weight: 550 }
+.ties:empty { display: none }

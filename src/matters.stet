@@ -3,6 +3,7 @@ import calls { Edit }
 import fields
 import server/backend { Staff }
 import ./labels { MatterLabel }
+import ./roster
 import ./rows { ClientName, Matter, MatterId, TeamSize, Title }
 import ./state { State }
 
@@ -14,7 +15,14 @@ pub data ListedMatter { matter: MatterLabel, lawyers_needed: Int }
 
 pub ListedMatter is fields.Fields
 
-pub data MatterFile { label: MatterLabel, details: Details }
+// The counts are of practicing lawyers, and those who are available include the team.
+pub data MatterFile {
+  label: MatterLabel,
+  details: Details,
+  team_size: Int,
+  available: Int,
+  closed_to: Int,
+}
 
 fn Details.of(saved: Matter) -> Details {
   Details { title: saved.title, client: saved.client, lawyers_needed: saved.lawyers_needed }
@@ -34,7 +42,15 @@ export query list(_: Staff, db: State) -> List<ListedMatter> {
 
 export query one(_: Staff, db: State, id: MatterId) -> MatterFile {
   saved = find(db, id)
-  MatterFile { label: labels.matter(db, id), details: Details.of(saved) }
+  lawyers = roster.practicing(db)
+  closed_to = lawyers.count(lawyer => db.is_walled(lawyer.id, id))
+  MatterFile {
+    label: labels.matter(db, id),
+    details: Details.of(saved),
+    team_size: roster.team(db, id).size,
+    available: lawyers.size - closed_to,
+    closed_to,
+  }
 }
 
 export mutation add(_: Staff, edit db: State, details: Details) -> MatterId {

@@ -3,15 +3,18 @@ import icons { Icon }
 import ../../src/conflicts { Wall }
 import ../../src/labels { MatterLabel }
 import ../../src/matters
+import ../../src/ties
 import ./conflict_dialog { ConflictDialog }
 import ./layout { Shell }
 import ./matter_forms { EditMatterDialog }
+import ./tie_list { TieList }
 import ./wall_card { WallCard }
 import ./wording
 
 view MatterScreen(id: Int) at "/matters/{id}" in Shell {
   live matter = await Server.matters.one(id)
   live walls = await Server.conflicts.around(id)
+  live related = await Server.ties.of_matter(id)
   var is_editing = false
 
   <title>{@matter.details.title}</title>
@@ -22,7 +25,35 @@ view MatterScreen(id: Int) at "/matters/{id}" in Shell {
     </hgroup>
     <button class="ghost" on.click={@is_editing = true}><Icon name={icons.pencil}/>"Edit"</button>
   </header>
+  <dl class="stats">
+    needed = @matter.details.lawyers_needed
+    <div>
+      <dt>"Places filled"</dt>
+      <dd class.warning={@matter.team_size < needed}>"{@matter.team_size} of {needed}"</dd>
+    </div>
+    <div>
+      <dt>"Lawyers it's open to"</dt>
+      <dd class.danger={@matter.available < needed}>"{@matter.available}"</dd>
+    </div>
+    <div><dt>"Lawyers it's closed to"</dt><dd>"{@matter.closed_to}"</dd></div>
+  </dl>
+  <section>
+    <header><h2>"Team"</h2></header>
+    <TieList
+      id="team"
+      ties={@related.filter(it => it.place is not none)}
+      empty="Nobody is assigned yet."
+    />
+  </section>
   <Conflicts matter={@matter.label} walls={@walls}/>
+  <section>
+    <h2>"Walled off, and past readers"</h2>
+    <TieList
+      id="others"
+      ties={@related.filter(it => it.place is none)}
+      empty="Nobody else has read this matter, or one that opposes it."
+    />
+  </section>
   if @is_editing {
     <EditMatterDialog id={id} details={@matter.details} on.close={@is_editing = false}/>
   }

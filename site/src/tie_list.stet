@@ -1,0 +1,62 @@
+// Lawyers and where they stand with matters, with a button to withdraw each assignment.
+import avatar { Avatar }
+import calls
+import widgets/dialog
+import widgets/toasts
+import ../../src/staffing { Place }
+import ../../src/ties { Tie }
+import ./parts { StandingBadge }
+import ./wording
+
+pub view TieList(ties: [Tie], empty: Str, ...ul) {
+  if ties.is_empty() { <p class="empty">{empty}</p> }
+  <ul class="list ties" ...>
+    for tie in ties key (tie.lawyer.id, tie.matter.id) {
+      <li>
+        <Avatar name={tie.lawyer.name}/>
+        <div><b>{tie.lawyer.name}</b> <small>{explanation(tie)}</small></div>
+        if not tie.is_practicing { <span class="badge">"No longer practicing"</span> }
+        <StandingBadge standing={tie.standing}/>
+        if tie.place is some(place) { <WithdrawButton tie={tie} place={place}/> }
+      </li>
+    }
+  </ul>
+}
+
+fn explanation(tie: Tie) -> Text {
+  if tie.standing is :blocked {
+    return "Read both this and {wording.titles(tie.read_against)}"
+  }
+
+  if tie.standing is :walled { return "Read {wording.titles(tie.read_against)}" }
+  if tie.read_at is some(at) { return "Opened {wording.day(at)}" }
+  if tie.place is some(place) { "Assigned {wording.day(place.assigned_at)}" } else { "" }
+}
+
+pub view WithdrawButton(tie: Tie, place: Place) {
+  live decision = calls.deciding_on(place)
+
+  action withdraw() {
+    skip if running
+
+    (name, title) = (copy tie.lawyer.name, copy tie.matter.title)
+    detail = if place.is_read {
+      "They've read its notes, so any matter that opposes it stays closed to them."
+    } else {
+      "They haven't opened its notes, so this assignment will leave no mark."
+    }
+
+    if await dialog.confirm("Withdraw {name} from “{title}”?", detail, accept: "Withdraw") {
+      await Server.staffing.withdraw(@decision.seen)
+      toasts.show("{name} has been withdrawn.")
+    }
+  }
+
+  <button
+    class="ghost small"
+    aria-label="Withdraw {tie.lawyer.name} from {tie.matter.title}"
+    on.click={withdraw()}
+  >
+    "Withdraw"
+  </button>
+}

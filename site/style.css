@@ -49,3 +49,9 @@ main, dialog { overflow-wrap: anywhere }
 .ties > li > div { flex: 1 1 12rem }
 .ties b { font-weight: 550 }
 .ties:empty { display: none }
+.name-groups { display: grid; grid-template-columns: auto minmax(0, 1fr); align-items: baseline; gap: .4rem .75rem; margin: 0 }
+.name-groups:empty { display: none }
+.name-groups dt { color: var(--muted-foreground); font-size: .85em }
+.name-groups dd { display: flex; flex-wrap: wrap; gap: .3rem; max-height: 9rem; overflow-y: auto; margin: 0 }
+.name-tag { padding: .1rem .55rem; border: 1px solid var(--border); border-radius: 1rem; background: var(--card); font-size: .9em }
+.closure { display: grid; gap: .65rem; padding: .85rem 1rem; border-inline-start: 3px solid var(--primary-text); border-radius: var(--radius); background: var(--muted) }

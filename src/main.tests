@@ -1,4 +1,5 @@
 // Scenes run the real main on a simulated network, disk and clock.
+import test_tabs { BrowserTab, css }
 import server/scenarios
 import ./account { signed_in }  // so that stet eval has it
 
@@ -13,4 +14,10 @@ pub fn play(scene: fn()) {
   ]
 
   scenarios.run(main, settings: settings, scene)
+}
+
+// The rows of the table on the screen, each as "one | two | three".
+pub fn table_rows(tab: BrowserTab) -> List<Text> {
+  cells = tab.texts(css("tbody td"))
+  cells.chunks(tab.count(css("thead th"))).map(row => row.join(" | "))
 }

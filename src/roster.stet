@@ -26,6 +26,11 @@ pub fn team(db: State, id: MatterId) -> List<Lawyer> {
   by_name(db, assigned.filter(it => is_practicing(db, it) and not db.is_walled(it, id)))
 }
 
+// How many matters a lawyer is assigned to, and can work on.
+pub fn workload(db: State, id: Text) -> Int {
+  db.assignments.all().under(id).keys().count(seat => not db.is_walled(id, seat.1))
+}
+
 fn by_name(db: State, ids: [Text]) -> List<Lawyer> {
   var lawyers = ids.map(id => labels.lawyer(db, id))
   text_order.sort_by(edit lawyers, lawyer => lawyer.name)

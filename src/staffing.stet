@@ -1,11 +1,39 @@
 // Assigning lawyers to matters, and withdrawing them.
 import calls { Seen }
+import fields
 import server/backend { Staff, Tx }
+import ./labels { Lawyer }
 import ./matters
 import ./preview { Preview }
 import ./roster
 import ./rows { Assignment, MatterId }
-import ./state { State }
+import ./state { Standing, State }
+
+// `would_close` counts matters, and is none for someone who can't be assigned.
+pub data Candidate { lawyer: Lawyer, standing: Standing, workload: Int, would_close: Int? }
+
+pub Candidate is fields.Fields
+
+// Those who would give up the least come first, and the least busy of those.
+export query candidates(_: Staff, db: State, id: MatterId) -> List<Candidate> {
+  _ = matters.find(db, id)
+  listed = roster.practicing(db).map(lawyer => candidate(db, lawyer, id))
+  listed.sorted_by(it => (it.would_close is none, it.would_close else 0, it.workload))
+}
+
+fn candidate(db: State, lawyer: Lawyer, id: MatterId) -> Candidate {
+  standing = db.standing(lawyer.id, id)
+  Candidate {
+    lawyer,
+    standing,
+    workload: roster.workload(db, lawyer.id),
+    would_close: if standing is :free | :left {
+      preview.would_close(db, lawyer.id, id).size
+    } else {
+      none
+    },
+  }
+}
 
 pub type Proposal = possible(Preview) | refused(reason: Text)
 

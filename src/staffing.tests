@@ -1,7 +1,8 @@
+import test_tabs { css }
 import server/scenarios
-import ./firm { Colleague, Firm, bid, defense, lease }
+import ./firm { Firm, bid, defense, hire, lease }
 import ./labels { Lawyer }
-import ./main { play }
+import ./main { play, table_rows }
 import ./people { invited }
 
 with scenarios
@@ -52,5 +53,61 @@ test "a late withdrawal doesn't undo a newer assignment" {
     scenarios.wait(1m)
     firm.assign(firm.ann, bid)
     expect firm.olga.send(withdrawal) fails e and e.code == "changed_elsewhere"
+  })
+}
+
+// ## Through the page
+
+test "an officer compares lawyers, sees what would close and who would remain, and assigns one"
+    with test_tabs {
+  play(() => {
+    (firm, di, _) = (Firm(), hire("Di"), hire("Ed"))
+    firm.oppose(bid, defense)
+    firm.put_to_work(firm.ann, lease)
+    firm.put_to_work(firm.bo, defense)
+    firm.assign(firm.cy, bid)
+    firm.olga.send(Server.people.set_disabled(di.id, true))
+
+    tab = firm.olga.open_tab("/matters/{bid}")
+    tab.click("Assign a lawyer")
+    expect table_rows(tab) == [
+      "Ed | Available | 0 | 1",
+      "Ann | Available | 1 | 1",
+      "Bo | Walled off | 1 | ",
+      "Cy | Not yet opened | 1 | ",
+    ]
+    tab.click("Bo")
+    expect tab.is_visible("This matter is closed to Bo, who has read the other side.")
+
+    tab.click("Ann")
+    expect tab.texts(css(".closure b")) == ["Bid defense"]
+      and tab.is_visible("2 would remain · needs 1")
+    expect tab.texts(css(".closure dt, .closure dd"))
+      == ["On its team", "Bo", "Could join", "Ed", "At risk", "Cy"]
+    expect tab.count(css(".closure .alert")) == 0
+    tab.click("Assign Ann")
+    expect tab.address() == "/matters/{bid}" and tab.texts(css("#team b")) == ["Ann", "Cy"]
+  })
+}
+
+test "a preview warns of a shortage, and of being assigned to both sides" with test_tabs {
+  play(() => {
+    firm = Firm()
+    firm.oppose(bid, defense)
+    firm.assign(firm.ann, defense)
+    firm.put_to_work(firm.bo, bid)
+    tab = firm.olga.open_tab("/matters/{bid}/assign?lawyer={firm.ann.id}")
+    expect tab.texts(css(".closure .alert"))
+      == ["Ann is assigned here too, and will keep only the side that they open first."]
+
+    // The last free lawyer goes while the preview is on the screen.
+    firm.put_to_work(firm.cy, bid)
+    scenarios.wait(2s)
+    expect tab.is_visible("0 would remain · needs 1")
+      and tab.is_visible("Too few lawyers would remain to staff it.")
+    tab.click("Assign Ann")
+    expect firm.standing(firm.ann, bid) is :free
+    tab.click("Assign Ann")
+    expect firm.standing(firm.ann, bid) is :assigned
   })
 }

@@ -2,6 +2,7 @@
 import calls { CallError }
 import site
 import ./account_screen
+import ./assign_screen
 import ./brief_screen
 import ./desk_screen
 import ./layout { Layout, Lobby }

@@ -24,6 +24,9 @@ view MatterScreen(id: Int) at "/matters/{id}" in Shell {
       <p>{wording.reference(@matter.label)}</p>
     </hgroup>
     <button class="ghost" on.click={@is_editing = true}><Icon name={icons.pencil}/>"Edit"</button>
+    <a class="button primary" href="/matters/{id}/assign">
+      <Icon name={icons.user_plus}/>"Assign a lawyer"
+    </a>
   </header>
   <dl class="stats">
     needed = @matter.details.lawyers_needed

@@ -1,6 +1,6 @@
 // Small pieces that several screens draw.
 import icons { Icon }
-import ../../src/labels { MatterLabel }
+import ../../src/labels { Lawyer, MatterLabel }
 import ../../src/state { Standing }
 import ./wording
 
@@ -10,10 +10,21 @@ pub view MatterName(matter: MatterLabel) {
   </span>
 }
 
+// A line of a `<dl class="name-groups">`. It's left out if there's nobody in it.
+pub view NameGroup(label: Str, lawyers: [Lawyer]) {
+  if not lawyers.is_empty() {
+    <dt>{label}</dt>
+    <dd>
+      for lawyer in lawyers { <span class="name-tag">{lawyer.name}</span> }
+    </dd>
+  }
+}
+
 pub view StandingBadge(standing: Standing) {
   <span class="badge {tone(standing)}">
     match standing {
-      :free | :assigned => <Icon name={icons.mail}/>
+      :free => <Icon name={icons.check}/>
+      :assigned => <Icon name={icons.mail}/>
       :working => <Icon name={icons.book_open}/>
       :left => <Icon name={icons.history}/>
       :walled => <Icon name={icons.brick_wall}/>

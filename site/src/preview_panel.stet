@@ -1,0 +1,73 @@
+// What an assignment would close and who would remain, with the button that makes it.
+import calls
+import router
+import widgets/toasts
+import ../../src/preview { Closure, Preview }
+import ../../src/staffing
+import ./parts { MatterName, NameGroup }
+import ./wording
+
+pub view PreviewPanel(preview: Preview) {
+  live decision = calls.deciding_on(preview)
+  live name = preview.lawyer.name
+
+  <div class="card stack" id="preview">
+    <h2>"If {@name} opens these notes"</h2>
+    if preview.closures.is_empty() {
+      <p>"No more matters would close to them."</p>
+    } else {
+      <p>
+        <strong>{preview.closures.size.with_noun("matter", "matters")}</strong>
+        " would close to them, permanently."
+      </p>
+    }
+    for closure in preview.closures key closure.matter.id {
+      <ClosureCard closure={closure} name={@name}/>
+    }
+    if not preview.already_closed.is_empty() {
+      <p class="muted">"Already closed to them: {wording.titles(preview.already_closed)}."</p>
+    }
+    <button class="primary" on.click={await assign(@decision.seen)}>"Assign {@name}"</button>
+    <small class="muted">
+      "Until they open the notes, you can withdraw them and leave no mark."
+    </small>
+  </div>
+}
+
+fn assign(seen: calls.Seen<Preview>) {
+  await Server.staffing.assign(seen)
+  toasts.show("{seen.value.lawyer.name} has been assigned.", kind: :success)
+  router.push("/matters/{seen.value.matter.id}")
+}
+
+view ClosureCard(closure: Closure, name: Str) {
+  live remaining = closure.on_team.size + closure.free.size
+  live is_short = @remaining < closure.lawyers_needed
+
+  <div class="closure">
+    <div class="row">
+      <MatterName matter={closure.matter}/>
+      <span class="badge end" class.danger={@is_short} class.success={not @is_short}>
+        "{@remaining} would remain · needs {closure.lawyers_needed}"
+      </span>
+    </div>
+    <dl class="name-groups">
+      <NameGroup label="On its team" lawyers={closure.on_team}/>
+      <NameGroup label="Could join" lawyers={closure.free}/>
+      <NameGroup label="At risk" lawyers={closure.at_risk}/>
+    </dl>
+    if not closure.at_risk.is_empty() {
+      <small class="muted">
+        "Those at risk aren't counted. They're assigned to an opposing matter, and could open it at any time."
+      </small>
+    }
+    if closure.loses_place {
+      <p class="alert warning">
+        "{name} is assigned here too, and will keep only the side that they open first."
+      </p>
+    }
+    if @is_short {
+      <p class="alert danger">"Too few lawyers would remain to staff it."</p>
+    }
+  </div>
+}

@@ -1,7 +1,7 @@
 @import "stet/look";
 
 /* Oxblood and warm paper, as on the spine of a law report. */
-@palette { color: #7a2e35; gray: warm; buttons: ink }
+@palette { color: #7a2e35; gray: warm }
 
 :root {
   --radius: 6px;
@@ -9,7 +9,7 @@
 }
 
 h1 { font-size: 1.9rem }
-h2 { font-size: 1.25rem }
+h2 { font: 600 1.35rem/1.25 var(--font-heading) }
 main, dialog { overflow-wrap: anywhere }
 
 /* The frame */
@@ -31,7 +31,9 @@ main, dialog { overflow-wrap: anywhere }
 .sign-in-again::backdrop { background: var(--background) }
 
 /* Shared parts */
-.two-lines b { font-weight: 550 }
+.list > li { flex-wrap: wrap; align-items: center; column-gap: .75rem }
+.list > li > div { flex: 1 1 12rem }
+.list b, .two-lines b { font-weight: 550 }
 .two-lines small { display: block; color: var(--muted-foreground) }
 
 /* A lawyer's screens */
@@ -41,13 +43,11 @@ main, dialog { overflow-wrap: anywhere }
 .tile:hover { border-color: var(--primary-text) }
 .tile b { font: 600 1.25rem var(--font-heading) }
 .seal { display: grid; justify-items: center; gap: 1rem; width: min(36rem, 100%); margin: 2rem auto; padding: 2.25rem min(2.25rem, 5vw); text-align: center; border-top: 4px solid var(--primary-text) }
-.seal > svg { box-sizing: content-box; width: 1.75rem; height: 1.75rem; padding: 1rem; border-radius: 50%; color: var(--background); background: var(--primary-text); outline: 2px dotted var(--primary-text); outline-offset: 3px }
+.seal > * { margin: 0; text-wrap: balance }
+.seal > svg { overflow: visible; box-sizing: content-box; width: 1.75rem; height: 1.75rem; padding: 1rem; border-radius: 50%; color: var(--background); background: var(--primary-text); outline: 2px dotted var(--primary-text); outline-offset: 3px }
 .seal .list { width: 100%; text-align: start; padding-inline: 1rem; border-radius: var(--radius); background: var(--muted) }
 
 /* An officer's screens */
-.ties > li { flex-wrap: wrap }
-.ties > li > div { flex: 1 1 12rem }
-.ties b { font-weight: 550 }
 .ties:empty { display: none }
 .name-groups { display: grid; grid-template-columns: auto minmax(0, 1fr); align-items: baseline; gap: .4rem .75rem; margin: 0 }
 .name-groups:empty { display: none }

@@ -6,6 +6,7 @@ import ./state { State }
 pub data Preview {
   matter: MatterLabel,
   lawyer: Lawyer,
+  has_read: Bool,  // They'd be returning to the matter.
   closures: List<Closure>,
   already_closed: List<MatterLabel>,
 }
@@ -27,6 +28,7 @@ pub fn of(db: State, lawyers: [Lawyer], lawyer: Lawyer, id: MatterId) -> Preview
   Preview {
     matter: labels.matter(db, id),
     lawyer,
+    has_read: db.has_read(lawyer.id, id),
     closures: would_close(db, lawyer.id, id).map(other => closure(db, lawyers, lawyer.id, other)),
     already_closed: labels.matters(db, already_closed),
   }

@@ -111,3 +111,13 @@ test "a preview warns of a shortage, and of being assigned to both sides" with t
     expect firm.standing(firm.ann, bid) is :assigned
   })
 }
+
+test "a preview doesn't promise a clean withdrawal for someone who is returning" with test_tabs {
+  play(() => {
+    firm = Firm()
+    firm.put_to_work(firm.ann, bid)
+    firm.withdraw(firm.ann, bid)
+    tab = firm.olga.open_tab("/matters/{bid}/assign?lawyer={firm.ann.id}")
+    expect tab.screen().contains("read these notes before") and not tab.screen().contains("no mark")
+  })
+}

@@ -18,7 +18,7 @@ test "a matter's page counts only the lawyers who can work on it" with test_tabs
 
     // Ann works on it. She, Di and Flo are available, and it's closed to Bo and Cy.
     tab = firm.olga.open_tab("/matters/{bid}")
-    expect tab.texts(css(".stats dd")) == ["1 of 1", "3", "2"]
+    expect tab.texts(css(".stats dd")) == ["1", "Needs 1", "3", "2"]
     expect tab.texts(css("#team b")) == ["Ann", "Cy", "Ed"]
     expect tab.texts(css("#team .badge"))
       == ["Opened", "Blocked", "No longer practicing", "Not yet opened"]

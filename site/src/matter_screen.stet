@@ -31,8 +31,9 @@ view MatterScreen(id: Int) at "/matters/{id}" in Shell {
   <dl class="stats">
     needed = @matter.details.lawyers_needed
     <div>
-      <dt>"Places filled"</dt>
-      <dd class.warning={@matter.team_size < needed}>"{@matter.team_size} of {needed}"</dd>
+      <dt>"Lawyers on it"</dt>
+      <dd>"{@matter.team_size}"</dd>
+      <dd class.warning={@matter.team_size < needed}>"Needs {needed}"</dd>
     </div>
     <div>
       <dt>"Lawyers it's open to"</dt>

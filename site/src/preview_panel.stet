@@ -29,7 +29,11 @@ pub view PreviewPanel(preview: Preview) {
     }
     <button class="primary" on.click={await assign(@decision.seen)}>"Assign {@name}"</button>
     <small class="muted">
-      "Until they open the notes, you can withdraw them and leave no mark."
+      if preview.has_read {
+        "They've read these notes before, and will have them again at once."
+      } else {
+        "Until they open the notes, you can withdraw them and leave no mark."
+      }
     </small>
   </div>
 }

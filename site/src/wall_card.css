@@ -1,4 +1,5 @@
 .wall { padding: 0; overflow: hidden }
+.wall * { margin-block: 0 }
 .sides { display: grid; grid-template-columns: minmax(0, 1fr) 32px minmax(0, 1fr) }
 .wall-side { display: grid; align-content: start; gap: .75rem; padding: 1rem }
 .wall-side > p a { font: 600 1.1rem var(--font-heading); color: inherit; text-decoration: none }

@@ -2,17 +2,33 @@
 import calls { Seen }
 import server/backend { Staff, Tx }
 import ./account
-import ./labels { MatterLabel }
+import ./labels { Lawyer, MatterLabel }
 import ./matters
+import ./roster
 import ./rows { Conflict, MatterId, Reason, Sides }
 import ./state { State }
 
-pub data Side { matter: MatterLabel }
+pub data Side {
+  matter: MatterLabel,
+  readers: List<Lawyer>,
+  unopened: List<Lawyer>,
+  blocked: List<Lawyer>,
+}
 
 // A conflict as an officer saw it, when they chose to retract it.
 pub data Recorded { sides: Sides, reason: Text, at: Moment }
 
 pub data Wall { conflict: Recorded, officer: Text, near: Side, far: Side, may_retract: Bool }
+
+// Whom a conflict affects: those who have read both of its matters, and those who have read one.
+pub data Impact { read_both: List<Lawyer>, read_near: List<Lawyer>, read_far: List<Lawyer> }
+
+// The newest come first.
+export query list(_: Staff, db: State) -> List<Wall> {
+  walls =
+    db.conflicts.all().to_list().map(((sides, saved)) => wall(db, sides, saved, near_id: sides.0))
+  walls.sorted_by(it => it.conflict.at).reversed()
+}
 
 // A matter's conflicts, with that matter as the near side of each.
 export query around(_: Staff, db: State, id: MatterId) -> List<Wall> {
@@ -30,7 +46,15 @@ fn wall(db: State, sides: Sides, saved: Conflict, near_id: MatterId) -> Wall {
   }
 }
 
-fn side(db: State, id: MatterId) -> Side { Side { matter: labels.matter(db, id) } }
+fn side(db: State, id: MatterId) -> Side {
+  readers = roster.readers(db, id)
+  Side {
+    matter: labels.matter(db, id),
+    readers: readers.filter(it => not db.is_walled(it.id, id)),
+    unopened: roster.assigned(db, id).filter(it => db.standing(it.id, id) is :assigned),
+    blocked: readers.filter(it => db.is_walled(it.id, id)),
+  }
+}
 
 fn may_retract(db: State, sides: Sides) -> Bool { db.is_unread(sides.0) and db.is_unread(sides.1) }
 
@@ -41,6 +65,20 @@ export query candidates(_: Staff, db: State, id: MatterId) -> List<MatterLabel> 
   labels.matters(db, others)
 }
 
+export query impact_of(_: Staff, db: State, id: MatterId, other_id: MatterId) -> Impact {
+  impact(db, id, other_id)
+}
+
+fn impact(db: State, near_id: MatterId, far_id: MatterId) -> Impact {
+  Impact {
+    read_both: roster.readers(db, near_id).filter(it => db.has_read(it.id, far_id)),
+    read_near: roster.readers(db, near_id).filter(it => not db.has_read(it.id, far_id)),
+    read_far: roster.readers(db, far_id).filter(it => not db.has_read(it.id, near_id)),
+  }
+}
+
+// A conflict is a fact whomever it blocks, so an outdated screen doesn't hold up its wall. This
+// returns those whom it did block.
 export mutation record(
   _: Staff,
   edit db: State,
@@ -48,7 +86,7 @@ export mutation record(
   id: MatterId,
   other_id: MatterId,
   reason: Reason,
-) {
+) -> List<Lawyer> {
   _ = matters.find(db, id)
   _ = matters.find(db, other_id)
   if id == other_id { fail calls.invalid("A matter can't oppose itself.") }
@@ -57,6 +95,7 @@ export mutation record(
   }
 
   db.conflicts.insert((id, other_id), Conflict { reason, officer_id: tx.user_id, at: tx.now })
+  impact(db, id, other_id).read_both
 }
 
 // For a conflict that was recorded by mistake.

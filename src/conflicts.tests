@@ -51,3 +51,55 @@ test "a late retraction doesn't undo a conflict that has been recorded again" {
     expect firm.olga.send(retraction) fails e and e.code == "changed_elsewhere"
   })
 }
+
+// Ann has read both the bid and the defense, Bo the bid, and Cy is assigned to both.
+fn tangled_firm() -> Firm {
+  firm = Firm()
+  for id in [bid, defense] {
+    firm.put_to_work(firm.ann, id)
+    firm.assign(firm.cy, id)
+  }
+
+  firm.put_to_work(firm.bo, bid)
+  firm.withdraw(firm.bo, bid)
+  firm
+}
+
+test "before recording a conflict, an officer sees whom it will block and wall off" with test_tabs {
+  play(() => {
+    tab = tangled_firm().olga.open_tab("/matters/{bid}")
+    tab.click("Record a conflict")
+    tab.type("Opposing matter", "1002")
+    tab.click(css("[role=option]"))
+    expect tab.texts(css("dialog .alert")) == [
+      "Ann will be blocked from both matters, having read both.",
+      "“Bid defense” will close to Bo.",
+    ]
+
+    tab.type("Reason, which only officers see", "Acme is bidding for Birch.")
+    tab.click("Record conflict")
+    expect tab.has_text(css(".toast"), "It blocks Ann.")
+  })
+}
+
+test "a wall shows who is on each side, and is permanent once one has been read" with test_tabs {
+  play(() => {
+    firm = tangled_firm()
+    firm.oppose(defense, bid)
+    tab = firm.olga.open_tab("/walls")
+    expect tab.texts(css(".wall-side:first-child dt, .wall-side:first-child dd"))
+      == ["Not yet opened", "Cy", "Blocked", "Ann"]
+    expect tab.texts(css(".wall-side:last-child dt, .wall-side:last-child dd"))
+      == ["Read by", "Bo", "Not yet opened", "Cy", "Blocked", "Ann"]
+
+    firm.oppose(lease, defense)
+    tab.reload()
+    expect tab.texts(css(".wall footer > :last-child")) == ["Permanent", "Permanent"]
+    tab.type("Search the walls", "cedar")
+    expect tab.texts(css(".wall-side > p a")) == ["Dock lease", "Bid defense"]
+    for wall in firm.olga.send(Server.conflicts.list()) {
+      expect firm.olga.send(Server.conflicts.retract(Seen.of(wall.conflict))) fails e
+        and e.message.contains("permanent")
+    }
+  })
+}

@@ -44,7 +44,7 @@ pub fn Firm.list(self, title: Title, client: ClientName) -> MatterId {
 }
 
 pub fn Firm.oppose(self, id: MatterId, other_id: MatterId) {
-  @olga.send(Server.conflicts.record(id, other_id, "They're on opposite sides."))
+  _ = @olga.send(Server.conflicts.record(id, other_id, "They're on opposite sides."))
 }
 
 pub fn Firm.preview(self, lawyer: Colleague, id: MatterId) -> Preview {

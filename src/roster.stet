@@ -20,10 +20,18 @@ pub fn everyone(db: State) -> List<Lawyer> { by_name(db, db.profiles.all().keys(
 
 pub fn practicing(db: State) -> List<Lawyer> { everyone(db).filter(it => is_practicing(db, it.id)) }
 
+pub fn assigned(db: State, id: MatterId) -> List<Lawyer> {
+  by_name(db, db.assignments.all_with_key(it => it.matter, id).keys().map(seat => seat.0))
+}
+
 // Those who are assigned to a matter, and can work on it.
 pub fn team(db: State, id: MatterId) -> List<Lawyer> {
-  assigned = db.assignments.all_with_key(it => it.matter, id).keys().map(seat => seat.0)
-  by_name(db, assigned.filter(it => is_practicing(db, it) and not db.is_walled(it, id)))
+  assigned(db, id).filter(it => is_practicing(db, it.id) and not db.is_walled(it.id, id))
+}
+
+// Everyone who has ever opened a matter, even if they've left it or the firm.
+pub fn readers(db: State, id: MatterId) -> List<Lawyer> {
+  by_name(db, db.readings.all_with_key(it => it.matter, id).keys().map(seat => seat.0))
 }
 
 // How many matters a lawyer is assigned to, and can work on.

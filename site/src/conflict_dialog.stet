@@ -3,8 +3,8 @@ import text_search
 import widgets/combobox { Combobox }
 import widgets/dialog { Dialog }
 import widgets/toasts
-import ../../src/conflicts
-import ../../src/labels { MatterLabel }
+import ../../src/conflicts { Impact }
+import ../../src/labels { Lawyer, MatterLabel }
 import ./layout { Field }
 import ./wording
 
@@ -49,10 +49,12 @@ view MatterPicker(id: Int, on.pick: MatterLabel) {
 }
 
 view ConflictForm(matter: MatterLabel, other: MatterLabel, on.back, on.close) {
+  live impact = Server.conflicts.impact_of(matter.id, other.id)
+
   <form
     on.submit={
-      await Server.conflicts.record(matter.id, other.id, form)
-      toasts.show("The conflict has been recorded.", kind: :success)
+      blocked = await Server.conflicts.record(matter.id, other.id, form)
+      announce(blocked)
       on.close()
     }
   >
@@ -62,10 +64,44 @@ view ConflictForm(matter: MatterLabel, other: MatterLabel, on.back, on.close) {
       <strong>{other.title}</strong>
       " ({other.client})."
     </p>
+    if @impact is some(impact) {
+      <Consequences impact={impact} near={matter} far={other}/>
+    }
     <Field label="Reason, which only officers see" name="reason" required autofocus/>
     <footer>
       <button type="button" on.click={on.back()}>"Back"</button>
       <button class="primary">"Record conflict"</button>
     </footer>
   </form>
+}
+
+view Consequences(impact: Impact, near: MatterLabel, far: MatterLabel) {
+  if not impact.read_both.is_empty() {
+    <p class="alert danger">
+      "{wording.names(impact.read_both)} will be blocked from both matters, having read both."
+    </p>
+  }
+  if not impact.read_near.is_empty() {
+    <p class="alert warning">"“{far.title}” will close to {wording.names(impact.read_near)}."</p>
+  }
+  if not impact.read_far.is_empty() {
+    <p class="alert warning">"“{near.title}” will close to {wording.names(impact.read_far)}."</p>
+  }
+  if (impact.read_both + impact.read_near + impact.read_far).is_empty() {
+    <p class="muted">"Nobody has read either side. You can retract this until someone does."</p>
+  } else {
+    <p><strong>"This can't be undone."</strong></p>
+  }
+}
+
+fn announce(blocked: [Lawyer]) {
+  if blocked.is_empty() {
+    toasts.show("The conflict has been recorded.", kind: :success)
+  } else {
+    toasts.show(
+      "The conflict has been recorded. It blocks {wording.names(blocked)}.",
+      kind: :warning,
+      duration: 0s,
+    )
+  }
 }

@@ -40,6 +40,9 @@ pub view Shell(children: view()) in Layout {
           <a href="/matters" aria-current={current("matters")}>
             <Icon name={icons.briefcase}/>"Matters"
           </a>
+          <a href="/walls" aria-current={current("walls")}>
+            <Icon name={icons.brick_wall}/>"Walls"
+          </a>
           <a href="/people" aria-current={current("people")}><Icon name={icons.users}/>"People"</a>
         }
       </nav>

@@ -11,10 +11,10 @@ pub view MatterName(matter: MatterLabel) {
 }
 
 // A line of a `<dl class="name-groups">`. It's left out if there's nobody in it.
-pub view NameGroup(label: Str, lawyers: [Lawyer]) {
+pub view NameGroup(label: Str, lawyers: [Lawyer], ...dd) {
   if not lawyers.is_empty() {
     <dt>{label}</dt>
-    <dd>
+    <dd ...>
       for lawyer in lawyers { <span class="name-tag">{lawyer.name}</span> }
     </dd>
   }

@@ -4,6 +4,7 @@ import locale
 import widgets/dialog
 import widgets/toasts
 import ../../src/conflicts { Side, Wall }
+import ./parts { NameGroup }
 import ./wording
 
 pub view WallCard(wall: Wall) {
@@ -63,5 +64,10 @@ view WallSide(side: Side) {
       <a href="/matters/{side.matter.id}">{side.matter.title}</a>
       <small>{wording.reference(side.matter)}</small>
     </p>
+    <dl class="name-groups">
+      <NameGroup label="Read by" lawyers={side.readers}/>
+      <NameGroup label="Not yet opened" lawyers={side.unopened}/>
+      <NameGroup label="Blocked" lawyers={side.blocked} class="danger"/>
+    </dl>
   </div>
 }

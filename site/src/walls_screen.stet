@@ -1,0 +1,41 @@
+// Every conflict in the firm, with the lawyers on each side of it.
+import text_search
+import ../../src/conflicts { Side }
+import ./layout { Shell }
+import ./wall_card { WallCard }
+
+const page_size = 20
+
+view WallsScreen() at "/walls" in Shell {
+  live walls = await Server.conflicts.list()
+  var search = ""
+  var limit = page_size
+  live found = @walls.filter(wall => mentions(wall.near, @search) or mentions(wall.far, @search))
+
+  <title>"Walls"</title>
+  <header>
+    <hgroup>
+      <h1>"Walls"</h1><p>"Every recorded conflict, and who stands on each side of it."</p>
+    </hgroup>
+  </header>
+  if @walls.is_empty() {
+    <p class="empty">"No conflicts have been recorded. Record one from a matter's page."</p>
+  } else {
+    <input
+      type="search"
+      aria-label="Search the walls"
+      placeholder="Search by matter, client or lawyer"
+      value={edit @search}
+    />
+    if @found.is_empty() { <p class="empty">"No wall matches that."</p> }
+  }
+  for wall in @found[..min(@found.size, @limit)] key wall.conflict.sides { <WallCard wall={wall}/> }
+  if @found.size > @limit {
+    <button on.click={@limit += page_size}>"Show more"</button>
+  }
+}
+
+fn mentions(side: Side, search: Str) -> Bool {
+  names = (side.readers + side.unopened + side.blocked).map(it => it.name).join(" ")
+  text_search.contains("{side.matter.title} {side.matter.client} {side.matter.id} {names}", search)
+}

@@ -2,6 +2,7 @@
 import calls { Edit }
 import fields
 import server/backend { Staff }
+import ./archive { Filing }
 import ./labels { MatterLabel }
 import ./roster
 import ./rows { ClientName, Matter, MatterId, TeamSize, Title }
@@ -11,7 +12,17 @@ const first_number = 1001
 
 pub data Details { title: Title, client: ClientName, lawyers_needed: TeamSize = 1 }
 
-pub data ListedMatter { matter: MatterLabel, lawyers_needed: Int }
+pub type Status = staffed | short | archived
+
+pub Status is fields.Fields
+
+pub data ListedMatter {
+  matter: MatterLabel,
+  status: Status,
+  team_size: Int,
+  lawyers_needed: Int,
+  conflicts: Int,
+}
 
 pub ListedMatter is fields.Fields
 
@@ -19,6 +30,7 @@ pub ListedMatter is fields.Fields
 pub data MatterFile {
   label: MatterLabel,
   details: Details,
+  filing: Filing,
   team_size: Int,
   available: Int,
   closed_to: Int,
@@ -34,10 +46,25 @@ pub fn find(db: State, id: MatterId) -> Matter {
 
 // The newest come first.
 export query list(_: Staff, db: State) -> List<ListedMatter> {
-  db.matters.all().reversed().to_list().map(((id, saved)) => ListedMatter {
+  db.matters.all().reversed().keys().map(id => listed(db, id))
+}
+
+pub fn listed(db: State, id: MatterId) -> ListedMatter {
+  Matter { lawyers_needed, is_archived, .. } = db.matter(id)
+  team_size = roster.team(db, id).size
+  ListedMatter {
     matter: labels.matter(db, id),
-    lawyers_needed: saved.lawyers_needed,
-  })
+    status: if is_archived {
+      :archived
+    } else if team_size < lawyers_needed {
+      :short
+    } else {
+      :staffed
+    },
+    team_size,
+    lawyers_needed,
+    conflicts: db.opponents(id).size,
+  }
 }
 
 export query one(_: Staff, db: State, id: MatterId) -> MatterFile {
@@ -47,6 +74,7 @@ export query one(_: Staff, db: State, id: MatterId) -> MatterFile {
   MatterFile {
     label: labels.matter(db, id),
     details: Details.of(saved),
+    filing: archive.filing(db, id),
     team_size: roster.team(db, id).size,
     available: lawyers.size - closed_to,
     closed_to,
@@ -62,7 +90,7 @@ export mutation add(_: Staff, edit db: State, details: Details) -> MatterId {
 
 export mutation update(_: Staff, edit db: State, id: MatterId, change: Edit<Details>) -> Details {
   Details { title, client, lawyers_needed } = change.over(Details.of(find(db, id)))
-  edited = Matter { title, client, lawyers_needed }
+  edited = Matter { ..db.matter(id), title, client, lawyers_needed }
   db.matters.put(id, edited)
   Details.of(edited)
 }

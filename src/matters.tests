@@ -1,8 +1,8 @@
 import test_tabs { css }
 import server/scenarios
 import ./account { signed_in }
-import ./firm { Firm, bid }
-import ./main { play }
+import ./firm { Firm, bid, defense, lease }
+import ./main { play, table_rows }
 
 with scenarios
 
@@ -10,7 +10,7 @@ test "an officer lists matters, which are numbered in turn" with test_tabs {
   play(() => {
     tab = signed_in("admin").open_tab("/matters")
     expect tab.is_visible("No matters have been listed yet.")
-    for (title, client) in [("Takeover bid", "Acme"), ("Bid defence", "Birch")] {
+    for (title, client) in [("Takeover bid", "Acme"), ("Bid defense", "Birch")] {
       tab.click("New matter")
       tab.type("Title", title)
       tab.type("Client's name", client)
@@ -20,8 +20,10 @@ test "an officer lists matters, which are numbered in turn" with test_tabs {
       tab.click("Matters")
     }
 
-    expect tab.texts(css("tbody td"))
-      == ["Bid defence", "Birch", "1002", "2", "Takeover bid", "Acme", "1001", "2"]
+    expect table_rows(tab) == [
+      "Bid defense | Birch | 1002 | 0 | 0 | 2 | Needs lawyers",
+      "Takeover bid | Acme | 1001 | 0 | 0 | 2 | Needs lawyers",
+    ]
   })
 }
 
@@ -58,5 +60,28 @@ test "an address with a wrong number says so" with test_tabs {
     expect signed_in("admin")
       .open_tab("/matters/7")
       .is_visible("There's no matter with that number.")
+  })
+}
+
+test "the list doesn't count a lawyer who is walled off, and an edit doesn't restore a matter"
+    with test_tabs {
+  play(() => {
+    firm = Firm()
+    firm.oppose(bid, defense)
+    firm.oppose(lease, bid)
+    firm.assign(firm.ann, defense)
+    firm.put_to_work(firm.ann, bid)
+    MatterFile { filing, details, .. } = firm.olga.send(Server.matters.one(lease))
+    firm.olga.send(Server.archive.put_away(calls.Seen.of(filing)))
+    _ = firm.olga.send(Server.matters.update(lease, Edit.of(details, Details {
+      ..details,
+      title: "Old lease",
+    })))
+
+    expect table_rows(firm.olga.open_tab("/matters")) == [
+      "Old lease | Cedar | 1003 | 1 | 0 | 1 | Archived",
+      "Bid defense | Birch | 1002 | 1 | 0 | 1 | Needs lawyers",
+      "Takeover bid | Acme | 1001 | 2 | 1 | 1 | Staffed",
+    ]
   })
 }

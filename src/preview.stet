@@ -15,6 +15,7 @@ pub data Preview {
 // lists.
 pub data Closure {
   matter: MatterLabel,
+  is_archived: Bool,
   lawyers_needed: Int,
   loses_place: Bool,  // The lawyer is assigned to this one too.
   on_team: List<Lawyer>,
@@ -48,6 +49,7 @@ fn closure(db: State, lawyers: [Lawyer], lawyer_id: Text, id: MatterId) -> Closu
   safe = remaining.filter(it => not db.is_assigned_against(it.id, id))
   Closure {
     matter: labels.matter(db, id),
+    is_archived: db.matter(id).is_archived,
     lawyers_needed: db.matter(id).lawyers_needed,
     loses_place: db.is_assigned(lawyer_id, id),
     on_team: safe.filter(it => db.is_assigned(it.id, id)),

@@ -3,6 +3,7 @@ import server/backend
 import server/http
 import ./account
 import ./account_mail
+import ./archive
 import ./conflicts
 import ./desk
 import ./matters
@@ -22,6 +23,7 @@ pub fn config() -> http.Config {
 // A file's add_routes serves its queries and mutations.
 pub fn add(edit router: backend.Router) {
   account.add_routes(edit router)
+  archive.add_routes(edit router)
   conflicts.add_routes(edit router)
   desk.add_routes(edit router)
   matters.add_routes(edit router)

@@ -17,7 +17,12 @@ pub type ClientName = Text
 
 pub type TeamSize = Int where 1 <= it <= 99, "Enter a number from 1 to 99."
 
-pub data Matter { title: Title, client: ClientName, lawyers_needed: TeamSize }
+pub data Matter {
+  title: Title,
+  client: ClientName,
+  lawyers_needed: TeamSize,
+  is_archived: Bool = false,
+}
 
 pub type Reason = Text
   where not it.is_blank() and it.char_count() <= 300, "Give a reason of up to 300 characters."

@@ -45,7 +45,10 @@ export query propose(_: Staff, db: State, id: MatterId, lawyer_id: Text) -> Prop
 fn checked_preview(db: State, lawyer_id: Text, id: MatterId) -> Preview {
   claim if succeeds { not db.is_walled(lawyer_id, id) }
 
-  _ = matters.find(db, id)
+  if matters.find(db, id).is_archived {
+    fail calls.invalid("This matter has been archived. Restore it to assign someone.")
+  }
+
   lawyers = roster.practicing(db)
   lawyer = lawyers.first_where(it => it.id == lawyer_id)
     else fail calls.invalid("Only a lawyer who is with the firm can be assigned.")

@@ -1,8 +1,11 @@
 // One matter, as an officer sees it.
+import calls
 import icons { Icon }
+import widgets/dialog
+import ../../src/archive { Filing }
 import ../../src/conflicts { Wall }
 import ../../src/labels { MatterLabel }
-import ../../src/matters
+import ../../src/matters { MatterFile }
 import ../../src/ties
 import ./conflict_dialog { ConflictDialog }
 import ./layout { Shell }
@@ -24,23 +27,24 @@ view MatterScreen(id: Int) at "/matters/{id}" in Shell {
       <p>{wording.reference(@matter.label)}</p>
     </hgroup>
     <button class="ghost" on.click={@is_editing = true}><Icon name={icons.pencil}/>"Edit"</button>
-    <a class="button primary" href="/matters/{id}/assign">
-      <Icon name={icons.user_plus}/>"Assign a lawyer"
-    </a>
+    if @matter.filing.is_archived {
+      <button on.click={await Server.archive.restore(id)}>
+        <Icon name={icons.archive_restore}/>"Restore"
+      </button>
+    } else {
+      <ArchiveButton filing={@matter.filing}/>
+      <a class="button primary" href="/matters/{id}/assign">
+        <Icon name={icons.user_plus}/>"Assign a lawyer"
+      </a>
+    }
   </header>
-  <dl class="stats">
-    needed = @matter.details.lawyers_needed
-    <div>
-      <dt>"Lawyers on it"</dt>
-      <dd>"{@matter.team_size}"</dd>
-      <dd class.warning={@matter.team_size < needed}>"Needs {needed}"</dd>
-    </div>
-    <div>
-      <dt>"Lawyers it's open to"</dt>
-      <dd class.danger={@matter.available < needed}>"{@matter.available}"</dd>
-    </div>
-    <div><dt>"Lawyers it's closed to"</dt><dd>"{@matter.closed_to}"</dd></div>
-  </dl>
+  if @matter.filing.is_archived {
+    <p class="alert">
+      "This matter is archived. Nobody can open its notes, and its walls still stand."
+    </p>
+  } else {
+    <Figures matter={@matter}/>
+  }
   <section>
     <header><h2>"Team"</h2></header>
     <TieList
@@ -61,6 +65,41 @@ view MatterScreen(id: Int) at "/matters/{id}" in Shell {
   if @is_editing {
     <EditMatterDialog id={id} details={@matter.details} on.close={@is_editing = false}/>
   }
+}
+
+view Figures(matter: MatterFile) {
+  <dl class="stats">
+    needed = matter.details.lawyers_needed
+    <div>
+      <dt>"Lawyers on it"</dt>
+      <dd>"{matter.team_size}"</dd>
+      <dd class.warning={matter.team_size < needed}>"Needs {needed}"</dd>
+    </div>
+    <div>
+      <dt>"Lawyers it's open to"</dt>
+      <dd class.danger={matter.available < needed}>"{matter.available}"</dd>
+    </div>
+    <div><dt>"Lawyers it's closed to"</dt><dd>"{matter.closed_to}"</dd></div>
+  </dl>
+}
+
+view ArchiveButton(filing: Filing) {
+  live decision = calls.deciding_on(filing)
+
+  action put_away() {
+    skip if running
+
+    var detail = "Its notes and its walls are kept."
+    if not filing.assigned.is_empty() {
+      detail.add(" This withdraws {wording.names(filing.assigned)}.")
+    }
+
+    if await dialog.confirm("Archive this matter?", detail, accept: "Archive it") {
+      await Server.archive.put_away(@decision.seen)
+    }
+  }
+
+  <button class="ghost" on.click={put_away()}><Icon name={icons.archive}/>"Archive"</button>
 }
 
 view Conflicts(matter: MatterLabel, walls: [Wall]) {

@@ -22,7 +22,11 @@ pub view PreviewPanel(preview: Preview) {
       </p>
     }
     for closure in preview.closures key closure.matter.id {
-      <ClosureCard closure={closure} name={@name}/>
+      if closure.is_archived {
+        <ArchivedClosure closure={closure}/>
+      } else {
+        <ClosureCard closure={closure} name={@name}/>
+      }
     }
     if not preview.already_closed.is_empty() {
       <p class="muted">"Already closed to them: {wording.titles(preview.already_closed)}."</p>
@@ -42,6 +46,15 @@ fn assign(seen: calls.Seen<Preview>) {
   await Server.staffing.assign(seen)
   toasts.show("{seen.value.lawyer.name} has been assigned.", kind: :success)
   router.push("/matters/{seen.value.matter.id}")
+}
+
+// Nobody needs to remain for a matter that's finished.
+view ArchivedClosure(closure: Closure) {
+  <div class="closure">
+    <div class="row">
+      <MatterName matter={closure.matter}/><span class="badge end">"Archived"</span>
+    </div>
+  </div>
 }
 
 view ClosureCard(closure: Closure, name: Str) {

@@ -1,0 +1,29 @@
+// Putting a finished matter away. Its conflicts and its readers stay, so its walls do too.
+import calls { Seen }
+import server/backend { Staff }
+import ./labels { Lawyer }
+import ./matters
+import ./roster
+import ./rows { Matter, MatterId }
+import ./state { State }
+
+// A matter as an officer saw it, when they chose to archive it.
+pub data Filing { id: MatterId, is_archived: Bool, assigned: List<Lawyer> }
+
+pub fn filing(db: State, id: MatterId) -> Filing {
+  Filing { id, is_archived: matters.find(db, id).is_archived, assigned: roster.assigned(db, id) }
+}
+
+export mutation put_away(_: Staff, edit db: State, seen: Seen<Filing>) {
+  id = seen.value.id
+  current = filing(db, id)
+  seen.check_unchanged(current)
+  for lawyer in current.assigned { db.assignments.remove((lawyer.id, id)) }
+  db.matters.put(id, Matter { ..db.matter(id), is_archived: true })
+}
+
+export mutation restore(_: Staff, edit db: State, id: MatterId) {
+  saved = matters.find(db, id)
+  if not saved.is_archived { return }
+  db.matters.put(id, Matter { ..saved, is_archived: false })
+}

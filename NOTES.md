@@ -38,3 +38,4 @@ Each has the answer that the app gives today.
 - An assignment that closes to its lawyer stays listed until an officer withdraws it. It gives no access, and doesn't count toward the team.
 - Matters are numbered from 1001, and are never deleted. Archiving one withdraws its team and keeps its notes and its walls. Restoring it doesn't bring the team back.
 - Recording a conflict is never held up by an outdated screen. The officer is told afterward whom it blocked.
+- The audit trail records the first time that each lawyer opens a matter, and not later visits. It holds nothing of what the notes say.

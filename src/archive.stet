@@ -1,10 +1,11 @@
 // Putting a finished matter away. Its conflicts and its readers stay, so its walls do too.
 import calls { Seen }
-import server/backend { Staff }
+import server/backend { Staff, Tx }
 import ./labels { Lawyer }
 import ./matters
 import ./roster
 import ./rows { Matter, MatterId }
+import ./staffing
 import ./state { State }
 
 // A matter as an officer saw it, when they chose to archive it.
@@ -14,16 +15,18 @@ pub fn filing(db: State, id: MatterId) -> Filing {
   Filing { id, is_archived: matters.find(db, id).is_archived, assigned: roster.assigned(db, id) }
 }
 
-export mutation put_away(_: Staff, edit db: State, seen: Seen<Filing>) {
+export mutation put_away(_: Staff, edit db: State, edit tx: Tx, seen: Seen<Filing>) {
   id = seen.value.id
   current = filing(db, id)
   seen.check_unchanged(current)
-  for lawyer in current.assigned { db.assignments.remove((lawyer.id, id)) }
+  for lawyer in current.assigned { staffing.release(edit db, tx, lawyer.id, id) }
   db.matters.put(id, Matter { ..db.matter(id), is_archived: true })
+  db.log(tx, :archived(id))
 }
 
-export mutation restore(_: Staff, edit db: State, id: MatterId) {
+export mutation restore(_: Staff, edit db: State, edit tx: Tx, id: MatterId) {
   saved = matters.find(db, id)
   if not saved.is_archived { return }
   db.matters.put(id, Matter { ..saved, is_archived: false })
+  db.log(tx, :restored(id))
 }

@@ -94,12 +94,16 @@ export mutation record(
     fail calls.invalid("That conflict has already been recorded.")
   }
 
-  db.conflicts.insert((id, other_id), Conflict { reason, officer_id: tx.user_id, at: tx.now })
-  impact(db, id, other_id).read_both
+  sides = (id, other_id)
+  db.conflicts.insert(sides, Conflict { reason, officer_id: tx.user_id, at: tx.now })
+  db.log(tx, :recorded(sides, reason))
+  blocked = impact(db, id, other_id).read_both
+  for lawyer in blocked { db.log(tx, :blocked(lawyer.id, sides)) }
+  blocked
 }
 
 // For a conflict that was recorded by mistake.
-export mutation retract(_: Staff, edit db: State, seen: Seen<Recorded>) {
+export mutation retract(_: Staff, edit db: State, edit tx: Tx, seen: Seen<Recorded>) {
   sides = seen.value.sides
   saved =
     db.conflicts.get(sides) else fail calls.not_found("That conflict has already been retracted.")
@@ -109,4 +113,5 @@ export mutation retract(_: Staff, edit db: State, seen: Seen<Recorded>) {
   }
 
   db.conflicts.remove(sides)
+  db.log(tx, :retracted(sides))
 }

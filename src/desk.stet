@@ -68,4 +68,6 @@ export mutation open(edit db: State, edit tx: Tx, seen: Seen<Warning>) {
     "What this would close to you has just changed. Look again before you open it.",
   )
   db.readings.insert((caller.id, id), Reading { at: tx.now })
+  assignment = db.assignments.get((caller.id, id)) else panic("check_may_open has found it")
+  db.log(tx, :opened(id, assignment.officer_id))
 }

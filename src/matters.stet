@@ -1,7 +1,7 @@
 // The firm's matters, as an officer lists them.
 import calls { Edit }
 import fields
-import server/backend { Staff }
+import server/backend { Staff, Tx }
 import ./archive { Filing }
 import ./labels { MatterLabel }
 import ./roster
@@ -81,16 +81,28 @@ export query one(_: Staff, db: State, id: MatterId) -> MatterFile {
   }
 }
 
-export mutation add(_: Staff, edit db: State, details: Details) -> MatterId {
+export mutation add(_: Staff, edit db: State, edit tx: Tx, details: Details) -> MatterId {
   Details { title, client, lawyers_needed } = details
   id = first_number + db.matters.size()
   db.matters.insert(id, Matter { title, client, lawyers_needed })
+  db.log(tx, :listed(id))
   id
 }
 
-export mutation update(_: Staff, edit db: State, id: MatterId, change: Edit<Details>) -> Details {
-  Details { title, client, lawyers_needed } = change.over(Details.of(find(db, id)))
-  edited = Matter { ..db.matter(id), title, client, lawyers_needed }
+export mutation update(
+  _: Staff,
+  edit db: State,
+  edit tx: Tx,
+  id: MatterId,
+  change: Edit<Details>,
+) -> Details {
+  saved = find(db, id)
+  Details { title, client, lawyers_needed } = change.over(Details.of(saved))
+  edited = Matter { ..saved, title, client, lawyers_needed }
   db.matters.put(id, edited)
+  if title != saved.title or client != saved.client {
+    db.log(tx, :renamed(id, saved.title, saved.client))
+  }
+
   Details.of(edited)
 }

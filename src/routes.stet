@@ -1,6 +1,7 @@
 // The server's routes.
 import server/backend
 import server/http
+import server/verbs { Verbs }
 import ./account
 import ./account_mail
 import ./archive
@@ -13,6 +14,7 @@ import ./reset
 import ./staffing
 import ./state { database }
 import ./ties
+import ./trail
 
 pub fn config() -> http.Config {
   http.Config {
@@ -32,6 +34,8 @@ pub fn add(edit router: backend.Router) {
   reset.add_routes(edit router)
   staffing.add_routes(edit router)
   ties.add_routes(edit router)
+  trail.add_routes(edit router)
+  router.read("GET /audit-trail.csv", trail.download)
   backend.add_sign_out(edit router, database)
   router.background(() => account_mail.send_links(database))
 }

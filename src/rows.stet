@@ -47,3 +47,18 @@ pub type NoteText = Text
 pub type NoteKey = (MatterId, Text, Text)
 
 pub data Note { text: NoteText, at: Moment, is_edited: Bool = false }
+
+// There's no event for an assignment that's still unread, since that has to leave no mark.
+pub type Event =
+  | listed(id: MatterId)
+  | renamed(id: MatterId, old_title: Text, old_client: Text)
+  | archived(id: MatterId)
+  | restored(id: MatterId)
+  | recorded(sides: Sides, reason: Text)
+  | retracted(sides: Sides)
+  | blocked(lawyer_id: Text, sides: Sides)
+  | opened(id: MatterId, assigned_by: Text)
+  | withdrew(lawyer_id: Text, id: MatterId)
+  | reassigned(lawyer_id: Text, id: MatterId)
+
+pub data Entry { at: Moment, actor_id: Text, event: Event }

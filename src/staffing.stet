@@ -71,6 +71,7 @@ export mutation assign(_: Staff, edit db: State, edit tx: Tx, seen: Seen<Preview
     "This preview has just changed. Look it over, and then assign again.",
   )
   db.assignments.insert((lawyer_id, id), Assignment { officer_id: tx.user_id, at: tx.now })
+  if db.has_read(lawyer_id, id) { db.log(tx, :reassigned(lawyer_id, id)) }
 }
 
 // An assignment as an officer saw it, when they chose to withdraw it. Whether it had been read
@@ -82,7 +83,7 @@ pub fn place(db: State, lawyer_id: Text, id: MatterId) -> Place? {
   Place { lawyer_id, matter_id: id, assigned_at: saved.at, is_read: db.has_read(lawyer_id, id) }
 }
 
-export mutation withdraw(_: Staff, edit db: State, seen: Seen<Place>) {
+export mutation withdraw(_: Staff, edit db: State, edit tx: Tx, seen: Seen<Place>) {
   Place { lawyer_id, matter_id, .. } = seen.value
   current =
     place(db, lawyer_id, matter_id) else fail calls.not_found("They've already been withdrawn.")
@@ -93,5 +94,10 @@ export mutation withdraw(_: Staff, edit db: State, seen: Seen<Place>) {
   }
 
   seen.check_unchanged(current)
-  db.assignments.remove((lawyer_id, matter_id))
+  release(edit db, tx, lawyer_id, matter_id)
+}
+
+pub fn release(edit db: State, tx: Tx, lawyer_id: Text, id: MatterId) {
+  db.assignments.remove((lawyer_id, id))
+  if db.has_read(lawyer_id, id) { db.log(tx, :withdrew(lawyer_id, id)) }
 }

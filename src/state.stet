@@ -8,7 +8,8 @@ import server/saved_state
 import server/store
 import ./roles { Role }
 import ./rows {
-  Assignment, Conflict, Matter, MatterId, Note, NoteKey, Profile, Reading, Seat, Sides,
+  Assignment, Conflict, Entry, Event, Matter, MatterId, Note, NoteKey, Profile, Reading, Seat,
+  Sides,
 }
 
 pub type State {
@@ -18,6 +19,7 @@ pub type State {
   pub assignments: store.Table<Seat, Assignment, store.InMemory, AssignmentIndexes> = store.Table(),
   pub readings: store.Table<Seat, Reading, store.InMemory, ReadingIndexes> = store.Table(),
   pub notes: store.Table<NoteKey, Private<Note>> = store.Table(),
+  pub trail: store.Table<Int, Entry> = store.Table(),  // numbered from 1
 }
 
 pub State is store.Tables
@@ -25,6 +27,10 @@ pub State is store.Tables
 // For an id that came from a saved row. `matters.find` is for one that came from a caller.
 pub fn State.matter(self, id: MatterId) -> Matter {
   @matters.get(id) else panic("a matter is never removed")
+}
+
+pub fn State.log(edit self, tx: saved_state.Tx, take event: Event) {
+  @trail.insert(@trail.size() + 1, Entry { at: tx.now, actor_id: tx.user_id, event })
 }
 
 pub data ConflictIndexes { side: store.Index<MatterId> }
@@ -67,7 +73,7 @@ pub State is saved_state.Stored {
   // These run after every change, and nothing is saved if one is broken. Each `proved require` also
   // has `stet prove` show that no mutation can break its rule.
   fn rules(before: State, after: State, edit tx: saved_state.Tx) {
-    State { profiles, matters, conflicts, assignments, readings, notes } = after
+    State { profiles, matters, conflicts, assignments, readings, notes, trail } = after
     is_officer = tx.role >= Role.officer.rank()
 
     only_own_profile = profiles.all_changes(before.profiles, (id, _, _) => id == tx.user_id)
@@ -121,5 +127,9 @@ pub State is saved_state.Stored {
       by_author,
     )
     proved require kept_by_author
+
+    trail_stays = trail.all_old_rows(before.trail, _ => false)
+    kept_trail_stays = tx.keeps_rule("the audit trail is only added to", trail_stays)
+    proved require kept_trail_stays
   }
 }

@@ -5,6 +5,7 @@ const matter = Matter { title: "Merger", client: "Acme", lawyers_needed: 1 }
 const conflict = Conflict { reason: "A suit", officer_id: "olga", at: Moment.epoch() }
 const assignment = Assignment { officer_id: "olga", at: Moment.epoch() }
 const reading = Reading { at: Moment.epoch() }
+const entry = Entry { at: Moment.epoch(), actor_id: "olga", event: :listed(1) }
 
 // Matters 2 and 3 each oppose 1, and 4 opposes 5. Ann is assigned to them all, and has read 1.
 fn example() -> State {
@@ -16,6 +17,7 @@ fn example() -> State {
 
   for sides in [(1, 2), (3, 1), (4, 5)] { db.conflicts.insert(sides, conflict) }
   db.readings.insert(("ann", 1), reading)
+  db.trail.insert(1, entry)
   db
 }
 
@@ -109,4 +111,11 @@ test "a note is only written by its author, in a matter that's open to them" {
   expect broken_by("ann", :lawyer, db => db.notes.put((1, "n", "bo"), note)) == rule
   expect broken_by("ann", :officer, db => db.notes.put((1, "n", "ann"), note)) == rule
   expect broken_by("ann", :lawyer, db => db.notes.put((each(2, 4), "n", "ann"), note)) == rule
+}
+
+test "the audit trail is only added to" {
+  rule = "the audit trail is only added to"
+  expect broken_by("olga", :admin, db => db.trail.put(2, entry)) is none
+  expect broken_by("olga", :admin, db => db.trail.put(1, Entry { ..entry, actor_id: "bo" })) == rule
+  expect broken_by("olga", :admin, db => db.trail.remove(1)) == rule
 }

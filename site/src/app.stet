@@ -11,6 +11,7 @@ import ./matters_screen
 import ./people_screen
 import ./reset_screens
 import ./sign_in { SignInForm }
+import ./trail_screen
 import ./walls_screen
 
 const config = site.Config {}

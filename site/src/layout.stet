@@ -44,6 +44,9 @@ pub view Shell(children: view()) in Layout {
             <Icon name={icons.brick_wall}/>"Walls"
           </a>
           <a href="/people" aria-current={current("people")}><Icon name={icons.users}/>"People"</a>
+          <a href="/trail" aria-current={current("trail")}>
+            <Icon name={icons.scroll_text}/>"Audit trail"
+          </a>
         }
       </nav>
       <div class="row account">

@@ -1,0 +1,77 @@
+// The audit trail, put into words for officers.
+import csv
+import fields
+import text_search
+import extra/data_table { Query, ServerPage }
+import server/backend { Staff }
+import server/http
+import server/sheets
+import ./account { name_of }
+import ./rows { Event, MatterId }
+import ./state { State, database }
+
+pub data Line { number: Int, at: Moment, actor: Text, text: Text, is_alarming: Bool }
+
+pub Line is fields.Fields
+
+// The newest come first. Only a search has to put the whole trail into words.
+export query page(_: Staff, db: State, query: Query) -> ServerPage<Line> {
+  words = query.search_words()
+  var numbers = db.trail.all().reversed().keys()
+  if not words.is_empty() { numbers.retain(number => line(db, number).has_all(words)) }
+  found = query.page_of(numbers)
+  ServerPage {
+    rows: found.rows.map(number => line(db, number)),
+    total: found.total,
+    query: found.query,
+  }
+}
+
+pub fn download(_: Staff, request: http.Request) -> http.Response {
+  database.read(request, db => {
+    var sheet = csv.Writer.for_people(',', [:words, :words, :words])
+    sheet.write_row(["When", "Who", "What"])
+    for number in db.trail.all().keys() {
+      Line { at, actor, text, .. } = line(db, number)
+      sheet.write_row(["{at}", actor, text])
+    }
+
+    sheets.download("audit-trail.csv", sheet)
+  })
+}
+
+fn Line.has_all(self, words: [Text]) -> Bool {
+  folded = text_search.fold("{@actor} {@text}")
+  words.all(word => folded.contains(word))
+}
+
+fn line(db: State, number: Int) -> Line {
+  entry = db.trail.get(number) else panic("the trail has no gaps")
+  Line {
+    number,
+    at: entry.at,
+    actor: name_of(db, entry.actor_id),
+    text: describe(db, entry.event),
+    is_alarming: entry.event is :blocked(_, _),
+  }
+}
+
+fn describe(db: State, event: Event) -> Text {
+  match event {
+    :listed(id) => "Listed {cite(db, id)}"
+    :renamed(id, title, client) => "Renamed {cite(db, id)}, which was “{title}” for {client}"
+    :archived(id) => "Archived {cite(db, id)}"
+    :restored(id) => "Restored {cite(db, id)}"
+    :recorded((one, other), reason) =>
+      "Recorded that {cite(db, one)} opposes {cite(db, other)}: {reason}"
+    :retracted((one, other)) =>
+      "Retracted the conflict between {cite(db, one)} and {cite(db, other)}"
+    :blocked(lawyer_id, (one, other)) =>
+      "Blocked {name_of(db, lawyer_id)}, who had read both {cite(db, one)} and {cite(db, other)}"
+    :opened(id, officer_id) => "Opened {cite(db, id)}, as assigned by {name_of(db, officer_id)}"
+    :withdrew(lawyer_id, id) => "Withdrew {name_of(db, lawyer_id)} from {cite(db, id)}"
+    :reassigned(lawyer_id, id) => "Put {name_of(db, lawyer_id)} back on {cite(db, id)}"
+  }
+}
+
+fn cite(db: State, id: MatterId) -> Text { "“{db.matter(id).title}” ({id})" }

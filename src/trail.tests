@@ -1,0 +1,88 @@
+import calls { Edit, Seen }
+import test_tabs
+import server/scenarios { anonymous, wait }
+import ./archive
+import ./conflicts
+import ./firm { Firm, bid, defense, lease }
+import ./main { play, table_rows }
+import ./matters { Details, MatterFile }
+
+with scenarios
+
+// Oldest first, and without the three matters that every firm starts with.
+fn history(firm: Firm) -> List<Text> {
+  firm.olga.send(Server.trail.page(Query {})).rows
+    .reversed()[3..]
+    .map(it => "{it.actor}: {it.text}")
+}
+
+test "the trail has each reader's comings and goings, and nothing of an unread assignment" {
+  play(() => {
+    firm = Firm()
+    firm.assign(firm.bo, bid)
+    firm.withdraw(firm.bo, bid)
+    firm.put_to_work(firm.ann, bid)
+    firm.withdraw(firm.ann, bid)
+    for id in [bid, defense] { firm.put_to_work(firm.ann, id) }
+    firm.oppose(bid, defense)
+    expect history(firm) == [
+      "Ann: Opened “Takeover bid” (1001), as assigned by Olga",
+      "Olga: Withdrew Ann from “Takeover bid” (1001)",
+      "Olga: Put Ann back on “Takeover bid” (1001)",
+      "Ann: Opened “Bid defense” (1002), as assigned by Olga",
+      "Olga: Recorded that “Takeover bid” (1001) opposes “Bid defense” (1002): They're on opposite sides.",
+      "Olga: Blocked Ann, who had read both “Takeover bid” (1001) and “Bid defense” (1002)",
+    ]
+  })
+}
+
+test "the trail has what officers do to a matter" {
+  play(() => {
+    firm = Firm()
+    firm.oppose(bid, lease)
+    firm.olga.send(
+      Server.conflicts.retract(Seen.of(firm.olga.send(Server.conflicts.list())[0].conflict))
+    )
+    firm.put_to_work(firm.ann, lease)
+    firm.assign(firm.bo, lease)
+    MatterFile { details, filing, .. } = firm.olga.send(Server.matters.one(lease))
+    _ = firm.olga.send(Server.matters.update(lease, Edit.of(details, Details {
+      ..details,
+      title: "Pier",
+    })))
+
+    firm.olga.send(Server.archive.put_away(Seen.of(filing)))
+    firm.olga.send(Server.archive.restore(lease))
+    expect history(firm)[1..] == [
+      "Olga: Retracted the conflict between “Takeover bid” (1001) and “Pier” (1003)",
+      "Ann: Opened “Pier” (1003), as assigned by Olga",
+      "Olga: Renamed “Pier” (1003), which was “Dock lease” for Cedar",
+      "Olga: Withdrew Ann from “Pier” (1003)",
+      "Olga: Archived “Pier” (1003)",
+      "Olga: Restored “Pier” (1003)",
+    ]
+  })
+}
+
+test "a matter's page leads to its own history" with test_tabs {
+  play(() => {
+    firm = Firm()
+    wait(2h)
+    firm.put_to_work(firm.ann, defense)
+    tab = firm.olga.open_tab("/matters/{defense}")
+    tab.click("History")
+    expect table_rows(tab) == [
+      "Opened “Bid defense” (1002), as assigned by Olga | Ann | Mar 1, 2027, 11:00 AM",
+      "Listed “Bid defense” (1002) | Olga | Mar 1, 2027, 9:00 AM",
+    ]
+  })
+}
+
+test "only an officer can download the trail" {
+  play(() => {
+    firm = Firm()
+    expect firm.olga.get("/audit-trail.csv").contains(",Olga,Listed “Dock lease” (1003)")
+    expect firm.ann.client.get("/audit-trail.csv").status() == 403
+    expect anonymous().get("/audit-trail.csv").status() == 401
+  })
+}

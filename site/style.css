@@ -55,3 +55,4 @@ main, dialog { overflow-wrap: anywhere }
 .name-groups dd { display: flex; flex-wrap: wrap; gap: .3rem; max-height: 9rem; overflow-y: auto; margin: 0 }
 .name-tag { padding: .1rem .55rem; border: 1px solid var(--border); border-radius: 1rem; background: var(--card); font-size: .9em }
 .closure { display: grid; gap: .65rem; padding: .85rem 1rem; border-inline-start: 3px solid var(--primary-text); border-radius: var(--radius); background: var(--muted) }
+.mark { flex: none; justify-content: center; width: 2rem; height: 2rem; padding: 0; border-radius: 50% }

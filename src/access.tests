@@ -57,8 +57,8 @@ const only_for_admins = """
   """
 
 const only_for_officers: List<Text> = [
-  "/_calls/archive/*", "/_calls/conflicts/*", "/_calls/matters/*", "/_calls/people/*",
-  "/_calls/staffing/*", "/_calls/ties/*", "/_calls/trail/*", "/audit-trail.csv",
+  "/_calls/archive/*", "/_calls/conflicts/*", "/_calls/matters/*", "/_calls/overview/*",
+  "/_calls/people/*", "/_calls/staffing/*", "/_calls/ties/*", "/_calls/trail/*", "/audit-trail.csv",
 ]
 
 // This is called for each of two lawyers, on one server. Each gets matters of their own.

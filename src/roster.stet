@@ -16,6 +16,10 @@ pub fn refresh(edit db: State, tx: Tx, id: Text) {
 
 pub fn is_practicing(db: State, id: Text) -> Bool { db.profiles.get(id)?.is_practicing else false }
 
+pub fn can_work(db: State, lawyer_id: Text, id: MatterId) -> Bool {
+  is_practicing(db, lawyer_id) and not db.is_walled(lawyer_id, id)
+}
+
 pub fn everyone(db: State) -> List<Lawyer> { by_name(db, db.profiles.all().keys()) }
 
 pub fn practicing(db: State) -> List<Lawyer> { everyone(db).filter(it => is_practicing(db, it.id)) }
@@ -26,7 +30,7 @@ pub fn assigned(db: State, id: MatterId) -> List<Lawyer> {
 
 // Those who are assigned to a matter, and can work on it.
 pub fn team(db: State, id: MatterId) -> List<Lawyer> {
-  assigned(db, id).filter(it => is_practicing(db, it.id) and not db.is_walled(it.id, id))
+  assigned(db, id).filter(it => can_work(db, it.id, id))
 }
 
 // Everyone who has ever opened a matter, even if they've left it or the firm.

@@ -9,6 +9,7 @@ import ./conflicts
 import ./desk
 import ./matters
 import ./notes
+import ./overview
 import ./people
 import ./reset
 import ./staffing
@@ -30,6 +31,7 @@ pub fn add(edit router: backend.Router) {
   desk.add_routes(edit router)
   matters.add_routes(edit router)
   notes.add_routes(edit router)
+  overview.add_routes(edit router)
   people.add_routes(edit router)
   reset.add_routes(edit router)
   staffing.add_routes(edit router)

@@ -27,6 +27,10 @@ export query page(_: Staff, db: State, query: Query) -> ServerPage<Line> {
   }
 }
 
+pub fn latest(db: State, count: Int) -> List<Line> {
+  db.trail.all().reversed().limit(count).keys().map(number => line(db, number))
+}
+
 pub fn download(_: Staff, request: http.Request) -> http.Response {
   database.read(request, db => {
     var sheet = csv.Writer.for_people(',', [:words, :words, :words])

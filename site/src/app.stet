@@ -4,7 +4,7 @@ import site
 import ./account_screen
 import ./assign_screen
 import ./brief_screen
-import ./desk_screen
+import ./home_screen
 import ./layout { Layout, Lobby }
 import ./matter_screen
 import ./matters_screen

@@ -37,6 +37,7 @@ pub view Shell(children: view()) in Layout {
             <Icon name={icons.briefcase}/>"My matters"
           </a>
         } else {
+          <a href="/" aria-current={current("")}><Icon name={icons.scale}/>"Overview"</a>
           <a href="/matters" aria-current={current("matters")}>
             <Icon name={icons.briefcase}/>"Matters"
           </a>

@@ -1,14 +1,12 @@
 // A lawyer's first screen: their matters, and the ones that they have to stay away from.
 import ../../src/desk { Brief }
-import ./layout { Shell }
 import ./parts { MatterName, StandingBadge }
 import ./wording
 
-view DeskScreen() at "/" in Shell {
-  live briefs = await Server.desk.mine()
-  live current = @briefs.filter(it => it.standing is :assigned | :working)
-  live closed = @briefs.filter(it => it.standing is :walled | :blocked)
-  live past = @briefs.filter(it => it.standing is :left)
+pub view Desk(briefs: [Brief]) {
+  live current = briefs.filter(it => it.standing is :assigned | :working)
+  live closed = briefs.filter(it => it.standing is :walled | :blocked)
+  live past = briefs.filter(it => it.standing is :left)
 
   <title>"My matters"</title>
   <header>

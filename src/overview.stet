@@ -1,0 +1,58 @@
+// The state of the firm, and what in it needs an officer.
+import server/backend { Staff }
+import ./labels { Lawyer, MatterLabel }
+import ./matters { ListedMatter }
+import ./roster
+import ./rows { MatterId }
+import ./state { State }
+import ./ties { Tie }
+import ./trail { Line }
+
+const recent_lines = 7
+
+// A lawyer who is assigned to both sides of a conflict, and has opened neither.
+pub data Straddle { lawyer: Lawyer, one: MatterLabel, other: MatterLabel }
+
+pub data Overview {
+  active_matters: Int,
+  conflicts: Int,
+  lawyers: Int,
+  unopened: Int,
+  stranded: List<Tie>,  // These assignments can't be worked on. The blocked come first.
+  straddles: List<Straddle>,
+  short: List<ListedMatter>,
+  recent: List<Line>,
+}
+
+export query get(_: Staff, db: State) -> Overview {
+  active = db.matters.all().keys().filter(id => not db.matter(id).is_archived)
+  seats = db.assignments.all().keys()
+  unopened = seats.filter(
+    ((lawyer_id, id)) => roster.can_work(db, lawyer_id, id) and not db.has_read(lawyer_id, id)
+  )
+  stranded = seats
+    .filter(((lawyer_id, id)) => not roster.can_work(db, lawyer_id, id))
+    .filter_map(((lawyer_id, id)) => ties.tie(db, labels.lawyer(db, lawyer_id), id))
+
+  Overview {
+    active_matters: active.size,
+    conflicts: db.conflicts.size(),
+    lawyers: roster.practicing(db).size,
+    unopened: unopened.size,
+    stranded: stranded.sorted_by(tie => tie.standing is not :blocked),
+    straddles: unopened.flat_map(((lawyer_id, id)) => straddles(db, lawyer_id, id)),
+    short: active.map(id => matters.listed(db, id)).filter(it => it.status is :short),
+    recent: trail.latest(db, recent_lines),
+  }
+}
+
+// Each is found from its lower-numbered side, so that it's listed once.
+fn straddles(db: State, lawyer_id: Text, id: MatterId) -> List<Straddle> {
+  others =
+    db.opponents(id).filter(other => id < other and db.standing(lawyer_id, other) is :assigned)
+  others.map(other => Straddle {
+    lawyer: labels.lawyer(db, lawyer_id),
+    one: labels.matter(db, id),
+    other: labels.matter(db, other),
+  })
+}

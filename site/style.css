@@ -48,6 +48,8 @@ main, dialog { overflow-wrap: anywhere }
 .seal .list { width: 100%; text-align: start; padding-inline: 1rem; border-radius: var(--radius); background: var(--muted) }
 
 /* An officer's screens */
+.ties a { color: inherit; text-decoration: none }
+.ties a:hover { text-decoration: underline }
 .ties:empty { display: none }
 .name-groups { display: grid; grid-template-columns: auto minmax(0, 1fr); align-items: baseline; gap: .4rem .75rem; margin: 0 }
 .name-groups:empty { display: none }

@@ -1,4 +1,5 @@
 // What ties a lawyer to a matter, or keeps them from it, as an officer sees that.
+import calls
 import server/backend { Staff }
 import ./labels { Lawyer, MatterLabel }
 import ./matters
@@ -21,6 +22,17 @@ pub data Tie {
 export query of_matter(_: Staff, db: State, id: MatterId) -> List<Tie> {
   _ = matters.find(db, id)
   roster.everyone(db).filter_map(lawyer => tie(db, lawyer, id))
+}
+
+pub data PersonFile { name: Text, ties: List<Tie> }
+
+export query of_person(_: Staff, db: State, id: Text) -> PersonFile {
+  if not db.profiles.has(id) { fail calls.not_found("There's no such person.") }
+  lawyer = labels.lawyer(db, id)
+  PersonFile {
+    name: lawyer.name,
+    ties: db.matters_tied_to(id).filter_map(it => tie(db, lawyer, it)),
+  }
 }
 
 // Returns none if there's nothing between them.

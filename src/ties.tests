@@ -1,6 +1,6 @@
 import test_tabs { css }
 import server/scenarios
-import ./firm { Firm, bid, defense, hire }
+import ./firm { Firm, bid, defense, hire, lease }
 import ./main { play }
 import ./people
 
@@ -40,5 +40,20 @@ test "an officer is told whether a withdrawal will leave a mark" with test_tabs 
     }
 
     expect tab.is_visible("Nobody is assigned yet.") and tab.texts(css("#others b")) == ["Ann"]
+  })
+}
+
+test "a person's page has their current, closed and past matters" with test_tabs {
+  play(() => {
+    firm = Firm()
+    firm.oppose(bid, defense)
+    firm.put_to_work(firm.ann, bid)
+    firm.withdraw(firm.ann, bid)
+    firm.assign(firm.ann, lease)
+    tab = firm.olga.open_tab("/matters/{lease}")
+    tab.click(css("#team a"))
+    expect tab.texts(css("h1")) == ["Ann"] and tab.texts(css("#current b")) == ["Dock lease"]
+    expect tab.texts(css("#closed b")) == ["Bid defense"]
+      and tab.texts(css("#past b")) == ["Takeover bid"]
   })
 }

@@ -9,6 +9,7 @@ import ./layout { Layout, Lobby }
 import ./matter_screen
 import ./matters_screen
 import ./people_screen
+import ./person_screen
 import ./reset_screens
 import ./sign_in { SignInForm }
 import ./trail_screen

@@ -50,6 +50,7 @@ view MatterScreen(id: Int) at "/matters/{id}" in Shell {
     <header><h2>"Team"</h2></header>
     <TieList
       id="team"
+      subject={:lawyer}
       ties={@related.filter(it => it.place is not none)}
       empty="Nobody is assigned yet."
     />
@@ -59,6 +60,7 @@ view MatterScreen(id: Int) at "/matters/{id}" in Shell {
     <h2>"Walled off, and past readers"</h2>
     <TieList
       id="others"
+      subject={:lawyer}
       ties={@related.filter(it => it.place is none)}
       empty="Nobody else has read this matter, or one that opposes it."
     />

@@ -8,13 +8,24 @@ import ../../src/ties { Tie }
 import ./parts { StandingBadge }
 import ./wording
 
-pub view TieList(ties: [Tie], empty: Str, ...ul) {
+// Which end of each tie a list names.
+pub type Subject = lawyer | matter
+
+pub view TieList(subject: Subject, ties: [Tie], empty: Str, ...ul) {
   if ties.is_empty() { <p class="empty">{empty}</p> }
   <ul class="list ties" ...>
     for tie in ties key (tie.lawyer.id, tie.matter.id) {
       <li>
-        <Avatar name={tie.lawyer.name}/>
-        <div><b>{tie.lawyer.name}</b> <small>{explanation(tie)}</small></div>
+        if subject is :lawyer { <Avatar name={tie.lawyer.name}/> }
+        <div>
+          match subject {
+            :lawyer => <a href="/people/{tie.lawyer.id}"><b>{tie.lawyer.name}</b></a>
+            :matter => <a href="/matters/{tie.matter.id}">
+              <b>{tie.matter.title}</b> " · {tie.matter.client}"
+            </a>
+          }
+          <small>{explanation(tie)}</small>
+        </div>
         if not tie.is_practicing { <span class="badge">"No longer practicing"</span> }
         <StandingBadge standing={tie.standing}/>
         if tie.place is some(place) { <WithdrawButton tie={tie} place={place}/> }

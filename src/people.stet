@@ -4,6 +4,9 @@
 //
 // Nothing here sets a password or an address, since whoever can do that can sign in as anyone, and
 // read what's private to them. People choose their own passwords, by a link that's mailed to them.
+import calls
+import fields
+import unicode
 import server/backend { After, Staff, Tx }
 import server/members
 import server/password_reset
@@ -36,18 +39,27 @@ pub data Person {
   is_invited: Bool,
   is_disabled: Bool,
   may_change: Bool,
+  workload: Int?,  // Only a practicing lawyer has one.
 }
 
+pub Person is fields.Fields
+
 export query list(staff: Staff) -> List<Person> {
+  db = database.state()
   database.members().list().items.map(member => Person {
     id: member.id,
-    name: account.name_of(database.state(), member.id),
+    name: account.name_of(db, member.id),
     email: member.name,
     role: roles.with_rank(member.role),
     is_invited: member.invited,
     is_disabled: member.disabled,
     may_change: member.role < staff.role
       or (member.role == staff.role and staff.role >= Role.admin.rank() and member.id != staff.id),
+    workload: if roster.is_practicing(db, member.id) {
+      roster.workload(db, member.id)
+    } else {
+      none
+    },
   })
 }
 
@@ -66,8 +78,21 @@ Invitation is backend.Change {
     if @role is not :lawyer { roles.check_is_admin(staff.role) }
     member = password_reset.invite(edit tx, @email, members.as_staff(staff), database)
     members.set_role(edit tx, member.id, @role.rank(), members.as_staff(staff), database)
+    check_name_is_free(db, member.id, @name)
     db.profiles.put(member.id, Profile { name: @name })
     roster.refresh(edit db, tx, member.id)
+  }
+}
+
+// Someone who came back under a new address would have none of their walls. And officers choose
+// lawyers by name, so two who shared one could be mistaken for each other.
+fn check_name_is_free(db: State, id: Text, name: Str) {
+  key = unicode.name_key(name)
+  if roster.everyone(db).any(other => other.id != id and unicode.name_key(other.name) == key) {
+    fail calls.invalid(
+      "Someone with that name already has an account. If this is someone else, add a middle name.",
+      field: "name",
+    )
   }
 }
 

@@ -1,10 +1,12 @@
 import test_tabs { open_tab }
 import server/scenarios { TestClient, anonymous, checkpoint }
 import ./account { mailed_code, signed_in }
-import ./main { play }
+import ./firm { Colleague, Firm, bid, defense, lease }
+import ./main { play, table_rows }
 import ./people
 import ./reset
 import ./roles { Role }
+import ./matters
 
 // Returns someone whom the admin has invited, and their account's id.
 pub fn invited(name: Str, role: Role = :lawyer) -> (TestClient, Text) {
@@ -25,17 +27,21 @@ test "an admin invites someone as an officer, demotes them, and disables them"
   play(() => {
     (office, since) = (signed_in("admin").open_tab("/account"), checkpoint())
     office.click("People")
+    office.click("Invite someone")
     office.type("Their name", "ann")
     office.type("Their email", "ann@example.com")
-    office.type("Their role", "officer")
+    office.type("Their role", "Conflicts officer")
     office.click("Invite")
     anonymous().send(Server.reset.set_password(mailed_code("ann", since), "a-password"))
 
     ann = signed_in("ann")
     expect ann.send(Server.people.list()).size == 2
-    office.click("Make ann@example.com lawyer")
+    office.click("Change ann's account")
+    office.click("Make lawyer")
+    office.click("Change role")
     expect ann.send(Server.people.list()) fails e and e.kind is :forbidden
-    office.click("Disable ann@example.com")
+    office.click("Change ann's account")
+    office.click("Disable")
     expect ann.send(Server.people.list()) fails e and e.kind is :signed_out
   })
 }
@@ -57,5 +63,47 @@ test "an admin can disable another, even the first, but not themselves" with sce
     ann.send(Server.people.set_disabled(id_of(ann, "admin"), true))
     expect first.send(Server.people.list()) fails e and e.kind is :signed_out
     expect ann.send(Server.people.set_disabled(ann_id, true)) fails e and e.kind is :forbidden
+  })
+}
+
+test "the list has each person's role, and the matters that they can work on"
+    with scenarios, test_tabs {
+  play(() => {
+    firm = Firm()
+    firm.oppose(bid, defense)
+    for id in [bid, defense, lease] { firm.assign(firm.ann, id) }
+    firm.ann.open(bid)
+    firm.olga.send(Server.people.set_disabled(firm.cy.id, true))
+    expect table_rows(firm.olga.open_tab("/people")) == [
+      "Admin | admin@example.com | Admin |  | ",
+      "Ann | ann@example.com | Lawyer | 2 | ",
+      "Bo | bo@example.com | Lawyer | 0 | ",
+      "Cy Disabled | cy@example.com | Lawyer |  | ",
+      "Olga | olga@example.com | Conflicts officer |  | ",
+    ]
+  })
+}
+
+test "a lawyer can't be given a clean slate by a new invitation" with scenarios {
+  play(() => {
+    firm = Firm()
+    firm.put_to_work(firm.ann, bid)
+    firm.olga.send(Server.people.set_disabled(firm.ann.id, each(false, true)))
+    expect firm.olga.send(Server.people.invite(" ANN", "new@example.com", :lawyer)) fails e
+      and e.message.contains("already has an account")
+    expect firm.olga.send(Server.people.invite("Anna", "ann@example.com", :lawyer)) fails _
+    expect firm.olga.send(Server.people.withdraw(firm.ann.id)) fails _
+    expect firm.standing(firm.ann, bid) is :working
+  })
+}
+
+test "a canceled invitation takes its assignments with it" with scenarios {
+  play(() => {
+    firm = Firm()
+    firm.olga.send(Server.people.invite("Di", "di@example.com", :lawyer))
+    di = Colleague { client: anonymous(), id: id_of(firm.olga, "di") }
+    firm.assign(di, bid)
+    firm.olga.send(Server.people.withdraw(di.id))
+    expect firm.olga.send(Server.matters.one(bid)).filing.assigned.is_empty()
   })
 }

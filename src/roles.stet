@@ -1,8 +1,11 @@
 // Each account has one role, which is saved as its rank (`user.role`). An export that takes `Staff`
 // in place of `User` is for conflicts officers and admins.
 import calls
+import fields
 
 pub type Role = lawyer | officer | admin
+
+pub Role is fields.Fields
 
 // The gap is for roles that are added later, since a saved rank can't change its meaning.
 pub table Role.rank(self) -> Int {

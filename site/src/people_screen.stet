@@ -1,77 +1,89 @@
-// The staff's list of accounts. For anyone else the query is refused, and they get the error page.
+// The officer's list of accounts.
+import icons { Icon }
+import extra/data_table { DataTable, FilterOption }
+import widgets/dialog
+import widgets/menus { Menu, MenuItem }
 import ../../src/account
 import ../../src/people { Person }
 import ../../src/roles { Role }
-import ./layout { Field, Shell }
+import ./invite_dialog { InviteDialog }
+import ./layout { Shell }
+import ./wording
+
+const role_options: List<FilterOption> =
+  Role.all.map(it => FilterOption { value: it.name, label: wording.role(it) })
 
 view PeopleScreen() at "/people" in Shell {
   live everyone = await Server.people.list()
   live me = await Server.account.me()
   live is_admin = @me.role is :admin
+  live columns = [
+    data_table.column("name", "Name", cell_class: "wrap"),
+    data_table.column("email", "Email"),
+    data_table.column("role", "Role", options: role_options),
+    data_table.column("workload", "Matters"),
+    data_table.actions_column("Actions"),
+  ]
+  live table = data_table.table(@everyone, person => person.id, @columns, default_sort: "name")
+  var is_inviting = false
 
   <title>"People"</title>
-  <h1>"People"</h1>
-  <ul class="list">
-    for person in @everyone { <PersonRow person={person} is_admin={@is_admin}/> }
-  </ul>
-  <h2>"Invite someone"</h2>
-  <form
-    class="card"
-    on.submit={
-      await Server.people.invite(form)
-      form.reset()
-    }
-  >
-    <Field label="Their name" name="name" required autocomplete="off"/>
-    <Field label="Their email" name="email" type="email" required autocomplete="off"/>
-    <label>
-      "Their role"
-      <select name="role">
-        for role in Role.all.filter(it => @is_admin or it is :lawyer) key role {
-          <option value={role}>{role.name}</option>
+  <header>
+    <hgroup>
+      <h1>"People"</h1><p>"Walls follow the account, so give each person only one."</p>
+    </hgroup>
+    <button class="primary" on.click={@is_inviting = true}>
+      <Icon name={icons.plus}/>"Invite someone"
+    </button>
+  </header>
+  <DataTable table={@table} label="People">
+    view cell(person, field) {
+      match field {
+        "name" => {
+          <a class="row-link" href="/people/{person.id}">{person.name}</a>
+          " "
+          if person.is_disabled {
+            <span class="badge">"Disabled"</span>
+          } else if person.is_invited {
+            <span class="badge">"Invited"</span>
+          }
         }
-      </select>
-    </label>
-    if @is_admin {
-      <p class="muted">"An admin can demote or disable any other admin, including you."</p>
+        "role" => "{wording.role(person.role)}"
+        "actions" => {
+          if person.may_change { <AccountMenu person={person} is_admin={@is_admin}/> }
+        }
+        else => "{@table.cell_text(person, field)}"
+      }
     }
-    <button class="primary">"Invite"</button>
-  </form>
+  </DataTable>
+  if @is_inviting {
+    <InviteDialog is_admin={@is_admin} on.close={@is_inviting = false}/>
+  }
 }
 
-view PersonRow(person: Person, is_admin: Bool) {
-  <li tabindex="-1">
-    <div>
-      "{person.name} ({person.email})"
-      <small>
-        {person.role.name}
-        if person.is_invited { ", invited" }
-      </small>
-    </div>
-    if person.may_change {
-      for role in Role.all.filter(it => is_admin and it != person.role) key role {
-        <button
-          aria-label="Make {person.email} {role.name}"
-          on.click={await Server.people.set_role(person.id, role)}
-        >
-          "Make {role.name}"
-        </button>
-      }
-      verb = if person.is_disabled { "Enable" } else { "Disable" }
-      <button
-        aria-label="{verb} {person.email}"
-        on.click={await Server.people.set_disabled(person.id, not person.is_disabled)}
-      >
-        {verb}
-      </button>
-      if person.is_invited {
-        <button
-          aria-label="Delete {person.email}"
-          on.click={await Server.people.withdraw(person.id)}
-        >
-          "Delete"
-        </button>
-      }
+view AccountMenu(person: Person, is_admin: Bool) {
+  action give(role: Role) {
+    skip if running
+
+    if await dialog.confirm(
+      "Change {person.name}'s role?",
+      wording.powers(role),
+      accept: "Change role",
+    ) {
+      await Server.people.set_role(person.id, role)
     }
-  </li>
+  }
+
+  <Menu aria-label="Change {person.name}'s account" class="ghost icon small">
+    view label() { <Icon name={icons.ellipsis}/> }
+    for role in Role.all.filter(it => is_admin and it != person.role) key role {
+      <MenuItem on.click={give(role)}>"Make {wording.role(role).lower_ascii()}"</MenuItem>
+    }
+    <MenuItem on.click={await Server.people.set_disabled(person.id, not person.is_disabled)}>
+      if person.is_disabled { "Enable" } else { "Disable" }
+    </MenuItem>
+    if person.is_invited {
+      <MenuItem on.click={await Server.people.withdraw(person.id)}>"Cancel invitation"</MenuItem>
+    }
+  </Menu>
 }

@@ -11,6 +11,12 @@ pub table role(role: Role) -> Str {
   :admin   => "Admin"
 }
 
+pub table powers(role: Role) -> Str {
+  :lawyer  => "A lawyer can be assigned to matters, and open their notes."
+  :officer => "A conflicts officer staffs every matter, and can't open any notes."
+  :admin   => "An admin is a conflicts officer who can also demote or disable anyone, including you."
+}
+
 pub fn reference(matter: MatterLabel) -> Text { "{matter.client} · No. {matter.id}" }
 
 pub table standing(standing: Standing) -> Str {

@@ -19,7 +19,12 @@ export mutation put_away(_: Staff, edit db: State, edit tx: Tx, seen: Seen<Filin
   id = seen.value.id
   current = filing(db, id)
   seen.check_unchanged(current)
-  for lawyer in current.assigned { staffing.release(edit db, tx, lawyer.id, id) }
+  for lawyer in current.assigned {
+    invariant db.keeps_trail_of(old db)
+
+    staffing.release(edit db, tx, lawyer.id, id)
+  }
+
   db.matters.put(id, Matter { ..db.matter(id), is_archived: true })
   db.log(tx, :archived(id))
 }

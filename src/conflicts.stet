@@ -98,7 +98,12 @@ export mutation record(
   db.conflicts.insert(sides, Conflict { reason, officer_id: tx.user_id, at: tx.now })
   db.log(tx, :recorded(sides, reason))
   blocked = impact(db, id, other_id).read_both
-  for lawyer in blocked { db.log(tx, :blocked(lawyer.id, sides)) }
+  for lawyer in blocked {
+    invariant db.keeps_trail_of(old db)
+
+    db.log(tx, :blocked(lawyer.id, sides))
+  }
+
   blocked
 }
 

@@ -33,6 +33,15 @@ pub fn State.log(edit self, tx: saved_state.Tx, take event: Event) {
   @trail.insert(@trail.size() + 1, Entry { at: tx.now, actor_id: tx.user_id, event })
 }
 
+// A loop that logs needs this as its invariant.
+pub spec fn State.keeps_trail_of(self, earlier: State) -> Bool {
+  every number: Int {
+    if earlier.trail.row(number) is not none {
+      identical(@trail.row(number), earlier.trail.row(number))
+    }
+  }
+}
+
 pub data ConflictIndexes { side: store.Index<MatterId> }
 
 pub ConflictIndexes is store.Indexes<Sides, Conflict> {
@@ -131,5 +140,12 @@ pub State is saved_state.Stored {
     trail_stays = trail.all_old_rows(before.trail, _ => false)
     kept_trail_stays = tx.keeps_rule("the audit trail is only added to", trail_stays)
     proved require kept_trail_stays
+
+    // The harm that those rules are there to prevent: no change takes a wall down.
+    if not tx.skips_proof {
+      proved require every lawyer_id: Text, opened: MatterId, closed: MatterId {
+        if before.has_wall(lawyer_id, opened, closed) { after.has_wall(lawyer_id, opened, closed) }
+      }
+    }
   }
 }

@@ -32,6 +32,13 @@ pub fn State.is_walled(self, lawyer_id: Text, id: MatterId) -> Bool {
   @opponents(id).any(other => @has_read(lawyer_id, other))
 }
 
+// A wall as the brief describes it, for claims that shouldn't depend on the code above.
+spec fn State.has_wall(self, lawyer_id: Text, opened: MatterId, closed: MatterId) -> Bool {
+  @readings.row((lawyer_id, opened)) is not none
+    and (@conflicts.row((opened, closed)) is not none
+      or @conflicts.row((closed, opened)) is not none)
+}
+
 // The opposing matters that a lawyer has read, which are why this one is closed to them.
 pub fn State.read_against(self, lawyer_id: Text, id: MatterId) -> List<MatterId> {
   @opponents(id).filter(other => @has_read(lawyer_id, other))

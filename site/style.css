@@ -20,7 +20,7 @@ main, dialog { overflow-wrap: anywhere }
 
 /* Signing in */
 .lobby { display: grid; gap: 1.5rem; width: min(25rem, 100% - 2rem); margin: 12vh auto 2rem }
-.lobby > hgroup { display: grid; justify-items: center; gap: .4rem; text-align: center }
+.lobby > hgroup { display: grid; justify-items: center; gap: .4rem; text-align: center; text-wrap: balance }
 .lobby > hgroup svg { width: 2.75rem; height: 2.75rem; color: var(--primary-text) }
 .lobby > hgroup strong { font: 600 2rem var(--font-heading) }
 .lobby h1 { font-size: 1.3rem }
@@ -33,8 +33,12 @@ main, dialog { overflow-wrap: anywhere }
 /* Shared parts */
 .list > li { flex-wrap: wrap; align-items: center; column-gap: .75rem }
 .list > li > div { flex: 1 1 12rem }
+.list > li > :last-child:not(div) { margin-inline-start: auto }
+.list small { white-space: normal }
 .list b, .two-lines b { font-weight: 550 }
 .two-lines small { display: block; color: var(--muted-foreground) }
+[role=option] .two-lines { padding-block: .35rem }
+dialog form > p { margin: 0 }
 
 /* A lawyer's screens */
 .tiles { display: grid; grid-template-columns: repeat(auto-fill, minmax(min(17rem, 100%), 1fr)); gap: 1rem }
@@ -58,3 +62,6 @@ main, dialog { overflow-wrap: anywhere }
 .name-tag { padding: .1rem .55rem; border: 1px solid var(--border); border-radius: 1rem; background: var(--card); font-size: .9em }
 .closure { display: grid; gap: .65rem; padding: .85rem 1rem; border-inline-start: 3px solid var(--primary-text); border-radius: var(--radius); background: var(--muted) }
 .mark { flex: none; justify-content: center; width: 2rem; height: 2rem; padding: 0; border-radius: 50% }
+.overview { display: flex; flex-wrap: wrap }
+.overview > * { flex: 1 1 18rem }
+.overview > .wide { flex: 2 1 30rem }

@@ -8,7 +8,7 @@ import ./state { State }
 import ./ties { Tie }
 import ./trail { Line }
 
-const recent_lines = 7
+const recent_lines = 6
 
 // A lawyer who is assigned to both sides of a conflict, and has opened neither.
 pub data Straddle { lawyer: Lawyer, one: MatterLabel, other: MatterLabel }

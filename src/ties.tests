@@ -18,7 +18,7 @@ test "a matter's page counts only the lawyers who can work on it" with test_tabs
 
     // Ann works on it. She, Di and Flo are available, and it's closed to Bo and Cy.
     tab = firm.olga.open_tab("/matters/{bid}")
-    expect tab.texts(css(".stats dd")) == ["1", "Needs 1", "3", "2"]
+    expect tab.texts(css(".stats dd")) == ["1", "Needs 1 in all", "3", "2"]
     expect tab.texts(css("#team b")) == ["Ann", "Cy", "Ed"]
     expect tab.texts(css("#team .badge"))
       == ["Opened", "Blocked", "No longer practicing", "Not yet opened"]
@@ -37,6 +37,7 @@ test "an officer is told whether a withdrawal will leave a mark" with test_tabs 
       tab.click("Withdraw {name} from Takeover bid")
       expect tab.has_text(css("dialog"), warning)
       tab.click(css("dialog button", text: "Withdraw"))
+      expect tab.screen().contains("{name} has been withdrawn.")
     }
 
     expect tab.is_visible("Nobody is assigned yet.") and tab.texts(css("#others b")) == ["Ann"]

@@ -76,7 +76,7 @@ view Figures(matter: MatterFile) {
     <div>
       <dt>"Lawyers on it"</dt>
       <dd>"{matter.team_size}"</dd>
-      <dd class.warning={matter.team_size < needed}>"Needs {needed}"</dd>
+      <dd class.warning={matter.team_size < needed}>"Needs {needed} in all"</dd>
     </div>
     <div>
       <dt>"Lawyers it's open to"</dt>

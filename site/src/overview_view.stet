@@ -26,7 +26,7 @@ pub view FirmOverview() {
     if firm.recent.is_empty() {
       <FirstSteps/>
     } else {
-      <div class="columns">
+      <div class="columns overview">
         <Attention firm={firm}/>
         <Recent lines={firm.recent}/>
       </div>
@@ -109,7 +109,7 @@ view ShortRow(listed: ListedMatter) {
       <small>{wording.reference(listed.matter)}</small>
     </div>
     <a
-      class="button ghost small"
+      class="button small"
       href="/matters/{listed.matter.id}/assign"
       aria-label="Assign a lawyer to {listed.matter.title}"
     >

@@ -26,9 +26,11 @@ pub view TieList(subject: Subject, ties: [Tie], empty: Str, ...ul) {
           }
           <small>{explanation(tie)}</small>
         </div>
-        if not tie.is_practicing { <span class="badge">"No longer practicing"</span> }
-        <StandingBadge standing={tie.standing}/>
-        if tie.place is some(place) { <WithdrawButton tie={tie} place={place}/> }
+        <span class="row">
+          if not tie.is_practicing { <span class="badge">"No longer practicing"</span> }
+          <StandingBadge standing={tie.standing}/>
+          if tie.place is some(place) { <WithdrawButton tie={tie} place={place}/> }
+        </span>
       </li>
     }
   </ul>
@@ -64,7 +66,7 @@ pub view WithdrawButton(tie: Tie, place: Place) {
   }
 
   <button
-    class="ghost small"
+    class="small"
     aria-label="Withdraw {tie.lawyer.name} from {tie.matter.title}"
     on.click={withdraw()}
   >

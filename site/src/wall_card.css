@@ -8,3 +8,7 @@
 small { display: block; color: var(--muted-foreground) }
 footer { display: flex; align-items: center; justify-content: space-between; gap: 1rem; padding: .65rem 1rem; border-top: 1px solid var(--border); background: var(--muted) }
 footer > :last-child { flex: none }
+
+@media (max-width: 56rem) {
+  .name-groups { grid-template-columns: minmax(0, 1fr) }
+}

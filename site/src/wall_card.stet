@@ -1,5 +1,6 @@
 // A conflict, drawn as two sides with a wall between them.
 import calls
+import icons { Icon }
 import locale
 import widgets/dialog
 import widgets/toasts
@@ -39,7 +40,7 @@ pub view WallCard(wall: Wall) {
       </p>
       if wall.may_retract {
         <button
-          class="ghost small"
+          class="small"
           aria-label="Retract {wall.near.matter.title} against {wall.far.matter.title}"
           on.click={retract()}
         >
@@ -51,6 +52,7 @@ pub view WallCard(wall: Wall) {
           tabindex="0"
           data-tip="A side has been read, so this can't be retracted."
         >
+          <Icon name={icons.lock}/>
           "Permanent"
         </span>
       }

@@ -23,6 +23,7 @@ view WallsScreen() at "/walls" in Shell {
   } else {
     <input
       type="search"
+      style.width="min(24rem, 100%)"
       aria-label="Search the walls"
       placeholder="Search by matter, client or lawyer"
       value={edit @search}

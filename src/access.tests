@@ -79,10 +79,8 @@ fn set_up_users(name: Str) -> Customer {
   firm.put_to_work(lawyer, opened)
   firm.put_to_work(leaver, opened)
   lawyer.client.send(Server.notes.add(opened, NoteText.of("A secret of {name}") else never))
-  firm.assign(lawyer, unopened)
-
-  // Both set-ups have to send the same requests. After this, a preview would list the whole firm.
   firm.oppose(opened, opposing)
+  firm.assign(lawyer, unopened)
   Customer {
     people: [lawyer.client],
     staff: [copy admin, copy firm.olga],

@@ -49,7 +49,7 @@ test "a wall outlasts leaving the matter, a promotion, leaving the firm and a cr
   play(() => {
     (firm, admin) = (Firm(), signed_in("admin"))
     firm.oppose(bid, defense)
-    for_defense = Seen.of(firm.preview(firm.ann, defense))
+    for_defense = Seen.of(firm.receipt(firm.ann, defense))
     firm.put_to_work(firm.ann, bid)
     firm.withdraw(firm.ann, bid)
     admin.send(Server.people.set_role(firm.ann.id, :officer))

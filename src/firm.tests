@@ -7,7 +7,7 @@ import ./matters { Details }
 import ./people { invited }
 import ./preview { Preview }
 import ./rows { ClientName, MatterId, Title }
-import ./staffing { Place }
+import ./staffing { Place, Receipt }
 import ./state { Standing }
 import ./ties { Tie }
 
@@ -47,15 +47,17 @@ pub fn Firm.oppose(self, id: MatterId, other_id: MatterId) {
   _ = @olga.send(Server.conflicts.record(id, other_id, "They're on opposite sides."))
 }
 
-pub fn Firm.preview(self, lawyer: Colleague, id: MatterId) -> Preview {
+pub fn Firm.propose(self, lawyer: Colleague, id: MatterId) -> (Preview, Receipt) {
   match @olga.send(Server.staffing.propose(id, lawyer.id)) {
-    :possible(shown) => shown
+    :possible(shown, receipt) => (shown, receipt)
     :refused(reason) => fail calls.invalid(reason)
   }
 }
 
+pub fn Firm.receipt(self, lawyer: Colleague, id: MatterId) -> Receipt { @propose(lawyer, id).1 }
+
 pub fn Firm.assign(self, lawyer: Colleague, id: MatterId) {
-  @olga.send(Server.staffing.assign(Seen.of(@preview(lawyer, id))))
+  @olga.send(Server.staffing.assign(Seen.of(@receipt(lawyer, id))))
 }
 
 fn Firm.tie(self, lawyer: Colleague, id: MatterId) -> Tie? {

@@ -6,10 +6,10 @@ import server/backend { Staff, Tx, User }
 import ./conflicts
 import ./desk { Warning }
 import ./notes
-import ./preview { Preview }
+import ./preview
 import ./roles { Role }
 import ./rows { MatterId, Reason }
-import ./staffing { Place }
+import ./staffing { Place, Receipt }
 import ./state { State }
 
 fn is_shown_notes(user: User, db: State, id: MatterId) -> Bool {
@@ -55,12 +55,12 @@ pub fn an_unread_assignment_leaves_no_mark(
   officer: Staff,
   edit db: State,
   edit tx: Tx,
-  previewed: Seen<Preview>,
+  previewed: Seen<Receipt>,
   place: Seen<Place>,
 ) -> ProofOnly<Bool> fails nothing {
   claim result
 
-  seat = (previewed.value.lawyer.id, previewed.value.matter.id)
+  seat = (previewed.value.lawyer_id, previewed.value.matter_id)
   if db.readings.has(seat) or seat != (place.value.lawyer_id, place.value.matter_id) {
     return proof_only(true)
   }

@@ -1,12 +1,13 @@
 // How matters and lawyers are named on a screen.
 import fields
+import json { Json }
 import ./account
 import ./rows { MatterId }
 import ./state { State }
 
 pub data MatterLabel { key id: MatterId, title: Text, client: Text }
 
-pub MatterLabel is fields.Fields
+pub MatterLabel is fields.Fields, Json
 
 pub fn matter(db: State, id: MatterId) -> MatterLabel {
   saved = db.matter(id)
@@ -17,6 +18,6 @@ pub fn matters(db: State, ids: [MatterId]) -> List<MatterLabel> { ids.map(id => 
 
 pub data Lawyer { key id: Text, name: Text }
 
-pub Lawyer is fields.Fields
+pub Lawyer is fields.Fields, Json
 
 pub fn lawyer(db: State, id: Str) -> Lawyer { Lawyer { id, name: account.name_of(db, id) } }

@@ -87,7 +87,8 @@ fn send(firm: Firm, step: Step) {
 
 // Cy takes no part in the history, so they can always be previewed.
 fn compare_preview(firm: Firm, model: Model, case: Case) {
-  closures = firm.preview(firm.cy, number(case)).closures.sorted_by(it => it.matter.id)
+  (preview, _) = firm.propose(firm.cy, number(case))
+  closures = preview.closures.sorted_by(it => it.matter.id)
   opposing = Case.all.filter(other => model.opposed.has((case, other)))
   expect closures.map(it => it.matter.id) == opposing.map(number)
   for i, closure in closures {

@@ -1,4 +1,5 @@
 // What an assignment would cost the firm, which an officer sees before making it.
+import json { Json }
 import ./labels { Lawyer, MatterLabel }
 import ./rows { MatterId }
 import ./state { State }
@@ -22,6 +23,9 @@ pub data Closure {
   free: List<Lawyer>,
   at_risk: List<Lawyer>,  // They've been assigned against it, and may open that side at any time.
 }
+
+pub Preview is Json
+pub Closure is Json
 
 // `lawyers` is everyone who is practicing.
 pub fn of(db: State, lawyers: [Lawyer], lawyer: Lawyer, id: MatterId) -> Preview {

@@ -1,6 +1,9 @@
 // Assigning lawyers to matters, and withdrawing them.
 import calls { Seen }
+import codec
 import fields
+import json
+import sha256
 import server/backend { Staff, Tx }
 import ./labels { Lawyer }
 import ./matters
@@ -35,10 +38,21 @@ fn candidate(db: State, lawyer: Lawyer, id: MatterId) -> Candidate {
   }
 }
 
-pub type Proposal = possible(Preview) | refused(reason: Text)
+// Stands for a preview that an officer has seen. The page sends this back in its place, since a
+// preview names every free lawyer for each opposing matter, and can be too large for a request.
+pub data Receipt { lawyer_id: Text, matter_id: MatterId, digest: Text }
+
+fn Receipt.of(shown: Preview) -> Receipt {
+  digest = codec.hex(sha256.sha256(json.encode(shown)))
+  Receipt { lawyer_id: shown.lawyer.id, matter_id: shown.matter.id, digest }
+}
+
+pub type Proposal = possible(Preview, Receipt) | refused(reason: Text)
 
 export query propose(_: Staff, db: State, id: MatterId, lawyer_id: Text) -> Proposal {
-  :possible(checked_preview(db, lawyer_id, id) catch e { return :refused(e.message) })
+  shown = checked_preview(db, lawyer_id, id) catch e { return :refused(e.message) }
+  receipt = Receipt.of(shown)
+  :possible(shown, receipt)
 }
 
 // Fails, with the reason, if the lawyer can't be assigned.
@@ -63,9 +77,9 @@ fn checked_preview(db: State, lawyer_id: Text, id: MatterId) -> Preview {
   preview.of(db, lawyers, lawyer, id)
 }
 
-export mutation assign(_: Staff, edit db: State, edit tx: Tx, seen: Seen<Preview>) {
-  (lawyer_id, id) = (seen.value.lawyer.id, seen.value.matter.id)
-  current = checked_preview(db, lawyer_id, id)
+export mutation assign(_: Staff, edit db: State, edit tx: Tx, seen: Seen<Receipt>) {
+  (lawyer_id, id) = (seen.value.lawyer_id, seen.value.matter_id)
+  current = Receipt.of(checked_preview(db, lawyer_id, id))
   seen.check_unchanged(
     current,
     "This preview has just changed. Look it over, and then assign again.",

@@ -1,9 +1,9 @@
 import test_tabs { css }
 import server/scenarios
 import ./firm { Firm, bid, defense, hire, lease }
-import ./labels { Lawyer }
 import ./main { play, table_rows }
 import ./people { invited }
+import ./rows { UserName }
 
 with scenarios
 
@@ -11,7 +11,7 @@ test "nobody is assigned on a preview that's out of date" {
   play(() => {
     firm = Firm()
     firm.oppose(bid, defense)
-    seen = Seen.of(firm.preview(firm.ann, bid))
+    seen = Seen.of(firm.receipt(firm.ann, bid))
     match each("a new conflict", "a colleague's assignment", "a leaver") {
       "a new conflict" => firm.oppose(bid, lease)
       "a colleague's assignment" => firm.assign(firm.bo, bid)
@@ -27,8 +27,8 @@ test "nobody is assigned on a preview that's out of date" {
 test "only a lawyer who is with the firm can be assigned, and only once" {
   play(() => {
     firm = Firm()
-    (anns, bos) = (firm.preview(firm.ann, bid), firm.preview(firm.bo, bid))
-    oscars = Preview { ..anns, lawyer: Lawyer { id: invited("Oscar", :officer).1, name: "Oscar" } }
+    (anns, bos) = (firm.receipt(firm.ann, bid), firm.receipt(firm.bo, bid))
+    oscars = Receipt { ..anns, lawyer_id: invited("Oscar", :officer).1 }
     firm.olga.send(Server.people.set_disabled(firm.bo.id, true))
     for refused in [oscars, bos] {
       expect firm.olga.send(Server.staffing.assign(Seen.of(refused))) fails e
@@ -53,6 +53,21 @@ test "a late withdrawal doesn't undo a newer assignment" {
     scenarios.wait(1m)
     firm.assign(firm.ann, bid)
     expect firm.olga.send(withdrawal) fails e and e.code == "changed_elsewhere"
+  })
+}
+
+test "a large firm can staff a matter that has a hundred opponents" {
+  set_time_limit(5m)
+  play(() => {
+    firm = Firm()
+    for number in 1..=300 {
+      name = UserName.of("Lawyer number {number}") else panic("that's short enough")
+      firm.olga.send(Server.people.invite(name, "lawyer{number}@example.com", :lawyer))
+    }
+
+    for _ in 1..=100 { firm.oppose(bid, firm.list("Claim", "A creditor")) }
+    firm.assign(firm.ann, bid)
+    expect firm.standing(firm.ann, bid) is :assigned
   })
 }
 

@@ -34,7 +34,11 @@ view AssignScreen(id: Int, lawyer: Text = "") at "/matters/{id}/assign" in Shell
           <Icon name={icons.arrow_left}/>" Choose someone else"
         </a>
         match @proposal {
-          :possible(preview) => <PreviewPanel key={preview.lawyer.id} preview={preview}/>
+          :possible(preview, receipt) => <PreviewPanel
+            key={preview.lawyer.id}
+            preview={preview}
+            receipt={receipt}
+          />
           :refused(reason) => <p class="alert" role="status">{reason}</p>
         }
       }

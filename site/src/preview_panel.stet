@@ -3,12 +3,12 @@ import calls
 import router
 import widgets/toasts
 import ../../src/preview { Closure, Preview }
-import ../../src/staffing
+import ../../src/staffing { Receipt }
 import ./parts { MatterName, NameGroup }
 import ./wording
 
-pub view PreviewPanel(preview: Preview) {
-  live decision = calls.deciding_on(preview)
+pub view PreviewPanel(preview: Preview, receipt: Receipt) {
+  live decision = calls.deciding_on(receipt)
   live name = preview.lawyer.name
 
   <div class="card stack" id="preview">
@@ -31,7 +31,7 @@ pub view PreviewPanel(preview: Preview) {
     if not preview.already_closed.is_empty() {
       <p class="muted">"Already closed to them: {wording.titles(preview.already_closed)}."</p>
     }
-    <button class="primary" on.click={await assign(@decision.seen)}>"Assign {@name}"</button>
+    <button class="primary" on.click={await assign(@name, @decision.seen)}>"Assign {@name}"</button>
     <small class="muted">
       if preview.has_read {
         "They've read these notes before, and will have them again at once."
@@ -42,10 +42,10 @@ pub view PreviewPanel(preview: Preview) {
   </div>
 }
 
-fn assign(seen: calls.Seen<Preview>) {
+fn assign(name: Text, seen: calls.Seen<Receipt>) {
   await Server.staffing.assign(seen)
-  toasts.show("{seen.value.lawyer.name} has been assigned.", kind: :success)
-  router.push("/matters/{seen.value.matter.id}")
+  toasts.show("{name} has been assigned.", kind: :success)
+  router.push("/matters/{seen.value.matter_id}")
 }
 
 // Nobody needs to remain for a matter that's finished.

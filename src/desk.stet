@@ -16,6 +16,7 @@ pub data Forfeit { matter: MatterLabel, is_assigned: Bool }
 pub data Brief {
   matter: MatterLabel,
   standing: Standing,
+  is_assigned: Bool,
   read_at: Moment?,
   read_against: List<MatterLabel>,
   warning: Warning?,  // This is there while the matter is waiting to be opened.
@@ -40,6 +41,7 @@ fn brief(db: State, caller: Caller, id: MatterId) -> Brief {
   Brief {
     matter: labels.matter(db, id),
     standing,
+    is_assigned: db.is_assigned(caller.id, id),
     read_at: db.readings.get((caller.id, id))?.at,
     read_against: labels.matters(db, db.read_against(caller.id, id)),
     warning: if standing is :assigned { warning(db, caller, id) } else { none },

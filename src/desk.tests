@@ -160,3 +160,19 @@ test "a lawyer's first screen sorts their matters into current, closed and past"
     expect tab.texts(css("#past b")) == ["Takeover bid"] and tab.is_visible("Opened Mar 1, 2027")
   })
 }
+
+test "a blocked lawyer is told to stop work, until an officer has withdrawn them" with test_tabs {
+  play(() => {
+    firm = Firm()
+    for id in [bid, defense] { firm.put_to_work(firm.ann, id) }
+    tab = firm.ann.client.open_tab("/")
+    firm.oppose(bid, defense)
+    expect becomes_true(
+      2s,
+      () => tab.screen().contains("Stop work on “Bid defense” and “Takeover bid”"),
+    )
+    for id in [bid, defense] { firm.withdraw(firm.ann, id) }
+    expect becomes_true(2s, () => not tab.screen().contains("Stop work"))
+    expect tab.texts(css("#closed .badge")) == ["Blocked", "Blocked"]
+  })
+}

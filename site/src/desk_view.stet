@@ -7,6 +7,8 @@ pub view Desk(briefs: [Brief]) {
   live current = briefs.filter(it => it.standing is :assigned | :working)
   live closed = briefs.filter(it => it.standing is :walled | :blocked)
   live past = briefs.filter(it => it.standing is :left)
+  live interrupted =
+    briefs.filter(it => it.standing is :blocked and it.is_assigned).map(it => it.matter)
 
   <title>"My matters"</title>
   <header>
@@ -15,6 +17,11 @@ pub view Desk(briefs: [Brief]) {
       <p>"Opening one side's notes permanently closes the opposing side to you."</p>
     </hgroup>
   </header>
+  if not @interrupted.is_empty() {
+    <p class="alert danger" role="alert">
+      "Stop work on {wording.titles(@interrupted)}, and speak to a conflicts officer. You've read both sides of a conflict that has since been recorded."
+    </p>
+  }
   if @current.is_empty() {
     <p class="empty">"You have no matters to work on right now."</p>
   }

@@ -1,6 +1,6 @@
 import test_tabs { css }
 import server/scenarios
-import ./firm { Firm, bid, defense, lease }
+import ./firm { Firm, bid, defense, hire, lease }
 import ./main { play }
 
 with scenarios
@@ -67,13 +67,16 @@ fn tangled_firm() -> Firm {
 
 test "before recording a conflict, an officer sees whom it will block and wall off" with test_tabs {
   play(() => {
-    tab = tangled_firm().olga.open_tab("/matters/{bid}")
+    firm = tangled_firm()
+    firm.put_to_work(hire("Di"), defense)
+    tab = firm.olga.open_tab("/matters/{bid}")
     tab.click("Record a conflict")
     tab.type("Opposing matter", "1002")
     tab.click(css("[role=option]"))
     expect tab.texts(css("dialog .alert")) == [
       "Ann will be blocked from both matters, having read both.",
       "“Bid defense” will close to Bo.",
+      "“Takeover bid” will close to Di.",
     ]
 
     tab.type("Reason, which only officers see", "Acme is bidding for Birch.")

@@ -36,6 +36,16 @@ test "notes are refused to everyone who hasn't opened them" {
   })
 }
 
+test "each matter shows only its own notes" {
+  play(() => {
+    firm = firm_with_note()
+    firm.put_to_work(firm.bo, defense)
+    firm.bo.client.send(Server.notes.add(defense, "Hold out."))
+    expect firm.bo.client.send(Server.notes.list(defense)).map(it => it.note.text) == ["Hold out."]
+    expect firm.ann.client.send(Server.notes.list(bid)).map(it => it.note.text) == [secret]
+  })
+}
+
 type Loss = withdrawn | blocked | promoted | disabled
 
 test "a lawyer who loses a matter can't read, add, edit or delete its notes" {

@@ -1,8 +1,11 @@
+import calls { Seen }
 import test_tabs { css }
 import server/scenarios
 import ./account { signed_in }
+import ./archive
 import ./firm { Firm, bid, defense, hire, lease }
 import ./main { play }
+import ./matters { Details }
 import ./people
 
 with scenarios
@@ -45,5 +48,23 @@ test "a new firm is shown how to start, and a staffed one that all is well" with
     firm = Firm()
     for id in [bid, defense, lease] { firm.assign(firm.ann, id) }
     expect firm.olga.open_tab("/").has_text(css(".empty"), "Every matter is staffed")
+  })
+}
+
+test "the overview leaves out archived matters, and counts the places still to fill"
+    with test_tabs {
+  play(() => {
+    firm = Firm()
+    for id in [bid, defense, lease] {
+      firm.olga.send(
+        Server.archive.put_away(Seen.of(firm.olga.send(Server.matters.one(id)).filing))
+      )
+    }
+
+    details = Details { title: "Merger", client: "Dune", lawyers_needed: 3 }
+    firm.assign(firm.ann, firm.olga.send(Server.matters.add(details)))
+    tab = firm.olga.open_tab("/")
+    expect tab.texts(css(".stats dd")) == ["1", "0", "3", "1"]
+    expect tab.texts(css("#attention p")) == ["Merger needs 2 more lawyers"]
   })
 }

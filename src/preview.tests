@@ -43,3 +43,8 @@ test "a matter that's already closed to the lawyer isn't counted as a new cost" 
   expect shown.closures.map(it => (it.matter.id, it.loses_place)) == [(2, true)]
   expect shown.already_closed.map(it => it.id) == [3]
 }
+
+test "an opposing assignment that can never be opened puts nobody at risk" {
+  shown = for_ann(example(assigned: [("bo", 1), ("bo", 2)], opened: [("bo", 2)]))
+  expect names(shown.closures[0].on_team) == "bo" and shown.closures[0].at_risk.is_empty()
+}

@@ -78,6 +78,17 @@ test "a matter's page leads to its own history" with test_tabs {
   })
 }
 
+test "a long trail is in pages" with test_tabs {
+  play(() => {
+    firm = Firm()
+    for _ in 1..=23 { _ = firm.list("Claim", "Dune") }
+    tab = firm.olga.open_tab("/trail")
+    expect tab.screen().contains("1–25 of 26")
+    tab.click("Next page")
+    expect table_rows(tab) == ["Listed “Takeover bid” (1001) | Olga | Mar 1, 2027, 9:00 AM"]
+  })
+}
+
 test "only an officer can download the trail" {
   play(() => {
     firm = Firm()

@@ -39,3 +39,7 @@ Each has the answer that the app gives today.
 - Matters are numbered from 1001, and are never deleted. Archiving one withdraws its team and keeps its notes and its walls. Restoring it doesn't bring the team back.
 - Recording a conflict is never held up by an outdated screen. The officer is told afterward whom it blocked.
 - The audit trail records the first time that each lawyer opens a matter, and not later visits. It holds nothing of what the notes say.
+- The trail names each matter by its current title, and keeps the old one in the entry for a renaming. It doesn't cover changes to accounts.
+- A lawyer who is disabled, or made an officer, keeps their assignments but can't use them. The overview asks an officer to withdraw them. Canceling an invitation removes its assignments.
+- A person's name is set by their invitation, and can't be changed once they've accepted.
+- Lawyers are offered for a matter in order of how few matters it would close to them, and then of how few they're on.

@@ -4,7 +4,7 @@ import server/backend { Staff, Tx }
 import ./labels { Lawyer }
 import ./matters
 import ./roster
-import ./rows { Matter, MatterId }
+import ./rows { Matter, MatterId, Seat }
 import ./staffing
 import ./state { State }
 
@@ -19,8 +19,13 @@ export mutation put_away(_: Staff, edit db: State, edit tx: Tx, seen: Seen<Filin
   id = seen.value.id
   current = filing(db, id)
   seen.check_unchanged(current)
-  for lawyer in current.assigned {
+  for done, lawyer in current.assigned {
     invariant db.keeps_trail_of(old db)
+    invariant every seat: Seat {
+      if db.assignments.has(seat) { (old db).assignments.has(seat) }
+    }
+
+    invariant every i in 0..done { not db.is_assigned(current.assigned[i].id, id) }
 
     staffing.release(edit db, tx, lawyer.id, id)
   }

@@ -79,6 +79,7 @@ Invitation is backend.Change {
     member = password_reset.invite(edit tx, @email, members.as_staff(staff), database)
     members.set_role(edit tx, member.id, @role.rank(), members.as_staff(staff), database)
     check_name_is_free(db, member.id, @name)
+    check_is_newcomer(db, member.id)
     db.profiles.put(member.id, Profile { name: @name })
     roster.refresh(edit db, tx, member.id)
   }
@@ -96,9 +97,18 @@ fn check_name_is_free(db: State, id: Text, name: Str) {
   }
 }
 
+// Stet's accounts already refuse anyone who has accepted their invitation. The walls and the trail
+// name their readers, so this keeps them from depending on that, which no proof can see.
+fn check_is_newcomer(db: State, id: Text) {
+  if not db.has_read_nothing(id) {
+    fail calls.forbidden("They've read a matter's notes, so their account has to stay as it is.")
+  }
+}
+
 // Removes someone who hasn't accepted, which ends their link and frees their address.
 export mutation withdraw(staff: Staff, edit db: State, edit tx: Tx, id: Text) {
   members.withdraw_invitation(edit tx, id, members.as_staff(staff), database)
+  check_is_newcomer(db, id)
   db.profiles.remove(id)
   for seat in db.assignments.all().under(id).keys() { db.assignments.remove(seat) }
 }

@@ -25,6 +25,10 @@ pub fn everyone(db: State) -> List<Lawyer> { by_name(db, db.profiles.all().keys(
 pub fn practicing(db: State) -> List<Lawyer> { everyone(db).filter(it => is_practicing(db, it.id)) }
 
 pub fn assigned(db: State, id: MatterId) -> List<Lawyer> {
+  claim every lawyer_id: Text {
+    result.any(it => it.id == lawyer_id) == db.is_assigned(lawyer_id, id)
+  }
+
   by_name(db, db.assignments.all_with_key(it => it.matter, id).keys().map(seat => seat.0))
 }
 
@@ -44,6 +48,8 @@ pub fn workload(db: State, id: Text) -> Int {
 }
 
 fn by_name(db: State, ids: [Text]) -> List<Lawyer> {
+  claim every id: Text { result.any(it => it.id == id) == ids.has(id) }
+
   var lawyers = ids.map(id => labels.lawyer(db, id))
   text_order.sort_by(edit lawyers, lawyer => lawyer.name)
   lawyers

@@ -137,6 +137,20 @@ pub State is saved_state.Stored {
     )
     proved require kept_by_author
 
+    readers_keep_names = profiles.all_changes(before.profiles, (id, old_profile, profile) => {
+      old_profile is none or profile?.name == old_profile?.name or after.has_read_nothing(id)
+    })
+
+    kept_readers_keep_names = tx.keeps_rule("a reader's profile and name stay", readers_keep_names)
+    proved require kept_readers_keep_names
+
+    only_lawyers = assignments.all_changes(before.assignments, (seat, _, assignment) => {
+      assignment is none or profiles.get(seat.0)?.is_practicing == true
+    })
+
+    kept_only_lawyers = tx.keeps_rule("only a practicing lawyer is assigned", only_lawyers)
+    proved require kept_only_lawyers
+
     trail_stays = trail.all_old_rows(before.trail, _ => false)
     kept_trail_stays = tx.keeps_rule("the audit trail is only added to", trail_stays)
     proved require kept_trail_stays
@@ -146,6 +160,91 @@ pub State is saved_state.Stored {
       proved require every lawyer_id: Text, opened: MatterId, closed: MatterId {
         if before.has_wall(lawyer_id, opened, closed) { after.has_wall(lawyer_id, opened, closed) }
       }
+
+      // Nor does one leave the rows at odds with each other.
+      proved require if before.is_valid() { after.is_valid() }
+    }
+  }
+
+  // These guard `is_valid`. They also run on all the rows, if another release may have saved them.
+  fn invariants(before: State, after: State, edit checks: saved_state.Checks) {
+    State { profiles, matters, conflicts, assignments, readings, notes, .. } = after
+
+    matters_stay = matters.all_changes(before.matters, (_, _, matter) => matter is not none)
+    kept_matters_stay = checks.keeps_rule("a matter is never removed", matters_stay)
+    proved require kept_matters_stay
+
+    sides_exist = conflicts.all_changes(before.conflicts, ((one, other), _, conflict) => {
+      conflict is none or (one != other and matters.has(one) and matters.has(other))
+    })
+
+    checks.guard_rule("a conflict is between two matters", sides_exist)
+
+    seats_exist = assignments.all_changes(before.assignments, (seat, _, assignment) => {
+      assignment is none or (profiles.has(seat.0) and matters.has(seat.1))
+    })
+      and readings.all_changes(before.readings, (seat, _, reading) => {
+        reading is none or (profiles.has(seat.0) and matters.has(seat.1))
+      })
+      and profiles.all_changes(before.profiles, (id, _, profile) => {
+        profile is not none or (after.has_read_nothing(id) and after.is_assigned_nothing(id))
+      })
+
+    checks.guard_rule("an assignment or a reading has its person and its matter", seats_exist)
+
+    no_archived_team = assignments.all_changes(before.assignments, (seat, _, assignment) => {
+      assignment is none or matters.get(seat.1)?.is_archived != true
+    })
+      and matters.all_changes(before.matters, (id, _, matter) => {
+        matter?.is_archived != true or after.is_unstaffed(id)
+      })
+
+    checks.guard_rule("an archived matter has no team", no_archived_team)
+
+    notes_belong = notes.all_changes(before.notes, ((id, _, author_id), _, note) => {
+      note is not some(stored) or (stored.owner == "{id}" and readings.has((author_id, id)))
+    }) and readings.all_changes(before.readings, (_, _, reading) => reading is not none)
+
+    checks.guard_rule("a note is sealed for its matter, which its author has read", notes_belong)
+  }
+}
+
+// How the rows agree with each other, which the code relies on.
+pub spec fn State.is_valid(self) -> Bool {
+  @has_valid_conflicts()
+    and @has_valid_assignments()
+    and @has_valid_readings()
+    and @has_valid_notes()
+}
+
+spec fn State.has_valid_conflicts(self) -> Bool {
+  every sides: Sides {
+    if @conflicts.has(sides) {
+      sides.0 != sides.1 and @matters.has(sides.0) and @matters.has(sides.1)
     }
   }
 }
+
+spec fn State.has_valid_assignments(self) -> Bool {
+  every seat: Seat {
+    if @assignments.has(seat) {
+      @profiles.has(seat.0) and @matters.row(seat.1)?.is_archived == false
+    }
+  }
+}
+
+spec fn State.has_valid_readings(self) -> Bool {
+  every seat: Seat {
+    if @readings.has(seat) { @profiles.has(seat.0) and @matters.has(seat.1) }
+  }
+}
+
+spec fn State.has_valid_notes(self) -> Bool {
+  every key: NoteKey {
+    if @notes.row(key) is some(stored) {
+      stored.owner == "{key.0}" and @readings.has((key.2, key.0))
+    }
+  }
+}
+
+pub proof fn new_state_is_valid() { claim State {}.is_valid() }

@@ -1,15 +1,25 @@
-// These tests break each rule in `State.rules` on purpose. The mutations never do, so nothing else
-// would notice if a rule were weakened or removed.
+// These tests break each rule in `State.rules` and `State.invariants` on purpose. The mutations
+// never do, so nothing else would notice if a rule were weakened or removed.
 
 const matter = Matter { title: "Merger", client: "Acme", lawyers_needed: 1 }
+const archived = Matter { ..matter, is_archived: true }
 const conflict = Conflict { reason: "A suit", officer_id: "olga", at: Moment.epoch() }
 const assignment = Assignment { officer_id: "olga", at: Moment.epoch() }
 const reading = Reading { at: Moment.epoch() }
 const entry = Entry { at: Moment.epoch(), actor_id: "olga", event: :listed(1) }
 
 // Matters 2 and 3 each oppose 1, and 4 opposes 5. Ann is assigned to them all, and has read 1.
+// Matter 6 has no team, and 7 is archived. Bo and Cy are lawyers too, and Cy is assigned to 4.
 fn example() -> State {
   var db = State {}
+  for id in ["ann", "bo", "cy"] {
+    db.profiles.insert(id, Profile { name: "Al", is_practicing: true })
+  }
+
+  db.profiles.insert("olga", Profile { name: "Olga" })
+  db.matters.insert(6, matter)
+  db.matters.insert(7, archived)
+  db.assignments.insert(("cy", 4), assignment)
   for id in 1..=5 {
     db.matters.insert(id, matter)
     db.assignments.insert(("ann", id), assignment)
@@ -31,9 +41,9 @@ fn broken_by(user_id: Str, role: Role, change: fn(edit State)) -> Text? {
 }
 
 test "only an officer sets someone else's profile" {
-  expect broken_by("ann", :lawyer, db => db.profiles.put("ann", Profile { name: "Ann" })) is none
-  expect broken_by("olga", :officer, db => db.profiles.put("ann", Profile { name: "Ann" })) is none
-  expect broken_by("bo", :lawyer, db => db.profiles.put("ann", Profile { name: "Ann" }))
+  expect broken_by("di", :lawyer, db => db.profiles.put("di", Profile { name: "Di" })) is none
+  expect broken_by("olga", :officer, db => db.profiles.put("di", Profile { name: "Di" })) is none
+  expect broken_by("bo", :lawyer, db => db.profiles.put("di", Profile { name: "Di" }))
     == "only an officer sets someone else's profile"
 }
 
@@ -118,4 +128,49 @@ test "the audit trail is only added to" {
   expect broken_by("olga", :admin, db => db.trail.put(2, entry)) is none
   expect broken_by("olga", :admin, db => db.trail.put(1, Entry { ..entry, actor_id: "bo" })) == rule
   expect broken_by("olga", :admin, db => db.trail.remove(1)) == rule
+}
+
+test "a reader's profile and name stay" {
+  (rule, renamed) = ("a reader's profile and name stay", Profile { name: "Amy" })
+  expect broken_by("olga", :admin, db => db.profiles.put("bo", renamed)) is none
+  expect broken_by("olga", :admin, db => db.profiles.remove("bo")) is none
+  expect broken_by("olga", :admin, db => db.profiles.put("ann", Profile { name: "Al" })) is none
+  expect broken_by("olga", :admin, db => db.profiles.put("ann", renamed)) == rule
+  expect broken_by("ann", :lawyer, db => db.profiles.put("ann", renamed)) == rule
+  expect broken_by("olga", :admin, db => db.profiles.remove("ann")) == rule
+}
+
+test "only a practicing lawyer is assigned" {
+  expect broken_by("olga", :admin, db => db.assignments.put((each("olga", "di"), 6), assignment))
+    == "only a practicing lawyer is assigned"
+}
+
+test "a matter is never removed" {
+  expect broken_by("olga", :admin, db => db.matters.remove(each(1, 6, 7)))
+    == "a matter is never removed"
+}
+
+test "a conflict is between two matters" {
+  sides = each((6, 6), (6, 9), (9, 6))
+  expect broken_by("olga", :admin, db => db.conflicts.put(sides, conflict))
+    == "a conflict is between two matters"
+}
+
+test "an assignment has its person and its matter" {
+  rule = "an assignment or a reading has its person and its matter"
+  expect broken_by("olga", :admin, db => db.assignments.put(("bo", 9), assignment)) == rule
+  expect broken_by("olga", :admin, db => db.profiles.remove("cy")) == rule
+}
+
+test "an archived matter has no team" {
+  rule = "an archived matter has no team"
+  expect broken_by("olga", :admin, db => db.matters.put(6, archived)) is none
+  expect broken_by("olga", :admin, db => db.matters.put(5, archived)) == rule
+  expect broken_by("olga", :admin, db => db.assignments.put(("bo", 7), assignment)) == rule
+}
+
+test "a note can't be sealed for another matter" {
+  note = Private("2", Note { text: "Settle.", at: Moment.epoch() })
+  expect broken_by("ann", :lawyer, db => db.notes.put((1, "n", "ann"), note))
+    == "a note is sealed for its matter, which its author has read"
 }

@@ -62,6 +62,28 @@ pub fn State.is_unread(self, id: MatterId) -> Bool {
   @readings.all_with_key(it => it.matter, id).keys().is_empty()
 }
 
+pub fn State.is_unstaffed(self, id: MatterId) -> Bool {
+  claim result == every lawyer_id: Text { not @is_assigned(lawyer_id, id) }
+
+  @assignments.all_with_key(it => it.matter, id).keys().is_empty()
+}
+
+pub fn State.has_read_nothing(self, lawyer_id: Text) -> Bool {
+  claim result == every id: MatterId { not @has_read(lawyer_id, id) }
+
+  seats = @readings.all().under(lawyer_id).keys()
+  prove every seat in seats { @has_read(lawyer_id, seat.1) }
+  seats.is_empty()
+}
+
+pub fn State.is_assigned_nothing(self, lawyer_id: Text) -> Bool {
+  claim result == every id: MatterId { not @is_assigned(lawyer_id, id) }
+
+  seats = @assignments.all().under(lawyer_id).keys()
+  prove every seat in seats { @is_assigned(lawyer_id, seat.1) }
+  seats.is_empty()
+}
+
 // Where a lawyer stands with a matter.
 pub type Standing =
   | free      // They could be assigned.

@@ -10,6 +10,8 @@ import server/compression
 import server/config
 import server/earlier_pages
 import server/http
+import server/members
+import server/password_reset
 import server/private_rows
 import server/saved_state
 import ./access
@@ -20,6 +22,20 @@ import ./state { database }
 
 // Only access.notes can look inside a saved note.
 claim never uses private_rows.read_as except [access.notes]
+
+// Only these change an account, and each claims that its profile then agrees with it.
+claim never uses password_reset.invite except [people.Invitation.save]
+claim never uses members.set_role except [people.set_role, people.Invitation.save]
+claim never uses members.disable except [people.set_disabled]
+claim never uses members.enable except [people.set_disabled]
+claim never uses members.remove_account except [people.withdraw]
+claim never uses members.withdraw_invitation except [people.withdraw]
+
+// Someone who could make a second account could read a second side.
+claim never uses members.add_account except [people.Invitation.save, people.add_first_admin]
+claim never uses members.sign_up
+claim never uses backend.sign_up
+claim never uses backend.sign_up_with_code
 
 fn main() {
   system.private_file_modes()  // so that this machine's other users can't read what it saves

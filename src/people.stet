@@ -27,6 +27,7 @@ pub fn add_first_admin() {
     Role.admin.rank(),
     (draft, admin) => {
       draft.state.profiles.insert(admin.id, Profile { name: "Admin" })
+      roster.refresh(edit draft.state, draft.tx, admin.id)
     },
   )
 }
@@ -75,6 +76,10 @@ data Invitation { name: UserName, email: Text, role: Role }
 
 Invitation is backend.Change {
   fn save(self, staff: Staff, edit db: State, edit tx: Tx) {
+    claim if succeeds and (last password_reset.invite returned invitee) {
+      db.mirrors_account(tx, invitee.id)
+    }
+
     if @role is not :lawyer { roles.check_is_admin(staff.role) }
     member = password_reset.invite(edit tx, @email, members.as_staff(staff), database)
     members.set_role(edit tx, member.id, @role.rank(), members.as_staff(staff), database)
@@ -107,6 +112,8 @@ fn check_is_newcomer(db: State, id: Text) {
 
 // Removes someone who hasn't accepted, which ends their link and frees their address.
 export mutation withdraw(staff: Staff, edit db: State, edit tx: Tx, id: Text) {
+  claim if succeeds { not db.profiles.has(id) }
+
   members.withdraw_invitation(edit tx, id, members.as_staff(staff), database)
   check_is_newcomer(db, id)
   db.profiles.remove(id)
@@ -114,6 +121,8 @@ export mutation withdraw(staff: Staff, edit db: State, edit tx: Tx, id: Text) {
 }
 
 export mutation set_role(staff: Staff, edit db: State, edit tx: Tx, id: Text, role: Role) {
+  claim if succeeds { db.mirrors_account(tx, id) }
+
   roles.check_is_admin(staff.role)
   members.set_role(edit tx, id, role.rank(), members.as_staff(staff), database)
   roster.refresh(edit db, tx, id)
@@ -127,6 +136,8 @@ export mutation set_disabled(
   id: Text,
   is_disabled: Bool,
 ) {
+  claim if succeeds { db.mirrors_account(tx, id) }
+
   if is_disabled {
     members.disable(edit tx, id, members.as_staff(staff), database)
   } else {

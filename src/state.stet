@@ -144,6 +144,13 @@ pub State is saved_state.Stored {
     kept_readers_keep_names = tx.keeps_rule("a reader's profile and name stay", readers_keep_names)
     proved require kept_readers_keep_names
 
+    mirrors_account = profiles.all_changes(before.profiles, (id, _, profile) => {
+      profile is not some(saved) or saved.is_practicing == has_lawyers_account(tx, id)
+    })
+
+    kept_mirrors_account = tx.keeps_rule("a profile agrees with its account", mirrors_account)
+    proved require kept_mirrors_account
+
     only_lawyers = assignments.all_changes(before.assignments, (seat, _, assignment) => {
       assignment is none or profiles.get(seat.0)?.is_practicing == true
     })
@@ -207,6 +214,18 @@ pub State is saved_state.Stored {
 
     checks.guard_rule("a note is sealed for its matter, which its author has read", notes_belong)
   }
+}
+
+// Whether someone's account is a lawyer's, and enabled. roster.stet works this out for itself, so
+// that a mistake there wouldn't change the rule too.
+pub fn has_lawyers_account(tx: saved_state.Tx, id: Str) -> Bool {
+  member = tx.members.get(id) else return false
+  member.role == Role.lawyer.rank() and not member.disabled
+}
+
+// Whether a person's profile, if they have one, says what their account does.
+pub spec fn State.mirrors_account(self, tx: saved_state.Tx, id: Text) -> Bool {
+  if @profiles.row(id) is some(profile) { profile.is_practicing == has_lawyers_account(tx, id) }
 }
 
 // How the rows agree with each other, which the code relies on.

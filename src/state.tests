@@ -140,6 +140,27 @@ test "a reader's profile and name stay" {
   expect broken_by("olga", :admin, db => db.profiles.remove("ann")) == rule
 }
 
+test "a profile agrees with its account" {
+  rule = "a profile agrees with its account"
+  with_no_account = Profile { name: "Di", is_practicing: true }
+  expect broken_by("olga", :admin, db => db.profiles.put("di", with_no_account)) == rule
+
+  var tx = saved_state.fake_tx("olga", Moment.epoch(), Role.admin.rank())
+  id = members.add_account(edit tx, "di@example.com", members.no_password(), database).id
+  (role, is_disabled) = (each(Role.lawyer, Role.officer), each(false, true))
+  members.set_role(edit tx, id, role.rank(), members.allowed_by_app(), database)
+  if is_disabled {
+    members.disable(edit tx, id, members.allowed_by_app(), database)
+  }
+
+  (before, is_practicing) = (example(), each(false, true))
+  var after = copy before
+  after.profiles.put(id, Profile { name: "Di", is_practicing })
+  saved_state.run_rules(before, after, edit tx)
+  is_right = is_practicing == (role is :lawyer and not is_disabled)
+  expect tx.broken_rule.map(it => "{it.text()}") == if is_right { none } else { some(rule) }
+}
+
 test "only a practicing lawyer is assigned" {
   expect broken_by("olga", :admin, db => db.assignments.put((each("olga", "di"), 6), assignment))
     == "only a practicing lawyer is assigned"

@@ -19,13 +19,24 @@ export mutation put_away(_: Staff, edit db: State, edit tx: Tx, seen: Seen<Filin
   id = seen.value.id
   current = filing(db, id)
   seen.check_unchanged(current)
+  if current.is_archived { return }
   for done, lawyer in current.assigned {
-    invariant db.keeps_trail_of(old db)
+    invariant db.extends_trail_of(old db, tx)
     invariant every seat: Seat {
-      if db.assignments.has(seat) { (old db).assignments.has(seat) }
+      identical(db.assignments.row(seat), (old db).assignments.row(seat))
+        or (seat.1 == id
+          and not db.assignments.has(seat)
+          and if db.readings.has(seat) { db.has_logged(old db, :withdrew(seat.0, id)) })
     }
 
     invariant every i in 0..done { not db.is_assigned(current.assigned[i].id, id) }
+    invariant every number in (old db).trail.size() + 1..=db.trail.size() {
+      db.trail.row(number)?.event is some(:withdrew(lawyer_id, left_id))
+        and left_id == id
+        and db.has_read(lawyer_id, id)
+        and (old db).is_assigned(lawyer_id, id)
+        and not db.is_assigned(lawyer_id, id)
+    }
 
     staffing.release(edit db, tx, lawyer.id, id)
   }

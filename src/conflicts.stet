@@ -98,8 +98,15 @@ export mutation record(
   db.conflicts.insert(sides, Conflict { reason, officer_id: tx.user_id, at: tx.now })
   db.log(tx, :recorded(sides, reason))
   blocked = impact(db, id, other_id).read_both
-  for lawyer in blocked {
-    invariant db.keeps_trail_of(old db)
+  spec first = db.trail.size()
+  for done, lawyer in blocked {
+    invariant db.extends_trail_of(old db, tx) and db.trail.size() == first + done
+    invariant db.trail.row(first)?.event == :recorded(sides, reason)
+    invariant every number in first + 1..=first + done {
+      db.trail.row(number)?.event == :blocked(blocked[number - first - 1].id, sides)
+    }
+
+    invariant every i in 0..done { db.has_logged(old db, :blocked(blocked[i].id, sides)) }
 
     db.log(tx, :blocked(lawyer.id, sides))
   }

@@ -1,6 +1,7 @@
 // A small firm for scenes to start from.
 import calls { ExportCall, Seen }
 import server/scenarios { TestClient }
+import ./archive
 import ./conflicts
 import ./desk { Warning }
 import ./matters { Details }
@@ -74,6 +75,10 @@ pub fn Firm.place(self, lawyer: Colleague, id: MatterId) -> Place {
 
 pub fn Firm.withdraw(self, lawyer: Colleague, id: MatterId) {
   @olga.send(Server.staffing.withdraw(Seen.of(@place(lawyer, id))))
+}
+
+pub fn Firm.archive(self, id: MatterId) {
+  @olga.send(Server.archive.put_away(Seen.of(@olga.send(Server.matters.one(id)).filing)))
 }
 
 // The call that opens a matter, from a screen that shows it as it is now.

@@ -39,6 +39,10 @@ pub fn team(db: State, id: MatterId) -> List<Lawyer> {
 
 // Everyone who has ever opened a matter, even if they've left it or the firm.
 pub fn readers(db: State, id: MatterId) -> List<Lawyer> {
+  claim every lawyer_id: Text {
+    result.any(it => it.id == lawyer_id) == db.has_read(lawyer_id, id)
+  }
+
   by_name(db, db.readings.all_with_key(it => it.matter, id).keys().map(seat => seat.0))
 }
 

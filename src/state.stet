@@ -1,5 +1,6 @@
 // What the server saves, and the rules that every change has to follow. Rows are held in memory,
 // and each change is synced to a log on disk before the reply is sent.
+part audit
 part walls
 
 import server/members
@@ -31,15 +32,6 @@ pub fn State.matter(self, id: MatterId) -> Matter {
 
 pub fn State.log(edit self, tx: saved_state.Tx, take event: Event) {
   @trail.insert(@trail.size() + 1, Entry { at: tx.now, actor_id: tx.user_id, event })
-}
-
-// A loop that logs needs this as its invariant.
-pub spec fn State.keeps_trail_of(self, earlier: State) -> Bool {
-  every number: Int {
-    if earlier.trail.row(number) is not none {
-      identical(@trail.row(number), earlier.trail.row(number))
-    }
-  }
 }
 
 pub data ConflictIndexes { side: store.Index<MatterId> }
@@ -82,7 +74,7 @@ pub State is saved_state.Stored {
   // These run after every change, and nothing is saved if one is broken. Each `proved require` also
   // has `stet prove` show that no mutation can break its rule.
   fn rules(before: State, after: State, edit tx: saved_state.Tx) {
-    State { profiles, matters, conflicts, assignments, readings, notes, trail } = after
+    State { profiles, matters, conflicts, assignments, readings, notes, trail: _ } = after
     is_officer = tx.role >= Role.officer.rank()
 
     only_own_profile = profiles.all_changes(before.profiles, (id, _, _) => id == tx.user_id)
@@ -158,9 +150,8 @@ pub State is saved_state.Stored {
     kept_only_lawyers = tx.keeps_rule("only a practicing lawyer is assigned", only_lawyers)
     proved require kept_only_lawyers
 
-    trail_stays = trail.all_old_rows(before.trail, _ => false)
-    kept_trail_stays = tx.keeps_rule("the audit trail is only added to", trail_stays)
-    proved require kept_trail_stays
+    keep_trail_true(before, after, edit tx)
+    keep_trail_complete(before, after, edit tx)
 
     // The harm that those rules are there to prevent: no change takes a wall down.
     if not tx.skips_proof {

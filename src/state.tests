@@ -9,7 +9,8 @@ const reading = Reading { at: Moment.epoch() }
 const entry = Entry { at: Moment.epoch(), actor_id: "olga", event: :listed(1) }
 
 // Matters 2 and 3 each oppose 1, and 4 opposes 5. Ann is assigned to them all, and has read 1.
-// Matter 6 has no team, and 7 is archived. Bo and Cy are lawyers too, and Cy is assigned to 4.
+// Matter 6 has no team, 7 is archived, and Ann has read and left 8. Bo and Cy are lawyers too, and
+// Cy is assigned to 4.
 fn example() -> State {
   var db = State {}
   for id in ["ann", "bo", "cy"] {
@@ -19,6 +20,8 @@ fn example() -> State {
   db.profiles.insert("olga", Profile { name: "Olga" })
   db.matters.insert(6, matter)
   db.matters.insert(7, archived)
+  db.matters.insert(8, matter)
+  db.readings.insert(("ann", 8), reading)
   db.assignments.insert(("cy", 4), assignment)
   for id in 1..=5 {
     db.matters.insert(id, matter)
@@ -32,10 +35,12 @@ fn example() -> State {
 }
 
 // Returns the name of the rule that this change to the example breaks, or none if it's allowed.
-fn broken_by(user_id: Str, role: Role, change: fn(edit State)) -> Text? {
+// `logs` is what the change adds to the trail.
+fn broken_by(user_id: Str, role: Role, change: fn(edit State), logs: [Event] = []) -> Text? {
   before = example()
   var after = copy before, tx = saved_state.fake_tx(user_id, Moment.epoch(), role.rank())
   change(edit after)
+  for event in logs { after.log(tx, event) }
   saved_state.run_rules(before, after, edit tx)
   tx.broken_rule.map(rule => "{rule.text()}")
 }
@@ -55,11 +60,15 @@ test "only an officer changes matters, conflicts and assignments" {
     none
   }
 
-  expect broken_by("bo", role, db => db.matters.put(9, matter)) == rule
-  expect broken_by("bo", role, db => db.conflicts.put((2, 3), conflict)) == rule
-  expect broken_by("bo", role, db => db.conflicts.remove((4, 5))) == rule
+  expect broken_by("bo", role, db => db.matters.put(9, matter), logs: [:listed(9)]) == rule
+  expect broken_by("bo", role, db => db.conflicts.put((2, 3), conflict), logs: [
+    :recorded((2, 3), "A suit"),
+  ]) == rule
+  expect broken_by("bo", role, db => db.conflicts.remove((4, 5)), logs: [:retracted((4, 5))])
+    == rule
   expect broken_by("bo", role, db => db.assignments.put(("bo", 1), assignment)) == rule
-  expect broken_by("bo", role, db => db.assignments.remove(("ann", 1))) == rule
+  expect broken_by("bo", role, db => db.assignments.remove(("ann", 1)), logs: [:withdrew("ann", 1)])
+    == rule
 }
 
 test "a reading is never erased or redated, even by an admin" {
@@ -71,7 +80,9 @@ test "a reading is never erased or redated, even by an admin" {
 
 test "lawyers only open their own matters" {
   rule = "lawyers only open their own matters"
-  expect broken_by("ann", :lawyer, db => db.readings.put(("ann", 4), reading)) is none
+  expect broken_by("ann", :lawyer, db => db.readings.put(("ann", 4), reading), logs: [
+    :opened(4, "olga"),
+  ]) is none
   expect broken_by("ann", :officer, db => db.readings.put(("ann", 4), reading)) == rule
   expect broken_by("bo", :lawyer, db => db.readings.put(("ann", 4), reading)) == rule
   expect broken_by("bo", :lawyer, db => db.readings.put(("bo", 4), reading)) == rule
@@ -125,7 +136,7 @@ test "a note is only written by its author, in a matter that's open to them" {
 
 test "the audit trail is only added to" {
   rule = "the audit trail is only added to"
-  expect broken_by("olga", :admin, db => db.trail.put(2, entry)) is none
+  expect broken_by("olga", :admin, db => db.matters.put(9, matter), logs: [:listed(9)]) is none
   expect broken_by("olga", :admin, db => db.trail.put(1, Entry { ..entry, actor_id: "bo" })) == rule
   expect broken_by("olga", :admin, db => db.trail.remove(1)) == rule
 }
@@ -173,8 +184,9 @@ test "a matter is never removed" {
 
 test "a conflict is between two matters" {
   sides = each((6, 6), (6, 9), (9, 6))
-  expect broken_by("olga", :admin, db => db.conflicts.put(sides, conflict))
-    == "a conflict is between two matters"
+  expect broken_by("olga", :admin, db => db.conflicts.put(sides, conflict), logs: [
+    :recorded(sides, "A suit"),
+  ]) == "a conflict is between two matters"
 }
 
 test "an assignment has its person and its matter" {
@@ -185,8 +197,8 @@ test "an assignment has its person and its matter" {
 
 test "an archived matter has no team" {
   rule = "an archived matter has no team"
-  expect broken_by("olga", :admin, db => db.matters.put(6, archived)) is none
-  expect broken_by("olga", :admin, db => db.matters.put(5, archived)) == rule
+  expect broken_by("olga", :admin, db => db.matters.put(6, archived), logs: [:archived(6)]) is none
+  expect broken_by("olga", :admin, db => db.matters.put(5, archived), logs: [:archived(5)]) == rule
   expect broken_by("olga", :admin, db => db.assignments.put(("bo", 7), assignment)) == rule
 }
 
@@ -194,4 +206,108 @@ test "a note can't be sealed for another matter" {
   note = Private("2", Note { text: "Settle.", at: Moment.epoch() })
   expect broken_by("ann", :lawyer, db => db.notes.put((1, "n", "ann"), note))
     == "a note is sealed for its matter, which its author has read"
+}
+
+// ## What goes into the trail
+
+test "the audit trail has no gaps" {
+  skipping = broken_by("olga", :admin, db => {
+    db.matters.put(9, matter)
+    db.trail.put(each(0, 3), Entry { ..entry, event: :listed(9) })
+  })
+
+  expect skipping == "the audit trail has no gaps"
+}
+
+const untrue = "an entry says what happened, when and by whom"
+
+test "an entry can't be backdated, or put down to someone else" {
+  listing = Entry { ..entry, event: :listed(9) }
+  forged = each(Entry { ..listing, actor_id: "bo" }, Entry { ..listing, at: entry.at + 1h })
+  forging = broken_by("olga", :admin, db => {
+    db.matters.put(9, matter)
+    db.trail.put(2, forged)
+  })
+
+  expect forging == untrue
+}
+
+test "nothing is logged that didn't happen" {
+  events: List<Event> = [
+    :listed(1), :listed(9), :renamed(1, "Merger", "Acme"), :archived(6), :archived(7), :restored(6),
+    :restored(7), :recorded((1, 2), "A suit"), :recorded((2, 3), "A suit"), :retracted((4, 5)),
+    :retracted((2, 3)), :blocked("ann", (1, 8)), :opened(1, "olga"), :opened(4, "olga"),
+    :withdrew("ann", 1), :withdrew("ann", 8), :reassigned("ann", 1), :reassigned("ann", 8),
+  ]
+  for event in events {
+    expect broken_by("ann", :officer, _ => {}, logs: [event]) == untrue
+  }
+}
+
+test "an entry can't get its details wrong" {
+  expect broken_by("ann", :lawyer, db => db.readings.put(("ann", 4), reading), logs: [
+    :opened(4, "oscar"),
+  ]) == untrue
+  expect broken_by("olga", :admin, db => db.conflicts.put((2, 3), conflict), logs: [
+    :recorded((2, 3), "None"),
+  ]) == untrue
+  expect broken_by(
+    "olga",
+    :admin,
+    db => db.matters.put(6, Matter { ..matter, title: "Sale" }),
+    logs: [:renamed(6, "Sale", "Acme")],
+  ) == untrue
+  sides = each((1, 6), (6, 1))
+  expect broken_by("olga", :admin, db => db.conflicts.put(sides, conflict), logs: [
+    :recorded(sides, "A suit"),
+    :blocked("ann", sides),
+  ]) == untrue
+}
+
+test "an unread assignment can't be logged" {
+  expect broken_by("olga", :admin, db => db.assignments.put(("bo", 6), assignment), logs: [
+    :reassigned("bo", 6),
+  ]) == untrue
+  expect broken_by("olga", :admin, db => db.assignments.remove(("cy", 4)), logs: [
+    :withdrew("cy", 4),
+  ]) == untrue
+}
+
+test "each first opening is in the trail" {
+  expect broken_by("ann", :lawyer, db => db.readings.put(("ann", 4), reading))
+    == "each first opening is in the trail"
+}
+
+test "each conflict, retraction and block is in the trail" {
+  rule = "each conflict and retraction is in the trail"
+  expect broken_by("olga", :admin, db => db.conflicts.put((2, 3), conflict)) == rule
+  expect broken_by("olga", :admin, db => db.conflicts.remove((4, 5))) == rule
+
+  (recorded, blocked) = (Event.recorded((1, 8), "A suit"), Event.blocked("ann", (1, 8)))
+  expect broken_by("olga", :admin, db => db.conflicts.put((1, 8), conflict), logs: [recorded])
+    == "each block is in the trail"
+  expect broken_by("olga", :admin, db => db.conflicts.put((1, 8), conflict), logs: [
+    recorded,
+    blocked,
+  ]) is none
+}
+
+test "each time that a reader leaves or returns is in the trail" {
+  rule = "each time that a reader leaves or returns is in the trail"
+  expect broken_by("olga", :admin, db => db.assignments.remove(("ann", 1))) == rule
+  expect broken_by("olga", :admin, db => db.assignments.put(("ann", 8), assignment)) == rule
+}
+
+test "what's done to a matter is in the trail" {
+  (id, edited) = each(
+    (9, matter),
+    (6, archived),
+    (7, matter),
+    (6, Matter { ..matter, title: "Sale" }),
+    (6, Matter { ..matter, client: "Birch" }),
+  )
+  expect broken_by("olga", :admin, db => db.matters.put(id, edited))
+    == "what's done to a matter is in the trail"
+  expect broken_by("olga", :admin, db => db.matters.put(6, Matter { ..matter, lawyers_needed: 2 }))
+    is none
 }

@@ -64,6 +64,14 @@ test "the trail has what officers do to a matter" {
   })
 }
 
+test "archiving a matter that's already archived adds nothing" {
+  play(() => {
+    firm = Firm()
+    for _ in 1..=2 { firm.archive(lease) }
+    expect history(firm) == ["Olga: Archived “Dock lease” (1003)"]
+  })
+}
+
 test "a matter's page leads to its own history" with test_tabs {
   play(() => {
     firm = Firm()

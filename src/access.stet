@@ -59,6 +59,21 @@ pub fn notes(db: State, caller: Caller, id: MatterId) -> List<(NoteKey, Note)> {
       and db.has_read(caller.id, id)
       and not db.is_walled(caller.id, id))
 
+  // They get that matter's notes as they were saved, all of them, and no others.
+  claim if succeeds {
+    every (key, note) in result {
+      key.0 == id and identical(db.notes.row(key), some(sealed(id, note)))
+    }
+  }
+
+  claim if succeeds {
+    every key: NoteKey {
+      if key.0 == id and db.notes.has(key) { result.any(it => it.0 == key) }
+    }
+  }
+
+  claim if succeeds { result.size == db.notes.count_under(id) }
+
   check_has_opened(db, caller, id)
   reader = private_rows.read_as("{id}")
   db.notes.all().under(id).reversed().to_list().map(((key, stored)) => {

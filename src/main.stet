@@ -18,6 +18,7 @@ import ./access
 import ./guarantees
 import ./people
 import ./routes
+import ./secrecy
 import ./state { database }
 
 // Only access.notes can look inside a saved note.

@@ -3,7 +3,7 @@ import calls { Edit, Seen }
 import server/backend { Tx, User }
 import ./access { Caller }
 import ./account
-import ./rows { MatterId, Note, NoteText }
+import ./rows { MatterId, Note, NoteKey, NoteText }
 import ./state { State }
 
 // A note as its author saw it, when they chose to delete it.
@@ -12,6 +12,20 @@ pub data Written { matter_id: MatterId, id: Text, text: NoteText }
 pub data ListedNote { note: Written, author: Text, at: Moment, is_edited: Bool, is_mine: Bool }
 
 export query list(user: User, db: State, matter_id: MatterId) -> List<ListedNote> {
+  // It lists each of that matter's notes once, as it was saved, and nothing else.
+  claim if succeeds { result.size == db.notes.count_under(matter_id) }
+  claim if succeeds {
+    every shown in result {
+      any author_id: Text { is_saved(db, matter_id, author_id, user.id, shown) }
+    }
+  }
+
+  claim if succeeds {
+    every key: NoteKey {
+      if key.0 == matter_id and db.notes.has(key) { result.any(it => it.note.id == key.1) }
+    }
+  }
+
   access.notes(db, Caller.of_query(user), matter_id).map(((key, saved)) => {
     (_, id, author_id) = key
     ListedNote {
@@ -22,6 +36,23 @@ export query list(user: User, db: State, matter_id: MatterId) -> List<ListedNote
       is_mine: author_id == user.id,
     }
   })
+}
+
+spec fn is_saved(
+  db: State,
+  matter_id: MatterId,
+  author_id: Text,
+  reader_id: Text,
+  shown: ListedNote,
+) -> Bool {
+  note = Note { text: shown.note.text, at: shown.at, is_edited: shown.is_edited }
+  identical(
+    db.notes.row((matter_id, shown.note.id, author_id)),
+    some(access.sealed(matter_id, note)),
+  )
+    and shown.note.matter_id == matter_id
+    and shown.author == account.name_of(db, author_id)
+    and shown.is_mine == (author_id == reader_id)
 }
 
 export mutation add(edit db: State, edit tx: Tx, matter_id: MatterId, text: NoteText) {

@@ -51,6 +51,66 @@ pub fn a_new_conflict_blocks_a_reader_of_both_sides(
   not is_shown_notes(user, db, one) and not is_shown_notes(user, db, other)
 }
 
+// It's accepted exactly when it comes with the receipt for the preview as that is now.
+pub fn an_assignment_needs_the_current_preview(
+  officer: Staff,
+  edit db: State,
+  edit tx: Tx,
+  seen: Seen<Receipt>,
+) -> Bool fails nothing {
+  claim result
+
+  Receipt { lawyer_id, matter_id, .. } = seen.value
+  proposal = staffing.propose(officer, db, matter_id, lawyer_id) catch _ { return false }
+  is_current = proposal is :possible(_, receipt) and receipt == seen.value
+  staffing.assign(officer, edit db, edit tx, seen) catch _ { return not is_current }
+  is_current and db.assignments.has((lawyer_id, matter_id))
+}
+
+// Once the lawyer has been assigned and has opened the notes, the matters that have closed to them
+// are those that the officer was shown, and each is open to just the colleagues that it named.
+pub fn a_preview_comes_true(
+  officer: Staff,
+  edit db: State,
+  edit officers_tx: Tx,
+  edit lawyers_tx: Tx,
+  previewed: Seen<Receipt>,
+  warned: Seen<Warning>,
+  other: MatterId,
+  colleague_id: Text,
+) -> Bool fails nothing {
+  claim result
+
+  (lawyer_id, id) = (copy lawyers_tx.user_id, warned.value.id)
+  if (previewed.value.lawyer_id, previewed.value.matter_id) != (lawyer_id, id) { return true }
+  :possible(shown, _) =
+    (staffing.propose(officer, db, id, lawyer_id) catch _ { return false }) else return true
+  spec before = copy db
+  was_closed = db.is_walled(lawyer_id, other)
+  staffing.assign(officer, edit db, edit officers_tx, previewed) catch _ { return true }
+  desk.open(edit db, edit lawyers_tx, warned) catch _ { return true }
+
+  has_closed = db.is_walled(lawyer_id, other) and not was_closed
+  closure = shown.closures.first_where(it => it.matter.id == other) else return not has_closed
+  is_named = closure.on_team.any(it => it.id == colleague_id)
+    or closure.free.any(it => it.id == colleague_id)
+    or closure.at_risk.any(it => it.id == colleague_id)
+  is_available =
+    db.profiles.get(colleague_id)?.is_practicing == true and not db.is_walled(colleague_id, other)
+  prove closure.is_right(before, lawyer_id)
+  prove is_named
+    == (closure.on_team.count(it => it.id == colleague_id)
+        + closure.free.count(it => it.id == colleague_id)
+        + closure.at_risk.count(it => it.id == colleague_id)
+      > 0)
+  prove has_closed
+  prove if colleague_id != lawyer_id {
+    db.is_walled(colleague_id, other) == before.is_walled(colleague_id, other)
+  }
+
+  has_closed and is_named == is_available
+}
+
 pub fn an_unread_assignment_leaves_no_mark(
   officer: Staff,
   edit db: State,

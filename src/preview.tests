@@ -1,9 +1,14 @@
-import ./rows { Assignment, Conflict, Matter, Reading }
+import ./roster
+import ./rows { Assignment, Conflict, Matter, Profile, Reading }
 
 // Matters 2 and 3 oppose 1, and 3 opposes 4 too.
 fn example(assigned: [(Text, Int)], opened: [(Text, Int)]) -> State {
   at = Moment.epoch()
   var db = State {}
+  for name in ["ann", "bo", "cy", "di", "ed", "flo"] {
+    db.profiles.insert(name, Profile { name, is_practicing: true })
+  }
+
   for id in 1..=4 {
     db.matters.insert(id, Matter { title: "A suit", client: "Acme", lawyers_needed: id })
   }
@@ -21,7 +26,7 @@ fn example(assigned: [(Text, Int)], opened: [(Text, Int)]) -> State {
 }
 
 fn for_ann(db: State) -> Preview {
-  lawyers = ["ann", "bo", "cy", "di", "ed", "flo"].map(name => Lawyer { id: name, name })
+  lawyers = roster.practicing(db)
   of(db, lawyers, lawyers[0], 1)
 }
 

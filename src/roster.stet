@@ -22,7 +22,16 @@ pub fn can_work(db: State, lawyer_id: Text, id: MatterId) -> Bool {
 
 pub fn everyone(db: State) -> List<Lawyer> { by_name(db, db.profiles.all().keys()) }
 
-pub fn practicing(db: State) -> List<Lawyer> { everyone(db).filter(it => is_practicing(db, it.id)) }
+pub fn practicing(db: State) -> List<Lawyer> {
+  claim every id: Text {
+    result.count(it => it.id == id)
+      == if db.profiles.row(id)?.is_practicing == true { 1 } else { 0 }
+  }
+
+  claim every lawyer in result { db.profiles.row(lawyer.id)?.name == lawyer.name }
+
+  everyone(db).filter(it => is_practicing(db, it.id))
+}
 
 pub fn assigned(db: State, id: MatterId) -> List<Lawyer> {
   claim every lawyer_id: Text {
@@ -53,6 +62,8 @@ pub fn workload(db: State, id: Text) -> Int {
 
 fn by_name(db: State, ids: [Text]) -> List<Lawyer> {
   claim every id: Text { result.any(it => it.id == id) == ids.has(id) }
+  claim every id: Text { result.count(it => it.id == id) == ids.count(it => it == id) }
+  claim every lawyer in result { lawyer == labels.lawyer(db, lawyer.id) }
 
   var lawyers = ids.map(id => labels.lawyer(db, id))
   text_order.sort_by(edit lawyers, lawyer => lawyer.name)

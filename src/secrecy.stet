@@ -142,6 +142,7 @@ pub fn a_refused_writer_learns_nothing(
   if is_open_to(db, tx.user_id, tx.role, write.matter_id()) { return proof_only(true) }
   var other = with_note(db, key, note)
   first = outcome(() => write.make(edit db, edit tx))
+
   // allow(lost-edit): only the outcome is compared.
   second = outcome(() => write.make(edit other, edit tx))
   proof_only(first is :refused(_) and identical(first, second))

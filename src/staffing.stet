@@ -43,21 +43,41 @@ fn candidate(db: State, lawyer: Lawyer, id: MatterId) -> Candidate {
 pub data Receipt { lawyer_id: Text, matter_id: MatterId, digest: Text }
 
 fn Receipt.of(shown: Preview) -> Receipt {
+  claim result.digest == codec.hex(sha256.sha256(json.encode(shown)))
+
   digest = codec.hex(sha256.sha256(json.encode(shown)))
   Receipt { lawyer_id: shown.lawyer.id, matter_id: shown.matter.id, digest }
+}
+
+// So two previews have the same receipt only if they're the same, or if SHA-256 collides.
+pub proof fn a_digest_covers_the_whole_preview(shown: Preview) {
+  claim json.try_decode<Preview>(json.encode(shown)) == some(shown)
 }
 
 pub type Proposal = possible(Preview, Receipt) | refused(reason: Text)
 
 export query propose(_: Staff, db: State, id: MatterId, lawyer_id: Text) -> Proposal {
+  claim succeeds and (result is :possible(_, _)) == may_be_assigned(db, lawyer_id, id)
+  claim if succeeds and result is :possible(shown, receipt) {
+    shown.is_right(db, lawyer_id, id) and receipt == Receipt.of(shown)
+  }
+
   shown = checked_preview(db, lawyer_id, id) catch e { return :refused(e.message) }
   receipt = Receipt.of(shown)
   :possible(shown, receipt)
 }
 
+spec fn may_be_assigned(db: State, lawyer_id: Text, id: MatterId) -> Bool {
+  db.matters.row(id)?.is_archived == false
+    and db.profiles.row(lawyer_id)?.is_practicing == true
+    and not db.is_walled(lawyer_id, id)
+    and not db.is_assigned(lawyer_id, id)
+}
+
 // Fails, with the reason, if the lawyer can't be assigned.
 fn checked_preview(db: State, lawyer_id: Text, id: MatterId) -> Preview {
-  claim if succeeds { not db.is_walled(lawyer_id, id) }
+  claim succeeds == may_be_assigned(db, lawyer_id, id)
+  claim if succeeds { result.is_right(db, lawyer_id, id) }
 
   if matters.find(db, id).is_archived {
     fail calls.invalid("This matter has been archived. Restore it to assign someone.")

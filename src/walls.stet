@@ -52,6 +52,13 @@ pub fn State.matters_tied_to(self, lawyer_id: Text) -> List<MatterId> {
 }
 
 pub fn State.is_assigned_against(self, lawyer_id: Text, id: MatterId) -> Bool {
+  claim result == any other: MatterId {
+    @opposes(id, other)
+      and @is_assigned(lawyer_id, other)
+      and not @has_read(lawyer_id, other)
+      and not @is_walled(lawyer_id, other)
+  }
+
   // An assignment that's already closed to them can never be opened, so it doesn't count.
   @opponents(id).any(other => @standing(lawyer_id, other) is :assigned)
 }

@@ -75,6 +75,10 @@ pub fn notes(db: State, caller: Caller, id: MatterId) -> List<(NoteKey, Note)> {
   claim if succeeds { result.size == db.notes.count_under(id) }
 
   check_has_opened(db, caller, id)
+  unsealed(db, id)
+}
+
+fn unsealed(db: State, id: MatterId) -> List<(NoteKey, Note)> {
   reader = private_rows.read_as("{id}")
   db.notes.all().under(id).reversed().to_list().map(((key, stored)) => {
     (key, copy (stored.read(reader) else panic("a note is kept under the matter that owns it")))

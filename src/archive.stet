@@ -4,7 +4,7 @@ import server/backend { Staff, Tx }
 import ./labels { Lawyer }
 import ./matters
 import ./roster
-import ./rows { Matter, MatterId, Seat }
+import ./rows { Event, Matter, MatterId, Seat }
 import ./staffing
 import ./state { State }
 
@@ -20,29 +20,44 @@ export mutation put_away(_: Staff, edit db: State, edit tx: Tx, seen: Seen<Filin
   current = filing(db, id)
   seen.check_unchanged(current)
   if current.is_archived { return }
-  for done, lawyer in current.assigned {
+  release_team(edit db, tx, id)
+  db.matters.put(id, Matter { ..db.matter(id), is_archived: true })
+  db.log(tx, :archived(id))
+}
+
+fn release_team(edit db: State, tx: Tx, id: MatterId) {
+  claim db.extends_trail_of(old db, tx)
+  claim every seat: Seat {
+    identical(
+      db.assignments.row(seat),
+      if seat.1 == id { none } else { (old db).assignments.row(seat) },
+    )
+  }
+
+  claim every event: Event {
+    db.has_logged(old db, event)
+      == (event is :withdrew(lawyer_id, left_id)
+        and left_id == id
+        and (old db).is_assigned(lawyer_id, id)
+        and db.has_read(lawyer_id, id))
+  }
+
+  team = roster.assigned(db, id)
+  for done, lawyer in team {
     invariant db.extends_trail_of(old db, tx)
     invariant every seat: Seat {
       identical(db.assignments.row(seat), (old db).assignments.row(seat))
-        or (seat.1 == id
-          and not db.assignments.has(seat)
-          and if db.readings.has(seat) { db.has_logged(old db, :withdrew(seat.0, id)) })
+        or (seat.1 == id and not db.assignments.has(seat))
     }
 
-    invariant every i in 0..done { not db.is_assigned(current.assigned[i].id, id) }
-    invariant every number in (old db).trail.size() + 1..=db.trail.size() {
-      db.trail.row(number)?.event is some(:withdrew(lawyer_id, left_id))
-        and left_id == id
-        and db.has_read(lawyer_id, id)
-        and (old db).is_assigned(lawyer_id, id)
-        and not db.is_assigned(lawyer_id, id)
+    invariant every i in 0..done { not db.is_assigned(team[i].id, id) }
+    invariant every event: Event {
+      db.has_logged(old db, event)
+        == (event is :withdrew(_, _) and state.has_happened(old db, db, tx.user_id, event))
     }
 
     staffing.release(edit db, tx, lawyer.id, id)
   }
-
-  db.matters.put(id, Matter { ..db.matter(id), is_archived: true })
-  db.log(tx, :archived(id))
 }
 
 export mutation restore(_: Staff, edit db: State, edit tx: Tx, id: MatterId) {

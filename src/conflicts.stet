@@ -5,7 +5,7 @@ import ./account
 import ./labels { Lawyer, MatterLabel }
 import ./matters
 import ./roster
-import ./rows { Conflict, MatterId, Reason, Sides }
+import ./rows { Conflict, Event, MatterId, Reason, Sides }
 import ./state { State }
 
 pub data Side {
@@ -96,17 +96,32 @@ export mutation record(
 
   sides = (id, other_id)
   db.conflicts.insert(sides, Conflict { reason, officer_id: tx.user_id, at: tx.now })
-  db.log(tx, :recorded(sides, reason))
-  blocked = impact(db, id, other_id).read_both
-  spec first = db.trail.size()
-  for done, lawyer in blocked {
-    invariant db.extends_trail_of(old db, tx) and db.trail.size() == first + done
-    invariant db.trail.row(first)?.event == :recorded(sides, reason)
-    invariant every number in first + 1..=first + done {
-      db.trail.row(number)?.event == :blocked(blocked[number - first - 1].id, sides)
-    }
+  log_conflict(edit db, tx, sides, reason)
+}
 
-    invariant every i in 0..done { db.has_logged(old db, :blocked(blocked[i].id, sides)) }
+// Returns those whom it blocks.
+fn log_conflict(edit db: State, tx: Tx, sides: Sides, reason: Text) -> List<Lawyer> {
+  claim db.extends_trail_of(old db, tx)
+  claim every event: Event {
+    db.has_logged(old db, event)
+      == (event == :recorded(sides, reason)
+        or (event is :blocked(lawyer_id, between)
+          and between == sides
+          and db.has_read(lawyer_id, sides.0)
+          and db.has_read(lawyer_id, sides.1)))
+  }
+
+  db.log(tx, :recorded(sides, reason))
+  blocked = impact(db, sides.0, sides.1).read_both
+  for done, lawyer in blocked {
+    invariant db.extends_trail_of(old db, tx)
+    invariant every event: Event {
+      db.has_logged(old db, event)
+        == (event == :recorded(sides, reason)
+          or (event is :blocked(lawyer_id, between)
+            and between == sides
+            and blocked[..done].any(it => it.id == lawyer_id)))
+    }
 
     db.log(tx, :blocked(lawyer.id, sides))
   }

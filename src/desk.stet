@@ -49,7 +49,7 @@ fn brief(db: State, caller: Caller, id: MatterId) -> Brief {
   }
 }
 
-fn warning(db: State, caller: Caller, id: MatterId) -> Warning {
+pub fn warning(db: State, caller: Caller, id: MatterId) -> Warning {
   closes = preview.would_close(db, caller.id, id).map(other => Forfeit {
     matter: labels.matter(db, other),
     is_assigned: db.is_assigned(caller.id, other),

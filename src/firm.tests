@@ -1,13 +1,13 @@
 // A small firm for scenes to start from.
 import calls { ExportCall, Seen }
-import server/scenarios { TestClient }
+import server/scenarios { TestClient, anonymous }
 import ./archive
 import ./conflicts
 import ./desk { Warning }
 import ./matters { Details }
-import ./people { invited }
+import ./people { id_of, invited }
 import ./preview { Preview }
-import ./rows { ClientName, MatterId, Title }
+import ./rows { ClientName, MatterId, Title, UserName }
 import ./staffing { Place, Receipt }
 import ./state { Standing }
 import ./ties { Tie }
@@ -38,6 +38,13 @@ pub fn Firm.new() -> Firm {
 pub fn hire(name: Str) -> Colleague {
   (client, id) = invited(name)
   Colleague { client, id }
+}
+
+// A lawyer who hasn't accepted their invitation, and so can't sign in.
+pub fn Firm.invite(self, name: UserName) -> Colleague {
+  login = name.lower_ascii()
+  @olga.send(Server.people.invite(name, "{login}@example.com", :lawyer))
+  Colleague { client: anonymous(), id: id_of(@olga, login) }
 }
 
 pub fn Firm.list(self, title: Title, client: ClientName) -> MatterId {

@@ -16,6 +16,7 @@ import server/private_rows
 import server/saved_state
 import ./access
 import ./guarantees
+import ./no_mark
 import ./people
 import ./routes
 import ./secrecy

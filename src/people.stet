@@ -14,7 +14,7 @@ import ./account
 import ./account_mail
 import ./roles { Role }
 import ./roster
-import ./rows { Profile, UserName }
+import ./rows { Profile, Seat, UserName }
 import ./state { database, State }
 
 // If the role went to whoever joined first, a stranger could take over a new server. If no admin
@@ -83,11 +83,16 @@ Invitation is backend.Change {
     if @role is not :lawyer { roles.check_is_admin(staff.role) }
     member = password_reset.invite(edit tx, @email, members.as_staff(staff), database)
     members.set_role(edit tx, member.id, @role.rank(), members.as_staff(staff), database)
-    check_name_is_free(db, member.id, @name)
-    check_is_newcomer(db, member.id)
-    db.profiles.put(member.id, Profile { name: @name })
-    roster.refresh(edit db, tx, member.id)
+    enroll(edit db, tx, member.id, @name)
   }
+}
+
+// Gives an invited account its profile.
+pub fn enroll(edit db: State, tx: Tx, id: Text, name: UserName) {
+  check_name_is_free(db, id, name)
+  check_is_newcomer(db, id)
+  db.profiles.put(id, Profile { name })
+  roster.refresh(edit db, tx, id)
 }
 
 // Someone who came back under a new address would have none of their walls. And officers choose
@@ -117,7 +122,28 @@ export mutation withdraw(staff: Staff, edit db: State, edit tx: Tx, id: Text) {
   members.withdraw_invitation(edit tx, id, members.as_staff(staff), database)
   check_is_newcomer(db, id)
   db.profiles.remove(id)
-  for seat in db.assignments.all().under(id).keys() { db.assignments.remove(seat) }
+  unassign(edit db, id)
+}
+
+fn unassign(edit db: State, id: Text) {
+  claim every seat: Seat {
+    identical(
+      db.assignments.row(seat),
+      if seat.0 == id { none } else { (old db).assignments.row(seat) },
+    )
+  }
+
+  seats = db.assignments.all().under(id).keys()
+  for done, removed in seats {
+    invariant every seat: Seat {
+      identical(
+        db.assignments.row(seat),
+        if seats[..done].has(seat) { none } else { (old db).assignments.row(seat) },
+      )
+    }
+
+    db.assignments.remove(removed)
+  }
 }
 
 export mutation set_role(staff: Staff, edit db: State, edit tx: Tx, id: Text, role: Role) {

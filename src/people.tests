@@ -1,7 +1,7 @@
 import test_tabs { open_tab }
 import server/scenarios { TestClient, anonymous, checkpoint }
 import ./account { mailed_code, signed_in }
-import ./firm { Colleague, Firm, bid, defense, lease }
+import ./firm { Firm, bid, defense, lease }
 import ./main { play, table_rows }
 import ./people
 import ./reset
@@ -17,7 +17,7 @@ pub fn invited(name: Str, role: Role = :lawyer) -> (TestClient, Text) {
   (signed_in(login), id_of(admin, login))
 }
 
-fn id_of(staff: TestClient, name: Str) -> Text {
+pub fn id_of(staff: TestClient, name: Str) -> Text {
   everyone = staff.send(Server.people.list())
   copy (everyone.first_where(it => it.email == "{name}@example.com") else panic("not listed")).id
 }
@@ -100,8 +100,7 @@ test "a lawyer can't be given a clean slate by a new invitation" with scenarios 
 test "a canceled invitation takes its assignments with it" with scenarios {
   play(() => {
     firm = Firm()
-    firm.olga.send(Server.people.invite("Di", "di@example.com", :lawyer))
-    di = Colleague { client: anonymous(), id: id_of(firm.olga, "di") }
+    di = firm.invite("Di")
     firm.assign(di, bid)
     firm.olga.send(Server.people.withdraw(di.id))
     expect firm.olga.send(Server.matters.one(bid)).filing.assigned.is_empty()

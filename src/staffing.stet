@@ -43,6 +43,7 @@ fn candidate(db: State, lawyer: Lawyer, id: MatterId) -> Candidate {
 pub data Receipt { lawyer_id: Text, matter_id: MatterId, digest: Text }
 
 fn Receipt.of(shown: Preview) -> Receipt {
+  claim result.lawyer_id == shown.lawyer.id and result.matter_id == shown.matter.id
   claim result.digest == codec.hex(sha256.sha256(json.encode(shown)))
 
   digest = codec.hex(sha256.sha256(json.encode(shown)))
@@ -67,7 +68,7 @@ export query propose(_: Staff, db: State, id: MatterId, lawyer_id: Text) -> Prop
   :possible(shown, receipt)
 }
 
-spec fn may_be_assigned(db: State, lawyer_id: Text, id: MatterId) -> Bool {
+pub spec fn may_be_assigned(db: State, lawyer_id: Text, id: MatterId) -> Bool {
   db.matters.row(id)?.is_archived == false
     and db.profiles.row(lawyer_id)?.is_practicing == true
     and not db.is_walled(lawyer_id, id)

@@ -1,13 +1,31 @@
 // Plays random histories on the server and on a plain model of the brief, and compares them.
-import calls { Seen }
-import server/scenarios
+import calls { Edit, Seen }
+import random
+import extra/data_table { Query }
+import server/scenarios { TestClient, kill, start }
+import ./account { signed_in }
+import ./archive
 import ./conflicts
 import ./firm { Colleague, Firm, bid }
+import ./labels { Lawyer }
 import ./main { play }
 import ./notes
+import ./people
+import ./preview { Preview }
+import ./rows { NoteText, UserName }
+import ./staffing { Receipt }
+import ./state { Standing }
+import ./ties
+import ./trail
 
-type Who = ann | bo
-type Case = first | second | third
+// Di has been invited, and never signs in.
+type Who = ann | bo | cy | di
+
+table Case | title: Str {
+  first    | "Takeover bid"
+  second   | "Bid defense"
+  third    | "Dock lease"
+}
 
 type Step =
   | assign(Who, Case)
@@ -16,109 +34,432 @@ type Step =
   | withdraw(Who, Case)
   | oppose(Case, Case)
   | retract(Case, Case)
+  | preview(Who, Case)  // The officer leaves this on a second screen.
+  | assign_as_previewed
+  | archive(Case)
+  | restore(Case)
+  | set_disabled(Who, Bool)
+  | set_officer(Who, Bool)
+  | invite_anew(Who)  // Cancels their invitation, and invites someone else in their place.
+  | add_note(Who, Case)
+  | edit_note(Who, Case)  // These two go for the matter's oldest note, whoever wrote it.
+  | delete_note(Who, Case)
+  | restart
+
+// ## The model
+
+data ModelNote { case: Case, author: Who, text: Text }
+
+data Shown { who: Who, case: Case, lines: List<Text> }
 
 type Model {
   assigned: Set<(Who, Case)> = Set(),
   opened: Set<(Who, Case)> = Set(),
-  opposed: Set<(Case, Case)> = Set(),  // in both orders
+  opposed: List<(Case, Case)> = [],
+  archived: Set<Case> = Set(),
+  disabled: Set<Who> = Set(),
+  officers: Set<Who> = Set(),
+  invitations: Int = 1,
+  notes: List<ModelNote> = [],  // oldest first
+  drafts: Int = 0,              // This makes each note's text different.
+  previewed: Shown? = none,
+  trail: List<Text> = Case.all.map(case => "Olga: Listed {cite(case)}"),
+}
+
+fn number(case: Case) -> Int { bid + Int(case) }
+
+fn cite(case: Case) -> Text { "“{case.title}” ({number(case)})" }
+
+fn Model.name(self, who: Who) -> Text {
+  match who {
+    :ann => "Ann"
+    :bo => "Bo"
+    :cy => "Cy"
+    :di => "Di{@invitations}"
+  }
+}
+
+fn Model.draft(self) -> Text { "Draft {@drafts}" }
+
+fn Model.are_opposed(self, one: Case, other: Case) -> Bool {
+  @opposed.has((one, other)) or @opposed.has((other, one))
 }
 
 fn Model.is_closed(self, who: Who, case: Case) -> Bool {
-  Case.all.any(other => @opened.has((who, other)) and @opposed.has((case, other)))
+  Case.all.any(other => @opened.has((who, other)) and @are_opposed(case, other))
+}
+
+fn Model.is_practicing(self, who: Who) -> Bool { not @disabled.has(who) and not @officers.has(who) }
+
+fn Model.may_assign(self, who: Who, case: Case) -> Bool {
+  @is_practicing(who)
+    and not @archived.has(case)
+    and not @is_closed(who, case)
+    and not @assigned.has((who, case))
+}
+
+fn Model.may_open(self, who: Who, case: Case) -> Bool {
+  who is not :di
+    and @is_practicing(who)
+    and @assigned.has((who, case))
+    and not @is_closed(who, case)
 }
 
 fn Model.shows_notes(self, who: Who, case: Case) -> Bool {
-  @assigned.has((who, case)) and @opened.has((who, case)) and not @is_closed(who, case)
+  @may_open(who, case) and @opened.has((who, case))
+}
+
+fn Model.standing(self, who: Who, case: Case) -> Standing {
+  (is_assigned, has_read) = (@assigned.has((who, case)), @opened.has((who, case)))
+  if @is_closed(who, case) {
+    return if has_read { :blocked } else { :walled }
+  }
+
+  if has_read {
+    return if is_assigned { :working } else { :left }
+  }
+
+  if is_assigned { :assigned } else { :free }
+}
+
+// This finds out what opening a matter would do by doing it.
+fn Model.after_opening(self, who: Who, case: Case) -> Model {
+  var later = copy self
+  later.opened.add((who, case))
+  later
+}
+
+fn Model.preview(self, who: Who, case: Case) -> List<Text> {
+  later = @after_opening(who, case)
+  var lines: List<Text> = ["{@name(who)} for {case.title}, returning: {@opened.has((who, case))}"]
+  for other in Case.all.filter(it => later.is_closed(who, it) and not @is_closed(who, it)) {
+    var on_team = List<Text>(), free = List<Text>(), at_risk = List<Text>()
+    for colleague in Who.all.filter(it => @is_practicing(it) and not later.is_closed(it, other)) {
+      could_lose_it = Case.all.any(waiting => {
+        @standing(colleague, waiting) is :assigned
+          and @after_opening(colleague, waiting).is_closed(colleague, other)
+      })
+
+      if could_lose_it {
+        at_risk.push(@name(colleague))
+      } else if @assigned.has((colleague, other)) {
+        on_team.push(@name(colleague))
+      } else {
+        free.push(@name(colleague))
+      }
+    }
+
+    lines.push(
+      "{other.title} closes, archived: {@archived.has(other)}, theirs: {@assigned.has((who, other))}"
+    )
+    lines.push("team {on_team.join(" ")}, free {free.join(" ")}, at risk {at_risk.join(" ")}")
+  }
+
+  for other in Case.all.filter(it => @are_opposed(case, it) and @is_closed(who, it)) {
+    lines.push("{other.title} is already closed")
+  }
+
+  lines
 }
 
 // Returns false if the step is refused.
 fn Model.apply(edit self, step: Step) -> Bool {
   match step {
     :assign(who, case) => {
-      if @is_closed(who, case) or @assigned.has((who, case)) { return false }
+      if not @may_assign(who, case) { return false }
       @assigned.add((who, case))
+      if @opened.has((who, case)) { @trail.push("Olga: Put {@name(who)} back on {cite(case)}") }
     }
     :open(who, case) => {
-      if @is_closed(who, case) or not @assigned.has((who, case)) { return false }
+      if not @may_open(who, case) { return false }
+      if not @opened.has((who, case)) {
+        @trail.push("{@name(who)}: Opened {cite(case)}, as assigned by Olga")
+      }
+
       @opened.add((who, case))
     }
     :assign_and_open(who, case) => return @apply(:assign(who, case)) and @apply(:open(who, case))
     :withdraw(who, case) => {
       if not @assigned.has((who, case)) { return false }
       @assigned.retain(it => it != (who, case))
+      if @opened.has((who, case)) { @trail.push("Olga: Withdrew {@name(who)} from {cite(case)}") }
     }
     :oppose(one, other) => {
-      if one == other or @opposed.has((one, other)) { return false }
-      @opposed.add((one, other))
-      @opposed.add((other, one))
+      if one == other or @are_opposed(one, other) { return false }
+      @opposed.push((one, other))
+      @trail.push(
+        "Olga: Recorded that {cite(one)} opposes {cite(other)}: They're on opposite sides."
+      )
+      for who in Who.all.filter(it => @opened.has((it, one)) and @opened.has((it, other))) {
+        @trail.push("Olga: Blocked {@name(who)}, who had read both {cite(one)} and {cite(other)}")
+      }
     }
     :retract(one, other) => {
-      if not @opposed.has((one, other)) or @opened.any(it => it.1 == one or it.1 == other) {
+      if not @are_opposed(one, other) or @opened.any(it => it.1 == one or it.1 == other) {
         return false
       }
 
-      @opposed.retain(it => it != (one, other) and it != (other, one))
+      sides = if @opposed.has((one, other)) { (one, other) } else { (other, one) }
+      @opposed.retain(it => it != sides)
+      @trail.push("Olga: Retracted the conflict between {cite(sides.0)} and {cite(sides.1)}")
     }
+    :preview(who, case) => {
+      if not @may_assign(who, case) { return false }
+      @previewed = Shown { who, case, lines: @preview(who, case) }
+    }
+    :assign_as_previewed => {
+      Shown { who, case, lines } = copy @previewed else return false
+      return lines == @preview(who, case) and @apply(:assign(who, case))
+    }
+    :archive(case) => if not @archived.has(case) {
+      for who in Who.all { _ = @apply(:withdraw(who, case)) }
+      @archived.add(case)
+      @trail.push("Olga: Archived {cite(case)}")
+    }
+    :restore(case) => if @archived.has(case) {
+      @archived.retain(it => it != case)
+      @trail.push("Olga: Restored {cite(case)}")
+    }
+    :set_disabled(who, is_disabled) => if is_disabled {
+      @disabled.add(who)
+    } else {
+      @disabled.retain(it => it != who)
+    }
+    :set_officer(who, is_officer) => if is_officer {
+      @officers.add(who)
+    } else {
+      @officers.retain(it => it != who)
+    }
+    :invite_anew(who) => {
+      if who is not :di { return false }
+      @assigned.retain(it => it.0 != who)
+      @disabled.retain(it => it != who)
+      @officers.retain(it => it != who)
+      @invitations += 1
+    }
+    :add_note(who, case) => {
+      if not @shows_notes(who, case) { return false }
+      @drafts += 1
+      @notes.push(ModelNote { case, author: who, text: @draft() })
+    }
+    :edit_note(who, case) => {
+      at = @oldest_note_if_theirs(who, case) else return false
+      @drafts += 1
+      @notes[at].text = @draft()
+    }
+    :delete_note(who, case) => @notes.remove(@oldest_note_if_theirs(who, case) else return false)
+    :restart => {}
   }
 
   true
 }
 
-fn number(case: Case) -> Int { bid + Int(case) }
-
-fn lawyer(firm: Firm, who: Who) -> Colleague {
-  if who is :ann { firm.ann } else { firm.bo }
+fn Model.oldest_note_if_theirs(self, who: Who, case: Case) -> Int? {
+  at = try @notes.find_where(it => it.case == case)
+  if @shows_notes(who, case) and @notes[at].author == who { at } else { none }
 }
 
-fn send(firm: Firm, step: Step) {
+// ## The server
+
+type Office { firm: Firm, admin: TestClient, lawyers: List<Colleague>, receipt: Receipt? = none }
+
+fn Office.new() -> Office {
+  firm = Firm()
+  lawyers: List<Colleague> = [copy firm.ann, copy firm.bo, copy firm.cy, firm.invite("Di1")]
+  Office { firm, admin: signed_in("admin"), lawyers }
+}
+
+fn Office.lawyer(self, who: Who) -> Colleague { @lawyers[Int(who)] }
+
+// `model` has already taken the step, and supplies the new names and texts.
+fn Office.send(edit self, step: Step, model: Model) {
+  text = NoteText.of(model.draft()) else panic("that's short enough")
   match step {
-    :assign(who, case) => firm.assign(lawyer(firm, who), number(case))
-    :open(who, case) => lawyer(firm, who).open(number(case))
-    :assign_and_open(who, case) => firm.put_to_work(lawyer(firm, who), number(case))
-    :withdraw(who, case) => firm.withdraw(lawyer(firm, who), number(case))
-    :oppose(one, other) => firm.oppose(number(one), number(other))
+    :assign(who, case) => @firm.assign(@lawyer(who), number(case))
+    :open(who, case) => @lawyer(who).open(number(case))
+    :assign_and_open(who, case) => @firm.put_to_work(@lawyer(who), number(case))
+    :withdraw(who, case) => @firm.withdraw(@lawyer(who), number(case))
+    :oppose(one, other) => @firm.oppose(number(one), number(other))
     :retract(one, other) => {
-      walls = firm.olga.send(Server.conflicts.around(number(one)))
+      walls = @firm.olga.send(Server.conflicts.around(number(one)))
       wall = walls.first_where(it => it.far.matter.id == number(other)) else fail calls.not_found()
-      firm.olga.send(Server.conflicts.retract(Seen.of(wall.conflict)))
+      @firm.olga.send(Server.conflicts.retract(Seen.of(wall.conflict)))
+    }
+    :preview(who, case) => @receipt = @firm.receipt(@lawyer(who), number(case))
+    :assign_as_previewed =>
+      @firm.olga.send(Server.staffing.assign(Seen.of(@receipt else fail calls.not_found())))
+    :archive(case) => @firm.archive(number(case))
+    :restore(case) => @firm.olga.send(Server.archive.restore(number(case)))
+    :set_disabled(who, is_disabled) => {
+      @admin.send(Server.people.set_disabled(@lawyer(who).id, is_disabled))
+      if not is_disabled and who is not :di { @lawyers[Int(who)].client = signed_in(who.name) }
+    }
+    :set_officer(who, is_officer) => @admin.send(
+      Server.people.set_role(@lawyer(who).id, if is_officer { :officer } else { :lawyer })
+    )
+    :invite_anew(who) => {
+      @admin.send(Server.people.withdraw(@lawyer(who).id))
+      @lawyers[Int(who)] =
+        @firm.invite(UserName.of(model.name(who)) else panic("that's short enough"))
+    }
+    :add_note(who, case) => @lawyer(who).client.send(Server.notes.add(number(case), text))
+    :edit_note(who, case) => {
+      note = @oldest_note(case, model)
+      _ = @lawyer(who).client
+        .send(Server.notes.update(number(case), note.id, Edit.of(note.text, text)))
+    }
+    :delete_note(who, case) =>
+      @lawyer(who).client.send(Server.notes.delete(Seen.of(@oldest_note(case, model))))
+    :restart => {
+      kill()
+      start([])
     }
   }
 }
 
-// Cy takes no part in the history, so they can always be previewed.
-fn compare_preview(firm: Firm, model: Model, case: Case) {
-  (preview, _) = firm.propose(firm.cy, number(case))
-  closures = preview.closures.sorted_by(it => it.matter.id)
-  opposing = Case.all.filter(other => model.opposed.has((case, other)))
-  expect closures.map(it => it.matter.id) == opposing.map(number)
-  for i, closure in closures {
-    remaining = Who.all.filter(who => not model.is_closed(who, opposing[i]))
-    shown = closure.on_team + closure.free + closure.at_risk
-    expect shown.map(it => it.id).sorted() == remaining.map(who => lawyer(firm, who).id).sorted()
+// Any reader will do, so that someone who has no access still gets to try the edit.
+fn Office.oldest_note(self, case: Case, model: Model) -> notes.Written {
+  reader = Who.all.first_where(who => model.shows_notes(who, case)) else fail calls.not_found()
+  listed = @lawyer(reader).client.send(Server.notes.list(number(case)))
+  copy (listed.last() else fail calls.not_found()).note
+}
+
+// ## Comparing them
+
+fn names(lawyers: [Lawyer]) -> Text { lawyers.map(it => it.name).join(" ") }
+
+fn lines_of(shown: Preview) -> List<Text> {
+  var lines: List<Text> = [
+    "{shown.lawyer.name} for {shown.matter.title}, returning: {shown.has_read}",
+  ]
+  for it in shown.closures.sorted_by(closure => closure.matter.id) {
+    lines.push("{it.matter.title} closes, archived: {it.is_archived}, theirs: {it.loses_place}")
+    lines.push("team {names(it.on_team)}, free {names(it.free)}, at risk {names(it.at_risk)}")
   }
+
+  lines + shown.already_closed.sorted_by(it => it.id).map(it => "{it.title} is already closed")
+}
+
+fn is_refusal(error: calls.CallError) -> Bool { error.kind is :forbidden | :invalid | :not_found }
+
+fn Office.compare_notes(self, model: Model) {
+  for who in [Who.ann, :bo, :cy] {
+    for case in Case.all {
+      listing = Server.notes.list(number(case))
+      if model.shows_notes(who, case) {
+        expect @lawyer(who).client.send(listing).map(it => "{it.author}: {it.note.text}").reversed()
+          == model.notes
+            .filter(it => it.case == case)
+            .map(it => "{model.name(it.author)}: {it.text}")
+      } else {
+        expect @lawyer(who).client.send(listing) fails e
+          and if model.disabled.has(who) { e.kind is :signed_out } else { is_refusal(e) }
+      }
+    }
+  }
+}
+
+fn Office.compare_officers_screens(self, model: Model) {
+  for case in Case.all {
+    tied = @firm.olga.send(Server.ties.of_matter(number(case)))
+    expect tied.map(it => (it.lawyer.name, it.standing, it.is_practicing, it.place is not none))
+      == Who.all.filter(who => model.standing(who, case) is not :free).map(who => {
+        (
+          model.name(who),
+          model.standing(who, case),
+          model.is_practicing(who),
+          model.assigned.has((who, case)),
+        )
+      })
+
+    for who in Who.all {
+      if model.may_assign(who, case) {
+        expect lines_of(@firm.propose(@lawyer(who), number(case)).0) == model.preview(who, case)
+      } else {
+        expect @firm.propose(@lawyer(who), number(case)) fails e and e.kind is :invalid
+      }
+    }
+  }
+
+  page = @firm.olga.send(Server.trail.page(Query {}))
+  expect page.total == model.trail.size
+  expect page.rows.map(it => "{it.actor}: {it.text}")
+    == model.trail.reversed()[..min(page.total, 25)]
+}
+
+fn cannot_sign_in(model: Model, step: Step) -> Bool {
+  match step {
+    :open(who, _)
+      | :assign_and_open(who, _)
+      | :add_note(who, _)
+      | :edit_note(who, _)
+      | :delete_note(who, _) => who is :di or model.disabled.has(who)
+    else => false
+  }
+}
+
+fn compare(steps: [Step]) {
+  play(() => {
+    var office = Office(), model = Model {}
+    for done, step in steps {
+      if model.apply(step) {
+        office.send(step, model)
+      } else {
+        expect office.send(step, model) fails e
+          and (is_refusal(e) or (e.kind is :signed_out and cannot_sign_in(model, step)))
+      }
+
+      office.compare_notes(model)
+      if done % 5 == 4 { office.compare_officers_screens(model) }
+    }
+
+    office.compare_officers_screens(model)
+  })
 }
 
 test "the server accepts, shows and previews what the model does" (steps: List<Step>)
     with scenarios {
   set_time_limit(5m)
-  play(() => {
-    firm = Firm()
-    var model = Model {}
-    for step in steps {
-      if model.apply(step) {
-        send(firm, step)
-      } else {
-        expect send(firm, step) fails e and e.kind is :forbidden | :invalid | :not_found
-      }
+  compare(steps)
+}
 
-      for who in Who.all {
-        client = lawyer(firm, who).client
-        shown =
-          Case.all.filter(case => client.post_call(Server.notes.list(number(case))).status() == 200)
-        expect shown == Case.all.filter(case => model.shows_notes(who, case))
-      }
+// Most generated steps are refused, so those histories seldom get far. These ones leave out most of
+// the steps that would be.
+test "it still does after a long, busy history" (seed: u64) with scenarios {
+  set_time_limit(5m)
+  var rng = random.new(seed), model = Model {}, steps = List<Step>()
+  while steps.size < 50 {
+    step = draw(edit rng)
+    var later = copy model
+    is_accepted = later.apply(step)
+    if is_accepted or rng.below(8) == 0 {
+      steps.push(step)
+      model = later
     }
+  }
 
-    for case in Case.all { compare_preview(firm, model, case) }
-  })
+  compare(steps)
+}
+
+fn draw(edit rng: random.Rng) -> Step {
+  (who, case, other) = (Who.all[rng.below(4)], Case.all[rng.below(3)], Case.all[rng.below(3)])
+  match rng.below(50) {
+    0..=4 => :assign(who, case)
+    5..=7 => :open(who, case)
+    8..=12 => :assign_and_open(who, case)
+    13..=15 => :withdraw(who, case)
+    16..=17 => :oppose(case, other)
+    18..=19 => :retract(case, other)
+    20..=22 => :preview(who, case)
+    23..=26 => :assign_as_previewed
+    27 => :archive(case)
+    28..=29 => :restore(case)
+    30..=31 => :set_disabled(who, rng.below(3) == 0)
+    32..=33 => :set_officer(who, rng.below(3) == 0)
+    34 => :invite_anew(who)
+    35..=39 => :add_note(who, case)
+    40..=44 => :edit_note(who, case)
+    45..=48 => :delete_note(who, case)
+    else => :restart
+  }
 }

@@ -1,47 +1,98 @@
 // The brief's rules, tried by calling the server as anyone could.
+import calls { ExportCall }
 import tasks
 import test_tabs { css }
-import server/scenarios { becomes_true, kill, start }
+import server/scenarios { TestClient, becomes_true, kill, start }
 import ./account { signed_in }
 import ./conflicts
 import ./firm { Firm, bid, defense, lease }
 import ./main { play }
+import ./notes
 import ./people
 import ./staffing
+import ./state { Standing }
 
 with scenarios
 
+// Sends two calls at once, in many orders, and returns their statuses.
+fn race(one: (TestClient, ExportCall<()>), other: (TestClient, ExportCall<()>)) -> List<Int> {
+  racers = [one, other]
+  simulate(only: [], () => tasks.map_index(2, i => racers[i].0.post_call(racers[i].1).status()))
+}
+
 test "of two screens that open opposite sides at once, exactly one succeeds" {
   play(() => {
-    simulate(only: [], () => {
-      firm = Firm()
-      firm.oppose(bid, defense)
-      for id in [bid, defense] { firm.assign(firm.ann, id) }
-      screens = [bid, defense].map(id => (signed_in("ann"), firm.ann.opening(id)))
-      statuses = tasks.map_index(2, i => screens[i].0.post_call(screens[i].1).status())
-      expect statuses.sorted() == [200, 403]
-      for i, id in [bid, defense] {
-        expect firm.standing(firm.ann, id) == if statuses[i] == 200 { :working } else { :walled }
-      }
-    })
+    firm = Firm()
+    firm.oppose(bid, defense)
+    for id in [bid, defense] { firm.assign(firm.ann, id) }
+    statuses =
+      race((signed_in("ann"), firm.ann.opening(bid)), (signed_in("ann"), firm.ann.opening(defense)))
+    expect statuses.sorted() == [200, 403]
+    for i, id in [bid, defense] {
+      expect firm.standing(firm.ann, id) == if statuses[i] == 200 { :working } else { :walled }
+    }
   })
 }
 
 test "if an opening races a retraction, the conflict is either gone or a wall" {
   play(() => {
-    simulate(only: [], () => {
-      firm = Firm()
-      firm.oppose(bid, defense)
-      firm.assign(firm.ann, bid)
-      conflict = copy firm.olga.send(Server.conflicts.around(bid))[0].conflict
-      racers = [
-        (copy firm.ann.client, firm.ann.opening(bid)),
-        (copy firm.olga, Server.conflicts.retract(Seen.of(conflict))),
-      ]
-      won = tasks.map_index(2, i => racers[i].0.post_call(racers[i].1).status() == 200)
-      expect won[0] != won[1]
-      expect firm.standing(firm.ann, defense) == if won[0] { :walled } else { :free }
+    firm = Firm()
+    firm.oppose(bid, defense)
+    firm.assign(firm.ann, bid)
+    conflict = copy firm.olga.send(Server.conflicts.around(bid))[0].conflict
+    retracting = Server.conflicts.retract(Seen.of(conflict))
+    won = race((firm.ann.client, firm.ann.opening(bid)), (firm.olga, retracting))
+      .map(it => it == 200)
+    expect won[0] != won[1]
+    expect firm.standing(firm.ann, defense) == if won[0] { :walled } else { :free }
+  })
+}
+
+test "if an opening races a withdrawal, there's either a wall or no mark" {
+  play(() => {
+    firm = Firm()
+    firm.oppose(bid, defense)
+    firm.assign(firm.ann, bid)
+    withdrawing = Server.staffing.withdraw(Seen.of(firm.place(firm.ann, bid)))
+    won = race((firm.ann.client, firm.ann.opening(bid)), (firm.olga, withdrawing))
+      .map(it => it == 200)
+    expect won[0] != won[1]
+    expect [bid, defense].map(id => firm.standing(firm.ann, id))
+      == if won[0] { [:working, :walled] } else { [:free, :free] }
+  })
+}
+
+test "of two officers who each count on the other's lawyer remaining, only one assigns" {
+  play(() => {
+    firm = Firm()
+    firm.oppose(bid, defense)
+    [for_ann, for_bo] = [copy firm.ann, copy firm.bo].map(
+      it => Server.staffing.assign(Seen.of(firm.receipt(it, bid)))
+    ) else never
+    won = race((firm.olga, for_ann), (signed_in("admin"), for_bo)).map(it => it == 200)
+    expect won[0] != won[1]
+    expect [firm.standing(firm.ann, bid), firm.standing(firm.bo, bid)]
+      == won.map(it => if it { Standing.assigned } else { :free })
+  })
+}
+
+test "whatever fails, someone who has been shown one side's notes is never shown the other's" {
+  set_time_limit(5m)
+  play(() => {
+    firm = Firm()
+    firm.oppose(bid, defense)
+    for id in [bid, defense] { firm.assign(firm.ann, id) }
+    firm.put_to_work(firm.bo, bid)
+    firm.bo.client.send(Server.notes.add(bid, "Settle"))
+    (ann, openings) = (copy firm.ann.client, [bid, defense].map(id => firm.ann.opening(id)))
+    was_shown = simulate(() => {
+      _ = ann.post_call(openings[0])
+      ann.post_call(Server.notes.list(bid)).body.contains("Settle")
     })
+
+    has_read = firm.standing(firm.ann, bid) is :working
+    expect has_read or not was_shown
+    expect ann.post_call(openings[1]).status() == if has_read { 403 } else { 200 }
   })
 }
 

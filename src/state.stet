@@ -173,10 +173,11 @@ pub State is saved_state.Stored {
     proved require kept_matters_stay
 
     sides_exist = conflicts.all_changes(before.conflicts, ((one, other), _, conflict) => {
-      conflict is none or (one != other and matters.has(one) and matters.has(other))
+      conflict is none
+        or (matters.has(one) and matters.has(other) and not conflicts.has((other, one)))
     })
 
-    checks.guard_rule("a conflict is between two matters", sides_exist)
+    checks.guard_rule("a conflict is between two matters, and is recorded once", sides_exist)
 
     seats_exist = assignments.all_changes(before.assignments, (seat, _, assignment) => {
       assignment is none or (profiles.has(seat.0) and matters.has(seat.1))
@@ -230,7 +231,7 @@ pub spec fn State.is_valid(self) -> Bool {
 spec fn State.has_valid_conflicts(self) -> Bool {
   every sides: Sides {
     if @conflicts.has(sides) {
-      sides.0 != sides.1 and @matters.has(sides.0) and @matters.has(sides.1)
+      @matters.has(sides.0) and @matters.has(sides.1) and not @conflicts.has((sides.1, sides.0))
     }
   }
 }

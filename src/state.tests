@@ -182,11 +182,11 @@ test "a matter is never removed" {
     == "a matter is never removed"
 }
 
-test "a conflict is between two matters" {
-  sides = each((6, 6), (6, 9), (9, 6))
+test "a conflict is between two matters, and is recorded once" {
+  sides = each((6, 6), (6, 9), (9, 6), (5, 4))
   expect broken_by("olga", :admin, db => db.conflicts.put(sides, conflict), logs: [
     :recorded(sides, "A suit"),
-  ]) == "a conflict is between two matters"
+  ]) == "a conflict is between two matters, and is recorded once"
 }
 
 test "an assignment has its person and its matter" {

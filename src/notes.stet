@@ -3,6 +3,7 @@ import calls { Edit, Seen }
 import server/backend { Tx, User }
 import ./access { Caller }
 import ./account
+import ./roles { Role }
 import ./rows { MatterId, Note, NoteKey, NoteText }
 import ./state { State }
 
@@ -12,6 +13,12 @@ pub data Written { matter_id: MatterId, id: Text, text: NoteText }
 pub data ListedNote { note: Written, author: Text, at: Moment, is_edited: Bool, is_mine: Bool }
 
 export query list(user: User, db: State, matter_id: MatterId) -> List<ListedNote> {
+  claim succeeds
+    == (user.role == Role.lawyer.rank()
+      and db.is_assigned(user.id, matter_id)
+      and db.has_read(user.id, matter_id)
+      and not db.is_walled(user.id, matter_id))
+
   // It lists each of that matter's notes once, as it was saved, and nothing else.
   claim if succeeds { result.size == db.notes.count_under(matter_id) }
   claim if succeeds {

@@ -38,7 +38,9 @@ pub fn assigned(db: State, id: MatterId) -> List<Lawyer> {
     result.any(it => it.id == lawyer_id) == db.is_assigned(lawyer_id, id)
   }
 
-  by_name(db, db.assignments.all_with_key(it => it.matter, id).keys().map(seat => seat.0))
+  ids = db.assignments.all_with_key(it => it.matter, id).keys().map(seat => seat.0)
+  prove every lawyer_id: Text { ids.has(lawyer_id) == db.is_assigned(lawyer_id, id) }
+  by_name(db, ids)
 }
 
 // Those who are assigned to a matter, and can work on it.
@@ -52,7 +54,9 @@ pub fn readers(db: State, id: MatterId) -> List<Lawyer> {
     result.any(it => it.id == lawyer_id) == db.has_read(lawyer_id, id)
   }
 
-  by_name(db, db.readings.all_with_key(it => it.matter, id).keys().map(seat => seat.0))
+  ids = db.readings.all_with_key(it => it.matter, id).keys().map(seat => seat.0)
+  prove every lawyer_id: Text { ids.has(lawyer_id) == db.has_read(lawyer_id, id) }
+  by_name(db, ids)
 }
 
 // How many matters a lawyer is assigned to, and can work on.

@@ -21,12 +21,16 @@ Each has the answer that the app gives today.
 3. Only a lawyer who is assigned to a matter sees or writes its notes.
 4. Having read a matter is never erased, whether the reader leaves the matter, changes role or leaves the firm.
 5. A matter that's closed to someone stays closed to them.
-6. An assignment that's withdrawn unread leaves no mark.
+6. An assignment that ends unread leaves no mark, whether it's withdrawn, its matter is archived or its lawyer's invitation is canceled.
 7. Someone who has read both sides of a newly recorded conflict can see neither side's notes from then on.
 8. Nobody is given a matter that's closed to them.
 9. Nobody is assigned until the officer has been shown what that would close, and who would remain, as things stand at that moment.
 10. Only an officer changes matters, conflicts and assignments.
 11. Nothing in the audit trail is ever changed or removed.
+12. Each first opening, conflict, retraction and block is in the audit trail, and nothing is there that didn't happen.
+13. A matter is never removed, and an archived matter has no team.
+14. Only a lawyer whose account is enabled is given a matter.
+15. Someone who has read a matter keeps their profile and their name.
 
 ## Other rules that a user would notice
 - A conflict is between two matters, and doesn't spread. If A opposes B and B opposes C, a lawyer may read both A and C. Two matters of one client each need their own conflicts.
@@ -36,7 +40,7 @@ Each has the answer that the app gives today.
 - A withdrawal is stopped once if the lawyer has opened the notes since the officer saw them as unread.
 - A lawyer is told what opening a matter would close to them, and is stopped once if that has changed since. Someone who returns to a matter that they've read isn't asked again.
 - An assignment that closes to its lawyer stays listed until an officer withdraws it. It gives no access, and doesn't count toward the team.
-- Matters are numbered from 1001, and are never deleted. Archiving one withdraws its team and keeps its notes and its walls. Restoring it doesn't bring the team back.
+- Matters are numbered from 1001, and are never deleted. Archiving one withdraws its team and keeps its notes and its walls. Restoring it doesn't bring the team back. Doing either a second time does nothing.
 - Recording a conflict is never held up by an outdated screen. The officer is told afterward whom it blocked.
 - The audit trail records the first time that each lawyer opens a matter, and not later visits. It holds nothing of what the notes say.
 - The trail names each matter by its current title, and keeps the old one in the entry for a renaming. It doesn't cover changes to accounts.

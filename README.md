@@ -9,26 +9,34 @@ A conflicts officer lists matters, records which oppose each other, and assigns 
 Open http://127.0.0.1:8081, sign in, and invite some lawyers from People. Their invitations are printed in the terminal. It needs Node 22.15 or later. To check it, run `stet prove` and `stet test --scripts`.
 
 ## What's proved
-For every change that the server can make (`State.rules` in src/state.stet):
+For every change that the server can make, including any that's added later (src/state.stet and src/audit.stet). Each of these is also checked as a change is saved.
 - Nobody opens a matter that opposes one they've read, or is assigned to one.
-- Having read a matter is never erased, and no wall ever comes down.
+- Having read a matter is never erased, and no wall ever comes down. A reader's profile and name stay.
 - Lawyers open only their own matters. Only its author writes, edits or deletes a note, and only while its matter is open to them.
-- Only an officer changes matters, conflicts and assignments.
-- No entry in the audit trail is changed or removed.
+- Only an officer changes matters, conflicts and assignments. Only someone whose profile says that they're a practicing lawyer is assigned, and a profile is never saved saying otherwise than its account.
+- A matter is never removed, and an archived one has no team. No row of assignments, readings or conflicts is left without its matter, and none of the first two without its lawyer.
+- The audit trail is only added to, and each new entry is something that its change did, with the right time and person. Each first opening, conflict, retraction and block has an entry. So does a reader's leaving or returning, and listing, renaming, archiving or restoring a matter.
 
-For the calls that the page makes (src/guarantees.stet and src/access.stet):
-- A request for a matter's notes is granted exactly when it comes from a lawyer who is assigned, is recorded as having opened them, and has read no opposing matter. The compiler checks that no other code can look inside a saved note.
-- A newly recorded conflict shuts someone who has read both sides out of both.
-- Assigning someone and withdrawing them unread leaves the firm's tables as they were.
-- Opening a matter closes just the matters that `preview.would_close` finds. Putting that list on the screen is only tested.
+For the calls that there are today:
+- **Who gets notes** (src/notes.stet and src/guarantees.stet). A request is granted exactly when it comes from a lawyer who is assigned, is recorded as having opened them, and has read no opposing matter. They get all of that matter's notes, as they were saved, and no others. A newly recorded conflict shuts someone who has read both sides out of both.
+- **Nobody else learns of them** (src/secrecy.stet). What notes exist and what they say make no difference to a refusal to show, add, edit or delete one in a matter that isn't open to the caller, or to any other query but the list of people. That list, the CSV and the other mutations' replies are only tested. The compiler checks that only `access.notes` can look inside a saved note.
+- **The preview** (src/staffing.stet and src/guarantees.stet). It lists just the matters that would newly close. For each, it names every colleague who would remain, once and in the right one of its three lists, and nobody else. If the lawyer is assigned and opens the notes with nothing else in between, that's how things then stand.
+- **Assigning** (src/guarantees.stet). It's accepted exactly when the lawyer can be assigned, and it comes with the digest of the preview as that is now. The digest covers the whole preview. A new mutation that assigned people wouldn't be held to this, and no server can know that the officer looked.
+- **No mark** (src/no_mark.stet). Making an unread assignment changes only its own row. While it waits, each mutation that isn't about it is accepted or refused, and saves and logs the same things, as if it had never been made. Withdrawing it, archiving its matter or canceling its lawyer's invitation removes the row. This is about the firm's tables, and not the accounts or the order of one change's entries. It does show on screens while it waits.
+- **Accounts** (src/people.stet and src/main.stet). Inviting, disabling, enabling or giving a role leaves that person's profile in agreement with their account. The compiler checks that no other code makes those calls, or the usual ones for signing up.
 
-The proofs trust Stet's store and sign-in.
+The proofs trust Stet's store and sign-in, and SHA-256. They say nothing of timing, or of a call that panics. src/secrecy.stet and src/no_mark.stet list the queries and mutations by hand, so a new one has to be added there.
+
+## What's checked at run time
+- Only an officer sets someone else's profile.
+- That rows which an older release saved agree with each other, as above. `State.invariants` tests them when this one starts. Their audit trail isn't tested.
 
 ## What's only tested
-- Who would remain available, every figure and list, what goes into the audit trail, and everything about the page. Random histories are compared with a plain model in src/model.tests.
-- That a decision from an outdated screen is stopped, and what happens with two screens at once, a lost reply or a crash.
-- That each matter shows its own notes, that no other reply gives a note away, and that lawyers can't use the officers' queries.
-- Accounts, invitations and archiving.
+- Every other figure and list, the order of any list, the wording of the audit trail, and everything about the page, including its count of who would remain.
+- That a valid request to open, write, withdraw, record or archive is accepted, and that a note is saved as it was typed. Random histories of assignments, conflicts, notes, archiving, accounts and restarts are compared with a plain model in src/model.tests.
+- That any other decision from an outdated screen is stopped, and what happens with two screens at once, a lost reply or a crash.
+- That lawyers can't use the officers' queries, and that no reply afterward gives an unread assignment away.
+- Signing in, invitations, and who may change whose account.
 
 ## What it can't do
 - Walls follow an account. A second account under the same name is refused, but an officer could invite someone, even themselves, under another name and address.
@@ -37,7 +45,7 @@ The proofs trust Stet's store and sign-in.
 - Any admin can demote or disable another.
 
 ## Reading the code
-Start with rows, state, walls and access.stet in src/. Most other files there export what the screens in site/src/ call.
+Start with rows, state, walls and access.stet in src/. Most other files there export what the screens in site/src/ call. guarantees, secrecy and no_mark.stet hold only proofs.
 
 The page uses Stet's look, data tables, dialogs, toasts, menus, tooltips, combobox, avatars and icons. It has no tabs or panes, since a team and its conflicts are best seen together, and the preview needs no resizing. It has no MultiSelect, since each assignment changes the next one's preview, and no shortcuts, since its main actions are permanent and should be deliberate.
 

@@ -1,6 +1,6 @@
-// Proves that a note makes no difference to what anyone is told, unless its matter is open to them.
-// Nothing calls these. Each asks twice, with a note added, rewritten or removed in between, and
-// compares the replies or the refusals.
+// Proves that notes make no difference to the other queries, or to how someone is refused a
+// matter's notes. Nothing calls these. Each asks twice, with a note added, rewritten or removed in
+// between, and compares the replies or the refusals.
 import calls { Edit, Seen }
 import extra/data_table
 import server/backend { Staff, Tx, User }

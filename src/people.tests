@@ -1,12 +1,13 @@
 import test_tabs { open_tab }
-import server/scenarios { TestClient, anonymous, checkpoint }
+import server/scenarios { TestClient, anonymous, checkpoint, start }
 import ./account { mailed_code, signed_in }
 import ./firm { Firm, bid, defense, lease }
 import ./main { play, table_rows }
 import ./people
 import ./reset
 import ./roles { Role }
-import ./matters
+import ./matters { Details }
+import ./overview
 
 // Returns someone whom the admin has invited, and their account's id.
 pub fn invited(name: Str, role: Role = :lawyer) -> (TestClient, Text) {
@@ -94,6 +95,27 @@ test "a lawyer can't be given a clean slate by a new invitation" with scenarios 
     expect firm.olga.send(Server.people.invite("Anna", "ann@example.com", :lawyer)) fails _
     expect firm.olga.send(Server.people.withdraw(firm.ann.id)) fails _
     expect firm.standing(firm.ann, bid) is :working
+  })
+}
+
+test "a doubled space doesn't give a returning lawyer a clean slate" with scenarios {
+  play(() => {
+    admin = signed_in("admin")
+    admin.send(Server.people.invite("Ann Lee", "ann@example.com", :lawyer))
+    expect admin.send(Server.people.invite("Ann  Lee", "new@example.com", :lawyer)) fails e
+      and e.message.contains("already has an account")
+  })
+}
+
+test "the trail tells apart the admins that the settings have added" with scenarios {
+  play(() => {
+    for login in ["second", "third"] { start(["ADMIN_EMAIL={login}@example.com"]) }
+    for login in ["admin", "second", "third"] {
+      _ = signed_in(login).send(Server.matters.add(Details { title: "Merger", client: "Acme" }))
+    }
+
+    expect signed_in("admin").send(Server.overview.get()).recent.map(it => it.actor)
+      == ["Admin 3", "Admin 2", "Admin"]
   })
 }
 

@@ -7,6 +7,7 @@ import server/members
 import server/private_rows { Private }
 import server/saved_state
 import server/store
+import ./names
 import ./roles { Role }
 import ./rows {
   Assignment, Conflict, Entry, Event, Matter, MatterId, Note, NoteKey, Profile, Reading, Seat,
@@ -28,6 +29,14 @@ pub State is store.Tables
 // For an id that came from a saved row. `matters.find` is for one that came from a caller.
 pub fn State.matter(self, id: MatterId) -> Matter {
   @matters.get(id) else panic("a matter is never removed")
+}
+
+// Whether anyone but this account has this name.
+pub fn State.has_namesake(self, id: Str, name: Str) -> Bool {
+  key = names.key(name)
+  @profiles.all()
+    .to_list()
+    .any(((other_id, other)) => { other_id != id and names.key(other.name) == key })
 }
 
 pub fn State.log(edit self, tx: saved_state.Tx, take event: Event) {
@@ -79,6 +88,15 @@ pub State is saved_state.Stored {
 
     only_own_profile = profiles.all_changes(before.profiles, (id, _, _) => id == tx.user_id)
     tx.guard_rule("only an officer sets someone else's profile", only_own_profile or is_officer)
+
+    // This isn't an invariant, since an older release may have saved two people with one name.
+    names_differ = profiles.all_changes(before.profiles, (id, old_profile, profile) => {
+      profile is not some(saved)
+        or old_profile?.name == saved.name
+        or not after.has_namesake(id, saved.name)
+    })
+
+    tx.guard_rule("nobody is given a name that someone else has", names_differ)
 
     by_officer = matters.all_changes(before.matters, (_, _, _) => is_officer)
       and conflicts.all_changes(before.conflicts, (_, _, _) => is_officer)

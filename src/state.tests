@@ -52,6 +52,15 @@ test "only an officer sets someone else's profile" {
     == "only an officer sets someone else's profile"
 }
 
+test "nobody is given a name that someone else has" {
+  (rule, namesake) = ("nobody is given a name that someone else has", Profile { name: "OLGA" })
+  expect broken_by("olga", :admin, db => db.profiles.put(each("bo", "di"), namesake)) == rule
+  expect broken_by("olga", :admin, db => db.profiles.put("olga", namesake)) is none
+
+  // Bo already shares his name, and can still be disabled.
+  expect broken_by("olga", :admin, db => db.profiles.put("bo", Profile { name: "Al" })) is none
+}
+
 test "only an officer changes matters, conflicts and assignments" {
   role = each(Role.lawyer, Role.officer)
   rule: Text? = if role is :lawyer {

@@ -31,6 +31,7 @@ Each has the answer that the app gives today.
 13. A matter is never removed, and an archived matter has no team.
 14. Only a lawyer whose account is enabled is given a matter.
 15. Someone who has read a matter keeps their profile and their name.
+16. Nobody is given a name that someone else has.
 
 ## Other rules that a user would notice
 - A conflict is between two matters, and doesn't spread. If A opposes B and B opposes C, a lawyer may read both A and C. Two matters of one client each need their own conflicts.
@@ -45,5 +46,6 @@ Each has the answer that the app gives today.
 - The audit trail records the first time that each lawyer opens a matter, and not later visits. It holds nothing of what the notes say.
 - The trail names each matter by its current title, and keeps the old one in the entry for a renaming. It doesn't cover changes to accounts.
 - A lawyer who is disabled, or made an officer, keeps their assignments but can't use them. The overview asks an officer to withdraw them. Canceling an invitation removes its assignments.
-- A person's name is set by their invitation, and can't be changed once they've accepted.
+- A person's name is set by their invitation, and can't be changed once they've accepted. An admin who is added by ADMIN_EMAIL is called Admin, Admin 2 and so on.
+- Two names are the same if they have the same letters, accents and digits, whatever their case, spaces and punctuation.
 - Lawyers are offered for a matter in order of how few matters it would close to them, and then of how few they're on.

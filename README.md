@@ -29,6 +29,7 @@ The proofs trust Stet's store and sign-in, and SHA-256. They say nothing of timi
 
 ## What's checked at run time
 - Only an officer sets someone else's profile.
+- Nobody is given a name that someone else has. Which names count as the same is only tested.
 - That rows which an older release saved agree with each other, as above. `State.invariants` tests them when this one starts. Their audit trail isn't tested.
 
 ## What's only tested

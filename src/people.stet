@@ -6,7 +6,6 @@
 // read what's private to them. People choose their own passwords, by a link that's mailed to them.
 import calls
 import fields
-import unicode
 import server/backend { After, Staff, Tx }
 import server/members
 import server/password_reset
@@ -26,10 +25,22 @@ pub fn add_first_admin() {
     database,
     Role.admin.rank(),
     (draft, admin) => {
-      draft.state.profiles.insert(admin.id, Profile { name: "Admin" })
+      name = admin_name(draft.state, admin.id)
+      draft.state.profiles.insert(admin.id, Profile { name })
       roster.refresh(edit draft.state, draft.tx, admin.id)
     },
   )
+}
+
+// The first of "Admin", "Admin 2" and so on that nobody has.
+fn admin_name(db: State, id: Str) -> UserName {
+  var name = "Admin", number = 1
+  while db.has_namesake(id, name) {
+    number += 1
+    name = "Admin {number}"
+  }
+
+  UserName.of(name) else panic("that's short enough")
 }
 
 pub data Person {
@@ -95,11 +106,8 @@ pub fn enroll(edit db: State, tx: Tx, id: Text, name: UserName) {
   roster.refresh(edit db, tx, id)
 }
 
-// Someone who came back under a new address would have none of their walls. And officers choose
-// lawyers by name, so two who shared one could be mistaken for each other.
 fn check_name_is_free(db: State, id: Text, name: Str) {
-  key = unicode.name_key(name)
-  if roster.everyone(db).any(other => other.id != id and unicode.name_key(other.name) == key) {
+  if db.has_namesake(id, name) {
     fail calls.invalid(
       "Someone with that name already has an account. If this is someone else, add a middle name.",
       field: "name",

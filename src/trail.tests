@@ -86,6 +86,16 @@ test "a matter's page leads to its own history" with test_tabs {
   })
 }
 
+test "a matter's history leaves out a matter that has its number in its title" with test_tabs {
+  play(() => {
+    firm = Firm()
+    firm.put_to_work(firm.ann, firm.list("Sale of 1001 Main Street", "Dune"))
+    tab = firm.olga.open_tab("/matters/{bid}")
+    tab.click("History")
+    expect table_rows(tab) == ["Listed “Takeover bid” (1001) | Olga | Mar 1, 2027, 9:00 AM"]
+  })
+}
+
 test "a long trail is in pages" with test_tabs {
   play(() => {
     firm = Firm()

@@ -3,9 +3,10 @@ import test_tabs
 import server/scenarios { anonymous, wait }
 import ./archive
 import ./conflicts
-import ./firm { Firm, bid, defense, lease }
+import ./firm { Firm, bid, defense, hire, lease }
 import ./main { play, table_rows }
 import ./matters { Details, MatterFile }
+import ./rows { ClientName, MatterId }
 
 with scenarios
 
@@ -93,6 +94,63 @@ test "a matter's history leaves out a matter that has its number in its title" w
     tab = firm.olga.open_tab("/matters/{bid}")
     tab.click("History")
     expect table_rows(tab) == ["Listed “Takeover bid” (1001) | Olga | Mar 1, 2027, 9:00 AM"]
+  })
+}
+
+// Text that someone might type, which happens to have a matter's number in it.
+type Decoy { offset: Offset, shape: Shape }
+type Offset = Int where 0 <= it <= 3
+type Shape = bare | cited | longer
+
+fn Decoy.text(self) -> ClientName {
+  number = bid + @offset
+  text = match @shape {
+    :bare => "Suite {number}"
+    :cited => "“Suite” ({number})"
+    :longer => "Suite {number}5"
+  }
+
+  ClientName.of(text) else panic("that's short enough")
+}
+
+// The first word of each entry in a matter's history, oldest first.
+fn verbs_in_history(firm: Firm, id: MatterId) -> Text {
+  tab = firm.olga.open_tab("/matters/{id}")
+  tab.click("History")
+  table_rows(tab).reversed().map(row => Text(row.cut(' ').0)).join(" ")
+}
+
+test "a matter's history has each kind of entry about it and no others, whatever people type" (
+  title: Decoy,
+  client: Decoy,
+  reason: Decoy,
+  in_name: Offset,
+) with test_tabs {
+  set_time_limit(5m)
+  play(() => {
+    firm = Firm()
+    di = hire("Di{bid + in_name}")
+    id = firm.list(title.text(), client.text())
+    _ = firm.olga.send(Server.conflicts.record(id, lease, reason.text()))
+    firm.olga.send(
+      Server.conflicts.retract(Seen.of(firm.olga.send(Server.conflicts.list())[0].conflict))
+    )
+    for opened in [id, defense] { firm.put_to_work(di, opened) }
+    firm.withdraw(di, id)
+    firm.assign(di, id)
+    _ = firm.olga.send(Server.conflicts.record(defense, id, reason.text()))
+    details = firm.olga.send(Server.matters.one(id)).details
+    renaming = Edit.of(details, Details { ..details, client: "Dune" })
+    _ = firm.olga.send(Server.matters.update(id, renaming))
+    firm.archive(id)
+    firm.olga.send(Server.archive.restore(id))
+
+    expect [bid, defense, lease, id].map(it => verbs_in_history(firm, it)) == [
+      "Listed",
+      "Listed Opened Recorded Blocked",
+      "Listed Recorded Retracted",
+      "Listed Recorded Retracted Opened Withdrew Put Recorded Blocked Renamed Withdrew Archived Restored",
+    ]
   })
 }
 

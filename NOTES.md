@@ -45,6 +45,7 @@ Each has the answer that the app gives today.
 - Recording a conflict is never held up by an outdated screen. The officer is told afterward whom it blocked.
 - The audit trail records the first time that each lawyer opens a matter, and not later visits. It holds nothing of what the notes say.
 - The trail names each matter by its current title, and keeps the old one in the entry for a renaming. It doesn't cover changes to accounts.
+- A matter's history has the entries about that matter, including each conflict that it's a side of. A download always has the whole trail.
 - A lawyer who is disabled, or made an officer, keeps their assignments but can't use them. The overview asks an officer to withdraw them. Canceling an invitation removes its assignments.
 - A person's name is set by their invitation, and can't be changed once they've accepted. An admin who is added by ADMIN_EMAIL is called Admin, Admin 2 and so on.
 - Two names are the same if they have the same letters, accents and digits, whatever their case, spaces and punctuation.

@@ -60,7 +60,7 @@ pub type Query =
   | proposal(MatterId, lawyer_id: Text)
   | ties_of_matter(MatterId)
   | ties_of_person(Text)
-  | trail(data_table.Query)
+  | trail(data_table.Query, MatterId?)
 
 pub fn no_other_query_depends_on_a_note(
   user: User,
@@ -91,7 +91,8 @@ pub fn no_other_query_depends_on_a_note(
       is_answered_alike(db, other, it => staffing.propose(staff, it, id, lawyer_id))
     :ties_of_matter(id) => is_answered_alike(db, other, it => ties.of_matter(staff, it, id))
     :ties_of_person(id) => is_answered_alike(db, other, it => ties.of_person(staff, it, id))
-    :trail(wanted) => is_answered_alike(db, other, it => trail.page(staff, it, wanted))
+    :trail(wanted, id) =>
+      is_answered_alike(db, other, it => trail.page(staff, it, wanted, matter_id: id))
   }
 }
 

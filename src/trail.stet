@@ -7,17 +7,27 @@ import server/backend { Staff }
 import server/http
 import server/sheets
 import ./account { name_of }
-import ./rows { Event, MatterId }
+import ./rows { Entry, Event, MatterId }
 import ./state { State, database }
 
 pub data Line { number: Int, at: Moment, actor: Text, text: Text, is_alarming: Bool }
 
 pub Line is fields.Fields
 
-// The newest come first. Only a search has to put the whole trail into words.
-export query page(_: Staff, db: State, query: Query) -> ServerPage<Line> {
+// The newest come first. With a `matter_id`, this is that matter's history. Only a search has to
+// put the whole trail into words.
+export query page(
+  _: Staff,
+  db: State,
+  query: Query,
+  matter_id: MatterId? = none,
+) -> ServerPage<Line> {
   words = query.search_words()
   var numbers = db.trail.all().reversed().keys()
+  if matter_id is some(id) {
+    numbers.retain(number => is_about(entry(db, number).event, id))
+  }
+
   if not words.is_empty() { numbers.retain(number => line(db, number).has_all(words)) }
   found = query.page_of(numbers)
   ServerPage {
@@ -49,14 +59,27 @@ fn Line.has_all(self, words: [Text]) -> Bool {
   words.all(word => folded.contains(word))
 }
 
+fn entry(db: State, number: Int) -> Entry {
+  db.trail.get(number) else panic("the trail has no gaps")
+}
+
+fn is_about(event: Event, matter_id: MatterId) -> Bool {
+  match event {
+    :listed(id) | :renamed(id, _, _) | :archived(id) | :restored(id) => id == matter_id
+    :opened(id, _) | :withdrew(_, id) | :reassigned(_, id) => id == matter_id
+    :recorded(sides, _) | :retracted(sides) | :blocked(_, sides) =>
+      sides.0 == matter_id or sides.1 == matter_id
+  }
+}
+
 fn line(db: State, number: Int) -> Line {
-  entry = db.trail.get(number) else panic("the trail has no gaps")
+  Entry { at, actor_id, event } = entry(db, number)
   Line {
     number,
-    at: entry.at,
-    actor: name_of(db, entry.actor_id),
-    text: describe(db, entry.event),
-    is_alarming: entry.event is :blocked(_, _),
+    at,
+    actor: name_of(db, actor_id),
+    text: describe(db, event),
+    is_alarming: event is :blocked(_, _),
   }
 }
 

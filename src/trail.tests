@@ -94,6 +94,11 @@ test "a matter's history leaves out a matter that has its number in its title" w
     tab = firm.olga.open_tab("/matters/{bid}")
     tab.click("History")
     expect table_rows(tab) == ["Listed “Takeover bid” (1001) | Olga | Mar 1, 2027, 9:00 AM"]
+    tab.type("Search", "opened")
+    wait(2s)
+    expect not tab.screen().contains("Main Street")
+    tab.click("Show the whole trail")
+    expect table_rows(tab).size == 5
   })
 }
 

@@ -26,7 +26,7 @@ view MatterScreen(id: Int) at "/matters/{id}" in Shell {
       <h1>{@matter.details.title}</h1>
       <p>{wording.reference(@matter.label)}</p>
     </hgroup>
-    <a class="button ghost" href="/trail?search={id}"><Icon name={icons.scroll_text}/>"History"</a>
+    <a class="button ghost" href="/trail?matter={id}"><Icon name={icons.scroll_text}/>"History"</a>
     <button class="ghost" on.click={@is_editing = true}><Icon name={icons.pencil}/>"Edit"</button>
     if @matter.filing.is_archived {
       <button on.click={await Server.archive.restore(id)}>

@@ -6,12 +6,15 @@ import ../../src/trail
 import ./layout { Shell }
 
 view TrailScreen(
+  matter: Int? = none,
   edit search: Text = "",
   edit page: Int = 1,
   edit page_size: Int = 25,
 ) at "/trail" in Shell {
-  live found =
-    await Server.trail.page(Query { search: @search, page: @page, page_size: @page_size })
+  live found = await Server.trail.page(
+    Query { search: @search, page: @page, page_size: @page_size },
+    matter_id: matter,
+  )
   live query = Query { search: @search, page: @page, page_size: @page_size }
   live columns = [
     data_table.column("text", "What", sortable: false, cell_class: "wrap"),
@@ -40,6 +43,12 @@ view TrailScreen(
       <Icon name={icons.download}/>"Download"
     </a>
   </header>
+  if matter is some(id) {
+    <p>
+      "This is the history of " <a href="/matters/{id}">"No. {id}"</a> ". "
+      <a href="/trail">"Show the whole trail"</a>
+    </p>
+  }
   <DataTable table={@table} label="Audit trail" empty="Nothing has happened yet.">
     view cell(line, field) {
       match field {

@@ -140,3 +140,13 @@ test "opening and writing each happen once, whatever the network does" with test
     expect tab.texts(css(".note-text")) == ["Agreed.", secret]
   })
 }
+
+// A test's tab answers no when it's asked whether to leave.
+test "a half-written note isn't thrown away without asking" with test_tabs {
+  play(() => {
+    tab = firm_with_note().ann.client.open_tab("/desk/{bid}")
+    tab.type("New note", "The board meets on")
+    tab.click("Sign out")
+    expect tab.screen().contains("The board meets on")
+  })
+}

@@ -49,4 +49,5 @@ Each has the answer that the app gives today.
 - A lawyer who is disabled, or made an officer, keeps their assignments but can't use them. The overview asks an officer to withdraw them. Canceling an invitation removes its assignments.
 - A person's name is set by their invitation, and can't be changed once they've accepted. An admin who is added by ADMIN_EMAIL is called Admin, Admin 2 and so on.
 - Two names are the same if they have the same letters, accents and digits, whatever their case, spaces and punctuation.
+- Nothing that's typed is stored on the device. So the page asks before someone leaves an unsaved form, and a crash of the browser loses it.
 - Lawyers are offered for a matter in order of how few matters it would close to them, and then of how few they're on.

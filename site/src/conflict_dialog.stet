@@ -5,7 +5,7 @@ import widgets/dialog { Dialog }
 import widgets/toasts
 import ../../src/conflicts { Impact }
 import ../../src/labels { Lawyer, MatterLabel }
-import ./layout { Field }
+import ./layout { AskBeforeLosing, Field }
 import ./wording
 
 const max_suggestions = 50
@@ -52,6 +52,7 @@ view ConflictForm(matter: MatterLabel, other: MatterLabel, on.back, on.close) {
   live impact = Server.conflicts.impact_of(matter.id, other.id)
 
   <form
+    id="conflict"
     on.submit={
       blocked = await Server.conflicts.record(matter.id, other.id, form)
       announce(blocked)
@@ -68,6 +69,7 @@ view ConflictForm(matter: MatterLabel, other: MatterLabel, on.back, on.close) {
       <Consequences impact={impact} near={matter} far={other}/>
     }
     <Field label="Reason, which only officers see" name="reason" required autofocus/>
+    <AskBeforeLosing form_id="conflict"/>
     <footer>
       <button type="button" on.click={on.back()}>"Back"</button>
       <button class="primary">"Record conflict"</button>

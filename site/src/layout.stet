@@ -1,5 +1,6 @@
 // The frames that go around the screens.
 import avatar { Avatar }
+import form_state
 import icons { Icon }
 import router
 import widgets/dialog
@@ -86,6 +87,15 @@ pub view Lobby(children: view()) {
     </hgroup>
     children()
   </main>
+}
+
+// Goes in each form for the firm's business, since Layout keeps its typing off the device.
+pub view AskBeforeLosing(form_id: Str) {
+  task ask {
+    run while form_state.is_dirty(form_id)
+
+    await router.ask_before_leaving("Leave without saving what you've typed?")
+  }
 }
 
 // An input and its label. If what's typed is refused, Stet puts the reason after the label, inside

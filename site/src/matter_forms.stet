@@ -3,13 +3,14 @@ import editing { Draft }
 import router
 import widgets/dialog { Dialog }
 import ../../src/matters { Details }
-import ./layout { Field }
+import ./layout { AskBeforeLosing, Field }
 
 pub view NewMatterDialog(on.close) {
   var draft = Draft<Details>.blank()
 
   <Dialog aria-label="List a matter" on.close={on.close()}>
     <form
+      id="new-matter"
       edits={edit @draft}
       key={1}
       on.submit={
@@ -19,6 +20,7 @@ pub view NewMatterDialog(on.close) {
     >
       <h2>"List a matter"</h2>
       <DetailsFields details={edit @draft}/>
+      <AskBeforeLosing form_id="new-matter"/>
       <footer>
         <button type="button" on.click={on.close()}>"Cancel"</button>
         <button class="primary">"List matter"</button>
@@ -32,6 +34,7 @@ pub view EditMatterDialog(id: Int, details: Details, on.close) {
 
   <Dialog aria-label="Edit this matter" on.close={on.close()}>
     <form
+      id="edited-matter"
       edits={edit @draft}
       key={id}
       on.submit={
@@ -41,6 +44,7 @@ pub view EditMatterDialog(id: Int, details: Details, on.close) {
     >
       <h2>"Edit this matter"</h2>
       <DetailsFields details={edit @draft}/>
+      <AskBeforeLosing form_id="edited-matter"/>
       <footer>
         <button type="button" on.click={on.close()}>"Cancel"</button>
         <button class="primary">"Save"</button>

@@ -5,9 +5,12 @@ Each has the answer that the app gives today.
 
 - **What is someone who has read both sides blocked from?** From those two matters, for good. Their other work goes on.
 - **Does an assignment close the other side, or only reading?** Only reading. A lawyer can be assigned to both sides while they've read neither. The officer is warned, and the first side that the lawyer opens closes the other.
-- **Can a conflict be taken back?** Only while nobody has read either side, since until then it has closed nothing. There are no client waivers.
+- **Can a conflict be taken back?** Only while nobody has read either side, since until then it has closed nothing. There are no client waivers. So a conflict that's recorded by mistake against a matter that has been read is permanent at once, as its dialog warns.
 - **Does "leaves no mark" cover the audit trail?** Yes. An assignment only enters the trail when its notes are opened.
 - **May an officer read notes?** No. Officers work on both sides of every conflict, so they can't be assigned.
+- **Should an officer be able to invite lawyers alone?** They can today. So one could invite two addresses of their own under made-up names, and read both sides. The trail would show only those names opening the notes. The alternative is for an admin to approve each invitation, and for the trail to record it.
+- **What becomes of notes by someone who is later blocked?** They stay, and the rest of the team still reads them, though they may hold what their author learned on the other side. The alternative is to hide them.
+- **Does inviting an address again under another name make a new person?** No. Until the invitation is accepted, that corrects the name, and its assignments stay with no new preview. The alternative is to refuse, so that the officer has to cancel it first.
 
 ## Who may do what
 - **A visitor** can only sign in. Nobody joins without an invitation.
@@ -38,6 +41,7 @@ Each has the answer that the app gives today.
 - Opening counts as reading, even if there are no notes yet.
 - A lawyer is *available* for a matter if it isn't closed to them and their account is enabled. Someone who has been invited, and hasn't signed in yet, counts.
 - A preview lists apart the colleagues who are assigned to an opposing matter that they haven't opened, and doesn't count on them when it warns of a shortage.
+- A preview lists an archived matter that would close, but not who would remain for it.
 - A withdrawal is stopped once if the lawyer has opened the notes since the officer saw them as unread.
 - A lawyer is told what opening a matter would close to them, and is stopped once if that has changed since. Someone who returns to a matter that they've read isn't asked again.
 - An assignment that closes to its lawyer stays listed until an officer withdraws it. It gives no access, and doesn't count toward the team.

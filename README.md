@@ -10,8 +10,8 @@ Open http://127.0.0.1:8081, sign in, and invite some lawyers from People. Their 
 
 ## What's proved
 For every change that the server can make, including any that's added later (src/state.stet and src/audit.stet). Each of these is also checked as a change is saved.
-- Nobody opens a matter that opposes one they've read, or is assigned to one.
-- Having read a matter is never erased, and no wall ever comes down. A reader's profile and name stay.
+- Once someone has read a matter, they can't open an opposing one for the first time, or be given one. An assignment that they already had stays listed.
+- Having read a matter is never erased, and no wall ever comes down. A reader's profile and name stay. An officer's name isn't covered, though the trail shows it too.
 - Lawyers open only their own matters. Only its author writes, edits or deletes a note, and only while its matter is open to them.
 - Only an officer changes matters, conflicts and assignments. Only someone whose profile says that they're a practicing lawyer is assigned, and a profile is never saved saying otherwise than its account.
 - A matter is never removed, and an archived one has no team. No row of assignments, readings or conflicts is left without its matter, and none of the first two without its lawyer.
@@ -22,7 +22,7 @@ For the calls that there are today:
 - **Nobody else learns of them** (src/secrecy.stet). What notes exist and what they say make no difference to a refusal to show, add, edit or delete one in a matter that isn't open to the caller, or to any other query but the list of people. That list, the CSV and the other mutations' replies are only tested. The compiler checks that only `access.notes` can look inside a saved note.
 - **The preview** (src/staffing.stet and src/guarantees.stet). It lists just the matters that would newly close. For each, it names every colleague who would remain, once and in the right one of its three lists, and nobody else. If the lawyer is assigned and opens the notes with nothing else in between, that's how things then stand.
 - **Assigning** (src/guarantees.stet). It's accepted exactly when the lawyer can be assigned, and it comes with the digest of the preview as that is now. The digest covers the whole preview. A new mutation that assigned people wouldn't be held to this, and no server can know that the officer looked.
-- **No mark** (src/no_mark.stet). Making an unread assignment changes only its own row. While it waits, each mutation that isn't about it is accepted or refused, and saves and logs the same things, as if it had never been made. Withdrawing it, archiving its matter or canceling its lawyer's invitation removes the row. This is about the firm's tables, and not the accounts or the order of one change's entries. It does show on screens while it waits.
+- **No mark** (src/no_mark.stet). Making an unread assignment changes only its own row. While it waits, any other mutation from an up-to-date screen is accepted or refused, and saves and logs the same things, as if it had never been made. Withdrawing it, archiving its matter or canceling its lawyer's invitation removes the row. This is about the firm's tables, and not the accounts or the order of one change's entries. It does show on screens while it waits, so it can put a preview out of date.
 - **Accounts** (src/people.stet and src/main.stet). Inviting, disabling, enabling or giving a role leaves that person's profile in agreement with their account. The compiler checks that no other code makes those calls, or the usual ones for signing up.
 
 The proofs trust Stet's store and sign-in, and SHA-256. They say nothing of timing, or of a call that panics. src/secrecy.stet and src/no_mark.stet list the queries and mutations by hand, so a new one has to be added there.
@@ -35,15 +35,15 @@ The proofs trust Stet's store and sign-in, and SHA-256. They say nothing of timi
 ## What's only tested
 - Every other figure and list, the order of any list, the wording of the audit trail, and everything about the page, including its count of who would remain.
 - That a valid request to open, write, withdraw, record or archive is accepted, and that a note is saved as it was typed. Random histories of assignments, conflicts, notes, archiving, accounts and restarts are compared with a plain model in src/model.tests.
-- That any other decision from an outdated screen is stopped, and what happens with two screens at once, a lost reply or a crash.
+- That opening, withdrawing or retracting from an outdated screen is stopped, and what happens with two screens at once, a lost reply or a crash.
 - That lawyers can't use the officers' queries, and that no reply afterward gives an unread assignment away.
 - Signing in, invitations, and who may change whose account.
 
 ## What it can't do
-- Walls follow an account. A second account under the same name is refused, but an officer could invite someone, even themselves, under another name and address.
-- It can't take back what's on a screen. A blocked lawyer's page clears within moments, but one that's offline keeps the notes that it had until it reconnects.
-- Whoever runs the server can read its files, which aren't encrypted. Its log of requests also shows an assignment that was withdrawn unread. Restoring an old backup forgets the readings since then.
-- Any admin can demote or disable another.
+- Walls follow an account. A second account under the same name is refused, but an officer could invite someone, even themselves, under another address and another spelling, and so read both sides.
+- It can't take back what's on a screen. A blocked lawyer's page clears within moments, but one that's offline keeps the notes that it had until it reconnects. When a session ends, as for someone who is disabled, the notes are hidden but stay in that tab's memory until it's closed or reloaded.
+- Whoever runs the server can read its files, which aren't encrypted. Its log of requests also shows that an officer assigned and withdrew someone, even if they read nothing. Restoring an old backup forgets the readings since then, so those lawyers could open the other side.
+- Any admin can demote or disable another. Changes to accounts aren't in the audit trail, and an outdated screen doesn't stop one.
 
 ## Reading the code
 Start with rows, state, walls and access.stet in src/. Most other files there export what the screens in site/src/ call. guarantees, secrecy and no_mark.stet hold only proofs.

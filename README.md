@@ -35,7 +35,7 @@ The proofs trust Stet's store and sign-in, and SHA-256. They say nothing of timi
 ## What's only tested
 - Every other figure and list, the order of any list, the wording of the audit trail, and everything about the page, including its count of who would remain.
 - That a valid request to open, write, withdraw, record or archive is accepted, and that a note is saved as it was typed. Random histories of assignments, conflicts, notes, archiving, accounts and restarts are compared with a plain model in src/model.tests.
-- That opening, withdrawing or retracting from an outdated screen is stopped, and what happens with two screens at once, a lost reply or a crash.
+- That opening, withdrawing, archiving or retracting from an outdated screen is stopped, and what happens with two screens at once, a lost reply or a crash.
 - That lawyers can't use the officers' queries, and that no reply afterward gives an unread assignment away.
 - Signing in, invitations, and who may change whose account.
 

@@ -102,22 +102,6 @@ test "a matter's history leaves out a matter that has its number in its title" w
   })
 }
 
-// Text that someone might type, which happens to have a matter's number in it.
-type Decoy { offset: Offset, shape: Shape }
-type Offset = Int where 0 <= it <= 3
-type Shape = bare | cited | longer
-
-fn Decoy.text(self) -> ClientName {
-  number = bid + @offset
-  text = match @shape {
-    :bare => "Suite {number}"
-    :cited => "“Suite” ({number})"
-    :longer => "Suite {number}5"
-  }
-
-  ClientName.of(text) else panic("that's short enough")
-}
-
 // The first word of each entry in a matter's history, oldest first.
 fn verbs_in_history(firm: Firm, id: MatterId) -> Text {
   tab = firm.olga.open_tab("/matters/{id}")
@@ -125,25 +109,24 @@ fn verbs_in_history(firm: Firm, id: MatterId) -> Text {
   table_rows(tab).reversed().map(row => Text(row.cut(' ').0)).join(" ")
 }
 
-test "a matter's history has each kind of entry about it and no others, whatever people type" (
-  title: Decoy,
-  client: Decoy,
-  reason: Decoy,
-  in_name: Offset,
-) with test_tabs {
+test "a matter's history has each kind of entry about it and no others, whatever people type"
+    with test_tabs {
   set_time_limit(5m)
+  number = bid + each(0..4)
+  shapes: List<Text> = ["Suite {number}", "“Suite” ({number})", "Suite {number}5"]
+  decoy = ClientName.of(shapes[each(0..3)]) else panic("that's short enough")
   play(() => {
     firm = Firm()
-    di = hire("Di{bid + in_name}")
-    id = firm.list(title.text(), client.text())
-    _ = firm.olga.send(Server.conflicts.record(id, lease, reason.text()))
+    di = hire("Di{number}")
+    id = firm.list(decoy, decoy)
+    _ = firm.olga.send(Server.conflicts.record(id, lease, decoy))
     firm.olga.send(
       Server.conflicts.retract(Seen.of(firm.olga.send(Server.conflicts.list())[0].conflict))
     )
     for opened in [id, defense] { firm.put_to_work(di, opened) }
     firm.withdraw(di, id)
     firm.assign(di, id)
-    _ = firm.olga.send(Server.conflicts.record(defense, id, reason.text()))
+    _ = firm.olga.send(Server.conflicts.record(defense, id, decoy))
     details = firm.olga.send(Server.matters.one(id)).details
     renaming = Edit.of(details, Details { ..details, client: "Dune" })
     _ = firm.olga.send(Server.matters.update(id, renaming))

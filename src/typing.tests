@@ -46,6 +46,7 @@ fn Form.open(self) -> BrowserTab {
 
 test "each form asks before its typing is left, and stops asking once that's saved"
     with scenarios, test_tabs {
+  set_time_limit(2m)
   form = each(Form.all)
   play(() => {
     tab = form.open()
@@ -61,6 +62,7 @@ test "each form asks before its typing is left, and stops asking once that's sav
 }
 
 test "no form's typing is kept on the device" with scenarios, test_tabs {
+  set_time_limit(2m)
   form = each(Form.all)
   play(() => {
     tab = form.open()

@@ -150,3 +150,17 @@ test "a half-written note isn't thrown away without asking" with test_tabs {
     expect tab.screen().contains("The board meets on")
   })
 }
+
+// ## Notes by someone who is later blocked
+
+test "what a lawyer writes after reading the other side doesn't reach their team" {
+  play(() => {
+    firm = firm_with_note()
+    firm.put_to_work(firm.bo, bid)
+    firm.put_to_work(firm.ann, defense)
+    firm.ann.client.send(Server.notes.add(bid, "Birch will settle at 4m"))
+    firm.oppose(bid, defense)
+    reply = firm.bo.client.post_call(Server.notes.list(bid))
+    expect reply.contains(secret) and not reply.contains("Birch will settle")
+  })
+}

@@ -1,14 +1,15 @@
 // The brief's promises, proved of the exports that the page calls, and for any saved data at all.
 // Nothing calls these. Each plays out a story and claims that it ends well. They read the tables
 // themselves where they can, so that a mistake in walls.stet wouldn't change them too.
-import calls { Seen }
+import calls { Edit, Seen }
 import server/backend { Staff, Tx, User }
+import ./access { Caller }
 import ./conflicts
 import ./desk { Warning }
 import ./notes
 import ./preview
 import ./roles { Role }
-import ./rows { MatterId, Reason }
+import ./rows { MatterId, NoteKey, NoteText, Reason }
 import ./staffing { Place, Receipt }
 import ./state { State }
 
@@ -49,6 +50,39 @@ pub fn a_new_conflict_blocks_a_reader_of_both_sides(
   if not (db.readings.has((user.id, one)) and db.readings.has((user.id, other))) { return true }
   _ = conflicts.record(officer, edit db, edit tx, one, other, reason) catch _ { return true }
   not is_shown_notes(user, db, one) and not is_shown_notes(user, db, other)
+}
+
+pub type Writing = add(NoteText) | update(note_id: Text, Edit<NoteText>)
+
+// What someone writes once they've read another matter may hold that one's secrets, whatever the
+// clock says. So if it opposes the note's matter, nobody is shown the text.
+pub fn a_note_carries_no_secret_across_a_wall(
+  officer: Staff,
+  edit db: State,
+  edit authors_tx: Tx,
+  edit officers_tx: Tx,
+  reader: User,
+  id: MatterId,
+  other: MatterId,
+  writing: Writing,
+  reason: Reason,
+  key: NoteKey,
+) -> ProofOnly<Bool> fails nothing {
+  claim result
+
+  if not db.readings.has((authors_tx.user_id, other)) { return proof_only(true) }
+  before = copy db
+  match writing {
+    :add(text) => notes.add(edit db, edit authors_tx, id, text)
+    :update(note_id, change) => _ = notes.update(edit db, edit authors_tx, id, note_id, change)
+  } catch _ { return proof_only(true) }
+
+  _ = conflicts.record(officer, edit db, edit officers_tx, id, other, reason) catch _ {
+    return proof_only(true)
+  }
+
+  listed = access.notes(db, Caller.of_query(reader), id) catch _ { return proof_only(true) }
+  proof_only(identical(db.notes.row(key), before.notes.row(key)) or not listed.any(it => it.0 == key))
 }
 
 // It's accepted exactly when it comes with the receipt for the preview as that is now.

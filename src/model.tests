@@ -48,7 +48,8 @@ type Step =
 
 // ## The model
 
-data ModelNote { case: Case, author: Who, text: Text }
+// `knew` is what its author had opened when they last wrote or edited it.
+data ModelNote { case: Case, author: Who, text: Text, knew: List<Case> }
 
 data Shown { who: Who, case: Case, lines: List<Text> }
 
@@ -107,6 +108,12 @@ fn Model.may_open(self, who: Who, case: Case) -> Bool {
 
 fn Model.shows_notes(self, who: Who, case: Case) -> Bool {
   @may_open(who, case) and @opened.has((who, case))
+}
+
+fn Model.known_to(self, who: Who) -> List<Case> { Case.all.filter(it => @opened.has((who, it))) }
+
+fn Model.shown_text(self, note: ModelNote) -> Text {
+  if note.knew.any(other => @are_opposed(note.case, other)) { "withheld" } else { note.text }
 }
 
 fn Model.standing(self, who: Who, case: Case) -> Standing {
@@ -240,12 +247,13 @@ fn Model.apply(edit self, step: Step) -> Bool {
     :add_note(who, case) => {
       if not @shows_notes(who, case) { return false }
       @drafts += 1
-      @notes.push(ModelNote { case, author: who, text: @draft() })
+      @notes.push(ModelNote { case, author: who, text: @draft(), knew: @known_to(who) })
     }
     :edit_note(who, case) => {
       at = @oldest_note_if_theirs(who, case) else return false
       @drafts += 1
       @notes[at].text = @draft()
+      @notes[at].knew = @known_to(who)
     }
     :delete_note(who, case) => @notes.remove(@oldest_note_if_theirs(who, case) else return false)
     :restart => {}
@@ -350,7 +358,7 @@ fn Office.compare_notes(self, model: Model) {
         expect @lawyer(who).client.send(listing).map(it => "{it.author}: {it.note.text}").reversed()
           == model.notes
             .filter(it => it.case == case)
-            .map(it => "{model.name(it.author)}: {it.text}")
+            .map(it => "{model.name(it.author)}: {model.shown_text(it)}")
       } else {
         expect @lawyer(who).client.send(listing) fails e
           and if model.disabled.has(who) { e.kind is :signed_out } else { is_refusal(e) }
@@ -439,6 +447,30 @@ test "it still does after a long, busy history" (seed: u64) with scenarios {
   }
 
   compare(steps)
+}
+
+// Few of those histories block an author whose team is still reading. In these, Ann works her way
+// through the matters, Bo and Cy stay on one each, and the conflicts come last.
+test "it withholds the notes that the model does, in whatever order they were written" (seed: u64)
+    with scenarios {
+  set_time_limit(5m)
+  var rng = random.new(seed)
+  var steps: List<Step> = [:assign_and_open(:bo, :first), :assign_and_open(:cy, :second)]
+  var cases: List<Case> = [:first, :second, :third]
+  rng.shuffle(edit cases)
+  for done, opened in cases {
+    steps.push(:assign_and_open(:ann, opened))
+    for _ in 1..=3 {
+      (who, case) = (if rng.below(5) == 0 { Who.bo } else { :ann }, cases[rng.below(done + 1)])
+      steps.push(if rng.below(3) == 0 { :edit_note(who, case) } else { :add_note(who, case) })
+    }
+  }
+
+  var conflicts: List<Step> = [
+    :oppose(:first, :second), :oppose(:second, :third), :oppose(:third, :first),
+  ]
+  rng.shuffle(edit conflicts)
+  compare(steps + conflicts + [:restart])
 }
 
 fn draw(edit rng: random.Rng) -> Step {

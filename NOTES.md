@@ -9,7 +9,6 @@ Each has the answer that the app gives today.
 - **Does "leaves no mark" cover the audit trail?** Yes. An assignment only enters the trail when its notes are opened.
 - **May an officer read notes?** No. Officers work on both sides of every conflict, so they can't be assigned.
 - **Should an officer be able to invite lawyers alone?** They can today. So one could invite two addresses of their own under made-up names, and read both sides. The trail would show only those names opening the notes. The alternative is for an admin to approve each invitation, and for the trail to record it.
-- **What becomes of notes by someone who is later blocked?** They stay, and the rest of the team still reads them, though they may hold what their author learned on the other side. The alternative is to hide them.
 - **Does inviting an address again under another name make a new person?** No. Until the invitation is accepted, that corrects the name, and its assignments stay with no new preview. The alternative is to refuse, so that the officer has to cancel it first.
 
 ## Who may do what
@@ -35,9 +34,12 @@ Each has the answer that the app gives today.
 14. Only a lawyer whose account is enabled is given a matter.
 15. Someone who has read a matter keeps their profile and their name.
 16. Nobody is given a name that someone else has.
+17. Nobody is sent the text of a withheld note. A note is *withheld* if it was written or last edited at or after its author first opened a matter that's recorded as opposing the note's matter.
 
 ## Other rules that a user would notice
 - A conflict is between two matters, and doesn't spread. If A opposes B and B opposes C, a lawyer may read both A and C. Two matters of one client each need their own conflicts.
+- A withheld note is kept, and nobody can edit or delete it. The team sees its author and the date that it was written, and not whether it was edited. The conflict dialog warns of this whenever it would block someone, whether or not they wrote anything.
+- A note that an older release saved as edited counts as edited after every opening. If the server's clock is set back, a note still counts as written after all that its author had opened. Saving a note unchanged isn't an edit.
 - Opening counts as reading, even if there are no notes yet.
 - A lawyer is *available* for a matter if it isn't closed to them and their account is enabled. Someone who has been invited, and hasn't signed in yet, counts.
 - A preview lists apart the colleagues who are assigned to an opposing matter that they haven't opened, and doesn't count on them when it warns of a shortage.

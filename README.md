@@ -18,7 +18,8 @@ For every change that the server can make, including any that's added later (src
 - The audit trail is only added to, and each new entry is something that its change did, with the right time and person. Each first opening, conflict, retraction and block has an entry. So does a reader's leaving or returning, and listing, renaming, archiving or restoring a matter.
 
 For the calls that there are today:
-- **Who gets notes** (src/notes.stet and src/guarantees.stet). A request is granted exactly when it comes from a lawyer who is assigned, is recorded as having opened them, and has read no opposing matter. They get all of that matter's notes, as they were saved, and no others. A newly recorded conflict shuts someone who has read both sides out of both.
+- **Who gets notes** (src/notes.stet and src/guarantees.stet). A request is granted exactly when it comes from a lawyer who is assigned, is recorded as having opened them, and has read no opposing matter. They get all of that matter's notes, and no others. A newly recorded conflict shuts someone who has read both sides out of both.
+- **Withheld notes** (the same files). In that list, a note has only its author and date exactly when rule 17 of NOTES.md withholds it, and any other is as it was saved. Whatever someone adds or edits after reading another matter is withheld once the two are recorded as opposed, whatever the clock says. That an earlier note is saved with the right time, and so stays readable, is only tested.
 - **Nobody else learns of them** (src/secrecy.stet). What notes exist and what they say make no difference to a refusal to show, add, edit or delete one in a matter that isn't open to the caller, or to any other query but the list of people. That list, the CSV and the other mutations' replies are only tested. The compiler checks that only `access.notes` can look inside a saved note.
 - **The preview** (src/staffing.stet and src/guarantees.stet). It lists just the matters that would newly close. For each, it names every colleague who would remain, once and in the right one of its three lists, and nobody else. If the lawyer is assigned and opens the notes with nothing else in between, that's how things then stand.
 - **Assigning** (src/guarantees.stet). It's accepted exactly when the lawyer can be assigned, and it comes with the digest of the preview as that is now. The digest covers the whole preview. A new mutation that assigned people wouldn't be held to this, and no server can know that the officer looked.
@@ -41,6 +42,7 @@ The proofs trust Stet's store and sign-in, and SHA-256. They say nothing of timi
 
 ## What it can't do
 - Walls follow an account. A second account under the same name is refused, but an officer could invite someone, even themselves, under another address and another spelling, and so read both sides.
+- Teammates may already have read a withheld note, before its conflict was recorded. They aren't blocked for that.
 - It can't take back what's on a screen. A blocked lawyer's page clears within moments, but one that's offline keeps the notes that it had until it reconnects. When a session ends, as for someone who is disabled, the notes are hidden but stay in that tab's memory until it's closed or reloaded.
 - Whoever runs the server can read its files, which aren't encrypted. Its log of requests also shows that an officer assigned and withdrew someone, even if they read nothing. Restoring an old backup forgets the readings since then, so those lawyers could open the other side.
 - Any admin can demote or disable another. Changes to accounts aren't in the audit trail, and an outdated screen doesn't stop one.

@@ -51,19 +51,21 @@ pub fn check_has_opened(db: State, caller: Caller, id: MatterId) {
   if not db.has_read(caller.id, id) { fail calls.forbidden("Open this matter's notes first.") }
 }
 
-// A matter's notes, newest first. No other code can look inside one, as a claim in main.stet says.
-pub fn notes(db: State, caller: Caller, id: MatterId) -> List<(NoteKey, Note)> {
+// A note as its team may see it.
+pub type Shown = readable(Note) | withheld(at: Moment)
+
+// A matter's notes, newest first. No other code can look inside one, as a claim in main.stet says,
+// so the text of a withheld note never leaves this function.
+pub fn notes(db: State, caller: Caller, id: MatterId) -> List<(NoteKey, Shown)> {
   claim succeeds
     == (caller.is_lawyer
       and db.is_assigned(caller.id, id)
       and db.has_read(caller.id, id)
       and not db.is_walled(caller.id, id))
 
-  // They get that matter's notes as they were saved, all of them, and no others.
+  // They get that matter's notes, all of them, and no others.
   claim if succeeds {
-    every (key, note) in result {
-      key.0 == id and identical(db.notes.row(key), some(sealed(id, note)))
-    }
+    every (key, shown) in result { key.0 == id and shown.is_right(db, key) }
   }
 
   claim if succeeds {
@@ -78,11 +80,52 @@ pub fn notes(db: State, caller: Caller, id: MatterId) -> List<(NoteKey, Note)> {
   unsealed(db, id)
 }
 
-fn unsealed(db: State, id: MatterId) -> List<(NoteKey, Note)> {
+fn unsealed(db: State, id: MatterId) -> List<(NoteKey, Shown)> {
   reader = private_rows.read_as("{id}")
   db.notes.all().under(id).reversed().to_list().map(((key, stored)) => {
-    (key, copy (stored.read(reader) else panic("a note is kept under the matter that owns it")))
+    note = stored.read(reader) else panic("a note is kept under the matter that owns it")
+    (
+      key,
+      if is_withheld(db, key, note) { Shown.withheld(note.at) } else { Shown.readable(copy note) },
+    )
   })
+}
+
+// Whether a note could hold what its author learned on the other side.
+fn is_withheld(db: State, key: NoteKey, note: Note) -> Bool {
+  claim result == must_be_withheld(db, key, note)
+
+  (id, _, author_id) = key
+  is_undated_edit = note.is_edited and note.saved_at is none
+  db.opponents(id).any(other => {
+    db.readings.get((author_id, other)) is some(reading)
+      and (is_undated_edit or reading.at <= (note.saved_at else note.at))
+  })
+}
+
+// Rule 17 in NOTES.md. This reads the tables itself, so that a mistake in walls.stet wouldn't
+// change it too.
+pub spec fn must_be_withheld(db: State, key: NoteKey, note: Note) -> Bool {
+  any other: MatterId {
+    other != key.0
+      and (db.conflicts.has((key.0, other)) or db.conflicts.has((other, key.0)))
+      and db.readings.row((key.2, other)) is some(opening)
+      and match note.saved_at {
+        some(saved_at) => saved_at >= opening.at
+        none => note.is_edited or note.at >= opening.at
+      }
+  }
+}
+
+// It's the note as it was saved, or just its date, exactly when it has to be withheld.
+pub spec fn Shown.is_right(self, db: State, key: NoteKey) -> Bool {
+  saved_note(db, key) is some(note)
+    and self == if must_be_withheld(db, key, note) { :withheld(note.at) } else { :readable(note) }
+}
+
+// Only claims can call this, since it's never built.
+pub spec fn saved_note(db: State, key: NoteKey) -> Note? {
+  (try db.notes.row(key)).read(private_rows.read_as("{key.0}"))
 }
 
 // A note's owner is its matter.

@@ -6,7 +6,7 @@ import ./firm { Firm, bid, defense, hire }
 import ./main { play }
 import ./notes
 import ./people { invited }
-import ./rows { NoteText, Title }
+import ./rows { Conflict, NoteText, Reading, Title }
 
 // This fails if a lawyer can see or change what's another's, or use what's only for officers. It
 // finds each export by itself.
@@ -48,6 +48,49 @@ test "only those who have opened a note can tell what it says" with scenarios {
       () => firm.ann.client.post_call(Server.notes.add(bid, "Fight to the end")),
     )
   })
+}
+
+test "the team can't tell what a withheld note says" with scenarios {
+  set_time_limit(5m)
+  two_worlds.run(play, worlds => {
+    firm = Firm()
+    for id in [bid, defense] { firm.put_to_work(firm.ann, id) }
+    firm.put_to_work(firm.bo, bid)
+    firm.put_to_work(firm.cy, defense)
+    _ = worlds.secretly_either(
+      owner: firm.ann.client,
+      outsiders: [copy firm.bo.client, copy firm.cy.client, copy firm.olga],
+      () => firm.ann.client.post_call(Server.notes.add(bid, "Settle")),
+      () => firm.ann.client.post_call(Server.notes.add(bid, "Fight to the end")),
+    )
+    _ = firm.ann.client.send(Server.notes.list(bid))
+    firm.oppose(bid, defense)
+  })
+}
+
+test "a note is withheld from the very moment of the opening, or if its edit has no date" {
+  var db = State {}
+  opened = Moment.epoch() + 1h
+  db.conflicts.insert(each((1, 2), (2, 1)), Conflict {
+    reason: "A suit",
+    officer_id: "olga",
+    at: opened,
+  })
+
+  db.readings.insert(("ann", 2), Reading { at: opened })
+  earlier = Note { text: "Settle", at: opened - 1ms }
+  saved = [
+    earlier,
+    Note { ..earlier, saved_at: earlier.at },
+    Note { ..earlier, is_edited: true, saved_at: earlier.at },
+    Note { ..earlier, is_edited: true, saved_at: opened },
+    Note { ..earlier, is_edited: true },
+    Note { ..earlier, at: opened },
+  ]
+  expect saved.map(it => is_withheld(db, (1, "n", "ann"), it))
+    == [false, false, false, true, true, true]
+  expect saved.all(it => not is_withheld(db, (1, "n", "bo"), it))
+  expect saved.all(it => not is_withheld(db, (3, "n", "ann"), it))
 }
 
 // List what a lower role may use after `except`, so that a route that's added later is refused too.

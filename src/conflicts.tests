@@ -75,6 +75,7 @@ test "before recording a conflict, an officer sees whom it will block and wall o
     tab.click(css("[role=option]"))
     expect tab.texts(css("dialog .alert")) == [
       "Ann will be blocked from both matters, having read both.",
+      "Any note that Ann wrote or edited in either matter after opening the other will be withheld from its team.",
       "“Bid defense” will close to Bo.",
       "“Takeover bid” will close to Di.",
     ]

@@ -70,19 +70,34 @@ pub fn a_note_carries_no_secret_across_a_wall(
 ) -> ProofOnly<Bool> fails nothing {
   claim result
 
+  spec author_id = authors_tx.user_id
   if not db.readings.has((authors_tx.user_id, other)) { return proof_only(true) }
   before = copy db
   match writing {
     :add(text) => notes.add(edit db, edit authors_tx, id, text)
     :update(note_id, change) => _ = notes.update(edit db, edit authors_tx, id, note_id, change)
-  } catch _ { return proof_only(true) }
+  } catch _ {
+    return proof_only(true)
+  }
+
+  spec is_written = not identical(db.notes.row(key), before.notes.row(key))
+  prove if is_written { key.0 == id and key.2 == author_id }
+  prove if is_written {
+    access.saved_note(db, key)?.saved_at is some(saved_at)
+      and db.readings.row((author_id, other)) is some(opening)
+      and opening.at <= saved_at
+  }
 
   _ = conflicts.record(officer, edit db, edit officers_tx, id, other, reason) catch _ {
     return proof_only(true)
   }
 
+  prove if is_written {
+    access.saved_note(db, key) is some(note) and access.must_be_withheld(db, key, note)
+  }
+
   listed = access.notes(db, Caller.of_query(reader), id) catch _ { return proof_only(true) }
-  proof_only(identical(db.notes.row(key), before.notes.row(key)) or not listed.any(it => it.0 == key))
+  proof_only(if is_written { not listed.any(it => it.0 == key and it.1 is :readable(_)) })
 }
 
 // It's accepted exactly when it comes with the receipt for the preview as that is now.

@@ -329,7 +329,8 @@ fn Office.send(edit self, step: Step, model: Model) {
 fn Office.oldest_note(self, case: Case, model: Model) -> notes.Written {
   reader = Who.all.first_where(who => model.shows_notes(who, case)) else fail calls.not_found()
   listed = @lawyer(reader).client.send(Server.notes.list(number(case)))
-  copy (listed.last() else fail calls.not_found()).note
+  oldest = listed.last() else fail calls.not_found()
+  copy oldest.note else notes.Written { matter_id: number(case), id: oldest.id, text: "A guess" }
 }
 
 // ## Comparing them
@@ -355,7 +356,10 @@ fn Office.compare_notes(self, model: Model) {
     for case in Case.all {
       listing = Server.notes.list(number(case))
       if model.shows_notes(who, case) {
-        expect @lawyer(who).client.send(listing).map(it => "{it.author}: {it.note.text}").reversed()
+        expect @lawyer(who).client
+            .send(listing)
+            .map(it => "{it.author}: {it.note?.text else "withheld"}")
+            .reversed()
           == model.notes
             .filter(it => it.case == case)
             .map(it => "{model.name(it.author)}: {model.shown_text(it)}")

@@ -10,7 +10,15 @@ import ./state { State }
 // A note as its author saw it, when they chose to delete it.
 pub data Written { matter_id: MatterId, id: Text, text: NoteText }
 
-pub data ListedNote { note: Written, author: Text, at: Moment, is_edited: Bool, is_mine: Bool }
+// `note` is none if it's withheld, and the team then learns only its author and its date.
+pub data ListedNote {
+  key id: Text,
+  author: Text,
+  at: Moment,
+  note: Written? = none,
+  is_edited: Bool = false,
+  is_mine: Bool = false,
+}
 
 export query list(user: User, db: State, matter_id: MatterId) -> List<ListedNote> {
   claim succeeds
@@ -19,7 +27,8 @@ export query list(user: User, db: State, matter_id: MatterId) -> List<ListedNote
       and db.has_read(user.id, matter_id)
       and not db.is_walled(user.id, matter_id))
 
-  // It lists each of that matter's notes once, as it was saved, and nothing else.
+  // It lists each of that matter's notes once, as it was saved or else as withheld, and nothing
+  // else.
   claim if succeeds { result.size == db.notes.count_under(matter_id) }
   claim if succeeds {
     every shown in result {
@@ -29,18 +38,23 @@ export query list(user: User, db: State, matter_id: MatterId) -> List<ListedNote
 
   claim if succeeds {
     every key: NoteKey {
-      if key.0 == matter_id and db.notes.has(key) { result.any(it => it.note.id == key.1) }
+      if key.0 == matter_id and db.notes.has(key) { result.any(it => it.id == key.1) }
     }
   }
 
-  access.notes(db, Caller.of_query(user), matter_id).map(((key, saved)) => {
+  access.notes(db, Caller.of_query(user), matter_id).map(((key, shown)) => {
     (_, id, author_id) = key
-    ListedNote {
-      note: Written { matter_id, id, text: saved.text },
-      author: account.name_of(db, author_id),
-      at: saved.at,
-      is_edited: saved.is_edited,
-      is_mine: author_id == user.id,
+    author = account.name_of(db, author_id)
+    match shown {
+      :withheld(at) => ListedNote { id, author, at }
+      :readable(saved) => ListedNote {
+        id,
+        author,
+        at: saved.at,
+        note: Written { matter_id, id, text: saved.text },
+        is_edited: saved.is_edited,
+        is_mine: author_id == user.id,
+      }
     }
   })
 }
@@ -52,20 +66,24 @@ spec fn is_saved(
   reader_id: Text,
   shown: ListedNote,
 ) -> Bool {
-  note = Note { text: shown.note.text, at: shown.at, is_edited: shown.is_edited }
-  identical(
-    db.notes.row((matter_id, shown.note.id, author_id)),
-    some(access.sealed(matter_id, note)),
-  )
-    and shown.note.matter_id == matter_id
+  key = (matter_id, shown.id, author_id)
+  access.saved_note(db, key) is some(note)
     and shown.author == account.name_of(db, author_id)
-    and shown.is_mine == (author_id == reader_id)
+    and shown.at == note.at
+    and if access.must_be_withheld(db, key, note) {
+      shown.note is none and not shown.is_edited and not shown.is_mine
+    } else {
+      shown.note == Written { matter_id, id: shown.id, text: note.text }
+        and shown.is_edited == note.is_edited
+        and shown.is_mine == (author_id == reader_id)
+    }
 }
 
 export mutation add(edit db: State, edit tx: Tx, matter_id: MatterId, text: NoteText) {
   access.check_has_opened(db, Caller.of_change(tx), matter_id)
   id = tx.new_id()
-  db.notes.insert((matter_id, id, tx.user_id), access.sealed(matter_id, Note { text, at: tx.now }))
+  note = Note { text, at: tx.now, saved_at: time_of_writing(db, tx) }
+  db.notes.insert((matter_id, id, tx.user_id), access.sealed(matter_id, note))
 }
 
 export mutation update(
@@ -78,7 +96,7 @@ export mutation update(
   saved = own_note(db, Caller.of_change(tx), matter_id, id)
   text = change.over(saved.text)
   if text != saved.text {
-    edited = Note { ..saved, text, is_edited: true }
+    edited = Note { ..saved, text, is_edited: true, saved_at: time_of_writing(db, tx) }
     db.notes.put((matter_id, id, tx.user_id), access.sealed(matter_id, edited))
   }
 
@@ -93,9 +111,21 @@ export mutation delete(edit db: State, edit tx: Tx, seen: Seen<Written>) {
 }
 
 fn own_note(db: State, caller: Caller, matter_id: MatterId, id: Str) -> Note {
-  ((_, _, author_id), saved) = access.notes(db, caller, matter_id)
+  ((_, _, author_id), shown) = access.notes(db, caller, matter_id)
       .first_where(((key, _)) => key.1 == id)
     else fail calls.not_found("That note has been deleted.")
   if author_id != caller.id { fail calls.forbidden("Only its author can change a note.") }
+  :readable(saved) = shown else panic("a withheld note's author is blocked from its matter")
   saved
+}
+
+// That's now, unless the clock has been set back. A note mustn't seem to be older than anything
+// that its author has already read.
+fn time_of_writing(db: State, tx: Tx) -> Moment {
+  claim every id: MatterId {
+    if db.readings.row((tx.user_id, id)) is some(reading) { reading.at <= result }
+  }
+
+  latest = db.readings.all().under(tx.user_id).values().map(it => it.at).max() else return tx.now
+  max(latest, tx.now)
 }

@@ -1,9 +1,11 @@
+import tasks
 import test_tabs { css }
-import server/scenarios { anonymous, becomes_true, wait }
+import server/scenarios { anonymous, becomes_true, kill, move_clock, start, stored_rows, wait }
 import ./account { signed_in }
-import ./firm { Firm, bid, defense }
+import ./firm { Colleague, Firm, bid, defense, lease }
 import ./main { play }
 import ./people
+import ./archive
 
 with scenarios
 
@@ -15,6 +17,16 @@ fn firm_with_note() -> Firm {
   firm.put_to_work(firm.ann, bid)
   firm.ann.client.send(Server.notes.add(bid, secret))
   firm
+}
+
+// A matter's notes as this lawyer is shown them, oldest first.
+fn texts(reader: Colleague, id: MatterId) -> List<Text> {
+  listed = reader.client.send(Server.notes.list(id)).reversed()
+  listed.map(it => it.note?.text else "withheld, by {it.author}")
+}
+
+fn newest(reader: Colleague, id: MatterId) -> Written {
+  copy reader.client.send(Server.notes.list(id))[0].note else panic("it's withheld")
 }
 
 test "notes are refused to everyone who hasn't opened them" {
@@ -41,8 +53,8 @@ test "each matter shows only its own notes" {
     firm = firm_with_note()
     firm.put_to_work(firm.bo, defense)
     firm.bo.client.send(Server.notes.add(defense, "Hold out."))
-    expect firm.bo.client.send(Server.notes.list(defense)).map(it => it.note.text) == ["Hold out."]
-    expect firm.ann.client.send(Server.notes.list(bid)).map(it => it.note.text) == [secret]
+    expect texts(firm.bo, defense) == ["Hold out."]
+    expect texts(firm.ann, bid) == [secret]
   })
 }
 
@@ -52,7 +64,7 @@ test "a lawyer who loses a matter can't read, add, edit or delete its notes" {
   play(() => {
     firm = firm_with_note()
     ann = firm.ann.client
-    note = copy ann.send(Server.notes.list(bid))[0].note
+    note = newest(firm.ann, bid)
     loss = each(Loss.withdrawn, Loss.blocked, Loss.promoted, Loss.disabled)
     kind: calls.CallErrorKind = if loss is :disabled { :signed_out } else { :forbidden }
     match loss {
@@ -77,7 +89,8 @@ test "a colleague reads a note, but can't change it" {
   play(() => {
     firm = firm_with_note()
     firm.put_to_work(firm.bo, bid)
-    ListedNote { note, author, is_mine, .. } = copy firm.bo.client.send(Server.notes.list(bid))[0]
+    ListedNote { author, is_mine, .. } = copy firm.bo.client.send(Server.notes.list(bid))[0]
+    note = newest(firm.bo, bid)
     expect note.text == secret and author == "Ann" and not is_mine
     expect firm.bo.client.send(
       Server.notes.update(bid, note.id, Edit.of(note.text, "Less"))
@@ -162,5 +175,99 @@ test "what a lawyer writes after reading the other side doesn't reach their team
     firm.oppose(bid, defense)
     reply = firm.bo.client.post_call(Server.notes.list(bid))
     expect reply.contains(secret) and not reply.contains("Birch will settle")
+  })
+}
+
+test "a blocked lawyer's later notes leave an open screen, and never come back" with test_tabs {
+  play(() => {
+    firm = Firm()
+    Firm { ann, bo, cy, .. } = firm
+    for lawyer in [copy ann, copy bo] { firm.put_to_work(lawyer, bid) }
+    ann.client.send(Server.notes.add(bid, "one"))
+    ann.client.send(Server.notes.add(bid, "two"))
+    firm.put_to_work(ann, defense)
+    _ = ann.client.send(Server.notes.update(bid, newest(ann, bid).id, Edit.of("two", "two more")))
+    ann.client.send(Server.notes.add(bid, "three"))
+    ann.client.send(Server.notes.add(defense, "four"))
+    bo.client.send(Server.notes.add(bid, "five"))
+    firm.put_to_work(cy, defense)
+    (tab, before) = (bo.client.open_tab("/desk/{bid}"), bo.client.send(Server.notes.list(bid)))
+    expect tab.texts(css(".note-text")) == ["five", "three", "two more", "one"]
+
+    firm.oppose(bid, defense)
+    withheld = "This note is withheld because of a conflict."
+    expect becomes_true(
+      2s,
+      () => tab.texts(css("article > p")) == ["five", withheld, withheld, "one"],
+    )
+    expect tab.texts(css("article strong")) == ["Bo", "Ann", "Ann", "Ann"]
+    expect tab.count(css("article time")) == 4
+    expect bo.client.send(Server.notes.list(bid))[1..3]
+      == before[1..3].map(it => ListedNote { id: it.id, author: "Ann", at: it.at })
+
+    for stage in 1..=3 {
+      if stage == 2 {
+        kill()
+        start([])
+      } else if stage == 3 {
+        firm.archive(bid)
+        firm.olga.send(Server.archive.restore(bid))
+        firm.assign(bo, bid)
+      }
+
+      expect texts(bo, bid) == ["one", "withheld, by Ann", "withheld, by Ann", "five"]
+      expect texts(cy, defense) == ["withheld, by Ann"]
+    }
+
+    // They're kept, though.
+    expect stored_rows("notes").size == 5
+  })
+}
+
+test "a note is only withheld for a matter that its author had opened by then" {
+  play(() => {
+    firm = Firm()
+    for id in [bid, lease] { firm.put_to_work(firm.ann, id) }
+    for id in [bid, lease] { firm.ann.client.send(Server.notes.add(id, "six")) }
+    firm.put_to_work(firm.bo, bid)
+    firm.put_to_work(firm.cy, lease)
+    firm.put_to_work(firm.ann, defense)
+    firm.oppose(defense, bid)
+    expect texts(firm.bo, bid) == ["six"] and texts(firm.cy, lease) == ["six"]
+    firm.oppose(lease, bid)
+    expect texts(firm.bo, bid) == ["withheld, by Ann"]
+      and texts(firm.cy, lease) == ["withheld, by Ann"]
+  })
+}
+
+test "saving a note unchanged isn't an edit, and setting the clock back doesn't hide one" {
+  play(() => {
+    firm = firm_with_note()
+    (ann, first) = (copy firm.ann.client, newest(firm.ann, bid))
+    ann.send(Server.notes.add(bid, "Draft"))
+    firm.put_to_work(firm.bo, bid)
+    firm.put_to_work(firm.ann, defense)
+    _ = ann.send(Server.notes.update(bid, first.id, Edit.of(first.text, first.text)))
+    move_clock(-1h)
+    _ = ann.send(Server.notes.update(bid, newest(firm.ann, bid).id, Edit.of("Draft", "4m")))
+    ann.send(Server.notes.add(bid, "Or 5m"))
+    firm.oppose(bid, defense)
+    expect texts(firm.bo, bid).sorted() == [secret, "withheld, by Ann", "withheld, by Ann"]
+  })
+}
+
+test "a note that races its author's block is refused or withheld" {
+  play(() => {
+    firm = Firm()
+    for id in [bid, defense] { firm.put_to_work(firm.ann, id) }
+    firm.put_to_work(firm.bo, bid)
+    simulate(only: [], () => {
+      (writing, _) = tasks.all(
+        () => firm.ann.client.post_call(Server.notes.add(bid, "4m")),
+        () => firm.oppose(bid, defense),
+      )
+      expect (writing.status() == 403 and texts(firm.bo, bid).is_empty())
+        or (writing.status() < 300 and texts(firm.bo, bid) == ["withheld, by Ann"])
+    })
   })
 }

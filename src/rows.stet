@@ -46,7 +46,8 @@ pub type NoteText = Text
 // The matter, the note's id and its author. Rules can read a key, though the row is private.
 pub type NoteKey = (MatterId, Text, Text)
 
-pub data Note { text: NoteText, at: Moment, is_edited: Bool = false }
+// `saved_at` is when it was written or last edited. Older releases didn't keep that.
+pub data Note { text: NoteText, at: Moment, is_edited: Bool = false, saved_at: Moment? = none }
 
 // There's no event for an assignment that's still unread, since that has to leave no mark.
 pub type Event =

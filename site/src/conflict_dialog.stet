@@ -82,6 +82,9 @@ view Consequences(impact: Impact, near: MatterLabel, far: MatterLabel) {
     <p class="alert danger">
       "{wording.names(impact.read_both)} will be blocked from both matters, having read both."
     </p>
+    <p class="alert danger">
+      "Any note that {wording.names(impact.read_both)} wrote or edited in either matter after opening the other will be withheld from its team."
+    </p>
   }
   if not impact.read_near.is_empty() {
     <p class="alert warning">"“{far.title}” will close to {wording.names(impact.read_near)}."</p>

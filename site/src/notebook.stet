@@ -35,13 +35,37 @@ pub view Notebook(matter_id: Int) {
     </form>
     if @listed is some(listed) {
       if listed.is_empty() { <p class="empty">"Nobody has written a note yet."</p> }
-      for entry in listed key entry.note.id { <NoteCard entry={entry}/> }
+      for entry in listed {
+        if entry.note is some(note) {
+          <NoteCard entry={entry} note={note}/>
+        } else {
+          <WithheldCard entry={entry}/>
+        }
+      }
     }
   </div>
 }
 
-view NoteCard(entry: ListedNote) {
-  live decision = calls.deciding_on(entry.note)
+view Byline(entry: ListedNote) {
+  <Avatar name={entry.author}/>
+  <strong>{entry.author}</strong>
+  <small class="muted">
+    <RelativeTime at={entry.at} is_past={true}/>
+    if entry.is_edited { " · edited" }
+  </small>
+}
+
+view WithheldCard(entry: ListedNote) {
+  <article class="card stack">
+    <div class="row"><Byline entry={entry}/></div>
+    <p class="withheld muted">
+      <Icon name={icons.brick_wall}/>"This note is withheld because of a conflict."
+    </p>
+  </article>
+}
+
+view NoteCard(entry: ListedNote, note: Written) {
+  live decision = calls.deciding_on(note)
   var is_editing = false
 
   action delete() {
@@ -54,12 +78,7 @@ view NoteCard(entry: ListedNote) {
 
   <article class="card stack">
     <div class="row">
-      <Avatar name={entry.author}/>
-      <strong>{entry.author}</strong>
-      <small class="muted">
-        <RelativeTime at={entry.at} is_past={true}/>
-        if entry.is_edited { " · edited" }
-      </small>
+      <Byline entry={entry}/>
       if entry.is_mine and not @is_editing {
         <Menu aria-label="Change this note" class="ghost icon small end">
           view label() { <Icon name={icons.ellipsis}/> }
@@ -69,9 +88,9 @@ view NoteCard(entry: ListedNote) {
       }
     </div>
     if @is_editing {
-      <NoteEditor note={entry.note} on.close={@is_editing = false}/>
+      <NoteEditor note={note} on.close={@is_editing = false}/>
     } else {
-      <p class="note-text">{entry.note.text}</p>
+      <p class="note-text">{note.text}</p>
     }
   </article>
 }

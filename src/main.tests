@@ -4,7 +4,10 @@ import server/scenarios
 import ./account { signed_in }  // so that stet eval has it
 
 // Starts the server and runs a scene.
-pub fn play(scene: fn()) {
+pub fn play(scene: fn()) { play_on([], scene) }
+
+// The same, on a disk that has these files.
+pub fn play_on(files: [(Str, [u8])], scene: fn()) {
   settings: [Str] = [
     "ADMIN_EMAIL=admin@example.com",
     "ADMIN_PASSWORD=a-password",
@@ -13,7 +16,7 @@ pub fn play(scene: fn()) {
     "SITE_URL=https://app.example",
   ]
 
-  scenarios.run(main, settings: settings, scene)
+  scenarios.run(main, settings: settings, files: files, scene)
 }
 
 // The rows of the table on the screen, each as "one | two | three".

@@ -271,3 +271,16 @@ test "a note that races its author's block is refused or withheld" {
     })
   })
 }
+
+// The server keeps a mutation's reply for a day, and sends it again if the request is repeated.
+test "repeating an edit doesn't bring back a withheld note's text" {
+  play(() => {
+    firm = firm_with_note()
+    firm.put_to_work(firm.ann, defense)
+    ann = firm.ann.client.with_header("idempotency-key", "the-edit")
+    editing = Server.notes.update(bid, newest(firm.ann, bid).id, Edit.of(secret, "Settle at 4m"))
+    for _ in 1..=2 { expect ann.post_call(editing).contains("Settle at 4m") }
+    firm.oppose(bid, defense)
+    expect not ann.post_call(editing).contains("Settle at 4m")
+  })
+}

@@ -1,0 +1,57 @@
+// old_data/ is what the last release without withheld notes saved, in a scene that began with
+// `Firm()`. Ann and Bo opened the bid. She wrote "one" and "two" there, edited the second, opened
+// the defense, wrote "three" in the bid and was blocked. Olga then invited Di.
+import calls { Edit }
+import extra/data_table { Query }
+import server/scenarios { wait }
+import ./account { signed_in }
+import ./firm { bid }
+import ./main { play_on }
+import ./notes
+import ./trail
+
+with scenarios
+
+const saved = embed "old_data/"
+
+fn play_on_old_data(scene: fn()) {
+  paths: List<Text> = saved.map(((name, _)) => "data/{name}")
+  var files = List<(Str, [u8])>()
+  for at, (_, contents) in saved { files.push((paths[at], contents)) }
+  play_on(files, () => {
+    wait(1m)  // Every scene starts at the same time, so this catches up with the old one.
+    scene()
+  })
+}
+
+test "a block that an older release saved withholds the later notes, and one with an undated edit" {
+  play_on_old_data(() => {
+    listed = signed_in("bo").send(Server.notes.list(bid)).reversed()
+    expect listed.map(it => it.note?.text else "withheld") == ["one", "withheld", "withheld"]
+  })
+}
+
+test "an edit that an older release answered can't be repeated to get its text" {
+  play_on_old_data(() => {
+    id = copy signed_in("bo").send(Server.notes.list(bid))[1].id
+    ann = signed_in("ann").with_header("idempotency-key", "the-edit")
+    reply = ann.post_call(Server.notes.update(bid, id, Edit.of("two", "two more")))
+    expect not reply.contains("two more") and reply.contains("already_done")
+  })
+}
+
+test "an older release's trail is as it was" {
+  play_on_old_data(() => {
+    lines = signed_in("olga").send(Server.trail.page(Query {})).rows.reversed()
+    expect lines.map(it => "{it.actor}: {it.text}") == [
+      "Olga: Listed “Takeover bid” (1001)",
+      "Olga: Listed “Bid defense” (1002)",
+      "Olga: Listed “Dock lease” (1003)",
+      "Ann: Opened “Takeover bid” (1001), as assigned by Olga",
+      "Bo: Opened “Takeover bid” (1001), as assigned by Olga",
+      "Ann: Opened “Bid defense” (1002), as assigned by Olga",
+      "Olga: Recorded that “Takeover bid” (1001) opposes “Bid defense” (1002): They're on opposite sides.",
+      "Olga: Blocked Ann, who had read both “Takeover bid” (1001) and “Bid defense” (1002)",
+    ]
+  })
+}

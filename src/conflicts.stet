@@ -1,12 +1,14 @@
 // Which matters oppose each other.
 import calls { Seen }
+import logging
 import server/backend { Staff, Tx }
+import server/rules
 import ./account
 import ./labels { Lawyer, MatterLabel }
 import ./matters
 import ./roster
 import ./rows { Conflict, Event, MatterId, Reason, Sides }
-import ./state { State }
+import ./state { database, State }
 
 pub data Side {
   matter: MatterLabel,
@@ -96,7 +98,23 @@ export mutation record(
 
   sides = (id, other_id)
   db.conflicts.insert(sides, Conflict { reason, officer_id: tx.user_id, at: tx.now })
+  withhold_replies(db, edit tx, sides)
   log_conflict(edit db, tx, sides, reason)
+}
+
+// The reply to an edit has the note's text, and would be sent again if the edit were repeated.
+fn withhold_replies(db: State, edit tx: Tx, sides: Sides) {
+  for lawyer in impact(db, sides.0, sides.1).read_both { tx.withhold_stored_responses(lawyer.id) }
+}
+
+// For the blocks that an older release saved. A server whose disk is full should still start, so a
+// failure is left for the next start to mend.
+pub fn withhold_earlier_replies() {
+  database.change(rules.no_caller(), (db, tx) => {
+    for sides in db.conflicts.all().keys() { withhold_replies(db, edit tx, sides) }
+  }) catch e {
+    logging.warn("a blocked lawyer may still be sent the reply to an earlier edit: {e}")
+  }
 }
 
 // Returns those whom it blocks.

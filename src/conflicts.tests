@@ -107,3 +107,14 @@ test "a wall shows who is on each side, and is permanent once one has been read"
     }
   })
 }
+
+test "a firm that has a block still starts on a full disk" {
+  play(() => {
+    firm = tangled_firm()
+    firm.oppose(bid, defense)
+    scenarios.send_sigterm()
+    scenarios.set_disk_fault(:full)
+    scenarios.start([])
+    expect firm.standing(firm.ann, bid) is :blocked
+  })
+}

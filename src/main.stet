@@ -15,6 +15,7 @@ import server/password_reset
 import server/private_rows
 import server/saved_state
 import ./access
+import ./conflicts
 import ./guarantees
 import ./no_mark
 import ./people
@@ -49,6 +50,7 @@ fn main() {
     // After a deploy, a returning visitor then downloads only what has changed in the scripts.
     earlier_pages.remember(edit page, database.upload_folder().path)
     people.add_first_admin()
+    conflicts.withhold_earlier_replies()
 
     // Up to four cores serve requests. They share what's provided above, and each has its own
     // copy of anything that's created inside this call (stet doc SERVICE.cores).

@@ -1,7 +1,7 @@
 import test_tabs { open_tab }
 import server/scenarios { TestClient, anonymous, checkpoint, start }
 import ./account { mailed_code, signed_in }
-import ./firm { Firm, bid, defense, lease }
+import ./firm { Colleague, Firm, bid, defense, lease }
 import ./main { play, table_rows }
 import ./people
 import ./reset
@@ -126,5 +126,16 @@ test "a canceled invitation takes its assignments with it" with scenarios {
     firm.assign(di, bid)
     firm.olga.send(Server.people.withdraw(di.id))
     expect firm.olga.send(Server.matters.one(bid)).filing.assigned.is_empty()
+  })
+}
+
+test "inviting a pending address under another name doesn't hand over its assignments"
+    with scenarios {
+  play(() => {
+    firm = Firm()
+    firm.olga.send(Server.people.invite("Di Park", "new@example.com", :lawyer))
+    firm.assign(Colleague { client: anonymous(), id: id_of(firm.olga, "new") }, bid)
+    _ = firm.olga.post_call(Server.people.invite("Eve", "new@example.com", :lawyer))
+    expect firm.olga.send(Server.matters.one(bid)).filing.assigned.map(it => it.name) == ["Di Park"]
   })
 }

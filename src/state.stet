@@ -147,12 +147,26 @@ pub State is saved_state.Stored {
     )
     proved require kept_by_author
 
-    readers_keep_names = profiles.all_changes(before.profiles, (id, old_profile, profile) => {
-      old_profile is none or profile?.name == old_profile?.name or after.has_read_nothing(id)
+    names_stay = profiles.all_changes(before.profiles, (_, old_profile, profile) => {
+      old_profile is none or profile is none or profile?.name == old_profile?.name
     })
 
-    kept_readers_keep_names = tx.keeps_rule("a reader's profile and name stay", readers_keep_names)
-    proved require kept_readers_keep_names
+    kept_names_stay = tx.keeps_rule("nobody's name ever changes", names_stay)
+    proved require kept_names_stay
+
+    // Otherwise one change could remove a profile, and the next put it back under another name.
+    goes_with_account = profiles.all_changes(before.profiles, (id, _, profile) => {
+      profile is not none or tx.members.get(id) is none
+    })
+
+    tx.guard_rule("a profile only goes when its account does", goes_with_account)
+
+    readers_stay = profiles.all_changes(before.profiles, (id, _, profile) => {
+      profile is not none or after.has_read_nothing(id)
+    })
+
+    kept_readers_stay = tx.keeps_rule("a reader's profile stays", readers_stay)
+    proved require kept_readers_stay
 
     mirrors_account = profiles.all_changes(before.profiles, (id, _, profile) => {
       profile is not some(saved) or saved.is_practicing == has_lawyers_account(tx, id)

@@ -55,7 +55,6 @@ test "only an officer sets someone else's profile" {
 test "nobody is given a name that someone else has" {
   (rule, namesake) = ("nobody is given a name that someone else has", Profile { name: "OLGA" })
   expect broken_by("olga", :admin, db => db.profiles.put(each("bo", "di"), namesake)) == rule
-  expect broken_by("olga", :admin, db => db.profiles.put("olga", namesake)) is none
 
   // Bo already shares his name, and can still be disabled.
   expect broken_by("olga", :admin, db => db.profiles.put("bo", Profile { name: "Al" })) is none
@@ -150,14 +149,26 @@ test "the audit trail is only added to" {
   expect broken_by("olga", :admin, db => db.trail.remove(1)) == rule
 }
 
-test "a reader's profile and name stay" {
-  (rule, renamed) = ("a reader's profile and name stay", Profile { name: "Amy" })
-  expect broken_by("olga", :admin, db => db.profiles.put("bo", renamed)) is none
-  expect broken_by("olga", :admin, db => db.profiles.remove("bo")) is none
+test "nobody's name ever changes" {
+  (rule, renamed) = ("nobody's name ever changes", Profile { name: "Amy" })
   expect broken_by("olga", :admin, db => db.profiles.put("ann", Profile { name: "Al" })) is none
-  expect broken_by("olga", :admin, db => db.profiles.put("ann", renamed)) == rule
+  expect broken_by("olga", :admin, db => db.profiles.put(each("ann", "bo", "olga"), renamed))
+    == rule
   expect broken_by("ann", :lawyer, db => db.profiles.put("ann", renamed)) == rule
-  expect broken_by("olga", :admin, db => db.profiles.remove("ann")) == rule
+  expect broken_by("olga", :admin, db => db.profiles.put("olga", Profile { name: "OLGA" })) == rule
+}
+
+test "a reader's profile stays" {
+  expect broken_by("olga", :admin, db => db.profiles.remove("bo")) is none
+  expect broken_by("olga", :admin, db => db.profiles.remove("ann")) == "a reader's profile stays"
+}
+
+test "a profile only goes when its account does" {
+  var tx = saved_state.fake_tx("olga", Moment.epoch(), Role.admin.rank()), before = example()
+  id = members.add_account(edit tx, "di@example.com", members.no_password(), database).id
+  before.profiles.put(id, Profile { name: "Di", is_practicing: true })
+  saved_state.run_rules(before, example(), edit tx)
+  expect tx.broken_rule.map(it => "{it.text()}") == "a profile only goes when its account does"
 }
 
 test "a profile agrees with its account" {

@@ -9,7 +9,6 @@ Each has the answer that the app gives today.
 - **Does "leaves no mark" cover the audit trail?** Yes. An assignment only enters the trail when its notes are opened.
 - **May an officer read notes?** No. Officers work on both sides of every conflict, so they can't be assigned.
 - **Should an officer be able to invite lawyers alone?** They can today. So one could invite two addresses of their own under made-up names, and read both sides. The trail would show only those names opening the notes. The alternative is for an admin to approve each invitation, and for the trail to record it.
-- **Does inviting an address again under another name make a new person?** No. Until the invitation is accepted, that corrects the name, and its assignments stay with no new preview. The alternative is to refuse, so that the officer has to cancel it first.
 
 ## Who may do what
 - **A visitor** can only sign in. Nobody joins without an invitation.
@@ -32,7 +31,7 @@ Each has the answer that the app gives today.
 12. Each first opening, conflict, retraction and block is in the audit trail, and nothing is there that didn't happen.
 13. A matter is never removed, and an archived matter has no team.
 14. Only a lawyer whose account is enabled is given a matter.
-15. Someone who has read a matter keeps their profile and their name.
+15. Nobody's name ever changes, and someone who has read a matter keeps their profile.
 16. Nobody is given a name that someone else has.
 17. Nobody is sent the text of a withheld note. A note is *withheld* if it was written or last edited at or after its author first opened a matter that's recorded as opposing the note's matter.
 
@@ -54,7 +53,8 @@ Each has the answer that the app gives today.
 - The trail names each matter by its current title, and keeps the old one in the entry for a renaming. It doesn't cover changes to accounts.
 - A matter's history has the entries about that matter, including each conflict that it's a side of. A download always has the whole trail.
 - A lawyer who is disabled, or made an officer, keeps their assignments but can't use them. The overview asks an officer to withdraw them. Canceling an invitation removes its assignments.
-- A person's name is set by their invitation, and can't be changed once they've accepted. An admin who is added by ADMIN_EMAIL is called Admin, Admin 2 and so on.
+- Inviting a pending address under another name is refused, until that invitation has been canceled. Under a name that counts as the same, it sends a new link and keeps the first spelling.
+- A person's name is set by their invitation. An admin who is added by ADMIN_EMAIL is called Admin, Admin 2 and so on.
 - Two names are the same if they have the same letters, accents and digits, whatever their case, spaces and punctuation.
 - Nothing that's typed is stored on the device. So the page asks before someone leaves an unsaved form, and a crash of the browser loses it.
 - Lawyers are offered for a matter in order of how few matters it would close to them, and then of how few they're on.

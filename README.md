@@ -11,7 +11,7 @@ Open http://127.0.0.1:8081, sign in, and invite some lawyers from People. Their 
 ## What's proved
 For every change that the server can make, including any that's added later (src/state.stet and src/audit.stet). Each of these is also checked as a change is saved.
 - Once someone has read a matter, they can't open an opposing one for the first time, or be given one. An assignment that they already had stays listed.
-- Having read a matter is never erased, and no wall ever comes down. A reader's profile and name stay. An officer's name isn't covered, though the trail shows it too.
+- Having read a matter is never erased, and no wall ever comes down. A reader's profile stays, and no change gives anyone's profile another name.
 - Lawyers open only their own matters. Only its author writes, edits or deletes a note, and only while its matter is open to them.
 - Only an officer changes matters, conflicts and assignments. Only someone whose profile says that they're a practicing lawyer is assigned, and a profile is never saved saying otherwise than its account.
 - A matter is never removed, and an archived one has no team. No row of assignments, readings or conflicts is left without its matter, and none of the first two without its lawyer.
@@ -30,6 +30,7 @@ The proofs trust Stet's store and sign-in, and SHA-256. They say nothing of timi
 
 ## What's checked at run time
 - Only an officer sets someone else's profile.
+- A profile is only removed along with its account, so it can't come back under another name.
 - Nobody is given a name that someone else has. Which names count as the same is only tested.
 - That rows which an older release saved agree with each other, as above. `State.invariants` tests them when this one starts. Their audit trail isn't tested.
 

@@ -188,7 +188,7 @@ pub fn deleting_a_note(twins: Twins, seen: Seen<Written>) -> ProofOnly<Bool> {
 pub fn inviting(twins: Twins, id: Text, name: UserName) -> ProofOnly<Bool> {
   claim result
 
-  twins.stay_alike((db, tx) => people.enroll(edit db, tx, id, name))
+  twins.stay_alike((db, tx) => people.admit(edit db, tx, id, name))
 }
 
 pub fn canceling_an_invitation(twins: Twins, id: Text) -> ProofOnly<Bool> {

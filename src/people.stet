@@ -11,6 +11,7 @@ import server/members
 import server/password_reset
 import ./account
 import ./account_mail
+import ./names
 import ./roles { Role }
 import ./roster
 import ./rows { Profile, Seat, UserName }
@@ -94,14 +95,28 @@ Invitation is backend.Change {
     if @role is not :lawyer { roles.check_is_admin(staff.role) }
     member = password_reset.invite(edit tx, @email, members.as_staff(staff), database)
     members.set_role(edit tx, member.id, @role.rank(), members.as_staff(staff), database)
-    enroll(edit db, tx, member.id, @name)
+    admit(edit db, tx, member.id, @name)
   }
 }
 
-// Gives an invited account its profile.
+// All that an invitation does to the firm's own tables.
+pub fn admit(edit db: State, tx: Tx, id: Text, name: UserName) {
+  pending = db.profiles.get(id) else return enroll(edit db, tx, id, name)
+
+  // The account's assignments were previewed for the person who was first invited.
+  if names.key(name) != names.key(pending.name) {
+    fail calls.invalid(
+      "{pending.name} has already been invited at that address. To invite someone else there, cancel that invitation first.",
+      field: "email",
+    )
+  }
+
+  roster.refresh(edit db, tx, id)
+}
+
+// Gives a newly invited account its profile.
 pub fn enroll(edit db: State, tx: Tx, id: Text, name: UserName) {
   check_name_is_free(db, id, name)
-  check_is_newcomer(db, id)
   db.profiles.put(id, Profile { name })
   roster.refresh(edit db, tx, id)
 }

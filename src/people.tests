@@ -1,5 +1,6 @@
+import tasks
 import test_tabs { open_tab }
-import server/scenarios { TestClient, anonymous, checkpoint, start }
+import server/scenarios { TestClient, anonymous, checkpoint, consistently, start }
 import ./account { mailed_code, signed_in }
 import ./firm { Colleague, Firm, bid, defense, lease }
 import ./main { play, table_rows }
@@ -8,6 +9,8 @@ import ./reset
 import ./roles { Role }
 import ./matters { Details }
 import ./overview
+import ./rows { MatterId }
+import ./ties
 
 // Returns someone whom the admin has invited, and their account's id.
 pub fn invited(name: Str, role: Role = :lawyer) -> (TestClient, Text) {
@@ -132,10 +135,70 @@ test "a canceled invitation takes its assignments with it" with scenarios {
 test "inviting a pending address under another name doesn't hand over its assignments"
     with scenarios {
   play(() => {
-    firm = Firm()
+    (firm, is_assigned, first) = (Firm(), each(true, false), checkpoint())
     firm.olga.send(Server.people.invite("Di Park", "new@example.com", :lawyer))
-    firm.assign(Colleague { client: anonymous(), id: id_of(firm.olga, "new") }, bid)
-    _ = firm.olga.post_call(Server.people.invite("Eve", "new@example.com", :lawyer))
-    expect firm.olga.send(Server.matters.one(bid)).filing.assigned.map(it => it.name) == ["Di Park"]
+    (di_id, first_code) = (id_of(firm.olga, "new"), mailed_code("new", first))
+    if is_assigned {
+      firm.assign(Colleague { client: anonymous(), id: di_id }, bid)
+    }
+
+    team: List<Text> = if is_assigned { ["Di Park"] } else { [] }
+
+    (since, everyone) = (checkpoint(), firm.olga.send(Server.people.list()))
+    address = each("new@example.com", "NEW@Example.com")
+    expect firm.olga.send(Server.people.invite("Eve", address, :lawyer)) fails e
+      and e.message.contains("cancel that invitation first")
+    expect signed_in("admin").send(Server.people.invite("Eve", address, :officer)) fails e
+      and e.message.contains("cancel that invitation first")
+    expect consistently(20s, () => since.outgoing_calls("MAIL").is_empty())
+    expect firm.olga.send(Server.people.list()) == everyone and team_of(firm, bid) == team
+
+    firm.olga.send(Server.people.invite("di  park", address, :lawyer))
+    expect mailed_code("new", since) != first_code
+    expect firm.olga.send(Server.people.list()) == everyone and team_of(firm, bid) == team
+
+    firm.olga.send(Server.people.withdraw(di_id))
+    firm.olga.send(Server.people.invite("Eve", "new@example.com", :lawyer))
+    eve = firm.olga.send(Server.ties.of_person(id_of(firm.olga, "new")))
+    expect eve.name == "Eve" and eve.ties.is_empty() and team_of(firm, bid).is_empty()
+  })
+}
+
+fn team_of(firm: Firm, id: MatterId) -> List<Text> {
+  firm.olga.send(Server.matters.one(id)).filing.assigned.map(it => it.name)
+}
+
+test "the form says to cancel a pending invitation first, and its link still works"
+    with scenarios, test_tabs {
+  play(() => {
+    (admin, since) = (signed_in("admin"), checkpoint())
+    admin.send(Server.people.invite("Di", "di@example.com", :lawyer))
+    code = mailed_code("di", since)
+    tab = admin.open_tab("/people")
+    tab.click("Invite someone")
+    tab.type("Their name", "Eve")
+    tab.type("Their email", "di@example.com")
+    tab.click("Invite")
+    expect tab.screen().contains("Di has already been invited at that address.")
+    anonymous().send(Server.reset.set_password(code, "a-password"))
+    expect signed_in("di").send(Server.account.me()).name == "Di"
+  })
+}
+
+test "of two officers who invite one address at once under different names, only one succeeds"
+    with scenarios {
+  play(() => {
+    (olga, admin) = (invited("Olga", :officer).0, signed_in("admin"))
+    simulate(only: [], () => {
+      (for_di, for_eve) = tasks.all(
+        () => olga.post_call(Server.people.invite("Di", "new@example.com", :lawyer)).status()
+          == 200,
+        () => admin.post_call(Server.people.invite("Eve", "new@example.com", :lawyer)).status()
+          == 200,
+      )
+      expect for_di != for_eve
+      expect admin.send(Server.people.list()).filter(it => it.is_invited).map(it => it.name)
+        == [if for_di { "Di" } else { "Eve" }]
+    })
   })
 }

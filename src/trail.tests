@@ -7,6 +7,7 @@ import ./firm { Firm, bid, defense, hire, lease }
 import ./main { play, table_rows }
 import ./matters { Details, MatterFile }
 import ./rows { ClientName, MatterId }
+import ./people
 
 with scenarios
 
@@ -159,5 +160,17 @@ test "only an officer can download the trail" {
     expect firm.olga.get("/audit-trail.csv").contains(",Olga,Listed “Dock lease” (1003)")
     expect firm.ann.client.get("/audit-trail.csv").status() == 403
     expect anonymous().get("/audit-trail.csv").status() == 401
+  })
+}
+
+// ## Accounts
+
+test "an officer who invites an address of their own leaves a trace" {
+  play(() => {
+    firm = Firm()
+    firm.olga.send(Server.people.invite("Made Up", "olga.home@example.com", :lawyer))
+    found = firm.olga.send(Server.trail.page(Query { search: "olga.home@example.com" }))
+    expect found.rows.map(it => "{it.actor}: {it.text}")
+      == ["Olga: Invited Made Up (olga.home@example.com) as a lawyer"]
   })
 }

@@ -53,7 +53,7 @@ fn release_team(edit db: State, tx: Tx, id: MatterId) {
     invariant every i in 0..done { not db.is_assigned(team[i].id, id) }
     invariant every event: Event {
       db.has_logged(old db, event)
-        == (event is :withdrew(_, _) and state.has_happened(old db, db, tx.user_id, event))
+        == (event is :withdrew(_, _) and state.has_happened(old db, db, tx, event))
     }
 
     staffing.release(edit db, tx, lawyer.id, id)

@@ -19,7 +19,7 @@ inline fn keep_trail_true(before: State, after: State, edit tx: saved_state.Tx) 
     entry is not some(added)
       or (added.at == tx.now
         and added.actor_id == tx.user_id
-        and has_happened(before, after, tx.user_id, added.event))
+        and has_happened(before, after, tx, added.event))
   })
 
   kept_entries_are_true =
@@ -29,7 +29,7 @@ inline fn keep_trail_true(before: State, after: State, edit tx: saved_state.Tx) 
 
 // Everything that happens is in the trail, apart from an assignment that's still unread.
 inline fn keep_trail_complete(before: State, after: State, edit tx: saved_state.Tx) {
-  State { matters, conflicts, assignments, readings, .. } = after
+  State { profiles, matters, conflicts, assignments, readings, .. } = after
   logged = after.events_since(before)
 
   openings_logged = readings.all_changes(before.readings, (seat, _, _) => {
@@ -79,6 +79,21 @@ inline fn keep_trail_complete(before: State, after: State, edit tx: saved_state.
 
   kept_matters_logged = tx.keeps_rule("what's done to a matter is in the trail", matters_logged)
   proved require kept_matters_logged
+
+  // An admin who is added at a start makes their own profile, and isn't logged.
+  invitations_logged = profiles.all_changes(before.profiles, (id, old_profile, profile) => {
+    if profile is none {
+      return logged.any(it => it is :canceled(named, _, _) and named == id)
+    }
+
+    old_profile is not none
+      or id == tx.user_id
+      or logged.any(it => it is :invited(named, _, _, _) and named == id)
+  })
+
+  kept_invitations_logged =
+    tx.keeps_rule("each invitation and cancellation is in the trail", invitations_logged)
+  proved require kept_invitations_logged
 }
 
 // The events that have been added to the trail.
@@ -119,7 +134,7 @@ pub spec fn State.extends_trail_of(self, before: State, tx: saved_state.Tx) -> B
 
 // Whether this is something that the change did. Each event that ties a lawyer to a matter needs
 // them to have read it, which is why an unread assignment can leave no mark here.
-pub fn has_happened(before: State, after: State, actor_id: Text, event: Event) -> Bool {
+pub fn has_happened(before: State, after: State, tx: saved_state.Tx, event: Event) -> Bool {
   match event {
     :listed(id) => not before.matters.has(id) and after.matters.has(id)
     :renamed(id, title, client) => before.matters.get(id) is some(was)
@@ -139,15 +154,29 @@ pub fn has_happened(before: State, after: State, actor_id: Text, event: Event) -
       and after.conflicts.has(sides)
       and after.has_read(lawyer_id, sides.0)
       and after.has_read(lawyer_id, sides.1)
-    :opened(id, officer_id) => not before.has_read(actor_id, id)
-      and after.has_read(actor_id, id)
-      and before.assignments.get((actor_id, id))?.officer_id == officer_id
+    :opened(id, officer_id) => not before.has_read(tx.user_id, id)
+      and after.has_read(tx.user_id, id)
+      and before.assignments.get((tx.user_id, id))?.officer_id == officer_id
     :withdrew(lawyer_id, id) => before.has_read(lawyer_id, id)
       and before.is_assigned(lawyer_id, id)
       and not after.is_assigned(lawyer_id, id)
     :reassigned(lawyer_id, id) => before.has_read(lawyer_id, id)
       and not before.is_assigned(lawyer_id, id)
       and after.is_assigned(lawyer_id, id)
+    :invited(id, name, email, rank) => not before.profiles.has(id)
+      and after.profiles.get(id)?.name == name
+      and tx.members.get(id) is some(member)
+      and member.name == email
+      and member.role == rank
+    :canceled(id, name, _) => before.profiles.get(id)?.name == name and not after.profiles.has(id)
+
+    // A rule can't see an account as it was, so the claims in people.stet cover that half.
+    :changed_role(id, name, old_rank, rank) =>
+      after.profiles.get(id)?.name == name and tx.members.get(id)?.role == rank and rank != old_rank
+    :disabled(id, name) =>
+      after.profiles.get(id)?.name == name and tx.members.get(id)?.disabled == true
+    :enabled(id, name) =>
+      after.profiles.get(id)?.name == name and tx.members.get(id)?.disabled == false
   }
 }
 

@@ -12,6 +12,7 @@ import ./main { play }
 import ./notes
 import ./people
 import ./preview { Preview }
+import ./roles { Role }
 import ./rows { NoteText, UserName }
 import ./staffing { Receipt }
 import ./state { Standing }
@@ -41,6 +42,7 @@ type Step =
   | set_disabled(Who, Bool)
   | set_officer(Who, Bool)
   | invite_anew(Who)  // Cancels their invitation, and invites someone else in their place.
+  | invite_again(Who, is_same_name: Bool, is_officer: Bool)
   | add_note(Who, Case)
   | edit_note(Who, Case)  // These two go for the matter's oldest note, whoever wrote it.
   | delete_note(Who, Case)
@@ -64,8 +66,17 @@ type Model {
   notes: List<ModelNote> = [],  // oldest first
   drafts: Int = 0,              // This makes each note's text different.
   previewed: Shown? = none,
-  trail: List<Text> = Case.all.map(case => "Olga: Listed {cite(case)}"),
+  trail: List<Text> = first_entries(),
 }
+
+fn first_entries() -> List<Text> {
+  var entries: List<Text> = ["Admin: Invited Olga (olga@example.com) as a conflicts officer"]
+  for name in ["Ann", "Bo", "Cy"] { entries.push("Admin: Invited {addressee(name)} as a lawyer") }
+  for case in Case.all { entries.push("Olga: Listed {cite(case)}") }
+  entries + ["Olga: Invited Di1 (di1@example.com) as a lawyer"]
+}
+
+fn addressee(name: Str) -> Text { "{name} ({name.lower_ascii()}@example.com)" }
 
 fn number(case: Case) -> Int { bid + Int(case) }
 
@@ -227,22 +238,32 @@ fn Model.apply(edit self, step: Step) -> Bool {
       @archived.retain(it => it != case)
       @trail.push("Olga: Restored {cite(case)}")
     }
-    :set_disabled(who, is_disabled) => if is_disabled {
+    :set_disabled(who, is_disabled) => if is_disabled and not @disabled.has(who) {
       @disabled.add(who)
-    } else {
+      @trail.push("Admin: Disabled {@name(who)}")
+    } else if not is_disabled and @disabled.has(who) {
       @disabled.retain(it => it != who)
+      @trail.push("Admin: Enabled {@name(who)}")
     }
-    :set_officer(who, is_officer) => if is_officer {
+    :set_officer(who, is_officer) => if is_officer and not @officers.has(who) {
       @officers.add(who)
-    } else {
+      @trail.push("Admin: Changed {@name(who)}'s role from lawyer to conflicts officer")
+    } else if not is_officer and @officers.has(who) {
       @officers.retain(it => it != who)
+      @trail.push("Admin: Changed {@name(who)}'s role from conflicts officer to lawyer")
     }
     :invite_anew(who) => {
       if who is not :di { return false }
       @assigned.retain(it => it.0 != who)
       @disabled.retain(it => it != who)
       @officers.retain(it => it != who)
+      @trail.push("Admin: Canceled the invitation of {addressee(@name(who))}")
       @invitations += 1
+      @trail.push("Olga: Invited {addressee(@name(who))} as a lawyer")
+    }
+    :invite_again(who, is_same_name, is_officer) => {
+      if who is not :di or @disabled.has(who) or not is_same_name { return false }
+      return @apply(:set_officer(who, is_officer))
     }
     :add_note(who, case) => {
       if not @shows_notes(who, case) { return false }
@@ -309,6 +330,13 @@ fn Office.send(edit self, step: Step, model: Model) {
       @admin.send(Server.people.withdraw(@lawyer(who).id))
       @lawyers[Int(who)] =
         @firm.invite(UserName.of(model.name(who)) else panic("that's short enough"))
+    }
+    :invite_again(who, is_same_name, is_officer) => {
+      login = model.name(who).lower_ascii()
+      name = UserName.of(if is_same_name { " {login}." } else { "Eve" })
+        else panic("that's short enough")
+      role: Role = if is_officer { :officer } else { :lawyer }
+      @admin.send(Server.people.invite(name, "{login}@example.com", role))
     }
     :add_note(who, case) => @lawyer(who).client.send(Server.notes.add(number(case), text))
     :edit_note(who, case) => {
@@ -479,7 +507,7 @@ test "it withholds the notes that the model does, in whatever order they were wr
 
 fn draw(edit rng: random.Rng) -> Step {
   (who, case, other) = (Who.all[rng.below(4)], Case.all[rng.below(3)], Case.all[rng.below(3)])
-  match rng.below(50) {
+  match rng.below(53) {
     0..=4 => :assign(who, case)
     5..=7 => :open(who, case)
     8..=12 => :assign_and_open(who, case)
@@ -496,6 +524,7 @@ fn draw(edit rng: random.Rng) -> Step {
     35..=39 => :add_note(who, case)
     40..=44 => :edit_note(who, case)
     45..=48 => :delete_note(who, case)
+    49..=51 => :invite_again(who, rng.below(3) > 0, rng.below(3) == 0)
     else => :restart
   }
 }

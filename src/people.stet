@@ -7,14 +7,14 @@
 import calls
 import fields
 import server/backend { After, Staff, Tx }
-import server/members
+import server/members { Member }
 import server/password_reset
 import ./account
 import ./account_mail
 import ./names
 import ./roles { Role }
 import ./roster
-import ./rows { Profile, Seat, UserName }
+import ./rows { Event, Profile, Seat, UserName }
 import ./state { database, State }
 
 // If the role went to whoever joined first, a stranger could take over a new server. If no admin
@@ -90,6 +90,9 @@ Invitation is backend.Change {
   fn save(self, staff: Staff, edit db: State, edit tx: Tx) {
     claim if succeeds and (last password_reset.invite returned invitee) {
       db.mirrors_account(tx, invitee.id)
+        and if (old db).profiles.has(invitee.id) {
+          has_logged_changes(old db, db, tx, invitee.id, invitee)
+        }
     }
 
     if @role is not :lawyer { roles.check_is_admin(staff.role) }
@@ -141,6 +144,13 @@ fn check_is_newcomer(db: State, id: Text) {
 // Removes someone who hasn't accepted, which ends their link and frees their address.
 export mutation withdraw(staff: Staff, edit db: State, edit tx: Tx, id: Text) {
   claim if succeeds { not db.profiles.has(id) }
+  claim if succeeds
+      and (old tx).members.get(id) is some(was)
+      and (old db).profiles.row(id) is some(profile) {
+    every event: Event {
+      db.has_logged(old db, event) == (event == :canceled(id, profile.name, was.name))
+    }
+  }
 
   members.withdraw_invitation(edit tx, id, members.as_staff(staff), database)
   check_is_newcomer(db, id)
@@ -171,6 +181,9 @@ fn unassign(edit db: State, id: Text) {
 
 export mutation set_role(staff: Staff, edit db: State, edit tx: Tx, id: Text, role: Role) {
   claim if succeeds { db.mirrors_account(tx, id) }
+  claim if succeeds and (old tx).members.get(id) is some(was) {
+    has_logged_changes(old db, db, tx, id, was)
+  }
 
   roles.check_is_admin(staff.role)
   members.set_role(edit tx, id, role.rank(), members.as_staff(staff), database)
@@ -186,6 +199,9 @@ export mutation set_disabled(
   is_disabled: Bool,
 ) {
   claim if succeeds { db.mirrors_account(tx, id) }
+  claim if succeeds and (old tx).members.get(id) is some(was) {
+    has_logged_changes(old db, db, tx, id, was)
+  }
 
   if is_disabled {
     members.disable(edit tx, id, members.as_staff(staff), database)
@@ -194,4 +210,17 @@ export mutation set_disabled(
   }
 
   roster.refresh(edit db, tx, id)
+}
+
+// The trail has gained an entry for each way that this account differs from what it `was`, and no
+// others.
+spec fn has_logged_changes(before: State, after: State, tx: Tx, id: Text, was: Member) -> Bool {
+  after.profiles.row(id) is some(profile)
+    and tx.members.get(id) is some(now)
+    and every event: Event {
+      after.has_logged(before, event)
+        == ((event == :changed_role(id, profile.name, was.role, now.role) and now.role != was.role)
+          or (event == :disabled(id, profile.name) and now.disabled and not was.disabled)
+          or (event == :enabled(id, profile.name) and was.disabled and not now.disabled))
+    }
 }

@@ -49,7 +49,8 @@ pub type NoteKey = (MatterId, Text, Text)
 // `saved_at` is when it was written or last edited. Older releases didn't keep that.
 pub data Note { text: NoteText, at: Moment, is_edited: Bool = false, saved_at: Moment? = none }
 
-// There's no event for an assignment that's still unread, since that has to leave no mark.
+// There's no event for an assignment that's still unread, since that has to leave no mark. One
+// about an account has the person's name, since a canceled invitation takes their profile with it.
 pub type Event =
   | listed(id: MatterId)
   | renamed(id: MatterId, old_title: Text, old_client: Text)
@@ -61,5 +62,10 @@ pub type Event =
   | opened(id: MatterId, assigned_by: Text)
   | withdrew(lawyer_id: Text, id: MatterId)
   | reassigned(lawyer_id: Text, id: MatterId)
+  | invited(account_id: Text, name: Text, email: Text, rank: Int)
+  | canceled(account_id: Text, name: Text, email: Text)
+  | changed_role(account_id: Text, name: Text, old_rank: Int, rank: Int)
+  | disabled(account_id: Text, name: Text)
+  | enabled(account_id: Text, name: Text)
 
 pub data Entry { at: Moment, actor_id: Text, event: Event }

@@ -47,7 +47,7 @@ fn broken_by(user_id: Str, role: Role, change: fn(edit State), logs: [Event] = [
 
 test "only an officer sets someone else's profile" {
   expect broken_by("di", :lawyer, db => db.profiles.put("di", Profile { name: "Di" })) is none
-  expect broken_by("olga", :officer, db => db.profiles.put("di", Profile { name: "Di" })) is none
+  expect broken_by("olga", :officer, db => db.profiles.put("bo", Profile { name: "Al" })) is none
   expect broken_by("bo", :lawyer, db => db.profiles.put("di", Profile { name: "Di" }))
     == "only an officer sets someone else's profile"
 }
@@ -159,7 +159,9 @@ test "nobody's name ever changes" {
 }
 
 test "a reader's profile stays" {
-  expect broken_by("olga", :admin, db => db.profiles.remove("bo")) is none
+  expect broken_by("olga", :admin, db => db.profiles.remove("bo"), logs: [
+    :canceled("bo", "Al", "bo@example.com"),
+  ]) is none
   expect broken_by("olga", :admin, db => db.profiles.remove("ann")) == "a reader's profile stays"
 }
 
@@ -187,6 +189,7 @@ test "a profile agrees with its account" {
   (before, is_practicing) = (example(), each(false, true))
   var after = copy before
   after.profiles.put(id, Profile { name: "Di", is_practicing })
+  after.log(tx, :invited(id, "Di", "di@example.com", role.rank()))
   saved_state.run_rules(before, after, edit tx)
   is_right = is_practicing == (role is :lawyer and not is_disabled)
   expect tx.broken_rule.map(it => "{it.text()}") == if is_right { none } else { some(rule) }
@@ -212,7 +215,9 @@ test "a conflict is between two matters, and is recorded once" {
 test "an assignment has its person and its matter" {
   rule = "an assignment or a reading has its person and its matter"
   expect broken_by("olga", :admin, db => db.assignments.put(("bo", 9), assignment)) == rule
-  expect broken_by("olga", :admin, db => db.profiles.remove("cy")) == rule
+  expect broken_by("olga", :admin, db => db.profiles.remove("cy"), logs: [
+    :canceled("cy", "Al", "cy@example.com"),
+  ]) == rule
 }
 
 test "an archived matter has no team" {
@@ -254,10 +259,26 @@ test "an entry can't be backdated, or put down to someone else" {
 
 test "nothing is logged that didn't happen" {
   events: List<Event> = [
-    :listed(1), :listed(9), :renamed(1, "Merger", "Acme"), :archived(6), :archived(7), :restored(6),
-    :restored(7), :recorded((1, 2), "A suit"), :recorded((2, 3), "A suit"), :retracted((4, 5)),
-    :retracted((2, 3)), :blocked("ann", (1, 8)), :opened(1, "olga"), :opened(4, "olga"),
-    :withdrew("ann", 1), :withdrew("ann", 8), :reassigned("ann", 1), :reassigned("ann", 8),
+    :listed(1),
+    :listed(9),
+    :renamed(1, "Merger", "Acme"),
+    :archived(6),
+    :archived(7),
+    :restored(6),
+    :restored(7),
+    :recorded((1, 2), "A suit"),
+    :recorded((2, 3), "A suit"),
+    :retracted((4, 5)),
+    :retracted((2, 3)),
+    :blocked("ann", (1, 8)),
+    :opened(1, "olga"),
+    :opened(4, "olga"),
+    :withdrew("ann", 1),
+    :withdrew("ann", 8),
+    :reassigned("ann", 1),
+    :reassigned("ann", 8),
+    :invited("bo", "Al", "bo@example.com", 0),
+    :canceled("bo", "Al", "bo@example.com"),
   ]
   for event in events {
     expect broken_by("ann", :officer, _ => {}, logs: [event]) == untrue
@@ -330,4 +351,33 @@ test "what's done to a matter is in the trail" {
     == "what's done to a matter is in the trail"
   expect broken_by("olga", :admin, db => db.matters.put(6, Matter { ..matter, lawyers_needed: 2 }))
     is none
+}
+
+test "each invitation and cancellation is in the trail" {
+  rule = "each invitation and cancellation is in the trail"
+  expect broken_by("olga", :officer, db => db.profiles.put("di", Profile { name: "Di" })) == rule
+  expect broken_by("olga", :officer, db => db.profiles.remove("bo")) == rule
+}
+
+test "an entry about an account has to agree with it" {
+  var tx = saved_state.fake_tx("olga", Moment.epoch(), Role.admin.rank())
+  id = members.add_account(edit tx, "di@example.com", members.no_password(), database).id
+  (event, is_true) = each(
+    (Event.invited(id, "Di", "di@example.com", 0), true),
+    (Event.invited(id, "Eve", "di@example.com", 0), false),
+    (Event.invited(id, "Di", "eve@example.com", 0), false),
+    (Event.invited(id, "Di", "di@example.com", 1), false),
+    (Event.canceled(id, "Di", "di@example.com"), false),
+    (Event.changed_role(id, "Di", 0, 0), false),
+    (Event.changed_role(id, "Di", 0, 1), false),
+    (Event.changed_role(id, "Eve", 1, 0), false),
+    (Event.disabled(id, "Di"), false),
+    (Event.enabled(id, "Eve"), false),
+  )
+
+  var after = example()
+  after.profiles.put(id, Profile { name: "Di", is_practicing: true })
+  after.log(tx, event)
+  saved_state.run_rules(example(), after, edit tx)
+  expect tx.broken_rule.map(it => "{it.text()}") == if is_true { none } else { some(untrue) }
 }

@@ -7,6 +7,7 @@ import server/backend { Staff }
 import server/http
 import server/sheets
 import ./account { name_of }
+import ./roles { Role }
 import ./rows { Entry, Event, MatterId }
 import ./state { State, database }
 
@@ -69,6 +70,8 @@ fn is_about(event: Event, matter_id: MatterId) -> Bool {
     :opened(id, _) | :withdrew(_, id) | :reassigned(_, id) => id == matter_id
     :recorded(sides, _) | :retracted(sides) | :blocked(_, sides) =>
       sides.0 == matter_id or sides.1 == matter_id
+    :invited(_, _, _, _) | :canceled(_, _, _) | :changed_role(_, _, _, _) => false
+    :disabled(_, _) | :enabled(_, _) => false
   }
 }
 
@@ -98,6 +101,20 @@ fn describe(db: State, event: Event) -> Text {
     :opened(id, officer_id) => "Opened {cite(db, id)}, as assigned by {name_of(db, officer_id)}"
     :withdrew(lawyer_id, id) => "Withdrew {name_of(db, lawyer_id)} from {cite(db, id)}"
     :reassigned(lawyer_id, id) => "Put {name_of(db, lawyer_id)} back on {cite(db, id)}"
+    :invited(_, name, email, rank) => "Invited {name} ({email}) as {if rank == Role.admin.rank() { "an" } else { "a" }} {noun(rank)}"
+    :canceled(_, name, email) => "Canceled the invitation of {name} ({email})"
+    :changed_role(_, name, old_rank, rank) =>
+      "Changed {name}'s role from {noun(old_rank)} to {noun(rank)}"
+    :disabled(_, name) => "Disabled {name}"
+    :enabled(_, name) => "Enabled {name}"
+  }
+}
+
+fn noun(rank: Int) -> Str {
+  match roles.with_rank(rank) {
+    :lawyer => "lawyer"
+    :officer => "conflicts officer"
+    :admin => "admin"
   }
 }
 

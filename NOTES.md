@@ -1,19 +1,12 @@
 # Notes
 
 ## Open questions about the spec
-Each has the answer that the app gives today.
-
-- **What is someone who has read both sides blocked from?** From those two matters, for good. Their other work goes on.
-- **Does an assignment close the other side, or only reading?** Only reading. A lawyer can be assigned to both sides while they've read neither. The officer is warned, and the first side that the lawyer opens closes the other.
-- **Can a conflict be taken back?** Only while nobody has read either side, since until then it has closed nothing. There are no client waivers. So a conflict that's recorded by mistake against a matter that has been read is permanent at once, as its dialog warns.
-- **Does "leaves no mark" cover the audit trail?** Yes. An assignment only enters the trail when its notes are opened.
-- **May an officer read notes?** No. Officers work on both sides of every conflict, so they can't be assigned.
-- **Should an officer be able to invite lawyers alone?** They can today. So one could invite two addresses of their own under made-up names, and read both sides. The trail would show only those names opening the notes. The alternative is for an admin to approve each invitation, and for the trail to record it.
+None.
 
 ## Who may do what
 - **A visitor** can only sign in. Nobody joins without an invitation.
 - **A lawyer** sees the matters that they're assigned to or have read, and the number, title and client of those that oppose them. They open the notes of their own matters, add notes, and edit or delete the ones that they wrote.
-- **A conflicts officer** lists, edits and archives matters, records conflicts, assigns and withdraws lawyers, and sees who has read what. They invite and disable lawyers.
+- **A conflicts officer** lists, edits and archives matters, records conflicts, assigns and withdraws lawyers, and sees who has read what. They invite and disable lawyers, with nobody else's approval. They work on both sides of every conflict, so they can't be assigned or read notes.
 - **An admin** is a conflicts officer who also gives out roles.
 
 ## Rules that must always hold
@@ -28,7 +21,7 @@ Each has the answer that the app gives today.
 9. Nobody is assigned until the officer has been shown what that would close, and who would remain, as things stand at that moment.
 10. Only an officer changes matters, conflicts and assignments.
 11. Nothing in the audit trail is ever changed or removed.
-12. Each first opening, conflict, retraction and block is in the audit trail, and nothing is there that didn't happen.
+12. Each first opening, conflict, retraction and block is in the audit trail. So is each invitation, canceled invitation, change of role, disabling and enabling. Nothing is there that didn't happen.
 13. A matter is never removed, and an archived matter has no team.
 14. Only a lawyer whose account is enabled is given a matter.
 15. Nobody's name ever changes, and someone who has read a matter keeps their profile.
@@ -36,6 +29,10 @@ Each has the answer that the app gives today.
 17. Nobody is sent the text of a withheld note. A note is *withheld* if it was written or last edited at or after its author first opened a matter that's recorded as opposing the note's matter.
 
 ## Other rules that a user would notice
+- Someone who has read both sides is blocked from those two matters, for good. Their other work goes on.
+- Only reading closes the other side. A lawyer can be assigned to both sides while they've read neither. The officer is warned, and the first side that the lawyer opens closes the other.
+- A conflict can only be taken back while nobody has read either side, and there are no client waivers. So one that's recorded by mistake against a matter that has been read is permanent at once, as its dialog warns.
+- An assignment only enters the audit trail when its notes are opened.
 - A conflict is between two matters, and doesn't spread. If A opposes B and B opposes C, a lawyer may read both A and C. Two matters of one client each need their own conflicts.
 - A withheld note is kept, and nobody can edit or delete it. The team sees its author and the date that it was written, and not whether it was edited. The conflict dialog warns of this whenever it would block someone, whether or not they wrote anything.
 - A note that an older release saved as edited counts as edited after every opening. If the server's clock is set back, a note still counts as written after all that its author had opened. Saving a note unchanged isn't an edit.
@@ -50,7 +47,10 @@ Each has the answer that the app gives today.
 - Matters are numbered from 1001, and are never deleted. Archiving one withdraws its team and keeps its notes and its walls. Restoring it doesn't bring the team back. Doing either a second time does nothing.
 - Recording a conflict is never held up by an outdated screen. The officer is told afterward whom it blocked.
 - The audit trail records the first time that each lawyer opens a matter, and not later visits. It holds nothing of what the notes say.
-- The trail names each matter by its current title, and keeps the old one in the entry for a renaming. It doesn't cover changes to accounts.
+- The trail names each matter by its current title, and keeps the old one in the entry for a renaming.
+- An entry about an account names the person, even after their invitation is canceled. An invitation's has the address and role too, a cancellation's the address, and a change of role's both roles, even if it's made by inviting again. None mentions an assignment, or is in a matter's history.
+- A resent link, a refusal or a request that changes nothing adds no entry. Nor does an admin who is added by ADMIN_EMAIL, or a change to an account that an older release made.
+- The overview shows how to get started until the first matter is listed.
 - A matter's history has the entries about that matter, including each conflict that it's a side of. A download always has the whole trail.
 - A lawyer who is disabled, or made an officer, keeps their assignments but can't use them. The overview asks an officer to withdraw them. Canceling an invitation removes its assignments.
 - Inviting a pending address under another name is refused, until that invitation has been canceled. Under a name that counts as the same, it sends a new link and keeps the first spelling.

@@ -15,7 +15,7 @@ For every change that the server can make, including any that's added later (src
 - Lawyers open only their own matters. Only its author writes, edits or deletes a note, and only while its matter is open to them.
 - Only an officer changes matters, conflicts and assignments. Only someone whose profile says that they're a practicing lawyer is assigned, and a profile is never saved saying otherwise than its account.
 - A matter is never removed, and an archived one has no team. No row of assignments, readings or conflicts is left without its matter, and none of the first two without its lawyer.
-- The audit trail is only added to, and each new entry is something that its change did, with the right time and person. Each first opening, conflict, retraction and block has an entry. So does a reader's leaving or returning, and listing, renaming, archiving or restoring a matter.
+- The audit trail is only added to, and each new entry is something that its change did, with the right time and person. Each first opening, conflict, retraction and block has an entry. So does a reader's leaving or returning, listing, renaming, archiving or restoring a matter, and adding or removing someone else's profile. For an entry about a role, disabling or enabling, this only says that the account ends up as the entry has it, and a cancellation's address isn't covered.
 
 For the calls that there are today:
 - **Who gets notes** (src/notes.stet and src/guarantees.stet). A request is granted exactly when it comes from a lawyer who is assigned, is recorded as having opened them, and has read no opposing matter. They get all of that matter's notes, and no others. A newly recorded conflict shuts someone who has read both sides out of both.
@@ -24,7 +24,7 @@ For the calls that there are today:
 - **The preview** (src/staffing.stet and src/guarantees.stet). It lists just the matters that would newly close. For each, it names every colleague who would remain, once and in the right one of its three lists, and nobody else. If the lawyer is assigned and opens the notes with nothing else in between, that's how things then stand.
 - **Assigning** (src/guarantees.stet). It's accepted exactly when the lawyer can be assigned, and it comes with the digest of the preview as that is now. The digest covers the whole preview. A new mutation that assigned people wouldn't be held to this, and no server can know that the officer looked.
 - **No mark** (src/no_mark.stet). Making an unread assignment changes only its own row. While it waits, any other mutation from an up-to-date screen is accepted or refused, and saves and logs the same things, as if it had never been made. Withdrawing it, archiving its matter or canceling its lawyer's invitation removes the row. This is about the firm's tables, and not the accounts or the order of one change's entries. It does show on screens while it waits, so it can put a preview out of date.
-- **Accounts** (src/people.stet and src/main.stet). Inviting, disabling, enabling or giving a role leaves that person's profile in agreement with their account. The compiler checks that no other code makes those calls, or the usual ones for signing up.
+- **Accounts** (src/people.stet and src/main.stet). Inviting, disabling, enabling or giving a role leaves that person's profile in agreement with their account. Canceling an invitation logs that and nothing else, with the name and address. Giving a role, disabling, enabling or inviting again logs exactly how the account's role and its being disabled have changed, and so nothing if they haven't. The compiler checks that no other code makes those calls, or the usual ones for signing up.
 
 The proofs trust Stet's store and sign-in, and SHA-256. They say nothing of timing, or of a call that panics. src/secrecy.stet and src/no_mark.stet list the queries and mutations by hand, so a new one has to be added there.
 
@@ -42,11 +42,11 @@ The proofs trust Stet's store and sign-in, and SHA-256. They say nothing of timi
 - Signing in, invitations, and who may change whose account.
 
 ## What it can't do
-- Walls follow an account. A second account under the same name is refused, but an officer could invite someone, even themselves, under another address and another spelling, and so read both sides.
+- Walls follow an account. A second account under the same name is refused, but an officer could invite someone, even themselves, under another address and another spelling, and so read both sides. The trail shows who invited which address.
 - Teammates may already have read a withheld note, before its conflict was recorded. They aren't blocked for that.
 - It can't take back what's on a screen. A blocked lawyer's page clears within moments, but one that's offline keeps the notes that it had until it reconnects. When a session ends, as for someone who is disabled, the notes are hidden but stay in that tab's memory until it's closed or reloaded.
 - Whoever runs the server can read its files, which aren't encrypted. Its log of requests also shows that an officer assigned and withdrew someone, even if they read nothing. Restoring an old backup forgets the readings since then, so those lawyers could open the other side.
-- Any admin can demote or disable another. Changes to accounts aren't in the audit trail, and an outdated screen doesn't stop one.
+- Any admin can demote or disable another. An outdated screen doesn't stop a change to an account.
 
 ## Reading the code
 Start with rows, state, walls and access.stet in src/. Most other files there export what the screens in site/src/ call. guarantees, secrecy and no_mark.stet hold only proofs.

@@ -5,6 +5,7 @@
 // it.
 import calls { Edit, Seen }
 import server/backend { Staff, Tx }
+import server/members { Member }
 import server/store
 import ./access { Caller }
 import ./archive { Filing }
@@ -185,10 +186,18 @@ pub fn deleting_a_note(twins: Twins, seen: Seen<Written>) -> ProofOnly<Bool> {
   twins.stay_alike((db, tx) => notes.delete(edit db, edit tx, seen))
 }
 
-pub fn inviting(twins: Twins, id: Text, name: UserName) -> ProofOnly<Bool> {
+pub fn inviting(twins: Twins, was: Member, name: UserName) -> ProofOnly<Bool> {
   claim result
 
-  twins.stay_alike((db, tx) => people.admit(edit db, tx, id, name))
+  if twins.firm.profiles.has(was.id) { return proof_only(true) }
+  twins.stay_alike((db, tx) => people.admit(edit db, tx, was, name))
+}
+
+pub fn inviting_again(twins: Twins, was: Member, name: UserName) -> ProofOnly<Bool> {
+  claim result
+
+  if not twins.firm.profiles.has(was.id) { return proof_only(true) }
+  twins.stay_alike((db, tx) => people.admit(edit db, tx, was, name))
 }
 
 pub fn canceling_an_invitation(twins: Twins, id: Text) -> ProofOnly<Bool> {

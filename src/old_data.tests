@@ -8,6 +8,7 @@ import ./account { signed_in }
 import ./firm { bid }
 import ./main { play_on }
 import ./notes
+import ./people
 import ./trail
 
 with scenarios
@@ -53,5 +54,19 @@ test "an older release's trail is as it was" {
       "Olga: Recorded that “Takeover bid” (1001) opposes “Bid defense” (1002): They're on opposite sides.",
       "Olga: Blocked Ann, who had read both “Takeover bid” (1001) and “Bid defense” (1002)",
     ]
+  })
+}
+
+test "an invitation that an older release made is named when it's canceled" {
+  play_on_old_data(() => {
+    olga = signed_in("olga")
+
+    // The keys that a scene makes up are those that the old one used.
+    olga.with_header("idempotency-key", "resend")
+      .send(Server.people.invite("DI", "di@example.com", :lawyer))
+    olga.with_header("idempotency-key", "cancel")
+      .send(Server.people.withdraw(people.id_of(olga, "di")))
+    page = olga.send(Server.trail.page(Query {}))
+    expect page.total == 9 and page.rows[0].text == "Canceled the invitation of Di (di@example.com)"
   })
 }

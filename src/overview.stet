@@ -14,6 +14,7 @@ const recent_lines = 6
 pub data Straddle { lawyer: Lawyer, one: MatterLabel, other: MatterLabel }
 
 pub data Overview {
+  has_matters: Bool,  // Archived ones count.
   active_matters: Int,
   conflicts: Int,
   lawyers: Int,
@@ -35,6 +36,7 @@ export query get(_: Staff, db: State) -> Overview {
     .filter_map(((lawyer_id, id)) => ties.tie(db, labels.lawyer(db, lawyer_id), id))
 
   Overview {
+    has_matters: db.matters.size() > 0,
     active_matters: active.size,
     conflicts: db.conflicts.size(),
     lawyers: roster.practicing(db).size,

@@ -45,6 +45,8 @@ test "the overview lists what needs an officer, worst first" with test_tabs {
 test "a new firm is shown how to start, and a staffed one that all is well" with test_tabs {
   play(() => {
     expect signed_in("admin").open_tab("/").is_visible("Getting started")
+    _ = hire("Di")  // That's only the first step.
+    expect signed_in("admin").open_tab("/").is_visible("Getting started")
     firm = Firm()
     for id in [bid, defense, lease] { firm.assign(firm.ann, id) }
     expect firm.olga.open_tab("/").has_text(css(".empty"), "Every matter is staffed")

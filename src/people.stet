@@ -98,13 +98,18 @@ Invitation is backend.Change {
     if @role is not :lawyer { roles.check_is_admin(staff.role) }
     member = password_reset.invite(edit tx, @email, members.as_staff(staff), database)
     members.set_role(edit tx, member.id, @role.rank(), members.as_staff(staff), database)
-    admit(edit db, tx, member.id, @name)
+    admit(edit db, tx, member, @name)
   }
 }
 
-// All that an invitation does to the firm's own tables.
-pub fn admit(edit db: State, tx: Tx, id: Text, name: UserName) {
-  pending = db.profiles.get(id) else return enroll(edit db, tx, id, name)
+// All that an invitation does to the firm's own tables. `was` is its account before it got its
+// role.
+pub fn admit(edit db: State, tx: Tx, was: Member, name: UserName) {
+  pending = db.profiles.get(was.id) else {
+    enroll(edit db, tx, was.id, name)
+    member = existing(tx.members.get(was.id))
+    return db.log(tx, :invited(was.id, name, member.name, member.role))
+  }
 
   // The account's assignments were previewed for the person who was first invited.
   if names.key(name) != names.key(pending.name) {
@@ -114,7 +119,7 @@ pub fn admit(edit db: State, tx: Tx, id: Text, name: UserName) {
     )
   }
 
-  roster.refresh(edit db, tx, id)
+  record_change(edit db, tx, was.id, was)
 }
 
 // Gives a newly invited account its profile.
@@ -152,8 +157,10 @@ export mutation withdraw(staff: Staff, edit db: State, edit tx: Tx, id: Text) {
     }
   }
 
+  was = tx.members.get(id)
   members.withdraw_invitation(edit tx, id, members.as_staff(staff), database)
   check_is_newcomer(db, id)
+  db.log(tx, :canceled(id, existing(db.profiles.get(id)).name, existing(was).name))
   db.profiles.remove(id)
   unassign(edit db, id)
 }
@@ -186,8 +193,9 @@ export mutation set_role(staff: Staff, edit db: State, edit tx: Tx, id: Text, ro
   }
 
   roles.check_is_admin(staff.role)
+  was = tx.members.get(id)
   members.set_role(edit tx, id, role.rank(), members.as_staff(staff), database)
-  roster.refresh(edit db, tx, id)
+  record_change(edit db, tx, id, existing(was))
 }
 
 // For someone who has left. They're signed out and can't sign in, and their rows stay.
@@ -203,14 +211,34 @@ export mutation set_disabled(
     has_logged_changes(old db, db, tx, id, was)
   }
 
+  was = tx.members.get(id)
   if is_disabled {
     members.disable(edit tx, id, members.as_staff(staff), database)
   } else {
     members.enable(edit tx, id, members.as_staff(staff), database)
   }
 
-  roster.refresh(edit db, tx, id)
+  record_change(edit db, tx, id, existing(was))
 }
+
+// Brings someone's profile and the trail up to date with their account.
+fn record_change(edit db: State, tx: Tx, id: Text, was: Member) {
+  claim has_logged_changes(old db, db, tx, id, was) and db.extends_trail_of(old db, tx)
+
+  (name, now) = (existing(db.profiles.get(id)).name, existing(tx.members.get(id)))
+  roster.refresh(edit db, tx, id)
+  if now.role != was.role { db.log(tx, :changed_role(id, name, was.role, now.role)) }
+  if now.disabled != was.disabled {
+    db.log(tx, if now.disabled { :disabled(id, name) } else { :enabled(id, name) })
+  }
+
+  prove if now.role != was.role {
+    db.trail.row((old db).trail.size() + 1)?.event == :changed_role(id, name, was.role, now.role)
+  }
+}
+
+// For the account or the profile of someone whose account Stet has just changed.
+fn existing<T>(take found: T?) -> T { found else panic("everyone has an account and a profile") }
 
 // The trail has gained an entry for each way that this account differs from what it `was`, and no
 // others.

@@ -1,20 +1,23 @@
 import calls { Edit, Seen }
+import tasks
 import test_tabs
-import server/scenarios { anonymous, wait }
+import server/scenarios { anonymous, start, wait }
+import ./account { signed_in }
 import ./archive
 import ./conflicts
 import ./firm { Firm, bid, defense, hire, lease }
 import ./main { play, table_rows }
 import ./matters { Details, MatterFile }
+import ./people
 import ./rows { ClientName, MatterId }
 import ./people
 
 with scenarios
 
-// Oldest first, and without the three matters that every firm starts with.
+// Oldest first, and without the four people and three matters that every firm starts with.
 fn history(firm: Firm) -> List<Text> {
   firm.olga.send(Server.trail.page(Query {})).rows
-    .reversed()[3..]
+    .reversed()[7..]
     .map(it => "{it.actor}: {it.text}")
 }
 
@@ -99,7 +102,7 @@ test "a matter's history leaves out a matter that has its number in its title" w
     wait(2s)
     expect not tab.screen().contains("Main Street")
     tab.click("Show the whole trail")
-    expect table_rows(tab).size == 5
+    expect table_rows(tab).size == 9
   })
 }
 
@@ -146,11 +149,12 @@ test "a matter's history has each kind of entry about it and no others, whatever
 test "a long trail is in pages" with test_tabs {
   play(() => {
     firm = Firm()
-    for _ in 1..=23 { _ = firm.list("Claim", "Dune") }
+    for _ in 1..=19 { _ = firm.list("Claim", "Dune") }
     tab = firm.olga.open_tab("/trail")
     expect tab.screen().contains("1–25 of 26")
     tab.click("Next page")
-    expect table_rows(tab) == ["Listed “Takeover bid” (1001) | Olga | Mar 1, 2027, 9:00 AM"]
+    expect table_rows(tab)
+      == ["Invited Olga (olga@example.com) as a conflicts officer | Admin | Mar 1, 2027, 9:00 AM"]
   })
 }
 
@@ -172,5 +176,82 @@ test "an officer who invites an address of their own leaves a trace" {
     found = firm.olga.send(Server.trail.page(Query { search: "olga.home@example.com" }))
     expect found.rows.map(it => "{it.actor}: {it.text}")
       == ["Olga: Invited Made Up (olga.home@example.com) as a lawyer"]
+  })
+}
+
+test "a canceled invitation has two entries, whether or not it was resent or assigned"
+    with test_tabs {
+  play(() => {
+    firm = Firm()
+    wait(2h)
+    di = firm.invite("Di")
+    if each(true, false) {
+      _ = firm.invite("Di")
+      firm.assign(di, bid)
+    }
+
+    firm.olga.send(Server.people.withdraw(di.id))
+    (invited, canceled) =
+      ("Invited Di (di@example.com) as a lawyer", "Canceled the invitation of Di (di@example.com)")
+    expect history(firm) == ["Olga: {invited}", "Olga: {canceled}"]
+    expect verbs_in_history(firm, bid) == "Listed"
+    sheet = firm.olga.get("/audit-trail.csv").body
+    expect sheet.contains(",\"Olga\",\"{invited}\"") and sheet.contains(",\"Olga\",\"{canceled}\"")
+
+    tab = firm.olga.open_tab("/trail")
+    tab.type("Search", "di@example.com")
+    wait(2s)
+    expect table_rows(tab) == [canceled, invited].map(it => "{it} | Olga | Mar 1, 2027, 11:00 AM")
+  })
+}
+
+test "a change of role, disabling and enabling are logged, but not a repeat or a refusal" {
+  play(() => {
+    (firm, admin) = (Firm(), signed_in("admin"))
+    for _ in 1..=2 { admin.send(Server.people.set_role(firm.bo.id, :officer)) }
+    for is_disabled in [true, true, false, false] {
+      firm.olga.send(Server.people.set_disabled(firm.ann.id, is_disabled))
+    }
+
+    expect firm.olga.send(Server.people.set_disabled(people.id_of(admin, "admin"), true)) fails e
+      and e.kind is :forbidden
+    for call in [
+      Server.people.set_disabled("nobody", true),
+      Server.people.set_disabled("nobody", false),
+      Server.people.set_role("nobody", :officer),
+      Server.people.withdraw("nobody"),
+    ] {
+      expect admin.send(call) fails e and e.kind is :not_found
+    }
+
+    expect history(firm) == [
+      "Admin: Changed Bo's role from lawyer to conflicts officer",
+      "Olga: Disabled Ann",
+      "Olga: Enabled Ann",
+    ]
+  })
+}
+
+test "inviting again in another role is a change of role, under the first spelling" {
+  play(() => {
+    (firm, admin) = (Firm(), signed_in("admin"))
+    admin.send(Server.people.invite("Di", "di@example.com", :admin))
+    admin.send(Server.people.invite("DI", "di@example.com", :lawyer))
+    start(["ADMIN_EMAIL=second@example.com"])
+    expect history(firm) == [
+      "Admin: Invited Di (di@example.com) as an admin",
+      "Admin: Changed Di's role from admin to lawyer",
+    ]
+  })
+}
+
+test "two officers who disable someone at once make one entry" {
+  play(() => {
+    (firm, admin) = (Firm(), signed_in("admin"))
+    disabling = Server.people.set_disabled(firm.ann.id, true)
+    simulate(only: [], () => {
+      _ = tasks.all(() => firm.olga.send(disabling), () => admin.send(disabling))
+      expect history(firm) is ["Olga: Disabled Ann"] | ["Admin: Disabled Ann"]
+    })
   })
 }

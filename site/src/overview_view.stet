@@ -23,7 +23,7 @@ pub view FirmOverview() {
       <div><dt>"Lawyers"</dt><dd>{firm.lawyers.with_commas()}</dd></div>
       <div><dt>"Unopened assignments"</dt><dd>{firm.unopened.with_commas()}</dd></div>
     </dl>
-    if firm.recent.is_empty() {
+    if not firm.has_matters {
       <FirstSteps/>
     } else {
       <div class="columns overview">

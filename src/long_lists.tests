@@ -1,8 +1,9 @@
 // The screens that show only the first 50 of a list.
 import test_tabs { BrowserTab, css }
 import server/scenarios
-import ./firm { Firm, bid }
+import ./firm { Firm, bid, defense, lease }
 import ./main { play }
+import ./people
 
 with scenarios, test_tabs
 
@@ -24,7 +25,7 @@ test "the picker of opposing matters says how many more match" {
     tab = picker(firm_of_62_matters())
     tab.type("Opposing matter", "Cedar")
     expect tab.count(css("[role=option]")) == 50
-    expect tab.is_visible("10 more match. Keep typing to narrow the list.")
+    expect tab.texts(css("#more-matches")) == ["10 more match. Keep typing to narrow the list."]
     tab.type("Opposing matter", "1004")
     expect tab.texts(css("[role=option] small")) == ["Cedar · No. 1004"]
     expect not tab.screen().contains("more match")
@@ -39,5 +40,51 @@ test "the overview shows the 50 lowest-numbered understaffed matters, and links 
     expect tab.texts(css("#more-short")) == ["12 more matters need lawyers. See all matters"]
     tab.click("See all matters")
     expect tab.address() == "/matters"
+  })
+}
+
+test "at any length, each list shows its first 50 and counts exactly the rest" {
+  set_time_limit(5m)
+  (length, more_matches, more_short) = each(
+    (49, "", ""),
+    (50, "", ""),
+    (51, "1 more matches.", "1 more matter needs lawyers."),
+    (52, "2 more match.", "2 more matters need lawyers."),
+  )
+  play(() => {
+    // Neither list has these first three, nor counts them.
+    firm = Firm()
+    for id in [bid, defense] { firm.assign(firm.ann, id) }
+    firm.oppose(bid, lease)
+    firm.archive(lease)
+    var lines = List<Text>()
+    for _ in 1..=length { lines.push("Cedar · No. {firm.list("Claim", "Cedar")}") }
+
+    overview = firm.olga.open_tab("/")
+    expect overview.texts(css("#attention small")) == lines[..min(length, 50)]
+    expect overview.texts(css("#more-short span")).join("") == more_short
+
+    tab = picker(firm)
+    tab.type("Opposing matter", "Cedar")
+    expect tab.texts(css("[role=option] small")) == lines.reversed()[..min(length, 50)]
+    expect tab.texts(css("#more-matches span")).join("") == more_matches
+  })
+}
+
+test "the overview's other warnings are all shown, however many there are" {
+  set_time_limit(5m)
+  play(() => {
+    firm = Firm()
+    firm.assign(firm.ann, bid)
+    for _ in 1..=51 {
+      id = firm.list("Claim", "Cedar")
+      for lawyer in [copy firm.ann, copy firm.bo] { firm.assign(lawyer, id) }
+      firm.oppose(bid, id)
+    }
+
+    firm.olga.send(Server.people.set_disabled(firm.bo.id, true))
+    warnings = firm.olga.open_tab("/").texts(css("#attention p"))
+    expect warnings.count(it => it.starts_with("Bo no longer practices")) == 51
+    expect warnings.count(it => it.starts_with("Ann is on both")) == 51
   })
 }

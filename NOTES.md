@@ -50,6 +50,8 @@ None.
 - The trail names each matter by its current title, and keeps the old one in the entry for a renaming.
 - An entry about an account names the person, even after their invitation is canceled. An invitation's has the address and role too, a cancellation's the address, and a change of role's both roles, even if it's made by inviting again. None mentions an assignment, or is in a matter's history.
 - A resent link, a refusal or a request that changes nothing adds no entry. Nor does an admin who is added by ADMIN_EMAIL, or a change to an account that an older release made.
+- The picker of opposing matters shows the 50 newest that match, and says how many more do.
+- The overview shows the 50 lowest-numbered understaffed matters. If there are more, it says how many, and links to the list of matters. Its other warnings are always all shown.
 - The overview shows how to get started until the first matter is listed.
 - A matter's history has the entries about that matter, including each conflict that it's a side of. A download always has the whole trail.
 - A lawyer who is disabled, or made an officer, keeps their assignments but can't use them. The overview asks an officer to withdraw them. Canceling an invitation removes its assignments.

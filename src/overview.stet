@@ -9,6 +9,7 @@ import ./ties { Tie }
 import ./trail { Line }
 
 const recent_lines = 6
+const max_short = 50
 
 // A lawyer who is assigned to both sides of a conflict, and has opened neither.
 pub data Straddle { lawyer: Lawyer, one: MatterLabel, other: MatterLabel }
@@ -21,7 +22,8 @@ pub data Overview {
   unopened: Int,
   stranded: List<Tie>,  // These assignments can't be worked on. The blocked come first.
   straddles: List<Straddle>,
-  short: List<ListedMatter>,
+  short: List<ListedMatter>,  // The lowest-numbered. `more_short` counts the rest.
+  more_short: Int,
   recent: List<Line>,
 }
 
@@ -34,6 +36,8 @@ export query get(_: Staff, db: State) -> Overview {
   stranded = seats
     .filter(((lawyer_id, id)) => not roster.can_work(db, lawyer_id, id))
     .filter_map(((lawyer_id, id)) => ties.tie(db, labels.lawyer(db, lawyer_id), id))
+  short = active.map(id => matters.listed(db, id)).filter(it => it.status is :short)
+  shown = min(short.size, max_short)
 
   Overview {
     has_matters: db.matters.size() > 0,
@@ -43,7 +47,8 @@ export query get(_: Staff, db: State) -> Overview {
     unopened: unopened.size,
     stranded: stranded.sorted_by(tie => tie.standing is not :blocked),
     straddles: unopened.flat_map(((lawyer_id, id)) => straddles(db, lawyer_id, id)),
-    short: active.map(id => matters.listed(db, id)).filter(it => it.status is :short),
+    short: short[..shown],
+    more_short: short.size - shown,
     recent: trail.latest(db, recent_lines),
   }
 }

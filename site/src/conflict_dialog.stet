@@ -31,6 +31,7 @@ view MatterPicker(id: Int, on.pick: MatterLabel) {
   live matches = (@candidates else []).filter(
     it => text_search.contains("{it.title} {it.client} {it.id}", @search)
   )
+  live hidden = @matches.size - max_suggestions
 
   <Combobox
     aria-label="Opposing matter"
@@ -46,6 +47,12 @@ view MatterPicker(id: Int, on.pick: MatterLabel) {
       <span class="two-lines">{candidate.title} <small>{wording.reference(candidate)}</small></span>
     }
   </Combobox>
+  if @hidden > 0 {
+    <p id="more-matches" class="muted" role="status">
+      <span>"{@hidden.with_noun("more matches", "more match")}."</span>
+      " Keep typing to narrow the list."
+    </p>
+  }
 }
 
 view ConflictForm(matter: MatterLabel, other: MatterLabel, on.back, on.close) {

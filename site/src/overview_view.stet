@@ -58,6 +58,13 @@ view Attention(firm: Overview) {
       }
       for listed in firm.short key listed.matter.id { <ShortRow listed={listed}/> }
     </ul>
+    if firm.more_short > 0 {
+      <p id="more-short" class="muted">
+        <span>"{firm.more_short.with_noun("more matter needs", "more matters need")} lawyers."</span>
+        " "
+        <a href="/matters">"See all matters"</a>
+      </p>
+    }
   </section>
 }
 

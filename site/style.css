@@ -37,6 +37,7 @@ main, dialog { overflow-wrap: anywhere }
 .list small { white-space: normal }
 .list b, .two-lines b { font-weight: 550 }
 .two-lines small { display: block; color: var(--muted-foreground) }
+[role=listbox] { grid-auto-rows: max-content }
 [role=option] .two-lines { padding-block: .35rem }
 dialog form > p { margin: 0 }
 

@@ -13,7 +13,7 @@ For every change that the server can make, including any that's added later (src
 - Once someone has read a matter, they can't open an opposing one for the first time, or be given one. An assignment that they already had stays listed.
 - Having read a matter is never erased, and no wall ever comes down. A reader's profile stays, and no change gives anyone's profile another name.
 - Lawyers open only their own matters. Only its author writes, edits or deletes a note, and only while its matter is open to them.
-- Only an officer changes matters, conflicts and assignments. Only someone whose profile says that they're a practicing lawyer is assigned, and a profile is never saved saying otherwise than its account.
+- Only an officer changes matters, conflicts and assignments. Each assignment has the officer and the time of the change that saves it, so an older one can't be copied. Only someone whose profile says that they're a practicing lawyer is assigned, and a profile is never saved saying otherwise than its account.
 - A matter is never removed, and an archived one has no team. No row of assignments, readings or conflicts is left without its matter, and none of the first two without its lawyer.
 - The audit trail is only added to, and each new entry is something that its change did, with the right time and person. Each first opening, conflict, retraction and block has an entry. So does a reader's leaving or returning, listing, renaming, archiving or restoring a matter, and adding or removing someone else's profile. For an entry about a role, disabling or enabling, this only says that the account ends up as the entry has it, and a cancellation's address isn't covered.
 
@@ -22,7 +22,7 @@ For the calls that there are today:
 - **Withheld notes** (the same files). In that list, a note has only its author and date exactly when rule 17 of NOTES.md withholds it, and any other is as it was saved. Whatever someone adds or edits after reading another matter is withheld once the two are recorded as opposed, whatever the clock says. That an earlier note is saved with the right time, and so stays readable, is only tested.
 - **Nobody else learns of them** (src/secrecy.stet). What notes exist and what they say make no difference to a refusal to show, add, edit or delete one in a matter that isn't open to the caller, or to any other query but the list of people. That list, the CSV and the other mutations' replies are only tested. The compiler checks that only `access.notes` can look inside a saved note.
 - **The preview** (src/staffing.stet and src/guarantees.stet). It lists just the matters that would newly close. For each, it names every colleague who would remain, once and in the right one of its three lists, and nobody else. If the lawyer is assigned and opens the notes with nothing else in between, that's how things then stand.
-- **Assigning** (src/guarantees.stet). It's accepted exactly when the lawyer can be assigned, and it comes with the digest of the preview as that is now. The digest covers the whole preview. A new mutation that assigned people wouldn't be held to this, and no server can know that the officer looked.
+- **Assigning** (src/guarantees.stet). It's accepted exactly when the lawyer can be assigned, and it comes with the digest of the preview as that is now. The digest covers the whole preview. No other code can assign someone, even if it's added later: the compiler checks that only this call makes an assignment, and that the server never makes up what an officer saw (src/main.stet). No server can know that the officer looked.
 - **No mark** (src/no_mark.stet). Making an unread assignment changes only its own row. While it waits, any other mutation from an up-to-date screen is accepted or refused, and saves and logs the same things, as if it had never been made. Withdrawing it, archiving its matter or canceling its lawyer's invitation removes the row. This is about the firm's tables, and not the accounts or the order of one change's entries. It does show on screens while it waits, so it can put a preview out of date.
 - **Accounts** (src/people.stet and src/main.stet). Inviting, disabling, enabling or giving a role leaves that person's profile in agreement with their account. Canceling an invitation logs that and nothing else, with the name and address. Giving a role, disabling, enabling or inviting again logs exactly how the account's role and its being disabled have changed, and so nothing if they haven't. The compiler checks that no other code makes those calls, or the usual ones for signing up.
 
@@ -38,8 +38,9 @@ The proofs trust Stet's store and sign-in, and SHA-256. They say nothing of timi
 - Every other figure and list, the order of any list, the wording of the audit trail, and everything about the page, including its count of who would remain.
 - That a valid request to open, write, withdraw, record or archive is accepted, and that a note is saved as it was typed. Random histories of assignments, conflicts, notes, archiving, accounts and restarts are compared with a plain model in src/model.tests.
 - That opening, withdrawing, archiving or retracting from an outdated screen is stopped, and what happens with two screens at once, a lost reply or a crash.
+- That a blocked lawyer isn't sent an edit's reply again, and that data from the release before withheld notes opens (src/old_data.tests).
 - That lawyers can't use the officers' queries, and that no reply afterward gives an unread assignment away.
-- Signing in, invitations, and who may change whose account.
+- Signing in, invitations, and who may change whose account. That includes refusing a pending address under another name, and that Stet's own calls change no more of an account than they say.
 
 ## What it can't do
 - Walls follow an account. A second account under the same name is refused, but an officer could invite someone, even themselves, under another address and another spelling, and so read both sides. The trail shows who invited which address.

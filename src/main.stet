@@ -1,6 +1,7 @@
 // Starts the server, which embeds the built page. Its settings are HOST, PORT, HOSTS, DATA,
 // STET_BEHIND_PROXY, ADMIN_EMAIL, ADMIN_PASSWORD and those in mail_settings.stet.
 
+import calls
 import cores
 import settings
 import system
@@ -20,11 +21,18 @@ import ./guarantees
 import ./no_mark
 import ./people
 import ./routes
+import ./rows
 import ./secrecy
+import ./staffing
 import ./state { database }
 
 // Only access.notes can look inside a saved note.
 claim never uses private_rows.read_as except [access.notes]
+
+// Nobody is assigned without a preview. Only staffing.assign makes an assignment, and the receipt
+// that it asks for can only come from the caller.
+claim never uses rows.Assignment.new except [staffing.assign]
+claim never uses calls.Seen.of
 
 // Only these change an account, and each claims that its profile then agrees with it.
 claim never uses password_reset.invite except [people.Invitation.save]

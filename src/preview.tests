@@ -17,9 +17,7 @@ fn example(assigned: [(Text, Int)], opened: [(Text, Int)]) -> State {
     db.conflicts.insert(sides, Conflict { reason: "A suit", officer_id: "olga", at })
   }
 
-  for seat in assigned {
-    db.assignments.insert(seat, Assignment { officer_id: "olga", at })
-  }
+  for seat in assigned { db.assignments.insert(seat, Assignment("olga", at)) }
 
   for seat in opened { db.readings.insert(seat, Reading { at }) }
   db

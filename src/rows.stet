@@ -1,4 +1,5 @@
 // The rows that the server saves. A form shows the message that follows each `where`.
+import server/store
 
 pub type UserName = Text
   where not it.is_blank() and it.char_count() <= 100, "Enter a name of up to 100 characters."
@@ -35,7 +36,12 @@ pub data Conflict { reason: Reason, officer_id: Text, at: Moment }
 // A lawyer's account, and a matter.
 pub type Seat = (Text, MatterId)
 
-pub data Assignment { officer_id: Text, at: Moment }
+// Its fields are readonly so that main.stet can say which code may make one.
+pub type Assignment { pub readonly officer_id: Text, pub readonly at: Moment }
+
+pub Assignment is store.Row
+
+pub fn Assignment.new(officer_id: Str, at: Moment) -> Assignment { Assignment { officer_id, at } }
 
 // The first time that a lawyer opened a matter's notes.
 pub data Reading { at: Moment }

@@ -105,7 +105,7 @@ export mutation assign(_: Staff, edit db: State, edit tx: Tx, seen: Seen<Receipt
     current,
     "This preview has just changed. Look it over, and then assign again.",
   )
-  db.assignments.insert((lawyer_id, id), Assignment { officer_id: tx.user_id, at: tx.now })
+  db.assignments.insert((lawyer_id, id), Assignment(tx.user_id, tx.now))
   if db.has_read(lawyer_id, id) { db.log(tx, :reassigned(lawyer_id, id)) }
 }
 

@@ -182,6 +182,15 @@ pub State is saved_state.Stored {
     kept_only_lawyers = tx.keeps_rule("only a practicing lawyer is assigned", only_lawyers)
     proved require kept_only_lawyers
 
+    // Otherwise an old one could be copied to another lawyer or matter, with no preview.
+    made_afresh = assignments.all_changes(before.assignments, (_, _, assignment) => {
+      assignment is not some(made) or (made.officer_id == tx.user_id and made.at == tx.now)
+    })
+
+    kept_made_afresh =
+      tx.keeps_rule("an assignment is made by the change that saves it", made_afresh)
+    proved require kept_made_afresh
+
     keep_trail_true(before, after, edit tx)
     keep_trail_complete(before, after, edit tx)
 

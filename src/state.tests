@@ -4,7 +4,7 @@
 const matter = Matter { title: "Merger", client: "Acme", lawyers_needed: 1 }
 const archived = Matter { ..matter, is_archived: true }
 const conflict = Conflict { reason: "A suit", officer_id: "olga", at: Moment.epoch() }
-const assignment = Assignment { officer_id: "olga", at: Moment.epoch() }
+const assignment = Assignment("olga", Moment.epoch())
 const reading = Reading { at: Moment.epoch() }
 const entry = Entry { at: Moment.epoch(), actor_id: "olga", event: :listed(1) }
 
@@ -74,7 +74,11 @@ test "only an officer changes matters, conflicts and assignments" {
   ]) == rule
   expect broken_by("bo", role, db => db.conflicts.remove((4, 5)), logs: [:retracted((4, 5))])
     == rule
-  expect broken_by("bo", role, db => db.assignments.put(("bo", 1), assignment)) == rule
+  expect broken_by(
+    "bo",
+    role,
+    db => db.assignments.put(("bo", 1), Assignment("bo", Moment.epoch())),
+  ) == rule
   expect broken_by("bo", role, db => db.assignments.remove(("ann", 1)), logs: [:withdrew("ann", 1)])
     == rule
 }
@@ -108,7 +112,7 @@ test "nobody opens both sides, in two changes or in one" {
 }
 
 test "nobody is given a matter that's closed to them" {
-  anew = Assignment { officer_id: "oscar", at: Moment.epoch() }
+  anew = Assignment("oscar", Moment.epoch())
   expect broken_by("oscar", :officer, db => db.assignments.put(("ann", each(2, 3)), anew))
     == "nobody is given a matter that's closed to them"
 }
@@ -198,6 +202,13 @@ test "a profile agrees with its account" {
 test "only a practicing lawyer is assigned" {
   expect broken_by("olga", :admin, db => db.assignments.put((each("olga", "di"), 6), assignment))
     == "only a practicing lawyer is assigned"
+}
+
+test "an assignment is made by the change that saves it" {
+  copied = each(Assignment("oscar", Moment.epoch()), Assignment("olga", Moment.epoch() - 1h))
+  expect broken_by("olga", :admin, db => db.assignments.put(("bo", 6), assignment)) is none
+  expect broken_by("olga", :admin, db => db.assignments.put(("bo", 6), copied))
+    == "an assignment is made by the change that saves it"
 }
 
 test "a matter is never removed" {

@@ -60,7 +60,9 @@ view Attention(firm: Overview) {
     </ul>
     if firm.more_short > 0 {
       <p id="more-short" class="muted">
-        <span>"{firm.more_short.with_noun("more matter needs", "more matters need")} lawyers."</span>
+        <span>
+          "{firm.more_short.with_noun("more matter needs", "more matters need")} lawyers."
+        </span>
         " "
         <a href="/matters">"See all matters"</a>
       </p>

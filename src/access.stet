@@ -82,25 +82,37 @@ pub fn notes(db: State, caller: Caller, id: MatterId) -> List<(NoteKey, Shown)> 
 
 fn unsealed(db: State, id: MatterId) -> List<(NoteKey, Shown)> {
   reader = private_rows.read_as("{id}")
-  db.notes.all().under(id).reversed().to_list().map(((key, stored)) => {
+  saved = db.notes.all().under(id).reversed().to_list()
+  authors = Set.of(saved.map(((key, _)) => copy key.2)).into_list()
+  crossings = Map.of(authors, author_id => (copy author_id, first_crossing(db, author_id, id)))
+  saved.map(((key, stored)) => {
     note = stored.read(reader) else panic("a note is kept under the matter that owns it")
-    (
-      key,
-      if is_withheld(db, key, note) { Shown.withheld(note.at) } else { Shown.readable(copy note) },
-    )
+    is_late = crossings[key.2] is some(opened_at) and was_saved_since(note, opened_at)
+    (key, if is_late { Shown.withheld(note.at) } else { Shown.readable(copy note) })
   })
 }
 
-// Whether a note could hold what its author learned on the other side.
-fn is_withheld(db: State, key: NoteKey, note: Note) -> Bool {
-  claim result == must_be_withheld(db, key, note)
+// When a lawyer first opened a matter that opposes this one.
+fn first_crossing(db: State, lawyer_id: Text, id: MatterId) -> Moment? {
+  claim every other: MatterId {
+    if db.opposes(id, other) and db.readings.row((lawyer_id, other)) is some(reading) {
+      result is some(first) and first <= reading.at
+    }
+  }
 
-  (id, _, author_id) = key
-  is_undated_edit = note.is_edited and note.saved_at is none
-  db.opponents(id).any(other => {
-    db.readings.get((author_id, other)) is some(reading)
-      and (is_undated_edit or reading.at <= (note.saved_at else note.at))
-  })
+  claim if result is some(first) {
+    any other: MatterId {
+      db.opposes(id, other) and db.readings.row((lawyer_id, other))?.at == first
+    }
+  }
+
+  db.opponents(id).filter_map(other => db.readings.get((lawyer_id, other))?.at).min()
+}
+
+// An edit that an older release saved has no date, so it may have been made at any time.
+fn was_saved_since(note: Note, since: Moment) -> Bool {
+  saved_at = note.saved_at else return note.is_edited or note.at >= since
+  saved_at >= since
 }
 
 // Rule 17 in NOTES.md. This reads the tables itself, so that a mistake in walls.stet wouldn't

@@ -68,6 +68,12 @@ test "the team can't tell what a withheld note says" with scenarios {
   })
 }
 
+fn is_withheld(db: State, key: NoteKey, note: Note) -> Bool {
+  var with_note = copy db
+  with_note.notes.put(key, sealed(key.0, note))
+  unsealed(with_note, key.0)[0].1 is :withheld(_)
+}
+
 test "a note is withheld from the very moment of the opening, or if its edit has no date" {
   var db = State {}
   opened = Moment.epoch() + 1h

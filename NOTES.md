@@ -34,7 +34,7 @@ None.
 - A conflict can only be taken back while nobody has read either side, and there are no client waivers. So one that's recorded by mistake against a matter that has been read is permanent at once, as its dialog warns.
 - An assignment only enters the audit trail when its notes are opened.
 - A conflict is between two matters, and doesn't spread. If A opposes B and B opposes C, a lawyer may read both A and C. Two matters of one client each need their own conflicts.
-- A withheld note is kept, and nobody can edit or delete it. The team sees its author and the date that it was written, and not whether it was edited. The conflict dialog warns of this whenever it would block someone, whether or not they wrote anything.
+- A withheld note is kept, and nobody can edit or delete it. The team sees its author and the date that it was written, and not whether it was edited. The conflict dialog warns about withheld notes whenever it would block someone, whether or not they wrote anything.
 - A note that an older release saved as edited counts as edited after every opening. If the server's clock is set back, a note still counts as written after all that its author had opened. Saving a note unchanged isn't an edit.
 - A blocked lawyer who repeats a request that was saved before their block, or before the server last started, is told only that it's done.
 - Opening counts as reading, even if there are no notes yet.

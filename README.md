@@ -15,14 +15,14 @@ For every change that the server can make, including any that's added later (src
 - Lawyers open only their own matters. Only its author writes, edits or deletes a note, and only while its matter is open to them.
 - Only an officer changes matters, conflicts and assignments. Each assignment has the officer and the time of the change that saves it, so an older one can't be copied. Only someone whose profile says that they're a practicing lawyer is assigned, and a profile is never saved saying otherwise than its account.
 - A matter is never removed, and an archived one has no team. No row of assignments, readings or conflicts is left without its matter, and none of the first two without its lawyer.
-- The audit trail is only added to, and each new entry is something that its change did, with the right time and person. Each first opening, conflict, retraction and block has an entry. So does a reader's leaving or returning, listing, renaming, archiving or restoring a matter, and adding or removing someone else's profile. For an entry about a role, disabling or enabling, this only says that the account ends up as the entry has it, and a cancellation's address isn't covered.
+- The audit trail is only added to, and each new entry is something that its change did, with the right time and person. Each first opening, conflict, retraction and block has an entry. So does a reader's leaving or returning, and listing, renaming, archiving or restoring a matter, and each invitation or cancellation that adds or removes a profile. These rules can't see an account as it was. So of a change of role, disabling or enabling, they only say that the account ends up as its entry has it, and they don't cover a cancellation's address. Accounts, below, has the rest.
 
 For the calls that there are today:
 - **Who gets notes** (src/notes.stet and src/guarantees.stet). A request is granted exactly when it comes from a lawyer who is assigned, is recorded as having opened them, and has read no opposing matter. They get all of that matter's notes, and no others. A newly recorded conflict shuts someone who has read both sides out of both.
 - **Withheld notes** (the same files). In that list, a note has only its author and date exactly when rule 17 of NOTES.md withholds it, and any other is as it was saved. Whatever someone adds or edits after reading another matter is withheld once the two are recorded as opposed, whatever the clock says. That an earlier note is saved with the right time, and so stays readable, is only tested.
 - **Nobody else learns of them** (src/secrecy.stet). What notes exist and what they say make no difference to a refusal to show, add, edit or delete one in a matter that isn't open to the caller, or to any other query but the list of people. That list, the CSV and the other mutations' replies are only tested. The compiler checks that only `access.notes` can look inside a saved note.
 - **The preview** (src/staffing.stet and src/guarantees.stet). It lists just the matters that would newly close. For each, it names every colleague who would remain, once and in the right one of its three lists, and nobody else. If the lawyer is assigned and opens the notes with nothing else in between, that's how things then stand.
-- **Assigning** (src/guarantees.stet). It's accepted exactly when the lawyer can be assigned, and it comes with the digest of the preview as that is now. The digest covers the whole preview. No other code can assign someone, even if it's added later: the compiler checks that only this call makes an assignment, and that the server never makes up what an officer saw (src/main.stet). No server can know that the officer looked.
+- **Assigning** (src/guarantees.stet). It's accepted exactly when the lawyer can be assigned, and it comes with the digest of the preview as that is now. The digest covers the whole preview. Code that's added later is held to this too, since the compiler checks that only this call builds an assignment, and that the server never builds the `Seen` that it takes (src/main.stet). That doesn't cover code that decodes either from bytes of its own. No server can know that the officer looked.
 - **No mark** (src/no_mark.stet). Making an unread assignment changes only its own row. While it waits, any other mutation from an up-to-date screen is accepted or refused, and saves and logs the same things, as if it had never been made. Withdrawing it, archiving its matter or canceling its lawyer's invitation removes the row. This is about the firm's tables, and not the accounts or the order of one change's entries. It does show on screens while it waits, so it can put a preview out of date.
 - **Accounts** (src/people.stet and src/main.stet). Inviting, disabling, enabling or giving a role leaves that person's profile in agreement with their account. Canceling an invitation logs that and nothing else, with the name and address. Giving a role, disabling, enabling or inviting again logs exactly how the account's role and its being disabled have changed, and so nothing if they haven't. The compiler checks that no other code makes those calls, or the usual ones for signing up.
 

@@ -1,9 +1,10 @@
 // The screens that show only the first 50 of a list.
-import test_tabs { BrowserTab, css }
+import test_tabs { css }
 import server/scenarios
 import ./firm { Firm, bid, defense, lease }
 import ./main { play }
 import ./people
+import ./searching { picker }
 
 with scenarios, test_tabs
 
@@ -12,12 +13,6 @@ fn firm_of_62_matters() -> Firm {
   firm = Firm()
   for _ in 1..=59 { _ = firm.list("Claim", "Cedar") }
   firm
-}
-
-fn picker(firm: Firm) -> BrowserTab {
-  tab = firm.olga.open_tab("/matters/{bid}")
-  tab.click("Record a conflict")
-  tab
 }
 
 test "the picker of opposing matters says how many more match" {

@@ -1,8 +1,10 @@
 // A search is never unsaved work, so nothing that becomes of one may bring a warning.
-import test_tabs { BrowserTab, css }
+import test_tabs { BrowserTab, browser_only, css }
 import server/scenarios
-import ./firm { Firm, bid }
+import ./account { signed_in }
+import ./firm { Firm, bid, defense }
 import ./main { play }
+import ./people { id_of }
 
 with scenarios, test_tabs
 
@@ -41,5 +43,108 @@ test "an officer who searches, clicks and records is told only that the conflict
     tab.click("Walls")
     expect tab.texts(css(".wall-side > p a")) == ["Takeover bid", "Bid defense"]
     expect tab.has_text(css(".wall"), "Same takeover") and warnings(tab) == []
+  })
+}
+
+// Each search on the page, with words that find just one result.
+table Search | path: Str              | field: Str         | words: Str | result: Str {
+  picker     | "/matters/1001"        | "Opposing matter"  | "Cedar"    | "[role=option]"
+  matters    | "/matters"             | "Search"           | "Cedar"    | "tbody a"
+  walls      | "/walls"               | "Search the walls" | "Birch"    | ".wall-side:last-child a"
+  lawyers    | "/matters/1001/assign" | "Find a lawyer"    | "Ann"      | "tbody a"
+  people     | "/people"              | "Search"           | "Ann"      | "tbody a"
+  trail      | "/trail"               | "Search"           | "lease"    | "tbody td:first-child"
+}
+
+fn Search.begin(self, firm: Firm) -> BrowserTab {
+  tab = firm.olga.open_tab("/account")
+  tab.visit(@path)
+  if self is :picker { tab.click("Record a conflict") }
+  tab.type(@field, @words)
+  scenarios.wait(1s)
+  expect tab.count(css(@result)) == 1
+  tab
+}
+
+type Ending = click | enter | escape | back | reload | demotion
+
+test "however any search ends, nobody is warned about its text" {
+  set_time_limit(5m)
+  ending = each(Ending.all)
+  play(() => {
+    firm = Firm()
+    firm.oppose(bid, defense)
+    (admin, olga_id) = (signed_in("admin"), id_of(firm.olga, "olga"))
+    for search in Search.all {
+      admin.send(Server.people.set_role(olga_id, :officer))
+      tab = search.begin(firm)
+      match ending {
+        :click => tab.click(css(search.result))
+        :enter => tab.press("enter")
+        :escape => tab.press("escape")
+        :back => {
+          tab.back()
+          tab.forward()
+        }
+        :reload => tab.reload()
+        :demotion => admin.send(Server.people.set_role(olga_id, :lawyer))
+      }
+
+      scenarios.wait(5s)
+      expect (search, warnings(tab)) == (search, [])
+      tab.close()
+    }
+  })
+}
+
+test "when a session ends during a search, the only notice is to sign in" {
+  play(() => {
+    firm = Firm()
+    tab = Search.picker.begin(firm)
+    signed_in("admin").send(Server.people.set_disabled(id_of(firm.olga, "olga"), true))
+    scenarios.wait(5s)
+    expect warnings(tab) == ["Please sign in. Dismiss"]
+  })
+}
+
+type Typing = nothing | typed | pasted | corrected
+type Choosing = click | enter | arrows
+
+test "however an officer searches and chooses, they go straight to the reason, unwarned" {
+  set_time_limit(5m)
+  (typing, choosing) = (each(Typing.all), each(Choosing.all))
+  play(() => {
+    tab = picker(Firm())
+    match typing {
+      :nothing => {}
+      :typed => tab.type("Opposing matter", "Cedar")
+      :pasted => tab.paste("Opposing matter", "Dock lease")
+      :corrected => {
+        tab.type("Opposing matter", "1009")
+        expect tab.is_visible("No matches")
+        tab.press("backspace")
+      }
+    }
+
+    match choosing {
+      :click => tab.click(option("Dock lease"))
+      :enter => tab.press("enter")
+      :arrows => for key in ["down", "up", "enter"] { tab.press(key) }
+    }
+
+    expect proposed_conflict(tab) == "Takeover bid (Acme) opposes Dock lease (Cedar)."
+    expect tab.is_focused("Reason, which only officers see") and warnings(tab) == []
+  })
+}
+
+test "a tap chooses a matter as a click does" {
+  browser_only()
+  set_time_limit(2m)
+  play(() => {
+    tab = picker(Firm())
+    tab.type("Opposing matter", "Birch")
+    tab.tap(option("Bid defense"))
+    expect proposed_conflict(tab) == "Takeover bid (Acme) opposes Bid defense (Birch)."
+    expect warnings(tab) == []
   })
 }

@@ -2,11 +2,12 @@
 // tab answers no. It isn't asked at a reload, as a browser is, so this leaves by Back.
 import test_tabs { BrowserTab, css }
 import server/scenarios
-import ./account { sign_in_by_form }
+import ./account { sign_in_by_form, signed_in }
 import ./firm { Firm, bid }
 import ./main { play }
 import ./notes
-import ./people
+import ./people { id_of }
+import ./searching { option, warnings }
 
 table Form  | field: Str                        | button: Str {
   new_note  | "New note"                        | "Add note"
@@ -91,5 +92,46 @@ test "unsaved typing doesn't keep notes on a screen that has lost them" with sce
     }
 
     expect not tab.screen().contains("Settle")
+  })
+}
+
+fn lost(text: Str) -> Text {
+  "This page has changed, and your text may not have been saved. You had typed: “{text}” Dismiss"
+}
+
+test "after a search, leaving an unrecorded reason is still asked about" with scenarios, test_tabs {
+  play(() => {
+    tab = Firm().olga.open_tab("/matters")
+    tab.click("Takeover bid")
+    tab.click("Record a conflict")
+    tab.type("Opposing matter", "Birch")
+    tab.click(option("Bid defense"))
+    tab.type(Form.reason.field, "Same takeover")
+    tab.back()
+    expect tab.browser_messages() == ["Leave without saving what you've typed?"]
+    expect tab.value(Form.reason.field) == "Same takeover"
+  })
+}
+
+test "an officer who loses a reason along with their role is told so" with scenarios, test_tabs {
+  play(() => {
+    tab = Form.reason.open()
+    tab.type(Form.reason.field, "Same takeover")
+    admin = signed_in("admin")
+    admin.send(Server.people.set_role(id_of(admin, "olga"), :lawyer))
+    scenarios.wait(2s)
+    expect warnings(tab) == [lost("Same takeover")]
+  })
+}
+
+test "a lawyer who is withdrawn while writing a note is told so" with scenarios, test_tabs {
+  play(() => {
+    firm = Firm()
+    firm.put_to_work(firm.ann, bid)
+    tab = firm.ann.client.open_tab("/desk/{bid}")
+    tab.type("New note", "Half a thought")
+    firm.withdraw(firm.ann, bid)
+    scenarios.wait(2s)
+    expect tab.count(css(".notebook")) == 0 and warnings(tab) == [lost("Half a thought")]
   })
 }

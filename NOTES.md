@@ -27,6 +27,8 @@ None.
 15. Nobody's name ever changes, and someone who has read a matter keeps their profile.
 16. Nobody is given a name that someone else has.
 17. Nobody is sent the text of a withheld note. A note is *withheld* if it was written or last edited at or after its author first opened a matter that's recorded as opposing the note's matter.
+18. Searching for a matter and choosing it never brings a warning about unsaved text.
+19. Someone whose unsaved note or reason is about to be lost, as they leave the page or by someone else's change, is warned.
 
 ## Other rules that a user would notice
 - Someone who has read both sides is blocked from those two matters, for good. Their other work goes on.
@@ -58,5 +60,6 @@ None.
 - Inviting a pending address under another name is refused, until that invitation has been canceled. Under a name that counts as the same, it sends a new link and keeps the first spelling.
 - A person's name is set by their invitation. An admin who is added by ADMIN_EMAIL is called Admin, Admin 2 and so on.
 - Two names are the same if they have the same letters, accents and digits, whatever their case, spaces and punctuation.
-- Nothing that's typed is stored on the device. So the page asks before someone leaves an unsaved form, and a crash of the browser loses it.
+- Nothing that's typed is stored on the device. So the page asks before someone leaves an unsaved form, and a crash of the browser loses it. Closing a form by its Cancel or Back button, or its dialog by Escape, throws the typing away without asking.
+- No search counts as unsaved typing, however it ends.
 - Lawyers are offered for a matter in order of how few matters it would close to them, and then of how few they're on.

@@ -36,6 +36,7 @@ The proofs trust Stet's store and sign-in, and SHA-256. They say nothing of timi
 
 ## What's only tested
 - Every other figure and list, the order of any list, the wording of the audit trail, and everything about the page, including its count of who would remain.
+- That no search brings a warning about unsaved text, and that an unsaved note or reason does (src/searching.tests and src/typing.tests). Both files list their fields by hand.
 - That a valid request to open, write, withdraw, record or archive is accepted, and that a note is saved as it was typed. Random histories of assignments, conflicts, notes, archiving, accounts and restarts are compared with a plain model in src/model.tests.
 - That opening, withdrawing, archiving or retracting from an outdated screen is stopped, and what happens with two screens at once, a lost reply or a crash.
 - That a blocked lawyer isn't sent an edit's reply again, and that data from the release before withheld notes opens (src/old_data.tests).
@@ -52,7 +53,7 @@ The proofs trust Stet's store and sign-in, and SHA-256. They say nothing of timi
 ## Reading the code
 Start with rows, state, walls and access.stet in src/. Most other files there export what the screens in site/src/ call. guarantees, secrecy and no_mark.stet hold only proofs.
 
-The page uses Stet's look, data tables, dialogs, toasts, menus, tooltips, combobox, avatars and icons. It has no tabs or panes, since a team and its conflicts are best seen together, and the preview needs no resizing. It has no MultiSelect, since each assignment changes the next one's preview, and no shortcuts, since its main actions are permanent and should be deliberate.
+The page uses Stet's look, data tables, dialogs, toasts, menus, tooltips, combobox, avatars and icons. The picker of opposing matters has the combobox's list and keys under a search field of its own, since Stet takes what's typed in a `Combobox` for unsaved text. The page has no tabs or panes, since a team and its conflicts are best seen together, and the preview needs no resizing. It has no MultiSelect, since each assignment changes the next one's preview, and no shortcuts, since its main actions are permanent and should be deliberate.
 
 ## Putting it online
 Stet's pages are experimental.

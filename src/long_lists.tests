@@ -4,7 +4,7 @@ import server/scenarios
 import ./firm { Firm, bid, defense, lease }
 import ./main { play }
 import ./people
-import ./searching { picker }
+import ./searching { option, picker, proposed_conflict, warnings }
 
 with scenarios, test_tabs
 
@@ -24,6 +24,24 @@ test "the picker of opposing matters says how many more match" {
     tab.type("Opposing matter", "1004")
     expect tab.texts(css("[role=option] small")) == ["Cedar · No. 1004"]
     expect not tab.screen().contains("more match")
+  })
+}
+
+test "the last of the picker's 50 can be chosen" {
+  play(() => {
+    tab = picker(firm_of_62_matters())
+    tab.type("Opposing matter", "Cedar")
+    shown = tab.texts(css("[role=option] small"))
+    expect shown.size == 50 and shown[0] == "Cedar · No. 1062" and shown[49] == "Cedar · No. 1013"
+    expect tab.texts(css("#more-matches span")) == ["10 more match."]
+    tab.click(option("No. 1013"))
+    expect proposed_conflict(tab) == "Takeover bid (Acme) opposes Claim (Cedar)."
+    expect warnings(tab) == []
+
+    // The 59 claims have one title, so only the wall shows which was chosen.
+    tab.type("Reason, which only officers see", "Same dock")
+    tab.click("Record conflict")
+    expect tab.texts(css(".wall-side > p small")) == ["Acme · No. 1001", "Cedar · No. 1013"]
   })
 }
 

@@ -5,6 +5,7 @@ import ./account { signed_in }
 import ./firm { Firm, bid, defense }
 import ./main { play }
 import ./people { id_of }
+import ./conflicts
 
 with scenarios, test_tabs
 
@@ -43,6 +44,52 @@ test "an officer who searches, clicks and records is told only that the conflict
     tab.click("Walls")
     expect tab.texts(css(".wall-side > p a")) == ["Takeover bid", "Bid defense"]
     expect tab.has_text(css(".wall"), "Same takeover") and warnings(tab) == []
+  })
+}
+
+test "an officer goes back, and searches for another matter" {
+  play(() => {
+    tab = picker(Firm())
+    tab.type("Opposing matter", "Birch")
+    tab.click(option("Bid defense"))
+    expect warnings(tab) == []
+    tab.click("Back")
+    expect tab.value("Opposing matter") == "" and warnings(tab) == []
+    tab.type("Opposing matter", "1003")
+    expect warnings(tab) == []
+    tab.click(option("Dock lease"))
+    expect proposed_conflict(tab) == "Takeover bid (Acme) opposes Dock lease (Cedar)."
+    expect warnings(tab) == []
+  })
+}
+
+test "the picker works by the keyboard alone, and tells a screen reader which matter is next" {
+  play(() => {
+    tab = picker(Firm())
+    active = css("[role=option][aria-selected=true]")
+    expect tab.is_focused("Opposing matter")
+    tab.press("down")
+    expect tab.has_text(active, "Bid defense")
+    expect tab.attribute("Opposing matter", "aria-activedescendant") == tab.attribute(active, "id")
+
+    // Both matters have an "e", and typing starts again from the newest.
+    tab.press("e")
+    expect tab.count(css("[role=option]")) == 2 and tab.has_text(active, "Dock lease")
+    tab.type("Opposing matter", "Birch")
+    tab.press("enter")
+    expect proposed_conflict(tab) == "Takeover bid (Acme) opposes Bid defense (Birch)."
+    expect warnings(tab) == []
+  })
+}
+
+test "Cancel or one Escape closes the picker after a search, and records nothing" {
+  play(() => {
+    firm = Firm()
+    tab = picker(firm)
+    tab.type("Opposing matter", "Birch")
+    if each(false, true) { tab.click("Cancel") } else { tab.press("escape") }
+    expect tab.count(css("dialog")) == 0 and warnings(tab) == []
+    expect firm.olga.send(Server.conflicts.list()).is_empty()
   })
 }
 

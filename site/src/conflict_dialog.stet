@@ -1,6 +1,6 @@
 // The dialog in which an officer records that another matter opposes this one.
 import text_search
-import widgets/combobox { Combobox }
+import widgets/combobox { Listbox }
 import widgets/dialog { Dialog }
 import widgets/toasts
 import ../../src/conflicts { Impact }
@@ -19,34 +19,49 @@ pub view ConflictDialog(matter: MatterLabel, on.close) {
       <ConflictForm matter={matter} other={other} on.back={@other = none} on.close={on.close()}/>
     } else {
       <p>"Which matter opposes “{matter.title}”?"</p>
-      <MatterPicker id={matter.id} on.pick={@other = value}/>
+      <MatterPicker id={matter.id} on.pick={@other = value} on.close={on.close()}/>
       <div class="row"><button class="end" on.click={on.close()}>"Cancel"</button></div>
     }
   </Dialog>
 }
 
-view MatterPicker(id: Int, on.pick: MatterLabel) {
+view MatterPicker(id: Int, on.pick: MatterLabel, on.close) {
   var search = ""
   live candidates = Server.conflicts.candidates(id)
   live matches = (@candidates else []).filter(
     it => text_search.contains("{it.title} {it.client} {it.id}", @search)
   )
   live hidden = @matches.size - max_suggestions
+  live list = combobox.choices(
+    @matches[..min(@matches.size, max_suggestions)],
+    mode: :always_open,
+    on.pick: on.pick(value),
+  )
 
-  <Combobox
+  // Stet warns of lost typing when a field goes, unless its type is "search". Combobox can't be
+  // given that type, so this field takes its place.
+  <input
+    type="search"
+    role="combobox"
     aria-label="Opposing matter"
     placeholder="Search by title, client or number"
+    autocomplete="off"
     autofocus
-    mode={:always_open}
-    text={@search}
-    options={@matches[..min(@matches.size, max_suggestions)]}
-    on.input={@search = value}
-    on.pick={on.pick(value)}
-  >
+    aria-autocomplete="list"
+    aria-expanded={@list.is_showing}
+    aria-controls={@list.id}
+    aria-activedescendant={@list.active_id}
+    value={edit @search}
+    on.input={@list.start_over()}
+    on.keydown={_ = @list.press(event)}
+    // The browser would only clear the search.
+    on.keydown.escape={on.close()}
+  />
+  <Listbox list={@list} no_options={if @search.is_empty() { "" } else { "No matches" }}>
     view row(candidate) {
       <span class="two-lines">{candidate.title} <small>{wording.reference(candidate)}</small></span>
     }
-  </Combobox>
+  </Listbox>
   if @hidden > 0 {
     <p id="more-matches" class="muted" role="status">
       <span>"{@hidden.with_noun("more matches", "more match")}."</span>

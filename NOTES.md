@@ -5,39 +5,53 @@ None.
 
 ## Who may do what
 - **A visitor** can only sign in. Nobody joins without an invitation.
-- **A lawyer** sees the matters that they're assigned to or have read, and the number, title and client of those that oppose them. They open the notes of their own matters, add notes, and edit or delete the ones that they wrote.
-- **A conflicts officer** lists, edits and archives matters, records conflicts, assigns and withdraws lawyers, and sees who has read what. They invite and disable lawyers, with nobody else's approval. They work on both sides of every conflict, so they can't be assigned or read notes.
+- **A lawyer** sees the matters that they're assigned to or know, and the number, title and client of those that oppose them. They open the notes of their own matters, add notes, and edit or delete the ones that they wrote. They acknowledge their own outside knowledge.
+- **A conflicts officer** lists, edits and archives matters, records conflicts and outside knowledge, assigns and withdraws lawyers, and sees who knows what. They invite and disable lawyers, with nobody else's approval. They work on both sides of every conflict, so they can't be assigned or read notes.
 - **An admin** is a conflicts officer who also gives out roles.
 
 ## Rules that must always hold
+Someone *knows* a matter if they've opened its notes, or an officer has recorded their *outside knowledge* of it. Every matter that opposes one that they know is *closed* to them.
+
 1. Nobody opens both sides of a recorded conflict, even from two screens at once.
 2. Nobody sees or writes a matter's notes until the app has recorded that they opened them.
 3. Only a lawyer who is assigned to a matter sees or writes its notes.
 4. Having read a matter is never erased, whether the reader leaves the matter, changes role or leaves the firm.
 5. A matter that's closed to someone stays closed to them.
 6. An assignment that ends unread leaves no mark, whether it's withdrawn, its matter is archived or its lawyer's invitation is canceled.
-7. Someone who has read both sides of a newly recorded conflict can see neither side's notes from then on.
+7. Someone who knows both sides of a recorded conflict can see neither side's notes, whichever fact came last.
 8. Nobody is given a matter that's closed to them.
 9. Nobody is assigned until the officer has been shown what that would close, and who would remain, as things stand at that moment.
-10. Only an officer changes matters, conflicts and assignments.
+10. Only an officer changes matters, conflicts and assignments, or records outside knowledge.
 11. Nothing in the audit trail is ever changed or removed.
-12. Each first opening, conflict, retraction and block is in the audit trail. So is each invitation, canceled invitation, change of role, disabling and enabling. Nothing is there that didn't happen.
+12. Each first opening, conflict, retraction, record of outside knowledge, acknowledgment and block is in the audit trail. So is each invitation, canceled invitation, change of role, disabling and enabling. Nothing is there that didn't happen.
 13. A matter is never removed, and an archived matter has no team.
 14. Only a lawyer whose account is enabled is given a matter.
-15. Nobody's name ever changes, and someone who has read a matter keeps their profile.
+15. Nobody's name ever changes, and someone who knows a matter keeps their profile.
 16. Nobody is given a name that someone else has.
-17. Nobody is sent the text of a withheld note. A note is *withheld* if it was written or last edited at or after its author first opened a matter that's recorded as opposing the note's matter.
+17. Nobody is sent the text of a withheld note. A note is *withheld* if it was written or last edited at or after its author first opened a matter that's recorded as opposing the note's matter, or at or after the start of their outside knowledge of one.
 18. Searching for a matter and choosing it never brings a warning about unsaved text.
 19. Someone whose unsaved note or reason is about to be lost, as they leave the page or by someone else's change, is warned.
+20. Once outside knowledge is recorded, that person never gets an opposing matter or its notes, even from a screen that was already open.
+21. Nothing erases or alters a record of outside knowledge, or an acknowledgment.
+22. Outside knowledge never lets anyone see or write a note, and no screen calls it opening or reading.
+23. Only officers see a record's reason, day and officer.
+24. Only the person themselves acknowledges their outside knowledge, once for each matter. No wall waits for that.
 
 ## Other rules that a user would notice
-- Someone who has read both sides is blocked from those two matters, for good. Their other work goes on.
-- Only reading closes the other side. A lawyer can be assigned to both sides while they've read neither. The officer is warned, and the first side that the lawyer opens closes the other.
-- A conflict can only be taken back while nobody has read either side, and there are no client waivers. So one that's recorded by mistake against a matter that has been read is permanent at once, as its dialog warns.
-- An assignment only enters the audit trail when its notes are opened.
+- Someone who knows both sides is blocked from those two matters, for good. Their other work goes on. The trail has one block for each such conflict, from when they first know both of its sides.
+- An assignment alone closes nothing. A lawyer can be assigned to both sides while they know neither. The officer is warned, and the first side that the lawyer opens closes the other.
+- A conflict can only be taken back while nobody knows either side, and there are no client waivers. So one that's recorded by mistake against a matter that someone knows is permanent at once, as its dialog warns.
+- Outside knowledge can be recorded for any person and any matter, including an officer, the invited, the disabled and the archived. It has a day, and a reason of 1 to 300 characters.
+- That day counts from its start in the time zone of the officer's device, and can't be in the future there. Every screen shows the day as it was entered.
+- Another record for the same person and matter is refused unless it starts earlier, as the same day does in a zone further east. Both stay, and the earliest counts.
+- Before recording it, an officer sees what would close, who would remain, which assignments would stop and whether it blocks the person. They're warned about withheld notes whenever the person would know both sides, even if they're blocked already.
+- The invitation of someone with outside knowledge can't be canceled. They can be disabled instead.
+- A lawyer's first screen asks them to acknowledge each matter that they know from outside, until they have. A record that starts earlier doesn't ask again. An officer isn't asked unless they become a lawyer.
+- The overview lists the acknowledgments that are awaited from enabled lawyers, including the invited, in the order that each one's first record was made.
+- An assignment only enters the audit trail when its notes are opened, even if its lawyer knows the matter from outside.
 - A conflict is between two matters, and doesn't spread. If A opposes B and B opposes C, a lawyer may read both A and C. Two matters of one client each need their own conflicts.
 - A withheld note is kept, and nobody can edit or delete it. The team sees its author and the date that it was written, and not whether it was edited. The conflict dialog warns about withheld notes whenever it would block someone, whether or not they wrote anything.
-- A note that an older release saved as edited counts as edited after every opening. If the server's clock is set back, a note still counts as written after all that its author had opened. Saving a note unchanged isn't an edit.
+- A note that an older release saved as edited counts as edited after every opening, and after the start of any outside knowledge. If the server's clock is set back, a note still counts as written after all that its author was recorded as knowing, and an edit never makes it count as older. Saving a note unchanged isn't an edit.
 - A blocked lawyer who repeats a request that was saved before their block, or before the server last started, is told only that it's done.
 - Opening counts as reading, even if there are no notes yet.
 - A lawyer is *available* for a matter if it isn't closed to them and their account is enabled. Someone who has been invited, and hasn't signed in yet, counts.
@@ -47,12 +61,12 @@ None.
 - A lawyer is told what opening a matter would close to them, and is stopped once if that has changed since. Someone who returns to a matter that they've read isn't asked again.
 - An assignment that closes to its lawyer stays listed until an officer withdraws it. It gives no access, and doesn't count toward the team.
 - Matters are numbered from 1001, and are never deleted. Archiving one withdraws its team and keeps its notes and its walls. Restoring it doesn't bring the team back. Doing either a second time does nothing.
-- Recording a conflict is never held up by an outdated screen. The officer is told afterward whom it blocked.
+- Recording a conflict or outside knowledge is never held up by an outdated screen. The officer is told afterward whom it blocked.
 - The audit trail records the first time that each lawyer opens a matter, and not later visits. It holds nothing of what the notes say.
 - The trail names each matter by its current title, and keeps the old one in the entry for a renaming.
 - An entry about an account names the person, even after their invitation is canceled. An invitation's has the address and role too, a cancellation's the address, and a change of role's both roles, even if it's made by inviting again. None mentions an assignment, or is in a matter's history.
 - A resent link, a refusal or a request that changes nothing adds no entry. Nor does an admin who is added by ADMIN_EMAIL, or a change to an account that an older release made.
-- The picker of opposing matters shows the 50 newest that match, and says how many more do.
+- A picker shows the 50 newest matters that match, or the first 50 people by name, and says how many more do.
 - The overview shows the 50 lowest-numbered understaffed matters. If there are more, it says how many, and links to the list of matters. Its other warnings are always all shown.
 - The overview shows how to get started until the first matter is listed.
 - A matter's history has the entries about that matter, including each conflict that it's a side of. A download always has the whole trail.

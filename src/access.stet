@@ -41,6 +41,7 @@ pub fn check_may_open(db: State, caller: Caller, id: MatterId) {
 table refusal(standing: Standing) -> Str? {
   :assigned or :working => none
   :free                 => not_yours
+  :outside => "You aren't assigned to this matter."
   :left                 => "You're no longer on this matter."
   :walled               => "This matter is closed to you, because you've opened the other side."
   :blocked              => "You've read both sides of a conflict, so you're blocked from this matter."

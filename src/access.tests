@@ -106,7 +106,7 @@ const only_for_admins = """
   """
 
 const only_for_officers: List<Text> = [
-  "/_calls/archive/*", "/_calls/conflicts/*", "/_calls/matters/*", "/_calls/overview/*",
+  "/_calls/archive/*", "/_calls/conflicts/*", "/_calls/matters/*", "/_calls/outside/*", "/_calls/overview/*",
   "/_calls/people/*", "/_calls/staffing/*", "/_calls/ties/*", "/_calls/trail/*", "/audit-trail.csv",
 ]
 

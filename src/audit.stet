@@ -29,7 +29,7 @@ inline fn keep_trail_true(before: State, after: State, edit tx: saved_state.Tx) 
 
 // Everything that happens is in the trail, apart from an assignment that's still unread.
 inline fn keep_trail_complete(before: State, after: State, edit tx: saved_state.Tx) {
-  State { profiles, matters, conflicts, assignments, readings, .. } = after
+  State { profiles, matters, conflicts, assignments, readings, outside, .. } = after
   logged = after.events_since(before)
 
   openings_logged = readings.all_changes(before.readings, (seat, _, _) => {
@@ -50,9 +50,23 @@ inline fn keep_trail_complete(before: State, after: State, edit tx: saved_state.
     tx.keeps_rule("each conflict and retraction is in the trail", conflicts_logged)
   proved require kept_conflicts_logged
 
-  blocks_logged = conflicts.all_changes(before.conflicts, (sides, _, conflict) => {
-    conflict is none or after.readers_of_both(sides).all(id => logged.has(:blocked(id, sides)))
+  records_logged = outside.all_changes(before.outside, ((person_id, id), _, knowledge) => {
+    knowledge?.earliest is some(record)
+      and logged.has(:knew_outside(person_id, id, record.day, record.reason))
   })
+
+  kept_records_logged =
+    tx.keeps_rule("each record of outside knowledge is in the trail", records_logged)
+  proved require kept_records_logged
+
+  blocks_logged = conflicts.all_changes(before.conflicts, (sides, _, conflict) => {
+    conflict is none or after.knowers_of_both(sides).all(id => logged.has(:blocked(id, sides)))
+  })
+    and outside.all_changes(before.outside, ((person_id, id), _, _) => {
+      before.knows(person_id, id) or conflicts.all_with_key(it => it.side, id).keys().all(sides => {
+        not after.knows_both(person_id, sides) or logged.has(:blocked(person_id, sides))
+      })
+    })
 
   kept_blocks_logged = tx.keeps_rule("each block is in the trail", blocks_logged)
   proved require kept_blocks_logged
@@ -132,8 +146,8 @@ pub spec fn State.extends_trail_of(self, before: State, tx: saved_state.Tx) -> B
   }
 }
 
-// Whether this is something that the change did. Each event that ties a lawyer to a matter needs
-// them to have read it, which is why an unread assignment can leave no mark here.
+// Whether this is something that the change did. Each event about an assignment needs its lawyer to
+// have read the matter, which is why an unread assignment can leave no mark here.
 pub fn has_happened(before: State, after: State, tx: saved_state.Tx, event: Event) -> Bool {
   match event {
     :listed(id) => not before.matters.has(id) and after.matters.has(id)
@@ -150,10 +164,13 @@ pub fn has_happened(before: State, after: State, tx: saved_state.Tx, event: Even
       and after.conflicts.get(sides) is some(conflict)
       and conflict.reason == reason
     :retracted(sides) => before.conflicts.has(sides) and not after.conflicts.has(sides)
-    :blocked(lawyer_id, sides) => not before.conflicts.has(sides)
-      and after.conflicts.has(sides)
-      and after.has_read(lawyer_id, sides.0)
-      and after.has_read(lawyer_id, sides.1)
+    :blocked(lawyer_id, sides) => after.conflicts.has(sides)
+      and after.knows_both(lawyer_id, sides)
+      and not (before.conflicts.has(sides) and before.knows_both(lawyer_id, sides))
+    :knew_outside(person_id, id, day, reason) => after.outside.get((person_id, id)) is some(now)
+      and now.earliest.day == day
+      and now.earliest.reason == reason
+      and before.outside.get((person_id, id))?.earliest.starts_at != now.earliest.starts_at
     :opened(id, officer_id) => not before.has_read(tx.user_id, id)
       and after.has_read(tx.user_id, id)
       and before.assignments.get((tx.user_id, id))?.officer_id == officer_id
@@ -180,11 +197,14 @@ pub fn has_happened(before: State, after: State, tx: saved_state.Tx, event: Even
   }
 }
 
-fn State.readers_of_both(self, sides: Sides) -> List<Text> {
-  claim every id: Text {
-    result.has(id) == (@has_read(id, sides.0) and @has_read(id, sides.1))
-  }
+pub fn State.knows_both(self, id: Text, sides: Sides) -> Bool {
+  @knows(id, sides.0) and @knows(id, sides.1)
+}
+
+fn State.knowers_of_both(self, sides: Sides) -> List<Text> {
+  claim every id: Text { result.has(id) == @knows_both(id, sides) }
 
   readers = @readings.all_with_key(it => it.matter, sides.0).keys().map(seat => seat.0)
-  readers.filter(id => @has_read(id, sides.1))
+  outsiders = @outside.all_with_key(it => it.matter, sides.0).keys().map(seat => seat.0)
+  (readers + outsiders).filter(id => @knows(id, sides.1))
 }

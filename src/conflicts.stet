@@ -22,8 +22,8 @@ pub data Recorded { sides: Sides, reason: Text, at: Moment }
 
 pub data Wall { conflict: Recorded, officer: Text, near: Side, far: Side, may_retract: Bool }
 
-// Whom a conflict affects: those who have read both of its matters, and those who have read one.
-pub data Impact { read_both: List<Lawyer>, read_near: List<Lawyer>, read_far: List<Lawyer> }
+// Whom a conflict affects: those who know both of its matters, and those who know one.
+pub data Impact { know_both: List<Lawyer>, know_near: List<Lawyer>, know_far: List<Lawyer> }
 
 // The newest come first.
 export query list(_: Staff, db: State) -> List<Wall> {
@@ -49,16 +49,22 @@ fn wall(db: State, sides: Sides, saved: Conflict, near_id: MatterId) -> Wall {
 }
 
 fn side(db: State, id: MatterId) -> Side {
-  readers = roster.readers(db, id)
+  knowers = roster.knowers(db, id)
   Side {
     matter: labels.matter(db, id),
-    readers: readers.filter(it => not db.is_walled(it.id, id)),
+    readers: knowers.filter(it => db.has_read(it.id, id) and not db.is_walled(it.id, id)),
     unopened: roster.assigned(db, id).filter(it => db.standing(it.id, id) is :assigned),
-    blocked: readers.filter(it => db.is_walled(it.id, id)),
+    blocked: knowers.filter(it => db.is_walled(it.id, id)),
   }
 }
 
-fn may_retract(db: State, sides: Sides) -> Bool { db.is_unread(sides.0) and db.is_unread(sides.1) }
+fn may_retract(db: State, sides: Sides) -> Bool {
+  db.is_unknown(sides.0) and db.is_unknown(sides.1)
+}
+
+fn is_read(db: State, sides: Sides) -> Bool {
+  not db.is_unread(sides.0) or not db.is_unread(sides.1)
+}
 
 // The matters that could be recorded as opposing this one, newest first.
 export query candidates(_: Staff, db: State, id: MatterId) -> List<MatterLabel> {
@@ -73,9 +79,9 @@ export query impact_of(_: Staff, db: State, id: MatterId, other_id: MatterId) ->
 
 fn impact(db: State, near_id: MatterId, far_id: MatterId) -> Impact {
   Impact {
-    read_both: roster.readers(db, near_id).filter(it => db.has_read(it.id, far_id)),
-    read_near: roster.readers(db, near_id).filter(it => not db.has_read(it.id, far_id)),
-    read_far: roster.readers(db, far_id).filter(it => not db.has_read(it.id, near_id)),
+    know_both: roster.knowers(db, near_id).filter(it => db.knows(it.id, far_id)),
+    know_near: roster.knowers(db, near_id).filter(it => not db.knows(it.id, far_id)),
+    know_far: roster.knowers(db, far_id).filter(it => not db.knows(it.id, near_id)),
   }
 }
 
@@ -104,7 +110,7 @@ export mutation record(
 
 // The reply to an edit has the note's text, and would be sent again if the edit were repeated.
 fn withhold_replies(db: State, edit tx: Tx, sides: Sides) {
-  for lawyer in impact(db, sides.0, sides.1).read_both { tx.withhold_stored_responses(lawyer.id) }
+  for lawyer in impact(db, sides.0, sides.1).know_both { tx.withhold_stored_responses(lawyer.id) }
 }
 
 // For the blocks that an older release saved. A server whose disk is full should still start, so a
@@ -125,12 +131,11 @@ fn log_conflict(edit db: State, tx: Tx, sides: Sides, reason: Text) -> List<Lawy
       == (event == :recorded(sides, reason)
         or (event is :blocked(lawyer_id, between)
           and between == sides
-          and db.has_read(lawyer_id, sides.0)
-          and db.has_read(lawyer_id, sides.1)))
+          and db.knows_both(lawyer_id, sides)))
   }
 
   db.log(tx, :recorded(sides, reason))
-  blocked = impact(db, sides.0, sides.1).read_both
+  blocked = impact(db, sides.0, sides.1).know_both
   for done, lawyer in blocked {
     invariant db.extends_trail_of(old db, tx)
     invariant every event: Event {
@@ -153,8 +158,14 @@ export mutation retract(_: Staff, edit db: State, edit tx: Tx, seen: Seen<Record
   saved =
     db.conflicts.get(sides) else fail calls.not_found("That conflict has already been retracted.")
   seen.check_unchanged(Recorded { sides, reason: saved.reason, at: saved.at })
-  if not may_retract(db, sides) {
+  if is_read(db, sides) {
     fail calls.forbidden("Someone has read one of its sides, so this conflict is permanent.")
+  }
+
+  if not may_retract(db, sides) {
+    fail calls.forbidden(
+      "Someone has outside knowledge of one of its sides, so this conflict is permanent."
+    )
   }
 
   db.conflicts.remove(sides)

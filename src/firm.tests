@@ -1,13 +1,15 @@
 // A small firm for scenes to start from.
 import calls { ExportCall, Seen }
+import time
 import server/scenarios { TestClient, anonymous }
 import ./archive
 import ./conflicts
 import ./desk { Warning }
 import ./matters { Details }
+import ./outside { Since }
 import ./people { id_of, invited }
 import ./preview { Preview }
-import ./rows { ClientName, MatterId, Title, UserName }
+import ./rows { ClientName, MatterId, Reason, Title, UserName }
 import ./staffing { Place, Receipt }
 import ./state { Standing }
 import ./ties { Tie }
@@ -53,6 +55,17 @@ pub fn Firm.list(self, title: Title, client: ClientName) -> MatterId {
 
 pub fn Firm.oppose(self, id: MatterId, other_id: MatterId) {
   _ = @olga.send(Server.conflicts.record(id, other_id, "They're on opposite sides."))
+}
+
+// A day such as "2027-03-01", for an officer whose time zone is UTC.
+pub fn since(day: Str) -> Since {
+  date = time.Date.parse(day) else panic("that isn't a date")
+  Since { day: date, starts_at: date.start_of_day() }
+}
+
+// Records outside knowledge, and returns the opposing matters over which that blocks them.
+pub fn Firm.record(self, person: Colleague, id: MatterId, day: Str = "2026-06-01", reason: Reason = "Old firm") -> List<MatterId> {
+  @olga.send(Server.outside.record(person.id, id, since(day), reason)).map(it => it.id)
 }
 
 pub fn Firm.propose(self, lawyer: Colleague, id: MatterId) -> (Preview, Receipt) {

@@ -139,10 +139,17 @@ fn check_name_is_free(db: State, id: Text, name: Str) {
 }
 
 // Stet's accounts already refuse anyone who has accepted their invitation. The walls and the trail
-// name their readers, so this keeps them from depending on that, which no proof can see.
+// name their readers, so this keeps them from depending on that, which no proof can see. Outside
+// knowledge can be recorded before someone accepts.
 fn check_is_newcomer(db: State, id: Text) {
   if not db.has_read_nothing(id) {
     fail calls.forbidden("They've read a matter's notes, so their account has to stay as it is.")
+  }
+
+  if not db.knows_nothing(id) {
+    fail calls.forbidden(
+      "They have outside knowledge of a matter, and a new invitation would shed its wall. Disable them instead."
+    )
   }
 }
 

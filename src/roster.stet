@@ -48,14 +48,16 @@ pub fn team(db: State, id: MatterId) -> List<Lawyer> {
   assigned(db, id).filter(it => can_work(db, it.id, id))
 }
 
-// Everyone who has ever opened a matter, even if they've left it or the firm.
-pub fn readers(db: State, id: MatterId) -> List<Lawyer> {
+// Everyone who has ever opened a matter or knows it from outside, even if they've left the firm.
+pub fn knowers(db: State, id: MatterId) -> List<Lawyer> {
   claim every lawyer_id: Text {
-    result.any(it => it.id == lawyer_id) == db.has_read(lawyer_id, id)
+    result.any(it => it.id == lawyer_id) == db.knows(lawyer_id, id)
   }
 
-  ids = db.readings.all_with_key(it => it.matter, id).keys().map(seat => seat.0)
-  prove every lawyer_id: Text { ids.has(lawyer_id) == db.has_read(lawyer_id, id) }
+  opened = db.readings.all_with_key(it => it.matter, id).keys().map(seat => seat.0)
+  outside = db.outside.all_with_key(it => it.matter, id).keys().map(seat => seat.0)
+  ids = opened + outside.filter(it => not db.has_read(it, id))
+  prove every lawyer_id: Text { ids.has(lawyer_id) == db.knows(lawyer_id, id) }
   by_name(db, ids)
 }
 

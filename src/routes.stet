@@ -9,6 +9,7 @@ import ./conflicts
 import ./desk
 import ./matters
 import ./notes
+import ./outside
 import ./overview
 import ./people
 import ./reset
@@ -31,6 +32,7 @@ pub fn add(edit router: backend.Router) {
   desk.add_routes(edit router)
   matters.add_routes(edit router)
   notes.add_routes(edit router)
+  outside.add_routes(edit router)
   overview.add_routes(edit router)
   people.add_routes(edit router)
   reset.add_routes(edit router)

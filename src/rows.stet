@@ -1,4 +1,5 @@
 // The rows that the server saves. A form shows the message that follows each `where`.
+import time
 import server/store
 
 pub type UserName = Text
@@ -46,6 +47,22 @@ pub fn Assignment.new(officer_id: Str, at: Moment) -> Assignment { Assignment { 
 // The first time that a lawyer opened a matter's notes.
 pub data Reading { at: Moment }
 
+// An officer's word that someone has known a matter's secrets since `day`, which began at
+// `starts_at` in that officer's time zone. `at` is when it was recorded.
+pub data OutsideRecord {
+  day: time.Date,
+  starts_at: Moment,
+  reason: Reason,
+  officer_id: Text,
+  at: Moment,
+}
+
+// What one person knows of one matter from outside the app. `superseded` has the records that were
+// made before the one that starts earliest, in the order that they were made.
+pub data OutsideKnowledge { earliest: OutsideRecord, superseded: List<OutsideRecord> = [] }
+
+pub fn OutsideKnowledge.records(self) -> List<OutsideRecord> { @superseded + [copy @earliest] }
+
 pub type NoteText = Text
   where not it.is_blank() and it.char_count() <= 10_000, "Write a note of up to 10,000 characters."
 
@@ -73,5 +90,6 @@ pub type Event =
   | changed_role(account_id: Text, name: Text, old_rank: Int, rank: Int)
   | disabled(account_id: Text, name: Text)
   | enabled(account_id: Text, name: Text)
+  | knew_outside(person_id: Text, id: MatterId, day: time.Date, reason: Text)
 
 pub data Entry { at: Moment, actor_id: Text, event: Event }

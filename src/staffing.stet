@@ -30,7 +30,7 @@ fn candidate(db: State, lawyer: Lawyer, id: MatterId) -> Candidate {
     lawyer,
     standing,
     workload: roster.workload(db, lawyer.id),
-    would_close: if standing is :free | :left {
+    would_close: if standing is :free | :outside | :left {
       preview.would_close(db, lawyer.id, id).size
     } else {
       none

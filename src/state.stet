@@ -10,8 +10,8 @@ import server/store
 import ./names
 import ./roles { Role }
 import ./rows {
-  Assignment, Conflict, Entry, Event, Matter, MatterId, Note, NoteKey, Profile, Reading, Seat,
-  Sides,
+  Assignment, Conflict, Entry, Event, Matter, MatterId, Note, NoteKey, OutsideKnowledge, Profile,
+  Reading, Seat, Sides,
 }
 
 pub type State {
@@ -20,6 +20,7 @@ pub type State {
   pub conflicts: store.Table<Sides, Conflict, store.InMemory, ConflictIndexes> = store.Table(),
   pub assignments: store.Table<Seat, Assignment, store.InMemory, AssignmentIndexes> = store.Table(),
   pub readings: store.Table<Seat, Reading, store.InMemory, ReadingIndexes> = store.Table(),
+  pub outside: store.Table<Seat, OutsideKnowledge, store.InMemory, OutsideIndexes> = store.Table(),
   pub notes: store.Table<NoteKey, Private<Note>> = store.Table(),
   pub trail: store.Table<Int, Entry> = store.Table(),  // numbered from 1
 }
@@ -64,6 +65,12 @@ pub ReadingIndexes is store.Indexes<Seat, Reading> {
   fn add_keys(edit self, seat: Seat, _reading: Reading) { @matter.add(seat.1) }
 }
 
+pub data OutsideIndexes { matter: store.Index<MatterId> }
+
+pub OutsideIndexes is store.Indexes<Seat, OutsideKnowledge> {
+  fn add_keys(edit self, seat: Seat, _knowledge: OutsideKnowledge) { @matter.add(seat.1) }
+}
+
 pub const database = saved_state.Database<State>.new()
 
 // Users sign in with an email address that they've shown is theirs. Their session is in a cookie.
@@ -83,7 +90,7 @@ pub State is saved_state.Stored {
   // These run after every change, and nothing is saved if one is broken. Each `proved require` also
   // has `stet prove` show that no mutation can break its rule.
   fn rules(before: State, after: State, edit tx: saved_state.Tx) {
-    State { profiles, matters, conflicts, assignments, readings, notes, trail: _ } = after
+    State { profiles, matters, conflicts, assignments, readings, outside, notes, trail: _ } = after
     is_officer = tx.role >= Role.officer.rank()
 
     only_own_profile = profiles.all_changes(before.profiles, (id, _, _) => id == tx.user_id)
@@ -109,6 +116,30 @@ pub State is saved_state.Stored {
     kept_readings_stay = tx.keeps_rule("a reading is never erased", readings_stay)
     proved require kept_readings_stay
 
+    // The only change is to add a record that starts earlier than the rest.
+    records_stay = outside.all_changes(before.outside, (_, old_knowledge, knowledge) => {
+      now = knowledge else return false
+      was = old_knowledge else return now.superseded.is_empty()
+      now.superseded == was.records() and now.earliest.starts_at < was.earliest.starts_at
+    })
+
+    kept_records_stay = tx.keeps_rule("outside knowledge is never erased", records_stay)
+    proved require kept_records_stay
+
+    recorded_by_officer = outside.all_changes(before.outside, (_, _, knowledge) => {
+      is_officer
+        and knowledge?.earliest is some(record)
+        and record.officer_id == tx.user_id
+        and record.starts_at <= record.at
+        and record.at == tx.now
+    })
+
+    kept_recorded_by_officer = tx.keeps_rule(
+      "an officer records outside knowledge in their own name, once it has begun",
+      recorded_by_officer,
+    )
+    proved require kept_recorded_by_officer
+
     opens_own = readings.all_changes(before.readings, (seat, _, _) => {
       seat.0 == tx.user_id and not is_officer and before.assignments.has(seat)
     })
@@ -130,11 +161,11 @@ pub State is saved_state.Stored {
     proved require kept_outside_walls
 
     conflicts_stay = conflicts.all_changes(before.conflicts, (sides, recorded, _) => {
-      recorded is none or (after.is_unread(sides.0) and after.is_unread(sides.1))
+      recorded is none or (after.is_unknown(sides.0) and after.is_unknown(sides.1))
     })
 
     kept_conflicts_stay =
-      tx.keeps_rule("a conflict stays once a side has been read", conflicts_stay)
+      tx.keeps_rule("a conflict stays once someone knows a side", conflicts_stay)
     proved require kept_conflicts_stay
 
     by_author = notes.all_changes(before.notes, (key, _, _) => {
@@ -161,12 +192,12 @@ pub State is saved_state.Stored {
 
     tx.guard_rule("a profile only goes when its account does", goes_with_account)
 
-    readers_stay = profiles.all_changes(before.profiles, (id, _, profile) => {
-      profile is not none or after.has_read_nothing(id)
+    knowers_stay = profiles.all_changes(before.profiles, (id, _, profile) => {
+      profile is not none or after.knows_nothing(id)
     })
 
-    kept_readers_stay = tx.keeps_rule("a reader's profile stays", readers_stay)
-    proved require kept_readers_stay
+    kept_knowers_stay = tx.keeps_rule("whoever knows a matter keeps their profile", knowers_stay)
+    proved require kept_knowers_stay
 
     mirrors_account = profiles.all_changes(before.profiles, (id, _, profile) => {
       profile is not some(saved) or saved.is_practicing == has_lawyers_account(tx, id)
@@ -196,8 +227,8 @@ pub State is saved_state.Stored {
 
     // The harm that those rules are there to prevent: no change takes a wall down.
     if not tx.skips_proof {
-      proved require every lawyer_id: Text, opened: MatterId, closed: MatterId {
-        if before.has_wall(lawyer_id, opened, closed) { after.has_wall(lawyer_id, opened, closed) }
+      proved require every lawyer_id: Text, known: MatterId, closed: MatterId {
+        if before.has_wall(lawyer_id, known, closed) { after.has_wall(lawyer_id, known, closed) }
       }
 
       // Nor does one leave the rows at odds with each other.
@@ -207,7 +238,7 @@ pub State is saved_state.Stored {
 
   // These guard `is_valid`. They also run on all the rows, if another release may have saved them.
   fn invariants(before: State, after: State, edit checks: saved_state.Checks) {
-    State { profiles, matters, conflicts, assignments, readings, notes, .. } = after
+    State { profiles, matters, conflicts, assignments, readings, outside, notes, .. } = after
 
     matters_stay = matters.all_changes(before.matters, (_, _, matter) => matter is not none)
     kept_matters_stay = checks.keeps_rule("a matter is never removed", matters_stay)
@@ -231,6 +262,15 @@ pub State is saved_state.Stored {
       })
 
     checks.guard_rule("an assignment or a reading has its person and its matter", seats_exist)
+
+    knowers_exist = outside.all_changes(before.outside, (seat, _, knowledge) => {
+      knowledge is not none and profiles.has(seat.0) and matters.has(seat.1)
+    })
+      and profiles.all_changes(before.profiles, (id, _, profile) => {
+        profile is not none or after.knows_nothing(id)
+      })
+
+    checks.guard_rule("outside knowledge has its person and its matter", knowers_exist)
 
     no_archived_team = assignments.all_changes(before.assignments, (seat, _, assignment) => {
       assignment is none or matters.get(seat.1)?.is_archived != true
@@ -266,6 +306,7 @@ pub spec fn State.is_valid(self) -> Bool {
   @has_valid_conflicts()
     and @has_valid_assignments()
     and @has_valid_readings()
+    and @has_valid_outside_knowledge()
     and @has_valid_notes()
 }
 
@@ -288,6 +329,12 @@ spec fn State.has_valid_assignments(self) -> Bool {
 spec fn State.has_valid_readings(self) -> Bool {
   every seat: Seat {
     if @readings.has(seat) { @profiles.has(seat.0) and @matters.has(seat.1) }
+  }
+}
+
+spec fn State.has_valid_outside_knowledge(self) -> Bool {
+  every seat: Seat {
+    if @outside.has(seat) { @profiles.has(seat.0) and @matters.has(seat.1) }
   }
 }
 

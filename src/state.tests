@@ -1,5 +1,7 @@
 // These tests break each rule in `State.rules` and `State.invariants` on purpose. The mutations
 // never do, so nothing else would notice if a rule were weakened or removed.
+import time
+import ./rows { OutsideRecord }
 
 const matter = Matter { title: "Merger", client: "Acme", lawyers_needed: 1 }
 const archived = Matter { ..matter, is_archived: true }
@@ -8,12 +10,23 @@ const assignment = Assignment("olga", Moment.epoch())
 const reading = Reading { at: Moment.epoch() }
 const entry = Entry { at: Moment.epoch(), actor_id: "olga", event: :listed(1) }
 
+const record = OutsideRecord {
+  day: time.date(Moment.epoch()),
+  starts_at: Moment.epoch(),
+  reason: "Old firm",
+  officer_id: "olga",
+  at: Moment.epoch(),
+}
+
+const known = OutsideKnowledge { earliest: record }
+
 // Matters 2 and 3 each oppose 1, and 4 opposes 5. Ann is assigned to them all, and has read 1.
 // Matter 6 has no team, 7 is archived, and Ann has read and left 8. Bo and Cy are lawyers too, and
-// Cy is assigned to 4.
+// Cy is assigned to 4. Ed knows 11 and 13 from outside the app, and is assigned to 11, which
+// opposes 12.
 fn example() -> State {
   var db = State {}
-  for id in ["ann", "bo", "cy"] {
+  for id in ["ann", "bo", "cy", "ed"] {
     db.profiles.insert(id, Profile { name: "Al", is_practicing: true })
   }
 
@@ -30,6 +43,10 @@ fn example() -> State {
 
   for sides in [(1, 2), (3, 1), (4, 5)] { db.conflicts.insert(sides, conflict) }
   db.readings.insert(("ann", 1), reading)
+  for id in [11, 12, 13] { db.matters.insert(id, matter) }
+  db.conflicts.insert((11, 12), conflict)
+  for id in [11, 13] { db.outside.insert(("ed", id), known) }
+  db.assignments.insert(("ed", 11), assignment)
   db.trail.insert(1, entry)
   db
 }
@@ -117,9 +134,9 @@ test "nobody is given a matter that's closed to them" {
     == "nobody is given a matter that's closed to them"
 }
 
-test "a conflict stays once a side has been read" {
-  expect broken_by("olga", :admin, db => db.conflicts.remove(each((1, 2), (3, 1))))
-    == "a conflict stays once a side has been read"
+test "a conflict stays once someone knows a side" {
+  expect broken_by("olga", :admin, db => db.conflicts.remove(each((1, 2), (3, 1), (11, 12))))
+    == "a conflict stays once someone knows a side"
 }
 
 test "a conflict doesn't spread to an opponent's opponent" {
@@ -162,11 +179,12 @@ test "nobody's name ever changes" {
   expect broken_by("olga", :admin, db => db.profiles.put("olga", Profile { name: "OLGA" })) == rule
 }
 
-test "a reader's profile stays" {
+test "whoever knows a matter keeps their profile" {
   expect broken_by("olga", :admin, db => db.profiles.remove("bo"), logs: [
     :canceled("bo", "Al", "bo@example.com"),
   ]) is none
-  expect broken_by("olga", :admin, db => db.profiles.remove("ann")) == "a reader's profile stays"
+  expect broken_by("olga", :admin, db => db.profiles.remove(each("ann", "ed")))
+    == "whoever knows a matter keeps their profile"
 }
 
 test "a profile only goes when its account does" {
@@ -244,6 +262,84 @@ test "a note can't be sealed for another matter" {
     == "a note is sealed for its matter, which its author has read"
 }
 
+// ## Outside knowledge
+
+fn knew(person_id: Str, id: MatterId) -> Event {
+  :knew_outside(person_id, id, record.day, "Old firm")
+}
+
+test "outside knowledge is never erased, and only gains a record that starts earlier" {
+  earlier = OutsideRecord { ..record, starts_at: record.starts_at - 1h }
+  added = OutsideKnowledge { earliest: earlier, superseded: [record] }
+  expect broken_by("olga", :admin, db => db.outside.put(("ed", 11), added), logs: [knew("ed", 11)])
+    is none
+
+  rule = "outside knowledge is never erased"
+  expect broken_by("olga", :admin, db => db.outside.remove(("ed", 11))) == rule
+  expect broken_by("olga", :admin, db => db.outside.put(("bo", 11), added)) == rule
+  altered = each(
+    OutsideKnowledge { earliest: earlier },
+    OutsideKnowledge { earliest: record, superseded: [record] },
+    OutsideKnowledge { ..added, superseded: [OutsideRecord { ..record, reason: "None" }] },
+  )
+  expect broken_by("olga", :admin, db => db.outside.put(("ed", 11), altered)) == rule
+}
+
+test "an officer records outside knowledge in their own name, once it has begun" {
+  rule = "an officer records outside knowledge in their own name, once it has begun"
+  expect broken_by("olga", :lawyer, db => db.outside.put(("bo", 6), known)) == rule
+  earliest = each(
+    OutsideRecord { ..record, officer_id: "oscar" },
+    OutsideRecord { ..record, starts_at: record.at + 1ms },
+    OutsideRecord { ..record, at: record.at + 1ms },
+  )
+  expect broken_by("olga", :admin, db => db.outside.put(("bo", 6), OutsideKnowledge { earliest }))
+    == rule
+}
+
+test "outside knowledge closes the other side, and doesn't open its own" {
+  expect broken_by("olga", :officer, db => db.assignments.put(("ed", 12), assignment))
+    == "nobody is given a matter that's closed to them"
+  note = Private("11", Note { text: "Settle.", at: Moment.epoch() })
+  expect broken_by("ed", :lawyer, db => db.notes.put((11, "n", "ed"), note))
+    == "a note is only written by its author, in a matter that's open to them"
+  expect broken_by("olga", :admin, db => db.assignments.remove(("ed", 11)), logs: [
+    :withdrew("ed", 11),
+  ]) == untrue
+}
+
+test "outside knowledge has its person and its matter" {
+  seat = each(("di", 6), ("bo", 9))
+  expect broken_by("olga", :admin, db => db.outside.put((seat.0, seat.1), known), logs: [
+    knew(seat.0, seat.1),
+  ]) == "outside knowledge has its person and its matter"
+}
+
+test "each record is in the trail as it was made, with each block that it brings" {
+  expect broken_by("olga", :admin, db => db.outside.put(("bo", 6), known))
+    == "each record of outside knowledge is in the trail"
+  for wrong in [
+    Event.knew_outside("bo", 6, record.day, "None"),
+    :knew_outside("bo", 6, time.date(record.at + 24h), "Old firm"),
+  ] {
+    expect broken_by("olga", :admin, db => db.outside.put(("bo", 6), known), logs: [wrong])
+      == untrue
+  }
+
+  rule = "each block is in the trail"
+  expect broken_by("olga", :admin, db => db.conflicts.put((11, 13), conflict), logs: [
+    :recorded((11, 13), "A suit"),
+  ]) == rule
+  (id, other, sides) = each(("ann", 2, (1, 2)), ("ann", 3, (3, 1)), ("ed", 12, (11, 12)))
+  expect broken_by("olga", :admin, db => db.outside.put((id, other), known), logs: [
+    knew(id, other),
+  ]) == rule
+  expect broken_by("olga", :admin, db => db.outside.put((id, other), known), logs: [
+    knew(id, other),
+    :blocked(id, sides),
+  ]) is none
+}
+
 // ## What goes into the trail
 
 test "the audit trail has no gaps" {
@@ -282,6 +378,9 @@ test "nothing is logged that didn't happen" {
     :retracted((4, 5)),
     :retracted((2, 3)),
     :blocked("ann", (1, 8)),
+    :blocked("ed", (11, 12)),
+    knew("ed", 11),
+    knew("ed", 12),
     :opened(1, "olga"),
     :opened(4, "olga"),
     :withdrew("ann", 1),

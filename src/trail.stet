@@ -2,6 +2,7 @@
 import csv
 import fields
 import text_search
+import time
 import extra/data_table { Query, ServerPage }
 import server/backend { Staff }
 import server/http
@@ -68,6 +69,7 @@ fn is_about(event: Event, matter_id: MatterId) -> Bool {
   match event {
     :listed(id) | :renamed(id, _, _) | :archived(id) | :restored(id) => id == matter_id
     :opened(id, _) | :withdrew(_, id) | :reassigned(_, id) => id == matter_id
+    :knew_outside(_, id, _, _) => id == matter_id
     :recorded(sides, _) | :retracted(sides) | :blocked(_, sides) =>
       sides.0 == matter_id or sides.1 == matter_id
     :invited(_, _, _, _) | :canceled(_, _, _) | :changed_role(_, _, _, _) => false
@@ -97,7 +99,9 @@ fn describe(db: State, event: Event) -> Text {
     :retracted((one, other)) =>
       "Retracted the conflict between {cite(db, one)} and {cite(db, other)}"
     :blocked(lawyer_id, (one, other)) =>
-      "Blocked {name_of(db, lawyer_id)}, who had read both {cite(db, one)} and {cite(db, other)}"
+      "Blocked {name_of(db, lawyer_id)}, who {how_known(db, lawyer_id, one, other)}"
+    :knew_outside(person_id, id, day, reason) =>
+      "Recorded that {name_of(db, person_id)} has had outside knowledge of {cite(db, id)} since {in_words(day)}: {reason}"
     :opened(id, officer_id) => "Opened {cite(db, id)}, as assigned by {name_of(db, officer_id)}"
     :withdrew(lawyer_id, id) => "Withdrew {name_of(db, lawyer_id)} from {cite(db, id)}"
     :reassigned(lawyer_id, id) => "Put {name_of(db, lawyer_id)} back on {cite(db, id)}"
@@ -109,6 +113,18 @@ fn describe(db: State, event: Event) -> Text {
     :enabled(_, name) => "Enabled {name}"
   }
 }
+
+// Someone who is blocked can never open either side, so these words never change.
+fn how_known(db: State, lawyer_id: Text, one: MatterId, other: MatterId) -> Text {
+  match (db.has_read(lawyer_id, one), db.has_read(lawyer_id, other)) {
+    (true, true) => "had read both {cite(db, one)} and {cite(db, other)}"
+    (true, false) => "had read {cite(db, one)} and had outside knowledge of {cite(db, other)}"
+    (false, true) => "had read {cite(db, other)} and had outside knowledge of {cite(db, one)}"
+    (false, false) => "had outside knowledge of both {cite(db, one)} and {cite(db, other)}"
+  }
+}
+
+fn in_words(day: time.Date) -> Text { "{time.month_names[day.month - 1]} {day.day}, {day.year}" }
 
 fn noun(rank: Int) -> Str {
   match roles.with_rank(rank) {

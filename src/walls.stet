@@ -1,5 +1,5 @@
-// What follows from the conflicts, and from who has read what. A wall is never saved. It's worked
-// out from those two tables each time, so it can't fall behind either of them.
+// What follows from the conflicts, and from who knows what. A wall is never saved. It's worked out
+// from the conflicts, readings and outside knowledge each time, so it can't fall behind them.
 part of state
 
 pub fn State.opposes(self, one: MatterId, other: MatterId) -> Bool {
@@ -8,6 +8,15 @@ pub fn State.opposes(self, one: MatterId, other: MatterId) -> Bool {
 
 pub fn State.has_read(self, lawyer_id: Text, id: MatterId) -> Bool {
   @readings.has((lawyer_id, id))
+}
+
+pub fn State.knows_outside(self, lawyer_id: Text, id: MatterId) -> Bool {
+  @outside.has((lawyer_id, id))
+}
+
+// This is what raises a wall. Only `has_read` gives access to notes, or marks an assignment.
+pub fn State.knows(self, lawyer_id: Text, id: MatterId) -> Bool {
+  @has_read(lawyer_id, id) or @knows_outside(lawyer_id, id)
 }
 
 pub fn State.is_assigned(self, lawyer_id: Text, id: MatterId) -> Bool {
@@ -27,16 +36,17 @@ pub fn State.opponents(self, id: MatterId) -> List<MatterId> {
 // Whether a matter is closed to a lawyer.
 pub fn State.is_walled(self, lawyer_id: Text, id: MatterId) -> Bool {
   // The rules and the code both call this, so only this claim would notice a mistake in it.
-  claim result == any other: MatterId { @opposes(id, other) and @has_read(lawyer_id, other) }
+  claim result == any other: MatterId {
+    @opposes(id, other) and (@readings.has((lawyer_id, other)) or @outside.has((lawyer_id, other)))
+  }
 
-  @opponents(id).any(other => @has_read(lawyer_id, other))
+  @opponents(id).any(other => @knows(lawyer_id, other))
 }
 
 // A wall as the brief describes it, for claims that shouldn't depend on the code above.
-spec fn State.has_wall(self, lawyer_id: Text, opened: MatterId, closed: MatterId) -> Bool {
-  @readings.row((lawyer_id, opened)) is not none
-    and (@conflicts.row((opened, closed)) is not none
-      or @conflicts.row((closed, opened)) is not none)
+spec fn State.has_wall(self, lawyer_id: Text, known: MatterId, closed: MatterId) -> Bool {
+  (@readings.row((lawyer_id, known)) is not none or @outside.row((lawyer_id, known)) is not none)
+    and (@conflicts.row((known, closed)) is not none or @conflicts.row((closed, known)) is not none)
 }
 
 // The opposing matters that a lawyer has read, which are why this one is closed to them.
@@ -44,11 +54,12 @@ pub fn State.read_against(self, lawyer_id: Text, id: MatterId) -> List<MatterId>
   @opponents(id).filter(other => @has_read(lawyer_id, other))
 }
 
-// The matters that a lawyer is assigned to, has read or is walled off from, newest first.
+// The matters that a lawyer is assigned to, knows or is walled off from, newest first.
 pub fn State.matters_tied_to(self, lawyer_id: Text) -> List<MatterId> {
   assigned = @assignments.all().under(lawyer_id).keys().map(seat => seat.1)
   opened = @readings.all().under(lawyer_id).keys().map(seat => seat.1)
-  Set.of(assigned + opened + opened.flat_map(id => @opponents(id))).into_list().sorted().reversed()
+  known = opened + @outside.all().under(lawyer_id).keys().map(seat => seat.1)
+  Set.of(assigned + known + known.flat_map(id => @opponents(id))).into_list().sorted().reversed()
 }
 
 pub fn State.is_assigned_against(self, lawyer_id: Text, id: MatterId) -> Bool {
@@ -69,6 +80,12 @@ pub fn State.is_unread(self, id: MatterId) -> Bool {
   @readings.all_with_key(it => it.matter, id).keys().is_empty()
 }
 
+pub fn State.is_unknown(self, id: MatterId) -> Bool {
+  claim result == every lawyer_id: Text { not @knows(lawyer_id, id) }
+
+  @is_unread(id) and @outside.all_with_key(it => it.matter, id).keys().is_empty()
+}
+
 pub fn State.is_unstaffed(self, id: MatterId) -> Bool {
   claim result == every lawyer_id: Text { not @is_assigned(lawyer_id, id) }
 
@@ -83,6 +100,14 @@ pub fn State.has_read_nothing(self, lawyer_id: Text) -> Bool {
   seats.is_empty()
 }
 
+pub fn State.knows_nothing(self, lawyer_id: Text) -> Bool {
+  claim result == every id: MatterId { not @knows(lawyer_id, id) }
+
+  seats = @outside.all().under(lawyer_id).keys()
+  prove every seat in seats { @knows_outside(lawyer_id, seat.1) }
+  seats.is_empty() and @has_read_nothing(lawyer_id)
+}
+
 pub fn State.is_assigned_nothing(self, lawyer_id: Text) -> Bool {
   claim result == every id: MatterId { not @is_assigned(lawyer_id, id) }
 
@@ -94,21 +119,28 @@ pub fn State.is_assigned_nothing(self, lawyer_id: Text) -> Bool {
 // Where a lawyer stands with a matter.
 pub type Standing =
   | free      // They could be assigned.
+  | outside   // So could they. They know it from outside the app, and have never opened it.
   | assigned  // They haven't opened its notes yet.
   | working
   | left     // They read it, and were then withdrawn.
-  | walled   // They've read an opposing matter.
-  | blocked  // They had read both sides when the conflict was recorded.
+  | walled   // They know an opposing matter.
+  | blocked  // They know both sides of a conflict.
 
 pub fn State.standing(self, lawyer_id: Text, id: MatterId) -> Standing {
-  standing_for(@is_walled(lawyer_id, id), @has_read(lawyer_id, id), @is_assigned(lawyer_id, id))
+  standing_for(
+    @is_walled(lawyer_id, id),
+    @knows(lawyer_id, id),
+    @has_read(lawyer_id, id),
+    @is_assigned(lawyer_id, id),
+  )
 }
 
-table standing_for(is_walled: Bool, has_read: Bool, is_assigned: Bool) -> Standing {
-  true  | true  | _     => :blocked
-  true  | false | _     => :walled
-  false | true  | true  => :working
-  false | true  | false => :left
-  false | false | true  => :assigned
-  false | false | false => :free
+table standing_for(is_walled: Bool, knows: Bool, has_read: Bool, is_assigned: Bool) -> Standing {
+  true  | true  | _     | _     => :blocked
+  true  | false | _     | _     => :walled
+  false | _     | true  | true  => :working
+  false | _     | true  | false => :left
+  false | _     | false | true  => :assigned
+  false | true  | false | false => :outside
+  false | false | false | false => :free
 }

@@ -100,21 +100,21 @@ view ConflictForm(matter: MatterLabel, other: MatterLabel, on.back, on.close) {
 }
 
 view Consequences(impact: Impact, near: MatterLabel, far: MatterLabel) {
-  if not impact.read_both.is_empty() {
+  if not impact.know_both.is_empty() {
     <p class="alert danger">
-      "{wording.names(impact.read_both)} will be blocked from both matters, having read both."
+      "{wording.names(impact.know_both)} will be blocked from both matters, having read both."
     </p>
     <p class="alert danger">
-      "Any note that {wording.names(impact.read_both)} wrote or edited in either matter after opening the other will be withheld from its team."
+      "Any note that {wording.names(impact.know_both)} wrote or edited in either matter after opening the other will be withheld from its team."
     </p>
   }
-  if not impact.read_near.is_empty() {
-    <p class="alert warning">"“{far.title}” will close to {wording.names(impact.read_near)}."</p>
+  if not impact.know_near.is_empty() {
+    <p class="alert warning">"“{far.title}” will close to {wording.names(impact.know_near)}."</p>
   }
-  if not impact.read_far.is_empty() {
-    <p class="alert warning">"“{near.title}” will close to {wording.names(impact.read_far)}."</p>
+  if not impact.know_far.is_empty() {
+    <p class="alert warning">"“{near.title}” will close to {wording.names(impact.know_far)}."</p>
   }
-  if (impact.read_both + impact.read_near + impact.read_far).is_empty() {
+  if (impact.know_both + impact.know_near + impact.know_far).is_empty() {
     <p class="muted">"Nobody has read either side. You can retract this until someone does."</p>
   } else {
     <p><strong>"This can't be undone."</strong></p>

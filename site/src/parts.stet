@@ -24,6 +24,7 @@ pub view StandingBadge(standing: Standing) {
   <span class="badge {tone(standing)}">
     match standing {
       :free => <Icon name={icons.check}/>
+      :outside => <Icon name={icons.ear}/>
       :assigned => <Icon name={icons.mail}/>
       :working => <Icon name={icons.book_open}/>
       :left => <Icon name={icons.history}/>
@@ -35,7 +36,7 @@ pub view StandingBadge(standing: Standing) {
 }
 
 table tone(standing: Standing) -> Literal {
-  :free or :left => ""
+  :free or :outside or :left => ""
   :assigned      => "warning"
   :working       => "success"
   :walled        => "primary"

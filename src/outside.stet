@@ -1,0 +1,77 @@
+// What people know of a matter from outside the app, as an officer records it.
+import calls
+import time
+import server/backend { Staff, Tx }
+import ./labels { MatterLabel }
+import ./matters
+import ./rows { Event, MatterId, OutsideKnowledge, OutsideRecord, Reason, Sides }
+import ./state { State }
+
+// No time zone has ever been further than this from UTC.
+const max_offset = 16h
+
+// A day, and when it began for the officer. Their browser works that out, since it knows their
+// zone.
+pub data Since { day: time.Date, starts_at: Moment }
+
+// Like a conflict, this is a fact whatever it closes, so an outdated screen doesn't hold it up. It
+// returns the opposing matters over which it has just blocked the person.
+export mutation record(
+  _: Staff,
+  edit db: State,
+  edit tx: Tx,
+  person_id: Text,
+  id: MatterId,
+  since: Since,
+  reason: Reason,
+) -> List<MatterLabel> {
+  check_both_exist(db, person_id, id)
+  Since { day, starts_at } = since
+  if not (-max_offset <= starts_at - day.start_of_day() <= max_offset) {
+    fail calls.invalid("That day doesn't start then in any time zone.", field: "day")
+  }
+
+  if starts_at > tx.now {
+    fail calls.invalid("The day can't be in the future.", field: "day")
+  }
+
+  saved = db.outside.get((person_id, id))
+  if saved is some(known) and known.earliest.starts_at <= starts_at {
+    fail calls.invalid(
+      "That's already on record from then or before. Only an earlier day can be added.",
+      field: "day",
+    )
+  }
+
+  blocks = new_blocks(db, person_id, id)
+  db.outside.put((person_id, id), OutsideKnowledge {
+    earliest: OutsideRecord { day, starts_at, reason, officer_id: tx.user_id, at: tx.now },
+    superseded: saved?.records() else [],
+  })
+
+  log_record(edit db, tx, :knew_outside(person_id, id, day, reason), person_id, blocks)
+  far_sides(db, id, blocks)
+}
+
+fn check_both_exist(db: State, person_id: Text, id: MatterId) {
+  if not db.profiles.has(person_id) { fail calls.not_found("There's no such person.") }
+  _ = matters.find(db, id)
+}
+
+// The conflicts whose two sides someone would newly know, if they knew this matter.
+fn new_blocks(db: State, person_id: Text, id: MatterId) -> List<Sides> {
+  if db.knows(person_id, id) { return [] }
+  db.conflicts
+    .all_with_key(it => it.side, id)
+    .keys()
+    .filter(sides => { db.knows(person_id, sides.0) or db.knows(person_id, sides.1) })
+}
+
+fn far_sides(db: State, id: MatterId, conflicts: [Sides]) -> List<MatterLabel> {
+  labels.matters(db, conflicts.map(sides => if sides.0 == id { sides.1 } else { sides.0 }))
+}
+
+fn log_record(edit db: State, tx: Tx, recorded: Event, person_id: Text, blocks: [Sides]) {
+  db.log(tx, recorded)
+  for sides in blocks { db.log(tx, :blocked(person_id, sides)) }
+}

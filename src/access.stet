@@ -4,7 +4,7 @@ import calls
 import server/backend { Tx, User }
 import server/private_rows { Private }
 import ./roles { Role }
-import ./rows { MatterId, Note, NoteKey }
+import ./rows { MatterId, Note, NoteKey, Seat }
 import ./state { Standing, State }
 
 // Who is asking. Only this module can make one, so an export can't ask as someone else.
@@ -41,7 +41,7 @@ pub fn check_may_open(db: State, caller: Caller, id: MatterId) {
 table refusal(standing: Standing) -> Str? {
   :assigned or :working => none
   :free                 => not_yours
-  :outside => "You aren't assigned to this matter."
+  :outside              => "You aren't assigned to this matter."
   :left                 => "You're no longer on this matter."
   :walled               => "This matter is closed to you, because you've opened the other side."
   :blocked              => "You've read both sides of a conflict, so you're blocked from this matter."
@@ -85,10 +85,18 @@ fn unsealed(db: State, id: MatterId) -> List<(NoteKey, Shown)> {
   reader = private_rows.read_as("{id}")
   saved = db.notes.all().under(id).reversed().to_list()
   authors = Set.of(saved.map(((key, _)) => copy key.2)).into_list()
-  crossings = Map.of(authors, author_id => (copy author_id, first_crossing(db, author_id, id)))
+  crossings = Map.of(
+    authors,
+    author_id => (
+      copy author_id,
+      (first_crossing(db, author_id, id), first_outside(db, author_id, id)),
+    ),
+  )
   saved.map(((key, stored)) => {
     note = stored.read(reader) else panic("a note is kept under the matter that owns it")
-    is_late = crossings[key.2] is some(opened_at) and was_saved_since(note, opened_at)
+    (opening, outside) = crossings[key.2]
+    is_late = (opening is some(opened_at) and was_saved_since(note, opened_at))
+      or (outside is some(start) and (note.at >= start or was_saved_since(note, start)))
     (key, if is_late { Shown.withheld(note.at) } else { Shown.readable(copy note) })
   })
 }
@@ -110,6 +118,23 @@ fn first_crossing(db: State, lawyer_id: Text, id: MatterId) -> Moment? {
   db.opponents(id).filter_map(other => db.readings.get((lawyer_id, other))?.at).min()
 }
 
+// When their outside knowledge of a matter that opposes this one first started.
+fn first_outside(db: State, lawyer_id: Text, id: MatterId) -> Moment? {
+  claim every other: MatterId {
+    if db.opposes(id, other) and db.outside.row((lawyer_id, other)) is some(known) {
+      result is some(first) and first <= known.earliest.starts_at
+    }
+  }
+
+  claim if result is some(first) {
+    any other: MatterId {
+      db.opposes(id, other) and db.outside.row((lawyer_id, other))?.earliest.starts_at == first
+    }
+  }
+
+  db.opponents(id).filter_map(other => db.outside.get((lawyer_id, other))?.earliest.starts_at).min()
+}
+
 // An edit that an older release saved has no date, so it may have been made at any time.
 fn was_saved_since(note: Note, since: Moment) -> Bool {
   saved_at = note.saved_at else return note.is_edited or note.at >= since
@@ -122,12 +147,21 @@ pub spec fn must_be_withheld(db: State, key: NoteKey, note: Note) -> Bool {
   any other: MatterId {
     other != key.0
       and (db.conflicts.has((key.0, other)) or db.conflicts.has((other, key.0)))
-      and db.readings.row((key.2, other)) is some(opening)
-      and match note.saved_at {
-        some(saved_at) => saved_at >= opening.at
-        none => note.is_edited or note.at >= opening.at
-      }
+      and (follows_opening(db, (key.2, other), note) or follows_outside(db, (key.2, other), note))
   }
+}
+
+spec fn follows_opening(db: State, seat: Seat, note: Note) -> Bool {
+  db.readings.row(seat) is some(opening) and match note.saved_at {
+    some(saved_at) => saved_at >= opening.at
+    none => note.is_edited or note.at >= opening.at
+  }
+}
+
+spec fn follows_outside(db: State, seat: Seat, note: Note) -> Bool {
+  db.outside.row(seat)?.earliest.starts_at is some(start)
+    and (note.at >= start
+      or if note.saved_at is some(saved_at) { saved_at >= start } else { note.is_edited })
 }
 
 // It's the note as it was saved, or just its date, exactly when it has to be withheld.

@@ -1,12 +1,13 @@
+import time
 import server/access_test { Customer }
 import server/scenarios { anonymous }
 import server/two_worlds
 import ./account { signed_in }
-import ./firm { Firm, bid, defense, hire }
+import ./firm { Firm, bid, defense, hire, lease, try_recording }
 import ./main { play }
 import ./notes
 import ./people { invited }
-import ./rows { Conflict, NoteText, Reading, Title }
+import ./rows { Conflict, NoteText, OutsideKnowledge, OutsideRecord, Reading, Title }
 
 // This fails if a lawyer can see or change what's another's, or use what's only for officers. It
 // finds each export by itself.
@@ -20,13 +21,14 @@ test "each route keeps users apart" with scenarios {
 test "only an officer can tell what a lawyer's email address is" with scenarios {
   set_time_limit(5m)
   two_worlds.run(play, worlds => {
-    (admin, (bo, _)) = (signed_in("admin"), invited("bo"))
+    (admin, (bo, bo_id)) = (signed_in("admin"), invited("bo"))
     _ = worlds.secretly_either(
       owner: admin,
       outsiders: [bo, anonymous()],
       () => admin.post_call(Server.people.invite("Ann", "ann@example.com", :lawyer)),
       () => admin.post_call(Server.people.invite("Ann", "amy@example.com", :lawyer)),
     )
+    try_recording([bo, anonymous()], bo_id, bid)
   })
 }
 
@@ -47,6 +49,11 @@ test "only those who have opened a note can tell what it says" with scenarios {
       () => firm.ann.client.post_call(Server.notes.add(bid, "Settle")),
       () => firm.ann.client.post_call(Server.notes.add(bid, "Fight to the end")),
     )
+    try_recording(
+      [copy firm.bo.client, copy firm.cy.client, copy firm.olga, anonymous()],
+      firm.ann.id,
+      lease,
+    )
   })
 }
 
@@ -65,6 +72,7 @@ test "the team can't tell what a withheld note says" with scenarios {
     )
     _ = firm.ann.client.send(Server.notes.list(bid))
     firm.oppose(bid, defense)
+    try_recording([copy firm.bo.client, copy firm.cy.client, copy firm.olga], firm.ann.id, defense)
   })
 }
 
@@ -74,7 +82,7 @@ fn is_withheld(db: State, key: NoteKey, note: Note) -> Bool {
   unsealed(with_note, key.0)[0].1 is :withheld(_)
 }
 
-test "a note is withheld from the very moment of the opening, or if its edit has no date" {
+test "a note is withheld from the very moment that its author knew, or if its edit has no date" {
   var db = State {}
   opened = Moment.epoch() + 1h
   db.conflicts.insert(each((1, 2), (2, 1)), Conflict {
@@ -83,7 +91,20 @@ test "a note is withheld from the very moment of the opening, or if its edit has
     at: opened,
   })
 
-  db.readings.insert(("ann", 2), Reading { at: opened })
+  if each(false, true) {
+    db.readings.insert(("ann", 2), Reading { at: opened })
+  } else {
+    earliest = OutsideRecord {
+      day: time.date(opened),
+      starts_at: opened,
+      reason: "An email",
+      officer_id: "olga",
+      at: opened + 48h,
+    }
+
+    db.outside.insert(("ann", 2), OutsideKnowledge { earliest })
+  }
+
   earlier = Note { text: "Settle", at: opened - 1ms }
   saved = [
     earlier,
@@ -106,8 +127,9 @@ const only_for_admins = """
   """
 
 const only_for_officers: List<Text> = [
-  "/_calls/archive/*", "/_calls/conflicts/*", "/_calls/matters/*", "/_calls/outside/*", "/_calls/overview/*",
-  "/_calls/people/*", "/_calls/staffing/*", "/_calls/ties/*", "/_calls/trail/*", "/audit-trail.csv",
+  "/_calls/archive/*", "/_calls/conflicts/*", "/_calls/matters/*", "/_calls/outside/*",
+  "/_calls/overview/*", "/_calls/people/*", "/_calls/staffing/*", "/_calls/ties/*",
+  "/_calls/trail/*", "/audit-trail.csv",
 ]
 
 // This is called for each of two lawyers, on one server. Each gets matters of their own.

@@ -68,6 +68,13 @@ pub fn Firm.record(self, person: Colleague, id: MatterId, day: Str = "2026-06-01
   @olga.send(Server.outside.record(person.id, id, since(day), reason)).map(it => it.id)
 }
 
+// two_worlds finds no arguments for a record by itself, so each outsider has to try one.
+pub fn try_recording(outsiders: [TestClient], person_id: Text, id: MatterId) {
+  for outsider in outsiders {
+    _ = outsider.post_call(Server.outside.record(person_id, id, since("2026-06-01"), "Old firm"))
+  }
+}
+
 pub fn Firm.propose(self, lawyer: Colleague, id: MatterId) -> (Preview, Receipt) {
   match @olga.send(Server.staffing.propose(id, lawyer.id)) {
     :possible(shown, receipt) => (shown, receipt)

@@ -2,7 +2,7 @@
 import server/scenarios
 import server/two_worlds
 import ./account { signed_in }
-import ./firm { Firm, bid, defense }
+import ./firm { Firm, bid, defense, try_recording }
 import ./main { play }
 import ./people
 
@@ -39,5 +39,7 @@ test "nobody can tell afterward that there was an unread assignment" with scenar
     for outsider in outsiders {
       for id in [copy lawyer.id, copy ed.id] { _ = outsider.post_call(Server.people.withdraw(id)) }
     }
+
+    try_recording(outsiders, firm.ann.id, defense)
   })
 }

@@ -96,7 +96,9 @@ export mutation update(
   saved = own_note(db, Caller.of_change(tx), matter_id, id)
   text = change.over(saved.text)
   if text != saved.text {
-    edited = Note { ..saved, text, is_edited: true, saved_at: time_of_writing(db, tx) }
+    // If the clock has been set back, the note may still hold what an earlier edit put there.
+    saved_at = max(time_of_writing(db, tx), saved.saved_at else saved.at)
+    edited = Note { ..saved, text, is_edited: true, saved_at }
     db.notes.put((matter_id, id, tx.user_id), access.sealed(matter_id, edited))
   }
 
@@ -120,12 +122,18 @@ fn own_note(db: State, caller: Caller, matter_id: MatterId, id: Str) -> Note {
 }
 
 // That's now, unless the clock has been set back. A note mustn't seem to be older than anything
-// that its author has already read.
+// that its author is already recorded as knowing.
 fn time_of_writing(db: State, tx: Tx) -> Moment {
   claim every id: MatterId {
     if db.readings.row((tx.user_id, id)) is some(reading) { reading.at <= result }
   }
 
-  latest = db.readings.all().under(tx.user_id).values().map(it => it.at).max() else return tx.now
+  claim every id: MatterId {
+    if db.outside.row((tx.user_id, id)) is some(known) { known.earliest.starts_at <= result }
+  }
+
+  openings = db.readings.all().under(tx.user_id).values().map(it => it.at)
+  starts = db.outside.all().under(tx.user_id).values().map(it => it.earliest.starts_at)
+  latest = (openings + starts).max() else return tx.now
   max(latest, tx.now)
 }

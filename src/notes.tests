@@ -1,11 +1,13 @@
 import tasks
 import test_tabs { css }
+import time
 import server/scenarios { anonymous, becomes_true, kill, move_clock, start, stored_rows, wait }
 import ./account { signed_in }
-import ./firm { Colleague, Firm, bid, defense, lease }
+import ./firm { Colleague, Firm, bid, defense, lease, since }
 import ./main { play }
 import ./people
 import ./archive
+import ./outside { Since, history, logged_by, opposed_firm }
 
 with scenarios
 
@@ -281,6 +283,136 @@ test "repeating an edit doesn't bring back a withheld note's text" {
     editing = Server.notes.update(bid, newest(firm.ann, bid).id, Edit.of(secret, "Settle at 4m"))
     for _ in 1..=2 { expect ann.post_call(editing).contains("Settle at 4m") }
     firm.oppose(bid, defense)
+    expect not ann.post_call(editing).contains("Settle at 4m")
+  })
+}
+
+// ## Notes by someone with outside knowledge
+
+// Sets the clock to a time such as "2027-03-01T09:00:00Z".
+pub fn set_clock(to: Str) {
+  move_clock((time.parse(to) else panic("that isn't a time")) - Clock.now())
+}
+
+// It's March 5. Ann wrote "One" and "Two" on March 1 and "Three" on March 3, when Bo wrote "Four".
+// She edited the second on March 4.
+pub fn firm_with_four_notes() -> Firm {
+  firm = opposed_firm()
+  ann = firm.ann.client
+  for lawyer in [copy firm.ann, copy firm.bo] { firm.put_to_work(lawyer, bid) }
+  ann.send(Server.notes.add(bid, "One"))
+  ann.send(Server.notes.add(bid, "Two"))
+  two = newest(firm.ann, bid)
+  move_clock(48h)
+  ann.send(Server.notes.add(bid, "Three"))
+  firm.bo.client.send(Server.notes.add(bid, "Four"))
+  move_clock(24h)
+  _ = ann.send(Server.notes.update(bid, two.id, Edit.of("Two", "Two more")))
+  move_clock(24h)
+  firm
+}
+
+test "outside knowledge withholds the notes since its day, and an earlier day withholds more"
+    with test_tabs {
+  play(() => {
+    (firm, gone) = (firm_with_four_notes(), "withheld, by Ann")
+    tab = firm.ann.client.open_tab("/desk/{bid}")
+    expect tab.is_visible("Three")
+    expect logged_by(firm, () => {
+      expect firm.record(firm.ann, defense, day: "2027-03-03") == [bid]
+    })
+      == [
+        "Olga: Recorded that Ann has had outside knowledge of “Bid defense” (1002) since March 3, 2027: Old firm",
+        "Olga: Blocked Ann, who had read “Takeover bid” (1001) and had outside knowledge of “Bid defense” (1002)",
+      ]
+    expect [bid, defense].map(id => firm.standing(firm.ann, id)) == [:blocked, :blocked]
+    expect becomes_true(2s, () => tab.is_visible("You're blocked from this matter"))
+    expect tab.count(css("article")) == 0
+    expect texts(firm.bo, bid) == ["One", gone, gone, "Four"]
+
+    expect logged_by(firm, () => {
+      for day in ["2027-03-03", "2027-03-04"] {
+        expect firm.record(firm.ann, defense, day: day) fails e
+          and e.message.contains("Only an earlier day")
+      }
+
+      expect firm.record(firm.ann, defense, day: "2027-03-01") == []
+    })
+      == [
+        "Olga: Recorded that Ann has had outside knowledge of “Bid defense” (1002) since March 1, 2027: Old firm",
+      ]
+    expect texts(firm.bo, bid) == [gone, gone, gone, "Four"]
+  })
+}
+
+// It's 22:00 UTC on March 2. Ann wrote a note at 12:59, and another at 13:00.
+pub fn firm_with_notes_a_minute_apart() -> Firm {
+  firm = opposed_firm()
+  for lawyer in [copy firm.ann, copy firm.bo] { firm.put_to_work(lawyer, bid) }
+  set_clock("2027-03-02T12:59:00Z")
+  firm.ann.client.send(Server.notes.add(bid, "Before"))
+  set_clock("2027-03-02T13:00:00Z")
+  firm.ann.client.send(Server.notes.add(bid, "After"))
+  set_clock("2027-03-02T22:00:00Z")
+  firm
+}
+
+test "the day of outside knowledge starts when it does for the officer" {
+  play(() => {
+    firm = firm_with_notes_a_minute_apart()
+    expect firm.record(firm.ann, defense, day: "2027-03-03") fails e and e.kind is :invalid
+    in_utc = since("2027-03-03")
+    further_east = Since { ..in_utc, starts_at: in_utc.starts_at - 11h }
+    _ = firm.olga.send(Server.outside.record(firm.ann.id, defense, further_east, "An email"))
+    expect texts(firm.bo, bid) == ["Before", "withheld, by Ann"]
+  })
+}
+
+test "setting the clock back doesn't hide a note from outside knowledge" {
+  play(() => {
+    firm = firm_with_note()
+    ann = firm.ann.client
+    firm.put_to_work(firm.bo, bid)
+    ann.send(Server.notes.add(bid, "Draft"))
+    id = copy newest(firm.ann, bid).id
+    move_clock(48h)
+    _ = ann.send(Server.notes.update(bid, id, Edit.of("Draft", "4m")))
+    move_clock(-48h)
+    _ = ann.send(Server.notes.update(bid, id, Edit.of("4m", "4m or so")))
+    move_clock(48h)
+    _ = firm.record(firm.ann, lease, day: "2027-03-03")
+    move_clock(-48h)
+    ann.send(Server.notes.add(bid, "Or 5m"))
+    firm.oppose(bid, lease)
+    expect texts(firm.bo, bid).sorted() == [secret, "withheld, by Ann", "withheld, by Ann"]
+  })
+}
+
+test "a note that races a record of outside knowledge is refused or withheld" {
+  play(() => {
+    firm = opposed_firm()
+    for lawyer in [copy firm.ann, copy firm.bo] { firm.put_to_work(lawyer, bid) }
+    simulate(only: [], () => {
+      (writing, _) = tasks.all(
+        () => firm.ann.client.post_call(Server.notes.add(bid, "4m")),
+        () => firm.record(firm.ann, defense, day: "2027-03-01"),
+      )
+      expect (writing.status() == 403 and texts(firm.bo, bid).is_empty())
+        or (writing.status() < 300 and texts(firm.bo, bid) == ["withheld, by Ann"])
+    })
+  })
+}
+
+test "nor does repeating an edit bring it back after a block by outside knowledge" {
+  play(() => {
+    firm = firm_with_note()
+    ann = firm.ann.client.with_header("idempotency-key", "the-edit")
+    editing = Server.notes.update(bid, newest(firm.ann, bid).id, Edit.of(secret, "Settle at 4m"))
+    for _ in 1..=2 { expect ann.post_call(editing).contains("Settle at 4m") }
+    is_conflict_last = each(false, true)
+    if not is_conflict_last { firm.oppose(bid, defense) }
+    _ = firm.record(firm.ann, defense)
+    if is_conflict_last { firm.oppose(bid, defense) }
     expect not ann.post_call(editing).contains("Settle at 4m")
   })
 }

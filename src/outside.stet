@@ -49,6 +49,9 @@ export mutation record(
     superseded: saved?.records() else [],
   })
 
+
+  // The reply to an edit has the note's text, and would be sent again if the edit were repeated.
+  if not blocks.is_empty() { tx.withhold_stored_responses(person_id) }
   log_record(edit db, tx, :knew_outside(person_id, id, day, reason), person_id, blocks)
   far_sides(db, id, blocks)
 }

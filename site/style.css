@@ -47,6 +47,9 @@ dialog form > p { margin: 0 }
 .tile { display: grid; grid-template-rows: auto 1fr auto; justify-items: start; gap: .75rem; color: inherit; text-decoration: none }
 .tile:hover { border-color: var(--primary-text) }
 .tile b { font: 600 1.25rem var(--font-heading) }
+.request { border-inline-start: 4px solid var(--primary-text) }
+.request h2, .request p, .request .list { margin: 0 }
+.request .list { padding-inline: 1rem; border-radius: var(--radius); background: var(--muted) }
 .seal { display: grid; justify-items: center; gap: 1rem; width: min(36rem, 100%); margin: 2rem auto; padding: 2.25rem min(2.25rem, 5vw); text-align: center; border-top: 4px solid var(--primary-text) }
 .seal > * { margin: 0; text-wrap: balance }
 .seal > svg { overflow: visible; box-sizing: content-box; width: 1.75rem; height: 1.75rem; padding: 1rem; border-radius: 50%; color: var(--background); background: var(--primary-text); outline: 2px dotted var(--primary-text); outline-offset: 3px }

@@ -25,6 +25,12 @@ pub fn check_knows_of(db: State, caller: Caller, id: MatterId) {
   if db.standing(caller.id, id) is :free { fail calls.not_found(not_yours) }
 }
 
+pub fn check_may_acknowledge(db: State, caller: Caller, id: MatterId) {
+  if not db.knows_outside(caller.id, id) {
+    fail calls.not_found("You have nothing to acknowledge for that matter.")
+  }
+}
+
 pub fn check_may_open(db: State, caller: Caller, id: MatterId) {
   // The rules would all hold if everyone were refused, so this claims exactly who is let in.
   claim succeeds
@@ -35,16 +41,22 @@ pub fn check_may_open(db: State, caller: Caller, id: MatterId) {
   }
 
   check_knows_of(db, caller, id)
-  if refusal(db.standing(caller.id, id)) is some(reason) { fail calls.forbidden(reason) }
+  (read_this, read_other) =
+    (db.has_read(caller.id, id), not db.read_against(caller.id, id).is_empty())
+  if refusal(db.standing(caller.id, id), read_this, read_other) is some(reason) {
+    fail calls.forbidden(reason)
+  }
 }
 
-table refusal(standing: Standing) -> Str? {
-  :assigned or :working => none
-  :free                 => not_yours
-  :outside              => "You aren't assigned to this matter."
-  :left                 => "You're no longer on this matter."
-  :walled               => "This matter is closed to you, because you've opened the other side."
-  :blocked              => "You've read both sides of a conflict, so you're blocked from this matter."
+table refusal(standing: Standing, read_this: Bool, read_other: Bool) -> Str? {
+  :assigned or :working | _    | _     => none
+  :free                 | _    | _     => not_yours
+  :outside              | _    | _     => "You aren't assigned to this matter."
+  :left                 | _    | _     => "You're no longer on this matter."
+  :walled               | _    | true  => "This matter is closed to you, because you've opened the other side."
+  :walled               | _    | false => "This matter is closed to you, because you have outside knowledge of the other side."
+  :blocked              | true | true  => "You've read both sides of a conflict, so you're blocked from this matter."
+  :blocked              | _    | _     => "You know both sides of a conflict, so you're blocked from this matter."
 }
 
 pub fn check_has_opened(db: State, caller: Caller, id: MatterId) {

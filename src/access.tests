@@ -1,13 +1,16 @@
+import calls { Seen }
 import time
 import server/access_test { Customer }
 import server/scenarios { anonymous }
 import server/two_worlds
 import ./account { signed_in }
-import ./firm { Firm, bid, defense, hire, lease, try_recording }
+import ./firm { Firm, bid, defense, hire, lease, since, try_recording }
 import ./main { play }
 import ./notes
 import ./people { invited }
 import ./rows { Conflict, NoteText, OutsideKnowledge, OutsideRecord, Reading, Title }
+import ./outside
+import ./staffing
 
 // This fails if a lawyer can see or change what's another's, or use what's only for officers. It
 // finds each export by itself.
@@ -73,6 +76,30 @@ test "the team can't tell what a withheld note says" with scenarios {
     _ = firm.ann.client.send(Server.notes.list(bid))
     firm.oppose(bid, defense)
     try_recording([copy firm.bo.client, copy firm.cy.client, copy firm.olga], firm.ann.id, defense)
+  })
+}
+
+test "only an officer can tell a record's day or reason" with scenarios {
+  set_time_limit(5m)
+  two_worlds.run(play, worlds => {
+    firm = Firm()
+    firm.oppose(bid, defense)
+    firm.put_to_work(firm.bo, bid)
+    firm.assign(firm.ann, bid)
+    (ann_id, outsiders) = (copy firm.ann.id, [copy firm.ann.client, copy firm.bo.client])
+    _ = worlds.secretly_either(
+      owner: firm.olga,
+      outsiders: outsiders,
+      () => firm.olga.post_call(
+        Server.outside.record(ann_id, bid, since("2026-06-01"), "Old firm")
+      ),
+      () => firm.olga.post_call(
+        Server.outside.record(ann_id, bid, since("2027-01-05"), "An email")
+      ),
+    )
+    try_recording(outsiders, ann_id, bid)
+    withdrawing = Server.staffing.withdraw(Seen.of(firm.place(firm.ann, bid)))
+    for outsider in outsiders { _ = outsider.post_call(withdrawing) }
   })
 }
 
@@ -152,6 +179,7 @@ fn set_up_users(name: Str) -> Customer {
   lawyer.client.send(Server.notes.add(opened, NoteText.of("A secret of {name}") else never))
   firm.oppose(opened, opposing)
   firm.assign(lawyer, unopened)
+  _ = firm.record(lawyer, unopened)
   Customer {
     people: [lawyer.client],
     staff: [copy admin, copy firm.olga],

@@ -29,7 +29,8 @@ inline fn keep_trail_true(before: State, after: State, edit tx: saved_state.Tx) 
 
 // Everything that happens is in the trail, apart from an assignment that's still unread.
 inline fn keep_trail_complete(before: State, after: State, edit tx: saved_state.Tx) {
-  State { profiles, matters, conflicts, assignments, readings, outside, .. } = after
+  State { profiles, matters, conflicts, assignments, readings, outside, acknowledgments, .. } =
+    after
   logged = after.events_since(before)
 
   openings_logged = readings.all_changes(before.readings, (seat, _, _) => {
@@ -58,6 +59,14 @@ inline fn keep_trail_complete(before: State, after: State, edit tx: saved_state.
   kept_records_logged =
     tx.keeps_rule("each record of outside knowledge is in the trail", records_logged)
   proved require kept_records_logged
+
+  acknowledgments_logged = acknowledgments.all_changes(
+    before.acknowledgments,
+    (seat, _, _) => logged.has(:acknowledged(seat.1)),
+  )
+  kept_acknowledgments_logged =
+    tx.keeps_rule("each acknowledgment is in the trail", acknowledgments_logged)
+  proved require kept_acknowledgments_logged
 
   blocks_logged = conflicts.all_changes(before.conflicts, (sides, _, conflict) => {
     conflict is none or after.knowers_of_both(sides).all(id => logged.has(:blocked(id, sides)))
@@ -171,6 +180,8 @@ pub fn has_happened(before: State, after: State, tx: saved_state.Tx, event: Even
       and now.earliest.day == day
       and now.earliest.reason == reason
       and before.outside.get((person_id, id))?.earliest.starts_at != now.earliest.starts_at
+    :acknowledged(id) => not before.acknowledgments.has((tx.user_id, id))
+      and after.acknowledgments.has((tx.user_id, id))
     :opened(id, officer_id) => not before.has_read(tx.user_id, id)
       and after.has_read(tx.user_id, id)
       and before.assignments.get((tx.user_id, id))?.officer_id == officer_id

@@ -13,6 +13,7 @@ import ./state { database, State }
 pub data Side {
   matter: MatterLabel,
   readers: List<Lawyer>,
+  outside: List<Lawyer>,  // Everyone with outside knowledge, even if they're in another list too.
   unopened: List<Lawyer>,
   blocked: List<Lawyer>,
 }
@@ -20,10 +21,22 @@ pub data Side {
 // A conflict as an officer saw it, when they chose to retract it.
 pub data Recorded { sides: Sides, reason: Text, at: Moment }
 
-pub data Wall { conflict: Recorded, officer: Text, near: Side, far: Side, may_retract: Bool }
+pub data Wall {
+  conflict: Recorded,
+  officer: Text,
+  near: Side,
+  far: Side,
+  is_read: Bool,
+  may_retract: Bool,
+}
 
 // Whom a conflict affects: those who know both of its matters, and those who know one.
-pub data Impact { know_both: List<Lawyer>, know_near: List<Lawyer>, know_far: List<Lawyer> }
+pub data Impact {
+  know_both: List<Lawyer>,
+  know_near: List<Lawyer>,
+  know_far: List<Lawyer>,
+  blocks_by_reading: Bool,  // None of those who know both has outside knowledge of either.
+}
 
 // The newest come first.
 export query list(_: Staff, db: State) -> List<Wall> {
@@ -44,6 +57,7 @@ fn wall(db: State, sides: Sides, saved: Conflict, near_id: MatterId) -> Wall {
     officer: account.name_of(db, saved.officer_id),
     near: side(db, near_id),
     far: side(db, if sides.0 == near_id { sides.1 } else { sides.0 }),
+    is_read: is_read(db, sides),
     may_retract: may_retract(db, sides),
   }
 }
@@ -53,6 +67,7 @@ fn side(db: State, id: MatterId) -> Side {
   Side {
     matter: labels.matter(db, id),
     readers: knowers.filter(it => db.has_read(it.id, id) and not db.is_walled(it.id, id)),
+    outside: knowers.filter(it => db.knows_outside(it.id, id)),
     unopened: roster.assigned(db, id).filter(it => db.standing(it.id, id) is :assigned),
     blocked: knowers.filter(it => db.is_walled(it.id, id)),
   }
@@ -78,8 +93,12 @@ export query impact_of(_: Staff, db: State, id: MatterId, other_id: MatterId) ->
 }
 
 fn impact(db: State, near_id: MatterId, far_id: MatterId) -> Impact {
+  know_both = roster.knowers(db, near_id).filter(it => db.knows(it.id, far_id))
   Impact {
-    know_both: roster.knowers(db, near_id).filter(it => db.knows(it.id, far_id)),
+    blocks_by_reading: not know_both.any(
+      it => db.knows_outside(it.id, near_id) or db.knows_outside(it.id, far_id)
+    ),
+    know_both,
     know_near: roster.knowers(db, near_id).filter(it => not db.knows(it.id, far_id)),
     know_far: roster.knowers(db, far_id).filter(it => not db.knows(it.id, near_id)),
   }

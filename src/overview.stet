@@ -14,6 +14,9 @@ const max_short = 50
 // A lawyer who is assigned to both sides of a conflict, and has opened neither.
 pub data Straddle { lawyer: Lawyer, one: MatterLabel, other: MatterLabel }
 
+// Outside knowledge that a lawyer has yet to acknowledge, and when it was first recorded.
+pub data Awaited { lawyer: Lawyer, matter: MatterLabel, recorded_at: Moment }
+
 pub data Overview {
   has_matters: Bool,  // Archived ones count.
   active_matters: Int,
@@ -22,6 +25,7 @@ pub data Overview {
   unopened: Int,
   stranded: List<Tie>,  // These assignments can't be worked on. The blocked come first.
   straddles: List<Straddle>,
+  awaited: List<Awaited>,     // The oldest come first.
   short: List<ListedMatter>,  // The lowest-numbered. `more_short` counts the rest.
   more_short: Int,
   recent: List<Line>,
@@ -47,10 +51,25 @@ export query get(_: Staff, db: State) -> Overview {
     unopened: unopened.size,
     stranded: stranded.sorted_by(tie => tie.standing is not :blocked),
     straddles: unopened.flat_map(((lawyer_id, id)) => straddles(db, lawyer_id, id)),
+    awaited: awaited(db),
     short: short[..shown],
     more_short: short.size - shown,
     recent: trail.latest(db, recent_lines),
   }
+}
+
+fn awaited(db: State) -> List<Awaited> {
+  waiting = db.outside.all().to_list().filter((((lawyer_id, id), _)) => {
+    roster.is_practicing(db, lawyer_id) and db.awaits_acknowledgment(lawyer_id, id)
+  })
+
+  waiting
+    .map((((lawyer_id, id), known)) => Awaited {
+      lawyer: labels.lawyer(db, lawyer_id),
+      matter: labels.matter(db, id),
+      recorded_at: known.superseded.first()?.at else known.earliest.at,
+    })
+    .sorted_by(it => it.recorded_at)
 }
 
 // Each is found from its lower-numbered side, so that it's listed once.

@@ -63,6 +63,9 @@ pub data OutsideKnowledge { earliest: OutsideRecord, superseded: List<OutsideRec
 
 pub fn OutsideKnowledge.records(self) -> List<OutsideRecord> { @superseded + [copy @earliest] }
 
+// When someone acknowledged that they won't share their outside knowledge of a matter.
+pub data Acknowledgment { at: Moment }
+
 pub type NoteText = Text
   where not it.is_blank() and it.char_count() <= 10_000, "Write a note of up to 10,000 characters."
 
@@ -91,5 +94,6 @@ pub type Event =
   | disabled(account_id: Text, name: Text)
   | enabled(account_id: Text, name: Text)
   | knew_outside(person_id: Text, id: MatterId, day: time.Date, reason: Text)
+  | acknowledged(id: MatterId)
 
 pub data Entry { at: Moment, actor_id: Text, event: Event }

@@ -10,8 +10,8 @@ import server/store
 import ./names
 import ./roles { Role }
 import ./rows {
-  Assignment, Conflict, Entry, Event, Matter, MatterId, Note, NoteKey, OutsideKnowledge, Profile,
-  Reading, Seat, Sides,
+  Acknowledgment, Assignment, Conflict, Entry, Event, Matter, MatterId, Note, NoteKey,
+  OutsideKnowledge, Profile, Reading, Seat, Sides,
 }
 
 pub type State {
@@ -21,6 +21,7 @@ pub type State {
   pub assignments: store.Table<Seat, Assignment, store.InMemory, AssignmentIndexes> = store.Table(),
   pub readings: store.Table<Seat, Reading, store.InMemory, ReadingIndexes> = store.Table(),
   pub outside: store.Table<Seat, OutsideKnowledge, store.InMemory, OutsideIndexes> = store.Table(),
+  pub acknowledgments: store.Table<Seat, Acknowledgment> = store.Table(),
   pub notes: store.Table<NoteKey, Private<Note>> = store.Table(),
   pub trail: store.Table<Int, Entry> = store.Table(),  // numbered from 1
 }
@@ -38,6 +39,10 @@ pub fn State.has_namesake(self, id: Str, name: Str) -> Bool {
   @profiles.all()
     .to_list()
     .any(((other_id, other)) => { other_id != id and names.key(other.name) == key })
+}
+
+pub fn State.awaits_acknowledgment(self, person_id: Text, id: MatterId) -> Bool {
+  @outside.has((person_id, id)) and not @acknowledgments.has((person_id, id))
 }
 
 pub fn State.log(edit self, tx: saved_state.Tx, take event: Event) {
@@ -90,7 +95,18 @@ pub State is saved_state.Stored {
   // These run after every change, and nothing is saved if one is broken. Each `proved require` also
   // has `stet prove` show that no mutation can break its rule.
   fn rules(before: State, after: State, edit tx: saved_state.Tx) {
-    State { profiles, matters, conflicts, assignments, readings, outside, notes, trail: _ } = after
+    State {
+      profiles,
+      matters,
+      conflicts,
+      assignments,
+      readings,
+      outside,
+      acknowledgments,
+      notes,
+      trail: _,
+    } = after
+
     is_officer = tx.role >= Role.officer.rank()
 
     only_own_profile = profiles.all_changes(before.profiles, (id, _, _) => id == tx.user_id)
@@ -139,6 +155,16 @@ pub State is saved_state.Stored {
       recorded_by_officer,
     )
     proved require kept_recorded_by_officer
+
+    acknowledges_own = acknowledgments.all_changes(before.acknowledgments, (seat, was, now) => {
+      seat.0 == tx.user_id and outside.has(seat) and was is none and now?.at == tx.now
+    })
+
+    kept_acknowledges_own = tx.keeps_rule(
+      "people only acknowledge their own outside knowledge, once and for good",
+      acknowledges_own,
+    )
+    proved require kept_acknowledges_own
 
     opens_own = readings.all_changes(before.readings, (seat, _, _) => {
       seat.0 == tx.user_id and not is_officer and before.assignments.has(seat)

@@ -22,8 +22,8 @@ const known = OutsideKnowledge { earliest: record }
 
 // Matters 2 and 3 each oppose 1, and 4 opposes 5. Ann is assigned to them all, and has read 1.
 // Matter 6 has no team, 7 is archived, and Ann has read and left 8. Bo and Cy are lawyers too, and
-// Cy is assigned to 4. Ed knows 11 and 13 from outside the app, and is assigned to 11, which
-// opposes 12.
+// Cy is assigned to 4. Ed knows 11 and 13 from outside the app, has acknowledged 13, and is
+// assigned to 11, which opposes 12.
 fn example() -> State {
   var db = State {}
   for id in ["ann", "bo", "cy", "ed"] {
@@ -46,6 +46,7 @@ fn example() -> State {
   for id in [11, 12, 13] { db.matters.insert(id, matter) }
   db.conflicts.insert((11, 12), conflict)
   for id in [11, 13] { db.outside.insert(("ed", id), known) }
+  db.acknowledgments.insert(("ed", 13), Acknowledgment { at: Moment.epoch() - 1h })
   db.assignments.insert(("ed", 11), assignment)
   db.trail.insert(1, entry)
   db
@@ -338,6 +339,27 @@ test "each record is in the trail as it was made, with each block that it brings
     knew(id, other),
     :blocked(id, sides),
   ]) is none
+}
+
+test "people only acknowledge their own outside knowledge, once and for good" {
+  (rule, done) = (
+    "people only acknowledge their own outside knowledge, once and for good",
+    Acknowledgment { at: Moment.epoch() },
+  )
+  expect broken_by("ed", :lawyer, db => db.acknowledgments.put(("ed", 11), done), logs: [
+    :acknowledged(11),
+  ]) is none
+  expect broken_by("ed", :lawyer, db => db.acknowledgments.put(("ed", 11), done))
+    == "each acknowledgment is in the trail"
+  expect broken_by("olga", :admin, db => db.acknowledgments.put(("ed", 11), done)) == rule
+  expect broken_by("ed", :lawyer, db => db.acknowledgments.put(("ed", 12), done)) == rule
+  expect broken_by("ed", :lawyer, db => db.acknowledgments.put(("ed", 11), Acknowledgment {
+    at: done.at - 1h,
+  })) == rule
+
+  expect broken_by("ed", :lawyer, db => db.acknowledgments.put(("ed", 13), done)) == rule
+  expect broken_by("ed", :lawyer, db => db.acknowledgments.remove(("ed", 13))) == rule
+  expect broken_by("ed", :lawyer, _ => {}, logs: [:acknowledged(each(11, 13))]) == untrue
 }
 
 // ## What goes into the trail

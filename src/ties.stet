@@ -15,10 +15,11 @@ pub data Tie {
   is_practicing: Bool,
   place: Place?,
   read_at: Moment?,
-  read_against: List<MatterLabel>,  // The opposing matters that they've read.
+  read_against: List<MatterLabel>,     // The opposing matters that they've read.
+  outside_against: List<MatterLabel>,  // Those that they know only from outside the app.
 }
 
-// Everyone who is assigned to a matter, has read it or is walled off from it.
+// Everyone who is assigned to a matter, knows it or is walled off from it.
 export query of_matter(_: Staff, db: State, id: MatterId) -> List<Tie> {
   _ = matters.find(db, id)
   roster.everyone(db).filter_map(lawyer => tie(db, lawyer, id))
@@ -47,5 +48,6 @@ pub fn tie(db: State, lawyer: Lawyer, id: MatterId) -> Tie? {
     place: staffing.place(db, lawyer.id, id),
     read_at: db.readings.get((lawyer.id, id))?.at,
     read_against: labels.matters(db, db.read_against(lawyer.id, id)),
+    outside_against: labels.matters(db, db.outside_against(lawyer.id, id)),
   }
 }

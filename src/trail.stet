@@ -69,7 +69,7 @@ fn is_about(event: Event, matter_id: MatterId) -> Bool {
   match event {
     :listed(id) | :renamed(id, _, _) | :archived(id) | :restored(id) => id == matter_id
     :opened(id, _) | :withdrew(_, id) | :reassigned(_, id) => id == matter_id
-    :knew_outside(_, id, _, _) => id == matter_id
+    :knew_outside(_, id, _, _) | :acknowledged(id) => id == matter_id
     :recorded(sides, _) | :retracted(sides) | :blocked(_, sides) =>
       sides.0 == matter_id or sides.1 == matter_id
     :invited(_, _, _, _) | :canceled(_, _, _) | :changed_role(_, _, _, _) => false
@@ -102,6 +102,7 @@ fn describe(db: State, event: Event) -> Text {
       "Blocked {name_of(db, lawyer_id)}, who {how_known(db, lawyer_id, one, other)}"
     :knew_outside(person_id, id, day, reason) =>
       "Recorded that {name_of(db, person_id)} has had outside knowledge of {cite(db, id)} since {in_words(day)}: {reason}"
+    :acknowledged(id) => "Acknowledged that they won't share what they know of {cite(db, id)}"
     :opened(id, officer_id) => "Opened {cite(db, id)}, as assigned by {name_of(db, officer_id)}"
     :withdrew(lawyer_id, id) => "Withdrew {name_of(db, lawyer_id)} from {cite(db, id)}"
     :reassigned(lawyer_id, id) => "Put {name_of(db, lawyer_id)} back on {cite(db, id)}"

@@ -54,6 +54,12 @@ pub fn State.read_against(self, lawyer_id: Text, id: MatterId) -> List<MatterId>
   @opponents(id).filter(other => @has_read(lawyer_id, other))
 }
 
+// The rest of why: the opposing matters that they know only from outside the app.
+pub fn State.outside_against(self, lawyer_id: Text, id: MatterId) -> List<MatterId> {
+  @opponents(id)
+    .filter(other => @knows_outside(lawyer_id, other) and not @has_read(lawyer_id, other))
+}
+
 // The matters that a lawyer is assigned to, knows or is walled off from, newest first.
 pub fn State.matters_tied_to(self, lawyer_id: Text) -> List<MatterId> {
   assigned = @assignments.all().under(lawyer_id).keys().map(seat => seat.1)

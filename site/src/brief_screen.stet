@@ -75,6 +75,7 @@ view Seal(warning: Warning) {
 
 view NoEntry(brief: Brief) {
   live opposing = wording.titles(brief.read_against)
+  live grounds = wording.grounds(brief.read_against, brief.outside_against)
 
   <div class="card seal" role="status">
     match brief.standing {
@@ -82,13 +83,27 @@ view NoEntry(brief: Brief) {
         <Icon name={icons.ban}/>
         <h2>"You're blocked from this matter"</h2>
         <p>
-          "It has been found to oppose {@opposing}, which you've also read. Stop work on both sides, and speak to a conflicts officer."
+          if brief.read_at is not none and brief.outside_against.is_empty() {
+            "It has been found to oppose {@opposing}, which you've also read."
+          } else {
+            "You know both this matter and the other side, since you've {@grounds}."
+          }
+          " Stop work on both sides, and speak to a conflicts officer."
         </p>
       }
       :walled => {
         <Icon name={icons.brick_wall}/>
         <h2>"This matter is closed to you"</h2>
-        <p>"It opposes {@opposing}, which you've read."</p>
+        if brief.outside_against.is_empty() {
+          <p>"It opposes {@opposing}, which you've read."</p>
+        } else {
+          <p>"You know the other side, since you've {@grounds}."</p>
+        }
+      }
+      :outside => {
+        <Icon name={icons.ear}/>
+        <h2>"You aren't assigned to this matter"</h2>
+        <p>"You have outside knowledge of it, so any matter that opposes it is closed to you."</p>
       }
       else => {
         <Icon name={icons.history}/>

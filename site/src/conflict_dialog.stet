@@ -101,11 +101,12 @@ view ConflictForm(matter: MatterLabel, other: MatterLabel, on.back, on.close) {
 
 view Consequences(impact: Impact, near: MatterLabel, far: MatterLabel) {
   if not impact.know_both.is_empty() {
+    (why, when) = if impact.blocks_by_reading { ("having read", "after opening") } else { ("knowing", "once they knew") }
     <p class="alert danger">
-      "{wording.names(impact.know_both)} will be blocked from both matters, having read both."
+      "{wording.names(impact.know_both)} will be blocked from both matters, {why} both."
     </p>
     <p class="alert danger">
-      "Any note that {wording.names(impact.know_both)} wrote or edited in either matter after opening the other will be withheld from its team."
+      "Any note that {wording.names(impact.know_both)} wrote or edited in either matter {when} the other will be withheld from its team."
     </p>
   }
   if not impact.know_near.is_empty() {

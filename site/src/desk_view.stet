@@ -1,14 +1,15 @@
 // A lawyer's first screen: their matters, and the ones that they have to stay away from.
-import ../../src/desk { Brief }
+import ../../src/desk { Brief, Request }
+import ../../src/labels { MatterLabel }
 import ./parts { MatterName, StandingBadge }
 import ./wording
 
 pub view Desk(briefs: [Brief]) {
   live current = briefs.filter(it => it.standing is :assigned | :working)
   live closed = briefs.filter(it => it.standing is :walled | :blocked)
+  live outside = briefs.filter(it => it.standing is :outside)
   live past = briefs.filter(it => it.standing is :left)
-  live interrupted =
-    briefs.filter(it => it.standing is :blocked and it.is_assigned).map(it => it.matter)
+  live interrupted = briefs.filter(it => it.standing is :blocked and it.is_assigned)
 
   <title>"My matters"</title>
   <header>
@@ -19,8 +20,16 @@ pub view Desk(briefs: [Brief]) {
   </header>
   if not @interrupted.is_empty() {
     <p class="alert danger" role="alert">
-      "Stop work on {wording.titles(@interrupted)}, and speak to a conflicts officer. You've read both sides of a conflict that has since been recorded."
+      "Stop work on {wording.titles(@interrupted.map(it => it.matter))}, and speak to a conflicts officer. "
+      if @interrupted.all(it => it.read_at is not none and not it.read_against.is_empty()) {
+        "You've read both sides of a conflict that has since been recorded."
+      } else {
+        "You know both sides of a conflict."
+      }
     </p>
+  }
+  for brief in briefs key brief.matter.id {
+    if brief.request is some(request) { <RequestCard matter={brief.matter} request={request}/> }
   }
   if @current.is_empty() {
     <p class="empty">"You have no matters to work on right now."</p>
@@ -28,12 +37,34 @@ pub view Desk(briefs: [Brief]) {
   <div class="tiles" id="current">
     for brief in @current key brief.matter.id { <MatterTile brief={brief}/> }
   </div>
+  if not @outside.is_empty() {
+    <BriefList id="outside" heading="Known from outside the app" briefs={@outside}/>
+  }
   if not @closed.is_empty() {
     <BriefList id="closed" heading="Closed to you" briefs={@closed}/>
   }
   if not @past.is_empty() {
     <BriefList id="past" heading="Past matters" briefs={@past}/>
   }
+}
+
+view RequestCard(matter: MatterLabel, request: Request) {
+  <div class="card stack request">
+    <h2>"You have outside knowledge of a matter"</h2>
+    <MatterName matter={matter}/>
+    if request.closes.is_empty() {
+      <p>"It closes nothing to you today. Any matter that's later found to oppose it will be closed to you."</p>
+    } else {
+      <p>"It permanently closes to you:"</p>
+      <ul class="list">
+        for closed in request.closes { <li><div><MatterName matter={closed}/></div></li> }
+      </ul>
+    }
+    <div class="row">
+      <p>"Please acknowledge that you won't share what you know of it."</p>
+      <button class="primary end" aria-label="Acknowledge {matter.title}" on.click={await Server.desk.acknowledge(matter.id)}>"Acknowledge"</button>
+    </div>
+  </div>
 }
 
 view MatterTile(brief: Brief) {
@@ -60,8 +91,8 @@ view BriefList(heading: Str, briefs: [Brief], ...section) {
         <li>
           <div><MatterName matter={brief.matter}/></div>
           <span class="muted">
-            if not brief.read_against.is_empty() {
-              "You've read {wording.titles(brief.read_against)}"
+            if brief.standing is :walled | :blocked {
+              "You've {wording.grounds(brief.read_against, brief.outside_against)}"
             } else if brief.read_at is some(at) {
               "Opened {wording.day(at)}"
             }

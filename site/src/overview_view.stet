@@ -3,7 +3,7 @@ import icons { Icon }
 import widgets/relative_time { RelativeTime }
 import ../../src/labels { MatterLabel }
 import ../../src/matters { ListedMatter }
-import ../../src/overview { Overview, Straddle }
+import ../../src/overview { Awaited, Overview, Straddle }
 import ../../src/ties { Tie }
 import ../../src/trail { Line }
 import ./tie_list { WithdrawButton }
@@ -48,7 +48,7 @@ view FirstSteps() {
 view Attention(firm: Overview) {
   <section class="wide">
     <h2>"Needs attention"</h2>
-    if firm.stranded.is_empty() and firm.straddles.is_empty() and firm.short.is_empty() {
+    if firm.stranded.is_empty() and firm.straddles.is_empty() and firm.awaited.is_empty() and firm.short.is_empty() {
       <p class="empty">"Every matter is staffed, and nobody is on the wrong side of a wall."</p>
     }
     <ul class="list" id="attention">
@@ -56,6 +56,7 @@ view Attention(firm: Overview) {
       for found in firm.straddles key (found.lawyer.id, found.one.id, found.other.id) {
         <StraddleRow straddle={found}/>
       }
+      for awaited in firm.awaited key (awaited.lawyer.id, awaited.matter.id) { <AwaitedRow awaited={awaited}/> }
       for listed in firm.short key listed.matter.id { <ShortRow listed={listed}/> }
     </ul>
     if firm.more_short > 0 {
@@ -81,8 +82,8 @@ view StrandedRow(tie: Tie) {
     <span class="badge mark danger"><Icon name={icons.ban}/></span>
     <div>
       <p><b>{tie.lawyer.name}</b> " {@problem} " <MatterLink matter={tie.matter}/></p>
-      if not tie.read_against.is_empty() {
-        <small>"They've read {wording.titles(tie.read_against)}."</small>
+      if tie.standing is :walled | :blocked {
+        <small>"They've {wording.grounds(tie.read_against, tie.outside_against)}."</small>
       }
     </div>
     if tie.place is some(place) { <WithdrawButton tie={tie} place={place}/> }
@@ -101,6 +102,20 @@ view StraddleRow(straddle: Straddle) {
         <MatterLink matter={straddle.other}/>
       </p>
       <small>"Unless you withdraw one, the first that they open will close the other."</small>
+    </div>
+  </li>
+}
+
+view AwaitedRow(awaited: Awaited) {
+  <li class="awaited">
+    <span class="badge mark warning"><Icon name={icons.ear}/></span>
+    <div>
+      <p>
+        <b>{awaited.lawyer.name}</b>
+        " has yet to acknowledge outside knowledge of "
+        <MatterLink matter={awaited.matter}/>
+      </p>
+      <small>"Recorded {wording.day(awaited.recorded_at)}. The wall doesn't wait for it."</small>
     </div>
   </li>
 }

@@ -1,4 +1,4 @@
-// What one person works on, has read and is kept away from.
+// What one person works on, knows and is kept away from.
 import ../../src/ties
 import ./layout { Shell }
 import ./tie_list { TieList }
@@ -12,7 +12,7 @@ view PersonScreen(id: Text) at "/people/{id}" in Shell {
   <title>{@person.name}</title>
   <header>
     <hgroup>
-      <h1>{@person.name}</h1><p>"What they work on, have read and are kept away from."</p>
+      <h1>{@person.name}</h1><p>"What they work on, know and are kept away from."</p>
     </hgroup>
   </header>
   <section>

@@ -27,7 +27,11 @@ pub view TieList(subject: Subject, ties: [Tie], empty: Str, ...ul) {
           <small>{explanation(tie)}</small>
         </div>
         <span class="row">
-          if not tie.is_practicing { <span class="badge">"No longer practicing"</span> }
+          if not tie.is_practicing {
+            // Outside knowledge can tie someone to a matter who has never been a lawyer here.
+            has_practiced = tie.place is not none or tie.read_at is not none or not tie.read_against.is_empty()
+            <span class="badge">if has_practiced { "No longer practicing" } else { "Not practicing" }</span>
+          }
           <StandingBadge standing={tie.standing}/>
           if tie.place is some(place) { <WithdrawButton tie={tie} place={place}/> }
         </span>
@@ -37,11 +41,17 @@ pub view TieList(subject: Subject, ties: [Tie], empty: Str, ...ul) {
 }
 
 fn explanation(tie: Tie) -> Text {
+  grounds = wording.grounds(tie.read_against, tie.outside_against)
   if tie.standing is :blocked {
+    if tie.read_at is none { return "Has had outside knowledge of this, and {grounds}" }
+    if not tie.outside_against.is_empty() { return "Has read this, and {grounds}" }
     return "Read both this and {wording.titles(tie.read_against)}"
   }
 
-  if tie.standing is :walled { return "Read {wording.titles(tie.read_against)}" }
+  if tie.standing is :walled {
+    return if tie.outside_against.is_empty() { "Read {wording.titles(tie.read_against)}" } else { "Has {grounds}" }
+  }
+
   if tie.read_at is some(at) { return "Opened {wording.day(at)}" }
   if tie.place is some(place) { "Assigned {wording.day(place.assigned_at)}" } else { "" }
 }

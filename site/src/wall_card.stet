@@ -50,7 +50,7 @@ pub view WallCard(wall: Wall) {
         <span
           class="badge"
           tabindex="0"
-          data-tip="A side has been read, so this can't be retracted."
+          data-tip="{if wall.is_read { "A side has been read" } else { "A side is known from outside" }}, so this can't be retracted."
         >
           <Icon name={icons.lock}/>
           "Permanent"
@@ -68,6 +68,7 @@ view WallSide(side: Side) {
     </p>
     <dl class="name-groups">
       <NameGroup label="Read by" lawyers={side.readers}/>
+      <NameGroup label="Outside knowledge" lawyers={side.outside}/>
       <NameGroup label="Not yet opened" lawyers={side.unopened}/>
       <NameGroup label="Blocked" lawyers={side.blocked} class="danger"/>
     </dl>

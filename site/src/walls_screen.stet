@@ -37,6 +37,6 @@ view WallsScreen() at "/walls" in Shell {
 }
 
 fn mentions(side: Side, search: Str) -> Bool {
-  names = (side.readers + side.unopened + side.blocked).map(it => it.name).join(" ")
+  names = (side.readers + side.outside + side.unopened + side.blocked).map(it => it.name).join(" ")
   text_search.contains("{side.matter.title} {side.matter.client} {side.matter.id} {names}", search)
 }

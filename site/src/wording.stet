@@ -42,4 +42,12 @@ pub fn names(lawyers: [Lawyer]) -> Text { series(lawyers.map(it => it.name)) }
 
 pub fn titles(matters: [MatterLabel]) -> Text { series(matters.map(it => "“{it.title}”")) }
 
+// Why a matter is closed to someone, to follow "You've" or "They've". It's empty if it isn't.
+pub fn grounds(read: [MatterLabel], outside: [MatterLabel]) -> Text {
+  var parts = List<Text>()
+  if not read.is_empty() { parts.push("read {titles(read)}") }
+  if not outside.is_empty() { parts.push("had outside knowledge of {titles(outside)}") }
+  parts.join(", and ")
+}
+
 pub fn day(at: Moment) -> Text { locale.date(locale.local_date(at) else time.date(at)) }

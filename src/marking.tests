@@ -1,0 +1,150 @@
+// Each screen tells outside knowledge apart from reading.
+import test_tabs { BrowserTab, css }
+import server/scenarios
+import ./desk
+import ./firm { Colleague, Firm, bid, defense, lease }
+import ./main { play }
+import ./outside { opposed_firm }
+import ./people { id_of }
+
+with scenarios, test_tabs
+
+fn groups(tab: BrowserTab, side: Str) -> List<Text> {
+  tab.texts(css(".wall-side:{side}-child dt, .wall-side:{side}-child dd"))
+}
+
+test "the Walls page has who read a side, and who knows it from outside" {
+  play(() => {
+    firm = opposed_firm()
+    _ = firm.record(firm.cy, bid)
+    tab = firm.olga.open_tab("/walls")
+    expect tab.attribute(css(".wall footer .badge"), "data-tip")
+      == "A side is known from outside, so this can't be retracted."
+
+    firm.put_to_work(firm.ann, bid)
+    tab.reload()
+    tab.type("Search the walls", "Cy")
+    expect groups(tab, "first") == ["Read by", "Ann", "Outside knowledge", "Cy"]
+    expect groups(tab, "last") == []
+
+    _ = firm.record(firm.ann, defense)
+    tab.reload()
+    expect groups(tab, "first") == ["Outside knowledge", "Cy", "Blocked", "Ann"]
+    expect groups(tab, "last") == ["Outside knowledge", "Ann", "Blocked", "Ann"]
+  })
+}
+
+test "a conflict's dialog and the overview count outside knowledge" {
+  play(() => {
+    firm = opposed_firm()
+    firm.archive(lease)
+    for lawyer in [copy firm.bo, copy firm.cy] { _ = firm.record(lawyer, lease) }
+    firm.put_to_work(firm.bo, bid)
+    firm.assign(firm.cy, bid)
+    tab = firm.olga.open_tab("/matters/{lease}")
+    tab.click("Record a conflict")
+    tab.click(css("[role=option]", showing: "Takeover bid"))
+    expect tab.texts(css("dialog .alert")) == [
+      "Bo will be blocked from both matters, knowing both.",
+      "Any note that Bo wrote or edited in either matter once they knew the other will be withheld from its team.",
+      "“Takeover bid” will close to Cy.",
+    ]
+    expect tab.is_visible("This can't be undone.")
+    tab.type("Reason, which only officers see", "Same dock")
+    tab.click("Record conflict")
+    expect tab.has_text(css(".toast"), "It blocks Bo.")
+
+    tab.click("Overview")
+    expect tab.texts(css("#attention li"))[..2] == [
+      "Bo is blocked from Takeover bid They've had outside knowledge of “Dock lease”. Withdraw",
+      "Cy is walled off from Takeover bid They've had outside knowledge of “Dock lease”. Withdraw",
+    ]
+  })
+}
+
+test "a wall's grounds say which matters were read, and which are known from outside" {
+  play(() => {
+    firm = opposed_firm()
+    firm.oppose(lease, defense)
+    for lawyer in [copy firm.ann, copy firm.bo] { firm.put_to_work(lawyer, bid) }
+    _ = firm.record(firm.ann, lease)
+    _ = firm.record(firm.bo, defense)
+    _ = firm.record(Colleague { client: firm.olga, id: id_of(firm.olga, "olga") }, lease)
+
+    tab = firm.olga.open_tab("/matters/{defense}")
+    expect tab.texts(css("#others small")) == [
+      "Has read “Takeover bid”, and had outside knowledge of “Dock lease”",
+      "Has had outside knowledge of this, and read “Takeover bid”",
+      "Has had outside knowledge of “Dock lease”",
+    ]
+    expect tab.texts(css("#others .badge"))
+      == ["Walled off", "Blocked", "Not practicing", "Walled off"]
+    tab.visit("/matters/{bid}")
+    expect tab.texts(css("#team small"))[1]
+      == "Has read this, and had outside knowledge of “Bid defense”"
+
+    expect firm.bo.client.open_tab("/desk/{bid}").texts(css(".seal p")) == [
+      "You know both this matter and the other side, since you've had outside knowledge of “Bid defense”. Stop work on both sides, and speak to a conflicts officer.",
+    ]
+    for id in [bid, defense] {
+      expect firm.bo.open(id) fails e and e.message.starts_with("You know both sides")
+    }
+  })
+}
+
+fn check_says_nothing_was_read(shown: Str) {
+  text = shown.replace("Nobody else has read this matter", "")
+  for phrase in [
+    "ve read", "has read", "Has read", "had read", "been read", "Read ", "Read,", "ve opened",
+    "Opened", "also read",
+  ] {
+    expect (phrase, text.contains(phrase)) == (phrase, false)
+  }
+}
+
+test "if nobody has opened anything, no screen or refusal says that they have" {
+  set_time_limit(2m)
+  play(() => {
+    firm = opposed_firm()
+    Firm { olga, ann, bo, .. } = firm
+    for lawyer in [copy ann, copy bo] {
+      firm.assign(lawyer, defense)
+      _ = firm.record(lawyer, bid)
+    }
+
+    _ = firm.record(bo, defense)
+    tab = olga.open_tab("/account")
+    for path in [
+      "/",
+      "/walls",
+      "/trail",
+      "/matters/1001",
+      "/matters/1002",
+      "/people/{ann.id}",
+      "/people/{bo.id}",
+      "/matters/1001/assign?lawyer={ann.id}",
+      "/matters/1002/assign?lawyer={ann.id}",
+      "/matters/1001/assign?lawyer={bo.id}",
+    ] {
+      tab.visit(path)
+      expect tab.screen().contains("Ann") or tab.screen().contains("Bo")
+      check_says_nothing_was_read(tab.screen())
+    }
+
+    for lawyer in [copy ann, copy bo] {
+      desk = lawyer.client.open_tab("/")
+      check_says_nothing_was_read(desk.screen())
+      for id in [bid, defense] {
+        desk.visit("/desk/{id}")
+        expect desk.count(css(".seal[role=status]")) == 1
+        check_says_nothing_was_read(desk.screen())
+        lawyer.open(id) catch e {
+          check_says_nothing_was_read("{e}")
+          continue
+        }
+
+        expect false
+      }
+    }
+  })
+}

@@ -59,6 +59,8 @@ dialog form > p { margin: 0 }
 .ties a { color: inherit; text-decoration: none }
 .ties a:hover { text-decoration: underline }
 .ties:empty { display: none }
+.ties .record { margin: .35rem 0 0 }
+.record small { display: block; color: var(--muted-foreground) }
 .name-groups { display: grid; grid-template-columns: auto minmax(0, 1fr); align-items: baseline; gap: .4rem .75rem; margin: 0 }
 .name-groups:empty { display: none }
 .name-groups dt { color: var(--muted-foreground); font-size: .85em }

@@ -1,8 +1,9 @@
 // Each screen tells outside knowledge apart from reading.
 import test_tabs { BrowserTab, css }
 import server/scenarios
+import ./account { signed_in }
 import ./desk
-import ./firm { Colleague, Firm, bid, defense, lease }
+import ./firm { Colleague, Firm, bid, defense, lease, since }
 import ./main { play }
 import ./outside { opposed_firm }
 import ./people { id_of }
@@ -146,5 +147,40 @@ test "if nobody has opened anything, no screen or refusal says that they have" {
         expect false
       }
     }
+  })
+}
+
+test "a person's page and a matter's give each record, and when it was acknowledged" {
+  play(() => {
+    firm = opposed_firm()
+    firm.put_to_work(firm.bo, bid)
+    expect firm.olga.open_tab("/matters/{bid}")
+      .is_visible("No outside knowledge has been recorded.")
+    _ = firm.record(firm.ann, bid, day: "2027-01-03", reason: "An email")
+    _ = firm.record(firm.ann, lease)
+    _ = firm.record(firm.cy, bid)
+    scenarios.move_clock(24h)
+    _ = signed_in("admin")
+      .send(Server.outside.record(firm.ann.id, bid, since("2027-01-01"), "A meeting"))
+    scenarios.move_clock(25h)
+    firm.ann.client.send(Server.desk.acknowledge(bid))
+
+    old_firm = "Since Jun 1, 2026: Old firm Recorded by Olga, Mar 1, 2027, 9:00 AM"
+    anns: List<Text> = [
+      "Since Jan 1, 2027: A meeting Recorded by Admin, Mar 2, 2027, 9:00 AM",
+      "Since Jan 3, 2027: An email Recorded by Olga, Mar 1, 2027, 9:00 AM. An earlier day has since been recorded.",
+    ]
+    (awaited, acknowledged) = ("Not yet acknowledged", "Acknowledged Mar 3, 2027, 10:00 AM")
+    tab = firm.olga.open_tab("/matters/{bid}")
+    expect tab.texts(css("#outside b")) == ["Ann", "Cy"] and tab.count(css("#others li")) == 0
+    expect tab.texts(css("#outside .record")) == anns + [old_firm]
+    expect tab.texts(css("#outside .badge")) == [acknowledged, awaited]
+
+    tab.click("Ann")
+    expect tab.texts(css("#outside b")) == ["Dock lease", "Takeover bid"]
+    expect tab.texts(css("#outside .record")) == [Text(old_firm)] + anns
+    expect tab.texts(css("#outside .badge")) == [awaited, acknowledged]
+    expect tab.texts(css("#closed b")) == ["Bid defense"]
+      and tab.count(css("#past li, #current li")) == 0
   })
 }

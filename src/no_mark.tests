@@ -5,6 +5,7 @@ import ./account { signed_in }
 import ./firm { Firm, bid, defense, try_recording }
 import ./main { play }
 import ./people
+import ./staffing { Place }
 
 type Ending = withdrawn | archived | canceled
 
@@ -35,9 +36,20 @@ test "nobody can tell afterward that there was an unread assignment" with scenar
       :canceled => firm.olga.send(Server.people.withdraw(lawyer.id))
     }
 
-    // two_worlds finds no arguments for this one by itself.
+    // two_worlds finds no arguments for these by itself.
     for outsider in outsiders {
       for id in [copy lawyer.id, copy ed.id] { _ = outsider.post_call(Server.people.withdraw(id)) }
+    }
+
+    place = Place {
+      lawyer_id: lawyer.id,
+      matter_id: bid,
+      assigned_at: Moment.epoch(),
+      is_read: false,
+    }
+
+    for outsider in outsiders {
+      _ = outsider.post_call(Server.staffing.withdraw(Seen.of(place)))
     }
 
     try_recording(outsiders, firm.ann.id, defense)

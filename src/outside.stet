@@ -2,8 +2,10 @@
 import calls
 import time
 import server/backend { Staff, Tx }
-import ./labels { MatterLabel }
+import ./account
+import ./labels { Lawyer, MatterLabel }
 import ./matters
+import ./roster
 import ./rows { Event, MatterId, OutsideKnowledge, OutsideRecord, Reason, Sides }
 import ./state { State }
 
@@ -13,6 +15,40 @@ const max_offset = 16h
 // A day, and when it began for the officer. Their browser works that out, since it knows their
 // zone.
 pub data Since { day: time.Date, starts_at: Moment }
+
+pub data ListedRecord { day: time.Date, reason: Text, officer: Text, at: Moment }
+
+// What one person knows of one matter. The record that counts comes first.
+pub data Listed {
+  person: Lawyer,
+  matter: MatterLabel,
+  records: List<ListedRecord>,
+  acknowledged_at: Moment?,
+}
+
+export query of_matter(_: Staff, db: State, id: MatterId) -> List<Listed> {
+  roster.knowers(db, id).filter_map(person => listed(db, person.id, id))
+}
+
+// The newest matter comes first.
+export query of_person(_: Staff, db: State, id: Text) -> List<Listed> {
+  db.outside.all().under(id).reversed().keys().filter_map(seat => listed(db, id, seat.1))
+}
+
+fn listed(db: State, person_id: Text, id: MatterId) -> Listed? {
+  known = try db.outside.get((person_id, id))
+  Listed {
+    person: labels.lawyer(db, person_id),
+    matter: labels.matter(db, id),
+    records: known.records().reversed().map(it => ListedRecord {
+      day: it.day,
+      reason: it.reason,
+      officer: account.name_of(db, it.officer_id),
+      at: it.at,
+    }),
+    acknowledged_at: db.acknowledgments.get((person_id, id))?.at,
+  }
+}
 
 // Like a conflict, this is a fact whatever it closes, so an outdated screen doesn't hold it up. It
 // returns the opposing matters over which it has just blocked the person.

@@ -6,10 +6,12 @@ import ../../src/archive { Filing }
 import ../../src/conflicts { Wall }
 import ../../src/labels { MatterLabel }
 import ../../src/matters { MatterFile }
+import ../../src/outside
 import ../../src/ties
 import ./conflict_dialog { ConflictDialog }
 import ./layout { Shell }
 import ./matter_forms { EditMatterDialog }
+import ./outside_list { OutsideList }
 import ./tie_list { TieList }
 import ./wall_card { WallCard }
 import ./wording
@@ -18,6 +20,7 @@ view MatterScreen(id: Int) at "/matters/{id}" in Shell {
   live matter = await Server.matters.one(id)
   live walls = await Server.conflicts.around(id)
   live related = await Server.ties.of_matter(id)
+  live outside_knowledge = await Server.outside.of_matter(id)
   var is_editing = false
 
   <title>{@matter.details.title}</title>
@@ -57,11 +60,15 @@ view MatterScreen(id: Int) at "/matters/{id}" in Shell {
   </section>
   <Conflicts matter={@matter.label} walls={@walls}/>
   <section>
+    <h2>"Outside knowledge"</h2>
+    <OutsideList subject={:lawyer} listed={@outside_knowledge}/>
+  </section>
+  <section>
     <h2>"Walled off, and past readers"</h2>
     <TieList
       id="others"
       subject={:lawyer}
-      ties={@related.filter(it => it.place is none)}
+      ties={@related.filter(it => it.place is none and it.standing is not :outside)}
       empty="Nobody else has read this matter, or one that opposes it."
     />
   </section>

@@ -1,10 +1,13 @@
 // What one person works on, knows and is kept away from.
+import ../../src/outside
 import ../../src/ties
 import ./layout { Shell }
+import ./outside_list { OutsideList }
 import ./tie_list { TieList }
 
 view PersonScreen(id: Text) at "/people/{id}" in Shell {
   live person = await Server.ties.of_person(id)
+  live outside_knowledge = await Server.outside.of_person(id)
   live current = @person.ties.filter(it => it.standing is :assigned | :working)
   live closed = @person.ties.filter(it => it.standing is :walled | :blocked)
   live past = @person.ties.filter(it => it.standing is :left)
@@ -27,6 +30,10 @@ view PersonScreen(id: Text) at "/people/{id}" in Shell {
   <section>
     <h2>"Closed to them"</h2>
     <TieList id="closed" subject={:matter} ties={@closed} empty="No matter is closed to them."/>
+  </section>
+  <section>
+    <h2>"Outside knowledge"</h2>
+    <OutsideList subject={:matter} listed={@outside_knowledge}/>
   </section>
   <section>
     <h2>"Past matters"</h2>

@@ -1,14 +1,11 @@
 // The dialog in which an officer records that another matter opposes this one.
-import text_search
-import widgets/combobox { Listbox }
 import widgets/dialog { Dialog }
 import widgets/toasts
 import ../../src/conflicts { Impact }
 import ../../src/labels { Lawyer, MatterLabel }
 import ./layout { AskBeforeLosing, Field }
+import ./pickers { MatterPicker }
 import ./wording
-
-const max_suggestions = 50
 
 pub view ConflictDialog(matter: MatterLabel, on.close) {
   var other: MatterLabel? = none
@@ -19,55 +16,16 @@ pub view ConflictDialog(matter: MatterLabel, on.close) {
       <ConflictForm matter={matter} other={other} on.back={@other = none} on.close={on.close()}/>
     } else {
       <p>"Which matter opposes “{matter.title}”?"</p>
-      <MatterPicker id={matter.id} on.pick={@other = value} on.close={on.close()}/>
+      <OpponentPicker id={matter.id} on.pick={@other = value} on.close={on.close()}/>
       <div class="row"><button class="end" on.click={on.close()}>"Cancel"</button></div>
     }
   </Dialog>
 }
 
-view MatterPicker(id: Int, on.pick: MatterLabel, on.close) {
-  var search = ""
+view OpponentPicker(id: Int, on.pick: MatterLabel, on.close) {
   live candidates = Server.conflicts.candidates(id)
-  live matches = (@candidates else []).filter(
-    it => text_search.contains("{it.title} {it.client} {it.id}", @search)
-  )
-  live hidden = @matches.size - max_suggestions
-  live list = combobox.choices(
-    @matches[..min(@matches.size, max_suggestions)],
-    mode: :always_open,
-    on.pick: on.pick(value),
-  )
 
-  // Stet warns of lost typing when a field goes, unless its type is "search". Combobox can't be
-  // given that type, so this field takes its place.
-  <input
-    type="search"
-    role="combobox"
-    aria-label="Opposing matter"
-    placeholder="Search by title, client or number"
-    autocomplete="off"
-    autofocus
-    aria-autocomplete="list"
-    aria-expanded={@list.is_showing}
-    aria-controls={@list.id}
-    aria-activedescendant={@list.active_id}
-    value={edit @search}
-    on.input={@list.start_over()}
-    on.keydown={_ = @list.press(event)}
-    // The browser would only clear the search.
-    on.keydown.escape={on.close()}
-  />
-  <Listbox list={@list} no_options={if @search.is_empty() { "" } else { "No matches" }}>
-    view row(candidate) {
-      <span class="two-lines">{candidate.title} <small>{wording.reference(candidate)}</small></span>
-    }
-  </Listbox>
-  if @hidden > 0 {
-    <p id="more-matches" class="muted" role="status">
-      <span>"{@hidden.with_noun("more matches", "more match")}."</span>
-      " Keep typing to narrow the list."
-    </p>
-  }
+  <MatterPicker label="Opposing matter" matters={@candidates else []} on.pick={on.pick(value)} on.close={on.close()}/>
 }
 
 view ConflictForm(matter: MatterLabel, other: MatterLabel, on.back, on.close) {

@@ -5,6 +5,7 @@ import server/backend { Staff, Tx }
 import ./account
 import ./labels { Lawyer, MatterLabel }
 import ./matters
+import ./preview { Preview }
 import ./roster
 import ./rows { Event, MatterId, OutsideKnowledge, OutsideRecord, Reason, Sides }
 import ./state { State }
@@ -50,6 +51,28 @@ fn listed(db: State, person_id: Text, id: MatterId) -> Listed? {
   }
 }
 
+// What a record would do. It closes just what opening the matter would. `blocks` has the opposing
+// matters over which it would block the person, and `already_blocked` those that already have.
+pub data Forecast {
+  preview: Preview,
+  blocks: List<MatterLabel>,
+  already_blocked: List<MatterLabel>,
+  known_since: time.Date?,
+}
+
+export query forecast(_: Staff, db: State, person_id: Text, id: MatterId) -> Forecast {
+  claim if succeeds { result.preview.is_right(db, person_id, id) }
+
+  check_both_exist(db, person_id, id)
+  known_against = db.opponents(id).filter(other => db.knows(person_id, other))
+  Forecast {
+    preview: preview.of(db, roster.practicing(db), labels.lawyer(db, person_id), id),
+    blocks: far_sides(db, id, new_blocks(db, person_id, id)),
+    already_blocked: if db.knows(person_id, id) { labels.matters(db, known_against) } else { [] },
+    known_since: db.outside.get((person_id, id))?.earliest.day,
+  }
+}
+
 // Like a conflict, this is a fact whatever it closes, so an outdated screen doesn't hold it up. It
 // returns the opposing matters over which it has just blocked the person.
 export mutation record(
@@ -84,7 +107,6 @@ export mutation record(
     earliest: OutsideRecord { day, starts_at, reason, officer_id: tx.user_id, at: tx.now },
     superseded: saved?.records() else [],
   })
-
 
   // The reply to an edit has the note's text, and would be sent again if the edit were repeated.
   if not blocks.is_empty() { tx.withhold_stored_responses(person_id) }

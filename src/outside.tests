@@ -1,5 +1,5 @@
 // Recording outside knowledge, and the walls that follow from it.
-import calls { Seen }
+import calls { ExportCall, Seen }
 import tasks
 import extra/data_table { Query }
 import server/scenarios { kill, start, stored_rows }
@@ -176,6 +176,12 @@ test "a refused record saves and logs nothing" {
       for day in ["2027-03-02", "9999-12-31"] {
         expect firm.record(ann, bid, day: day) fails e
           and e.message == "The day can't be in the future."
+      }
+
+      valid = Server.outside.record(ann.id, bid, since("2026-06-01"), "Old firm")
+      for reason in [Text(""), "  ", "x".repeat(301)] {
+        invalid = ExportCall { ..valid, body: valid.body.replace("Old firm", reason) }
+        expect firm.olga.send(invalid) fails e and e.message.contains("Give a reason of up to 300")
       }
 
       mismatched = Since { ..since("2027-03-01"), day: since("2027-03-02").day }

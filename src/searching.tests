@@ -96,6 +96,8 @@ test "Cancel or one Escape closes the picker after a search, and records nothing
 // Each search on the page, with words that find just one result.
 table Search | path: Str              | field: Str         | words: Str | result: Str {
   picker     | "/matters/1001"        | "Opposing matter"  | "Cedar"    | "[role=option]"
+  knower     | "/matters/1001"        | "Person"           | "Ann"      | "[role=option]"
+  known      | "/people"              | "Matter"           | "Cedar"    | "[role=option]"
   matters    | "/matters"             | "Search"           | "Cedar"    | "tbody a"
   walls      | "/walls"               | "Search the walls" | "Birch"    | ".wall-side:last-child a"
   lawyers    | "/matters/1001/assign" | "Find a lawyer"    | "Ann"      | "tbody a"
@@ -107,6 +109,8 @@ fn Search.begin(self, firm: Firm) -> BrowserTab {
   tab = firm.olga.open_tab("/account")
   tab.visit(@path)
   if self is :picker { tab.click("Record a conflict") }
+  if self is :known { tab.click("Ann") }
+  if self is :knower | :known { tab.click("Record outside knowledge") }
   tab.type(@field, @words)
   scenarios.wait(1s)
   expect tab.count(css(@result)) == 1

@@ -15,6 +15,7 @@ table Form  | field: Str                        | button: Str {
   new_title | "Title"                           | "List matter"
   title     | "Title"                           | "Save"
   reason    | "Reason, which only officers see" | "Record conflict"
+  knowledge | "Reason, which only officers see" | "Record for good"
   invitee   | "Their name"                      | "Invite"
 }
 
@@ -24,6 +25,7 @@ table Form.clicks(self) -> List<Text> {
   :new_title => ["Matters", "New matter"]
   :title     => ["Matters", "Takeover bid", "Edit"]
   :reason    => ["Matters", "Takeover bid", "Record a conflict"]
+  :knowledge => ["People", "Bo", "Record outside knowledge"]
   :invitee   => ["People", "Invite someone"]
 }
 
@@ -38,6 +40,10 @@ fn Form.open(self) -> BrowserTab {
   match self {
     :new_title => tab.type("Client's name", "Dune")
     :reason => tab.click(css("[role=option]", showing: "Dock lease"))
+    :knowledge => {
+      tab.click(option("Dock lease"))
+      tab.type("Known since", "2026-06-01")
+    }
     :invitee => tab.type("Their email", "di@example.com")
     else => {}
   }

@@ -11,6 +11,7 @@ import ../../src/ties
 import ./conflict_dialog { ConflictDialog }
 import ./layout { Shell }
 import ./matter_forms { EditMatterDialog }
+import ./outside_dialog { RecordOutsideButton }
 import ./outside_list { OutsideList }
 import ./tie_list { TieList }
 import ./wall_card { WallCard }
@@ -60,7 +61,10 @@ view MatterScreen(id: Int) at "/matters/{id}" in Shell {
   </section>
   <Conflicts matter={@matter.label} walls={@walls}/>
   <section>
-    <h2>"Outside knowledge"</h2>
+    <header>
+      <h2>"Outside knowledge"</h2>
+      <RecordOutsideButton matter={@matter.label}/>
+    </header>
     <OutsideList subject={:lawyer} listed={@outside_knowledge}/>
   </section>
   <section>

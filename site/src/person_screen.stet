@@ -1,7 +1,9 @@
 // What one person works on, knows and is kept away from.
+import ../../src/labels { Lawyer }
 import ../../src/outside
 import ../../src/ties
 import ./layout { Shell }
+import ./outside_dialog { RecordOutsideButton }
 import ./outside_list { OutsideList }
 import ./tie_list { TieList }
 
@@ -32,7 +34,10 @@ view PersonScreen(id: Text) at "/people/{id}" in Shell {
     <TieList id="closed" subject={:matter} ties={@closed} empty="No matter is closed to them."/>
   </section>
   <section>
-    <h2>"Outside knowledge"</h2>
+    <header>
+      <h2>"Outside knowledge"</h2>
+      <RecordOutsideButton person={Lawyer { id, name: @person.name }}/>
+    </header>
     <OutsideList subject={:matter} listed={@outside_knowledge}/>
   </section>
   <section>

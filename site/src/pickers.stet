@@ -2,6 +2,7 @@
 import text_search
 import widgets/combobox { Listbox }
 import ../../src/labels { MatterLabel }
+import ../../src/people { Person }
 import ./wording
 
 const max_suggestions = 50
@@ -20,6 +21,23 @@ pub view MatterPicker(label: Str, matters: [MatterLabel], on.pick: MatterLabel, 
   >
     view row(matter) {
       <span class="two-lines">{matter.title} <small>{wording.reference(matter)}</small></span>
+    }
+  </Picker>
+}
+
+pub view PersonPicker(people: [Person], on.pick: Person, on.close) {
+  var search = ""
+  live matches = people.filter(it => text_search.contains("{it.name} {it.email}", @search))
+
+  <Picker label="Person" placeholder="Search by name or email" search={edit @search} matches={@matches} on.pick={on.pick(value)} on.close={on.close()}>
+    view row(person) {
+      <span class="two-lines">
+        "{person.name} "
+        <small>
+          "{wording.role(person.role)} · {person.email}"
+          if person.is_disabled { " · Disabled" } else if person.is_invited { " · Invited" }
+        </small>
+      </span>
     }
   </Picker>
 }

@@ -13,24 +13,7 @@ pub view PreviewPanel(preview: Preview, receipt: Receipt) {
 
   <div class="card stack" id="preview">
     <h2>"If {@name} opens these notes"</h2>
-    if preview.closures.is_empty() {
-      <p>"No more matters would close to them."</p>
-    } else {
-      <p>
-        <strong>{preview.closures.size.with_noun("matter", "matters")}</strong>
-        " would close to them, permanently."
-      </p>
-    }
-    for closure in preview.closures key closure.matter.id {
-      if closure.is_archived {
-        <ArchivedClosure closure={closure}/>
-      } else {
-        <ClosureCard closure={closure} name={@name}/>
-      }
-    }
-    if not preview.already_closed.is_empty() {
-      <p class="muted">"Already closed to them: {wording.titles(preview.already_closed)}."</p>
-    }
+    <Closures preview={preview} if_assigned="{@name} is assigned here too, and will keep only the side that they open first."/>
     <button class="primary" on.click={await assign(@name, @decision.seen)}>"Assign {@name}"</button>
     <small class="muted">
       if preview.has_read {
@@ -48,6 +31,28 @@ fn assign(name: Text, seen: calls.Seen<Receipt>) {
   router.push("/matters/{seen.value.matter_id}")
 }
 
+// `if_assigned` is the warning for a matter that they're assigned to.
+pub view Closures(preview: Preview, if_assigned: Str) {
+  if preview.closures.is_empty() {
+    <p>"No more matters would close to them."</p>
+  } else {
+    <p>
+      <strong>{preview.closures.size.with_noun("matter", "matters")}</strong>
+      " would close to them, permanently."
+    </p>
+  }
+  for closure in preview.closures key closure.matter.id {
+    if closure.is_archived {
+      <ArchivedClosure closure={closure}/>
+    } else {
+      <ClosureCard closure={closure} if_assigned={if_assigned}/>
+    }
+  }
+  if not preview.already_closed.is_empty() {
+    <p class="muted">"Already closed to them: {wording.titles(preview.already_closed)}."</p>
+  }
+}
+
 // Nobody needs to remain for a matter that's finished.
 view ArchivedClosure(closure: Closure) {
   <div class="closure">
@@ -57,7 +62,7 @@ view ArchivedClosure(closure: Closure) {
   </div>
 }
 
-view ClosureCard(closure: Closure, name: Str) {
+view ClosureCard(closure: Closure, if_assigned: Str) {
   live remaining = closure.on_team.size + closure.free.size
   live is_short = @remaining < closure.lawyers_needed
 
@@ -79,9 +84,7 @@ view ClosureCard(closure: Closure, name: Str) {
       </small>
     }
     if closure.loses_place {
-      <p class="alert warning">
-        "{name} is assigned here too, and will keep only the side that they open first."
-      </p>
+      <p class="alert warning">{if_assigned}</p>
     }
     if @is_short {
       <p class="alert danger">"Too few lawyers would remain to staff it."</p>

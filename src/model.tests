@@ -1,15 +1,19 @@
 // Plays random histories on the server and on a plain model of the brief, and compares them.
 import calls { Edit, Seen }
 import random
+import time
 import extra/data_table { Query }
-import server/scenarios { TestClient, kill, start }
+import server/scenarios { TestClient, kill, move_clock, start }
 import ./account { signed_in }
 import ./archive
 import ./conflicts
+import ./desk
 import ./firm { Colleague, Firm, bid }
 import ./labels { Lawyer }
 import ./main { play }
 import ./notes
+import ./overview
+import ./outside
 import ./people
 import ./preview { Preview }
 import ./roles { Role }
@@ -26,6 +30,13 @@ table Case | title: Str {
   first    | "Takeover bid"
   second   | "Bid defense"
   third    | "Dock lease"
+}
+
+table Since | days_ago: Int {
+  tomorrow  | -1
+  today     | 0
+  yesterday | 1
+  last_week | 7
 }
 
 type Step =
@@ -46,18 +57,24 @@ type Step =
   | add_note(Who, Case)
   | edit_note(Who, Case)  // These two go for the matter's oldest note, whoever wrote it.
   | delete_note(Who, Case)
+  | record(Who, Case, Since)  // Outside knowledge.
+  | acknowledge(Who, Case)
+  | next_day
   | restart
 
 // ## The model
 
-// `knew` is what its author had opened when they last wrote or edited it.
-data ModelNote { case: Case, author: Who, text: Text, knew: List<Case> }
+// `knew` is what its author had opened when they last wrote or edited it, which was on `day`.
+data ModelNote { case: Case, author: Who, text: Text, knew: List<Case>, day: Int }
 
 data Shown { who: Who, case: Case, lines: List<Text> }
 
 type Model {
   assigned: Set<(Who, Case)> = Set(),
   opened: Set<(Who, Case)> = Set(),
+  outside: Map<(Who, Case), Int> = Map(),  // The earliest day, in the order first recorded.
+  acknowledged: Set<(Who, Case)> = Set(),
+  today: Int = 0,
   opposed: List<(Case, Case)> = [],
   archived: Set<Case> = Set(),
   disabled: Set<Who> = Set(),
@@ -82,6 +99,10 @@ fn number(case: Case) -> Int { bid + Int(case) }
 
 fn cite(case: Case) -> Text { "“{case.title}” ({number(case)})" }
 
+fn date(day: Int) -> time.Date {
+  time.Date.of(2027, 3, 1)?.plus_days(day) else panic("that's near")
+}
+
 fn Model.name(self, who: Who) -> Text {
   match who {
     :ann => "Ann"
@@ -97,8 +118,31 @@ fn Model.are_opposed(self, one: Case, other: Case) -> Bool {
   @opposed.has((one, other)) or @opposed.has((other, one))
 }
 
+fn Model.knows(self, who: Who, case: Case) -> Bool {
+  @opened.has((who, case)) or @outside.has((who, case))
+}
+
+// Each conflict whose two sides someone knows.
+fn Model.blocks(self, who: Who) -> List<(Case, Case)> {
+  @opposed
+    .filter(it => @knows(who, it.0) and @knows(who, it.1))
+    .sorted_by(it => (number(it.0), number(it.1)))
+}
+
+fn Model.log_block(edit self, who: Who, one: Case, other: Case) {
+  opened = [one, other].filter(it => @opened.has((who, it)))
+  how = match opened {
+    [] => "outside knowledge of both {cite(one)} and {cite(other)}"
+    [only] =>
+      "read {cite(only)} and had outside knowledge of {cite(if only == one { other } else { one })}"
+    else => "read both {cite(one)} and {cite(other)}"
+  }
+
+  @trail.push("Olga: Blocked {@name(who)}, who had {how}")
+}
+
 fn Model.is_closed(self, who: Who, case: Case) -> Bool {
-  Case.all.any(other => @opened.has((who, other)) and @are_opposed(case, other))
+  Case.all.any(other => @knows(who, other) and @are_opposed(case, other))
 }
 
 fn Model.is_practicing(self, who: Who) -> Bool { not @disabled.has(who) and not @officers.has(who) }
@@ -124,20 +168,22 @@ fn Model.shows_notes(self, who: Who, case: Case) -> Bool {
 fn Model.known_to(self, who: Who) -> List<Case> { Case.all.filter(it => @opened.has((who, it))) }
 
 fn Model.shown_text(self, note: ModelNote) -> Text {
-  if note.knew.any(other => @are_opposed(note.case, other)) { "withheld" } else { note.text }
+  knew = note.knew
+    + Case.all.filter(it => @outside.get((note.author, it)) is some(day) and day <= note.day)
+  if knew.any(other => @are_opposed(note.case, other)) { "withheld" } else { note.text }
 }
 
 fn Model.standing(self, who: Who, case: Case) -> Standing {
   (is_assigned, has_read) = (@assigned.has((who, case)), @opened.has((who, case)))
   if @is_closed(who, case) {
-    return if has_read { :blocked } else { :walled }
+    return if @knows(who, case) { :blocked } else { :walled }
   }
 
   if has_read {
     return if is_assigned { :working } else { :left }
   }
 
-  if is_assigned { :assigned } else { :free }
+  if is_assigned { :assigned } else if @knows(who, case) { :outside } else { :free }
 }
 
 // This finds out what opening a matter would do by doing it.
@@ -208,12 +254,12 @@ fn Model.apply(edit self, step: Step) -> Bool {
       @trail.push(
         "Olga: Recorded that {cite(one)} opposes {cite(other)}: They're on opposite sides."
       )
-      for who in Who.all.filter(it => @opened.has((it, one)) and @opened.has((it, other))) {
-        @trail.push("Olga: Blocked {@name(who)}, who had read both {cite(one)} and {cite(other)}")
+      for who in Who.all.filter(it => @knows(it, one) and @knows(it, other)) {
+        @log_block(who, one, other)
       }
     }
     :retract(one, other) => {
-      if not @are_opposed(one, other) or @opened.any(it => it.1 == one or it.1 == other) {
+      if not @are_opposed(one, other) or Who.all.any(it => @knows(it, one) or @knows(it, other)) {
         return false
       }
 
@@ -253,7 +299,7 @@ fn Model.apply(edit self, step: Step) -> Bool {
       @trail.push("Admin: Changed {@name(who)}'s role from conflicts officer to lawyer")
     }
     :invite_anew(who) => {
-      if who is not :di { return false }
+      if who is not :di or Case.all.any(it => @knows(who, it)) { return false }
       @assigned.retain(it => it.0 != who)
       @disabled.retain(it => it != who)
       @officers.retain(it => it != who)
@@ -268,15 +314,49 @@ fn Model.apply(edit self, step: Step) -> Bool {
     :add_note(who, case) => {
       if not @shows_notes(who, case) { return false }
       @drafts += 1
-      @notes.push(ModelNote { case, author: who, text: @draft(), knew: @known_to(who) })
+      @notes.push(ModelNote {
+        case,
+        author: who,
+        text: @draft(),
+        knew: @known_to(who),
+        day: @today,
+      })
     }
     :edit_note(who, case) => {
       at = @oldest_note_if_theirs(who, case) else return false
       @drafts += 1
       @notes[at].text = @draft()
       @notes[at].knew = @known_to(who)
+      @notes[at].day = @today
     }
     :delete_note(who, case) => @notes.remove(@oldest_note_if_theirs(who, case) else return false)
+    :record(who, case, since) => {
+      day = @today - since.days_ago
+      if day > @today or (@outside.get((who, case)) is some(earliest) and earliest <= day) {
+        return false
+      }
+
+      earlier_blocks = @blocks(who)
+      @outside[(who, case)] = day
+      time.Date { year, month, day: of_month } = date(day)
+      @trail.push(
+        "Olga: Recorded that {@name(who)} has had outside knowledge of {cite(case)} since {time.month_names[month - 1]} {of_month}, {year}: Old firm"
+      )
+      for (one, other) in @blocks(who).filter(it => not earlier_blocks.has(it)) {
+        @log_block(who, one, other)
+      }
+    }
+    :acknowledge(who, case) => {
+      if who is :di or @disabled.has(who) or not @outside.has((who, case)) { return false }
+      if not @acknowledged.has((who, case)) {
+        @trail.push(
+          "{@name(who)}: Acknowledged that they won't share what they know of {cite(case)}"
+        )
+      }
+
+      @acknowledged.add((who, case))
+    }
+    :next_day => @today += 1
     :restart => {}
   }
 
@@ -346,6 +426,15 @@ fn Office.send(edit self, step: Step, model: Model) {
     }
     :delete_note(who, case) =>
       @lawyer(who).client.send(Server.notes.delete(Seen.of(@oldest_note(case, model))))
+    :record(who, case, since) => {
+      foretold = @firm.olga.send(Server.outside.forecast(@lawyer(who).id, number(case))).blocks
+      day = "{date(model.today - since.days_ago)}"
+      blocks = @firm.record(@lawyer(who), number(case), day: day)
+      expect blocks == foretold.map(it => it.id)
+      scenarios.wait(1s)  // so that no two records are made at the same moment
+    }
+    :acknowledge(who, case) => @lawyer(who).client.send(Server.desk.acknowledge(number(case)))
+    :next_day => move_clock(24h)
     :restart => {
       kill()
       start([])
@@ -418,8 +507,19 @@ fn Office.compare_officers_screens(self, model: Model) {
       } else {
         expect @firm.propose(@lawyer(who), number(case)) fails e and e.kind is :invalid
       }
+
+      forecast = @firm.olga.send(Server.outside.forecast(@lawyer(who).id, number(case)))
+      expect lines_of(forecast.preview) == model.preview(who, case)
+      (was, will_be) = (model.blocks(who), model.after_opening(who, case).blocks(who))
+      expect forecast.blocks.size == will_be.size - was.size
+      expect forecast.already_blocked.size == was.count(it => it.0 == case or it.1 == case)
     }
   }
+
+  expect @firm.olga.send(Server.overview.get()).awaited.map(it => (it.lawyer.name, it.matter.id))
+    == model.outside.keys()
+      .filter(it => model.is_practicing(it.0) and not model.acknowledged.has(it))
+      .map(it => (model.name(it.0), number(it.1)))
 
   page = @firm.olga.send(Server.trail.page(Query {}))
   expect page.total == model.trail.size
@@ -433,6 +533,7 @@ fn cannot_sign_in(model: Model, step: Step) -> Bool {
       | :assign_and_open(who, _)
       | :add_note(who, _)
       | :edit_note(who, _)
+      | :acknowledge(who, _)
       | :delete_note(who, _) => who is :di or model.disabled.has(who)
     else => false
   }
@@ -505,9 +606,34 @@ test "it withholds the notes that the model does, in whatever order they were wr
   compare(steps + conflicts + [:restart])
 }
 
+// In these, Ann and Bo write in the first matter for some days, and what they knew comes out later.
+test "it withholds the notes that the model does, whenever outside knowledge is recorded" (
+  seed: u64,
+) with scenarios {
+  set_time_limit(5m)
+  var rng = random.new(seed), steps = List<Step>()
+  for who in [Who.ann, :bo, :cy] { steps.push(:assign_and_open(who, :first)) }
+  for _ in 1..=12 {
+    (who, case, since) = (Who.all[rng.below(2)], Case.all[rng.below(3)], Since.all[rng.below(3)])
+    steps.push(match rng.below(8) {
+      0..=2 => :add_note(who, :first)
+      3 => :edit_note(who, :first)
+      4..=5 => :next_day
+      else => :record(who, case, since)
+    })
+  }
+
+  var facts: List<Step> = [
+    :oppose(:first, :second), :oppose(:third, :first), :record(:ann, :second, :today),
+    :record(:ann, :second, :yesterday),
+  ]
+  rng.shuffle(edit facts)
+  compare(steps + facts + [:restart])
+}
+
 fn draw(edit rng: random.Rng) -> Step {
   (who, case, other) = (Who.all[rng.below(4)], Case.all[rng.below(3)], Case.all[rng.below(3)])
-  match rng.below(53) {
+  match rng.below(59) {
     0..=4 => :assign(who, case)
     5..=7 => :open(who, case)
     8..=12 => :assign_and_open(who, case)
@@ -525,6 +651,9 @@ fn draw(edit rng: random.Rng) -> Step {
     40..=44 => :edit_note(who, case)
     45..=48 => :delete_note(who, case)
     49..=51 => :invite_again(who, rng.below(3) > 0, rng.below(3) == 0)
+    52..=54 => :record(who, case, Since.all[rng.below(4)])
+    55..=56 => :acknowledge(who, case)
+    57 => :next_day
     else => :restart
   }
 }

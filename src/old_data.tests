@@ -5,11 +5,13 @@ import calls { Edit }
 import extra/data_table { Query }
 import server/scenarios { wait }
 import ./account { signed_in }
-import ./firm { bid }
+import ./firm { bid, defense, since }
 import ./main { play_on }
 import ./notes
 import ./people
 import ./trail
+import ./overview
+import ./outside
 
 with scenarios
 
@@ -68,5 +70,20 @@ test "an invitation that an older release made is named when it's canceled" {
       .send(Server.people.withdraw(people.id_of(olga, "di")))
     page = olga.send(Server.trail.page(Query {}))
     expect page.total == 9 and page.rows[0].text == "Canceled the invitation of Di (di@example.com)"
+  })
+}
+
+test "outside knowledge can be recorded on an older release's data, and reaches its notes" {
+  play_on_old_data(() => {
+    olga = signed_in("olga").with_header("idempotency-key", "record")
+    expect signed_in("olga").send(Server.overview.get()).awaited.is_empty()
+    ann_id = people.id_of(signed_in("olga"), "ann")
+    expect olga.send(Server.outside.record(ann_id, defense, since("2027-03-01"), "An email")) == []
+    expect signed_in("bo").send(Server.notes.list(bid)).map(it => it.note is none)
+      == [true, true, true]
+
+    // The entry for her block still says what it did.
+    lines = signed_in("olga").send(Server.trail.page(Query {})).rows
+    expect lines.size == 9 and lines[1].text.starts_with("Blocked Ann, who had read both")
   })
 }

@@ -160,14 +160,14 @@ test "a reason has 1 to 300 characters, and the day can't be tomorrow" {
 }
 
 fn anns_page_in(firm: Firm, zone: Str) -> BrowserTab {
-  tab = open_blank_tab(browser: zone.replace("/", "-"))
+  tab = open_blank_tab()
   tab.set_time_zone(zone)
   tab.visit("/people/{firm.ann.id}")
   sign_in_by_form(tab, "olga", "a-password")
   tab
 }
 
-test "the day is the officer's own, and reads the same in any other zone" {
+test "the day is the officer's own" {
   play(() => {
     firm = firm_with_notes_a_minute_apart()
     tab = anns_page_in(firm, "Australia/Sydney")
@@ -176,7 +176,14 @@ test "the day is the officer's own, and reads the same in any other zone" {
     submit(tab, "2027-03-03")
     expect firm.bo.client.send(Server.notes.list(bid)).map(it => it.note?.text else "withheld")
       == ["withheld", "Before"]
-    expect anns_page_in(firm, "America/Los_Angeles")
-      .has_text(css("#outside .record"), "Since Mar 3, 2027")
+  })
+}
+
+test "the day reads the same in any other zone" {
+  play(() => {
+    firm = Firm()
+    _ = firm.record(firm.ann, defense, day: "2027-03-01")
+    tab = anns_page_in(firm, "America/Los_Angeles")
+    expect tab.has_text(css("#outside .record"), "Since Mar 1, 2027")
   })
 }

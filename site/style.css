@@ -59,6 +59,7 @@ dialog form > p { margin: 0 }
 .ties a { color: inherit; text-decoration: none }
 .ties a:hover { text-decoration: underline }
 .ties:empty { display: none }
+.ties > li > div:has(.record) { flex-basis: 22rem }
 .ties .record { margin: .35rem 0 0 }
 .record small { display: block; color: var(--muted-foreground) }
 .name-groups { display: grid; grid-template-columns: auto minmax(0, 1fr); align-items: baseline; gap: .4rem .75rem; margin: 0 }

@@ -34,10 +34,10 @@ test "an officer sees what a new hire's knowledge would close and who would rema
     tab = open_form(firm, firm.invite("Di"), "Takeover bid")
     expect tab.texts(css("dialog form > p")) == [
       "Di knows the secrets of Takeover bid (Acme).",
-      "1 matter would close to them, permanently.",
-      "This stops none of their assignments.",
       "It doesn't block them.",
       "This can't be undone.",
+      "1 matter would close to them, permanently.",
+      "This stops none of their assignments.",
     ]
     expect tab.texts(css(".closure b")) == ["Bid defense"]
     expect tab.texts(css(".closure .name-tag")) == ["Ann", "Bo", "Cy"]
@@ -87,9 +87,9 @@ test "an officer is warned of a block and of withheld notes, and again for an ea
     withheld = "Any note that Ann wrote or edited on either side once they knew the other will be withheld from its team."
     tab = open_form(firm, firm.ann, "Bid defense")
     expect tab.texts(css("dialog .alert")) == [
-      "Ann's assignment to it will stop.",
       "Ann will be blocked from “Bid defense” and from “Takeover bid”, knowing both sides.",
       withheld,
+      "Ann's assignment to it will stop.",
     ]
     expect tab.texts(css(".closure b, .closure dt, .closure dd"))
       == ["Takeover bid", "On its team", "Bo", "Could join", "Cy"]

@@ -96,10 +96,7 @@ view Consequences(forecast: Forecast) {
   live name = forecast.preview.lawyer.name
   live title = forecast.preview.matter.title
 
-  <Closures preview={forecast.preview} if_assigned="{@name}'s assignment to it will stop."/>
-  if not forecast.preview.closures.any(it => it.loses_place) {
-    <p class="muted">"This stops none of their assignments."</p>
-  }
+  // The gravest come first, since the list of what closes can run off the screen.
   if not forecast.blocks.is_empty() {
     <p class="alert danger">
       "{@name} will be blocked from “{@title}” and from {wording.titles(forecast.blocks)}, knowing both sides."
@@ -117,6 +114,10 @@ view Consequences(forecast: Forecast) {
     </p>
   }
   <p><strong>"This can't be undone."</strong></p>
+  <Closures preview={forecast.preview} if_assigned="{@name}'s assignment to it will stop."/>
+  if not forecast.preview.closures.any(it => it.loses_place) {
+    <p class="muted">"This stops none of their assignments."</p>
+  }
 }
 
 fn record(person: Lawyer, id: Int, day: time.Date, reason: Reason) {

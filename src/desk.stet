@@ -51,7 +51,11 @@ fn brief(db: State, caller: Caller, id: MatterId) -> Brief {
     read_against: labels.matters(db, db.read_against(caller.id, id)),
     outside_against: labels.matters(db, db.outside_against(caller.id, id)),
     warning: if standing is :assigned { warning(db, caller, id) } else { none },
-    request: if db.awaits_acknowledgment(caller.id, id) { Request { closes: labels.matters(db, db.opponents(id)) } } else { none },
+    request: if db.awaits_acknowledgment(caller.id, id) {
+      Request { closes: labels.matters(db, db.opponents(id)) }
+    } else {
+      none
+    },
     colleagues: team.filter(it => it.id != caller.id).map(it => it.name),
   }
 }

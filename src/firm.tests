@@ -64,7 +64,13 @@ pub fn since(day: Str) -> Since {
 }
 
 // Records outside knowledge, and returns the opposing matters over which that blocks them.
-pub fn Firm.record(self, person: Colleague, id: MatterId, day: Str = "2026-06-01", reason: Reason = "Old firm") -> List<MatterId> {
+pub fn Firm.record(
+  self,
+  person: Colleague,
+  id: MatterId,
+  day: Str = "2026-06-01",
+  reason: Reason = "Old firm",
+) -> List<MatterId> {
   @olga.send(Server.outside.record(person.id, id, since(day), reason)).map(it => it.id)
 }
 

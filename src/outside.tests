@@ -5,7 +5,6 @@ import extra/data_table { Query }
 import server/scenarios { kill, start, stored_rows }
 import ./account { signed_in }
 import ./conflicts
-import ./desk
 import ./firm { Colleague, Firm, bid, defense, lease, since }
 import ./main { play }
 import ./notes

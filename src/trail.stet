@@ -100,8 +100,7 @@ fn describe(db: State, event: Event) -> Text {
       "Retracted the conflict between {cite(db, one)} and {cite(db, other)}"
     :blocked(lawyer_id, (one, other)) =>
       "Blocked {name_of(db, lawyer_id)}, who {how_known(db, lawyer_id, one, other)}"
-    :knew_outside(person_id, id, day, reason) =>
-      "Recorded that {name_of(db, person_id)} has had outside knowledge of {cite(db, id)} since {in_words(day)}: {reason}"
+    :knew_outside(person_id, id, day, reason) => "Recorded that {name_of(db, person_id)} has had outside knowledge of {cite(db, id)} since {in_words(day)}: {reason}"
     :acknowledged(id) => "Acknowledged that they won't share what they know of {cite(db, id)}"
     :opened(id, officer_id) => "Opened {cite(db, id)}, as assigned by {name_of(db, officer_id)}"
     :withdrew(lawyer_id, id) => "Withdrew {name_of(db, lawyer_id)} from {cite(db, id)}"

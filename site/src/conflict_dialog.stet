@@ -25,7 +25,12 @@ pub view ConflictDialog(matter: MatterLabel, on.close) {
 view OpponentPicker(id: Int, on.pick: MatterLabel, on.close) {
   live candidates = Server.conflicts.candidates(id)
 
-  <MatterPicker label="Opposing matter" matters={@candidates else []} on.pick={on.pick(value)} on.close={on.close()}/>
+  <MatterPicker
+    label="Opposing matter"
+    matters={@candidates else []}
+    on.pick={on.pick(value)}
+    on.close={on.close()}
+  />
 }
 
 view ConflictForm(matter: MatterLabel, other: MatterLabel, on.back, on.close) {
@@ -59,7 +64,11 @@ view ConflictForm(matter: MatterLabel, other: MatterLabel, on.back, on.close) {
 
 view Consequences(impact: Impact, near: MatterLabel, far: MatterLabel) {
   if not impact.know_both.is_empty() {
-    (why, when) = if impact.blocks_by_reading { ("having read", "after opening") } else { ("knowing", "once they knew") }
+    (why, when) = if impact.blocks_by_reading {
+      ("having read", "after opening")
+    } else {
+      ("knowing", "once they knew")
+    }
     <p class="alert danger">
       "{wording.names(impact.know_both)} will be blocked from both matters, {why} both."
     </p>

@@ -53,7 +53,9 @@ view RequestCard(matter: MatterLabel, request: Request) {
     <h2>"You have outside knowledge of a matter"</h2>
     <MatterName matter={matter}/>
     if request.closes.is_empty() {
-      <p>"It closes nothing to you today. Any matter that's later found to oppose it will be closed to you."</p>
+      <p>
+        "It closes nothing to you today. Any matter that's later found to oppose it will be closed to you."
+      </p>
     } else {
       <p>"It permanently closes to you:"</p>
       <ul class="list">
@@ -62,7 +64,13 @@ view RequestCard(matter: MatterLabel, request: Request) {
     }
     <div class="row">
       <p>"Please acknowledge that you won't share what you know of it."</p>
-      <button class="primary end" aria-label="Acknowledge {matter.title}" on.click={await Server.desk.acknowledge(matter.id)}>"Acknowledge"</button>
+      <button
+        class="primary end"
+        aria-label="Acknowledge {matter.title}"
+        on.click={await Server.desk.acknowledge(matter.id)}
+      >
+        "Acknowledge"
+      </button>
     </div>
   </div>
 }

@@ -19,7 +19,9 @@ import ./wording
 pub view RecordOutsideButton(person: Lawyer? = none, matter: MatterLabel? = none) {
   var is_recording = false
 
-  <button on.click={@is_recording = true}><Icon name={icons.ear}/>"Record outside knowledge"</button>
+  <button on.click={@is_recording = true}>
+    <Icon name={icons.ear}/>"Record outside knowledge"
+  </button>
   if @is_recording {
     <OutsideDialog person={person} matter={matter} on.close={@is_recording = false}/>
   }
@@ -48,13 +50,22 @@ view OutsideDialog(person: Lawyer?, matter: MatterLabel?, on.close) {
 view AnyMatter(on.pick: MatterLabel, on.close) {
   live listed = Server.matters.list()
 
-  <MatterPicker label="Matter" matters={(@listed else []).map(it => it.matter)} on.pick={on.pick(value)} on.close={on.close()}/>
+  <MatterPicker
+    label="Matter"
+    matters={(@listed else []).map(it => it.matter)}
+    on.pick={on.pick(value)}
+    on.close={on.close()}
+  />
 }
 
 view Anyone(on.pick: Lawyer, on.close) {
   live everyone = Server.people.list()
 
-  <PersonPicker people={by_name(@everyone else [])} on.pick={on.pick(Lawyer { id: value.id, name: value.name })} on.close={on.close()}/>
+  <PersonPicker
+    people={by_name(@everyone else [])}
+    on.pick={on.pick(Lawyer { id: value.id, name: value.name })}
+    on.close={on.close()}
+  />
 }
 
 fn by_name(take people: List<Person>) -> List<Person> {
@@ -65,6 +76,7 @@ fn by_name(take people: List<Person>) -> List<Person> {
 view OutsideForm(person: Lawyer, matter: MatterLabel, on.back, on.close) {
   live forecast = Server.outside.forecast(person.id, matter.id)
 
+  // allow(unchecked-edit): the fields start blank, and a record replaces nothing.
   <form
     id="outside-knowledge"
     on.submit={
@@ -79,7 +91,9 @@ view OutsideForm(person: Lawyer, matter: MatterLabel, on.back, on.close) {
       " ({matter.client})."
     </p>
     if @forecast?.known_since is some(day) {
-      <p class="alert">"That's already on record since {locale.date(day)}. You can add an earlier day."</p>
+      <p class="alert">
+        "That's already on record since {locale.date(day)}. You can add an earlier day."
+      </p>
     }
     <Field label="Known since" name="day" type="date" required autofocus/>
     <Field label="Reason, which only officers see" name="reason" required/>

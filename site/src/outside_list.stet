@@ -5,7 +5,9 @@ import ../../src/outside { Listed }
 import ./tie_list { Subject }
 
 pub view OutsideList(subject: Subject, listed: [Listed]) {
-  if listed.is_empty() { <p class="empty">"No outside knowledge has been recorded."</p> }
+  if listed.is_empty() {
+    <p class="empty">"No outside knowledge has been recorded."</p>
+  }
   <ul class="list ties" id="outside">
     for known in listed key (known.person.id, known.matter.id) {
       <li>

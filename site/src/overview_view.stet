@@ -48,7 +48,10 @@ view FirstSteps() {
 view Attention(firm: Overview) {
   <section class="wide">
     <h2>"Needs attention"</h2>
-    if firm.stranded.is_empty() and firm.straddles.is_empty() and firm.awaited.is_empty() and firm.short.is_empty() {
+    if firm.stranded.is_empty()
+        and firm.straddles.is_empty()
+        and firm.awaited.is_empty()
+        and firm.short.is_empty() {
       <p class="empty">"Every matter is staffed, and nobody is on the wrong side of a wall."</p>
     }
     <ul class="list" id="attention">
@@ -56,7 +59,9 @@ view Attention(firm: Overview) {
       for found in firm.straddles key (found.lawyer.id, found.one.id, found.other.id) {
         <StraddleRow straddle={found}/>
       }
-      for awaited in firm.awaited key (awaited.lawyer.id, awaited.matter.id) { <AwaitedRow awaited={awaited}/> }
+      for awaited in firm.awaited key (awaited.lawyer.id, awaited.matter.id) {
+        <AwaitedRow awaited={awaited}/>
+      }
       for listed in firm.short key listed.matter.id { <ShortRow listed={listed}/> }
     </ul>
     if firm.more_short > 0 {

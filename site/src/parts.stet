@@ -37,8 +37,8 @@ pub view StandingBadge(standing: Standing) {
 
 table tone(standing: Standing) -> Literal {
   :free or :outside or :left => ""
-  :assigned      => "warning"
-  :working       => "success"
-  :walled        => "primary"
-  :blocked       => "danger"
+  :assigned                  => "warning"
+  :working                   => "success"
+  :walled                    => "primary"
+  :blocked                   => "danger"
 }

@@ -9,7 +9,8 @@ const max_suggestions = 50
 
 pub view MatterPicker(label: Str, matters: [MatterLabel], on.pick: MatterLabel, on.close) {
   var search = ""
-  live matches = matters.filter(it => text_search.contains("{it.title} {it.client} {it.id}", @search))
+  live matches =
+    matters.filter(it => text_search.contains("{it.title} {it.client} {it.id}", @search))
 
   <Picker
     label={label}
@@ -29,7 +30,14 @@ pub view PersonPicker(people: [Person], on.pick: Person, on.close) {
   var search = ""
   live matches = people.filter(it => text_search.contains("{it.name} {it.email}", @search))
 
-  <Picker label="Person" placeholder="Search by name or email" search={edit @search} matches={@matches} on.pick={on.pick(value)} on.close={on.close()}>
+  <Picker
+    label="Person"
+    placeholder="Search by name or email"
+    search={edit @search}
+    matches={@matches}
+    on.pick={on.pick(value)}
+    on.close={on.close()}
+  >
     view row(person) {
       <span class="two-lines">
         "{person.name} "
@@ -42,7 +50,15 @@ pub view PersonPicker(people: [Person], on.pick: Person, on.close) {
   </Picker>
 }
 
-view Picker<T: Copy + Equal + Owned>(label: Str, placeholder: Str, edit search: Text, matches: [T], row: view(T), on.pick: T, on.close) {
+view Picker<T: Copy + Equal + Owned>(
+  label: Str,
+  placeholder: Str,
+  edit search: Text,
+  matches: [T],
+  row: view(T),
+  on.pick: T,
+  on.close,
+) {
   live hidden = matches.size - max_suggestions
   live list = combobox.choices(
     matches[..min(matches.size, max_suggestions)],

@@ -13,7 +13,10 @@ pub view PreviewPanel(preview: Preview, receipt: Receipt) {
 
   <div class="card stack" id="preview">
     <h2>"If {@name} opens these notes"</h2>
-    <Closures preview={preview} if_assigned="{@name} is assigned here too, and will keep only the side that they open first."/>
+    <Closures
+      preview={preview}
+      if_assigned="{@name} is assigned here too, and will keep only the side that they open first."
+    />
     <button class="primary" on.click={await assign(@name, @decision.seen)}>"Assign {@name}"</button>
     <small class="muted">
       if preview.has_read {

@@ -29,8 +29,11 @@ pub view TieList(subject: Subject, ties: [Tie], empty: Str, ...ul) {
         <span class="row">
           if not tie.is_practicing {
             // Outside knowledge can tie someone to a matter who has never been a lawyer here.
-            has_practiced = tie.place is not none or tie.read_at is not none or not tie.read_against.is_empty()
-            <span class="badge">if has_practiced { "No longer practicing" } else { "Not practicing" }</span>
+            has_practiced =
+              tie.place is not none or tie.read_at is not none or not tie.read_against.is_empty()
+            <span class="badge">
+              if has_practiced { "No longer practicing" } else { "Not practicing" }
+            </span>
           }
           <StandingBadge standing={tie.standing}/>
           if tie.place is some(place) { <WithdrawButton tie={tie} place={place}/> }
@@ -49,7 +52,11 @@ fn explanation(tie: Tie) -> Text {
   }
 
   if tie.standing is :walled {
-    return if tie.outside_against.is_empty() { "Read {wording.titles(tie.read_against)}" } else { "Has {grounds}" }
+    return if tie.outside_against.is_empty() {
+      "Read {wording.titles(tie.read_against)}"
+    } else {
+      "Has {grounds}"
+    }
   }
 
   if tie.read_at is some(at) { return "Opened {wording.day(at)}" }

@@ -21,7 +21,7 @@ pub fn reference(matter: MatterLabel) -> Text { "{matter.client} · No. {matter.
 
 pub table standing(standing: Standing) -> Str {
   :free     => "Available"
-  :outside => "Outside knowledge"
+  :outside  => "Outside knowledge"
   :assigned => "Not yet opened"
   :working  => "Opened"
   :left     => "Read, then left"

@@ -217,5 +217,9 @@ fn State.knowers_of_both(self, sides: Sides) -> List<Text> {
 
   readers = @readings.all_with_key(it => it.matter, sides.0).keys().map(seat => seat.0)
   outsiders = @outside.all_with_key(it => it.matter, sides.0).keys().map(seat => seat.0)
-  (readers + outsiders).filter(id => @knows(id, sides.1))
+  prove every id: Text { readers.has(id) == @has_read(id, sides.0) }
+  prove every id: Text { outsiders.has(id) == @knows_outside(id, sides.0) }
+  knowers = readers + outsiders
+  prove every id: Text { knowers.has(id) == @knows(id, sides.0) }
+  knowers.filter(id => @knows(id, sides.1))
 }

@@ -7,6 +7,7 @@ import ./access { Caller }
 import ./conflicts
 import ./desk { Warning }
 import ./notes
+import ./outside { Since }
 import ./preview
 import ./roles { Role }
 import ./rows { MatterId, NoteKey, NoteText, Reason }
@@ -16,6 +17,14 @@ import ./state { State }
 fn is_shown_notes(user: User, db: State, id: MatterId) -> Bool {
   _ = notes.list(user, db, id) catch _ { return false }
   true
+}
+
+fn knows(db: State, person_id: Text, id: MatterId) -> Bool {
+  db.readings.has((person_id, id)) or db.outside.has((person_id, id))
+}
+
+fn are_opposed(db: State, one: MatterId, other: MatterId) -> Bool {
+  one != other and (db.conflicts.has((one, other)) or db.conflicts.has((other, one)))
 }
 
 pub fn notes_are_only_shown_to_a_recorded_reader(user: User, db: State, id: MatterId) -> Bool
@@ -36,7 +45,7 @@ pub fn nobody_is_shown_both_sides(user: User, db: State, one: MatterId, other: M
   not (is_shown_notes(user, db, one) and is_shown_notes(user, db, other))
 }
 
-pub fn a_new_conflict_blocks_a_reader_of_both_sides(
+pub fn a_new_conflict_blocks_whoever_knows_both_sides(
   officer: Staff,
   edit db: State,
   edit tx: Tx,
@@ -47,14 +56,14 @@ pub fn a_new_conflict_blocks_a_reader_of_both_sides(
 ) -> Bool fails nothing {
   claim result
 
-  if not (db.readings.has((user.id, one)) and db.readings.has((user.id, other))) { return true }
+  if not (knows(db, user.id, one) and knows(db, user.id, other)) { return true }
   _ = conflicts.record(officer, edit db, edit tx, one, other, reason) catch _ { return true }
   not is_shown_notes(user, db, one) and not is_shown_notes(user, db, other)
 }
 
 pub type Writing = add(NoteText) | update(note_id: Text, Edit<NoteText>)
 
-// What someone writes once they've read another matter may hold that one's secrets, whatever the
+// What someone writes once they know another matter may hold that one's secrets, whatever the
 // clock says. So if it opposes the note's matter, nobody is shown the text.
 pub fn a_note_carries_no_secret_across_a_wall(
   officer: Staff,
@@ -71,7 +80,7 @@ pub fn a_note_carries_no_secret_across_a_wall(
   claim result
 
   spec author_id = authors_tx.user_id
-  if not db.readings.has((authors_tx.user_id, other)) { return proof_only(true) }
+  if not knows(db, authors_tx.user_id, other) { return proof_only(true) }
   before = copy db
   match writing {
     :add(text) => notes.add(edit db, edit authors_tx, id, text)
@@ -84,8 +93,9 @@ pub fn a_note_carries_no_secret_across_a_wall(
   prove if is_written { key.0 == id and key.2 == author_id }
   prove if is_written {
     access.saved_note(db, key)?.saved_at is some(saved_at)
-      and db.readings.row((author_id, other)) is some(opening)
-      and opening.at <= saved_at
+      and ((db.readings.row((author_id, other)) is some(opening) and opening.at <= saved_at)
+        or (db.outside.row((author_id, other)) is some(known)
+          and known.earliest.starts_at <= saved_at))
   }
 
   _ = conflicts.record(officer, edit db, edit officers_tx, id, other, reason) catch _ {
@@ -196,4 +206,105 @@ pub fn opening_closes_just_what_was_foretold(
     db.is_walled(tx.user_id, other) or preview.would_close(db, tx.user_id, seen.value.id).has(other)
   desk.open(edit db, edit tx, seen) catch _ { return true }
   db.is_walled(tx.user_id, other) == foretold
+}
+
+// ## Outside knowledge
+
+// `State.rules` keeps the record and the conflict for good, so this holds from then on. The caller
+// may send anything, as from a screen that was already open.
+pub fn outside_knowledge_keeps_someone_from_the_other_side(
+  officer: Staff,
+  edit db: State,
+  edit officers_tx: Tx,
+  edit lawyers_tx: Tx,
+  user: User,
+  known: MatterId,
+  previewed: Seen<Receipt>,
+  warned: Seen<Warning>,
+) -> Bool fails nothing {
+  claim result
+
+  id = warned.value.id
+  if not (db.outside.has((user.id, known)) and are_opposed(db, known, id)) { return true }
+  if lawyers_tx.user_id != user.id
+      or (previewed.value.lawyer_id, previewed.value.matter_id) != (user.id, id) {
+    return true
+  }
+
+  if is_shown_notes(user, db, id) { return false }
+  staffing.assign(officer, edit db, edit officers_tx, previewed) catch _ {
+    desk.open(edit db, edit lawyers_tx, warned) catch _ { return true }
+  }
+
+  false
+}
+
+pub fn a_record_shows_nobody_more_notes(
+  officer: Staff,
+  edit db: State,
+  edit tx: Tx,
+  person_id: Text,
+  known: MatterId,
+  since: Since,
+  reason: Reason,
+  user: User,
+  id: MatterId,
+) -> Bool fails nothing {
+  claim result
+
+  was_shown = is_shown_notes(user, db, id)
+  _ = outside.record(officer, edit db, edit tx, person_id, known, since, reason) catch _ {
+    return true
+  }
+
+  was_shown or not is_shown_notes(user, db, id)
+}
+
+// The notes were there first, and the record reaches back to them.
+pub fn a_record_withholds_what_was_written_since_its_start(
+  officer: Staff,
+  edit db: State,
+  edit tx: Tx,
+  key: NoteKey,
+  known: MatterId,
+  since: Since,
+  reason: Reason,
+  reader: User,
+) -> ProofOnly<Bool> fails nothing {
+  claim result
+
+  if not are_opposed(db, key.0, known) { return proof_only(true) }
+  spec is_late = access.saved_note(db, key) is some(note)
+    and (note.at >= since.starts_at or (note.saved_at is some(at) and at >= since.starts_at))
+  _ = outside.record(officer, edit db, edit tx, key.2, known, since, reason) catch _ {
+    return proof_only(true)
+  }
+
+  listed = access.notes(db, Caller.of_query(reader), key.0) catch _ { return proof_only(true) }
+  proof_only(if is_late { not listed.any(it => it.0 == key and it.1 is :readable(_)) })
+}
+
+pub fn a_record_closes_and_blocks_just_what_was_foretold(
+  officer: Staff,
+  edit db: State,
+  edit tx: Tx,
+  person_id: Text,
+  id: MatterId,
+  since: Since,
+  reason: Reason,
+  other: MatterId,
+) -> Bool fails nothing {
+  claim result
+
+  shown = outside.forecast(officer, db, person_id, id) catch _ { return true }
+  (was_closed, knew) = (db.is_walled(person_id, other), knows(db, person_id, id))
+  blocks = outside.record(officer, edit db, edit tx, person_id, id, since, reason) catch _ {
+    return true
+  }
+
+  is_new_block = not knew and are_opposed(db, id, other) and knows(db, person_id, other)
+  shown.preview.closures.any(it => it.matter.id == other)
+      == (db.is_walled(person_id, other) and not was_closed)
+    and shown.blocks.any(it => it.id == other) == is_new_block
+    and blocks.any(it => it.id == other) == is_new_block
 }

@@ -13,6 +13,7 @@ import ./conflicts { Recorded }
 import ./desk
 import ./matters { Details }
 import ./notes { Written }
+import ./outside { Since }
 import ./people
 import ./roles { Role }
 import ./rows { Assignment, Entry, Event, MatterId, NoteText, Reason, Seat, UserName }
@@ -128,6 +129,26 @@ pub fn retracting(twins: Twins, seen: Seen<Recorded>) -> ProofOnly<Bool> {
   claim result
 
   twins.stay_alike((db, tx) => conflicts.retract(twins.staff, edit db, edit tx, seen))
+}
+
+pub fn recording_outside_knowledge(
+  twins: Twins,
+  person_id: Text,
+  id: MatterId,
+  since: Since,
+  reason: Reason,
+) -> ProofOnly<Bool> {
+  claim result
+
+  twins.stay_alike((db, tx) => {
+    _ = outside.record(twins.staff, edit db, edit tx, person_id, id, since, reason)
+  })
+}
+
+pub fn acknowledging(twins: Twins, id: MatterId) -> ProofOnly<Bool> {
+  claim result
+
+  twins.stay_alike((db, tx) => desk.acknowledge(edit db, edit tx, id))
 }
 
 pub fn making_another_assignment(twins: Twins, lawyer_id: Text, id: MatterId) -> ProofOnly<Bool> {

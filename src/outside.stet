@@ -64,11 +64,11 @@ export query forecast(_: Staff, db: State, person_id: Text, id: MatterId) -> For
   claim if succeeds { result.preview.is_right(db, person_id, id) }
 
   check_both_exist(db, person_id, id)
-  known_against = db.opponents(id).filter(other => db.knows(person_id, other))
+  knows_it = db.knows(person_id, id)
   Forecast {
     preview: preview.of(db, roster.practicing(db), labels.lawyer(db, person_id), id),
-    blocks: far_sides(db, id, new_blocks(db, person_id, id)),
-    already_blocked: if db.knows(person_id, id) { labels.matters(db, known_against) } else { [] },
+    blocks: if knows_it { [] } else { known_against(db, person_id, id) },
+    already_blocked: if knows_it { known_against(db, person_id, id) } else { [] },
     known_since: db.outside.get((person_id, id))?.earliest.day,
   }
 }
@@ -84,6 +84,26 @@ export mutation record(
   since: Since,
   reason: Reason,
 ) -> List<MatterLabel> {
+  // The rules would all hold if every record were refused, so this claims exactly which are saved.
+  claim succeeds
+    == (db.profiles.has(person_id)
+      and db.matters.has(id)
+      and -max_offset <= since.starts_at - since.day.start_of_day() <= max_offset
+      and since.starts_at <= tx.now
+      and if (old db).outside.row((person_id, id)) is some(was) {
+        since.starts_at < was.earliest.starts_at
+      })
+
+  claim if succeeds {
+    db.outside.row((person_id, id))?.earliest == OutsideRecord {
+      day: since.day,
+      starts_at: since.starts_at,
+      reason,
+      officer_id: tx.user_id,
+      at: tx.now,
+    }
+  }
+
   check_both_exist(db, person_id, id)
   Since { day, starts_at } = since
   if not (-max_offset <= starts_at - day.start_of_day() <= max_offset) {
@@ -111,7 +131,7 @@ export mutation record(
   // The reply to an edit has the note's text, and would be sent again if the edit were repeated.
   if not blocks.is_empty() { tx.withhold_stored_responses(person_id) }
   log_record(edit db, tx, :knew_outside(person_id, id, day, reason), person_id, blocks)
-  far_sides(db, id, blocks)
+  if blocks.is_empty() { [] } else { known_against(db, person_id, id) }
 }
 
 fn check_both_exist(db: State, person_id: Text, id: MatterId) {
@@ -121,18 +141,46 @@ fn check_both_exist(db: State, person_id: Text, id: MatterId) {
 
 // The conflicts whose two sides someone would newly know, if they knew this matter.
 fn new_blocks(db: State, person_id: Text, id: MatterId) -> List<Sides> {
+  claim every sides: Sides {
+    result.has(sides)
+      == (db.conflicts.has(sides)
+        and not db.knows_both(person_id, sides)
+        and (sides.0 == id or db.knows(person_id, sides.0))
+        and (sides.1 == id or db.knows(person_id, sides.1)))
+  }
+
   if db.knows(person_id, id) { return [] }
-  db.conflicts
-    .all_with_key(it => it.side, id)
-    .keys()
-    .filter(sides => { db.knows(person_id, sides.0) or db.knows(person_id, sides.1) })
+  db.conflicts.all_with_key(it => it.side, id).keys().filter(sides => {
+    (sides.0 == id or db.knows(person_id, sides.0))
+      and (sides.1 == id or db.knows(person_id, sides.1))
+  })
 }
 
-fn far_sides(db: State, id: MatterId, conflicts: [Sides]) -> List<MatterLabel> {
-  labels.matters(db, conflicts.map(sides => if sides.0 == id { sides.1 } else { sides.0 }))
+fn known_against(db: State, person_id: Text, id: MatterId) -> List<MatterLabel> {
+  claim every other: MatterId {
+    result.any(it => it.id == other) == (db.opposes(id, other) and db.knows(person_id, other))
+  }
+
+  labels.matters(db, db.opponents(id).filter(other => db.knows(person_id, other)))
 }
 
 fn log_record(edit db: State, tx: Tx, recorded: Event, person_id: Text, blocks: [Sides]) {
+  claim db.extends_trail_of(old db, tx)
+  claim every event: Event {
+    db.has_logged(old db, event)
+      == (event == recorded
+        or (event is :blocked(named, sides) and named == person_id and blocks.has(sides)))
+  }
+
   db.log(tx, recorded)
-  for sides in blocks { db.log(tx, :blocked(person_id, sides)) }
+  for done, block in blocks {
+    invariant db.extends_trail_of(old db, tx)
+    invariant every event: Event {
+      db.has_logged(old db, event)
+        == (event == recorded
+          or (event is :blocked(named, sides) and named == person_id and blocks[..done].has(sides)))
+    }
+
+    db.log(tx, :blocked(person_id, block))
+  }
 }

@@ -56,7 +56,14 @@ pub fn knowers(db: State, id: MatterId) -> List<Lawyer> {
 
   opened = db.readings.all_with_key(it => it.matter, id).keys().map(seat => seat.0)
   outside = db.outside.all_with_key(it => it.matter, id).keys().map(seat => seat.0)
-  ids = opened + outside.filter(it => not db.has_read(it, id))
+  only_outside = outside.filter(it => db.knows_outside(it, id) and not db.has_read(it, id))
+  prove every lawyer_id: Text { opened.has(lawyer_id) == db.has_read(lawyer_id, id) }
+  prove every lawyer_id: Text {
+    only_outside.has(lawyer_id)
+      == (db.knows_outside(lawyer_id, id) and not db.has_read(lawyer_id, id))
+  }
+
+  ids = opened + only_outside
   prove every lawyer_id: Text { ids.has(lawyer_id) == db.knows(lawyer_id, id) }
   by_name(db, ids)
 }

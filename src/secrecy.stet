@@ -10,6 +10,7 @@ import ./conflicts
 import ./desk { Warning }
 import ./matters
 import ./notes { Written }
+import ./outside
 import ./overview
 import ./roles { Role }
 import ./rows { MatterId, Note, NoteKey, NoteText }
@@ -58,6 +59,9 @@ pub type Query =
   | impact(MatterId, MatterId)
   | candidates(MatterId)
   | proposal(MatterId, lawyer_id: Text)
+  | outside_of_matter(MatterId)
+  | outside_of_person(Text)
+  | forecast(person_id: Text, MatterId)
   | ties_of_matter(MatterId)
   | ties_of_person(Text)
   | trail(data_table.Query, MatterId?)
@@ -89,6 +93,10 @@ pub fn no_other_query_depends_on_a_note(
     :candidates(id) => is_answered_alike(db, other, it => staffing.candidates(staff, it, id))
     :proposal(id, lawyer_id) =>
       is_answered_alike(db, other, it => staffing.propose(staff, it, id, lawyer_id))
+    :outside_of_matter(id) => is_answered_alike(db, other, it => outside.of_matter(staff, it, id))
+    :outside_of_person(id) => is_answered_alike(db, other, it => outside.of_person(staff, it, id))
+    :forecast(person_id, id) =>
+      is_answered_alike(db, other, it => outside.forecast(staff, it, person_id, id))
     :ties_of_matter(id) => is_answered_alike(db, other, it => ties.of_matter(staff, it, id))
     :ties_of_person(id) => is_answered_alike(db, other, it => ties.of_person(staff, it, id))
     :trail(wanted, id) =>

@@ -76,8 +76,10 @@ pub fn State.is_assigned_against(self, lawyer_id: Text, id: MatterId) -> Bool {
       and not @is_walled(lawyer_id, other)
   }
 
-  // An assignment that's already closed to them can never be opened, so it doesn't count.
-  @opponents(id).any(other => @standing(lawyer_id, other) is :assigned)
+  // An assignment that's already closed to them can never be opened, so it doesn't count. A
+  // preview asks this of every colleague, so the cheap test comes first.
+  @opponents(id)
+    .any(other => @is_assigned(lawyer_id, other) and @standing(lawyer_id, other) is :assigned)
 }
 
 pub fn State.is_unread(self, id: MatterId) -> Bool {

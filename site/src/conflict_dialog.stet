@@ -83,7 +83,9 @@ view Consequences(impact: Impact, near: MatterLabel, far: MatterLabel) {
     <p class="alert warning">"“{near.title}” will close to {wording.names(impact.know_far)}."</p>
   }
   if (impact.know_both + impact.know_near + impact.know_far).is_empty() {
-    <p class="muted">"Nobody has read either side. You can retract this until someone does."</p>
+    <p class="muted">
+      "Nobody has read either side. You can retract this until someone does, or outside knowledge of one is recorded."
+    </p>
   } else {
     <p><strong>"This can't be undone."</strong></p>
   }

@@ -2,24 +2,28 @@
 
 A staffing tool for a law firm, in which opening one side's confidential notes permanently closes the opposing side's work.
 
-A conflicts officer lists matters, records which oppose each other, and assigns lawyers. Before each assignment they see what it would close to that lawyer, and who would remain. They also have an overview of what needs attention, a picture of each wall, and an audit trail. Lawyers open their own matters' notes, and the app remembers that they did. [NOTES.md](NOTES.md) has the rules.
+A conflicts officer lists matters, records which oppose each other, and assigns lawyers. Before each assignment they see what it would close to that lawyer, and who would remain. They record *outside knowledge*, such as what a new hire learned at their old firm, which walls that person off as reading would. They also have an overview of what needs attention, a picture of each wall, and an audit trail. Lawyers open their own matters' notes, and the app remembers that they did. They acknowledge their outside knowledge on their first screen. [NOTES.md](NOTES.md) has the rules.
 
     ADMIN_EMAIL=you@example.com ADMIN_PASSWORD=a-long-password stet run --watch
 
 Open http://127.0.0.1:8081, sign in, and invite some lawyers from People. Their invitations are printed in the terminal. It needs Node 22.15 or later. To check it, run `stet prove` and `stet test --scripts`.
 
 ## What's proved
+Someone *knows* a matter if they've read it, or their outside knowledge of it is recorded.
+
 For every change that the server can make, including any that's added later (src/state.stet and src/audit.stet). Each of these is also checked as a change is saved.
-- Once someone has read a matter, they can't open an opposing one for the first time, or be given one. An assignment that they already had stays listed.
-- Having read a matter is never erased, and no wall ever comes down. A reader's profile stays, and no change gives anyone's profile another name.
-- Lawyers open only their own matters. Only its author writes, edits or deletes a note, and only while its matter is open to them.
+- Once someone knows a matter, they can't open an opposing one for the first time, or be given one. An assignment that they already had stays listed.
+- Having read a matter is never erased, and no wall ever comes down. Whoever knows a matter keeps their profile, and no change gives anyone's profile another name.
+- A record of outside knowledge is never erased or altered, and another for that person and matter has to start earlier. Only an officer makes one, in their own name, and it doesn't start in the future. Only the person themselves acknowledges it, once and for good.
+- Lawyers open only their own matters. Only its author writes, edits or deletes a note, and only while they're assigned to its matter, have opened it and know no opposing one.
 - Only an officer changes matters, conflicts and assignments. Each assignment has the officer and the time of the change that saves it, so an older one can't be copied. Only someone whose profile says that they're a practicing lawyer is assigned, and a profile is never saved saying otherwise than its account.
-- A matter is never removed, and an archived one has no team. No row of assignments, readings or conflicts is left without its matter, and none of the first two without its lawyer.
-- The audit trail is only added to, and each new entry is something that its change did, with the right time and person. Each first opening, conflict, retraction and block has an entry. So does a reader's leaving or returning, and listing, renaming, archiving or restoring a matter, and each invitation or cancellation that adds or removes a profile. These rules can't see an account as it was. So of a change of role, disabling or enabling, they only say that the account ends up as its entry has it, and they don't cover a cancellation's address. Accounts, below, has the rest.
+- A matter is never removed, and an archived one has no team. No row of assignments, readings, outside knowledge or conflicts is left without its matter, and none of the first three without its person.
+- The audit trail is only added to, and each new entry is something that its change did, with the right time and person. Each first opening, conflict, retraction, record of outside knowledge, acknowledgment and block has an entry. A block is only logged by the change in which someone first knows both sides of that conflict. So does a reader's leaving or returning, and listing, renaming, archiving or restoring a matter, and each invitation or cancellation that adds or removes a profile. These rules can't see an account as it was. So of a change of role, disabling or enabling, they only say that the account ends up as its entry has it, and they don't cover a cancellation's address. Accounts, below, has the rest.
 
 For the calls that there are today:
-- **Who gets notes** (src/notes.stet and src/guarantees.stet). A request is granted exactly when it comes from a lawyer who is assigned, is recorded as having opened them, and has read no opposing matter. They get all of that matter's notes, and no others. A newly recorded conflict shuts someone who has read both sides out of both.
-- **Withheld notes** (the same files). In that list, a note has only its author and date exactly when rule 17 of NOTES.md withholds it, and any other is as it was saved. Whatever someone adds or edits after reading another matter is withheld once the two are recorded as opposed, whatever the clock says. That an earlier note is saved with the right time, and so stays readable, is only tested.
+- **Who gets notes** (src/notes.stet and src/guarantees.stet). A request is granted exactly when it comes from a lawyer who is assigned, is recorded as having opened them, and knows no opposing matter. They get all of that matter's notes, and no others. A newly recorded conflict shuts someone who knows both sides out of both.
+- **Withheld notes** (the same files). In that list, a note has only its author and date exactly when rule 17 of NOTES.md withholds it, and any other is as it was saved. Whatever someone adds or edits once they're recorded as knowing another matter is withheld once the two are recorded as opposed, whatever the clock says. That an earlier note is saved with the right time, and so stays readable, is only tested.
+- **Outside knowledge** (src/outside.stet and src/guarantees.stet). A record is saved, as it was sent, exactly when its person and matter exist, and its start is within 16 hours of that day's in UTC, isn't in the future and is earlier than any that they have for that matter. That person is then refused an opposing matter's notes, its opening and an assignment to it, whatever the request says. A record lets nobody list notes who couldn't before. It withholds each note of theirs in an opposing matter that's dated, or whose last edit is, at or after its start. With nothing else in between, it closes and blocks just what its forecast said, and its reply names just those blocks. The forecast names who would remain as a preview does. Working out when the day starts in the officer's time zone is done by the page, and is only tested.
 - **Nobody else learns of them** (src/secrecy.stet). What notes exist and what they say make no difference to a refusal to show, add, edit or delete one in a matter that isn't open to the caller, or to any other query but the list of people. That list, the CSV and the other mutations' replies are only tested. The compiler checks that only `access.notes` can look inside a saved note.
 - **The preview** (src/staffing.stet and src/guarantees.stet). It lists just the matters that would newly close. For each, it names every colleague who would remain, once and in the right one of its three lists, and nobody else. If the lawyer is assigned and opens the notes with nothing else in between, that's how things then stand.
 - **Assigning** (src/guarantees.stet). It's accepted exactly when the lawyer can be assigned, and it comes with the digest of the preview as that is now. The digest covers the whole preview. Code that's added later is held to this too, since the compiler checks that only this call builds an assignment, and that the server never builds the `Seen` that it takes (src/main.stet). That doesn't cover code that decodes either from bytes of its own. No server can know that the officer looked.
@@ -37,7 +41,8 @@ The proofs trust Stet's store and sign-in, and SHA-256. They say nothing of timi
 ## What's only tested
 - Every other figure and list, the order of any list, the wording of the audit trail, and everything about the page, including its count of who would remain.
 - That no search brings a warning about unsaved text, and that an unsaved note or reason does (src/searching.tests and src/typing.tests). Both files list their fields by hand.
-- That a valid request to open, write, withdraw, record or archive is accepted, and that a note is saved as it was typed. Random histories of assignments, conflicts, notes, archiving, accounts and restarts are compared with a plain model in src/model.tests.
+- That no lawyer is sent a record's reason, day or officer, and that no screen or refusal calls outside knowledge reading (src/marking.tests, which lists the screens and phrases by hand).
+- That a valid request to open, write, withdraw, acknowledge, record a conflict or archive is accepted, and that a note is saved as it was typed. Random histories of assignments, conflicts, outside knowledge, notes, archiving, accounts and restarts are compared with a plain model in src/model.tests.
 - That opening, withdrawing, archiving or retracting from an outdated screen is stopped, and what happens with two screens at once, a lost reply or a crash.
 - That a blocked lawyer isn't sent an edit's reply again, and that data from the release before withheld notes opens (src/old_data.tests).
 - That lawyers can't use the officers' queries, and that no reply afterward gives an unread assignment away.
@@ -45,15 +50,16 @@ The proofs trust Stet's store and sign-in, and SHA-256. They say nothing of timi
 
 ## What it can't do
 - Walls follow an account. A second account under the same name is refused, but an officer could invite someone, even themselves, under another address and another spelling, and so read both sides. The trail shows who invited which address.
-- Teammates may already have read a withheld note, before its conflict was recorded. They aren't blocked for that.
+- Teammates may already have read a withheld note, before its conflict or its author's outside knowledge was recorded. They aren't blocked for that.
+- Outside knowledge that's recorded by mistake stays, along with its walls and any notes that it withholds. The server takes the officer's device at its word about their time zone.
 - It can't take back what's on a screen. A blocked lawyer's page clears within moments, but one that's offline keeps the notes that it had until it reconnects. When a session ends, as for someone who is disabled, the notes are hidden but stay in that tab's memory until it's closed or reloaded.
-- Whoever runs the server can read its files, which aren't encrypted. Its log of requests also shows that an officer assigned and withdrew someone, even if they read nothing. Restoring an old backup forgets the readings since then, so those lawyers could open the other side.
+- Whoever runs the server can read its files, which aren't encrypted. Its log of requests also shows that an officer assigned and withdrew someone, even if they read nothing. Restoring an old backup forgets the readings and outside knowledge since then, so those lawyers could open the other side.
 - Any admin can demote or disable another. An outdated screen doesn't stop a change to an account.
 
 ## Reading the code
 Start with rows, state, walls and access.stet in src/. Most other files there export what the screens in site/src/ call. guarantees, secrecy and no_mark.stet hold only proofs.
 
-The page uses Stet's look, data tables, dialogs, toasts, menus, tooltips, combobox, avatars and icons. The picker of opposing matters has the combobox's list and keys under a search field of its own, since Stet takes what's typed in a `Combobox` for unsaved text. The page has no tabs or panes, since a team and its conflicts are best seen together, and the preview needs no resizing. It has no MultiSelect, since each assignment changes the next one's preview, and no shortcuts, since its main actions are permanent and should be deliberate.
+The page uses Stet's look, data tables, dialogs, toasts, menus, tooltips, combobox, avatars and icons. The pickers of matters and people have the combobox's list and keys under a search field of their own, since Stet takes what's typed in a `Combobox` for unsaved text. The page has no tabs or panes, since a team and its conflicts are best seen together, and the preview needs no resizing. It has no MultiSelect, since each assignment changes the next one's preview, and no shortcuts, since its main actions are permanent and should be deliberate.
 
 ## Putting it online
 Stet's pages are experimental.

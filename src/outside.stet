@@ -88,7 +88,7 @@ export mutation record(
   claim succeeds
     == (db.profiles.has(person_id)
       and db.matters.has(id)
-      and -max_offset <= since.starts_at - since.day.start_of_day() <= max_offset
+      and -16h <= since.starts_at - since.day.start_of_day() <= 16h
       and since.starts_at <= tx.now
       and if (old db).outside.row((person_id, id)) is some(was) {
         since.starts_at < was.earliest.starts_at

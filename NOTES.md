@@ -36,6 +36,8 @@ Someone *knows* a matter if they've opened its notes, or an officer has recorded
 22. Outside knowledge never lets anyone see or write a note, and no screen calls it opening or reading.
 23. Only officers see a record's reason, day and officer.
 24. Only the person themselves acknowledges their outside knowledge, once for each matter. No wall waits for that.
+25. A tile on "My matters" never shows another matter's note, or keeps words that have been edited away or deleted.
+26. Looking at "My matters" changes nothing, and adds nothing to the audit trail.
 
 ## Other rules that a user would notice
 - Someone who knows both sides is blocked from those two matters, for good. Their other work goes on. The trail has one block for each such conflict, from when they first know both of its sides.
@@ -54,6 +56,9 @@ Someone *knows* a matter if they've opened its notes, or an officer has recorded
 - A note that an older release saved as edited counts as edited after every opening, and after the start of any outside knowledge. If the server's clock is set back, a note still counts as written after all that its author was recorded as knowing, and an edit never makes it count as older. Saving a note unchanged isn't an edit.
 - A blocked lawyer who repeats a request that was saved before their block, or before the server last started, is told only that it's done.
 - Opening counts as reading, even if there are no notes yet.
+- The tile of a matter that a lawyer has opened shows its latest note's author, time, "edited" and beginning, or else "No notes yet". The latest is the one at the top of its notes, so editing an older one doesn't change which it is. An open screen keeps up.
+- The tile of a matter that they haven't opened says nothing of its notes, not even whether there are any (rule 2). If the latest note is withheld, the tile gives its author and time and says that it's withheld, and doesn't fall back on an older one (rule 17).
+- A tile puts a note on one line of plain text. Each run of spaces, tabs and line breaks, including Unicode's others such as a no-break space, becomes one space, and any at either end is dropped. If more than 120 characters are left, counted as for a note's limit, it shows the first 120 and "…".
 - A lawyer is *available* for a matter if it isn't closed to them and their account is enabled. Someone who has been invited, and hasn't signed in yet, counts.
 - A preview lists apart the colleagues who are assigned to an opposing matter that they haven't opened, and doesn't count on them when it warns of a shortage.
 - A preview lists an archived matter that would close, but not who would remain for it.

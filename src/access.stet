@@ -64,38 +64,56 @@ pub fn check_has_opened(db: State, caller: Caller, id: MatterId) {
   if not db.has_read(caller.id, id) { fail calls.forbidden("Open this matter's notes first.") }
 }
 
+// The matters whose notes they may see.
+pub fn matters_open_to(db: State, caller: Caller) -> List<MatterId> {
+  assigned = db.assignments.all().under(caller.id).keys().map(seat => seat.1)
+  assigned.filter(id => caller.is_lawyer and db.standing(caller.id, id) is :working)
+}
+
 // A note as its team may see it.
 pub type Shown = readable(Note) | withheld(at: Moment)
 
+pub type Extent = all | latest
+
 // A matter's notes, newest first. No other code can look inside one, as a claim in main.stet says,
 // so the text of a withheld note never leaves this function.
-pub fn notes(db: State, caller: Caller, id: MatterId) -> List<(NoteKey, Shown)> {
+pub fn notes(
+  db: State,
+  caller: Caller,
+  id: MatterId,
+  extent: Extent = :all,
+) -> List<(NoteKey, Shown)> {
   claim succeeds
     == (caller.is_lawyer
       and db.is_assigned(caller.id, id)
       and db.has_read(caller.id, id)
       and not db.is_walled(caller.id, id))
 
-  // They get that matter's notes, all of them, and no others.
+  // They get that matter's notes and no others, and all of them if that's what they ask for.
   claim if succeeds {
     every (key, shown) in result { key.0 == id and shown.is_right(db, key) }
   }
 
-  claim if succeeds {
+  claim if succeeds and extent is :all {
     every key: NoteKey {
       if key.0 == id and db.notes.has(key) { result.any(it => it.0 == key) }
     }
   }
 
-  claim if succeeds { result.size == db.notes.count_under(id) }
+  claim if succeeds and extent is :all { result.size == db.notes.count_under(id) }
 
   check_has_opened(db, caller, id)
-  unsealed(db, id)
+  unsealed(db, id, extent)
 }
 
-fn unsealed(db: State, id: MatterId) -> List<(NoteKey, Shown)> {
+fn unsealed(db: State, id: MatterId, extent: Extent) -> List<(NoteKey, Shown)> {
   reader = private_rows.read_as("{id}")
-  saved = db.notes.all().under(id).reversed().to_list()
+  newest_first = db.notes.all().under(id).reversed()
+  saved = match extent {
+    :all => newest_first.to_list()
+    :latest => newest_first.limit(1).to_list()
+  }
+
   authors = Set.of(saved.map(((key, _)) => copy key.2)).into_list()
   crossings = Map.of(
     authors,

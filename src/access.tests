@@ -106,7 +106,7 @@ test "only an officer can tell a record's day or reason" with scenarios {
 fn is_withheld(db: State, key: NoteKey, note: Note) -> Bool {
   var with_note = copy db
   with_note.notes.put(key, sealed(key.0, note))
-  unsealed(with_note, key.0)[0].1 is :withheld(_)
+  unsealed(with_note, key.0, :all)[0].1 is :withheld(_)
 }
 
 test "a note is withheld from the very moment that its author knew, or if its edit has no date" {

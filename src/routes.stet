@@ -7,6 +7,7 @@ import ./account_mail
 import ./archive
 import ./conflicts
 import ./desk
+import ./latest
 import ./matters
 import ./notes
 import ./outside
@@ -30,6 +31,7 @@ pub fn add(edit router: backend.Router) {
   archive.add_routes(edit router)
   conflicts.add_routes(edit router)
   desk.add_routes(edit router)
+  latest.add_routes(edit router)
   matters.add_routes(edit router)
   notes.add_routes(edit router)
   outside.add_routes(edit router)

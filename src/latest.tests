@@ -1,0 +1,103 @@
+import calls { Edit }
+import server/scenarios { anonymous, move_clock }
+import ./account { signed_in }
+import ./archive
+import ./firm { Colleague, Firm, bid, defense, lease }
+import ./main { play }
+import ./notes
+import ./people
+
+with scenarios
+
+test "an excerpt has up to 120 characters, counted as for a note's limit" {
+  for letter in ["a", "é", "😀"] {
+    expect excerpt(letter.repeat(120)) == letter.repeat(120)
+    for count in [121, 10_000] {
+      expect excerpt(letter.repeat(count)) == "{letter.repeat(120)}…"
+    }
+  }
+
+  // An accent that's typed by itself is a character.
+  expect excerpt("e\u{301}".repeat(61)) == "{"e\u{301}".repeat(60)}…"
+}
+
+test "a text is put on one line before it's measured" {
+  (a, b) = ("a".repeat(60), "b".repeat(59))
+  expect excerpt("{a}\n\n\n\n\n{b}") == "{a} {b}"
+  expect excerpt("{" ".repeat(500)}{a} \t\r\n{b}\n") == "{a} {b}"
+  expect excerpt("{a}{b}\n\nc") == "{a}{b} …"
+  expect excerpt("  Call\t<b>Acme</b>\n\ntoday\n") == "Call <b>Acme</b> today"
+  expect excerpt("\u{a0}a\u{b}b\u{85}c\u{2028}d\u{3000} e\u{2029}") == "a b c d e"
+}
+
+// Each matter that this lawyer is told about, with its latest note.
+fn glimpses(reader: Colleague) -> List<(MatterId, Text)> {
+  reader.client.send(Server.latest.mine()).map(it => {
+    note = it.note else return (it.matter_id, Text("none"))
+    (it.matter_id, "{note.author}: {note.excerpt else "withheld"}")
+  })
+}
+
+test "each matter has its own latest note, even if the clock has been set back" {
+  play(() => {
+    firm = Firm()
+    for id in [bid, defense, lease] { firm.put_to_work(firm.ann, id) }
+    firm.put_to_work(firm.bo, bid)
+    firm.ann.client.send(Server.notes.add(bid, "One"))
+    move_clock(-1h)
+    firm.bo.client.send(Server.notes.add(bid, "Two"))
+    firm.ann.client.send(Server.notes.add(lease, "Three"))
+    expect glimpses(firm.ann) == [(bid, "Bo: Two"), (defense, "none"), (lease, "Ann: Three")]
+    expect glimpses(firm.bo) == [(bid, "Bo: Two")]
+  })
+}
+
+type Bar = unopened | walled | withdrawn | archived | blocked | promoted
+
+test "a lawyer is told nothing of a matter whose notes they may not see" {
+  play(() => {
+    firm = Firm()
+    firm.put_to_work(firm.ann, bid)
+    firm.ann.client.send(Server.notes.add(bid, "Settle"))
+    firm.assign(firm.bo, bid)
+    bar = each(Bar.all)
+    if bar is not :unopened | :walled {
+      firm.bo.open(bid)
+      expect glimpses(firm.bo) == [(bid, "Ann: Settle")]
+    }
+
+    match bar {
+      :unopened => _ = firm.record(firm.bo, bid)
+      :walled | :blocked => {
+        _ = firm.record(firm.bo, defense)
+        firm.oppose(bid, defense)
+      }
+      :withdrawn => firm.withdraw(firm.bo, bid)
+      :archived => firm.archive(bid)
+      :promoted => signed_in("admin").send(Server.people.set_role(firm.bo.id, :officer))
+    }
+
+    expect glimpses(firm.bo) == [] and firm.olga.send(Server.latest.mine()) == []
+    expect anonymous().send(Server.latest.mine()) fails e and e.kind is :signed_out
+  })
+}
+
+test "if the latest note is withheld, only its author and its date are sent" {
+  play(() => {
+    firm = Firm()
+    for lawyer in [copy firm.ann, copy firm.bo] { firm.put_to_work(lawyer, bid) }
+    firm.bo.client.send(Server.notes.add(bid, "Older"))
+    firm.ann.client.send(Server.notes.add(bid, "Draft"))
+    top = copy firm.bo.client.send(Server.notes.list(bid))[0]
+    if each(false, true) {
+      firm.put_to_work(firm.ann, defense)
+    } else {
+      _ = firm.record(firm.ann, defense)
+    }
+
+    _ = firm.ann.client.send(Server.notes.update(bid, top.id, Edit.of("Draft", "Settle at 4m")))
+    firm.oppose(bid, defense)
+    expect firm.bo.client.send(Server.latest.mine())
+      == [Latest { matter_id: bid, note: Glimpse { author: "Ann", at: top.at } }]
+  })
+}

@@ -44,9 +44,12 @@ dialog form > p { margin: 0 }
 /* A lawyer's screens */
 .tiles { display: grid; grid-template-columns: repeat(auto-fill, minmax(min(17rem, 100%), 1fr)); gap: 1rem }
 .tiles:empty { display: none }
-.tile { display: grid; grid-template-rows: auto 1fr auto; justify-items: start; gap: .75rem; color: inherit; text-decoration: none }
+.tile { display: grid; align-content: start; justify-items: start; gap: .75rem; color: inherit; text-decoration: none }
 .tile:hover { border-color: var(--primary-text) }
 .tile b { font: 600 1.25rem var(--font-heading) }
+.tile p { margin: 0 }
+.latest { display: grid; gap: .5rem; width: 100%; padding-top: .75rem; border-top: 1px solid var(--border); --gap: .5rem }
+.excerpt { font: 1rem/1.45 var(--font-heading) }
 .request { border-inline-start: 4px solid var(--primary-text) }
 .request h2, .request p, .request .list { margin: 0 }
 .request .list { padding-inline: 1rem; border-radius: var(--radius); background: var(--muted) }

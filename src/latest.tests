@@ -1,7 +1,6 @@
 import calls { Edit }
 import server/scenarios { anonymous, move_clock }
 import ./account { signed_in }
-import ./archive
 import ./firm { Colleague, Firm, bid, defense, lease }
 import ./main { play }
 import ./notes

@@ -6,6 +6,7 @@ import extra/data_table { Query }
 import server/scenarios { wait }
 import ./account { signed_in }
 import ./firm { bid, defense, since }
+import ./latest { Glimpse }
 import ./main { play_on }
 import ./notes
 import ./people
@@ -31,6 +32,14 @@ test "a block that an older release saved withholds the later notes, and one wit
   play_on_old_data(() => {
     listed = signed_in("bo").send(Server.notes.list(bid)).reversed()
     expect listed.map(it => it.note?.text else "withheld") == ["one", "withheld", "withheld"]
+  })
+}
+
+test "a note that an older release saved is its matter's latest" {
+  play_on_old_data(() => {
+    bo = signed_in("bo")
+    at = bo.send(Server.notes.list(bid))[0].at
+    expect bo.send(Server.latest.mine()).map(it => it.note) == [Glimpse { author: "Ann", at }]
   })
 }
 

@@ -1,10 +1,15 @@
 // A lawyer's first screen: their matters, and the ones that they have to stay away from.
 import ../../src/desk { Brief, Request }
 import ../../src/labels { MatterLabel }
+import ../../src/latest { Glimpse, Latest }
+import ./notebook { Byline, Withheld }
 import ./parts { MatterName, StandingBadge }
 import ./wording
 
 pub view Desk(briefs: [Brief]) {
+  // The screen doesn't await this, or Back would first draw its last answer, with words that may
+  // since have been edited away, deleted or withheld.
+  live latest_notes = Server.latest.mine()
   live current = briefs.filter(it => it.standing is :assigned | :working)
   live closed = briefs.filter(it => it.standing is :walled | :blocked)
   live outside = briefs.filter(it => it.standing is :outside)
@@ -35,7 +40,12 @@ pub view Desk(briefs: [Brief]) {
     <p class="empty">"You have no matters to work on right now."</p>
   }
   <div class="tiles" id="current">
-    for brief in @current key brief.matter.id { <MatterTile brief={brief}/> }
+    for brief in @current key brief.matter.id {
+      <MatterTile
+        brief={brief}
+        latest={@latest_notes?.first_where(it => it.matter_id == brief.matter.id)}
+      />
+    }
   </div>
   if not @outside.is_empty() {
     <BriefList id="outside" heading="Known from outside the app" briefs={@outside}/>
@@ -75,8 +85,14 @@ view RequestCard(matter: MatterLabel, request: Request) {
   </div>
 }
 
-view MatterTile(brief: Brief) {
-  <a class="card tile" href="/desk/{brief.matter.id}" aria-label={brief.matter.title}>
+// `latest` is none until it has come, and until they've opened the matter's notes.
+view MatterTile(brief: Brief, latest: Latest?) {
+  <a
+    class="card tile"
+    href="/desk/{brief.matter.id}"
+    aria-label={brief.matter.title}
+    aria-describedby={if latest is not none { "latest-{brief.matter.id}" }}
+  >
     <StandingBadge standing={brief.standing}/>
     <MatterName matter={brief.matter}/>
     <p class="muted">
@@ -88,7 +104,21 @@ view MatterTile(brief: Brief) {
         "With {wording.series(brief.colleagues)}"
       }
     </p>
+    if latest is some(Latest { matter_id, note }) {
+      <LatestNote id="latest-{matter_id}" note={note}/>
+    }
   </a>
+}
+
+view LatestNote(note: Glimpse?, ...div) {
+  <div class="latest" ...>
+    if note is some(Glimpse { author, at, excerpt, is_edited }) {
+      <div class="row"><Byline author={author} at={at} is_edited={is_edited}/></div>
+      if excerpt is some(text) { <p class="excerpt">{text}</p> } else { <Withheld/> }
+    } else {
+      <p class="muted">"No notes yet"</p>
+    }
+  </div>
 }
 
 view BriefList(heading: Str, briefs: [Brief], ...section) {

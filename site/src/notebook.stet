@@ -46,21 +46,25 @@ pub view Notebook(matter_id: Int) {
   </div>
 }
 
-view Byline(entry: ListedNote) {
-  <Avatar name={entry.author}/>
-  <strong>{entry.author}</strong>
+pub view Byline(author: Str, at: Moment, is_edited: Bool) {
+  <Avatar name={author}/>
+  <strong>{author}</strong>
   <small class="muted">
-    <RelativeTime at={entry.at} is_past={true}/>
-    if entry.is_edited { " · edited" }
+    <RelativeTime at={at} is_past={true}/>
+    if is_edited { " · edited" }
   </small>
+}
+
+pub view Withheld() {
+  <p class="withheld muted">
+    <Icon name={icons.brick_wall}/>"This note is withheld because of a conflict."
+  </p>
 }
 
 view WithheldCard(entry: ListedNote) {
   <article class="card stack">
-    <div class="row"><Byline entry={entry}/></div>
-    <p class="withheld muted">
-      <Icon name={icons.brick_wall}/>"This note is withheld because of a conflict."
-    </p>
+    <div class="row"><Byline author={entry.author} at={entry.at} is_edited={entry.is_edited}/></div>
+    <Withheld/>
   </article>
 }
 
@@ -78,7 +82,7 @@ view NoteCard(entry: ListedNote, note: Written) {
 
   <article class="card stack">
     <div class="row">
-      <Byline entry={entry}/>
+      <Byline author={entry.author} at={entry.at} is_edited={entry.is_edited}/>
       if entry.is_mine and not @is_editing {
         <Menu aria-label="Change this note" class="ghost icon small end">
           view label() { <Icon name={icons.ellipsis}/> }

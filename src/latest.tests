@@ -1,4 +1,5 @@
 import calls { Edit }
+import tasks
 import server/scenarios { anonymous, move_clock }
 import ./account { signed_in }
 import ./firm { Colleague, Firm, bid, defense, lease }
@@ -98,5 +99,22 @@ test "if the latest note is withheld, only its author and its date are sent" {
     firm.oppose(bid, defense)
     expect firm.bo.client.send(Server.latest.mine())
       == [Latest { matter_id: bid, note: Glimpse { author: "Ann", at: top.at } }]
+  })
+}
+
+test "a look that races two writers finds no note or one of theirs, and the next finds the top one" {
+  play(() => {
+    firm = Firm()
+    for lawyer in [copy firm.ann, copy firm.bo, copy firm.cy] { firm.put_to_work(lawyer, bid) }
+    simulate(only: [], () => {
+      (_, _, seen) = tasks.all(
+        () => firm.ann.client.send(Server.notes.add(bid, "One")),
+        () => firm.bo.client.send(Server.notes.add(bid, "Two")),
+        () => glimpses(firm.cy),
+      )
+      expect seen is [(_, "none" | "Ann: One" | "Bo: Two")]
+      top = copy firm.cy.client.send(Server.notes.list(bid))[0]
+      expect glimpses(firm.cy) == [(bid, "{top.author}: {top.note?.text else "withheld"}")]
+    })
   })
 }

@@ -10,6 +10,7 @@ import ./conflicts
 import ./desk
 import ./firm { Colleague, Firm, bid }
 import ./labels { Lawyer }
+import ./latest
 import ./main { play }
 import ./notes
 import ./overview
@@ -65,7 +66,14 @@ type Step =
 // ## The model
 
 // `knew` is what its author had opened when they last wrote or edited it, which was on `day`.
-data ModelNote { case: Case, author: Who, text: Text, knew: List<Case>, day: Int }
+data ModelNote {
+  case: Case,
+  author: Who,
+  text: Text,
+  knew: List<Case>,
+  day: Int,
+  is_edited: Bool = false,
+}
 
 data Shown { who: Who, case: Case, lines: List<Text> }
 
@@ -171,6 +179,13 @@ fn Model.shown_text(self, note: ModelNote) -> Text {
   knew = note.knew
     + Case.all.filter(it => @outside.get((note.author, it)) is some(day) and day <= note.day)
   if knew.any(other => @are_opposed(note.case, other)) { "withheld" } else { note.text }
+}
+
+// Every draft is short, and on one line.
+fn Model.latest_note(self, case: Case) -> (Text, Text, Bool)? {
+  note = try @notes.last_where(it => it.case == case)
+  text = @shown_text(note)
+  (@name(note.author), text, note.is_edited and text != "withheld")
 }
 
 fn Model.standing(self, who: Who, case: Case) -> Standing {
@@ -328,6 +343,7 @@ fn Model.apply(edit self, step: Step) -> Bool {
       @notes[at].text = @draft()
       @notes[at].knew = @known_to(who)
       @notes[at].day = @today
+      @notes[at].is_edited = true
     }
     :delete_note(who, case) => @notes.remove(@oldest_note_if_theirs(who, case) else return false)
     :record(who, case, since) => {
@@ -488,6 +504,25 @@ fn Office.compare_notes(self, model: Model) {
   }
 }
 
+fn Office.compare_tiles(self, model: Model) {
+  for who in [Who.ann, :bo, :cy] {
+    if model.disabled.has(who) {
+      expect @lawyer(who).client.send(Server.latest.mine()) fails e and e.kind is :signed_out
+      continue
+    }
+
+    expect @lawyer(who).client.send(Server.latest.mine()).map(tile => {
+      (
+        tile.matter_id,
+        tile.note.map(it => (it.author, Text(it.excerpt else "withheld"), it.is_edited)),
+      )
+    })
+      == Case.all
+        .filter(it => model.shows_notes(who, it))
+        .map(it => (number(it), model.latest_note(it)))
+  }
+}
+
 fn Office.compare_officers_screens(self, model: Model) {
   for case in Case.all {
     tied = @firm.olga.send(Server.ties.of_matter(number(case)))
@@ -551,6 +586,7 @@ fn compare(steps: [Step]) {
       }
 
       office.compare_notes(model)
+      office.compare_tiles(model)
       if done % 5 == 4 { office.compare_officers_screens(model) }
     }
 

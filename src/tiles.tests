@@ -212,3 +212,20 @@ test "a note leaves its tiles as soon as it's withheld, or their lawyer is block
     expect not bos.screen().contains("Settle") and not bos.screen().contains("Older")
   })
 }
+
+// test/busy_lawyer.py has 200 notes in each, and times the built server.
+test "each of 50 tiles shows its own matter's latest note" {
+  play(() => {
+    firm = Firm()
+    var ids = List<MatterId>()
+    for _ in 1..=50 {
+      id = firm.list("Claim", "Cedar")
+      firm.put_to_work(firm.ann, id)
+      for word in ["First", "Last"] { _ = write(firm.ann, id, "{word} of {id}") }
+      ids.push(id)
+    }
+
+    tab = firm.ann.client.open_tab("/")
+    for id in ids { expect latest(tab, id) == "Ann | now | Last of {id}" }
+  })
+}

@@ -66,7 +66,16 @@ pub fn check_has_opened(db: State, caller: Caller, id: MatterId) {
 
 // The matters whose notes they may see.
 pub fn matters_open_to(db: State, caller: Caller) -> List<MatterId> {
+  claim every id: MatterId {
+    result.has(id)
+      == (caller.is_lawyer
+        and db.is_assigned(caller.id, id)
+        and db.has_read(caller.id, id)
+        and not db.is_walled(caller.id, id))
+  }
+
   assigned = db.assignments.all().under(caller.id).keys().map(seat => seat.1)
+  prove every id: MatterId { assigned.has(id) == db.is_assigned(caller.id, id) }
   assigned.filter(id => caller.is_lawyer and db.standing(caller.id, id) is :working)
 }
 
@@ -101,6 +110,8 @@ pub fn notes(
   }
 
   claim if succeeds and extent is :all { result.size == db.notes.count_under(id) }
+  claim if succeeds and extent is :latest { result.size == min(1, db.notes.count_under(id)) }
+  claim if succeeds and result.first() is some((key, _)) { is_newest(db, key) }
 
   check_has_opened(db, caller, id)
   unsealed(db, id, extent)
@@ -108,12 +119,7 @@ pub fn notes(
 
 fn unsealed(db: State, id: MatterId, extent: Extent) -> List<(NoteKey, Shown)> {
   reader = private_rows.read_as("{id}")
-  newest_first = db.notes.all().under(id).reversed()
-  saved = match extent {
-    :all => newest_first.to_list()
-    :latest => newest_first.limit(1).to_list()
-  }
-
+  saved = newest_first(db, id, extent)
   authors = Set.of(saved.map(((key, _)) => copy key.2)).into_list()
   crossings = Map.of(
     authors,
@@ -129,6 +135,25 @@ fn unsealed(db: State, id: MatterId, extent: Extent) -> List<(NoteKey, Shown)> {
       or (outside is some(start) and (note.at >= start or was_saved_since(note, start)))
     (key, if is_late { Shown.withheld(note.at) } else { Shown.readable(copy note) })
   })
+}
+
+fn newest_first(db: State, id: MatterId, extent: Extent) -> List<(NoteKey, Private<Note>)> {
+  claim every (key, stored) in result { key.0 == id and identical(db.notes.row(key), some(stored)) }
+  claim if extent is :all {
+    every key: NoteKey {
+      if key.0 == id and db.notes.has(key) { result.any(it => it.0 == key) }
+    }
+  }
+
+  claim if extent is :all { result.size == db.notes.count_under(id) }
+  claim if extent is :latest { result.size == min(1, db.notes.count_under(id)) }
+  claim if result.first() is some((key, _)) { is_newest(db, key) }
+
+  walk = db.notes.all().under(id).reversed()
+  match extent {
+    :all => walk.to_list()
+    :latest => walk.limit(1).to_list()
+  }
 }
 
 // When a lawyer first opened a matter that opposes this one.
@@ -198,6 +223,13 @@ spec fn follows_outside(db: State, seat: Seat, note: Note) -> Bool {
 pub spec fn Shown.is_right(self, db: State, key: NoteKey) -> Bool {
   saved_note(db, key) is some(note)
     and self == if must_be_withheld(db, key, note) { :withheld(note.at) } else { :readable(note) }
+}
+
+// No note of its matter was added after it, since later ids sort after earlier ones.
+pub spec fn is_newest(db: State, key: NoteKey) -> Bool {
+  every other: NoteKey {
+    if other.0 == key.0 and db.notes.has(other) { other <= key }
+  }
 }
 
 // Only claims can call this, since it's never built.

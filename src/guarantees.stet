@@ -6,6 +6,7 @@ import server/backend { Staff, Tx, User }
 import ./access { Caller }
 import ./conflicts
 import ./desk { Warning }
+import ./latest
 import ./notes
 import ./outside { Since }
 import ./preview
@@ -43,6 +44,23 @@ pub fn nobody_is_shown_both_sides(user: User, db: State, one: MatterId, other: M
 
   if one == other or not db.conflicts.has((one, other)) { return true }
   not (is_shown_notes(user, db, one) and is_shown_notes(user, db, other))
+}
+
+// A tile is no way around the seal or a wall.
+pub fn a_tile_only_tells_a_recorded_reader_of_one_side(
+  user: User,
+  db: State,
+  id: MatterId,
+  other: MatterId,
+) -> Bool fails nothing {
+  claim result
+
+  tiles = latest.mine(user, db) catch _ { return true }
+  if not tiles.any(it => it.matter_id == id) { return true }
+  user.role < Role.officer.rank()
+    and db.assignments.has((user.id, id))
+    and db.readings.has((user.id, id))
+    and not (are_opposed(db, id, other) and knows(db, user.id, other))
 }
 
 pub fn a_new_conflict_blocks_whoever_knows_both_sides(

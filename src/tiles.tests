@@ -2,7 +2,6 @@
 import calls { Edit, Seen }
 import test_tabs { BrowserTab, browser_only, css }
 import server/scenarios { becomes_true, kill, start, stored_rows, wait }
-import ./account { signed_in }
 import ./firm { Colleague, Firm, bid, defense, lease }
 import ./main { play }
 import ./notes { Written }

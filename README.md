@@ -2,7 +2,7 @@
 
 A staffing tool for a law firm, in which opening one side's confidential notes permanently closes the opposing side's work.
 
-A conflicts officer lists matters, records which oppose each other, and assigns lawyers. Before each assignment they see what it would close to that lawyer, and who would remain. They record *outside knowledge*, such as what a new hire learned at their old firm, which walls that person off as reading would. They also have an overview of what needs attention, a picture of each wall, and an audit trail. Lawyers open their own matters' notes, and the app remembers that they did. They acknowledge their outside knowledge on their first screen. [NOTES.md](NOTES.md) has the rules.
+A conflicts officer lists matters, records which oppose each other, and assigns lawyers. Before each assignment they see what it would close to that lawyer, and who would remain. They record *outside knowledge*, such as what a new hire learned at their old firm, which walls that person off as reading would. They also have an overview of what needs attention, a picture of each wall, and an audit trail. Lawyers open their own matters' notes, and the app remembers that they did. Their first screen shows the latest note of each matter that they've opened, and asks them to acknowledge their outside knowledge. [NOTES.md](NOTES.md) has the rules.
 
     ADMIN_EMAIL=you@example.com ADMIN_PASSWORD=a-long-password stet run --watch
 
@@ -23,8 +23,9 @@ For every change that the server can make, including any that's added later (src
 For the calls that there are today:
 - **Who gets notes** (src/notes.stet and src/guarantees.stet). A request is granted exactly when it comes from a lawyer who is assigned, is recorded as having opened them, and knows no opposing matter. They get all of that matter's notes, and no others. A newly recorded conflict shuts someone who knows both sides out of both.
 - **Withheld notes** (the same files). In that list, a note has only its author and date exactly when rule 17 of NOTES.md withholds it, and any other is as it was saved. Whatever someone adds or edits once they're recorded as knowing another matter is withheld once the two are recorded as opposed, whatever the clock says. That an earlier note is saved with the right time, and so stays readable, is only tested.
+- **The latest note** (src/latest.stet and src/guarantees.stet). For their tiles, a lawyer is told about exactly the matters whose notes they'd be granted. Each comes with no note if it has none, and otherwise with its own note that has the last id, as that's saved now. If that one is withheld, they get only its author and date. Cutting the text to one line of 120 characters, that later notes get later ids, and the page's putting each on the right tile are only tested.
 - **Outside knowledge** (src/outside.stet and src/guarantees.stet). A record is saved, as it was sent, exactly when its person and matter exist, and its start is within 16 hours of that day's in UTC, isn't in the future and is earlier than any that they have for that matter. That person is then refused an opposing matter's notes, its opening and an assignment to it, whatever the request says. A record lets nobody list notes who couldn't before. It withholds each note of theirs in an opposing matter that's dated, or whose last edit is, at or after its start. With nothing else in between, it closes and blocks just what its forecast said, and its reply names just those blocks. The forecast names who would remain as a preview does. Working out when the day starts in the officer's time zone is done by the page, and is only tested.
-- **Nobody else learns of them** (src/secrecy.stet). What notes exist and what they say make no difference to a refusal to show, add, edit or delete one in a matter that isn't open to the caller, or to any other query but the list of people. That list, the CSV and the other mutations' replies are only tested. The compiler checks that only `access.notes` can look inside a saved note.
+- **Nobody else learns of them** (src/secrecy.stet). What notes exist and what they say make no difference to a refusal to show, add, edit or delete one in a matter that isn't open to the caller, or to any query but a matter's notes, the latest notes and the list of people. That last list, the CSV and the other mutations' replies are only tested. The compiler checks that only `access.notes` can look inside a saved note.
 - **The preview** (src/staffing.stet and src/guarantees.stet). It lists just the matters that would newly close. For each, it names every colleague who would remain, once and in the right one of its three lists, and nobody else. If the lawyer is assigned and opens the notes with nothing else in between, that's how things then stand.
 - **Assigning** (src/guarantees.stet). It's accepted exactly when the lawyer can be assigned, and it comes with the digest of the preview as that is now. The digest covers the whole preview. Code that's added later is held to this too, since the compiler checks that only this call builds an assignment, and that the server never builds the `Seen` that it takes (src/main.stet). That doesn't cover code that decodes either from bytes of its own. No server can know that the officer looked.
 - **No mark** (src/no_mark.stet). Making an unread assignment changes only its own row. While it waits, any other mutation from an up-to-date screen is accepted or refused, and saves and logs the same things, as if it had never been made. Withdrawing it, archiving its matter or canceling its lawyer's invitation removes the row. This is about the firm's tables, and not the accounts or the order of one change's entries. It does show on screens while it waits, so it can put a preview out of date.
@@ -40,6 +41,7 @@ The proofs trust Stet's store and sign-in, and SHA-256. They say nothing of timi
 
 ## What's only tested
 - Every other figure and list, the order of any list, the wording of the audit trail, and everything about the page, including its count of who would remain.
+- That an open screen's tiles keep up with the notes, that Back doesn't bring back words that have gone, and that looking adds nothing to the trail (src/tiles.tests). That a long note wraps on a phone is only tested by `stet test --browser`. test/busy_lawyer.py, which needs Python 3.9 or later, times the server's part of a first screen with 50 matters of 200 notes.
 - That no search brings a warning about unsaved text, and that an unsaved note or reason does (src/searching.tests and src/typing.tests). Both files list their fields by hand.
 - That no lawyer is sent a record's reason, day or officer, and that no screen or refusal calls outside knowledge reading (src/marking.tests, which lists the screens and phrases by hand).
 - That a valid request to open, write, withdraw, acknowledge, record a conflict or archive is accepted, and that a note is saved as it was typed. Random histories of assignments, conflicts, outside knowledge, notes, archiving, accounts and restarts are compared with a plain model in src/model.tests.
@@ -52,7 +54,7 @@ The proofs trust Stet's store and sign-in, and SHA-256. They say nothing of timi
 - Walls follow an account. A second account under the same name is refused, but an officer could invite someone, even themselves, under another address and another spelling, and so read both sides. The trail shows who invited which address.
 - Teammates may already have read a withheld note, before its conflict or its author's outside knowledge was recorded. They aren't blocked for that.
 - Outside knowledge that's recorded by mistake stays, along with its walls and any notes that it withholds. The server takes the officer's device at its word about their time zone.
-- It can't take back what's on a screen. A blocked lawyer's page clears within moments, but one that's offline keeps the notes that it had until it reconnects. When a session ends, as for someone who is disabled, the notes are hidden but stay in that tab's memory until it's closed or reloaded.
+- It can't take back what's on a screen. A blocked lawyer's page clears within moments, but one that's offline keeps the notes that it had, on its tiles too, until it reconnects. When a session ends, as for someone who is disabled, the notes are hidden but stay in that tab's memory until it's closed or reloaded.
 - Whoever runs the server can read its files, which aren't encrypted. Its log of requests also shows that an officer assigned and withdrew someone, even if they read nothing. Restoring an old backup forgets the readings and outside knowledge since then, so those lawyers could open the other side.
 - Any admin can demote or disable another. An outdated screen doesn't stop a change to an account.
 

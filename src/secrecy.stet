@@ -45,8 +45,8 @@ fn is_open_to(db: State, user_id: Text, role: Int, id: MatterId) -> Bool {
     and not db.is_walled(user_id, id)
 }
 
-// Every query that's given the firm's data, but for `notes.list` and `latest.mine`, whose own claims
-// say what's in their replies. Add a case for each new one.
+// Every query that's given the firm's data, but for `notes.list` and `latest.mine`, whose own
+// claims say what's in their replies. Add a case for each new one.
 pub type Query =
   | me
   | my_matters

@@ -9,29 +9,34 @@ A conflicts officer lists matters, records which oppose each other, and assigns 
 Open http://127.0.0.1:8081, sign in, and invite some lawyers from People. Their invitations are printed in the terminal. It needs Node 22.15 or later. To check it, run `stet prove` and `stet test --scripts`.
 
 ## What's proved
-Someone *knows* a matter if they've read it, or their outside knowledge of it is recorded.
+Someone *knows* a matter if they've opened its notes, or their outside knowledge of it is recorded. A person's *profile* is the firm's record of their name and of whether they're a practicing lawyer. Their *account* is what they sign in to, and has their role.
 
-For every change that the server can make, including any that's added later (src/state.stet and src/audit.stet). Each of these is also checked as a change is saved.
+The proofs are about what the server saves and sends. What a screen shows, and how soon it catches up, is only tested. They trust Stet's store and sign-in, and SHA-256, and say nothing of timing or of a call that panics.
+
+**For every change that the server can make,** including any that's added later (src/state.stet and src/audit.stet). Each of these is also checked as a change is saved.
 - Once someone knows a matter, they can't open an opposing one for the first time, or be given one. An assignment that they already had stays listed.
-- Having read a matter is never erased, and no wall ever comes down. Whoever knows a matter keeps their profile, and no change gives anyone's profile another name.
-- A record of outside knowledge is never erased or altered, and another for that person and matter has to start earlier. Only an officer makes one, in their own name, and it doesn't start in the future. Only the person themselves acknowledges it, once and for good.
+- Having read a matter is never erased, and no wall ever comes down.
+- Whoever knows a matter keeps their profile, and the name on a profile never changes.
+- Only an officer records outside knowledge, in their own name, and it can't start in the future. A record is never erased or altered, and another for that person and matter has to start earlier. Only the person themselves acknowledges it, once and for good.
 - Lawyers open only their own matters. Only its author writes, edits or deletes a note, and only while they're assigned to its matter, have opened it and know no opposing one.
-- Only an officer changes matters, conflicts and assignments. Each assignment has the officer and the time of the change that saves it, so an older one can't be copied. Only someone whose profile says that they're a practicing lawyer is assigned, and a profile is never saved saying otherwise than its account.
-- A matter is never removed, and an archived one has no team. No row of assignments, readings, outside knowledge or conflicts is left without its matter, and none of the first three without its person.
-- The audit trail is only added to, and each new entry is something that its change did, with the right time and person. Each first opening, conflict, retraction, record of outside knowledge, acknowledgment and block has an entry. A block is only logged by the change in which someone first knows both sides of that conflict. So does a reader's leaving or returning, and listing, renaming, archiving or restoring a matter, and each invitation or cancellation that adds or removes a profile. These rules can't see an account as it was. So of a change of role, disabling or enabling, they only say that the account ends up as its entry has it, and they don't cover a cancellation's address. Accounts, below, has the rest.
+- Only an officer changes matters, conflicts and assignments. Each assignment says who made it, and when.
+- Only a practicing lawyer is assigned. That goes by their profile, which has to agree with their account whenever it's saved.
+- A matter is never removed, and an archived one has no team. No assignment, reading, outside knowledge or conflict is left without the person or the matters that it's about.
+- The audit trail is only added to. Each entry says what happened, when and by whom. Of a change of role, disabling or enabling, this only proves that the account ends up as the entry says, and it leaves out a canceled invitation's address. Accounts, below, has the rest.
+- The trail has each first opening, conflict, retraction, record of outside knowledge, acknowledgment and block. It has each time that a reader leaves a matter or returns, that a matter is listed, renamed, archived or restored, and that someone new is invited or an invitation is canceled.
 
-For the calls that there are today:
-- **Who gets notes** (src/notes.stet and src/guarantees.stet). A request is granted exactly when it comes from a lawyer who is assigned, is recorded as having opened them, and knows no opposing matter. They get all of that matter's notes, and no others. A newly recorded conflict shuts someone who knows both sides out of both.
-- **Withheld notes** (the same files). In that list, a note has only its author and date exactly when rule 17 of NOTES.md withholds it, and any other is as it was saved. Whatever someone adds or edits once they're recorded as knowing another matter is withheld once the two are recorded as opposed, whatever the clock says. That an earlier note is saved with the right time, and so stays readable, is only tested.
-- **The latest note** (src/latest.stet and src/guarantees.stet). For their tiles, a lawyer is told about exactly the matters whose notes they'd be granted. Each comes with no note if it has none, and otherwise with its own note that has the last id, as that's saved now. If that one is withheld, they get only its author and date. Cutting the text to one line of 120 characters, that later notes get later ids, and the page's putting each on the right tile are only tested.
-- **Outside knowledge** (src/outside.stet and src/guarantees.stet). A record is saved, as it was sent, exactly when its person and matter exist, and its start is within 16 hours of that day's in UTC, isn't in the future and is earlier than any that they have for that matter. That person is then refused an opposing matter's notes, its opening and an assignment to it, whatever the request says. A record lets nobody list notes who couldn't before. It withholds each note of theirs in an opposing matter that's dated, or whose last edit is, at or after its start. With nothing else in between, it closes and blocks just what its forecast said, and its reply names just those blocks. The forecast names who would remain as a preview does. Working out when the day starts in the officer's time zone is done by the page, and is only tested.
-- **Nobody else learns of them** (src/secrecy.stet). What notes exist and what they say make no difference to a refusal to show, add, edit or delete one in a matter that isn't open to the caller, or to any query but a matter's notes, the latest notes and the list of people. That last list, the CSV and the other mutations' replies are only tested. The compiler checks that only `access.notes` can look inside a saved note.
-- **The preview** (src/staffing.stet and src/guarantees.stet). It lists just the matters that would newly close. For each, it names every colleague who would remain, once and in the right one of its three lists, and nobody else. If the lawyer is assigned and opens the notes with nothing else in between, that's how things then stand.
-- **Assigning** (src/guarantees.stet). It's accepted exactly when the lawyer can be assigned, and it comes with the digest of the preview as that is now. The digest covers the whole preview. Code that's added later is held to this too, since the compiler checks that only this call builds an assignment, and that the server never builds the `Seen` that it takes (src/main.stet). That doesn't cover code that decodes either from bytes of its own. No server can know that the officer looked.
-- **No mark** (src/no_mark.stet). Making an unread assignment changes only its own row. While it waits, any other mutation from an up-to-date screen is accepted or refused, and saves and logs the same things, as if it had never been made. Withdrawing it, archiving its matter or canceling its lawyer's invitation removes the row. This is about the firm's tables, and not the accounts or the order of one change's entries. It does show on screens while it waits, so it can put a preview out of date.
-- **Accounts** (src/people.stet and src/main.stet). Inviting, disabling, enabling or giving a role leaves that person's profile in agreement with their account. Canceling an invitation logs that and nothing else, with the name and address. Giving a role, disabling, enabling or inviting again logs exactly how the account's role and its being disabled have changed, and so nothing if they haven't. The compiler checks that no other code makes those calls, or the usual ones for signing up.
+**For the calls that there are today** (the files named, and src/guarantees.stet):
+- **Who gets notes** (src/notes.stet). A request is granted exactly when it comes from a lawyer who is assigned to the matter, has opened it and knows no opposing one. They get all of that matter's notes, and no others. A newly recorded conflict shuts someone who knows both sides out of both.
+- **Withheld notes** (src/notes.stet). The team gets only a note's author and date exactly when rule 17 of NOTES.md withholds it, and gets any other note as it was saved. Whatever someone adds or edits once they're recorded as knowing another matter is withheld if the two are then recorded as opposed, whatever the clock says. That an earlier note is saved with the right time, and so stays readable, is only tested.
+- **The latest note** (src/latest.stet). For their tiles, a lawyer is told about exactly the matters whose notes they may see. For each, they get its last note as that's saved now, or only the author and date if it's withheld, or else word that it has none. That the last note in the store's order is the newest, and cutting it to one line of 120 characters, are only tested. So is looking up an author's name, here and in the notes.
+- **Nobody else learns what's in the notes** (src/secrecy.stet). Someone who may not see a matter's notes gets the same refusal to show, add, edit or delete one, whatever notes there are. No query's answer depends on the notes, apart from the notes themselves and the tiles. For the list of people, the CSV and the replies to other changes, that's only tested. The compiler checks that only one function, `access.notes`, can look inside a saved note.
+- **Outside knowledge** (src/outside.stet). An officer's record is saved, as it was sent, exactly when its person and matter exist, and its start isn't in the future, is earlier than any that they have for that matter, and is within 16 hours of that day's start in UTC. That person is then refused an opposing matter and its notes. Their notes in one are withheld if they were written or last edited at or after the start. A record gives nobody access to notes. If nothing else happens in between, it closes and blocks just what its forecast told the officer, and its reply names just those blocks. The forecast names who would remain, as a preview does. That the start is midnight in the officer's time zone, and that no lawyer is sent a record's reason, day or officer, are only tested.
+- **The preview** (src/staffing.stet). It lists just the matters that would newly close. For each, it names every colleague who would remain, once, as on its team, free to join or at risk, and names nobody else. If the lawyer is assigned and opens the notes with nothing else in between, that's how things then stand.
+- **Assigning** (src/staffing.stet and src/main.stet). It's accepted exactly when the lawyer can be assigned, and it comes with a fingerprint of the whole preview as that is now. No server can know that the officer looked. The compiler checks that no other code makes an assignment, and that the fingerprint has to come from the caller. It wouldn't catch later code that forged either one by decoding bytes.
+- **No mark** (src/no_mark.stet). Making an unread assignment saves nothing but the assignment. Withdrawing it, archiving its matter or canceling its lawyer's invitation removes it. While it waits, any other change from an up-to-date screen is accepted or refused, and saves and logs the same things, as if it had never been made. That leaves out the accounts, and the order of one change's entries in the trail. It does show on screens while it waits, so it can put a preview out of date.
+- **Accounts** (src/people.stet and src/main.stet). Inviting, disabling, enabling or giving a role leaves that person's profile in agreement with their account. Giving a role, disabling, enabling or inviting again logs exactly how the account changed, and so nothing if it didn't. Canceling an invitation logs just that, with the name and address. The compiler checks that no other code makes those changes, or uses Stet's usual calls for signing up. That the account ends up as the officer asked, so that Disable really disables it, is only tested.
 
-The proofs trust Stet's store and sign-in, and SHA-256. They say nothing of timing, or of a call that panics. src/secrecy.stet and src/no_mark.stet list the queries and mutations by hand, so a new one has to be added there.
+src/secrecy.stet and src/no_mark.stet list the queries and changes by hand, so a new one has to be added there.
 
 ## What's checked at run time
 - Only an officer sets someone else's profile.

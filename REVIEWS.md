@@ -38,3 +38,51 @@ I tried each of these. All but the last are named in README.md or NOTES.md, or f
 - Outside knowledge on a day with no midnight, on a day that its zone skipped, and on either side of the date line.
 - The longest names, titles and reasons at 340 pixels. No screen scrolls sideways, though a picker's list does for a very long title.
 - 400 lawyers, 20,000 matters, 12,000 conflicts, 4,000 records and 13,000 notes. "My matters" with 50 tiles took 0.3 s. The slowest screens were previews: 5 s where 60 matters each oppose 60 others, and 11 s for a matter with 500 opponents.
+
+## 2027-01-08, a second review, of b82748c
+The code is as it was above, so bugs 1 to 3 are still open. I looked where that review didn't, over HTTP and in Chromium, and found five more. None lets one account open both sides, or has the server send a note that it shouldn't.
+
+### Bugs, worst first
+
+**4. Confidential reasons and half-written notes stay on the device after signing out.**
+- Input: in Chromium with an ordinary profile, Olga records a conflict and some outside knowledge, each with a reason, searches the trail, and signs out. Bo signs in, half writes a note, waits 12 seconds and signs out. The browser is closed.
+- Right answer: none of those words is on the device. NOTES.md says "Nothing that's typed is stored on the device", and rule 23 keeps a record's reason to officers. Lawyers from both sides may share a computer.
+- What it did: both reasons were in the profile, whole and unencrypted, among the browser's autofill entries (Default/Web Data). Bo's note was in its saved session (Default/Sessions), as another was after the browser was killed. The search was in both, and in its history. I read these from the files, and didn't get the headless browser to suggest one.
+
+**5. A conflict can block someone for good without any of its dialog's warnings.**
+- Input: Ann has read the bid and the defense. Olga opens "Record a conflict" on the defense, and her network drops. She chooses the bid, types a reason and presses "Record conflict". The network is back two seconds later.
+- Right answer: she first sees that Ann will be blocked, that notes will be withheld, and "This can't be undone". NOTES.md says that the dialog warns of permanence, and of withheld notes "whenever it would block someone". In the same outage, "Record outside knowledge" keeps its button disabled.
+- What it did: the dialog had only the two titles, the reason and a working button, with no sign that anything was missing from it. The page's foot said "This page couldn't be brought up to date". The conflict was saved, and Olga first heard of the block from "It blocks Ann". NOTES.md lets an outdated screen record a conflict, but this one had shown no consequences at all.
+
+**6. The Walls search says that a wall isn't there when it is.**
+- Input: Acme's "Takeover bid" opposes Birch's "Bid defense", and Ann has read the bid. Search Walls for "Acme Birch", "Takeover Acme", "1001 1002", or "Ann " with the space that a phone adds after a word.
+- Right answer: that wall. The field says "Search by matter, client or lawyer", and naming both parties is the obvious way to ask whether they're opposed. The search on Matters finds "acme bid", and the one on People finds "Ann ".
+- What it did: each gave "No wall matches that." So did "O’Brien estate", just as the screen shows it, for a title that was saved with two spaces. The picker in "Record a conflict" likewise says "No matches" for "Birch defense" or "1002 ".
+
+**7. One very large matter takes down its own page, and Walls for the whole firm.**
+- Input: a bankruptcy that 40 lawyers have opened, and that opposes 1,500 creditors' claims. That's extreme, but no limit rules it out.
+- Right answer: both pages within a few seconds. At 1,000 opponents, the overview and a lawyer's first screen each get their answer in under 0.1 s.
+- What it did: on a release build, both pages ended in "The server can't be reached", and Walls hadn't recovered after two minutes. Such conflicts can't be retracted. With 1,000 opponents they took 23 and 28 s, and with 500 they took 7 s. With 500 and 20 lawyers, they took 3 and 5 s.
+
+**8. Escape on "Your session has ended" throws away a reason that's hidden behind it.**
+- Input: Olga has typed a conflict's reason when her session ends. She presses Escape three times at the sign-in form, which doesn't move, and then signs in.
+- Right answer: the reason is still there, as it is after two presses or none, or else she's warned (rule 19). NOTES.md excepts Escape on a form's own dialog, but she couldn't see that one.
+- What it did: the dialog and the reason were gone, with no question or notice.
+
+### For the owner to decide
+I tried each of these. The first three follow from README.md or NOTES.md.
+- **A teammate who has read a note that's later withheld keeps working.** Bo read the defense, and wrote "Birch will take 40" in the bid, where Ann read it. After the conflict, neither the matter's team nor the trail says that a note was withheld, or that Ann could have seen it.
+- **A client's second matter has no wall.** Ann, who had read the bid against Birch, was given Birch's new "Bid defense: appeal" and opened it. Her preview had no warning.
+- **A blocked lawyer can keep one of their own notes on the screen.** Ann had added a full stop to a saved note when she was blocked. The warning about unsaved text quoted the whole note, and followed her to "My matters". Rules 7 and 19 pull different ways here.
+- **An officer who is made a lawyer has no walls,** though they could read every reason on both sides. Olga recorded a conflict, was made a lawyer, and was given one of its sides and opened it.
+- **An invitation outlasts the admin who sent it.** Zed invited another admin, and was disabled. The link still worked, and the new admin enabled Zed.
+- **Nobody is told that an invitation bounced.** After the relay refuses the address, People still says "Invited", and only the server's log says otherwise.
+
+### Also tried, and right
+- Mail through a relay that was down, refused one address and hung on another, with a crash in between. The good invitation arrived once, and a canceled one never did. Also missing mail settings, and odd addresses.
+- 50 races of two admins demoting or disabling each other, an invited person who is disabled and enabled, and ADMIN_EMAIL set to a demoted admin's or a pending address.
+- A second server on the same data through a link, which is refused.
+- A change that arrives while someone is confirming an opening, a withdrawal or an archiving, or is looking at a preview. A double click on a tile and a held Enter open nothing.
+- A half-written note through a change of password or a sign-in in another tab, "Start over", and a script that loads late. An edit through a colleague's note and a crash.
+- Notes with `</script>`, NUL or half a surrogate pair, and odd page numbers and ids in addresses.
+- A matter with 3,000 notes of 2,000 characters, which draws in 2.5 s, though typing there lags. A trail of 90,000 entries is searched or downloaded in 0.3 s.

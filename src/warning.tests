@@ -1,7 +1,8 @@
 // What an officer has to be shown before they can do something that can't be undone.
+import random
 import test_tabs { BrowserTab, css }
 import server/scenarios { stored_rows, wait }
-import ./firm { Firm, bid, defense }
+import ./firm { Firm, bid, defense, lease }
 import ./main { play }
 import ./searching { option, warnings }
 
@@ -49,5 +50,82 @@ test "a conflict waits for its consequences, says so, and keeps its reason" {
 
     tab.click("Record conflict")
     expect tab.has_text(css(".toast"), "It blocks Ann.") and warnings(tab) == []
+  })
+}
+
+test "once a conflict's consequences are shown, an outage or a later change doesn't hold it up" {
+  play(() => {
+    firm = firm_with_a_reader_of_both()
+    firm.put_to_work(firm.bo, bid)
+    tab = choosing_an_opponent(firm)
+    tab.click(option("Takeover bid"))
+    tab.type(reason, "Same takeover")
+    tab.set_network(each(:ok, :offline))
+    firm.put_to_work(firm.bo, defense)
+    wait(1m)
+    tab.click("Record conflict")
+    tab.set_network(:ok)
+    wait(10s)
+    expect tab.has_text(css(".toast"), "It blocks Ann and Bo.")
+  })
+}
+
+// Each form whose save can't be undone. Both are opened on the defense's page.
+table Form  | opener: Str                | button: Str       | query: Str            | rows: Str {
+  conflict  | "Record a conflict"        | "Record conflict" | "conflicts/impact_of" | "conflicts"
+  knowledge | "Record outside knowledge" | "Record for good" | "outside/forecast"    | "outside"
+}
+
+// What can be picked in it, each with a warning that only that choice gets.
+table Form.choices(self) -> List<(Text, Text)> {
+  :conflict  => [("Takeover bid", "Ann will be blocked"), ("Dock lease", "will close to Bo")]
+  :knowledge => [("ann@", "is already blocked"), ("bo@", "Bo will be blocked")]
+}
+
+test "whatever the network does, nothing permanent is sent until its own consequences are shown" (
+  seed: u64,
+) {
+  set_time_limit(5m)
+  play(() => {
+    var rng = random.new(seed)
+    form = Form.all[rng.below(2)]
+    firm = firm_with_a_reader_of_both()
+    firm.put_to_work(firm.bo, lease)
+    if form is :knowledge {
+      for id in [bid, lease] { firm.oppose(id, defense) }
+    }
+
+    tab = firm.olga.open_tab("/matters/{defense}")
+    tab.click(form.opener)
+    for _ in 1..=4 {
+      (choice, warning) = copy form.choices()[rng.below(2)]
+      match rng.below(4) {
+        0 => tab.set_network(:offline)
+        1 => tab.set_network(:late_request(40s), only: form.query, optional: true)
+        2 => tab.set_network(:late_reply(4s), only: form.query, optional: true)
+        else => tab.set_network(:lost_reply(3), only: form.query, optional: true)
+      }
+
+      tab.click(option(choice))
+      if form is :knowledge { tab.type("Known since", "2026-06-01") }
+      tab.type(reason, "Same takeover")
+      wait([0s, 1s, 5s, 45s][rng.below(4)])
+      was_warned = tab.has_text(css("dialog"), warning)
+      is_sending = rng.below(3) > 0
+      if is_sending {
+        if rng.below(2) == 0 or tab.is_disabled(form.button) {
+          tab.press_in(reason, "enter")
+        } else {
+          tab.click(form.button)
+        }
+      }
+
+      tab.set_network(:ok)
+      wait(1m)
+      expect stored_rows(form.rows).size == if is_sending and was_warned { 1 } else { 0 }
+      if is_sending and was_warned { return }
+      expect tab.has_text(css("dialog"), warning) and tab.is_enabled(form.button)
+      tab.click("Back")
+    }
   })
 }

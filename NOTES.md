@@ -38,6 +38,7 @@ Someone *knows* a matter if they've opened its notes, or an officer has recorded
 24. Only the person themselves acknowledges their outside knowledge, once for each matter. No wall waits for that.
 25. A tile on "My matters" never shows another matter's note, or keeps words that have been edited away or deleted.
 26. Looking at "My matters" changes nothing, and adds nothing to the audit trail.
+27. The app never lets an officer send a conflict whose consequences it hasn't shown.
 
 ## Other rules that a user would notice
 - Someone who knows both sides is blocked from those two matters, for good. Their other work goes on. The trail has one block for each such conflict, from when they first know both of its sides.
@@ -66,7 +67,7 @@ Someone *knows* a matter if they've opened its notes, or an officer has recorded
 - A lawyer is told what opening a matter would close to them, and is stopped once if that has changed since. Someone who returns to a matter that they've read isn't asked again.
 - An assignment that closes to its lawyer stays listed until an officer withdraws it. It gives no access, and doesn't count toward the team.
 - Matters are numbered from 1001, and are never deleted. Archiving one withdraws its team and keeps its notes and its walls. Restoring it doesn't bring the team back. Doing either a second time does nothing.
-- Recording a conflict or outside knowledge is never held up by an outdated screen. The officer is told afterward whom it blocked.
+- "Record a conflict" says that it's waiting, and keeps the reason, until it can show the consequences. Once a form has shown them, recording a conflict or outside knowledge is never held up by an outdated screen. The officer is told afterward whom it blocked.
 - The audit trail records the first time that each lawyer opens a matter, and not later visits. It holds nothing of what the notes say.
 - The trail names each matter by its current title, and keeps the old one in the entry for a renaming.
 - An entry about an account names the person, even after their invitation is canceled. An invitation's has the address and role too, a cancellation's the address, and a change of role's both roles, even if it's made by inviting again. None mentions an assignment, or is in a matter's history.

@@ -52,12 +52,14 @@ view ConflictForm(matter: MatterLabel, other: MatterLabel, on.back, on.close) {
     </p>
     if @impact is some(impact) {
       <Consequences impact={impact} near={matter} far={other}/>
+    } else {
+      <p class="muted" role="status">"Waiting for the server to say whom this would affect…"</p>
     }
     <Field label="Reason, which only officers see" name="reason" required autofocus/>
     <AskBeforeLosing form_id="conflict"/>
     <footer>
       <button type="button" on.click={on.back()}>"Back"</button>
-      <button class="primary">"Record conflict"</button>
+      <button class="primary" disabled={@impact is none}>"Record conflict"</button>
     </footer>
   </form>
 }

@@ -94,7 +94,7 @@ test "Cancel or one Escape closes the picker after a search, and records nothing
 }
 
 // Each search on the page, with words that find just one result.
-table Search | path: Str              | field: Str         | words: Str | result: Str {
+pub table Search | path: Str              | field: Str         | words: Str | result: Str {
   picker     | "/matters/1001"        | "Opposing matter"  | "Cedar"    | "[role=option]"
   knower     | "/matters/1001"        | "Person"           | "Ann"      | "[role=option]"
   known      | "/people"              | "Matter"           | "Cedar"    | "[role=option]"
@@ -105,7 +105,7 @@ table Search | path: Str              | field: Str         | words: Str | result
   trail      | "/trail"               | "Search"           | "lease"    | "tbody td:first-child"
 }
 
-fn Search.begin(self, firm: Firm) -> BrowserTab {
+pub fn Search.begin(self, firm: Firm) -> BrowserTab {
   tab = firm.olga.open_tab("/account")
   tab.visit(@path)
   if self is :picker { tab.click("Record a conflict") }

@@ -1,13 +1,13 @@
 // Typing is never stored on the device, so each form has to ask before it's thrown away. A test's
 // tab answers no. It isn't asked at a reload, as a browser is, so this leaves by Back.
-import test_tabs { BrowserTab, css }
+import test_tabs { BrowserTab, css, open_tab }
 import server/scenarios
 import ./account { sign_in_by_form, signed_in }
-import ./firm { Firm, bid }
+import ./firm { Firm, bid, defense }
 import ./main { play }
 import ./notes
 import ./people { id_of }
-import ./searching { option, warnings }
+import ./searching { Search, option, warnings }
 
 table Form  | field: Str                        | button: Str {
   new_note  | "New note"                        | "Add note"
@@ -76,6 +76,64 @@ test "no form's typing is kept on the device" with scenarios, test_tabs {
     tab.type(form.field, "Half written")
     tab.reload()
     expect not tab.screen().contains("Half written")
+  })
+}
+
+// A browser keeps a field's text, for autofill and in its saved session, unless the field says
+// `autocomplete="off"`, or says nothing and its form does. It never keeps a password in those ways,
+// and a password manager needs the sign-in form's address.
+const remembered_fields = `:is(input, textarea):not([autocomplete=off], form[autocomplete=off] :not([autocomplete]), [type=checkbox], [type=password], [autocomplete=username])`
+
+// This looks at every field on the screen, and not only the one that was typed in.
+fn check_browser_is_told_to_forget(tab: BrowserTab, typed: Str) {
+  scenarios.wait(2s)
+  expect tab.count(css("input, textarea")) > 0
+  expect (tab.address(), tab.count(css(remembered_fields))) == (tab.address(), 0)
+  expect not tab.address().contains(typed) and not tab.title().contains(typed)
+  for area in [test_tabs.TabStorageArea.local, :session, :device, :tab, :unsent] {
+    expect tab.stored_keys(area).all(key => tab.stored(area, key)?.contains(typed) != true)
+  }
+}
+
+test "the browser is given nothing to keep of any form" with scenarios, test_tabs {
+  set_time_limit(2m)
+  form = each(Form.all)
+  play(() => {
+    tab = form.open()
+    tab.type(form.field, "quokka")
+    check_browser_is_told_to_forget(tab, "quokka")
+  })
+}
+
+test "the browser is given nothing to keep of any search" with scenarios, test_tabs {
+  set_time_limit(2m)
+  play(() => {
+    firm = Firm()
+    firm.oppose(bid, defense)
+    for search in Search.all {
+      tab = search.begin(firm)
+      tab.type(search.field, "quokka")
+      check_browser_is_told_to_forget(tab, "quokka")
+      tab.close()
+    }
+  })
+}
+
+test "of what's typed about an account, a browser may keep just what a password manager needs"
+    with scenarios, test_tabs {
+  play(() => {
+    signing_in = open_tab("/")
+    expect ["Email", "Password"].map(it => signing_in.attribute(it, "autocomplete"))
+      == ["username", "current-password"]
+    (tab, field) = match each(0..4) {
+      0 => (signing_in, "Password")
+      1 => (open_tab("/forgot-password"), "Email")
+      2 => (open_tab("/reset"), "Password")
+      else => (signed_in("admin").open_tab("/account"), "New password")
+    }
+
+    tab.type(field, "quokka")
+    check_browser_is_told_to_forget(tab, "quokka")
   })
 }
 

@@ -39,6 +39,7 @@ Someone *knows* a matter if they've opened its notes, or an officer has recorded
 25. A tile on "My matters" never shows another matter's note, or keeps words that have been edited away or deleted.
 26. Looking at "My matters" changes nothing, and adds nothing to the audit trail.
 27. The app never lets an officer send a conflict whose consequences it hasn't shown.
+28. No reason or note that someone typed is left on the device.
 
 ## Other rules that a user would notice
 - Someone who knows both sides is blocked from those two matters, for good. Their other work goes on. The trail has one block for each such conflict, from when they first know both of its sides.
@@ -80,6 +81,6 @@ Someone *knows* a matter if they've opened its notes, or an officer has recorded
 - Inviting a pending address under another name is refused, until that invitation has been canceled. Under a name that counts as the same, it sends a new link and keeps the first spelling.
 - A person's name is set by their invitation. An admin who is added by ADMIN_EMAIL is called Admin, Admin 2 and so on.
 - Two names are the same if they have the same letters, accents and digits, whatever their case, spaces and punctuation.
-- Nothing that's typed is stored on the device. So the page asks before someone leaves an unsaved form, and a crash of the browser loses it. Closing a form by its Cancel or Back button, or its dialog by Escape, throws the typing away without asking.
-- No search counts as unsaved typing, however it ends.
+- Neither the page nor the browser stores what's typed in any field, within the limits that README.md gives. So the page asks before someone leaves an unsaved form, and a crash of the browser loses it. Closing a form by its Cancel or Back button, or its dialog by Escape, throws the typing away without asking.
+- No search counts as unsaved typing, however it ends. None is in the address, so a reload forgets it.
 - Lawyers are offered for a matter in order of how few matters it would close to them, and then of how few they're on.

@@ -48,6 +48,8 @@ src/secrecy.stet and src/no_mark.stet list the queries and changes by hand, so a
 - Every other figure and list, the order of any list, the wording of the audit trail, and everything about the page, including its count of who would remain.
 - That an open screen's tiles keep up with the notes, that Back doesn't bring back words that have gone, and that looking adds nothing to the trail (src/tiles.tests). That a long note wraps on a phone is only tested by `stet test --browser`. test/busy_lawyer.py, which needs Python 3.9 or later, times the server's part of a first screen with 50 matters of 200 notes.
 - That no search brings a warning about unsaved text, and that an unsaved note or reason does (src/searching.tests and src/typing.tests). Both files list their fields by hand.
+- That a conflict can't be sent before its consequences are shown, whatever the network does (src/warning.tests). The server can't tell.
+- That the browser is told to forget each field (src/typing.tests), and that Chromium's profile then has none of what was typed (test/shared_computer.py, which is skipped without Chromium).
 - That no lawyer is sent a record's reason, day or officer, and that no screen or refusal calls outside knowledge reading (src/marking.tests, which lists the screens and phrases by hand).
 - That a valid request to open, write, withdraw, acknowledge, record a conflict or archive is accepted, and that a note is saved as it was typed. Random histories of assignments, conflicts, outside knowledge, notes, archiving, accounts and restarts are compared with a plain model in src/model.tests.
 - That opening, withdrawing, archiving or retracting from an outdated screen is stopped, and what happens with two screens at once, a lost reply or a crash.
@@ -60,13 +62,19 @@ src/secrecy.stet and src/no_mark.stet list the queries and changes by hand, so a
 - Teammates may already have read a withheld note, before its conflict or its author's outside knowledge was recorded. They aren't blocked for that.
 - Outside knowledge that's recorded by mistake stays, along with its walls and any notes that it withholds. The server takes the officer's device at its word about their time zone.
 - It can't take back what's on a screen. A blocked lawyer's page clears within moments, but one that's offline keeps the notes that it had, on its tiles too, until it reconnects. When a session ends, as for someone who is disabled, the notes are hidden but stay in that tab's memory until it's closed or reloaded.
+- It can only ask a browser not to keep what's typed, and that's only tested in Chromium. These can still stay on a shared computer:
+  - The titles and addresses of visited pages, in its history and its saved session. They have matters' titles and numbers, people's names, and the link of an invitation or a password reset.
+  - The email address that someone signed in with, since that field has to work with password managers, and any password that they let one save.
+  - A downloaded audit trail, which has the reasons, and whatever someone prints or copies.
+  - What's kept by an extension, a spelling checker, a phone's keyboard or the system itself, as in its swap file, a crash dump or a picture of a tab.
+  - What the browser kept from an older release. Clear its autofill entries, history and saved tabs once.
 - Whoever runs the server can read its files, which aren't encrypted. Its log of requests also shows that an officer assigned and withdrew someone, even if they read nothing. Restoring an old backup forgets the readings and outside knowledge since then, so those lawyers could open the other side.
 - Any admin can demote or disable another. An outdated screen doesn't stop a change to an account.
 
 ## Reading the code
 Start with rows, state, walls and access.stet in src/. Most other files there export what the screens in site/src/ call. guarantees, secrecy and no_mark.stet hold only proofs.
 
-The page uses Stet's look, data tables, dialogs, toasts, menus, tooltips, combobox, avatars and icons. The pickers of matters and people have the combobox's list and keys under a search field of their own, since Stet takes what's typed in a `Combobox` for unsaved text. The page has no tabs or panes, since a team and its conflicts are best seen together, and the preview needs no resizing. It has no MultiSelect, since each assignment changes the next one's preview, and no shortcuts, since its main actions are permanent and should be deliberate.
+The page uses Stet's look, data tables, dialogs, toasts, menus, tooltips, combobox, avatars and icons. The pickers of matters and people have the combobox's list and keys under a search field of their own, since Stet takes what's typed in a `Combobox` for unsaved text. A table is put together from `DataTable`'s parts, since that can't tell the browser to forget its search. The page has no tabs or panes, since a team and its conflicts are best seen together, and the preview needs no resizing. It has no MultiSelect, since each assignment changes the next one's preview, and no shortcuts, since its main actions are permanent and should be deliberate.
 
 ## Putting it online
 Stet's pages are experimental.

@@ -95,14 +95,14 @@ test "Cancel or one Escape closes the picker after a search, and records nothing
 
 // Each search on the page, with words that find just one result.
 pub table Search | path: Str              | field: Str         | words: Str | result: Str {
-  picker     | "/matters/1001"        | "Opposing matter"  | "Cedar"    | "[role=option]"
-  knower     | "/matters/1001"        | "Person"           | "Ann"      | "[role=option]"
-  known      | "/people"              | "Matter"           | "Cedar"    | "[role=option]"
-  matters    | "/matters"             | "Search"           | "Cedar"    | "tbody a"
-  walls      | "/walls"               | "Search the walls" | "Birch"    | ".wall-side:last-child a"
-  lawyers    | "/matters/1001/assign" | "Find a lawyer"    | "Ann"      | "tbody a"
-  people     | "/people"              | "Search"           | "Ann"      | "tbody a"
-  trail      | "/trail"               | "Search"           | "lease"    | "tbody td:first-child"
+  picker         | "/matters/1001"        | "Opposing matter"  | "Cedar"    | "[role=option]"
+  knower         | "/matters/1001"        | "Person"           | "Ann"      | "[role=option]"
+  known          | "/people"              | "Matter"           | "Cedar"    | "[role=option]"
+  matters        | "/matters"             | "Search"           | "Cedar"    | "tbody a"
+  walls          | "/walls"               | "Search the walls" | "Birch"    | ".wall-side:last-child a"
+  lawyers        | "/matters/1001/assign" | "Find a lawyer"    | "Ann"      | "tbody a"
+  people         | "/people"              | "Search"           | "Ann"      | "tbody a"
+  trail          | "/trail"               | "Search"           | "lease"    | "tbody td:first-child"
 }
 
 pub fn Search.begin(self, firm: Firm) -> BrowserTab {

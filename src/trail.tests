@@ -158,6 +158,25 @@ test "a long trail is in pages" with test_tabs {
   })
 }
 
+test "Back returns to a page of a search, and a link starts afresh" with test_tabs {
+  play(() => {
+    firm = Firm()
+    for _ in 1..=26 { _ = firm.list("Claim", "Dune") }
+    tab = firm.olga.open_tab("/trail")
+    tab.type("Search", "claim")
+    wait(2s)
+    tab.click("Next page")
+    tab.click("Walls")
+    tab.back()
+    expect tab.address() == "/trail?page=2" and tab.value("Search") == "claim"
+    expect table_rows(tab) == ["Listed “Claim” (1004) | Olga | Mar 1, 2027, 9:00 AM"]
+
+    tab.click("Walls")
+    tab.click("Audit trail")
+    expect tab.value("Search") == "" and tab.screen().contains("1–25 of 33")
+  })
+}
+
 test "only an officer can download the trail" {
   play(() => {
     firm = Firm()

@@ -56,7 +56,7 @@ view Candidates(id: Int, candidates: List<Candidate>, chosen_id: Str) {
   live table = data_table.table(candidates, it => it.lawyer.id, @columns)
 
   <div class="stack candidates">
-    <data_table.Search table={@table} label="Find a lawyer"/>
+    <data_table.Search table={@table} label="Find a lawyer" autocomplete="off"/>
     <data_table.Table
       table={@table}
       label="Lawyers"

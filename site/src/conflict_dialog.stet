@@ -38,6 +38,7 @@ view ConflictForm(matter: MatterLabel, other: MatterLabel, on.back, on.close) {
 
   <form
     id="conflict"
+    autocomplete="off"
     on.submit={
       blocked = await Server.conflicts.record(matter.id, other.id, form)
       announce(blocked)

@@ -10,6 +10,7 @@ pub view InviteDialog(is_admin: Bool, on.close) {
   <Dialog aria-label="Invite a colleague" on.close={on.close()}>
     <form
       id="invitation"
+      autocomplete="off"
       on.submit={
         await Server.people.invite(form)
         toasts.show("The invitation is on its way.", kind: :success)
@@ -20,8 +21,8 @@ pub view InviteDialog(is_admin: Bool, on.close) {
       <p class="muted">
         "If they've worked here before, enable their old account instead, so that their walls still stand."
       </p>
-      <Field label="Their name" name="name" required autocomplete="off" autofocus/>
-      <Field label="Their email" name="email" type="email" required autocomplete="off"/>
+      <Field label="Their name" name="name" required autofocus/>
+      <Field label="Their email" name="email" type="email" required/>
       <label>
         "Their role"
         <select name="role">

@@ -16,7 +16,8 @@ pub view Layout(children: view()) {
   if Server.session_ended { <SignInAgain/> }
 
   // An invisible screen keeps its typing and its scroll position. Nearly all that's typed here is a
-  // client's business, so none of it is stored on the device.
+  // client's business, so none of it is stored on the device. This only stops the page from storing
+  // it. To stop the browser too, each form and search says `autocomplete="off"`.
   <div class.signed-out={Server.session_ended} data-never-store="">children()</div>
 
   // The last title wins, and the screen's may be private.

@@ -11,6 +11,7 @@ pub view NewMatterDialog(on.close) {
   <Dialog aria-label="List a matter" on.close={on.close()}>
     <form
       id="new-matter"
+      autocomplete="off"
       edits={edit @draft}
       key={1}
       on.submit={
@@ -35,6 +36,7 @@ pub view EditMatterDialog(id: Int, details: Details, on.close) {
   <Dialog aria-label="Edit this matter" on.close={on.close()}>
     <form
       id="edited-matter"
+      autocomplete="off"
       edits={edit @draft}
       key={id}
       on.submit={

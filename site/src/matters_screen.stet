@@ -1,9 +1,10 @@
 // The officer's list of every matter.
 import icons { Icon }
-import extra/data_table { DataTable, FilterOption }
+import extra/data_table { FilterOption }
 import ../../src/matters { Status }
 import ./layout { Shell }
 import ./matter_forms { NewMatterDialog }
+import ./parts { SearchableTable }
 
 view MattersScreen() at "/matters" in Shell {
   live listed = await Server.matters.list()
@@ -26,7 +27,7 @@ view MattersScreen() at "/matters" in Shell {
       <Icon name={icons.plus}/>"New matter"
     </button>
   </header>
-  <DataTable table={@table} label="Matters" empty="No matters have been listed yet.">
+  <SearchableTable table={@table} label="Matters" empty="No matters have been listed yet.">
     view cell(row, field) {
       match field {
         "matter.title" => <a class="row-link" href="/matters/{row.matter.id}">{row.matter.title}</a>
@@ -35,7 +36,7 @@ view MattersScreen() at "/matters" in Shell {
         else => "{@table.cell_text(row, field)}"
       }
     }
-  </DataTable>
+  </SearchableTable>
   if @is_adding { <NewMatterDialog on.close={@is_adding = false}/> }
 }
 

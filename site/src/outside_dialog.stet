@@ -79,6 +79,7 @@ view OutsideForm(person: Lawyer, matter: MatterLabel, on.back, on.close) {
   // allow(unchecked-edit): the fields start blank, and a record replaces nothing.
   <form
     id="outside-knowledge"
+    autocomplete="off"
     on.submit={
       await record(person, matter.id, form)
       on.close()

@@ -1,5 +1,7 @@
 // Small pieces that several screens draw.
+import fields
 import icons { Icon }
+import extra/data_table
 import ../../src/labels { Lawyer, MatterLabel }
 import ../../src/state { Standing }
 import ./wording
@@ -18,6 +20,21 @@ pub view NameGroup(label: Str, lawyers: [Lawyer], ...dd) {
       for lawyer in lawyers { <span class="name-tag">{lawyer.name}</span> }
     </dd>
   }
+}
+
+// This takes the place of DataTable, whose search the browser would keep. The toolbar's field can't
+// be given attributes, so it gets `autocomplete` from a form.
+pub view SearchableTable<T: fields.Fields + Owned + Copy>(
+  table: data_table.table<T>,
+  label: Str,
+  empty: Str = "",
+  cell: view(T, Text),
+) {
+  <div class="stack">
+    <form role="search" autocomplete="off" on.submit={}><data_table.Toolbar table={table}/></form>
+    <data_table.Table table={table} label={label} empty={empty} cell={cell}/>
+    <data_table.Footer table={table}/>
+  </div>
 }
 
 pub view StandingBadge(standing: Standing) {

@@ -1,6 +1,6 @@
 // The officer's list of accounts.
 import icons { Icon }
-import extra/data_table { DataTable, FilterOption }
+import extra/data_table { FilterOption }
 import widgets/dialog
 import widgets/menus { Menu, MenuItem }
 import ../../src/account
@@ -8,6 +8,7 @@ import ../../src/people { Person }
 import ../../src/roles { Role }
 import ./invite_dialog { InviteDialog }
 import ./layout { Shell }
+import ./parts { SearchableTable }
 import ./wording
 
 const role_options: List<FilterOption> =
@@ -36,7 +37,7 @@ view PeopleScreen() at "/people" in Shell {
       <Icon name={icons.plus}/>"Invite someone"
     </button>
   </header>
-  <DataTable table={@table} label="People">
+  <SearchableTable table={@table} label="People">
     view cell(person, field) {
       match field {
         "name" => {
@@ -55,7 +56,7 @@ view PeopleScreen() at "/people" in Shell {
         else => "{@table.cell_text(person, field)}"
       }
     }
-  </DataTable>
+  </SearchableTable>
   if @is_inviting {
     <InviteDialog is_admin={@is_admin} on.close={@is_inviting = false}/>
   }

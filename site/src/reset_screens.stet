@@ -18,7 +18,7 @@ view ForgotPassword() at "/forgot-password" in ResetLayout {
       @is_sent = true
     }
   >
-    <Field label="Email" name="email" type="email" required autocomplete="email" autofocus/>
+    <Field label="Email" name="email" type="email" required autocomplete="off" autofocus/>
     <button class="primary">"Send a link"</button>
     <p role="status">
       if @is_sent {

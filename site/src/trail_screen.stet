@@ -1,21 +1,31 @@
 // The audit trail.
+import calls
 import icons { Icon }
 import locale
-import extra/data_table { DataTable, Query }
+import router
+import extra/data_table { Query }
 import ../../src/trail
 import ./layout { Shell }
+import ./parts { SearchableTable }
+
+// The latest search of the whole trail, and of each matter's history, for Back to return to. They
+// aren't in the address, since the browser's history would keep them.
+var searches = Map<Int?, Text>()
 
 view TrailScreen(
   matter: Int? = none,
-  edit search: Text = "",
   edit page: Int = 1,
   edit page_size: Int = 25,
 ) at "/trail" in Shell {
-  live found = await Server.trail.page(
-    Query { search: @search, page: @page, page_size: @page_size },
-    matter_id: matter,
-  )
+  live search = @searches.get(matter) else ""
   live query = Query { search: @search, page: @page, page_size: @page_size }
+
+  // A screen can only await what's in its address, so a search has a query of its own.
+  live unsearched =
+    await Server.trail.page(Query { page: @page, page_size: @page_size }, matter_id: matter)
+  live searched = Server.trail.page(@query, matter_id: matter)
+  live latest = calls.keep_previous(@searched)
+  live found = if @search.is_empty() { @unsearched } else { @latest.value else @unsearched }
   live columns = [
     data_table.column("text", "What", sortable: false, cell_class: "wrap"),
     data_table.column("actor", "Who", sortable: false),
@@ -28,8 +38,19 @@ view TrailScreen(
     @query,
     server_total: @found.total,
     is_loading: @found.query != @query,
-    on.query: (@search, @page, @page_size) = (value.search, value.page, value.page_size),
+    on.query: show(value),
   )
+
+  fn show(wanted: Query) {
+    @searches[matter] = copy wanted.search
+    (@page, @page_size) = (wanted.page, wanted.page_size)
+  }
+
+  task start_afresh_after_a_link {
+    restart on matter
+
+    if router.arrival is :pushed { @searches[matter] = "" }
+  }
 
   <title>"Audit trail"</title>
   <header>
@@ -49,7 +70,7 @@ view TrailScreen(
       <a href="/trail">"Show the whole trail"</a>
     </p>
   }
-  <DataTable table={@table} label="Audit trail" empty="Nothing has happened yet.">
+  <SearchableTable table={@table} label="Audit trail" empty="Nothing has happened yet.">
     view cell(line, field) {
       match field {
         "text" => <span class.danger={line.is_alarming}>{line.text}</span>
@@ -57,5 +78,5 @@ view TrailScreen(
         else => <span class="muted">{locale.date_time(line.at)}</span>
       }
     }
-  </DataTable>
+  </SearchableTable>
 }

@@ -26,6 +26,7 @@ view WallsScreen() at "/walls" in Shell {
       style.width="min(24rem, 100%)"
       aria-label="Search the walls"
       placeholder="Search by matter, client or lawyer"
+      autocomplete="off"
       value={edit @search}
     />
     if @found.is_empty() { <p class="empty">"No wall matches that."</p> }

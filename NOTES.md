@@ -40,6 +40,7 @@ Someone *knows* a matter if they've opened its notes, or an officer has recorded
 26. Looking at "My matters" changes nothing, and adds nothing to the audit trail.
 27. The app never lets an officer send a conflict whose consequences it hasn't shown.
 28. No reason or note that someone typed is left on the device.
+29. A tab that someone comes back to never shows a note that was closed to them, withheld or deleted while they were away, even for a moment.
 
 ## Other rules that a user would notice
 - Someone who knows both sides is blocked from those two matters, for good. Their other work goes on. The trail has one block for each such conflict, from when they first know both of its sides.
@@ -61,6 +62,8 @@ Someone *knows* a matter if they've opened its notes, or an officer has recorded
 - The tile of a matter that a lawyer has opened shows its latest note's author, time, "edited" and beginning, or else "No notes yet". The latest is the one at the top of its notes, so editing an older one doesn't change which it is. An open screen keeps up.
 - The tile of a matter that they haven't opened says nothing of its notes, not even whether there are any (rule 2). If the latest note is withheld, the tile gives its author and time and says that it's withheld, and doesn't fall back on an older one (rule 17).
 - A tile puts a note on one line of plain text. Each run of spaces, tabs and line breaks, including Unicode's others such as a no-break space, becomes one space, and any at either end is dropped. If more than 120 characters are left, counted as for a note's limit, it shows the first 120 and "…".
+- After a tab has been hidden, or its session has ended, its saved notes are invisible until the server has answered afresh, and the page says why. That includes the tiles' notes and an edit in progress, but not a half-written new note. Someone who still has access then has their typing, their cursor and their place on the page as they left them.
+- If an edit is lost because its note was closed to them or deleted while they were away, the warning doesn't quote it, since it has the note's words (rules 19 and 29). Any other warning of lost typing does.
 - A lawyer is *available* for a matter if it isn't closed to them and their account is enabled. Someone who has been invited, and hasn't signed in yet, counts.
 - A preview lists apart the colleagues who are assigned to an opposing matter that they haven't opened, and doesn't count on them when it warns of a shortage.
 - A preview lists an archived matter that would close, but not who would remain for it.

@@ -47,6 +47,7 @@ src/secrecy.stet and src/no_mark.stet list the queries and changes by hand, so a
 ## What's only tested
 - Every other figure and list, the order of any list, the wording of the audit trail, and everything about the page, including its count of who would remain.
 - That an open screen's tiles keep up with the notes, that Back doesn't bring back words that have gone, and that looking adds nothing to the trail (src/tiles.tests). That a long note wraps on a phone is only tested by `stet test --browser`. test/busy_lawyer.py, which needs Python 3.9 or later, times the server's part of a first screen with 50 matters of 200 notes.
+- That a tab which someone comes back to shows no note until the server has answered afresh, and keeps their typing and their place (src/returning.tests, which lists the places that show a note by hand, and needs Chromium).
 - That no search brings a warning about unsaved text, and that an unsaved note or reason does (src/searching.tests and src/typing.tests). Both files list their fields by hand.
 - That a conflict can't be sent before its consequences are shown, whatever the network does (src/warning.tests). The server can't tell.
 - That the browser is told to forget each field (src/typing.tests), and that Chromium's profile then has none of what was typed (test/shared_computer.py, which is skipped without Chromium).
@@ -61,7 +62,7 @@ src/secrecy.stet and src/no_mark.stet list the queries and changes by hand, so a
 - Walls follow an account. A second account under the same name is refused, but an officer could invite someone, even themselves, under another address and another spelling, and so read both sides. The trail shows who invited which address.
 - Teammates may already have read a withheld note, before its conflict or its author's outside knowledge was recorded. They aren't blocked for that.
 - Outside knowledge that's recorded by mistake stays, along with its walls and any notes that it withholds. The server takes the officer's device at its word about their time zone.
-- It can't take back what's on a screen. A blocked lawyer's page clears within moments, but one that's offline keeps the notes that it had, on its tiles too, until it reconnects. When a session ends, as for someone who is disabled, the notes are hidden but stay in that tab's memory until it's closed or reloaded.
+- It can't take back what's on a screen. A blocked lawyer's page clears within moments, but one that's offline and stays in view keeps the notes that it had, on its tiles too, until it reconnects. When a tab is hidden, or its session ends, the notes are made invisible but stay in its memory. The browser may still show a picture of the tab as it last was, as in its tab switcher or while it switches back.
 - It can only ask a browser not to keep what's typed, and that's only tested in Chromium. These can still stay on a shared computer:
   - The titles and addresses of visited pages, in its history and its saved session. They have matters' titles and numbers, people's names, and the link of an invitation or a password reset.
   - The email address that someone signed in with, since that field has to work with password managers, and any password that they let one save.

@@ -50,6 +50,8 @@ dialog form > p { margin: 0 }
 .tile p { margin: 0 }
 .latest { display: grid; gap: .5rem; width: 100%; padding-top: .75rem; border-top: 1px solid var(--border); --gap: .5rem }
 .excerpt { font: 1rem/1.45 var(--font-heading) }
+.stale { visibility: hidden }
+.why-hidden { position: fixed; inset: 50% 1rem auto; z-index: 1; width: fit-content; margin: 0 auto; text-align: center; box-shadow: 0 .5rem 2rem rgb(0 0 0 / .25); pointer-events: none }
 .request { border-inline-start: 4px solid var(--primary-text) }
 .request h2, .request p, .request .list { margin: 0 }
 .request .list { padding-inline: 1rem; border-radius: var(--radius); background: var(--muted) }

@@ -16,7 +16,8 @@ pub data Latest { key matter_id: MatterId, note: Glimpse? }
 pub data Glimpse { author: Text, at: Moment, excerpt: Text? = none, is_edited: Bool = false }
 
 // A matter that they haven't opened is left out, so they can't even tell whether it has notes.
-export query mine(user: User, db: State) -> List<Latest> {
+// `_returns` is as for `notes.list`.
+export query mine(user: User, db: State, _returns: Int = 0) -> List<Latest> {
   claim succeeds and every id: MatterId {
     result.any(it => it.matter_id == id)
       == (user.role == Role.lawyer.rank()

@@ -73,7 +73,8 @@ fn main() {
         router => {
           routes.add(edit router)
 
-          router.public_page("GET /*", page)
+          // A document has no notes, since nothing could hide them until its script had come.
+          router.public_page("GET /*", page, drawn_queries: ["/_calls/account", "/_calls/desk"])
           router.health("/healthz", () => true)
         },
         order: compression.Gzipped(),

@@ -20,7 +20,13 @@ pub data ListedNote {
   is_mine: Bool = false,
 }
 
-export query list(user: User, db: State, matter_id: MatterId) -> List<ListedNote> {
+// The page changes `_returns` when it needs a fresh answer (site/src/absence.stet).
+export query list(
+  user: User,
+  db: State,
+  matter_id: MatterId,
+  _returns: Int = 0,
+) -> List<ListedNote> {
   claim succeeds
     == (user.role == Role.lawyer.rank()
       and db.is_assigned(user.id, matter_id)

@@ -1,13 +1,14 @@
 // What a tab shows when someone comes back to it.
 import calls { Edit, Seen }
 import sim { always }
-import test_tabs { BrowserTab, browser_only, css }
+import test_tabs { BrowserTab, css, in_row }
 import server/scenarios { becomes_true, wait }
 import ./account { sign_in_by_form, signed_in }
 import ./firm { Colleague, Firm, bid, defense }
 import ./main { play }
 import ./notes { Written }
 import ./people
+import ./rows { NoteText }
 import ./searching { warnings }
 
 with scenarios, test_tabs
@@ -32,6 +33,9 @@ fn set_disabled(firm: Firm, id: Text, is_disabled: Bool) {
   wait(5s)
 }
 
+// Picks out the request for notes that a tab makes when it has been returned to this many times.
+fn asked_after(returns: Int) -> Text { "returns\":{returns}" }
+
 // This includes what's in its fields and its notices.
 fn shows_secret(tab: BrowserTab) -> Bool { tab.screen().contains(secret) }
 
@@ -46,7 +50,7 @@ test "a lawyer who was blocked while away never sees the notes, and is then told
     firm.oppose(bid, defense)
     set_disabled(firm, firm.bo.id, false)
 
-    tab.set_network(:late_reply(2s), only: "/_calls/notes/list")
+    tab.set_network(:late_reply(2s), only: asked_after(1))
     if is_hidden { tab.show() } else { sign_in_by_form(tab, "bo", "a-password") }
     expect not becomes_true(10s, () => shows_secret(tab))
     expect tab.is_visible("You're blocked from this matter")
@@ -62,7 +66,7 @@ test "a tile never shows a note that was deleted while its tab was hidden" {
     wait(5s)
     firm.bo.client.send(Server.notes.delete(Seen.of(the_note())))
 
-    tab.set_network(:late_reply(2s), only: "/_calls/latest/")
+    tab.set_network(:late_reply(2s), only: asked_after(1))
     tab.show()
     expect not becomes_true(10s, () => shows_secret(tab))
     expect tab.is_visible("No notes yet")
@@ -70,10 +74,10 @@ test "a tile never shows a note that was deleted while its tab was hidden" {
 }
 
 // Each place where a saved note's words show.
-table Place | path: Str    | login: Str | query: Str {
-  tile      | "/"          | "ann"      | "/_calls/latest/mine"
-  notebook  | "/desk/1001" | "ann"      | "/_calls/notes/list"
-  editor    | "/desk/1001" | "bo"       | "/_calls/notes/list"
+table Place | path: Str    | login: Str {
+  tile      | "/"          | "ann"
+  notebook  | "/desk/1001" | "ann"
+  editor    | "/desk/1001" | "bo"
 }
 
 // With `glanced`, they look in and leave again, and that look's answer comes after they're back.
@@ -102,7 +106,7 @@ fn Place.open(self, firm: Firm) -> BrowserTab {
 fn Absence.begin(self, firm: Firm, place: Place, tab: BrowserTab) {
   if self is not :signed_out { tab.hide() }
   if self is :glanced {
-    tab.set_network(:late_reply(1500ms), only: place.query)
+    tab.set_network(:late_reply(1500ms), only: asked_after(1))
     tab.show()
     tab.hide()
   } else {
@@ -137,6 +141,7 @@ test "after any absence, a note's words show only once the server has said again
     tab = place.open(firm)
     absence.begin(firm, place, tab)
     fate.befall(firm, place.reader(firm))
+    request = asked_after(if absence is :glanced | :hidden_and_signed_out { 2 } else { 1 })
 
     always(
       () => not shows_secret(tab) or (fate is :kept and line is :quick),
@@ -146,17 +151,13 @@ test "after any absence, a note's words show only once the server has said again
           wait(5s)
         }
 
-        if line is :slow {
-          tab.set_network(:late_reply(5s), only: place.query, optional: true)
-        }
-
         if absence is :signed_out | :hidden_and_signed_out {
-          if line is :down {
-            tab.set_network(:lost_request(1000), only: place.query, optional: true)
-          }
-
+          // A sign-in asks twice at once, so holding one reply wouldn't slow it.
+          if line is :slow { tab.set_network(:lost_reply(6), only: request) }
+          if line is :down { tab.set_network(:lost_request(1000), only: request) }
           sign_in_by_form(tab, place.login, "a-password")
         } else {
+          if line is :slow { tab.set_network(:late_reply(5s), only: request) }
           if line is :down { tab.set_network(:offline) }
           tab.show()
         }
@@ -172,5 +173,145 @@ test "after any absence, a note's words show only once the server has said again
     // Whoever loses an edit is told so, and nobody else is.
     expect tab.screen().contains("may not have been saved")
       == (place is :editor and fate is not :kept)
+  })
+}
+
+test "an edit that's lost in an absence is never quoted, and a new note still is" {
+  play(() => {
+    firm = firm_with_a_note()
+    tab = Place.editor.open(firm)
+    tab.paste("Note", each("\n\n\u{a0} ", "é😀 ".repeat(4_000)))
+    tab.type("New note", "Half a thought")
+    tab.hide()
+    wait(5s)
+    firm.oppose(bid, defense)
+    always(
+      () => not shows_secret(tab),
+      () => {
+        tab.show()
+        wait(5s)
+        expect tab.texts(css(".toast")) == [
+          "A note that you were editing is no longer open to you, and your text may not have been saved. ×",
+        ]
+        expect warnings(tab).size == 1 and warnings(tab)[0].contains("“Half a thought”")
+
+        // Nor after the sign-in form has covered that warning.
+        for is_disabled in [true, false] { set_disabled(firm, firm.bo.id, is_disabled) }
+        sign_in_by_form(tab, "bo", "a-password")
+        wait(5s)
+      },
+    )
+  })
+}
+
+test "an edit that's stopped by a change in another tab doesn't go on showing that change" {
+  play(() => {
+    firm = firm_with_a_note()
+    tab = Place.editor.open(firm)
+    _ = firm.bo.client.send(Server.notes.update(bid, the_note().id, Edit.of(secret, "Go to 45")))
+    wait(2s)
+    tab.click("Save")
+    expect tab.screen().contains("Go to 45")
+    tab.hide()
+    wait(5s)
+    firm.oppose(bid, defense)
+    tab.set_network(:late_reply(2s), only: asked_after(1))
+    always(
+      () => not tab.screen().contains("Go to 45") and not shows_secret(tab),
+      () => {
+        tab.show()
+        wait(10s)
+      },
+    )
+  })
+}
+
+// Ann has scrolled down 40 notes, and is halfway through editing one and writing another.
+fn halfway_through(firm: Firm) -> BrowserTab {
+  firm.put_to_work(firm.ann, bid)
+  for number in 1..=40 {
+    firm.ann.client.send(Server.notes.add(bid, NoteText.of("Point {number}") else never))
+  }
+
+  tab = firm.ann.client.open_tab("/desk/{bid}")
+  tab.type("New note", "Half a thought")
+  tab.click(in_row("Point 12", "Change this note"))
+  tab.click("Edit")
+  tab.type("Note", "Point 12, and")
+  tab
+}
+
+type Return = at_once | offline | signing_in
+
+fn Return.make(self, firm: Firm, tab: BrowserTab) {
+  if self is :signing_in {
+    for is_disabled in [true, false] { set_disabled(firm, firm.ann.id, is_disabled) }
+    sign_in_by_form(tab, "ann", "a-password")
+  } else {
+    tab.hide()
+    wait(5s)
+    if self is :offline { tab.set_network(:offline) }
+    tab.show()
+  }
+
+  if self is :offline {
+    expect not becomes_true(1m, () => tab.screen().contains("Point"))
+    expect tab.texts(css(".why-hidden")) == [
+      "You're offline. The notes are hidden until the server confirms that you may still see them.",
+    ]
+    tab.set_network(:ok)
+  }
+
+  wait(5s)
+}
+
+test "someone who keeps their access finds their notes, their typing and their cursor as they were" {
+  set_time_limit(2m)
+  play(() => {
+    firm = Firm()
+    tab = halfway_through(firm)
+    notes = tab.texts(css(".note-text"))
+    each(Return.all).make(firm, tab)
+    expect notes.size == 39 and tab.texts(css(".note-text")) == notes
+    expect tab.value("New note") == "Half a thought" and tab.count(css(".why-hidden")) == 0
+    expect warnings(tab) == [] and tab.count(css(".toast")) == 0
+
+    tab.press("s")
+    tab.click("Save")
+    expect tab.is_visible("Point 12, ands")
+  })
+}
+
+test "they keep their place on the page, even if a note has been added above it" {
+  set_time_limit(2m)
+  play(() => {
+    firm = Firm()
+    tab = halfway_through(firm)
+    tab.scroll_by("Note", 0.0, 900.0)
+    wait(1s)
+    place = tab.bounding_box("Note")
+    expect place.y < 0.0 and tab.bounding_box("New note").y < -2000.0
+    each(Return.all).make(firm, tab)
+    expect tab.bounding_box("Note") == place
+
+    tab.hide()
+    wait(5s)
+    signed_in("ann").send(Server.notes.add(bid, "Point 41"))
+    tab.show()
+    wait(5s)
+    expect (tab.bounding_box("Note").y - place.y).abs() < 1.0
+  })
+}
+
+test "tiles say why their notes are hidden, and have them again with the network" {
+  play(() => {
+    tab = Place.tile.open(firm_with_a_note())
+    tab.hide()
+    tab.set_network(:offline)
+    tab.show()
+    expect not shows_secret(tab) and tab.has_text(css(".why-hidden"), "You're offline")
+    expect tab.attribute("Takeover bid", "aria-describedby") is none
+    tab.set_network(:ok)
+    expect becomes_true(5s, () => shows_secret(tab)) and tab.count(css(".why-hidden")) == 0
   })
 }

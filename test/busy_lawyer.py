@@ -18,6 +18,10 @@ class Person:
             f"{URL}/_calls/{export}", json.dumps(arguments).encode(), headers)
         return json.loads(self.browser.open(request).read() or "null")
 
+    def document(self, path):
+        request = urllib.request.Request(URL + path, headers={"Accept": "text/html"})
+        return self.browser.open(request).read().decode()
+
 
 def wait_for_log(pattern):
     for _ in range(300):
@@ -57,7 +61,7 @@ def fill():
 
 def check(ann, ids):
     started = time.monotonic()
-    ann.browser.open(urllib.request.Request(URL, headers={"Accept": "text/html"})).read()
+    ann.document("/")
     briefs, latest = ann.call("desk/mine"), ann.call("latest/mine")
     seconds = time.monotonic() - started
 
@@ -65,6 +69,10 @@ def check(ann, ids):
     assert {it["matter_id"]: it["note"]["excerpt"] for it in latest} == {
         id: note(id, 200)[:120] + "…" for id in ids}
     assert seconds < 1, f"her first screen took {seconds:.2f} s"
+    # Nothing could hide a note in a document, if she left and came back before its script came.
+    for path in "/", f"/desk/{ids[0]}":
+        assert f"Note 200 of {ids[0]}" not in ann.document(path), f"{path} came with a note"
+    assert "Only a browser can run this" not in open("server.log").read()
     print(f"her first screen took {seconds:.3f} s")
 
 

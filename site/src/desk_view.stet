@@ -2,6 +2,7 @@
 import ../../src/desk { Brief, Request }
 import ../../src/labels { MatterLabel }
 import ../../src/latest { Glimpse, Latest }
+import ./absence { WhyHidden }
 import ./notebook { Byline, Withheld }
 import ./parts { MatterName, StandingBadge }
 import ./wording
@@ -9,7 +10,8 @@ import ./wording
 pub view Desk(briefs: [Brief]) {
   // The screen doesn't await this, or Back would first draw its last answer, with words that may
   // since have been edited away, deleted or withheld.
-  live latest_notes = Server.latest.mine()
+  live answer = Server.latest.mine(_returns: absence.returns)
+  live latest_notes = absence.last_answer(@answer)
   live current = briefs.filter(it => it.standing is :assigned | :working)
   live closed = briefs.filter(it => it.standing is :walled | :blocked)
   live outside = briefs.filter(it => it.standing is :outside)
@@ -43,10 +45,12 @@ pub view Desk(briefs: [Brief]) {
     for brief in @current key brief.matter.id {
       <MatterTile
         brief={brief}
-        latest={@latest_notes?.first_where(it => it.matter_id == brief.matter.id)}
+        latest={@latest_notes.value?.first_where(it => it.matter_id == brief.matter.id)}
+        is_stale={@latest_notes.is_stale}
       />
     }
   </div>
+  if @latest_notes.is_stale and @latest_notes.value != [] { <WhyHidden/> }
   if not @outside.is_empty() {
     <BriefList id="outside" heading="Known from outside the app" briefs={@outside}/>
   }
@@ -86,12 +90,12 @@ view RequestCard(matter: MatterLabel, request: Request) {
 }
 
 // `latest` is none until it has come, and until they've opened the matter's notes.
-view MatterTile(brief: Brief, latest: Latest?) {
+view MatterTile(brief: Brief, latest: Latest?, is_stale: Bool) {
   <a
     class="card tile"
     href="/desk/{brief.matter.id}"
     aria-label={brief.matter.title}
-    aria-describedby={if latest is not none { "latest-{brief.matter.id}" }}
+    aria-describedby={if latest is not none and not is_stale { "latest-{brief.matter.id}" }}
   >
     <StandingBadge standing={brief.standing}/>
     <MatterName matter={brief.matter}/>
@@ -105,7 +109,7 @@ view MatterTile(brief: Brief, latest: Latest?) {
       }
     </p>
     if latest is some(Latest { matter_id, note }) {
-      <LatestNote id="latest-{matter_id}" note={note}/>
+      <LatestNote id="latest-{matter_id}" note={note} class.stale={is_stale}/>
     }
   </a>
 }

@@ -7,6 +7,7 @@ import widgets/dialog
 import widgets/toasts
 import widgets/tooltips
 import ../../src/account
+import ./absence { WarnWithoutQuoting }
 import ./sign_in { SignInAgain }
 import ./wording
 
@@ -19,6 +20,7 @@ pub view Layout(children: view()) {
   // client's business, so none of it is stored on the device. This only stops the page from storing
   // it. To stop the browser too, each form and search says `autocomplete="off"`.
   <div class.signed-out={Server.session_ended} data-never-store="">children()</div>
+  <WarnWithoutQuoting/>
 
   // The last title wins, and the screen's may be private.
   if Server.session_ended { <title>"Sign in again"</title> }

@@ -2,7 +2,7 @@
 import test_tabs { BrowserTab, browser_only, css }
 import server/scenarios
 import ./account { signed_in }
-import ./firm { Firm, bid, defense }
+import ./firm { Firm, bid, defense, lease }
 import ./main { play }
 import ./people { id_of }
 import ./conflicts
@@ -197,5 +197,34 @@ test "a tap chooses a matter as a click does" {
     tab.tap(option("Bid defense"))
     expect proposed_conflict(tab) == "Takeover bid (Acme) opposes Bid defense (Birch)."
     expect warnings(tab) == []
+  })
+}
+
+fn walls_found(tab: BrowserTab, search: Str) -> List<Text> {
+  tab.type("Search the walls", search)
+  tab.texts(css(".wall-side:first-child > p a"))
+}
+
+test "a search finds the walls and the matters that have all of its words" {
+  play(() => {
+    firm = Firm()
+    firm.put_to_work(firm.ann, bid)
+    firm.oppose(bid, defense)
+    firm.oppose(firm.list("O'Brien  estate", "Dune"), lease)
+    tab = firm.olga.open_tab("/walls")
+    for search in ["Acme Birch", "takeover ACME", "1002 1001", "Ann ", "ann birch"] {
+      expect (search, walls_found(tab, search)) == (search, ["Takeover bid"])
+    }
+
+    expect walls_found(tab, "O'Brien estate") == ["O'Brien estate"]
+    expect walls_found(tab, "Acme Cedar") == [] and tab.is_visible("No wall matches that.")
+    expect walls_found(tab, "   ") == ["O'Brien estate", "Takeover bid"]
+
+    tab.visit("/matters/{lease}")
+    tab.click("Record a conflict")
+    for search in ["Birch defense", "1002 "] {
+      tab.type("Opposing matter", search)
+      expect tab.texts(css("[role=option] small")) == ["Birch · No. 1002"]
+    }
   })
 }

@@ -1,4 +1,6 @@
-// A search is never unsaved work, so nothing that becomes of one may bring a warning.
+// What a search finds. One is never unsaved work, so nothing that becomes of it may bring a
+// warning.
+import random
 import test_tabs { BrowserTab, browser_only, css }
 import server/scenarios
 import ./account { signed_in }
@@ -105,12 +107,17 @@ pub table Search | path: Str              | field: Str         | words: Str | re
   trail          | "/trail"               | "Search"           | "lease"    | "tbody td:first-child"
 }
 
-pub fn Search.begin(self, firm: Firm) -> BrowserTab {
+fn Search.open(self, firm: Firm) -> BrowserTab {
   tab = firm.olga.open_tab("/account")
   tab.visit(@path)
   if self is :picker { tab.click("Record a conflict") }
   if self is :known { tab.click("Ann") }
   if self is :knower | :known { tab.click("Record outside knowledge") }
+  tab
+}
+
+pub fn Search.begin(self, firm: Firm) -> BrowserTab {
+  tab = @open(firm)
   tab.type(@field, @words)
   scenarios.wait(1s)
   expect tab.count(css(@result)) == 1
@@ -225,6 +232,75 @@ test "a search finds the walls and the matters that have all of its words" {
     for search in ["Birch defense", "1002 "] {
       tab.type("Opposing matter", search)
       expect tab.texts(css("[role=option] small")) == ["Birch · No. 1002"]
+    }
+  })
+}
+
+// The words that a search should find each of its results by, in lower case and without accents.
+// The lawyers on a wall are a reader, one who hasn't opened it, and one with outside knowledge.
+fn Search.findable(self) -> List<Text>? {
+  match self {
+    :walls => [
+      "dock lease cedar 1003 cafe deal dune 1004 cy",
+      "takeover bid acme 1001 ann bid defense birch 1002 bo",
+    ]
+    :picker => ["cafe deal dune 1004", "dock lease cedar 1003"]
+    :known => [
+      "cafe deal dune 1004",
+      "dock lease cedar 1003",
+      "bid defense birch 1002",
+      "takeover bid acme 1001",
+    ]
+    :knower => ["admin", "ann", "bo", "cy", "olga"].map(it => "{it} {it}@example.com")
+    :matters | :lawyers | :people | :trail => none  // These are the data table's own.
+  }
+}
+
+// Part of a word that's in one of the results, as someone might type it.
+fn draw_word(edit rng: random.Rng, result: Str) -> (Text, Text) {
+  words = result.words().list()
+  word = words[rng.below(words.size)]
+  start = rng.below(word.size)
+  part = word[start..start + 1 + rng.below(word.size - start)]
+  (part, [Text(part), part.upper_ascii(), part.replace("e", "é")][rng.below(3)])
+}
+
+test "each search shows just the results that have every word, in their usual order" (seed: u64) {
+  set_time_limit(5m)
+  play(() => {
+    var rng = random.new(seed)
+    firm = Firm()
+    firm.put_to_work(firm.ann, bid)
+    firm.assign(firm.bo, defense)
+    _ = firm.record(firm.cy, lease)
+    firm.oppose(bid, defense)
+    firm.oppose(firm.list("Café  deal", "Dune"), lease)
+    gaps = [" ", "  ", "\u{a0}", "\u{3000}"]
+    for search in Search.all {
+      results = search.findable() else continue
+      tab = search.open(firm)
+      all = tab.texts(css(search.result))
+      expect all.size == results.size
+      for _ in 1..=6 {
+        aim = rng.below(results.size)
+        var typed = Text(["", " "][rng.below(2)]), parts = List<Text>()
+        for _ in 0..rng.below(4) {
+          of = if rng.below(4) == 0 { rng.below(results.size) } else { aim }
+          (part, spelling) = draw_word(edit rng, results[of])
+          parts.push(part)
+          typed.add("{spelling}{gaps[rng.below(gaps.size)]}")
+        }
+
+        tab.type(search.field, typed)
+        var expected = List<Text>()
+        for at, result in results {
+          if parts.all(it => result.contains(it)) { expected.push(all[at]) }
+        }
+
+        expect (typed, tab.texts(css(search.result))) == (typed, expected)
+      }
+
+      tab.close()
     }
   })
 }

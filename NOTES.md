@@ -76,6 +76,7 @@ Someone *knows* a matter if they've opened its notes, or an officer has recorded
 - The trail names each matter by its current title, and keeps the old one in the entry for a renaming.
 - An entry about an account names the person, even after their invitation is canceled. An invitation's has the address and role too, a cancellation's the address, and a change of role's both roles, even if it's made by inviting again. None mentions an assignment, or is in a matter's history.
 - A resent link, a refusal or a request that changes nothing adds no entry. Nor does an admin who is added by ADMIN_EMAIL, or a change to an account that an older release made.
+- A search of the walls, or in a picker, is split into words at its spaces, and finds whatever has each of them, in any order. Part of a word will do, case and accents are ignored, and spaces alone find everything. A wall's words are the titles, clients, numbers and listed lawyers of both sides, a matter's are its title, client and number, and a person's are their name and address.
 - A picker shows the 50 newest matters that match, or the first 50 people by name, and says how many more do.
 - The overview shows the 50 lowest-numbered understaffed matters. If there are more, it says how many, and links to the list of matters. Its other warnings are always all shown.
 - The overview shows how to get started until the first matter is listed.

@@ -1,8 +1,8 @@
 // Searching for something in a dialog, and choosing it.
-import text_search
 import widgets/combobox { Listbox }
 import ../../src/labels { MatterLabel }
 import ../../src/people { Person }
+import ./finding { has_words }
 import ./wording
 
 const max_suggestions = 50
@@ -10,7 +10,7 @@ const max_suggestions = 50
 pub view MatterPicker(label: Str, matters: [MatterLabel], on.pick: MatterLabel, on.close) {
   var search = ""
   live matches =
-    matters.filter(it => text_search.contains("{it.title} {it.client} {it.id}", @search))
+    matters.filter(it => has_words("{it.title} {it.client} {it.id}", @search))
 
   <Picker
     label={label}
@@ -28,7 +28,7 @@ pub view MatterPicker(label: Str, matters: [MatterLabel], on.pick: MatterLabel, 
 
 pub view PersonPicker(people: [Person], on.pick: Person, on.close) {
   var search = ""
-  live matches = people.filter(it => text_search.contains("{it.name} {it.email}", @search))
+  live matches = people.filter(it => has_words("{it.name} {it.email}", @search))
 
   <Picker
     label="Person"

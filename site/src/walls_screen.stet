@@ -1,6 +1,6 @@
 // Every conflict in the firm, with the lawyers on each side of it.
-import text_search
 import ../../src/conflicts { Side }
+import ./finding { has_words }
 import ./layout { Shell }
 import ./wall_card { WallCard }
 
@@ -10,7 +10,7 @@ view WallsScreen() at "/walls" in Shell {
   live walls = await Server.conflicts.list()
   var search = ""
   var limit = page_size
-  live found = @walls.filter(wall => mentions(wall.near, @search) or mentions(wall.far, @search))
+  live found = @walls.filter(wall => has_words("{words(wall.near)} {words(wall.far)}", @search))
 
   <title>"Walls"</title>
   <header>
@@ -37,7 +37,7 @@ view WallsScreen() at "/walls" in Shell {
   }
 }
 
-fn mentions(side: Side, search: Str) -> Bool {
+fn words(side: Side) -> Text {
   names = (side.readers + side.outside + side.unopened + side.blocked).map(it => it.name).join(" ")
-  text_search.contains("{side.matter.title} {side.matter.client} {side.matter.id} {names}", search)
+  "{side.matter.title} {side.matter.client} {side.matter.id} {names}"
 }

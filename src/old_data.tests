@@ -1,24 +1,32 @@
 // old_data/ is what the last release without withheld notes saved, in a scene that began with
 // `Firm()`. Ann and Bo opened the bid. She wrote "one" and "two" there, edited the second, opened
 // the defense, wrote "three" in the bid and was blocked. Olga then invited Di.
+//
+// old_namesakes/ is from the last release that told "Ali Yılmaz" from "Ali YILMAZ". The admin
+// invited them as ali@ and yilmaz@, both accepted, and the admin listed the bid.
 import calls { Edit }
 import extra/data_table { Query }
 import server/scenarios { wait }
 import ./account { signed_in }
-import ./firm { bid, defense, since }
+import ./firm { Colleague, Firm, bid, defense, since }
 import ./latest { Glimpse }
 import ./main { play_on }
 import ./notes
 import ./people
+import ./roles { Role }
 import ./trail
+import ./archive
 import ./overview
 import ./outside
 
 with scenarios
 
-const saved = embed "old_data/"
+const old_data = embed "old_data/"
+const old_namesakes = embed "old_namesakes/"
 
-fn play_on_old_data(scene: fn()) {
+fn play_on_old_data(scene: fn()) { play_on_saved(old_data, scene) }
+
+fn play_on_saved(saved: [(Str, [u8])], scene: fn()) {
   paths: List<Text> = saved.map(((name, _)) => "data/{name}")
   var files = List<(Str, [u8])>()
   for at, (_, contents) in saved { files.push((paths[at], contents)) }
@@ -94,5 +102,26 @@ test "outside knowledge can be recorded on an older release's data, and reaches 
     // The entry for her block still says what it did.
     lines = signed_in("olga").send(Server.trail.page(Query {})).rows
     expect lines.size == 9 and lines[1].text.starts_with("Blocked Ann, who had read both")
+  })
+}
+
+test "two accounts whose names now count as the same both go on working" {
+  play_on_saved(old_namesakes, () => {
+    admin = signed_in("admin")
+
+    // These use up the keys that the old scene used.
+    for _ in 1..=10 { _ = admin.post_call(Server.archive.restore(bid)) }
+    for (login, name) in [("ali", "Ali Yılmaz"), ("yilmaz", "Ali YILMAZ")] {
+      id = people.id_of(admin, login)
+      for role in [Role.officer, :lawyer] { admin.send(Server.people.set_role(id, role)) }
+      admin.send(Server.people.set_disabled(id, true))
+      expect admin.send(Server.people.list()).any(it => it.id == id and it.is_disabled)
+      admin.send(Server.people.set_disabled(id, false))
+
+      ali = Colleague { client: signed_in(login), id }
+      Firm { olga: admin, ann: ali, bo: ali, cy: ali }.put_to_work(ali, bid)
+      expect ali.client.send(Server.account.me()).name == name
+      expect ali.client.send(Server.notes.list(bid)).is_empty()
+    }
   })
 }

@@ -9,7 +9,7 @@ import ./reset
 import ./roles { Role }
 import ./matters { Details }
 import ./overview
-import ./rows { MatterId }
+import ./rows { MatterId, UserName }
 import ./ties
 
 // Returns someone whom the admin has invited, and their account's id.
@@ -107,6 +107,23 @@ test "a doubled space doesn't give a returning lawyer a clean slate" with scenar
     admin.send(Server.people.invite("Ann Lee", "ann@example.com", :lawyer))
     expect admin.send(Server.people.invite("Ann  Lee", "new@example.com", :lawyer)) fails e
       and e.message.contains("already has an account")
+  })
+}
+
+test "a Turkish name in another case doesn't give a returning lawyer a clean slate" with scenarios {
+  play(() => {
+    admin = signed_in("admin")
+    admin.send(Server.people.invite("Ali Yılmaz", "ali@example.com", :lawyer))
+    admin.send(Server.people.set_disabled(id_of(admin, "ali"), true))
+    admin.send(Server.people.invite("İpek Işık", "ipek@example.com", :lawyer))
+    names: List<UserName> = ["Ali YILMAZ", "ali yilmaz", "İPEK IŞIK", "ipek işık"]
+    for name in names {
+      expect admin.send(Server.people.invite(name, "new@example.com", :lawyer)) fails e
+        and e.message.starts_with("Someone with that name already has an account")
+    }
+
+    admin.send(Server.people.invite("José", "jose@example.com", :lawyer))
+    admin.send(Server.people.invite("Jose", "new@example.com", :lawyer))
   })
 }
 

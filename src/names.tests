@@ -73,3 +73,56 @@ test "names that differ by a letter, an accent or a digit each get an account" (
     expect may_both_join(one.of("Diaz"), other.of(surname))
   }
 }
+
+// Every way to write the one letter, with its dot built in, added or left off.
+const letter_i: [Str] = [
+  "i",
+  "I",
+  "ı",
+  "İ",
+  "i\u{307}",
+  "I\u{307}",
+  "ı\u{307}",
+  "\u{ff29}",
+  "\u{1d6a4}",
+]
+
+// A macron, an acute, a diaeresis, a dot below and an ogonek. The last two are encoded before a
+// dot.
+const accents: [Str] = ["", "\u{304}", "\u{301}", "\u{308}", "\u{323}", "\u{328}"]
+
+test "two names with an i are the same exactly when its other accents are" {
+  var spellings = List<(Str, UserName)>()
+  for letter in letter_i {
+    for accent in accents {
+      typed = "Al{letter}{accent}m"
+      for name in [unicode.nfc(typed), unicode.nfd(typed)] {
+        spellings.push((accent, UserName.of(name) else never))
+      }
+    }
+  }
+
+  for (accent, name) in spellings {
+    for (other_accent, other) in spellings {
+      expect (name, other, may_both_join(name, other)) == (name, other, accent != other_accent)
+    }
+  }
+}
+
+test "no letter gets a second account in another case" {
+  var missed = ""
+  for code in 0..0x20000 {
+    letter = Char.of(code) else continue
+    if not unicode.is_upper(letter) and not unicode.is_lower(letter) { continue }
+    name = UserName.of("Al{letter}m") else never
+    for other in [unicode.upper(name), unicode.lower(name)] {
+      if may_both_join(name, UserName.of(other) else never) { missed.push_char(letter) }
+    }
+  }
+
+  expect missed == ""
+}
+
+test "a dot on any other letter still tells names apart, even after an i" {
+  expect may_both_join("Liza", "Liża") and may_both_join("Aiste", "Aistė")
+}

@@ -84,7 +84,7 @@ Someone *knows* a matter if they've opened its notes, or an officer has recorded
 - A lawyer who is disabled, or made an officer, keeps their assignments but can't use them. The overview asks an officer to withdraw them. Canceling an invitation removes its assignments.
 - Inviting a pending address under another name is refused, until that invitation has been canceled. Under a name that counts as the same, it sends a new link and keeps the first spelling.
 - A person's name is set by their invitation. An admin who is added by ADMIN_EMAIL is called Admin, Admin 2 and so on.
-- Two names are the same if they have the same letters, accents and digits, whatever their case, spaces and punctuation.
+- Two names are the same if they have the same letters, accents and digits, whatever their case, spaces and punctuation. I, i, İ and ı count as one letter, however the dot is encoded. Two accounts that an older release gave the same name both go on working.
 - Neither the page nor the browser stores what's typed in any field, within the limits that README.md gives. So the page asks before someone leaves an unsaved form, and a crash of the browser loses it. Closing a form by its Cancel or Back button, or its dialog by Escape, throws the typing away without asking.
 - No search counts as unsaved typing, however it ends. None is in the address, so a reload forgets it.
 - Lawyers are offered for a matter in order of how few matters it would close to them, and then of how few they're on.

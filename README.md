@@ -54,7 +54,7 @@ src/secrecy.stet and src/no_mark.stet list the queries and changes by hand, so a
 - That no lawyer is sent a record's reason, day or officer, and that no screen or refusal calls outside knowledge reading (src/marking.tests, which lists the screens and phrases by hand).
 - That a valid request to open, write, withdraw, acknowledge, record a conflict or archive is accepted, and that a note is saved as it was typed. Random histories of assignments, conflicts, outside knowledge, notes, archiving, accounts and restarts are compared with a plain model in src/model.tests.
 - That opening, withdrawing, archiving or retracting from an outdated screen is stopped, and what happens with two screens at once, a lost reply or a crash.
-- That a blocked lawyer isn't sent an edit's reply again, and that data from the release before withheld notes opens (src/old_data.tests).
+- That a blocked lawyer isn't sent an edit's reply again, and that data from the release before withheld notes opens, as does data with two names that now count as the same (src/old_data.tests).
 - That lawyers can't use the officers' queries, and that no reply afterward gives an unread assignment away.
 - Signing in, invitations, and who may change whose account. That includes refusing a pending address under another name, and that Stet's own calls change no more of an account than they say.
 

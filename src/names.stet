@@ -12,8 +12,23 @@ pub fn key(name: Str) -> Text {
     }
   }
 
-  unicode.name_key(unicode.nfkc(kept))
+  // This takes each letter apart from its accents, and ŉ from its apostrophe.
+  with_one_i(unicode.nfd(unicode.name_key(unicode.nfkc(kept))).replace("\u{2bc}", ""))
 }
+
+// Turkish pairs I with ı and İ with i, where other languages pair I with i, so all four count as
+// one. `folded` is in lower case, and an i's dot may come after another of its accents.
+fn with_one_i(folded: Str) -> Text {
+  var kept = "", is_on_i = false
+  for c in folded.replace("ı", "i").chars {
+    if unicode.mark_category(c) is none { is_on_i = c == 'i' }
+    if not (is_on_i and c == dot_above) { kept.push_char(c) }
+  }
+
+  kept
+}
+
+const dot_above: Char = '\u{307}'
 
 // Unicode counts these apostrophes as letters.
 fn is_apostrophe(c: Char) -> Bool { c is '\u{2bb}' | '\u{2bc}' }

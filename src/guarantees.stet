@@ -4,6 +4,7 @@
 import calls { Edit, Seen }
 import server/backend { Staff, Tx, User }
 import ./access { Caller }
+import ./archive
 import ./conflicts
 import ./desk { Warning }
 import ./latest
@@ -210,6 +211,36 @@ pub fn an_unread_assignment_leaves_no_mark(
       and db.assignments.differs_only_at(before.assignments, seat)
       and not db.assignments.has(seat),
   )
+}
+
+pub type Removal = withdrawing | archiving
+
+// `shown` is the firm as it was when the officer's screen was drawn.
+pub fn nobody_who_was_shown_as_unread_leaves_having_read(
+  officer: Staff,
+  shown: State,
+  edit db: State,
+  edit tx: Tx,
+  removal: Removal,
+  lawyer_id: Text,
+  id: MatterId,
+) -> Bool fails nothing {
+  claim result
+
+  seat = (lawyer_id, id)
+  if shown.readings.has(seat) or not db.assignments.has(seat) { return true }
+  match removal {
+    :withdrawing => {
+      place = staffing.place(shown, lawyer_id, id) else return true
+      staffing.withdraw(officer, edit db, edit tx, Seen.of(place)) catch _ { return true }
+    }
+    :archiving => {
+      filing = archive.filing(shown, id) catch _ { return true }
+      archive.put_away(officer, edit db, edit tx, Seen.of(filing)) catch _ { return true }
+    }
+  }
+
+  not db.readings.has(seat)
 }
 
 pub fn opening_closes_just_what_was_foretold(

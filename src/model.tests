@@ -5,13 +5,14 @@ import time
 import extra/data_table { Query }
 import server/scenarios { TestClient, kill, move_clock, start }
 import ./account { signed_in }
-import ./archive
+import ./archive { Filing }
 import ./conflicts
 import ./desk
 import ./firm { Colleague, Firm, bid }
 import ./labels { Lawyer }
 import ./latest
 import ./main { play }
+import ./matters
 import ./notes
 import ./overview
 import ./outside
@@ -50,6 +51,8 @@ type Step =
   | preview(Who, Case)  // The officer leaves this on a second screen.
   | assign_as_previewed
   | archive(Case)
+  | press_archive(Case)  // The officer leaves its question on a second screen.
+  | confirm_archive
   | restore(Case)
   | set_disabled(Who, Bool)
   | set_officer(Who, Bool)
@@ -77,6 +80,9 @@ data ModelNote {
 
 data Shown { who: Who, case: Case, lines: List<Text> }
 
+// Each lawyer on a matter's team, and whether they had opened it.
+data Pressed { case: Case, is_archived: Bool, team: List<(Text, Bool)> }
+
 type Model {
   assigned: Set<(Who, Case)> = Set(),
   opened: Set<(Who, Case)> = Set(),
@@ -91,6 +97,7 @@ type Model {
   notes: List<ModelNote> = [],  // oldest first
   drafts: Int = 0,              // This makes each note's text different.
   previewed: Shown? = none,
+  pressed: Pressed? = none,
   trail: List<Text> = first_entries(),
 }
 
@@ -241,6 +248,15 @@ fn Model.preview(self, who: Who, case: Case) -> List<Text> {
   lines
 }
 
+fn Model.press(self, case: Case) -> Pressed {
+  team = Who.all.filter(it => @assigned.has((it, case)))
+  Pressed {
+    case,
+    is_archived: @archived.has(case),
+    team: team.map(it => (@name(it), @opened.has((it, case)))),
+  }
+}
+
 // Returns false if the step is refused.
 fn Model.apply(edit self, step: Step) -> Bool {
   match step {
@@ -294,6 +310,11 @@ fn Model.apply(edit self, step: Step) -> Bool {
       for who in Who.all { _ = @apply(:withdraw(who, case)) }
       @archived.add(case)
       @trail.push("Olga: Archived {cite(case)}")
+    }
+    :press_archive(case) => @pressed = @press(case)
+    :confirm_archive => {
+      pressed = copy @pressed else return false
+      return pressed == @press(pressed.case) and @apply(:archive(pressed.case))
     }
     :restore(case) => if @archived.has(case) {
       @archived.retain(it => it != case)
@@ -386,7 +407,13 @@ fn Model.oldest_note_if_theirs(self, who: Who, case: Case) -> Int? {
 
 // ## The server
 
-type Office { firm: Firm, admin: TestClient, lawyers: List<Colleague>, receipt: Receipt? = none }
+type Office {
+  firm: Firm,
+  admin: TestClient,
+  lawyers: List<Colleague>,
+  receipt: Receipt? = none,
+  filing: Filing? = none,
+}
 
 fn Office.new() -> Office {
   firm = Firm()
@@ -414,6 +441,9 @@ fn Office.send(edit self, step: Step, model: Model) {
     :assign_as_previewed =>
       @firm.olga.send(Server.staffing.assign(Seen.of(@receipt else fail calls.not_found())))
     :archive(case) => @firm.archive(number(case))
+    :press_archive(case) => @filing = @firm.olga.send(Server.matters.one(number(case))).filing
+    :confirm_archive =>
+      @firm.olga.send(Server.archive.put_away(Seen.of(@filing else fail calls.not_found())))
     :restore(case) => @firm.olga.send(Server.archive.restore(number(case)))
     :set_disabled(who, is_disabled) => {
       @admin.send(Server.people.set_disabled(@lawyer(who).id, is_disabled))
@@ -667,9 +697,27 @@ test "it withholds the notes that the model does, whenever outside knowledge is 
   compare(steps + facts + [:restart])
 }
 
+// In these, the lawyers work on the matters while the officer is asked about archiving the first.
+test "it stops the archivings that the model does" (seed: u64) with scenarios {
+  set_time_limit(5m)
+  var rng = random.new(seed), steps: List<Step> = [:assign(:ann, :first), :assign(:bo, :first)]
+  for _ in 1..=4 {
+    (who, case) = (Who.all[rng.below(2)], Case.all[rng.below(2)])
+    steps.push(match rng.below(4) {
+      0 => :open(who, :first)
+      1 => :add_note(who, :first)
+      2 => :assign_and_open(who, case)
+      else => :record(who, case, :today)
+    })
+  }
+
+  steps.insert(2 + rng.below(4), :press_archive(:first))
+  compare(steps + [:confirm_archive, :press_archive(:first), :confirm_archive])
+}
+
 fn draw(edit rng: random.Rng) -> Step {
   (who, case, other) = (Who.all[rng.below(4)], Case.all[rng.below(3)], Case.all[rng.below(3)])
-  match rng.below(59) {
+  match rng.below(63) {
     0..=4 => :assign(who, case)
     5..=7 => :open(who, case)
     8..=12 => :assign_and_open(who, case)
@@ -690,6 +738,8 @@ fn draw(edit rng: random.Rng) -> Step {
     52..=54 => :record(who, case, Since.all[rng.below(4)])
     55..=56 => :acknowledge(who, case)
     57 => :next_day
+    58..=59 => :press_archive(case)
+    60..=61 => :confirm_archive
     else => :restart
   }
 }

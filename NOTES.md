@@ -68,6 +68,7 @@ Someone *knows* a matter if they've opened its notes, or an officer has recorded
 - A preview lists apart the colleagues who are assigned to an opposing matter that they haven't opened, and doesn't count on them when it warns of a shortage.
 - A preview lists an archived matter that would close, but not who would remain for it.
 - A withdrawal is stopped once if the lawyer has opened the notes since the officer saw them as unread.
+- The question before archiving names those on the team who have read the notes. Archiving is stopped once if anyone that it didn't name has opened them by then.
 - A lawyer is told what opening a matter would close to them, and is stopped once if that has changed since. Someone who returns to a matter that they've read isn't asked again.
 - An assignment that closes to its lawyer stays listed until an officer withdraws it. It gives no access, and doesn't count toward the team.
 - Matters are numbered from 1001, and are never deleted. Archiving one withdraws its team and keeps its notes and its walls. Restoring it doesn't bring the team back. Doing either a second time does nothing.

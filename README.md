@@ -34,6 +34,7 @@ The proofs are about what the server saves and sends. What a screen shows, and h
 - **The preview** (src/staffing.stet). It lists just the matters that would newly close. For each, it names every colleague who would remain, once, as on its team, free to join or at risk, and names nobody else. If the lawyer is assigned and opens the notes with nothing else in between, that's how things then stand.
 - **Assigning** (src/staffing.stet and src/main.stet). It's accepted exactly when the lawyer can be assigned, and it comes with a fingerprint of the whole preview as that is now. No server can know that the officer looked. The compiler checks that no other code makes an assignment, and that the fingerprint has to come from the caller. It wouldn't catch later code that forged either one by decoding bytes.
 - **No mark** (src/no_mark.stet). Making an unread assignment saves nothing but the assignment. Withdrawing it, archiving its matter or canceling its lawyer's invitation removes it. While it waits, any other change from an up-to-date screen is accepted or refused, and saves and logs the same things, as if it had never been made. That leaves out the accounts, and the order of one change's entries in the trail. It does show on screens while it waits, so it can put a preview out of date.
+- **No unseen mark** (src/guarantees.stet). Withdrawing a lawyer or archiving their matter is refused if they've opened its notes, and hadn't when the server sent what the officer is deciding on. That the page sends back what it showed, and that a second try is accepted, are only tested.
 - **Accounts** (src/people.stet and src/main.stet). Inviting, disabling, enabling or giving a role leaves that person's profile in agreement with their account. Giving a role, disabling, enabling or inviting again logs exactly how the account changed, and so nothing if it didn't. Canceling an invitation logs just that, with the name and address. The compiler checks that no other code makes those changes, or uses Stet's usual calls for signing up. That the account ends up as the officer asked, so that Disable really disables it, is only tested.
 
 src/secrecy.stet and src/no_mark.stet list the queries and changes by hand, so a new one has to be added there.
@@ -49,6 +50,7 @@ src/secrecy.stet and src/no_mark.stet list the queries and changes by hand, so a
 - That an open screen's tiles keep up with the notes, that Back doesn't bring back words that have gone, and that looking adds nothing to the trail (src/tiles.tests). That a long note wraps on a phone is only tested by `stet test --browser`. test/busy_lawyer.py, which needs Python 3.9 or later, times the server's part of a first screen with 50 matters of 200 notes.
 - That a tab which someone comes back to shows no note until the server has answered afresh, and keeps their typing and their place (src/returning.tests, which lists the places that show a note by hand, and needs Chromium).
 - That no search brings a warning about unsaved text, and that an unsaved note or reason does (src/searching.tests and src/typing.tests). Both files list their fields by hand.
+- What a search finds (src/searching.tests).
 - That a conflict can't be sent before its consequences are shown, whatever the network does (src/warning.tests). The server can't tell.
 - That the browser is told to forget each field (src/typing.tests), and that Chromium's profile then has none of what was typed (test/shared_computer.py, which is skipped without Chromium).
 - That no lawyer is sent a record's reason, day or officer, and that no screen or refusal calls outside knowledge reading (src/marking.tests, which lists the screens and phrases by hand).

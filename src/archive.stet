@@ -8,16 +8,25 @@ import ./rows { Event, Matter, MatterId, Seat }
 import ./staffing
 import ./state { State }
 
-// A matter as an officer saw it, when they chose to archive it.
-pub data Filing { id: MatterId, is_archived: Bool, assigned: List<Lawyer> }
+// A matter as an officer saw it, when they chose to archive it. `readers` are those of `assigned`
+// who had opened it, and so won't walk away free.
+pub data Filing { id: MatterId, is_archived: Bool, assigned: List<Lawyer>, readers: List<Lawyer> }
 
 pub fn filing(db: State, id: MatterId) -> Filing {
-  Filing { id, is_archived: matters.find(db, id).is_archived, assigned: roster.assigned(db, id) }
+  assigned = roster.assigned(db, id)
+  readers = assigned.filter(it => db.has_read(it.id, id))
+  Filing { id, is_archived: matters.find(db, id).is_archived, assigned, readers }
 }
 
 export mutation put_away(_: Staff, edit db: State, edit tx: Tx, seen: Seen<Filing>) {
   id = seen.value.id
   current = filing(db, id)
+  if current.readers.any(it => not seen.value.readers.has(it)) {
+    fail calls.invalid(
+      "This matter has changed, since someone on its team has just opened the notes. You can still archive it, but their walls will stay."
+    )
+  }
+
   seen.check_unchanged(current)
   if current.is_archived { return }
   release_team(edit db, tx, id)

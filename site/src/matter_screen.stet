@@ -98,7 +98,9 @@ view Figures(matter: MatterFile) {
 }
 
 view ArchiveButton(filing: Filing) {
-  live decision = calls.deciding_on(filing)
+  // The question names the readers, so only an opening that comes after it stops the officer.
+  var named_readers = filing.readers
+  live decision = calls.deciding_on(Filing { ..filing, readers: @named_readers })
 
   action put_away() {
     skip if running
@@ -106,6 +108,11 @@ view ArchiveButton(filing: Filing) {
     var detail = "Its notes and its walls are kept."
     if not filing.assigned.is_empty() {
       detail.add(" This withdraws {wording.names(filing.assigned)}.")
+    }
+
+    @named_readers = filing.readers
+    if not filing.readers.is_empty() {
+      detail.add(" Any matter that opposes it stays closed to {wording.names(filing.readers)}, having read its notes.")
     }
 
     if await dialog.confirm("Archive this matter?", detail, accept: "Archive it") {

@@ -112,7 +112,9 @@ view ArchiveButton(filing: Filing) {
 
     @named_readers = filing.readers
     if not filing.readers.is_empty() {
-      detail.add(" Any matter that opposes it stays closed to {wording.names(filing.readers)}, having read its notes.")
+      detail.add(
+        " Any matter that opposes it stays closed to {wording.names(filing.readers)}, having read its notes."
+      )
     }
 
     if await dialog.confirm("Archive this matter?", detail, accept: "Archive it") {

@@ -9,8 +9,7 @@ const max_suggestions = 50
 
 pub view MatterPicker(label: Str, matters: [MatterLabel], on.pick: MatterLabel, on.close) {
   var search = ""
-  live matches =
-    matters.filter(it => has_words("{it.title} {it.client} {it.id}", @search))
+  live matches = matters.filter(it => has_words("{it.title} {it.client} {it.id}", @search))
 
   <Picker
     label={label}

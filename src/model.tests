@@ -480,7 +480,15 @@ fn Office.send(edit self, step: Step, model: Model) {
       scenarios.wait(1s)  // so that no two records are made at the same moment
     }
     :acknowledge(who, case) => @lawyer(who).client.send(Server.desk.acknowledge(number(case)))
-    :next_day => move_clock(24h)
+    :next_day => {
+      move_clock(24h)
+
+      // A session only lasts 30 days, so everyone who can signs in each morning.
+      (@admin, @firm.olga) = (signed_in("admin"), signed_in("olga"))
+      for who in [Who.ann, :bo, :cy] {
+        if not model.disabled.has(who) { @lawyers[Int(who)].client = signed_in(who.name) }
+      }
+    }
     :restart => {
       kill()
       start([])
@@ -628,6 +636,11 @@ test "the server accepts, shows and previews what the model does" (steps: List<S
     with scenarios {
   set_time_limit(5m)
   compare(steps)
+}
+
+test "it still does after more days than a session lasts" with scenarios {
+  set_time_limit(2m)
+  compare([Step.assign_and_open(:ann, :first)] + List.filled(31, Step.next_day))
 }
 
 // Most generated steps are refused, so those histories seldom get far. These ones leave out most of

@@ -256,6 +256,9 @@ fn Search.findable(self) -> List<Text>? {
   }
 }
 
+// For a test whose every run takes seconds, and tries several cases.
+pub type Seed = Int where 0 <= it < 40
+
 // Part of a word that's in one of the results, as someone might type it.
 fn draw_word(edit rng: random.Rng, result: Str) -> (Text, Text) {
   words = result.words().list()
@@ -265,10 +268,10 @@ fn draw_word(edit rng: random.Rng, result: Str) -> (Text, Text) {
   (part, [Text(part), part.upper_ascii(), part.replace("e", "é")][rng.below(3)])
 }
 
-test "each search shows just the results that have every word, in their usual order" (seed: u64) {
+test "each search shows just the results that have every word, in their usual order" (seed: Seed) {
   set_time_limit(5m)
   play(() => {
-    var rng = random.new(seed)
+    var rng = random.new(u64(seed))
     firm = Firm()
     firm.put_to_work(firm.ann, bid)
     firm.assign(firm.bo, defense)

@@ -4,7 +4,7 @@ import test_tabs { BrowserTab, css }
 import server/scenarios { stored_rows, wait }
 import ./firm { Firm, bid, defense, lease }
 import ./main { play }
-import ./searching { option, warnings }
+import ./searching { Seed, option, warnings }
 
 with scenarios, test_tabs
 
@@ -83,11 +83,11 @@ table Form.choices(self) -> List<(Text, Text)> {
 }
 
 test "whatever the network does, nothing permanent is sent until its own consequences are shown" (
-  seed: u64,
+  seed: Seed,
 ) {
   set_time_limit(5m)
   play(() => {
-    var rng = random.new(seed)
+    var rng = random.new(u64(seed))
     form = Form.all[rng.below(2)]
     firm = firm_with_a_reader_of_both()
     firm.put_to_work(firm.bo, lease)

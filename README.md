@@ -6,7 +6,7 @@ A conflicts officer lists matters, records which oppose each other, and assigns 
 
     ADMIN_EMAIL=you@example.com ADMIN_PASSWORD=a-long-password stet run --watch
 
-Open http://127.0.0.1:8081, sign in, and invite some lawyers from People. Their invitations are printed in the terminal. It needs Node 22.15 or later. To check it, run `stet prove` and `stet test --scripts`.
+Open http://127.0.0.1:8081, sign in, and invite some lawyers from People. Their invitations are printed in the terminal. It needs Node 22.15 or later. To check it, run `stet prove` and `stet test --scripts`, which needs Chromium.
 
 ## What's proved
 Someone *knows* a matter if they've opened its notes, or their outside knowledge of it is recorded. A person's *profile* is the firm's record of their name and of whether they're a practicing lawyer. Their *account* is what they sign in to, and has their role.

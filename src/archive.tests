@@ -16,7 +16,7 @@ test "archiving withdraws the team and keeps the walls, and can be undone" with 
     tab = firm.olga.open_tab("/matters/{bid}")
     tab.click("Archive")
     expect tab.has_text(css("dialog"), "This withdraws Ann and Bo.")
-    expect tab.has_text(css("dialog"), "stays closed to Ann, having read its notes.")
+    expect tab.has_text(css("dialog"), "stays closed to Ann, who opened its notes.")
     tab.click("Archive it")
 
     expect firm.standing(firm.ann, bid) is :left and firm.standing(firm.ann, defense) is :walled

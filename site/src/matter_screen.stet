@@ -113,7 +113,7 @@ view ArchiveButton(filing: Filing) {
     @named_readers = filing.readers
     if not filing.readers.is_empty() {
       detail.add(
-        " Any matter that opposes it stays closed to {wording.names(filing.readers)}, having read its notes."
+        " Any matter that opposes it stays closed to {wording.names(filing.readers)}, who opened its notes."
       )
     }
 

@@ -176,6 +176,9 @@ test "after any absence, a note's words show only once the server has said again
   })
 }
 
+const lost_edit =
+  "A note that you were editing is no longer open to you, and your text may not have been saved. ×"
+
 test "an edit that's lost in an absence is never quoted, and a new note still is" {
   play(() => {
     firm = firm_with_a_note()
@@ -185,15 +188,27 @@ test "an edit that's lost in an absence is never quoted, and a new note still is
     tab.hide()
     wait(5s)
     firm.oppose(bid, defense)
+
+    // If the notes are refused first, the edit goes by itself. Otherwise both forms go at once.
+    is_lost_alone = each(true, false)
+    tab.set_network(:lost_request(1000), only: if is_lost_alone { "/desk/one" } else { "/notes/" })
     always(
       () => not shows_secret(tab),
       () => {
         tab.show()
+        wait(1s)
+        tab.set_network(:ok)
         wait(5s)
-        expect tab.texts(css(".toast")) == [
-          "A note that you were editing is no longer open to you, and your text may not have been saved. ×",
-        ]
-        expect warnings(tab).size == 1 and warnings(tab)[0].contains("“Half a thought”")
+        if is_lost_alone {
+          expect tab.texts(css(".toast")) == [lost_edit]
+          expect warnings(tab).size == 1 and warnings(tab)[0].contains("“Half a thought”")
+        } else {
+          expect warnings(tab) == []
+            and tab.texts(css(".toast")) == [
+              "This page has changed, and your text may not have been saved. You had typed: “Half a thought” ×",
+              lost_edit,
+            ]
+        }
 
         // Nor after the sign-in form has covered that warning.
         for is_disabled in [true, false] { set_disabled(firm, firm.bo.id, is_disabled) }
@@ -201,6 +216,28 @@ test "an edit that's lost in an absence is never quoted, and a new note still is
         wait(5s)
       },
     )
+  })
+}
+
+test "two edits that are lost in one absence aren't quoted either" {
+  play(() => {
+    firm = firm_with_a_note()
+    tab = Place.editor.open(firm)
+    firm.bo.client.send(Server.notes.add(bid, "Draft"))
+    wait(2s)
+    for label in ["Change this note", "Edit"] { tab.click(label) }
+    tab.type(css("article:first-child textarea"), "{secret} or so\n\nOr at 45")
+    tab.hide()
+    wait(5s)
+    firm.oppose(bid, defense)
+    always(
+      () => not shows_secret(tab) and not tab.screen().contains("at 45"),
+      () => {
+        tab.show()
+        wait(5s)
+      },
+    )
+    expect tab.texts(css(".toast")) == [lost_edit] and warnings(tab) == []
   })
 }
 

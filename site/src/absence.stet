@@ -65,10 +65,26 @@ pub fn set_stale_edit(id: Text, text: Text?) {
   if text is some(words) { @stale_edits[id] = words } else { _ = @stale_edits.swap_remove(id) }
 }
 
+// Stet makes one quote of all the fields that go at once. It trims each, and starts it on a new line.
 fn quotes_a_stale_edit(notice: Notice) -> Bool {
-  quoted = unicode.words(notice.quote)
-  not quoted.is_empty() and @stale_edits.any((_, text) => unicode.words(text) == quoted)
+  quoted = Set.of(lines_of(notice.quote))
+  @stale_edits.any((_, text) => {
+    lines = lines_of(text)
+    not lines.is_empty() and lines.all(it => quoted.has(it))
+  })
 }
+
+// What else such a notice quotes, as it does a new note that went with the edit.
+fn rest_of_quote(notice: Notice) -> Text {
+  stale = Set.of(@stale_edits.values().flat_map(text => lines_of(text)))
+  lines_of(notice.quote).filter(it => not stale.has(it)).join("\n")
+}
+
+fn lines_of(text: Str) -> List<Text> {
+  text.lines().map(it => unicode.words(it).join(" ")).filter(it => not it.is_empty())
+}
+
+const lost_typing = "This page has changed, and your text may not have been saved."
 
 const lost_edit =
   "A note that you were editing is no longer open to you, and your text may not have been saved."
@@ -84,6 +100,10 @@ pub view WarnWithoutQuoting() {
       if quotes_a_stale_edit(notice) {
         notice.choose(:dismiss)
         toasts.show(lost_edit, kind: :warning, duration: 0s)
+        rest = rest_of_quote(notice)
+        if not rest.is_empty() {
+          toasts.show("{lost_typing} You had typed: “{rest}”", kind: :warning, duration: 0s)
+        }
       }
     }
   }

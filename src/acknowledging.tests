@@ -4,9 +4,8 @@ import test_tabs { css }
 import server/scenarios { anonymous, becomes_true, checkpoint, wait }
 import ./account { mailed_code, signed_in }
 import ./desk
-import ./firm { Firm, bid, defense, lease }
+import ./firm { Firm, bid, defense, lease, opposed_firm }
 import ./main { play }
-import ./outside { history, logged_by, opposed_firm }
 import ./overview
 import ./people
 import ./reset
@@ -73,7 +72,7 @@ test "only the lawyer acknowledges, and two screens at once log it once" {
     screens = [signed_in("bo"), signed_in("bo")]
     simulate(only: [], () => {
       expect tasks.map_index(2, i => screens[i].post_call(acknowledging).status()) == [200, 200]
-      expect history(firm, of: bid)[2..] == [
+      expect firm.history(of: bid)[2..] == [
         "Olga: Recorded that Bo has had outside knowledge of “Takeover bid” (1001) since June 1, 2026: Old firm",
         "Bo: Acknowledged that they won't share what they know of “Takeover bid” (1001)",
       ]
@@ -99,7 +98,7 @@ test "the overview awaits one acknowledgment for each matter, in the order of th
     expect awaited(firm) == [("Cy", lease), ("Ann", defense), ("Bo", bid), ("Ann", bid)]
     firm.ann.client.send(Server.desk.acknowledge(defense))
     _ = firm.record(firm.ann, defense, day: "2020-01-01")
-    expect logged_by(firm, () => firm.ann.client.send(Server.desk.acknowledge(defense))) == []
+    expect firm.logged_by(() => firm.ann.client.send(Server.desk.acknowledge(defense))) == []
     signed_in("admin").send(Server.people.set_role(firm.bo.id, :officer))
     expect awaited(firm) == [("Cy", lease), ("Ann", bid)]
   })

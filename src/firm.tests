@@ -1,18 +1,21 @@
-// A small firm for scenes to start from.
-import calls { ExportCall, Seen }
+// A small firm for scenes to start from, and what its people do by calling the server.
+import calls { Edit, ExportCall, Seen }
 import time
-import server/scenarios { TestClient, anonymous }
+import extra/data_table { Query }
+import server/scenarios { TestClient, anonymous, move_clock }
 import ./archive
 import ./conflicts
 import ./desk { Warning }
 import ./matters { Details }
+import ./notes { Written }
 import ./outside { Since }
 import ./people { id_of, invited }
 import ./preview { Preview }
-import ./rows { ClientName, MatterId, Reason, Title, UserName }
+import ./rows { ClientName, MatterId, NoteText, Reason, Title, UserName }
 import ./staffing { Place, Receipt }
 import ./state { Standing }
 import ./ties { Tie }
+import ./trail
 
 pub const bid = 1001
 pub const defense = 1002
@@ -49,6 +52,8 @@ pub fn Firm.invite(self, name: UserName) -> Colleague {
   Colleague { client: anonymous(), id: id_of(@olga, login) }
 }
 
+// ## Matters and walls
+
 pub fn Firm.list(self, title: Title, client: ClientName) -> MatterId {
   @olga.send(Server.matters.add(Details { title, client }))
 }
@@ -80,6 +85,8 @@ pub fn try_recording(outsiders: [TestClient], person_id: Text, id: MatterId) {
     _ = outsider.post_call(Server.outside.record(person_id, id, since("2026-06-01"), "Old firm"))
   }
 }
+
+// ## Staffing
 
 pub fn Firm.propose(self, lawyer: Colleague, id: MatterId) -> (Preview, Receipt) {
   match @olga.send(Server.staffing.propose(id, lawyer.id)) {
@@ -125,4 +132,83 @@ pub fn Colleague.open(self, id: MatterId) { @client.send(@opening(id)) }
 pub fn Firm.put_to_work(self, lawyer: Colleague, id: MatterId) {
   @assign(lawyer, id)
   lawyer.open(id)
+}
+
+// ## Notes
+
+pub fn Colleague.write(self, id: MatterId, text: Str) -> Written {
+  @client.send(Server.notes.add(id, NoteText.of(text) else panic("that isn't a note")))
+  copy @client.send(Server.notes.list(id))[0].note else panic("it's withheld")
+}
+
+pub fn Colleague.rewrite(self, note: Written, text: NoteText) -> Written {
+  _ = @client.send(Server.notes.update(note.matter_id, note.id, Edit.of(note.text, text)))
+  Written { ..note, text }
+}
+
+// ## The audit trail
+
+// The whole trail or one matter's history, oldest first.
+pub fn Firm.history(self, of: MatterId? = none) -> List<Text> {
+  page = @olga.send(Server.trail.page(Query { page_size: 100 }, matter_id: of))
+  page.rows.reversed().map(it => "{it.actor}: {it.text}")
+}
+
+// The trail of a new `Firm()` has its four people and three matters.
+pub const setup_entries = 7
+
+// What these steps add to the trail.
+pub fn Firm.logged_by(self, steps: fn()) -> List<Text> {
+  before = @history().size
+  steps()
+  @history()[before..]
+}
+
+// ## Firms in which something has already happened
+
+pub fn opposed_firm() -> Firm {
+  firm = Firm()
+  firm.oppose(bid, defense)
+  firm
+}
+
+// Each lawyer has been assigned to these matters, and has opened them in this order.
+pub fn firm_at_work(ann: [MatterId] = [], bo: [MatterId] = []) -> Firm {
+  firm = Firm()
+  for id in ann { firm.put_to_work(firm.ann, id) }
+  for id in bo { firm.put_to_work(firm.bo, id) }
+  firm
+}
+
+// The bid opposes the defense, and it's March 5. Ann wrote "One" and "Two" in the bid on March 1
+// and "Three" on March 3, when Bo wrote "Four". She edited the second on March 4.
+pub fn firm_with_four_notes() -> Firm {
+  firm = firm_at_work(ann: [bid], bo: [bid])
+  firm.oppose(bid, defense)
+  _ = firm.ann.write(bid, "One")
+  two = firm.ann.write(bid, "Two")
+  move_clock(48h)
+  _ = firm.ann.write(bid, "Three")
+  _ = firm.bo.write(bid, "Four")
+  move_clock(24h)
+  _ = firm.ann.rewrite(two, "Two more")
+  move_clock(24h)
+  firm
+}
+
+// The bid opposes the defense, and it's 22:00 UTC on March 2. Ann wrote a note in the bid at 12:59,
+// and another at 13:00.
+pub fn firm_with_notes_a_minute_apart() -> Firm {
+  firm = firm_at_work(ann: [bid], bo: [bid])
+  firm.oppose(bid, defense)
+  set_clock("2027-03-02T12:59:00Z")
+  _ = firm.ann.write(bid, "Before")
+  set_clock("2027-03-02T13:00:00Z")
+  _ = firm.ann.write(bid, "After")
+  set_clock("2027-03-02T22:00:00Z")
+  firm
+}
+
+fn set_clock(to: Str) {
+  move_clock((time.parse(to) else panic("that isn't a time")) - Clock.now())
 }

@@ -3,9 +3,9 @@ import test_tabs { BrowserTab, css }
 import server/scenarios
 import ./account { signed_in }
 import ./desk
-import ./firm { Colleague, Firm, bid, defense, lease, since }
+import ./firm { Colleague, Firm, bid, defense, lease, opposed_firm, since }
 import ./main { play }
-import ./outside { opposed_firm }
+import ./outside
 import ./people { id_of }
 
 with scenarios, test_tabs

@@ -1,25 +1,19 @@
 import tasks
 import test_tabs { css }
-import time
 import server/scenarios { anonymous, becomes_true, kill, move_clock, start, stored_rows, wait }
 import ./account { signed_in }
-import ./firm { Colleague, Firm, bid, defense, lease, since }
+import ./firm {
+  Colleague, Firm, bid, defense, firm_at_work, firm_with_four_notes, firm_with_notes_a_minute_apart,
+  lease, opposed_firm, since,
+}
 import ./main { play }
 import ./people
 import ./archive
-import ./outside { Since, history, logged_by, opposed_firm }
+import ./outside { Since }
 
 with scenarios
 
 const secret = "Acme will go to $40 a share."
-
-// Ann has opened the bid, and written a note.
-fn firm_with_note() -> Firm {
-  firm = Firm()
-  firm.put_to_work(firm.ann, bid)
-  firm.ann.client.send(Server.notes.add(bid, secret))
-  firm
-}
 
 // A matter's notes as this lawyer is shown them, oldest first.
 fn texts(reader: Colleague, id: MatterId) -> List<Text> {
@@ -27,13 +21,10 @@ fn texts(reader: Colleague, id: MatterId) -> List<Text> {
   listed.map(it => it.note?.text else "withheld, by {it.author}")
 }
 
-fn newest(reader: Colleague, id: MatterId) -> Written {
-  copy reader.client.send(Server.notes.list(id))[0].note else panic("it's withheld")
-}
-
 test "notes are refused to everyone who hasn't opened them" {
   play(() => {
-    firm = firm_with_note()
+    firm = firm_at_work(ann: [bid])
+    _ = firm.ann.write(bid, secret)
     firm.assign(firm.bo, bid)
     outsiders = [
       (copy firm.bo.client, "Open this matter's notes first."),
@@ -52,7 +43,8 @@ test "notes are refused to everyone who hasn't opened them" {
 
 test "each matter shows only its own notes" {
   play(() => {
-    firm = firm_with_note()
+    firm = firm_at_work(ann: [bid])
+    _ = firm.ann.write(bid, secret)
     firm.put_to_work(firm.bo, defense)
     firm.bo.client.send(Server.notes.add(defense, "Hold out."))
     expect texts(firm.bo, defense) == ["Hold out."]
@@ -64,9 +56,8 @@ type Loss = withdrawn | blocked | promoted | disabled
 
 test "a lawyer who loses a matter can't read, add, edit or delete its notes" {
   play(() => {
-    firm = firm_with_note()
-    ann = firm.ann.client
-    note = newest(firm.ann, bid)
+    firm = firm_at_work(ann: [bid])
+    (ann, note) = (copy firm.ann.client, firm.ann.write(bid, secret))
     loss = each(Loss.withdrawn, Loss.blocked, Loss.promoted, Loss.disabled)
     kind: calls.CallErrorKind = if loss is :disabled { :signed_out } else { :forbidden }
     match loss {
@@ -89,10 +80,11 @@ test "a lawyer who loses a matter can't read, add, edit or delete its notes" {
 
 test "a colleague reads a note, but can't change it" {
   play(() => {
-    firm = firm_with_note()
+    firm = firm_at_work(ann: [bid])
+    _ = firm.ann.write(bid, secret)
     firm.put_to_work(firm.bo, bid)
-    ListedNote { author, is_mine, .. } = copy firm.bo.client.send(Server.notes.list(bid))[0]
-    note = newest(firm.bo, bid)
+    ListedNote { note: some(note), author, is_mine, .. } =
+      copy firm.bo.client.send(Server.notes.list(bid))[0] else panic("it's withheld")
     expect note.text == secret and author == "Ann" and not is_mine
     expect firm.bo.client.send(
       Server.notes.update(bid, note.id, Edit.of(note.text, "Less"))
@@ -105,7 +97,8 @@ test "a colleague reads a note, but can't change it" {
 
 test "a lawyer opens the notes, and adds, edits and deletes one" with test_tabs {
   play(() => {
-    firm = firm_with_note()
+    firm = firm_at_work(ann: [bid])
+    _ = firm.ann.write(bid, secret)
     firm.assign(firm.bo, bid)
     tab = firm.bo.client.open_tab("/desk/{bid}")
     expect not tab.screen().contains(secret)
@@ -130,7 +123,8 @@ test "a lawyer opens the notes, and adds, edits and deletes one" with test_tabs 
 
 test "notes leave an open screen as soon as their reader is blocked" with test_tabs {
   play(() => {
-    firm = firm_with_note()
+    firm = firm_at_work(ann: [bid])
+    _ = firm.ann.write(bid, secret)
     firm.put_to_work(firm.ann, defense)
     tab = firm.ann.client.open_tab("/desk/{bid}")
     expect tab.is_visible(secret)
@@ -142,7 +136,8 @@ test "notes leave an open screen as soon as their reader is blocked" with test_t
 
 test "opening and writing each happen once, whatever the network does" with test_tabs {
   play(() => {
-    firm = firm_with_note()
+    firm = firm_at_work(ann: [bid])
+    _ = firm.ann.write(bid, secret)
     firm.assign(firm.bo, bid)
     tab = firm.bo.client.open_tab("/desk/{bid}")
     tab.set_network(:lost_reply(1))
@@ -159,7 +154,9 @@ test "opening and writing each happen once, whatever the network does" with test
 // A test's tab answers no when it's asked whether to leave.
 test "a half-written note isn't thrown away without asking" with test_tabs {
   play(() => {
-    tab = firm_with_note().ann.client.open_tab("/desk/{bid}")
+    firm = firm_at_work(ann: [bid])
+    _ = firm.ann.write(bid, secret)
+    tab = firm.ann.client.open_tab("/desk/{bid}")
     tab.type("New note", "The board meets on")
     tab.click("Sign out")
     expect tab.screen().contains("The board meets on")
@@ -170,7 +167,8 @@ test "a half-written note isn't thrown away without asking" with test_tabs {
 
 test "what a lawyer writes after reading the other side doesn't reach their team" {
   play(() => {
-    firm = firm_with_note()
+    firm = firm_at_work(ann: [bid])
+    _ = firm.ann.write(bid, secret)
     firm.put_to_work(firm.bo, bid)
     firm.put_to_work(firm.ann, defense)
     firm.ann.client.send(Server.notes.add(bid, "Birch will settle at 4m"))
@@ -186,9 +184,9 @@ test "a blocked lawyer's later notes leave an open screen, and never come back" 
     Firm { ann, bo, cy, .. } = firm
     for lawyer in [copy ann, copy bo] { firm.put_to_work(lawyer, bid) }
     ann.client.send(Server.notes.add(bid, "one"))
-    ann.client.send(Server.notes.add(bid, "two"))
+    two = ann.write(bid, "two")
     firm.put_to_work(ann, defense)
-    _ = ann.client.send(Server.notes.update(bid, newest(ann, bid).id, Edit.of("two", "two more")))
+    _ = ann.rewrite(two, "two more")
     ann.client.send(Server.notes.add(bid, "three"))
     ann.client.send(Server.notes.add(defense, "four"))
     bo.client.send(Server.notes.add(bid, "five"))
@@ -244,15 +242,15 @@ test "a note is only withheld for a matter that its author had opened by then" {
 
 test "saving a note unchanged isn't an edit, and setting the clock back doesn't hide one" {
   play(() => {
-    firm = firm_with_note()
-    (ann, first) = (copy firm.ann.client, newest(firm.ann, bid))
-    ann.send(Server.notes.add(bid, "Draft"))
+    firm = firm_at_work(ann: [bid])
+    ann = firm.ann
+    (first, draft) = (ann.write(bid, secret), ann.write(bid, "Draft"))
     firm.put_to_work(firm.bo, bid)
     firm.put_to_work(firm.ann, defense)
-    _ = ann.send(Server.notes.update(bid, first.id, Edit.of(first.text, first.text)))
+    _ = ann.rewrite(first, first.text)
     move_clock(-1h)
-    _ = ann.send(Server.notes.update(bid, newest(firm.ann, bid).id, Edit.of("Draft", "4m")))
-    ann.send(Server.notes.add(bid, "Or 5m"))
+    _ = ann.rewrite(draft, "4m")
+    _ = ann.write(bid, "Or 5m")
     firm.oppose(bid, defense)
     expect texts(firm.bo, bid).sorted() == [secret, "withheld, by Ann", "withheld, by Ann"]
   })
@@ -277,10 +275,11 @@ test "a note that races its author's block is refused or withheld" {
 // The server keeps a mutation's reply for a day, and sends it again if the request is repeated.
 test "repeating an edit doesn't bring back a withheld note's text" {
   play(() => {
-    firm = firm_with_note()
+    firm = firm_at_work(ann: [bid])
+    note = firm.ann.write(bid, secret)
     firm.put_to_work(firm.ann, defense)
     ann = firm.ann.client.with_header("idempotency-key", "the-edit")
-    editing = Server.notes.update(bid, newest(firm.ann, bid).id, Edit.of(secret, "Settle at 4m"))
+    editing = Server.notes.update(bid, note.id, Edit.of(secret, "Settle at 4m"))
     for _ in 1..=2 { expect ann.post_call(editing).contains("Settle at 4m") }
     firm.oppose(bid, defense)
     expect not ann.post_call(editing).contains("Settle at 4m")
@@ -289,36 +288,13 @@ test "repeating an edit doesn't bring back a withheld note's text" {
 
 // ## Notes by someone with outside knowledge
 
-// Sets the clock to a time such as "2027-03-01T09:00:00Z".
-pub fn set_clock(to: Str) {
-  move_clock((time.parse(to) else panic("that isn't a time")) - Clock.now())
-}
-
-// It's March 5. Ann wrote "One" and "Two" on March 1 and "Three" on March 3, when Bo wrote "Four".
-// She edited the second on March 4.
-pub fn firm_with_four_notes() -> Firm {
-  firm = opposed_firm()
-  ann = firm.ann.client
-  for lawyer in [copy firm.ann, copy firm.bo] { firm.put_to_work(lawyer, bid) }
-  ann.send(Server.notes.add(bid, "One"))
-  ann.send(Server.notes.add(bid, "Two"))
-  two = newest(firm.ann, bid)
-  move_clock(48h)
-  ann.send(Server.notes.add(bid, "Three"))
-  firm.bo.client.send(Server.notes.add(bid, "Four"))
-  move_clock(24h)
-  _ = ann.send(Server.notes.update(bid, two.id, Edit.of("Two", "Two more")))
-  move_clock(24h)
-  firm
-}
-
 test "outside knowledge withholds the notes since its day, and an earlier day withholds more"
     with test_tabs {
   play(() => {
     (firm, gone) = (firm_with_four_notes(), "withheld, by Ann")
     tab = firm.ann.client.open_tab("/desk/{bid}")
     expect tab.is_visible("Three")
-    expect logged_by(firm, () => {
+    expect firm.logged_by(() => {
       expect firm.record(firm.ann, defense, day: "2027-03-03") == [bid]
     })
       == [
@@ -330,7 +306,7 @@ test "outside knowledge withholds the notes since its day, and an earlier day wi
     expect tab.count(css("article")) == 0
     expect texts(firm.bo, bid) == ["One", gone, gone, "Four"]
 
-    expect logged_by(firm, () => {
+    expect firm.logged_by(() => {
       for day in ["2027-03-03", "2027-03-04"] {
         expect firm.record(firm.ann, defense, day: day) fails e
           and e.message.contains("Only an earlier day")
@@ -343,18 +319,6 @@ test "outside knowledge withholds the notes since its day, and an earlier day wi
       ]
     expect texts(firm.bo, bid) == [gone, gone, gone, "Four"]
   })
-}
-
-// It's 22:00 UTC on March 2. Ann wrote a note at 12:59, and another at 13:00.
-pub fn firm_with_notes_a_minute_apart() -> Firm {
-  firm = opposed_firm()
-  for lawyer in [copy firm.ann, copy firm.bo] { firm.put_to_work(lawyer, bid) }
-  set_clock("2027-03-02T12:59:00Z")
-  firm.ann.client.send(Server.notes.add(bid, "Before"))
-  set_clock("2027-03-02T13:00:00Z")
-  firm.ann.client.send(Server.notes.add(bid, "After"))
-  set_clock("2027-03-02T22:00:00Z")
-  firm
 }
 
 test "the day of outside knowledge starts when it does for the officer" {
@@ -370,19 +334,19 @@ test "the day of outside knowledge starts when it does for the officer" {
 
 test "setting the clock back doesn't hide a note from outside knowledge" {
   play(() => {
-    firm = firm_with_note()
-    ann = firm.ann.client
+    firm = firm_at_work(ann: [bid])
+    _ = firm.ann.write(bid, secret)
+    ann = firm.ann
     firm.put_to_work(firm.bo, bid)
-    ann.send(Server.notes.add(bid, "Draft"))
-    id = copy newest(firm.ann, bid).id
+    draft = ann.write(bid, "Draft")
     move_clock(48h)
-    _ = ann.send(Server.notes.update(bid, id, Edit.of("Draft", "4m")))
+    edited = ann.rewrite(draft, "4m")
     move_clock(-48h)
-    _ = ann.send(Server.notes.update(bid, id, Edit.of("4m", "4m or so")))
+    _ = ann.rewrite(edited, "4m or so")
     move_clock(48h)
     _ = firm.record(firm.ann, lease, day: "2027-03-03")
     move_clock(-48h)
-    ann.send(Server.notes.add(bid, "Or 5m"))
+    _ = ann.write(bid, "Or 5m")
     firm.oppose(bid, lease)
     expect texts(firm.bo, bid).sorted() == [secret, "withheld, by Ann", "withheld, by Ann"]
   })
@@ -405,9 +369,10 @@ test "a note that races a record of outside knowledge is refused or withheld" {
 
 test "nor does repeating an edit bring it back after a block by outside knowledge" {
   play(() => {
-    firm = firm_with_note()
+    firm = firm_at_work(ann: [bid])
+    note = firm.ann.write(bid, secret)
     ann = firm.ann.client.with_header("idempotency-key", "the-edit")
-    editing = Server.notes.update(bid, newest(firm.ann, bid).id, Edit.of(secret, "Settle at 4m"))
+    editing = Server.notes.update(bid, note.id, Edit.of(secret, "Settle at 4m"))
     for _ in 1..=2 { expect ann.post_call(editing).contains("Settle at 4m") }
     is_conflict_last = each(false, true)
     if not is_conflict_last { firm.oppose(bid, defense) }

@@ -1,37 +1,16 @@
 // Recording outside knowledge, and the walls that follow from it.
 import calls { ExportCall, Seen }
 import tasks
-import extra/data_table { Query }
 import server/scenarios { kill, start, stored_rows }
 import ./account { signed_in }
 import ./conflicts
-import ./firm { Colleague, Firm, bid, defense, lease, since }
+import ./firm { Colleague, Firm, bid, defense, lease, opposed_firm, since }
 import ./main { play }
 import ./notes
 import ./people
 import ./staffing
-import ./trail
 
 with scenarios
-
-pub fn opposed_firm() -> Firm {
-  firm = Firm()
-  firm.oppose(bid, defense)
-  firm
-}
-
-// The whole trail or one matter's history, oldest first.
-pub fn history(firm: Firm, of: MatterId? = none) -> List<Text> {
-  page = firm.olga.send(Server.trail.page(Query { page_size: 100 }, matter_id: of))
-  page.rows.reversed().map(it => "{it.actor}: {it.text}")
-}
-
-// What these steps add to the trail.
-pub fn logged_by(firm: Firm, steps: fn()) -> List<Text> {
-  before = history(firm).size
-  steps()
-  history(firm)[before..]
-}
 
 test "a new hire is walled off before she signs in, and nothing sheds the wall" {
   play(() => {
@@ -39,9 +18,9 @@ test "a new hire is walled off before she signs in, and nothing sheds the wall" 
     di = firm.invite("Di")
     previewed = Seen.of(firm.receipt(di, defense))
     expect firm.record(di, bid, reason: "Advised Acme at her old firm") == []
-    expect history(firm, of: bid).last()
+    expect firm.history(of: bid).last()
       == "Olga: Recorded that Di has had outside knowledge of “Takeover bid” (1001) since June 1, 2026: Advised Acme at her old firm"
-    expect history(firm, of: defense).size == 2
+    expect firm.history(of: defense).size == 2
 
     for stage in 1..=4 {
       match stage {
@@ -90,7 +69,7 @@ test "outside knowledge isn't an opening" {
     expect firm.olga.send(Server.staffing.candidates(bid))
         .map(it => (it.lawyer.name, it.would_close))[0]
       == ("Cy", 0)
-    expect logged_by(firm, () => {
+    expect firm.logged_by(() => {
       firm.assign(firm.cy, bid)
       expect cy.send(Server.notes.list(bid)) fails e
         and e.message == "Open this matter's notes first."
@@ -98,7 +77,7 @@ test "outside knowledge isn't an opening" {
       firm.withdraw(firm.cy, bid)
     }) == []
 
-    expect logged_by(firm, () => firm.put_to_work(firm.cy, bid))
+    expect firm.logged_by(() => firm.put_to_work(firm.cy, bid))
       == ["Cy: Opened “Takeover bid” (1001), as assigned by Olga"]
     expect cy.send(Server.notes.list(bid))[0].note?.text == "Settle"
   })
@@ -115,19 +94,19 @@ test "whichever fact comes last, the trail has a block for each conflict that's 
 
     firm.put_to_work(firm.bo, bid)
     firm.assign(firm.cy, bid)
-    expect logged_by(firm, () => firm.oppose(lease, bid))[1..] == [
+    expect firm.logged_by(() => firm.oppose(lease, bid))[1..] == [
       "Olga: Blocked Bo, who had read “Takeover bid” (1001) and had outside knowledge of “Dock lease” (1003)",
     ]
     expect firm.cy.open(bid) fails e and e.kind is :forbidden
 
-    expect logged_by(firm, () => { expect firm.record(firm.cy, defense) == [] }).size == 1
-    expect logged_by(firm, () => { expect firm.record(firm.cy, bid) == [defense, lease] })[1..] == [
+    expect firm.logged_by(() => { expect firm.record(firm.cy, defense) == [] }).size == 1
+    expect firm.logged_by(() => { expect firm.record(firm.cy, bid) == [defense, lease] })[1..] == [
       "Olga: Blocked Cy, who had outside knowledge of both “Takeover bid” (1001) and “Bid defense” (1002)",
       "Olga: Blocked Cy, who had outside knowledge of both “Dock lease” (1003) and “Takeover bid” (1001)",
     ]
 
     // Bo has read the bid, so this tells of nothing new.
-    expect logged_by(firm, () => { expect firm.record(firm.bo, bid) == [] }).size == 1
+    expect firm.logged_by(() => { expect firm.record(firm.bo, bid) == [] }).size == 1
   })
 }
 
@@ -157,7 +136,7 @@ test "of two officers who record the same thing at once, exactly one succeeds" {
     simulate(only: [], () => {
       expect tasks.map_index(2, i => officers[i].post_call(recording).status()).sorted()
         == [200, 400]
-      expect history(firm, of: bid).size == 2
+      expect firm.history(of: bid).size == 2
     })
   })
 }
@@ -166,7 +145,7 @@ test "a refused record saves and logs nothing" {
   play(() => {
     firm = opposed_firm()
     (ann, stranger) = (copy firm.ann, Colleague { ..firm.ann, id: "nobody" })
-    expect logged_by(firm, () => {
+    expect firm.logged_by(() => {
       for person in [copy ann, copy firm.bo] {
         recording = Server.outside.record(person.id, bid, since("2026-06-01"), "Old firm")
         expect ann.client.send(recording) fails e and e.kind is :forbidden

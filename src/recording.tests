@@ -2,10 +2,12 @@
 import test_tabs { BrowserTab, css, open_blank_tab }
 import server/scenarios { becomes_true }
 import ./account { sign_in_by_form }
-import ./firm { Colleague, Firm, bid, defense, lease }
+import ./firm {
+  Colleague, Firm, bid, defense, firm_with_four_notes, firm_with_notes_a_minute_apart, lease,
+  opposed_firm,
+}
 import ./main { play }
-import ./notes { firm_with_four_notes, firm_with_notes_a_minute_apart }
-import ./outside { logged_by, opposed_firm }
+import ./notes
 import ./people
 import ./searching { option, warnings }
 
@@ -132,7 +134,7 @@ test "a lost reply doesn't record it twice, or lose the news of a block" {
     firm = opposed_firm()
     firm.put_to_work(firm.bo, defense)
     tab = open_form(firm, firm.bo, "Takeover bid")
-    expect logged_by(firm, () => {
+    expect firm.logged_by(() => {
       tab.set_network(:lost_reply(1))
       submit(tab, "2026-06-01")
       expect becomes_true(45s, () => tab.screen().contains("It blocks Bo"))
@@ -144,7 +146,7 @@ test "a reason has 1 to 300 characters, and the day can't be tomorrow" {
   play(() => {
     firm = Firm()
     tab = open_form(firm, firm.ann, "Bid defense")
-    expect logged_by(firm, () => {
+    expect firm.logged_by(() => {
       for reason in [Text("  "), "é".repeat(301)] {
         submit(tab, "2027-03-01", reason: reason)
         expect tab.texts(css(".field-error")) == ["Give a reason of up to 300 characters."]

@@ -1,32 +1,19 @@
-// What a tab shows when someone comes back to it.
-import calls { Edit, Seen }
+// What a tab shows when someone comes back to it. In most of these scenes, Bo has read the defense
+// and then written a note in the bid, where Ann works too.
+import calls { Seen }
 import sim { always }
 import test_tabs { BrowserTab, css, in_row }
 import server/scenarios { becomes_true, wait }
 import ./account { sign_in_by_form, signed_in }
-import ./firm { Colleague, Firm, bid, defense }
+import ./firm { Colleague, Firm, bid, defense, firm_at_work }
 import ./main { play }
 import ./notes { Written }
 import ./people
-import ./rows { NoteText }
 import ./searching { warnings }
 
 with scenarios, test_tabs
 
 const secret = "Settle at 40"
-
-// Bo has read the defense, and then written a note in the bid, where Ann works too.
-fn firm_with_a_note() -> Firm {
-  firm = Firm()
-  for id in [defense, bid] { firm.put_to_work(firm.bo, id) }
-  firm.put_to_work(firm.ann, bid)
-  firm.bo.client.send(Server.notes.add(bid, secret))
-  firm
-}
-
-fn the_note() -> Written {
-  copy signed_in("bo").send(Server.notes.list(bid))[0].note else panic("it's withheld")
-}
 
 fn set_disabled(firm: Firm, id: Text, is_disabled: Bool) {
   firm.olga.send(Server.people.set_disabled(id, is_disabled))
@@ -41,7 +28,8 @@ fn shows_secret(tab: BrowserTab) -> Bool { tab.screen().contains(secret) }
 
 test "a lawyer who was blocked while away never sees the notes, and is then told" {
   play(() => {
-    firm = firm_with_a_note()
+    firm = firm_at_work(ann: [bid], bo: [defense, bid])
+    _ = firm.bo.write(bid, secret)
     tab = firm.bo.client.open_tab("/desk/{bid}")
     expect shows_secret(tab)
     is_hidden = each(true, false)
@@ -59,12 +47,13 @@ test "a lawyer who was blocked while away never sees the notes, and is then told
 
 test "a tile never shows a note that was deleted while its tab was hidden" {
   play(() => {
-    firm = firm_with_a_note()
+    firm = firm_at_work(ann: [bid], bo: [defense, bid])
+    note = firm.bo.write(bid, secret)
     tab = firm.ann.client.open_tab("/")
     expect shows_secret(tab)
     tab.hide()
     wait(5s)
-    firm.bo.client.send(Server.notes.delete(Seen.of(the_note())))
+    firm.bo.client.send(Server.notes.delete(Seen.of(note)))
 
     tab.set_network(:late_reply(2s), only: asked_after(1))
     tab.show()
@@ -118,10 +107,10 @@ fn Absence.begin(self, firm: Firm, place: Place, tab: BrowserTab) {
   }
 }
 
-fn Fate.befall(self, firm: Firm, reader: Colleague) {
+fn Fate.befall(self, firm: Firm, reader: Colleague, note: Written) {
   match self {
     :kept => {}
-    :deleted => signed_in("bo").send(Server.notes.delete(Seen.of(the_note())))
+    :deleted => signed_in("bo").send(Server.notes.delete(Seen.of(note)))
     :opposed => firm.oppose(bid, defense)
     :withdrawn => firm.withdraw(reader, bid)
     :archived => firm.archive(bid)
@@ -137,10 +126,11 @@ test "after any absence, a note's words show only once the server has said again
 ) {
   set_time_limit(5m)
   play(() => {
-    firm = firm_with_a_note()
+    firm = firm_at_work(ann: [bid], bo: [defense, bid])
+    note = firm.bo.write(bid, secret)
     tab = place.open(firm)
     absence.begin(firm, place, tab)
-    fate.befall(firm, place.reader(firm))
+    fate.befall(firm, place.reader(firm), note)
     request = asked_after(if absence is :glanced | :hidden_and_signed_out { 2 } else { 1 })
 
     always(
@@ -181,7 +171,8 @@ const lost_edit =
 
 test "an edit that's lost in an absence is never quoted, and a new note still is" {
   play(() => {
-    firm = firm_with_a_note()
+    firm = firm_at_work(ann: [bid], bo: [defense, bid])
+    _ = firm.bo.write(bid, secret)
     tab = Place.editor.open(firm)
     tab.paste("Note", each("\n\n\u{a0} ", "é😀 ".repeat(4_000)))
     tab.type("New note", "Half a thought")
@@ -221,9 +212,10 @@ test "an edit that's lost in an absence is never quoted, and a new note still is
 
 test "two edits that are lost in one absence aren't quoted either" {
   play(() => {
-    firm = firm_with_a_note()
+    firm = firm_at_work(ann: [bid], bo: [defense, bid])
+    _ = firm.bo.write(bid, secret)
     tab = Place.editor.open(firm)
-    firm.bo.client.send(Server.notes.add(bid, "Draft"))
+    _ = firm.bo.write(bid, "Draft")
     wait(2s)
     for label in ["Change this note", "Edit"] { tab.click(label) }
     tab.type(css("article:first-child textarea"), "{secret} or so\n\nOr at 45")
@@ -243,9 +235,10 @@ test "two edits that are lost in one absence aren't quoted either" {
 
 test "an edit that's stopped by a change in another tab doesn't go on showing that change" {
   play(() => {
-    firm = firm_with_a_note()
+    firm = firm_at_work(ann: [bid], bo: [defense, bid])
+    note = firm.bo.write(bid, secret)
     tab = Place.editor.open(firm)
-    _ = firm.bo.client.send(Server.notes.update(bid, the_note().id, Edit.of(secret, "Go to 45")))
+    _ = firm.bo.rewrite(note, "Go to 45")
     wait(2s)
     tab.click("Save")
     expect tab.screen().contains("Go to 45")
@@ -266,9 +259,7 @@ test "an edit that's stopped by a change in another tab doesn't go on showing th
 // Ann has scrolled down 40 notes, and is halfway through editing one and writing another.
 fn halfway_through(firm: Firm) -> BrowserTab {
   firm.put_to_work(firm.ann, bid)
-  for number in 1..=40 {
-    firm.ann.client.send(Server.notes.add(bid, NoteText.of("Point {number}") else never))
-  }
+  for number in 1..=40 { _ = firm.ann.write(bid, "Point {number}") }
 
   tab = firm.ann.client.open_tab("/desk/{bid}")
   tab.type("New note", "Half a thought")
@@ -342,7 +333,9 @@ test "they keep their place on the page, even if a note has been added above it"
 
 test "tiles say why their notes are hidden, and have them again with the network" {
   play(() => {
-    tab = Place.tile.open(firm_with_a_note())
+    firm = firm_at_work(ann: [bid], bo: [defense, bid])
+    _ = firm.bo.write(bid, secret)
+    tab = Place.tile.open(firm)
     tab.hide()
     tab.set_network(:offline)
     tab.show()

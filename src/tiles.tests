@@ -1,32 +1,14 @@
 // The latest note, as a lawyer's tiles show it.
-import calls { Edit, Seen }
+import calls { Seen }
 import test_tabs { BrowserTab, browser_only, css }
 import server/scenarios { becomes_true, kill, start, stored_rows, wait }
-import ./firm { Colleague, Firm, bid, defense, lease }
+import ./firm { Firm, bid, defense, firm_at_work, lease }
 import ./main { play }
-import ./notes { Written }
+import ./notes
 import ./people
-import ./rows { MatterId, NoteText }
+import ./rows { MatterId }
 
 with scenarios, test_tabs
-
-// Ann is working on the bid and the lease, and Bo on the bid.
-fn firm_at_work() -> Firm {
-  firm = Firm()
-  for id in [bid, lease] { firm.put_to_work(firm.ann, id) }
-  firm.put_to_work(firm.bo, bid)
-  firm
-}
-
-fn write(author: Colleague, id: MatterId, text: Str) -> Written {
-  author.client.send(Server.notes.add(id, NoteText.of(text) else panic("that's a note")))
-  copy author.client.send(Server.notes.list(id))[0].note else panic("it's withheld")
-}
-
-fn rewrite(author: Colleague, note: Written, text: NoteText) -> Written {
-  _ = author.client.send(Server.notes.update(note.matter_id, note.id, Edit.of(note.text, text)))
-  Written { ..note, text }
-}
 
 // What a matter's tile says of its notes, as "author | time | text".
 fn latest(tab: BrowserTab, id: MatterId) -> Text {
@@ -42,12 +24,12 @@ fn expect_soon(tabs: [BrowserTab], id: MatterId, shown: Str) {
 
 test "an open screen shows a colleague's note on its matter's tile, and looking saves nothing" {
   play(() => {
-    firm = firm_at_work()
+    firm = firm_at_work(ann: [bid, lease], bo: [bid])
     trail = stored_rows("trail")
     tab = firm.ann.client.open_tab("/")
     expect [lease, bid].map(id => latest(tab, id)) == ["No notes yet", "No notes yet"]
 
-    _ = write(firm.bo, bid, "Board meets Friday")
+    _ = firm.bo.write(bid, "Board meets Friday")
     expect_soon([tab], bid, "Bo | now | Board meets Friday")
     expect latest(tab, lease) == "No notes yet"
     expect tab.texts(css(".tile b")) == ["Dock lease", "Takeover bid"]
@@ -63,17 +45,17 @@ test "an open screen shows a colleague's note on its matter's tile, and looking 
 
 test "the tiles follow edits and deletions, and the latest note is the last to be added" {
   play(() => {
-    firm = firm_at_work()
+    firm = firm_at_work(ann: [bid, lease], bo: [bid])
     tabs = [firm.ann.client.open_tab("/"), firm.bo.client.open_tab("/")]
-    one = write(firm.ann, bid, "One")
+    one = firm.ann.write(bid, "One")
     wait(1m)
-    two = write(firm.bo, bid, "Two")
+    two = firm.bo.write(bid, "Two")
     wait(2m)
-    anns = rewrite(firm.ann, one, "One, revised")
+    anns = firm.ann.rewrite(one, "One, revised")
     wait(2s)
     expect_soon(tabs, bid, "Bo | 2 minutes ago | Two")
 
-    bos = rewrite(firm.bo, two, "Two, revised")
+    bos = firm.bo.rewrite(two, "Two, revised")
     expect_soon(tabs, bid, "Bo | 2 minutes ago · edited | Two, revised")
     notebook = firm.ann.client.open_tab("/desk/{bid}")
     expect tabs[0].texts(css(".latest .row")) == notebook.texts(css("article > .row"))[..1]
@@ -89,15 +71,15 @@ type Fate = edited | deleted | withheld
 
 test "going back to the tiles doesn't bring back words that have since gone, even for a moment" {
   play(() => {
-    firm = firm_at_work()
+    firm = firm_at_work(ann: [bid, lease], bo: [bid])
     firm.put_to_work(firm.bo, defense)
-    note = write(firm.bo, bid, "Settle")
+    note = firm.bo.write(bid, "Settle")
     tab = firm.ann.client.open_tab("/")
     expect latest(tab, bid) == "Bo | now | Settle"
     tab.click("Dock lease")
     shown = match each(Fate.all) {
       :edited => {
-        _ = rewrite(firm.bo, note, "Fight")
+        _ = firm.bo.rewrite(note, "Fight")
         "Bo | now · edited | Fight"
       }
       :deleted => {
@@ -131,10 +113,10 @@ fn long_notes() -> List<(Text, Text)> {
 
 test "a tile shows the first 120 characters" {
   play(() => {
-    firm = firm_at_work()
+    firm = firm_at_work(ann: [bid, lease], bo: [bid])
     tab = firm.ann.client.open_tab("/")
     for (text, shown) in long_notes() {
-      _ = write(firm.ann, bid, text)
+      _ = firm.ann.write(bid, text)
       expect_soon([tab], bid, "Ann | now | {shown}")
     }
   })
@@ -144,11 +126,11 @@ test "a long note wraps within its tile on a phone" {
   browser_only()
   set_time_limit(2m)
   play(() => {
-    firm = firm_at_work()
+    firm = firm_at_work(ann: [bid, lease], bo: [bid])
     tab = firm.ann.client.open_tab("/")
     tab.resize(320, 640)
     for (text, shown) in long_notes() {
-      _ = write(firm.ann, bid, text)
+      _ = firm.ann.write(bid, text)
       expect_soon([tab], bid, "Ann | now | {shown}")
       expect not tab.overflows_horizontally(css("html, .tile, .excerpt"))
     }
@@ -157,9 +139,9 @@ test "a long note wraps within its tile on a phone" {
 
 test "a tile shows markup as plain text, and leaves the note as it was" {
   play(() => {
-    firm = firm_at_work()
+    firm = firm_at_work(ann: [bid, lease], bo: [bid])
     text = "  Call\t<b>Acme</b>\n\ntoday\n"
-    _ = write(firm.ann, bid, text)
+    _ = firm.ann.write(bid, text)
     tab = firm.ann.client.open_tab("/")
     expect latest(tab, bid) == "Ann | now | Call <b>Acme</b> today"
     expect tab.count(css(".excerpt *")) == 0
@@ -169,8 +151,8 @@ test "a tile shows markup as plain text, and leaves the note as it was" {
 
 test "a tile still shows a note whose author has moved on, and does after a restart" {
   play(() => {
-    firm = firm_at_work()
-    _ = write(firm.bo, bid, "Handing over")
+    firm = firm_at_work(ann: [bid, lease], bo: [bid])
+    _ = firm.bo.write(bid, "Handing over")
     firm.withdraw(firm.bo, bid)
     firm.olga.send(Server.people.set_disabled(firm.bo.id, true))
     expect latest(firm.ann.client.open_tab("/"), bid) == "Bo | now | Handing over"
@@ -182,8 +164,8 @@ test "a tile still shows a note whose author has moved on, and does after a rest
 
 test "a tile says nothing of its notes, or their absence, until they've been opened" {
   play(() => {
-    firm = firm_at_work()
-    _ = write(firm.ann, bid, "Settle")
+    firm = firm_at_work(ann: [bid, lease], bo: [bid])
+    _ = firm.ann.write(bid, "Settle")
     for id in [bid, lease] { firm.assign(firm.cy, id) }
     tab = firm.cy.client.open_tab("/")
     expect tab.texts(css(".tile p")) == ["With Ann", "With Ann and Bo"]
@@ -198,10 +180,10 @@ test "a tile says nothing of its notes, or their absence, until they've been ope
 
 test "a note leaves its tiles as soon as it's withheld, or their lawyer is blocked" {
   play(() => {
-    firm = firm_at_work()
-    _ = write(firm.ann, bid, "Older")
+    firm = firm_at_work(ann: [bid, lease], bo: [bid])
+    _ = firm.ann.write(bid, "Older")
     firm.put_to_work(firm.bo, defense)
-    _ = rewrite(firm.bo, write(firm.bo, bid, "Draft"), "Settle")
+    _ = firm.bo.rewrite(firm.bo.write(bid, "Draft"), "Settle")
     (anns, bos) = (firm.ann.client.open_tab("/"), firm.bo.client.open_tab("/"))
     expect_soon([anns, bos], bid, "Bo | now · edited | Settle")
 
@@ -220,7 +202,7 @@ test "each of 50 tiles shows its own matter's latest note" {
     for _ in 1..=50 {
       id = firm.list("Claim", "Cedar")
       firm.put_to_work(firm.ann, id)
-      for word in ["First", "Last"] { _ = write(firm.ann, id, "{word} of {id}") }
+      for word in ["First", "Last"] { _ = firm.ann.write(id, "{word} of {id}") }
       ids.push(id)
     }
 

@@ -5,21 +5,13 @@ import server/scenarios { anonymous, start, wait }
 import ./account { signed_in }
 import ./archive
 import ./conflicts
-import ./firm { Firm, bid, defense, hire, lease }
+import ./firm { Firm, bid, defense, hire, lease, setup_entries }
 import ./main { play, table_rows }
 import ./matters { Details, MatterFile }
 import ./people
 import ./rows { ClientName, MatterId }
-import ./people
 
 with scenarios
-
-// Oldest first, and without the four people and three matters that every firm starts with.
-fn history(firm: Firm) -> List<Text> {
-  firm.olga.send(Server.trail.page(Query {})).rows
-    .reversed()[7..]
-    .map(it => "{it.actor}: {it.text}")
-}
 
 test "the trail has each reader's comings and goings, and nothing of an unread assignment" {
   play(() => {
@@ -30,7 +22,7 @@ test "the trail has each reader's comings and goings, and nothing of an unread a
     firm.withdraw(firm.ann, bid)
     for id in [bid, defense] { firm.put_to_work(firm.ann, id) }
     firm.oppose(bid, defense)
-    expect history(firm) == [
+    expect firm.history()[setup_entries..] == [
       "Ann: Opened “Takeover bid” (1001), as assigned by Olga",
       "Olga: Withdrew Ann from “Takeover bid” (1001)",
       "Olga: Put Ann back on “Takeover bid” (1001)",
@@ -58,7 +50,7 @@ test "the trail has what officers do to a matter" {
 
     firm.olga.send(Server.archive.put_away(Seen.of(filing)))
     firm.olga.send(Server.archive.restore(lease))
-    expect history(firm)[1..] == [
+    expect firm.history()[setup_entries + 1..] == [
       "Olga: Retracted the conflict between “Takeover bid” (1001) and “Pier” (1003)",
       "Ann: Opened “Pier” (1003), as assigned by Olga",
       "Olga: Renamed “Pier” (1003), which was “Dock lease” for Cedar",
@@ -73,7 +65,7 @@ test "archiving a matter that's already archived adds nothing" {
   play(() => {
     firm = Firm()
     for _ in 1..=2 { firm.archive(lease) }
-    expect history(firm) == ["Olga: Archived “Dock lease” (1003)"]
+    expect firm.history()[setup_entries..] == ["Olga: Archived “Dock lease” (1003)"]
   })
 }
 
@@ -212,7 +204,7 @@ test "a canceled invitation has two entries, whether or not it was resent or ass
     firm.olga.send(Server.people.withdraw(di.id))
     (invited, canceled) =
       ("Invited Di (di@example.com) as a lawyer", "Canceled the invitation of Di (di@example.com)")
-    expect history(firm) == ["Olga: {invited}", "Olga: {canceled}"]
+    expect firm.history()[setup_entries..] == ["Olga: {invited}", "Olga: {canceled}"]
     expect verbs_in_history(firm, bid) == "Listed"
     sheet = firm.olga.get("/audit-trail.csv").body
     expect sheet.contains(",\"Olga\",\"{invited}\"") and sheet.contains(",\"Olga\",\"{canceled}\"")
@@ -243,7 +235,7 @@ test "a change of role, disabling and enabling are logged, but not a repeat or a
       expect admin.send(call) fails e and e.kind is :not_found
     }
 
-    expect history(firm) == [
+    expect firm.history()[setup_entries..] == [
       "Admin: Changed Bo's role from lawyer to conflicts officer",
       "Olga: Disabled Ann",
       "Olga: Enabled Ann",
@@ -257,7 +249,7 @@ test "inviting again in another role is a change of role, under the first spelli
     admin.send(Server.people.invite("Di", "di@example.com", :admin))
     admin.send(Server.people.invite("DI", "di@example.com", :lawyer))
     start(["ADMIN_EMAIL=second@example.com"])
-    expect history(firm) == [
+    expect firm.history()[setup_entries..] == [
       "Admin: Invited Di (di@example.com) as an admin",
       "Admin: Changed Di's role from admin to lawyer",
     ]
@@ -270,7 +262,7 @@ test "two officers who disable someone at once make one entry" {
     disabling = Server.people.set_disabled(firm.ann.id, true)
     simulate(only: [], () => {
       _ = tasks.all(() => firm.olga.send(disabling), () => admin.send(disabling))
-      expect history(firm) is ["Olga: Disabled Ann"] | ["Admin: Disabled Ann"]
+      expect firm.history()[setup_entries..] is ["Olga: Disabled Ann"] | ["Admin: Disabled Ann"]
     })
   })
 }

@@ -2,20 +2,13 @@
 import random
 import test_tabs { BrowserTab, css }
 import server/scenarios { stored_rows, wait }
-import ./firm { Firm, bid, defense, lease }
+import ./firm { Firm, bid, defense, firm_at_work, lease }
 import ./main { play }
 import ./searching { Seed, option, warnings }
 
 with scenarios, test_tabs
 
 const reason = "Reason, which only officers see"
-
-// Ann has read both the bid and the defense.
-fn firm_with_a_reader_of_both() -> Firm {
-  firm = Firm()
-  for id in [bid, defense] { firm.put_to_work(firm.ann, id) }
-  firm
-}
 
 fn choosing_an_opponent(firm: Firm) -> BrowserTab {
   tab = firm.olga.open_tab("/matters/{defense}")
@@ -25,7 +18,7 @@ fn choosing_an_opponent(firm: Firm) -> BrowserTab {
 
 test "a conflict waits for its consequences, says so, and keeps its reason" {
   play(() => {
-    tab = choosing_an_opponent(firm_with_a_reader_of_both())
+    tab = choosing_an_opponent(firm_at_work(ann: [bid, defense]))
     is_offline = each(true, false)
     if is_offline {
       tab.set_network(:offline)
@@ -55,7 +48,7 @@ test "a conflict waits for its consequences, says so, and keeps its reason" {
 
 test "once a conflict's consequences are shown, an outage or a later change doesn't hold it up" {
   play(() => {
-    firm = firm_with_a_reader_of_both()
+    firm = firm_at_work(ann: [bid, defense])
     firm.put_to_work(firm.bo, bid)
     tab = choosing_an_opponent(firm)
     tab.click(option("Takeover bid"))
@@ -89,7 +82,7 @@ test "whatever the network does, nothing permanent is sent until its own consequ
   play(() => {
     var rng = random.new(u64(seed))
     form = Form.all[rng.below(2)]
-    firm = firm_with_a_reader_of_both()
+    firm = firm_at_work(ann: [bid, defense])
     firm.put_to_work(firm.bo, lease)
     if form is :knowledge {
       for id in [bid, lease] { firm.oppose(id, defense) }

@@ -2,13 +2,13 @@ import test_tabs { css }
 import server/scenarios
 import ./firm { Firm, bid, defense, hire, lease }
 import ./main { play }
+import ./screens { opponent_picker }
 
 with scenarios
 
 test "an officer records a conflict, sees it from both sides, and retracts it" with test_tabs {
   play(() => {
-    tab = Firm().olga.open_tab("/matters/{bid}")
-    tab.click("Record a conflict")
+    tab = opponent_picker(Firm(), bid)
     expect tab.texts(css("[role=option] small")) == ["Cedar · No. 1003", "Birch · No. 1002"]
     tab.type("Opposing matter", "birch")
     tab.click(css("[role=option]"))
@@ -69,8 +69,7 @@ test "before recording a conflict, an officer sees whom it will block and wall o
   play(() => {
     firm = tangled_firm()
     firm.put_to_work(hire("Di"), defense)
-    tab = firm.olga.open_tab("/matters/{bid}")
-    tab.click("Record a conflict")
+    tab = opponent_picker(firm, bid)
     tab.type("Opposing matter", "1002")
     tab.click(css("[role=option]"))
     expect tab.texts(css("dialog .alert")) == [

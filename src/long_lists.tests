@@ -4,7 +4,7 @@ import server/scenarios
 import ./firm { Firm, bid, defense, lease }
 import ./main { play }
 import ./people
-import ./searching { option, picker, proposed_conflict, warnings }
+import ./screens { opponent_picker, option, proposed_conflict, warnings }
 
 with scenarios, test_tabs
 
@@ -17,7 +17,7 @@ fn firm_of_62_matters() -> Firm {
 
 test "the picker of opposing matters says how many more match" {
   play(() => {
-    tab = picker(firm_of_62_matters())
+    tab = opponent_picker(firm_of_62_matters(), bid)
     tab.type("Opposing matter", "Cedar")
     expect tab.count(css("[role=option]")) == 50
     expect tab.texts(css("#more-matches")) == ["10 more match. Keep typing to narrow the list."]
@@ -29,7 +29,7 @@ test "the picker of opposing matters says how many more match" {
 
 test "the last of the picker's 50 can be chosen" {
   play(() => {
-    tab = picker(firm_of_62_matters())
+    tab = opponent_picker(firm_of_62_matters(), bid)
     tab.type("Opposing matter", "Cedar")
     shown = tab.texts(css("[role=option] small"))
     expect shown.size == 50 and shown[0] == "Cedar · No. 1062" and shown[49] == "Cedar · No. 1013"
@@ -77,7 +77,7 @@ test "at any length, each list shows its first 50 and counts exactly the rest" {
     expect overview.texts(css("#attention small")) == lines[..min(length, 50)]
     expect overview.texts(css("#more-short span")).join("") == more_short
 
-    tab = picker(firm)
+    tab = opponent_picker(firm, bid)
     tab.type("Opposing matter", "Cedar")
     expect tab.texts(css("[role=option] small")) == lines.reversed()[..min(length, 50)]
     expect tab.texts(css("#more-matches span")).join("") == more_matches

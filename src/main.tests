@@ -1,5 +1,4 @@
 // Scenes run the real main on a simulated network, disk and clock.
-import test_tabs { BrowserTab, css }
 import server/scenarios
 import ./account { signed_in }  // so that stet eval has it
 
@@ -19,8 +18,5 @@ pub fn play_on(files: [(Str, [u8])], scene: fn()) {
   scenarios.run(main, settings: settings, files: files, scene)
 }
 
-// The rows of the table on the screen, each as "one | two | three".
-pub fn table_rows(tab: BrowserTab) -> List<Text> {
-  cells = tab.texts(css("tbody td"))
-  cells.chunks(tab.count(css("thead th"))).map(row => row.join(" | "))
-}
+// For a test whose every run takes seconds, and tries several cases.
+pub type Seed = Int where 0 <= it < 40

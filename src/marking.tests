@@ -7,6 +7,7 @@ import ./firm { Colleague, Firm, bid, defense, lease, opposed_firm, since }
 import ./main { play }
 import ./outside
 import ./people { id_of }
+import ./screens { opponent_picker, option }
 
 with scenarios, test_tabs
 
@@ -42,9 +43,8 @@ test "a conflict's dialog and the overview count outside knowledge" {
     for lawyer in [copy firm.bo, copy firm.cy] { _ = firm.record(lawyer, lease) }
     firm.put_to_work(firm.bo, bid)
     firm.assign(firm.cy, bid)
-    tab = firm.olga.open_tab("/matters/{lease}")
-    tab.click("Record a conflict")
-    tab.click(css("[role=option]", showing: "Takeover bid"))
+    tab = opponent_picker(firm, lease)
+    tab.click(option("Takeover bid"))
     expect tab.texts(css("dialog .alert")) == [
       "Bo will be blocked from both matters, knowing both.",
       "Any note that Bo wrote or edited in either matter once they knew the other will be withheld from its team.",

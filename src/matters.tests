@@ -2,7 +2,8 @@ import test_tabs { css }
 import server/scenarios
 import ./account { signed_in }
 import ./firm { Firm, bid, defense, lease }
-import ./main { play, table_rows }
+import ./main { play }
+import ./screens { table_rows }
 
 with scenarios
 

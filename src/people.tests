@@ -3,13 +3,14 @@ import test_tabs { open_tab }
 import server/scenarios { TestClient, anonymous, checkpoint, consistently, start }
 import ./account { mailed_code, signed_in }
 import ./firm { Colleague, Firm, bid, defense, lease }
-import ./main { play, table_rows }
+import ./main { play }
 import ./people
 import ./reset
 import ./roles { Role }
 import ./matters { Details }
 import ./overview
 import ./rows { MatterId, UserName }
+import ./screens { table_rows }
 import ./ties
 
 // Returns someone whom the admin has invited, and their account's id.

@@ -9,7 +9,7 @@ import ./firm {
 import ./main { play }
 import ./notes
 import ./people
-import ./searching { option, warnings }
+import ./screens { option, warnings }
 
 with scenarios, test_tabs
 

@@ -9,7 +9,7 @@ import ./firm { Colleague, Firm, bid, defense, firm_at_work }
 import ./main { play }
 import ./notes { Written }
 import ./people
-import ./searching { warnings }
+import ./screens { warnings }
 
 with scenarios, test_tabs
 

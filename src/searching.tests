@@ -5,32 +5,16 @@ import test_tabs { BrowserTab, browser_only, css }
 import server/scenarios
 import ./account { signed_in }
 import ./firm { Firm, bid, defense, lease }
-import ./main { play }
+import ./main { Seed, play }
 import ./people { id_of }
 import ./conflicts
+import ./screens { opponent_picker, option, proposed_conflict, warnings }
 
 with scenarios, test_tabs
 
-pub fn picker(firm: Firm) -> BrowserTab {
-  tab = firm.olga.open_tab("/matters/{bid}")
-  tab.click("Record a conflict")
-  tab
-}
-
-pub fn option(text: Str) -> Text { css("[role=option]", showing: text) }
-
-// The page's own notices, and then whatever the browser has asked.
-pub fn warnings(tab: BrowserTab) -> List<Text> {
-  tab.texts(css("#notices")) + tab.browser_messages()
-}
-
-pub fn proposed_conflict(tab: BrowserTab) -> Text {
-  tab.texts(css("#conflict > p:first-child")).join("")
-}
-
 test "an officer who searches, clicks and records is told only that the conflict is recorded" {
   play(() => {
-    tab = picker(Firm())
+    tab = opponent_picker(Firm(), bid)
     tab.type("Opposing matter", "Birch")
     tab.click(option("Bid defense"))
     expect proposed_conflict(tab) == "Takeover bid (Acme) opposes Bid defense (Birch)."
@@ -51,7 +35,7 @@ test "an officer who searches, clicks and records is told only that the conflict
 
 test "an officer goes back, and searches for another matter" {
   play(() => {
-    tab = picker(Firm())
+    tab = opponent_picker(Firm(), bid)
     tab.type("Opposing matter", "Birch")
     tab.click(option("Bid defense"))
     expect warnings(tab) == []
@@ -67,7 +51,7 @@ test "an officer goes back, and searches for another matter" {
 
 test "the picker works by the keyboard alone, and tells a screen reader which matter is next" {
   play(() => {
-    tab = picker(Firm())
+    tab = opponent_picker(Firm(), bid)
     active = css("[role=option][aria-selected=true]")
     expect tab.is_focused("Opposing matter")
     tab.press("down")
@@ -87,7 +71,7 @@ test "the picker works by the keyboard alone, and tells a screen reader which ma
 test "Cancel or one Escape closes the picker after a search, and records nothing" {
   play(() => {
     firm = Firm()
-    tab = picker(firm)
+    tab = opponent_picker(firm, bid)
     tab.type("Opposing matter", "Birch")
     if each(false, true) { tab.click("Cancel") } else { tab.press("escape") }
     expect tab.count(css("dialog")) == 0 and warnings(tab) == []
@@ -172,7 +156,7 @@ test "however an officer searches and chooses, they go straight to the reason, u
   set_time_limit(5m)
   (typing, choosing) = (each(Typing.all), each(Choosing.all))
   play(() => {
-    tab = picker(Firm())
+    tab = opponent_picker(Firm(), bid)
     match typing {
       :nothing => {}
       :typed => tab.type("Opposing matter", "Cedar")
@@ -199,7 +183,7 @@ test "a tap chooses a matter as a click does" {
   browser_only()
   set_time_limit(2m)
   play(() => {
-    tab = picker(Firm())
+    tab = opponent_picker(Firm(), bid)
     tab.type("Opposing matter", "Birch")
     tab.tap(option("Bid defense"))
     expect proposed_conflict(tab) == "Takeover bid (Acme) opposes Bid defense (Birch)."
@@ -255,9 +239,6 @@ fn Search.findable(self) -> List<Text>? {
     :matters | :lawyers | :people | :trail => none  // These are the data table's own.
   }
 }
-
-// For a test whose every run takes seconds, and tries several cases.
-pub type Seed = Int where 0 <= it < 40
 
 // Part of a word that's in one of the results, as someone might type it.
 fn draw_word(edit rng: random.Rng, result: Str) -> (Text, Text) {

@@ -1,9 +1,10 @@
 import test_tabs { css }
 import server/scenarios
 import ./firm { Firm, bid, defense, hire, lease }
-import ./main { play, table_rows }
+import ./main { play }
 import ./people { invited }
 import ./rows { UserName }
+import ./screens { table_rows }
 
 with scenarios
 

@@ -6,10 +6,11 @@ import ./account { signed_in }
 import ./archive
 import ./conflicts
 import ./firm { Firm, bid, defense, hire, lease, setup_entries }
-import ./main { play, table_rows }
+import ./main { play }
 import ./matters { Details, MatterFile }
 import ./people
 import ./rows { ClientName, MatterId }
+import ./screens { table_rows }
 
 with scenarios
 

@@ -7,7 +7,8 @@ import ./firm { Firm, bid, defense }
 import ./main { play }
 import ./notes
 import ./people { id_of }
-import ./searching { Search, option, warnings }
+import ./screens { option, warnings }
+import ./searching { Search }
 
 table Form  | field: Str                        | button: Str {
   new_note  | "New note"                        | "Add note"
@@ -39,7 +40,7 @@ fn Form.open(self) -> BrowserTab {
   for label in @clicks() { tab.click(label) }
   match self {
     :new_title => tab.type("Client's name", "Dune")
-    :reason => tab.click(css("[role=option]", showing: "Dock lease"))
+    :reason => tab.click(option("Dock lease"))
     :knowledge => {
       tab.click(option("Dock lease"))
       tab.type("Known since", "2026-06-01")

@@ -1,24 +1,18 @@
 // What an officer has to be shown before they can do something that can't be undone.
 import random
-import test_tabs { BrowserTab, css }
+import test_tabs { css }
 import server/scenarios { stored_rows, wait }
 import ./firm { Firm, bid, defense, firm_at_work, lease }
-import ./main { play }
-import ./searching { Seed, option, warnings }
+import ./main { Seed, play }
+import ./screens { opponent_picker, option, warnings }
 
 with scenarios, test_tabs
 
 const reason = "Reason, which only officers see"
 
-fn choosing_an_opponent(firm: Firm) -> BrowserTab {
-  tab = firm.olga.open_tab("/matters/{defense}")
-  tab.click("Record a conflict")
-  tab
-}
-
 test "a conflict waits for its consequences, says so, and keeps its reason" {
   play(() => {
-    tab = choosing_an_opponent(firm_at_work(ann: [bid, defense]))
+    tab = opponent_picker(firm_at_work(ann: [bid, defense]), defense)
     is_offline = each(true, false)
     if is_offline {
       tab.set_network(:offline)
@@ -50,7 +44,7 @@ test "once a conflict's consequences are shown, an outage or a later change does
   play(() => {
     firm = firm_at_work(ann: [bid, defense])
     firm.put_to_work(firm.bo, bid)
-    tab = choosing_an_opponent(firm)
+    tab = opponent_picker(firm, defense)
     tab.click(option("Takeover bid"))
     tab.type(reason, "Same takeover")
     tab.set_network(each(:ok, :offline))

@@ -65,7 +65,8 @@ pub fn set_stale_edit(id: Text, text: Text?) {
   if text is some(words) { @stale_edits[id] = words } else { _ = @stale_edits.swap_remove(id) }
 }
 
-// Stet makes one quote of all the fields that go at once. It trims each, and starts it on a new line.
+// Stet makes one quote of all the fields that go at once. It trims each, and starts it on a new
+// line.
 fn quotes_a_stale_edit(notice: Notice) -> Bool {
   quoted = Set.of(lines_of(notice.quote))
   @stale_edits.any((_, text) => {

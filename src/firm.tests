@@ -3,6 +3,7 @@ import calls { Edit, ExportCall, Seen }
 import time
 import extra/data_table { Query }
 import server/scenarios { TestClient, anonymous, move_clock }
+import ./account { signed_in }
 import ./archive
 import ./conflicts
 import ./desk { Warning }
@@ -132,6 +133,27 @@ pub fn Colleague.open(self, id: MatterId) { @client.send(@opening(id)) }
 pub fn Firm.put_to_work(self, lawyer: Colleague, id: MatterId) {
   @assign(lawyer, id)
   lawyer.open(id)
+}
+
+// The ways to lose a matter. The other side is the defense.
+pub type Loss = withdrawn | archived | read_other_side | knew_other_side | promoted | disabled
+
+// Takes the bid from a lawyer who is assigned to it.
+pub fn Firm.take_bid_from(self, lawyer: Colleague, loss: Loss) {
+  match loss {
+    :withdrawn => @withdraw(lawyer, bid)
+    :archived => @archive(bid)
+    :read_other_side => {
+      @put_to_work(lawyer, defense)
+      @oppose(defense, bid)
+    }
+    :knew_other_side => {
+      _ = @record(lawyer, defense)
+      @oppose(bid, defense)
+    }
+    :promoted => signed_in("admin").send(Server.people.set_role(lawyer.id, :officer))
+    :disabled => @olga.send(Server.people.set_disabled(lawyer.id, true))
+  }
 }
 
 // ## Notes

@@ -1,11 +1,9 @@
 import calls { Edit }
 import tasks
 import server/scenarios { anonymous, move_clock }
-import ./account { signed_in }
-import ./firm { Colleague, Firm, bid, defense, lease }
+import ./firm { Colleague, Firm, Loss, bid, defense, firm_at_work, lease }
 import ./main { play }
 import ./notes
-import ./people
 
 with scenarios
 
@@ -52,32 +50,36 @@ test "each matter has its own latest note, even if the clock has been set back" 
   })
 }
 
-type Bar = unopened | walled | withdrawn | archived | blocked | promoted
-
-test "a lawyer is told nothing of a matter whose notes they may not see" {
+test "a lawyer is told nothing of a matter that they haven't opened, whichever side they know" {
   play(() => {
-    firm = Firm()
-    firm.put_to_work(firm.ann, bid)
-    firm.ann.client.send(Server.notes.add(bid, "Settle"))
+    firm = firm_at_work(ann: [bid])
+    _ = firm.ann.write(bid, "Settle")
     firm.assign(firm.bo, bid)
-    bar = each(Bar.all)
-    if bar is not :unopened | :walled {
-      firm.bo.open(bid)
-      expect glimpses(firm.bo) == [(bid, "Ann: Settle")]
-    }
-
-    match bar {
-      :unopened => _ = firm.record(firm.bo, bid)
-      :walled | :blocked => {
-        _ = firm.record(firm.bo, defense)
-        firm.oppose(bid, defense)
-      }
-      :withdrawn => firm.withdraw(firm.bo, bid)
-      :archived => firm.archive(bid)
-      :promoted => signed_in("admin").send(Server.people.set_role(firm.bo.id, :officer))
+    if each(false, true) {
+      _ = firm.record(firm.bo, bid)
+    } else {
+      firm.take_bid_from(firm.bo, :knew_other_side)
     }
 
     expect glimpses(firm.bo) == [] and firm.olga.send(Server.latest.mine()) == []
+    expect anonymous().send(Server.latest.mine()) fails e and e.kind is :signed_out
+  })
+}
+
+test "a lawyer is told nothing of a matter that they've lost" {
+  play(() => {
+    firm = firm_at_work(ann: [bid], bo: [bid])
+    _ = firm.ann.write(bid, "Settle")
+    expect glimpses(firm.bo) == [(bid, "Ann: Settle")]
+    loss = each(Loss.all)
+    firm.take_bid_from(firm.bo, loss)
+    if loss is :disabled {
+      expect glimpses(firm.bo) fails e and e.kind is :signed_out
+    } else {
+      expect glimpses(firm.bo) == []
+    }
+
+    expect firm.olga.send(Server.latest.mine()) == []
     expect anonymous().send(Server.latest.mine()) fails e and e.kind is :signed_out
   })
 }

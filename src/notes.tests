@@ -3,11 +3,10 @@ import test_tabs { css }
 import server/scenarios { anonymous, becomes_true, kill, move_clock, start, stored_rows, wait }
 import ./account { signed_in }
 import ./firm {
-  Colleague, Firm, bid, defense, firm_at_work, firm_with_four_notes, firm_with_notes_a_minute_apart,
-  lease, opposed_firm, since,
+  Colleague, Firm, Loss, bid, defense, firm_at_work, firm_with_four_notes,
+  firm_with_notes_a_minute_apart, lease, opposed_firm, since,
 }
 import ./main { play }
-import ./people
 import ./archive
 import ./outside { Since }
 
@@ -52,24 +51,13 @@ test "each matter shows only its own notes" {
   })
 }
 
-type Loss = withdrawn | blocked | promoted | disabled
-
 test "a lawyer who loses a matter can't read, add, edit or delete its notes" {
   play(() => {
     firm = firm_at_work(ann: [bid])
     (ann, note) = (copy firm.ann.client, firm.ann.write(bid, secret))
-    loss = each(Loss.withdrawn, Loss.blocked, Loss.promoted, Loss.disabled)
+    loss = each(Loss.all)
     kind: calls.CallErrorKind = if loss is :disabled { :signed_out } else { :forbidden }
-    match loss {
-      :withdrawn => firm.withdraw(firm.ann, bid)
-      :blocked => {
-        firm.put_to_work(firm.ann, defense)
-        firm.oppose(defense, bid)
-      }
-      :promoted => signed_in("admin").send(Server.people.set_role(firm.ann.id, :officer))
-      :disabled => firm.olga.send(Server.people.set_disabled(firm.ann.id, true))
-    }
-
+    firm.take_bid_from(firm.ann, loss)
     expect ann.send(Server.notes.list(bid)) fails e and e.kind == kind
     expect ann.send(Server.notes.add(bid, "More")) fails e and e.kind == kind
     expect ann.send(Server.notes.update(bid, note.id, Edit.of(note.text, "Less"))) fails e

@@ -5,7 +5,7 @@ import sim { always }
 import test_tabs { BrowserTab, css, in_row }
 import server/scenarios { becomes_true, wait }
 import ./account { sign_in_by_form, signed_in }
-import ./firm { Colleague, Firm, bid, defense, firm_at_work }
+import ./firm { Colleague, Firm, Loss, bid, defense, firm_at_work }
 import ./main { play }
 import ./notes { Written }
 import ./people
@@ -73,7 +73,10 @@ table Place | path: Str    | login: Str {
 type Absence = hidden | glanced | signed_out | hidden_and_signed_out
 
 // A conflict blocks Bo, and withholds his note from Ann.
-type Fate = kept | deleted | opposed | withdrawn | archived | promoted
+type Fate = kept | deleted | opposed | lost(Loss)
+
+// `opposed` is the block here, and being disabled is an absence.
+type FateWhileAway = Fate where it is not :lost(:read_other_side | :knew_other_side | :disabled)
 
 type Line = quick | slow | down
 
@@ -112,16 +115,14 @@ fn Fate.befall(self, firm: Firm, reader: Colleague, note: Written) {
     :kept => {}
     :deleted => signed_in("bo").send(Server.notes.delete(Seen.of(note)))
     :opposed => firm.oppose(bid, defense)
-    :withdrawn => firm.withdraw(reader, bid)
-    :archived => firm.archive(bid)
-    :promoted => signed_in("admin").send(Server.people.set_role(reader.id, :officer))
+    :lost(loss) => firm.take_bid_from(reader, loss)
   }
 }
 
 test "after any absence, a note's words show only once the server has said again that they may" (
   place: Place,
   absence: Absence,
-  fate: Fate,
+  fate: FateWhileAway,
   line: Line,
 ) {
   set_time_limit(5m)

@@ -51,9 +51,9 @@ src/secrecy.stet and src/no_mark.stet list the queries and changes by hand, so a
 - That a tab which someone comes back to shows no note until the server has answered afresh, and keeps their typing and their place (src/returning.tests, which lists the places that show a note by hand, and needs Chromium).
 - That no search brings a warning about unsaved text, and that an unsaved note or reason does (src/searching.tests and src/typing.tests). Both files list their fields by hand.
 - What a search finds (src/searching.tests).
-- That a conflict can't be sent before its consequences are shown, whatever the network does (src/warning.tests). The server can't tell.
+- That a conflict can't be sent before its consequences are shown, whatever the network does (src/consequences.tests). The server can't tell.
 - That the browser is told to forget each field (src/typing.tests), and that Chromium's profile then has none of what was typed (test/shared_computer.py, which is skipped without Chromium).
-- That no lawyer is sent a record's reason, day or officer, and that no screen or refusal calls outside knowledge reading (src/marking.tests, which lists the screens and phrases by hand).
+- That no lawyer is sent a record's reason, day or officer, and that no screen or refusal calls outside knowledge reading (src/outside_wording.tests, which lists the screens and phrases by hand).
 - That a valid request to open, write, withdraw, acknowledge, record a conflict or archive is accepted, and that a note is saved as it was typed. Random histories of assignments, conflicts, outside knowledge, notes, archiving, accounts and restarts are compared with a plain model in src/model.tests.
 - That opening, withdrawing, archiving or retracting from an outdated screen is stopped, and what happens with two screens at once, a lost reply or a crash.
 - That a blocked lawyer isn't sent an edit's reply again, and that data from the release before withheld notes opens, as does data with two names that now count as the same (src/old_data.tests).

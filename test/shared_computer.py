@@ -1,57 +1,19 @@
 #!/usr/bin/env python3
 # Olga and then Bo use one Chromium, with an ordinary profile, and type in each kind of field. Once
 # it's closed, no file in that profile may have what they typed. A page test can't see those files.
-import json, os, pathlib, re, shutil, subprocess, time, urllib.request, uuid
+import json, os, pathlib, shutil, subprocess, time
 
-URL, PASSWORD = os.environ["URL"], "a-long-password"
+from harness import PASSWORD, URL, running_server, wait_for
+
 PROFILE = pathlib.Path("profile").resolve()
 CHROMIUM = os.environ.get("CHROME") or shutil.which("chromium") or shutil.which("google-chrome")
 
 
-class Person:
-    def __init__(self, name):
-        self.email = f"{name.lower()}@example.com"
-        self.client = urllib.request.build_opener(
-            urllib.request.HTTPCookieProcessor(), urllib.request.ProxyHandler({}))
-
-    def call(self, export, **arguments):
-        headers = {"Content-Type": "application/json", "Idempotency-Key": uuid.uuid4().hex}
-        request = urllib.request.Request(
-            f"{URL}/_calls/{export}", json.dumps(arguments).encode(), headers)
-        return json.loads(self.client.open(request).read() or "null")
-
-
-def wait_for(what, find):
-    for _ in range(600):
-        if found := find():
-            return found
-        time.sleep(0.1)
-    raise SystemExit(f"gave up waiting for {what}")
-
-
-def logged(pattern):
-    return re.findall(pattern, open("server.log").read())
-
-
-def invited(admin, name, role):
-    person, earlier = Person(name), logged(r"/reset#([\w.-]+)")
-    admin.call("people/invite", name=name, email=person.email, role=role)
-    code = wait_for("an invitation", lambda: logged(r"/reset#([\w.-]+)")[len(earlier):])[0]
-    person.call("reset/set_password", code=code, password=PASSWORD)
-    person.call("account/sign_in", email=person.email, password=PASSWORD)
-    return person
-
-
-def fill():
-    admin = Person("Admin")
-    admin.call("account/sign_in", email=admin.email, password=PASSWORD)
-    olga, bo = invited(admin, "Olga", "officer"), invited(admin, "Bo", "lawyer")
+def fill(admin):
+    olga, bo = admin.invite("Olga", "officer"), admin.invite("Bo", "lawyer")
     for title, client in ("Takeover bid", "Acme"), ("Bid defense", "Birch"), ("Dock lease", "Cedar"):
-        olga.call("matters/add", details={"title": title, "client": client, "lawyers_needed": 1})
-    [bo_id] = [it["id"] for it in olga.call("people/list") if it["name"] == "Bo"]
-    _, receipt = olga.call("staffing/propose", id=1001, lawyer_id=bo_id)["possible"]
-    olga.call("staffing/assign", seen=receipt)
-    bo.call("desk/open", seen={"id": 1001, "closes": []})
+        olga.list_matter(title, client)
+    olga.put_to_work(bo, 1001)
     bo.call("notes/add", matter_id=1001, text="Settle at 40")
     return olga, bo
 
@@ -214,13 +176,5 @@ if not CHROMIUM:
     pathlib.Path(os.environ["SKIP_FILE"]).write_text("it needs Chromium")
     raise SystemExit
 
-settings = {"ADMIN_EMAIL": "admin@example.com", "ADMIN_PASSWORD": PASSWORD, "SMTP": "log"}
-with open("server.log", "w") as log:
-    server = subprocess.Popen(
-        ["timeout", "300", os.environ["PROGRAM"]], env=os.environ | settings, stdout=log, stderr=log)
-    try:
-        wait_for("the server", lambda: logged(r"ready \d+"))
-        check(*fill())
-    finally:
-        server.terminate()
-        server.wait()
+with running_server() as admin:
+    check(*fill(admin))

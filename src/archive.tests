@@ -1,6 +1,6 @@
 import test_tabs { css }
 import server/scenarios
-import ./firm { Firm, bid, defense }
+import ./firm { Firm, bid, defense, firm_at_work }
 import ./main { play }
 import ./notes
 import ./state { Standing }
@@ -27,6 +27,18 @@ test "archiving withdraws the team and keeps the walls, and can be undone" with 
 
     tab.click("Restore")
     firm.assign(firm.cy, bid)
+  })
+}
+
+test "the question names the whole team, and then those who have opened the notes" with test_tabs {
+  play(() => {
+    firm = firm_at_work(ann: [bid], bo: [bid])
+    firm.assign(firm.cy, bid)
+    tab = firm.olga.open_tab("/matters/{bid}")
+    tab.click("Archive")
+    expect tab.is_visible(
+      "Its notes and its walls are kept. This withdraws Ann, Bo and Cy. Any matter that opposes it stays closed to Ann and Bo, who opened its notes."
+    )
   })
 }
 

@@ -1,8 +1,10 @@
+import calls { Edit }
 import test_tabs { css }
 import server/scenarios
-import ./firm { Firm, bid, defense, hire, lease }
+import ./firm { Firm, bid, defense, firm_at_work, hire, lease }
 import ./main { play }
-import ./screens { opponent_picker }
+import ./notes
+import ./screens { opponent_picker, option }
 
 with scenarios
 
@@ -82,6 +84,39 @@ test "before recording a conflict, an officer sees whom it will block and wall o
     tab.type("Reason, which only officers see", "Acme is bidding for Birch.")
     tab.click("Record conflict")
     expect tab.has_text(css(".toast"), "It blocks Ann.")
+  })
+}
+
+test "a conflict blocks a reader and an outsider in order of name, and keeps their edits from them"
+    with test_tabs {
+  play(() => {
+    firm = firm_at_work(ann: [bid], bo: [bid, defense])
+    _ = firm.record(firm.ann, defense, day: "2026-06-01")
+    firm.put_to_work(firm.cy, bid)
+    edits = [copy firm.ann, copy firm.bo, copy firm.cy].map(
+      lawyer => (
+        lawyer.client.with_header("idempotency-key", "the-edit"),
+        Server.notes.update(bid, lawyer.write(bid, "Draft").id, Edit.of("Draft", "Settle")),
+      )
+    )
+    for (client, editing) in edits { expect client.send(editing) == "Settle" }
+
+    tab = opponent_picker(firm, bid)
+    tab.click(option("Bid defense"))
+    expect tab.is_visible("Ann and Bo will be blocked from both matters, knowing both.")
+    expect tab.is_visible("“Bid defense” will close to Cy.")
+    tab.type("Reason, which only officers see", "Same takeover")
+    expect firm.logged_by(() => tab.click("Record conflict")) == [
+      "Olga: Recorded that “Takeover bid” (1001) opposes “Bid defense” (1002): Same takeover",
+      "Olga: Blocked Ann, who had read “Takeover bid” (1001) and had outside knowledge of “Bid defense” (1002)",
+      "Olga: Blocked Bo, who had read both “Takeover bid” (1001) and “Bid defense” (1002)",
+    ]
+
+    replies = edits.map(((client, editing)) => client.post_call(editing))
+    expect replies.map(it => it.contains("already_done")) == [true, true, false]
+    expect replies.map(it => it.contains("Settle")) == [false, false, true]
+    expect firm.cy.client.send(Server.notes.list(bid)).map(it => (it.author, it.note?.text))
+      == [("Cy", "Settle"), ("Bo", none), ("Ann", none)]
   })
 }
 

@@ -57,6 +57,22 @@ test "once a conflict's consequences are shown, an outage or a later change does
   })
 }
 
+test "outside knowledge waits for its consequences too, and keeps its reason" {
+  play(() => {
+    tab = Firm().olga.open_tab("/matters/{lease}")
+    tab.click("Record outside knowledge")
+    tab.set_network(:offline)
+    tab.click(option("cy@"))
+    tab.type(reason, "Old firm")
+    expect tab.is_disabled("Record for good")
+
+    tab.set_network(:ok)
+    wait(10s)
+    expect tab.is_visible("It doesn't block them.") and tab.is_visible("This can't be undone.")
+    expect tab.value(reason) == "Old firm" and tab.is_enabled("Record for good")
+  })
+}
+
 // Each form whose save can't be undone. Both are opened on the defense's page.
 table Form  | opener: Str                | button: Str       | query: Str            | rows: Str {
   conflict  | "Record a conflict"        | "Record conflict" | "conflicts/impact_of" | "conflicts"

@@ -3,8 +3,9 @@ import test_tabs { BrowserTab, css }
 import server/scenarios
 import ./account { signed_in }
 import ./desk
-import ./firm { Colleague, Firm, bid, defense, lease, opposed_firm, since }
+import ./firm { Colleague, Firm, bid, defense, firm_at_work, lease, opposed_firm, since }
 import ./main { play }
+import ./notes
 import ./outside
 import ./people { id_of }
 import ./screens { opponent_picker, option }
@@ -90,6 +91,46 @@ test "a wall's grounds say which matters were read, and which are known from out
     for id in [bid, defense] {
       expect firm.bo.open(id) fails e and e.message.starts_with("You know both sides")
     }
+  })
+}
+
+const both_grounds = "read “Bid defense”, and had outside knowledge of “Dock lease”"
+
+test "a block that reading is enough for says so, except where it lists the opposing matters" {
+  play(() => {
+    firm = firm_at_work(ann: [bid, defense])
+    _ = firm.record(firm.ann, lease)
+    for id in [defense, lease] { firm.oppose(id, bid) }
+
+    tab = firm.ann.client.open_tab("/")
+    expect tab.texts(css(".alert")) == [
+      "Stop work on “Bid defense” and “Takeover bid”, and speak to a conflicts officer. You've read both sides of a conflict that has since been recorded.",
+    ]
+    tab.visit("/desk/{bid}")
+    expect tab.texts(css(".seal p")) == [
+      "You know both this matter and the other side, since you've {both_grounds}. Stop work on both sides, and speak to a conflicts officer.",
+    ]
+    expect firm.ann.client.send(Server.notes.list(bid)) fails e
+      and e.message == "You've read both sides of a conflict, so you're blocked from this matter."
+    expect firm.olga.open_tab("/matters/{bid}").texts(css("#team small"))
+      == ["Has read this, and {both_grounds}"]
+  })
+}
+
+test "a wall that reading is enough for says so, except where it lists the opposing matters" {
+  play(() => {
+    firm = Firm()
+    firm.assign(firm.cy, bid)
+    firm.put_to_work(firm.cy, defense)
+    _ = firm.record(firm.cy, lease)
+    for id in [defense, lease] { firm.oppose(id, bid) }
+
+    expect firm.cy.client.open_tab("/desk/{bid}").texts(css(".seal p"))
+      == ["You know the other side, since you've {both_grounds}."]
+    expect firm.cy.client.send(Server.notes.list(bid)) fails e
+      and e.message == "This matter is closed to you, because you've opened the other side."
+    expect firm.propose(firm.cy, bid) fails e
+      and e.message == "This matter is closed to Cy, who has read the other side."
   })
 }
 

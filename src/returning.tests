@@ -3,7 +3,7 @@
 import calls { Seen }
 import sim { always }
 import test_tabs { BrowserTab, css, in_row }
-import server/scenarios { becomes_true, wait }
+import server/scenarios { becomes_true, kill, start, wait }
 import ./account { sign_in_by_form, signed_in }
 import ./firm { Colleague, Firm, Loss, bid, defense, firm_at_work }
 import ./main { play }
@@ -308,6 +308,33 @@ test "someone who keeps their access finds their notes, their typing and their c
     tab.press("s")
     tab.click("Save")
     expect tab.is_visible("Point 12, ands")
+  })
+}
+
+test "if the server is down, the notes are hidden without blaming the network, and an edit is kept" {
+  play(() => {
+    firm = firm_at_work(ann: [bid])
+    _ = firm.ann.write(bid, "An older note")
+    _ = firm.ann.write(bid, secret)
+    tab = firm.ann.client.open_tab("/desk/{bid}")
+    tab.click(in_row(secret, "Change this note"))
+    tab.click("Edit")
+    tab.type("Note", "{secret} or so")
+    tab.hide()
+    wait(5s)
+    kill()
+    tab.show()
+    expect not becomes_true(1m, () => shows_secret(tab) or tab.screen().contains("An older note"))
+    expect tab.texts(css(".why-hidden"))
+      == ["The notes are hidden until the server confirms that you may still see them."]
+
+    start([])
+    expect becomes_true(1m, () => tab.is_visible("An older note"))
+    wait(5s)
+    expect tab.value("Note") == "{secret} or so"
+    expect warnings(tab) == [] and tab.count(css(".toast, .why-hidden")) == 0
+    tab.click("Save")
+    expect tab.texts(css(".note-text")) == ["{secret} or so", "An older note"]
   })
 }
 

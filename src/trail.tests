@@ -10,7 +10,7 @@ import ./main { play }
 import ./matters { Details, MatterFile }
 import ./people
 import ./rows { ClientName, MatterId }
-import ./screens { table_rows }
+import ./screens { table_rows, warnings }
 
 with scenarios
 
@@ -167,6 +167,36 @@ test "Back returns to a page of a search, and a link starts afresh" with test_ta
     tab.click("Walls")
     tab.click("Audit trail")
     expect tab.value("Search") == "" and tab.screen().contains("1–25 of 33")
+  })
+}
+
+test "a search keeps up with the trail, starts from its first page, and is forgotten at a reload"
+    with test_tabs {
+  play(() => {
+    firm = Firm()
+    for _ in 1..=60 { _ = firm.list("Claim", "Dune") }
+    tab = firm.olga.open_tab("/trail")
+    tab.type("Search", "dock lease")
+    wait(2s)
+    expect table_rows(tab) == ["Listed “Dock lease” (1003) | Olga | Mar 1, 2027, 9:00 AM"]
+    shown = tab.screen()
+    tab.press("enter")
+    wait(2s)
+    expect tab.screen() == shown
+    _ = firm.list("Dock lease 2", "Cedar")
+    wait(2s)
+    expect table_rows(tab).size == 2
+
+    tab.type("Search", "claim")
+    wait(2s)
+    tab.click("Next page")
+    expect tab.screen().contains("26–50 of 60")
+    tab.type("Search", "takeover")
+    wait(2s)
+    expect table_rows(tab).size == 1 and tab.address() == "/trail"
+
+    tab.reload()
+    expect warnings(tab) == [] and table_rows(tab).size == 25 and tab.value("Search") == ""
   })
 }
 

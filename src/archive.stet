@@ -1,7 +1,7 @@
 // Putting a finished matter away. Its conflicts and its readers stay, so its walls do too.
 import calls { Seen }
 import server/backend { Staff, Tx }
-import ./labels { Lawyer }
+import ./labels { PersonLabel }
 import ./matters
 import ./roster
 import ./rows { Event, Matter, MatterId, Seat }
@@ -10,7 +10,12 @@ import ./state { State }
 
 // A matter as an officer saw it, when they chose to archive it. `readers` are those of `assigned`
 // who had opened it, and so won't walk away free.
-pub data Filing { id: MatterId, is_archived: Bool, assigned: List<Lawyer>, readers: List<Lawyer> }
+pub data Filing {
+  id: MatterId,
+  is_archived: Bool,
+  assigned: List<PersonLabel>,
+  readers: List<PersonLabel>,
+}
 
 pub fn filing(db: State, id: MatterId) -> Filing {
   assigned = roster.assigned(db, id)

@@ -173,9 +173,9 @@ pub fn has_happened(before: State, after: State, tx: saved_state.Tx, event: Even
       and after.conflicts.get(sides) is some(conflict)
       and conflict.reason == reason
     :retracted(sides) => before.conflicts.has(sides) and not after.conflicts.has(sides)
-    :blocked(lawyer_id, sides) => after.conflicts.has(sides)
-      and after.knows_both(lawyer_id, sides)
-      and not (before.conflicts.has(sides) and before.knows_both(lawyer_id, sides))
+    :blocked(person_id, sides) => after.conflicts.has(sides)
+      and after.knows_both(person_id, sides)
+      and not (before.conflicts.has(sides) and before.knows_both(person_id, sides))
     :knew_outside(person_id, id, day, reason) => after.outside.get((person_id, id)) is some(now)
       and now.earliest.day == day
       and now.earliest.reason == reason

@@ -4,7 +4,7 @@ import logging
 import server/backend { Staff, Tx }
 import server/rules
 import ./account
-import ./labels { Lawyer, MatterLabel }
+import ./labels { MatterLabel, PersonLabel }
 import ./matters
 import ./roster
 import ./rows { Conflict, Event, MatterId, Reason, Sides }
@@ -12,10 +12,11 @@ import ./state { database, State }
 
 pub data Side {
   matter: MatterLabel,
-  readers: List<Lawyer>,
-  outside: List<Lawyer>,  // Everyone with outside knowledge, even if they're in another list too.
-  unopened: List<Lawyer>,
-  blocked: List<Lawyer>,
+  readers: List<PersonLabel>,
+  // Everyone with outside knowledge, even if they're in another list too.
+  outside: List<PersonLabel>,
+  unopened: List<PersonLabel>,
+  blocked: List<PersonLabel>,
 }
 
 // A conflict as an officer saw it, when they chose to retract it.
@@ -32,9 +33,9 @@ pub data Wall {
 
 // Whom a conflict affects: those who know both of its matters, and those who know one.
 pub data Impact {
-  know_both: List<Lawyer>,
-  know_near: List<Lawyer>,
-  know_far: List<Lawyer>,
+  know_both: List<PersonLabel>,
+  know_near: List<PersonLabel>,
+  know_far: List<PersonLabel>,
   blocks_by_reading: Bool,  // None of those who know both has outside knowledge of either.
 }
 
@@ -113,7 +114,7 @@ export mutation record(
   id: MatterId,
   other_id: MatterId,
   reason: Reason,
-) -> List<Lawyer> {
+) -> List<PersonLabel> {
   _ = matters.find(db, id)
   _ = matters.find(db, other_id)
   if id == other_id { fail calls.invalid("A matter can't oppose itself.") }
@@ -129,7 +130,7 @@ export mutation record(
 
 // The reply to an edit has the note's text, and would be sent again if the edit were repeated.
 fn withhold_replies(db: State, edit tx: Tx, sides: Sides) {
-  for lawyer in impact(db, sides.0, sides.1).know_both { tx.withhold_stored_responses(lawyer.id) }
+  for person in impact(db, sides.0, sides.1).know_both { tx.withhold_stored_responses(person.id) }
 }
 
 // For the blocks that an older release saved. A server whose disk is full should still start, so a
@@ -143,29 +144,29 @@ pub fn withhold_earlier_replies() {
 }
 
 // Returns those whom it blocks.
-fn log_conflict(edit db: State, tx: Tx, sides: Sides, reason: Text) -> List<Lawyer> {
+fn log_conflict(edit db: State, tx: Tx, sides: Sides, reason: Text) -> List<PersonLabel> {
   claim db.extends_trail_of(old db, tx)
   claim every event: Event {
     db.has_logged(old db, event)
       == (event == :recorded(sides, reason)
-        or (event is :blocked(lawyer_id, between)
+        or (event is :blocked(person_id, between)
           and between == sides
-          and db.knows_both(lawyer_id, sides)))
+          and db.knows_both(person_id, sides)))
   }
 
   db.log(tx, :recorded(sides, reason))
   blocked = impact(db, sides.0, sides.1).know_both
-  for done, lawyer in blocked {
+  for done, person in blocked {
     invariant db.extends_trail_of(old db, tx)
     invariant every event: Event {
       db.has_logged(old db, event)
         == (event == :recorded(sides, reason)
-          or (event is :blocked(lawyer_id, between)
+          or (event is :blocked(person_id, between)
             and between == sides
-            and blocked[..done].any(it => it.id == lawyer_id)))
+            and blocked[..done].any(it => it.id == person_id)))
     }
 
-    db.log(tx, :blocked(lawyer.id, sides))
+    db.log(tx, :blocked(person.id, sides))
   }
 
   blocked

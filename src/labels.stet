@@ -1,4 +1,4 @@
-// How matters and lawyers are named on a screen.
+// How matters and people are named on a screen.
 import fields
 import json { Json }
 import ./account
@@ -16,8 +16,10 @@ pub fn matter(db: State, id: MatterId) -> MatterLabel {
 
 pub fn matters(db: State, ids: [MatterId]) -> List<MatterLabel> { ids.map(id => matter(db, id)) }
 
-pub data Lawyer { key id: Text, name: Text }
+pub data PersonLabel { key id: Text, name: Text }
 
-pub Lawyer is fields.Fields, Json
+pub PersonLabel is fields.Fields, Json
 
-pub fn lawyer(db: State, id: Str) -> Lawyer { Lawyer { id, name: account.name_of(db, id) } }
+pub fn person(db: State, id: Str) -> PersonLabel {
+  PersonLabel { id, name: account.name_of(db, id) }
+}

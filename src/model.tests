@@ -9,7 +9,7 @@ import ./archive { Filing }
 import ./conflicts
 import ./desk
 import ./firm { Colleague, Firm, bid }
-import ./labels { Lawyer }
+import ./labels { PersonLabel }
 import ./latest
 import ./main { play }
 import ./matters
@@ -506,7 +506,7 @@ fn Office.oldest_note(self, case: Case, model: Model) -> notes.Written {
 
 // ## Comparing them
 
-fn names(lawyers: [Lawyer]) -> Text { lawyers.map(it => it.name).join(" ") }
+fn names(lawyers: [PersonLabel]) -> Text { lawyers.map(it => it.name).join(" ") }
 
 fn lines_of(shown: Preview) -> List<Text> {
   var lines: List<Text> = [

@@ -3,7 +3,7 @@ import calls
 import time
 import server/backend { Staff, Tx }
 import ./account
-import ./labels { Lawyer, MatterLabel }
+import ./labels { MatterLabel, PersonLabel }
 import ./matters
 import ./preview { Preview }
 import ./roster
@@ -21,7 +21,7 @@ pub data ListedRecord { day: time.Date, reason: Text, officer: Text, at: Moment 
 
 // What one person knows of one matter. The record that counts comes first.
 pub data Listed {
-  person: Lawyer,
+  person: PersonLabel,
   matter: MatterLabel,
   records: List<ListedRecord>,
   acknowledged_at: Moment?,
@@ -39,7 +39,7 @@ export query of_person(_: Staff, db: State, id: Text) -> List<Listed> {
 fn listed(db: State, person_id: Text, id: MatterId) -> Listed? {
   known = try db.outside.get((person_id, id))
   Listed {
-    person: labels.lawyer(db, person_id),
+    person: labels.person(db, person_id),
     matter: labels.matter(db, id),
     records: known.records().reversed().map(it => ListedRecord {
       day: it.day,
@@ -66,7 +66,7 @@ export query forecast(_: Staff, db: State, person_id: Text, id: MatterId) -> For
   check_both_exist(db, person_id, id)
   knows_it = db.knows(person_id, id)
   Forecast {
-    preview: preview.of(db, roster.practicing(db), labels.lawyer(db, person_id), id),
+    preview: preview.of(db, roster.practicing(db), labels.person(db, person_id), id),
     blocks: if knows_it { [] } else { known_against(db, person_id, id) },
     already_blocked: if knows_it { known_against(db, person_id, id) } else { [] },
     known_since: db.outside.get((person_id, id))?.earliest.day,

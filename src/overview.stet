@@ -1,6 +1,6 @@
 // The state of the firm, and what in it needs an officer.
 import server/backend { Staff }
-import ./labels { Lawyer, MatterLabel }
+import ./labels { MatterLabel, PersonLabel }
 import ./matters { ListedMatter }
 import ./roster
 import ./rows { MatterId }
@@ -12,10 +12,10 @@ const recent_lines = 6
 const max_short = 50
 
 // A lawyer who is assigned to both sides of a conflict, and has opened neither.
-pub data Straddle { lawyer: Lawyer, one: MatterLabel, other: MatterLabel }
+pub data Straddle { lawyer: PersonLabel, one: MatterLabel, other: MatterLabel }
 
 // Outside knowledge that a lawyer has yet to acknowledge, and when it was first recorded.
-pub data Awaited { lawyer: Lawyer, matter: MatterLabel, recorded_at: Moment }
+pub data Awaited { lawyer: PersonLabel, matter: MatterLabel, recorded_at: Moment }
 
 pub data Overview {
   has_matters: Bool,  // Archived ones count.
@@ -39,7 +39,7 @@ export query get(_: Staff, db: State) -> Overview {
   )
   stranded = seats
     .filter(((lawyer_id, id)) => not roster.can_work(db, lawyer_id, id))
-    .filter_map(((lawyer_id, id)) => ties.tie(db, labels.lawyer(db, lawyer_id), id))
+    .filter_map(((lawyer_id, id)) => ties.tie(db, labels.person(db, lawyer_id), id))
   short = active.map(id => matters.listed(db, id)).filter(it => it.status is :short)
   shown = min(short.size, max_short)
 
@@ -59,13 +59,13 @@ export query get(_: Staff, db: State) -> Overview {
 }
 
 fn awaited(db: State) -> List<Awaited> {
-  waiting = db.outside.all().to_list().filter((((lawyer_id, id), _)) => {
-    roster.is_practicing(db, lawyer_id) and db.awaits_acknowledgment(lawyer_id, id)
+  waiting = db.outside.all().to_list().filter((((person_id, id), _)) => {
+    roster.is_practicing(db, person_id) and db.awaits_acknowledgment(person_id, id)
   })
 
   waiting
-    .map((((lawyer_id, id), known)) => Awaited {
-      lawyer: labels.lawyer(db, lawyer_id),
+    .map((((person_id, id), known)) => Awaited {
+      lawyer: labels.person(db, person_id),
       matter: labels.matter(db, id),
       recorded_at: known.superseded.first()?.at else known.earliest.at,
     })
@@ -77,7 +77,7 @@ fn straddles(db: State, lawyer_id: Text, id: MatterId) -> List<Straddle> {
   others =
     db.opponents(id).filter(other => id < other and db.standing(lawyer_id, other) is :assigned)
   others.map(other => Straddle {
-    lawyer: labels.lawyer(db, lawyer_id),
+    lawyer: labels.person(db, lawyer_id),
     one: labels.matter(db, id),
     other: labels.matter(db, other),
   })

@@ -28,7 +28,7 @@ fn for_ann(db: State) -> Preview {
   of(db, lawyers, lawyers[0], 1)
 }
 
-fn names(lawyers: [Lawyer]) -> Text { lawyers.map(it => it.name).join(" ") }
+fn names(lawyers: [PersonLabel]) -> Text { lawyers.map(it => it.name).join(" ") }
 
 test "those who would remain are on the team, free or at risk" {
   db = example(assigned: [("bo", 2), ("cy", 1), ("ed", 1), ("ed", 2)], opened: [

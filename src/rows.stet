@@ -34,7 +34,7 @@ pub type Sides = (MatterId, MatterId)
 
 pub data Conflict { reason: Reason, officer_id: Text, at: Moment }
 
-// A lawyer's account, and a matter.
+// A person's account, and a matter.
 pub type Seat = (Text, MatterId)
 
 // Its fields are readonly so that main.stet can say which code may make one.
@@ -77,6 +77,7 @@ pub data Note { text: NoteText, at: Moment, is_edited: Bool = false, saved_at: M
 
 // There's no event for an assignment that's still unread, since that has to leave no mark. One
 // about an account has the person's name, since a canceled invitation takes their profile with it.
+// Anyone can be blocked, but that entry's `lawyer_id` is saved, so it keeps its name.
 pub type Event =
   | listed(id: MatterId)
   | renamed(id: MatterId, old_title: Text, old_client: Text)

@@ -5,7 +5,7 @@ import fields
 import json
 import sha256
 import server/backend { Staff, Tx }
-import ./labels { Lawyer }
+import ./labels { PersonLabel }
 import ./matters
 import ./preview { Preview }
 import ./roster
@@ -13,7 +13,7 @@ import ./rows { Assignment, MatterId }
 import ./state { Standing, State }
 
 // `would_close` counts matters, and is none for someone who can't be assigned.
-pub data Candidate { lawyer: Lawyer, standing: Standing, workload: Int, would_close: Int? }
+pub data Candidate { lawyer: PersonLabel, standing: Standing, workload: Int, would_close: Int? }
 
 pub Candidate is fields.Fields
 
@@ -24,7 +24,7 @@ export query candidates(_: Staff, db: State, id: MatterId) -> List<Candidate> {
   listed.sorted_by(it => (it.would_close is none, it.would_close else 0, it.workload))
 }
 
-fn candidate(db: State, lawyer: Lawyer, id: MatterId) -> Candidate {
+fn candidate(db: State, lawyer: PersonLabel, id: MatterId) -> Candidate {
   standing = db.standing(lawyer.id, id)
   Candidate {
     lawyer,

@@ -122,8 +122,8 @@ pub State is saved_state.Stored {
 
     // The harm that those rules are there to prevent: no change takes a wall down.
     if not tx.skips_proof {
-      proved require every lawyer_id: Text, known: MatterId, closed: MatterId {
-        if before.has_wall(lawyer_id, known, closed) { after.has_wall(lawyer_id, known, closed) }
+      proved require every person_id: Text, known: MatterId, closed: MatterId {
+        if before.has_wall(person_id, known, closed) { after.has_wall(person_id, known, closed) }
       }
 
       // Nor does one leave the rows at odds with each other.

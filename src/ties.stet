@@ -1,7 +1,7 @@
-// What ties a lawyer to a matter, or keeps them from it, as an officer sees that.
+// What ties a person to a matter, or keeps them from it, as an officer sees that.
 import calls
 import server/backend { Staff }
-import ./labels { Lawyer, MatterLabel }
+import ./labels { MatterLabel, PersonLabel }
 import ./matters
 import ./roster
 import ./rows { MatterId }
@@ -9,7 +9,7 @@ import ./staffing { Place }
 import ./state { Standing, State }
 
 pub data Tie {
-  lawyer: Lawyer,
+  lawyer: PersonLabel,  // Outside knowledge can tie anyone to a matter, but replies keep this name.
   matter: MatterLabel,
   standing: Standing,
   is_practicing: Bool,
@@ -22,32 +22,32 @@ pub data Tie {
 // Everyone who is assigned to a matter, knows it or is walled off from it.
 export query of_matter(_: Staff, db: State, id: MatterId) -> List<Tie> {
   _ = matters.find(db, id)
-  roster.everyone(db).filter_map(lawyer => tie(db, lawyer, id))
+  roster.everyone(db).filter_map(person => tie(db, person, id))
 }
 
 pub data PersonFile { name: Text, ties: List<Tie> }
 
 export query of_person(_: Staff, db: State, id: Text) -> PersonFile {
   if not db.profiles.has(id) { fail calls.not_found("There's no such person.") }
-  lawyer = labels.lawyer(db, id)
+  person = labels.person(db, id)
   PersonFile {
-    name: lawyer.name,
-    ties: db.matters_tied_to(id).filter_map(it => tie(db, lawyer, it)),
+    name: person.name,
+    ties: db.matters_tied_to(id).filter_map(it => tie(db, person, it)),
   }
 }
 
 // Returns none if there's nothing between them.
-pub fn tie(db: State, lawyer: Lawyer, id: MatterId) -> Tie? {
-  standing = db.standing(lawyer.id, id)
+pub fn tie(db: State, person: PersonLabel, id: MatterId) -> Tie? {
+  standing = db.standing(person.id, id)
   if standing is :free { return none }
   Tie {
-    lawyer,
+    lawyer: person,
     matter: labels.matter(db, id),
     standing,
-    is_practicing: roster.is_practicing(db, lawyer.id),
-    place: staffing.place(db, lawyer.id, id),
-    read_at: db.readings.get((lawyer.id, id))?.at,
-    read_against: labels.matters(db, db.read_against(lawyer.id, id)),
-    outside_against: labels.matters(db, db.outside_against(lawyer.id, id)),
+    is_practicing: roster.is_practicing(db, person.id),
+    place: staffing.place(db, person.id, id),
+    read_at: db.readings.get((person.id, id))?.at,
+    read_against: labels.matters(db, db.read_against(person.id, id)),
+    outside_against: labels.matters(db, db.outside_against(person.id, id)),
   }
 }

@@ -98,8 +98,8 @@ fn describe(db: State, event: Event) -> Text {
       "Recorded that {cite(db, one)} opposes {cite(db, other)}: {reason}"
     :retracted((one, other)) =>
       "Retracted the conflict between {cite(db, one)} and {cite(db, other)}"
-    :blocked(lawyer_id, (one, other)) =>
-      "Blocked {name_of(db, lawyer_id)}, who {how_known(db, lawyer_id, one, other)}"
+    :blocked(person_id, (one, other)) =>
+      "Blocked {name_of(db, person_id)}, who {how_known(db, person_id, one, other)}"
     :knew_outside(person_id, id, day, reason) => "Recorded that {name_of(db, person_id)} has had outside knowledge of {cite(db, id)} since {in_words(day)}: {reason}"
     :acknowledged(id) => "Acknowledged that they won't share what they know of {cite(db, id)}"
     :opened(id, officer_id) => "Opened {cite(db, id)}, as assigned by {name_of(db, officer_id)}"
@@ -115,8 +115,8 @@ fn describe(db: State, event: Event) -> Text {
 }
 
 // Someone who is blocked can never open either side, so these words never change.
-fn how_known(db: State, lawyer_id: Text, one: MatterId, other: MatterId) -> Text {
-  match (db.has_read(lawyer_id, one), db.has_read(lawyer_id, other)) {
+fn how_known(db: State, person_id: Text, one: MatterId, other: MatterId) -> Text {
+  match (db.has_read(person_id, one), db.has_read(person_id, other)) {
     (true, true) => "had read both {cite(db, one)} and {cite(db, other)}"
     (true, false) => "had read {cite(db, one)} and had outside knowledge of {cite(db, other)}"
     (false, true) => "had read {cite(db, other)} and had outside knowledge of {cite(db, one)}"

@@ -6,21 +6,21 @@ pub fn State.opposes(self, one: MatterId, other: MatterId) -> Bool {
   one != other and (@conflicts.has((one, other)) or @conflicts.has((other, one)))
 }
 
-pub fn State.has_read(self, lawyer_id: Text, id: MatterId) -> Bool {
-  @readings.has((lawyer_id, id))
+pub fn State.has_read(self, person_id: Text, id: MatterId) -> Bool {
+  @readings.has((person_id, id))
 }
 
-pub fn State.knows_outside(self, lawyer_id: Text, id: MatterId) -> Bool {
-  @outside.has((lawyer_id, id))
+pub fn State.knows_outside(self, person_id: Text, id: MatterId) -> Bool {
+  @outside.has((person_id, id))
 }
 
 // This is what raises a wall. Only `has_read` gives access to notes, or marks an assignment.
-pub fn State.knows(self, lawyer_id: Text, id: MatterId) -> Bool {
-  @has_read(lawyer_id, id) or @knows_outside(lawyer_id, id)
+pub fn State.knows(self, person_id: Text, id: MatterId) -> Bool {
+  @has_read(person_id, id) or @knows_outside(person_id, id)
 }
 
-pub fn State.is_assigned(self, lawyer_id: Text, id: MatterId) -> Bool {
-  @assignments.has((lawyer_id, id))
+pub fn State.is_assigned(self, person_id: Text, id: MatterId) -> Bool {
+  @assignments.has((person_id, id))
 }
 
 // The matters that oppose this one.
@@ -33,98 +33,98 @@ pub fn State.opponents(self, id: MatterId) -> List<MatterId> {
     .filter(other => @opposes(id, other))
 }
 
-// Whether a matter is closed to a lawyer.
-pub fn State.is_walled(self, lawyer_id: Text, id: MatterId) -> Bool {
+// Whether a matter is closed to someone.
+pub fn State.is_walled(self, person_id: Text, id: MatterId) -> Bool {
   // The rules and the code both call this, so only this claim would notice a mistake in it.
   claim result == any other: MatterId {
-    @opposes(id, other) and (@readings.has((lawyer_id, other)) or @outside.has((lawyer_id, other)))
+    @opposes(id, other) and (@readings.has((person_id, other)) or @outside.has((person_id, other)))
   }
 
-  @opponents(id).any(other => @knows(lawyer_id, other))
+  @opponents(id).any(other => @knows(person_id, other))
 }
 
 // A wall as the brief describes it, for claims that shouldn't depend on the code above.
-spec fn State.has_wall(self, lawyer_id: Text, known: MatterId, closed: MatterId) -> Bool {
-  (@readings.row((lawyer_id, known)) is not none or @outside.row((lawyer_id, known)) is not none)
+spec fn State.has_wall(self, person_id: Text, known: MatterId, closed: MatterId) -> Bool {
+  (@readings.row((person_id, known)) is not none or @outside.row((person_id, known)) is not none)
     and (@conflicts.row((known, closed)) is not none or @conflicts.row((closed, known)) is not none)
 }
 
-// The opposing matters that a lawyer has read, which are why this one is closed to them.
-pub fn State.read_against(self, lawyer_id: Text, id: MatterId) -> List<MatterId> {
-  @opponents(id).filter(other => @has_read(lawyer_id, other))
+// The opposing matters that someone has read, which are why this one is closed to them.
+pub fn State.read_against(self, person_id: Text, id: MatterId) -> List<MatterId> {
+  @opponents(id).filter(other => @has_read(person_id, other))
 }
 
 // The rest of why: the opposing matters that they know only from outside the app.
-pub fn State.outside_against(self, lawyer_id: Text, id: MatterId) -> List<MatterId> {
+pub fn State.outside_against(self, person_id: Text, id: MatterId) -> List<MatterId> {
   @opponents(id)
-    .filter(other => @knows_outside(lawyer_id, other) and not @has_read(lawyer_id, other))
+    .filter(other => @knows_outside(person_id, other) and not @has_read(person_id, other))
 }
 
-// The matters that a lawyer is assigned to, knows or is walled off from, newest first.
-pub fn State.matters_tied_to(self, lawyer_id: Text) -> List<MatterId> {
-  assigned = @assignments.all().under(lawyer_id).keys().map(seat => seat.1)
-  opened = @readings.all().under(lawyer_id).keys().map(seat => seat.1)
-  known = opened + @outside.all().under(lawyer_id).keys().map(seat => seat.1)
+// The matters that someone is assigned to, knows or is walled off from, newest first.
+pub fn State.matters_tied_to(self, person_id: Text) -> List<MatterId> {
+  assigned = @assignments.all().under(person_id).keys().map(seat => seat.1)
+  opened = @readings.all().under(person_id).keys().map(seat => seat.1)
+  known = opened + @outside.all().under(person_id).keys().map(seat => seat.1)
   Set.of(assigned + known + known.flat_map(id => @opponents(id))).into_list().sorted().reversed()
 }
 
-pub fn State.is_assigned_against(self, lawyer_id: Text, id: MatterId) -> Bool {
+pub fn State.is_assigned_against(self, person_id: Text, id: MatterId) -> Bool {
   claim result == any other: MatterId {
     @opposes(id, other)
-      and @is_assigned(lawyer_id, other)
-      and not @has_read(lawyer_id, other)
-      and not @is_walled(lawyer_id, other)
+      and @is_assigned(person_id, other)
+      and not @has_read(person_id, other)
+      and not @is_walled(person_id, other)
   }
 
   // An assignment that's already closed to them can never be opened, so it doesn't count. A
   // preview asks this of every colleague, so the cheap test comes first.
   @opponents(id)
-    .any(other => @is_assigned(lawyer_id, other) and @standing(lawyer_id, other) is :assigned)
+    .any(other => @is_assigned(person_id, other) and @standing(person_id, other) is :assigned)
 }
 
 pub fn State.is_unread(self, id: MatterId) -> Bool {
-  claim result == every lawyer_id: Text { not @has_read(lawyer_id, id) }
+  claim result == every person_id: Text { not @has_read(person_id, id) }
 
   @readings.all_with_key(it => it.matter, id).keys().is_empty()
 }
 
 pub fn State.is_unknown(self, id: MatterId) -> Bool {
-  claim result == every lawyer_id: Text { not @knows(lawyer_id, id) }
+  claim result == every person_id: Text { not @knows(person_id, id) }
 
   @is_unread(id) and @outside.all_with_key(it => it.matter, id).keys().is_empty()
 }
 
 pub fn State.is_unstaffed(self, id: MatterId) -> Bool {
-  claim result == every lawyer_id: Text { not @is_assigned(lawyer_id, id) }
+  claim result == every person_id: Text { not @is_assigned(person_id, id) }
 
   @assignments.all_with_key(it => it.matter, id).keys().is_empty()
 }
 
-pub fn State.has_read_nothing(self, lawyer_id: Text) -> Bool {
-  claim result == every id: MatterId { not @has_read(lawyer_id, id) }
+pub fn State.has_read_nothing(self, person_id: Text) -> Bool {
+  claim result == every id: MatterId { not @has_read(person_id, id) }
 
-  seats = @readings.all().under(lawyer_id).keys()
-  prove every seat in seats { @has_read(lawyer_id, seat.1) }
+  seats = @readings.all().under(person_id).keys()
+  prove every seat in seats { @has_read(person_id, seat.1) }
   seats.is_empty()
 }
 
-pub fn State.knows_nothing(self, lawyer_id: Text) -> Bool {
-  claim result == every id: MatterId { not @knows(lawyer_id, id) }
+pub fn State.knows_nothing(self, person_id: Text) -> Bool {
+  claim result == every id: MatterId { not @knows(person_id, id) }
 
-  seats = @outside.all().under(lawyer_id).keys()
-  prove every seat in seats { @knows_outside(lawyer_id, seat.1) }
-  seats.is_empty() and @has_read_nothing(lawyer_id)
+  seats = @outside.all().under(person_id).keys()
+  prove every seat in seats { @knows_outside(person_id, seat.1) }
+  seats.is_empty() and @has_read_nothing(person_id)
 }
 
-pub fn State.is_assigned_nothing(self, lawyer_id: Text) -> Bool {
-  claim result == every id: MatterId { not @is_assigned(lawyer_id, id) }
+pub fn State.is_assigned_nothing(self, person_id: Text) -> Bool {
+  claim result == every id: MatterId { not @is_assigned(person_id, id) }
 
-  seats = @assignments.all().under(lawyer_id).keys()
-  prove every seat in seats { @is_assigned(lawyer_id, seat.1) }
+  seats = @assignments.all().under(person_id).keys()
+  prove every seat in seats { @is_assigned(person_id, seat.1) }
   seats.is_empty()
 }
 
-// Where a lawyer stands with a matter.
+// Where someone stands with a matter.
 pub type Standing =
   | free      // They could be assigned.
   | outside   // So could they. They know it from outside the app, and have never opened it.
@@ -134,12 +134,12 @@ pub type Standing =
   | walled   // They know an opposing matter.
   | blocked  // They know both sides of a conflict.
 
-pub fn State.standing(self, lawyer_id: Text, id: MatterId) -> Standing {
+pub fn State.standing(self, person_id: Text, id: MatterId) -> Standing {
   standing_for(
-    @is_walled(lawyer_id, id),
-    @knows(lawyer_id, id),
-    @has_read(lawyer_id, id),
-    @is_assigned(lawyer_id, id),
+    @is_walled(person_id, id),
+    @knows(person_id, id),
+    @has_read(person_id, id),
+    @is_assigned(person_id, id),
   )
 }
 

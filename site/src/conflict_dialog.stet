@@ -2,7 +2,7 @@
 import widgets/dialog { Dialog }
 import widgets/toasts
 import ../../src/conflicts { Impact }
-import ../../src/labels { Lawyer, MatterLabel }
+import ../../src/labels { MatterLabel, PersonLabel }
 import ./layout { AskBeforeLosing, Field }
 import ./pickers { MatterPicker }
 import ./wording
@@ -94,7 +94,7 @@ view Consequences(impact: Impact, near: MatterLabel, far: MatterLabel) {
   }
 }
 
-fn announce(blocked: [Lawyer]) {
+fn announce(blocked: [PersonLabel]) {
   if blocked.is_empty() {
     toasts.show("The conflict has been recorded.", kind: :success)
   } else {

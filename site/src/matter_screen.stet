@@ -54,7 +54,7 @@ view MatterScreen(id: Int) at "/matters/{id}" in Shell {
     <header><h2>"Team"</h2></header>
     <TieList
       id="team"
-      subject={:lawyer}
+      subject={:person}
       ties={@related.filter(it => it.place is not none)}
       empty="Nobody is assigned yet."
     />
@@ -65,13 +65,13 @@ view MatterScreen(id: Int) at "/matters/{id}" in Shell {
       <h2>"Outside knowledge"</h2>
       <RecordOutsideButton matter={@matter.label}/>
     </header>
-    <OutsideList subject={:lawyer} listed={@outside_knowledge}/>
+    <OutsideList subject={:person} listed={@outside_knowledge}/>
   </section>
   <section>
     <h2>"Walled off, and past readers"</h2>
     <TieList
       id="others"
-      subject={:lawyer}
+      subject={:person}
       ties={@related.filter(it => it.place is none and it.standing is not :outside)}
       empty="Nobody else has read this matter, or one that opposes it."
     />

@@ -5,7 +5,7 @@ import locale
 import time
 import widgets/dialog { Dialog }
 import widgets/toasts
-import ../../src/labels { Lawyer, MatterLabel }
+import ../../src/labels { MatterLabel, PersonLabel }
 import ../../src/matters
 import ../../src/outside { Forecast, Since }
 import ../../src/people { Person }
@@ -16,7 +16,7 @@ import ./preview_panel { Closures }
 import ./wording
 
 // The page gives one of the two, and the officer picks the other.
-pub view RecordOutsideButton(person: Lawyer? = none, matter: MatterLabel? = none) {
+pub view RecordOutsideButton(person: PersonLabel? = none, matter: MatterLabel? = none) {
   var is_recording = false
 
   <button on.click={@is_recording = true}>
@@ -27,8 +27,8 @@ pub view RecordOutsideButton(person: Lawyer? = none, matter: MatterLabel? = none
   }
 }
 
-view OutsideDialog(person: Lawyer?, matter: MatterLabel?, on.close) {
-  var picked: (Lawyer, MatterLabel)? = none
+view OutsideDialog(person: PersonLabel?, matter: MatterLabel?, on.close) {
+  var picked: (PersonLabel, MatterLabel)? = none
 
   <Dialog aria-label="Record outside knowledge" class="stack" on.close={on.close()}>
     <h2>"Record outside knowledge"</h2>
@@ -58,12 +58,12 @@ view AnyMatter(on.pick: MatterLabel, on.close) {
   />
 }
 
-view Anyone(on.pick: Lawyer, on.close) {
+view Anyone(on.pick: PersonLabel, on.close) {
   live everyone = Server.people.list()
 
   <PersonPicker
     people={by_name(@everyone else [])}
-    on.pick={on.pick(Lawyer { id: value.id, name: value.name })}
+    on.pick={on.pick(PersonLabel { id: value.id, name: value.name })}
     on.close={on.close()}
   />
 }
@@ -73,7 +73,7 @@ fn by_name(take people: List<Person>) -> List<Person> {
   people
 }
 
-view OutsideForm(person: Lawyer, matter: MatterLabel, on.back, on.close) {
+view OutsideForm(person: PersonLabel, matter: MatterLabel, on.back, on.close) {
   live forecast = Server.outside.forecast(person.id, matter.id)
 
   // allow(unchecked-edit): the fields start blank, and a record replaces nothing.
@@ -135,7 +135,7 @@ view Consequences(forecast: Forecast) {
   }
 }
 
-fn record(person: Lawyer, id: Int, day: time.Date, reason: Reason) {
+fn record(person: PersonLabel, id: Int, day: time.Date, reason: Reason) {
   starts_at = locale.moment_at(day, time.TimeOfDay.from_ms_since_midnight(0))
     else fail calls.invalid("This browser doesn't know your time zone.", field: "day")
   blocks = await Server.outside.record(person.id, id, Since { day, starts_at }, reason)

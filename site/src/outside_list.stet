@@ -11,10 +11,10 @@ pub view OutsideList(subject: Subject, listed: [Listed]) {
   <ul class="list ties" id="outside">
     for known in listed key (known.person.id, known.matter.id) {
       <li>
-        if subject is :lawyer { <Avatar name={known.person.name}/> }
+        if subject is :person { <Avatar name={known.person.name}/> }
         <div>
           match subject {
-            :lawyer => <a href="/people/{known.person.id}"><b>{known.person.name}</b></a>
+            :person => <a href="/people/{known.person.id}"><b>{known.person.name}</b></a>
             :matter => <a href="/matters/{known.matter.id}">
               <b>{known.matter.title}</b> " · {known.matter.client}"
             </a>

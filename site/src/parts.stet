@@ -2,7 +2,7 @@
 import fields
 import icons { Icon }
 import extra/data_table
-import ../../src/labels { Lawyer, MatterLabel }
+import ../../src/labels { MatterLabel, PersonLabel }
 import ../../src/state { Standing }
 import ./wording
 
@@ -13,11 +13,11 @@ pub view MatterName(matter: MatterLabel) {
 }
 
 // A line of a `<dl class="name-groups">`. It's left out if there's nobody in it.
-pub view NameGroup(label: Str, lawyers: [Lawyer], ...dd) {
-  if not lawyers.is_empty() {
+pub view NameGroup(label: Str, people: [PersonLabel], ...dd) {
+  if not people.is_empty() {
     <dt>{label}</dt>
     <dd ...>
-      for lawyer in lawyers { <span class="name-tag">{lawyer.name}</span> }
+      for person in people { <span class="name-tag">{person.name}</span> }
     </dd>
   }
 }

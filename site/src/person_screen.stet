@@ -1,5 +1,5 @@
 // What one person works on, knows and is kept away from.
-import ../../src/labels { Lawyer }
+import ../../src/labels { PersonLabel }
 import ../../src/outside
 import ../../src/ties
 import ./layout { Shell }
@@ -36,7 +36,7 @@ view PersonScreen(id: Text) at "/people/{id}" in Shell {
   <section>
     <header>
       <h2>"Outside knowledge"</h2>
-      <RecordOutsideButton person={Lawyer { id, name: @person.name }}/>
+      <RecordOutsideButton person={PersonLabel { id, name: @person.name }}/>
     </header>
     <OutsideList subject={:matter} listed={@outside_knowledge}/>
   </section>

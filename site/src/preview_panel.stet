@@ -77,9 +77,9 @@ view ClosureCard(closure: Closure, if_assigned: Str) {
       </span>
     </div>
     <dl class="name-groups">
-      <NameGroup label="On its team" lawyers={closure.on_team}/>
-      <NameGroup label="Could join" lawyers={closure.free}/>
-      <NameGroup label="At risk" lawyers={closure.at_risk}/>
+      <NameGroup label="On its team" people={closure.on_team}/>
+      <NameGroup label="Could join" people={closure.free}/>
+      <NameGroup label="At risk" people={closure.at_risk}/>
     </dl>
     if not closure.at_risk.is_empty() {
       <small class="muted">

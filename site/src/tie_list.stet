@@ -1,4 +1,4 @@
-// Lawyers and where they stand with matters, with a button to withdraw each assignment.
+// People and where they stand with matters, with a button to withdraw each assignment.
 import avatar { Avatar }
 import calls
 import widgets/dialog
@@ -9,17 +9,17 @@ import ./parts { StandingBadge }
 import ./wording
 
 // Which end of each tie a list names.
-pub type Subject = lawyer | matter
+pub type Subject = person | matter
 
 pub view TieList(subject: Subject, ties: [Tie], empty: Str, ...ul) {
   if ties.is_empty() { <p class="empty">{empty}</p> }
   <ul class="list ties" ...>
     for tie in ties key (tie.lawyer.id, tie.matter.id) {
       <li>
-        if subject is :lawyer { <Avatar name={tie.lawyer.name}/> }
+        if subject is :person { <Avatar name={tie.lawyer.name}/> }
         <div>
           match subject {
-            :lawyer => <a href="/people/{tie.lawyer.id}"><b>{tie.lawyer.name}</b></a>
+            :person => <a href="/people/{tie.lawyer.id}"><b>{tie.lawyer.name}</b></a>
             :matter => <a href="/matters/{tie.matter.id}">
               <b>{tie.matter.title}</b> " · {tie.matter.client}"
             </a>

@@ -67,10 +67,10 @@ view WallSide(side: Side) {
       <small>{wording.reference(side.matter)}</small>
     </p>
     <dl class="name-groups">
-      <NameGroup label="Read by" lawyers={side.readers}/>
-      <NameGroup label="Outside knowledge" lawyers={side.outside}/>
-      <NameGroup label="Not yet opened" lawyers={side.unopened}/>
-      <NameGroup label="Blocked" lawyers={side.blocked} class="danger"/>
+      <NameGroup label="Read by" people={side.readers}/>
+      <NameGroup label="Outside knowledge" people={side.outside}/>
+      <NameGroup label="Not yet opened" people={side.unopened}/>
+      <NameGroup label="Blocked" people={side.blocked} class="danger"/>
     </dl>
   </div>
 }

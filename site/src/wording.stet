@@ -1,7 +1,7 @@
 // The words that several screens use for the same thing.
 import locale
 import time
-import ../../src/labels { Lawyer, MatterLabel }
+import ../../src/labels { MatterLabel, PersonLabel }
 import ../../src/roles { Role }
 import ../../src/state { Standing }
 
@@ -38,7 +38,7 @@ pub fn series(items: [Text]) -> Text {
 expect series([]) == "" and series(["Ann"]) == "Ann"
 expect series(["Ann", "Bo", "Cy"]) == "Ann, Bo and Cy"
 
-pub fn names(lawyers: [Lawyer]) -> Text { series(lawyers.map(it => it.name)) }
+pub fn names(people: [PersonLabel]) -> Text { series(people.map(it => it.name)) }
 
 pub fn titles(matters: [MatterLabel]) -> Text { series(matters.map(it => "“{it.title}”")) }
 

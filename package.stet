@@ -15,3 +15,6 @@ limits site
   may connect to self
 
 ui site/
+
+// Both the server and the page use this code, so anyone can read it.
+shared share/

@@ -41,22 +41,20 @@ pub fn check_may_open(db: State, caller: Caller, id: MatterId) {
   }
 
   check_knows_of(db, caller, id)
-  (read_this, read_other) =
-    (db.has_read(caller.id, id), not db.read_against(caller.id, id).is_empty())
-  if refusal(db.standing(caller.id, id), read_this, read_other) is some(reason) {
-    fail calls.forbidden(reason)
-  }
+  standing = db.standing(caller.id, id)
+  by_reading = standing is :walled | :blocked and db.cause_of_wall(caller.id, id).is_reading_enough
+  if refusal(standing, by_reading) is some(reason) { fail calls.forbidden(reason) }
 }
 
-table refusal(standing: Standing, read_this: Bool, read_other: Bool) -> Str? {
-  :assigned or :working | _    | _     => none
-  :free                 | _    | _     => not_yours
-  :outside              | _    | _     => "You aren't assigned to this matter."
-  :left                 | _    | _     => "You're no longer on this matter."
-  :walled               | _    | true  => "This matter is closed to you, because you've opened the other side."
-  :walled               | _    | false => "This matter is closed to you, because you have outside knowledge of the other side."
-  :blocked              | true | true  => "You've read both sides of a conflict, so you're blocked from this matter."
-  :blocked              | _    | _     => "You know both sides of a conflict, so you're blocked from this matter."
+table refusal(standing: Standing, by_reading: Bool) -> Str? {
+  :assigned or :working | _     => none
+  :free                 | _     => not_yours
+  :outside              | _     => "You aren't assigned to this matter."
+  :left                 | _     => "You're no longer on this matter."
+  :walled               | true  => "This matter is closed to you, because you've opened the other side."
+  :walled               | false => "This matter is closed to you, because you have outside knowledge of the other side."
+  :blocked              | true  => "You've read both sides of a conflict, so you're blocked from this matter."
+  :blocked              | false => "You know both sides of a conflict, so you're blocked from this matter."
 }
 
 pub fn check_has_opened(db: State, caller: Caller, id: MatterId) {

@@ -36,7 +36,10 @@ pub data Impact {
   know_both: List<PersonLabel>,
   know_near: List<PersonLabel>,
   know_far: List<PersonLabel>,
-  blocks_by_reading: Bool,  // None of those who know both has outside knowledge of either.
+
+  // None of those who know both has outside knowledge of either. Having read both isn't enough,
+  // since outside knowledge can withhold notes from before an opening.
+  blocks_by_reading: Bool,
 }
 
 // The newest come first.

@@ -91,6 +91,12 @@ test "a wall's grounds say which matters were read, and which are known from out
     for id in [bid, defense] {
       expect firm.bo.open(id) fails e and e.message.starts_with("You know both sides")
     }
+
+    // This refusal is only about the other side, so it doesn't matter how he knows this one.
+    for (id, how) in [(bid, "outside knowledge of"), (defense, "read")] {
+      expect firm.propose(firm.bo, id) fails e
+        and e.message == "This matter is closed to Bo, who has {how} the other side."
+    }
   })
 }
 

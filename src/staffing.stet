@@ -88,7 +88,12 @@ fn checked_preview(db: State, lawyer_id: Text, id: MatterId) -> Preview {
   lawyer = lawyers.first_where(it => it.id == lawyer_id)
     else fail calls.invalid("Only a lawyer who is with the firm can be assigned.")
   if db.is_walled(lawyer_id, id) {
-    how = if db.read_against(lawyer_id, id).is_empty() { "outside knowledge of" } else { "read" }
+    how = if db.cause_of_wall(lawyer_id, id).has_read_other {
+      "read"
+    } else {
+      "outside knowledge of"
+    }
+
     fail calls.forbidden("This matter is closed to {lawyer.name}, who has {how} the other side.")
   }
 

@@ -8,6 +8,7 @@ import server/members
 import server/private_rows { Private }
 import server/saved_state
 import server/store
+import /share/cause { Cause }
 import ./names
 import ./roles { Role }
 import ./rows {

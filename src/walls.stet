@@ -60,6 +60,16 @@ pub fn State.outside_against(self, person_id: Text, id: MatterId) -> List<Matter
     .filter(other => @knows_outside(person_id, other) and not @has_read(person_id, other))
 }
 
+// For the words about a matter that's closed to someone.
+pub fn State.cause_of_wall(self, person_id: Text, id: MatterId) -> Cause {
+  cause.of(
+    is_blocked: @knows(person_id, id),
+    read_this: @has_read(person_id, id),
+    read_other: not @read_against(person_id, id).is_empty(),
+    outside_other: not @outside_against(person_id, id).is_empty(),
+  )
+}
+
 // The matters that someone is assigned to, knows or is walled off from, newest first.
 pub fn State.matters_tied_to(self, person_id: Text) -> List<MatterId> {
   assigned = @assignments.all().under(person_id).keys().map(seat => seat.1)

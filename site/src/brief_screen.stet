@@ -76,6 +76,8 @@ view Seal(warning: Warning) {
 view NoEntry(brief: Brief) {
   live opposing = wording.titles(brief.read_against)
   live grounds = wording.grounds(brief.read_against, brief.outside_against)
+  live cause =
+    wording.cause_of(brief.standing, brief.read_at, brief.read_against, brief.outside_against)
 
   <div class="card seal" role="status">
     match brief.standing {
@@ -83,7 +85,7 @@ view NoEntry(brief: Brief) {
         <Icon name={icons.ban}/>
         <h2>"You're blocked from this matter"</h2>
         <p>
-          if brief.read_at is not none and brief.outside_against.is_empty() {
+          if @cause.is_all_reading {
             "It has been found to oppose {@opposing}, which you've also read."
           } else {
             "You know both this matter and the other side, since you've {@grounds}."
@@ -94,7 +96,7 @@ view NoEntry(brief: Brief) {
       :walled => {
         <Icon name={icons.brick_wall}/>
         <h2>"This matter is closed to you"</h2>
-        if brief.outside_against.is_empty() {
+        if @cause.is_all_reading {
           <p>"It opposes {@opposing}, which you've read."</p>
         } else {
           <p>"You know the other side, since you've {@grounds}."</p>

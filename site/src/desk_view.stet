@@ -17,6 +17,9 @@ pub view Desk(briefs: [Brief]) {
   live outside = briefs.filter(it => it.standing is :outside)
   live past = briefs.filter(it => it.standing is :left)
   live interrupted = briefs.filter(it => it.standing is :blocked and it.is_assigned)
+  live causes = @interrupted.map(
+    it => wording.cause_of(it.standing, it.read_at, it.read_against, it.outside_against)
+  )
 
   <title>"My matters"</title>
   <header>
@@ -28,7 +31,7 @@ pub view Desk(briefs: [Brief]) {
   if not @interrupted.is_empty() {
     <p class="alert danger" role="alert">
       "Stop work on {wording.titles(@interrupted.map(it => it.matter))}, and speak to a conflicts officer. "
-      if @interrupted.all(it => it.read_at is not none and not it.read_against.is_empty()) {
+      if @causes.all(it => it.is_reading_enough) {
         "You've read both sides of a conflict that has since been recorded."
       } else {
         "You know both sides of a conflict."

@@ -44,23 +44,21 @@ pub view TieList(subject: Subject, ties: [Tie], empty: Str, ...ul) {
 }
 
 fn explanation(tie: Tie) -> Text {
-  grounds = wording.grounds(tie.read_against, tie.outside_against)
-  if tie.standing is :blocked {
-    if tie.read_at is none { return "Has had outside knowledge of this, and {grounds}" }
-    if not tie.outside_against.is_empty() { return "Has read this, and {grounds}" }
-    return "Read both this and {wording.titles(tie.read_against)}"
-  }
-
-  if tie.standing is :walled {
-    return if tie.outside_against.is_empty() {
-      "Read {wording.titles(tie.read_against)}"
-    } else {
-      "Has {grounds}"
-    }
-  }
-
+  if tie.standing is :walled | :blocked { return why_closed(tie) }
   if tie.read_at is some(at) { return "Opened {wording.day(at)}" }
   if tie.place is some(place) { "Assigned {wording.day(place.assigned_at)}" } else { "" }
+}
+
+fn why_closed(tie: Tie) -> Text {
+  Tie { standing, read_at, read_against, outside_against, .. } = tie
+  if wording.cause_of(standing, read_at, read_against, outside_against).is_all_reading {
+    opposing = wording.titles(read_against)
+    return if standing is :blocked { "Read both this and {opposing}" } else { "Read {opposing}" }
+  }
+
+  grounds = wording.grounds(read_against, outside_against)
+  if standing is :walled { return "Has {grounds}" }
+  "Has {if read_at is none { "had outside knowledge of" } else { "read" }} this, and {grounds}"
 }
 
 pub view WithdrawButton(tie: Tie, place: Place) {

@@ -1,6 +1,7 @@
 // The words that several screens use for the same thing.
 import locale
 import time
+import ../../share/cause { Cause }
 import ../../src/labels { MatterLabel, PersonLabel }
 import ../../src/roles { Role }
 import ../../src/state { Standing }
@@ -48,6 +49,21 @@ pub fn grounds(read: [MatterLabel], outside: [MatterLabel]) -> Text {
   if not read.is_empty() { parts.push("read {titles(read)}") }
   if not outside.is_empty() { parts.push("had outside knowledge of {titles(outside)}") }
   parts.join(", and ")
+}
+
+// Takes these fields of a Brief or a Tie whose matter is closed.
+pub fn cause_of(
+  standing: Standing,
+  read_at: Moment?,
+  read_against: [MatterLabel],
+  outside_against: [MatterLabel],
+) -> Cause {
+  cause.of(
+    is_blocked: standing is :blocked,
+    read_this: read_at is not none,
+    read_other: not read_against.is_empty(),
+    outside_other: not outside_against.is_empty(),
+  )
 }
 
 pub fn day(at: Moment) -> Text { locale.date(locale.local_date(at) else time.date(at)) }

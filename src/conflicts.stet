@@ -97,7 +97,7 @@ export query impact_of(_: Staff, db: State, id: MatterId, other_id: MatterId) ->
 }
 
 fn impact(db: State, near_id: MatterId, far_id: MatterId) -> Impact {
-  know_both = roster.knowers(db, near_id).filter(it => db.knows(it.id, far_id))
+  know_both = who_knows_both(db, (near_id, far_id))
   Impact {
     blocks_by_reading: not know_both.any(
       it => db.knows_outside(it.id, near_id) or db.knows_outside(it.id, far_id)
@@ -106,6 +106,11 @@ fn impact(db: State, near_id: MatterId, far_id: MatterId) -> Impact {
     know_near: roster.knowers(db, near_id).filter(it => not db.knows(it.id, far_id)),
     know_far: roster.knowers(db, far_id).filter(it => not db.knows(it.id, near_id)),
   }
+}
+
+// audit.stet works this out for itself, so that a mistake here wouldn't change its rule too.
+fn who_knows_both(db: State, sides: Sides) -> List<PersonLabel> {
+  roster.knowers(db, sides.0).filter(it => db.knows(it.id, sides.1))
 }
 
 // A conflict is a fact whomever it blocks, so an outdated screen doesn't hold up its wall. This
@@ -118,6 +123,16 @@ export mutation record(
   other_id: MatterId,
   reason: Reason,
 ) -> List<PersonLabel> {
+  claim if succeeds {
+    every event: Event {
+      db.has_logged(old db, event)
+        == (event == :recorded((id, other_id), reason)
+          or (event is :blocked(person_id, between)
+            and between == (id, other_id)
+            and db.knows_both(person_id, between)))
+    }
+  }
+
   _ = matters.find(db, id)
   _ = matters.find(db, other_id)
   if id == other_id { fail calls.invalid("A matter can't oppose itself.") }
@@ -127,52 +142,25 @@ export mutation record(
 
   sides = (id, other_id)
   db.conflicts.insert(sides, Conflict { reason, officer_id: tx.user_id, at: tx.now })
-  withhold_replies(db, edit tx, sides)
-  log_conflict(edit db, tx, sides, reason)
+  blocked = who_knows_both(db, sides)
+  withhold_replies(edit tx, blocked)
+  db.log_with_blocks(tx, :recorded(sides, reason), blocked.map(it => (it.id, sides)))
+  blocked
 }
 
 // The reply to an edit has the note's text, and would be sent again if the edit were repeated.
-fn withhold_replies(db: State, edit tx: Tx, sides: Sides) {
-  for person in impact(db, sides.0, sides.1).know_both { tx.withhold_stored_responses(person.id) }
+fn withhold_replies(edit tx: Tx, blocked: [PersonLabel]) {
+  for person in blocked { tx.withhold_stored_responses(person.id) }
 }
 
 // For the blocks that an older release saved. A server whose disk is full should still start, so a
 // failure is left for the next start to mend.
 pub fn withhold_earlier_replies() {
   database.change(rules.no_caller(), (db, tx) => {
-    for sides in db.conflicts.all().keys() { withhold_replies(db, edit tx, sides) }
+    for sides in db.conflicts.all().keys() { withhold_replies(edit tx, who_knows_both(db, sides)) }
   }) catch e {
     logging.warn("a blocked lawyer may still be sent the reply to an earlier edit: {e}")
   }
-}
-
-// Returns those whom it blocks.
-fn log_conflict(edit db: State, tx: Tx, sides: Sides, reason: Text) -> List<PersonLabel> {
-  claim db.extends_trail_of(old db, tx)
-  claim every event: Event {
-    db.has_logged(old db, event)
-      == (event == :recorded(sides, reason)
-        or (event is :blocked(person_id, between)
-          and between == sides
-          and db.knows_both(person_id, sides)))
-  }
-
-  db.log(tx, :recorded(sides, reason))
-  blocked = impact(db, sides.0, sides.1).know_both
-  for done, person in blocked {
-    invariant db.extends_trail_of(old db, tx)
-    invariant every event: Event {
-      db.has_logged(old db, event)
-        == (event == :recorded(sides, reason)
-          or (event is :blocked(person_id, between)
-            and between == sides
-            and blocked[..done].any(it => it.id == person_id)))
-    }
-
-    db.log(tx, :blocked(person.id, sides))
-  }
-
-  blocked
 }
 
 // For a conflict that was recorded by mistake.

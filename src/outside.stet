@@ -130,7 +130,8 @@ export mutation record(
 
   // The reply to an edit has the note's text, and would be sent again if the edit were repeated.
   if not blocks.is_empty() { tx.withhold_stored_responses(person_id) }
-  log_record(edit db, tx, :knew_outside(person_id, id, day, reason), person_id, blocks)
+  recorded = Event.knew_outside(person_id, id, day, reason)
+  db.log_with_blocks(tx, recorded, blocks.map(sides => (person_id, sides)))
   if blocks.is_empty() { [] } else { known_against(db, person_id, id) }
 }
 
@@ -162,25 +163,4 @@ fn known_against(db: State, person_id: Text, id: MatterId) -> List<MatterLabel> 
   }
 
   labels.matters(db, db.opponents(id).filter(other => db.knows(person_id, other)))
-}
-
-fn log_record(edit db: State, tx: Tx, recorded: Event, person_id: Text, blocks: [Sides]) {
-  claim db.extends_trail_of(old db, tx)
-  claim every event: Event {
-    db.has_logged(old db, event)
-      == (event == recorded
-        or (event is :blocked(named, sides) and named == person_id and blocks.has(sides)))
-  }
-
-  db.log(tx, recorded)
-  for done, block in blocks {
-    invariant db.extends_trail_of(old db, tx)
-    invariant every event: Event {
-      db.has_logged(old db, event)
-        == (event == recorded
-          or (event is :blocked(named, sides) and named == person_id and blocks[..done].has(sides)))
-    }
-
-    db.log(tx, :blocked(person_id, block))
-  }
 }

@@ -51,6 +51,31 @@ pub fn State.log(edit self, tx: saved_state.Tx, take event: Event) {
   @trail.insert(@trail.size() + 1, Entry { at: tx.now, actor_id: tx.user_id, event })
 }
 
+// Logs what an officer has recorded, and then each block that it brings.
+pub fn State.log_with_blocks(
+  edit self,
+  tx: saved_state.Tx,
+  recorded: Event,
+  blocks: [(Text, Sides)],
+) {
+  claim @extends_trail_of(old self, tx)
+  claim every event: Event {
+    @has_logged(old self, event)
+      == (event == recorded or (event is :blocked(id, sides) and blocks.has((id, sides))))
+  }
+
+  @log(tx, recorded)
+  for done, (person_id, between) in blocks {
+    invariant @extends_trail_of(old self, tx)
+    invariant every event: Event {
+      @has_logged(old self, event)
+        == (event == recorded or (event is :blocked(id, sides) and blocks[..done].has((id, sides))))
+    }
+
+    @log(tx, :blocked(person_id, between))
+  }
+}
+
 pub data ConflictIndexes { side: store.Index<MatterId> }
 
 pub ConflictIndexes is store.Indexes<Sides, Conflict> {

@@ -29,7 +29,7 @@ The proofs are about what the server saves and sends. What a screen shows, and h
 - **Who gets notes** (src/notes.stet). A request is granted exactly when it comes from a lawyer who is assigned to the matter, has opened it and knows no opposing one. They get all of that matter's notes, and no others. A newly recorded conflict shuts someone who knows both sides out of both.
 - **Withheld notes** (src/notes.stet). The team gets only a note's author and date exactly when rule 17 of NOTES.md withholds it, and gets any other note as it was saved. Whatever someone adds or edits once they're recorded as knowing another matter is withheld if the two are then recorded as opposed, whatever the clock says. That an earlier note is saved with the right time, and so stays readable, is only tested.
 - **The latest note** (src/latest.stet). For their tiles, a lawyer is told about exactly the matters whose notes they may see. For each, they get its last note as that's saved now, or only the author and date if it's withheld, or else word that it has none. That the last note in the store's order is the newest, and cutting it to one line of 120 characters, are only tested. So is looking up an author's name, here and in the notes.
-- **Nobody else learns what's in the notes** (src/secrecy.stet). Someone who may not see a matter's notes gets the same refusal to show, add, edit or delete one, whatever notes there are. No query's answer depends on the notes, apart from the notes themselves and the tiles. For the list of people, the CSV and the replies to other changes, that's only tested. The compiler checks that only one function, `access.notes`, can look inside a saved note.
+- **Nobody else learns what's in the notes** (src/secrecy.stet). Someone who may not see a matter's notes gets the same refusal to show, add, edit or delete one, whatever notes there are. No query's answer depends on the notes, apart from the notes themselves and the tiles. For the list of people, the CSV and the replies to other changes, that's only tested. The compiler checks that only one function, `sealed_notes.fetch`, can look inside a saved note.
 - **Outside knowledge** (src/outside.stet). An officer's record is saved, as it was sent, exactly when its person and matter exist, and its start isn't in the future, is earlier than any that they have for that matter, and is within 16 hours of that day's start in UTC. That person is then refused an opposing matter and its notes. Their notes in one are withheld if they were written or last edited at or after the start. A record gives nobody access to notes. If nothing else happens in between, it closes and blocks just what its forecast told the officer, and its reply names just those blocks. The forecast names who would remain, as a preview does. That the start is midnight in the officer's time zone, and that no lawyer is sent a record's reason, day or officer, are only tested.
 - **The preview** (src/staffing.stet). It lists just the matters that would newly close. For each, it names every colleague who would remain, once, as on its team, free to join or at risk, and names nobody else. If the lawyer is assigned and opens the notes with nothing else in between, that's how things then stand.
 - **Assigning** (src/staffing.stet and src/main.stet). It's accepted exactly when the lawyer can be assigned, and it comes with a fingerprint of the whole preview as that is now. No server can know that the officer looked. The compiler checks that no other code makes an assignment, and that the fingerprint has to come from the caller. It wouldn't catch later code that forged either one by decoding bytes.

@@ -1,5 +1,4 @@
 import calls { Seen }
-import time
 import server/access_test { Customer }
 import server/scenarios { anonymous }
 import server/two_worlds
@@ -8,7 +7,7 @@ import ./firm { Firm, bid, defense, hire, lease, since, try_recording }
 import ./main { play }
 import ./notes
 import ./people { invited }
-import ./rows { Conflict, NoteText, OutsideKnowledge, OutsideRecord, Reading, Title }
+import ./rows { NoteText, Title }
 import ./outside
 import ./staffing
 
@@ -101,50 +100,6 @@ test "only an officer can tell a record's day or reason" with scenarios {
     withdrawing = Server.staffing.withdraw(Seen.of(firm.place(firm.ann, bid)))
     for outsider in outsiders { _ = outsider.post_call(withdrawing) }
   })
-}
-
-fn is_withheld(db: State, key: NoteKey, note: Note) -> Bool {
-  var with_note = copy db
-  with_note.notes.put(key, sealed(key.0, note))
-  unsealed(with_note, key.0, :all)[0].1 is :withheld(_)
-}
-
-test "a note is withheld from the very moment that its author knew, or if its edit has no date" {
-  var db = State {}
-  opened = Moment.epoch() + 1h
-  db.conflicts.insert(each((1, 2), (2, 1)), Conflict {
-    reason: "A suit",
-    officer_id: "olga",
-    at: opened,
-  })
-
-  if each(false, true) {
-    db.readings.insert(("ann", 2), Reading { at: opened })
-  } else {
-    earliest = OutsideRecord {
-      day: time.date(opened),
-      starts_at: opened,
-      reason: "An email",
-      officer_id: "olga",
-      at: opened + 48h,
-    }
-
-    db.outside.insert(("ann", 2), OutsideKnowledge { earliest })
-  }
-
-  earlier = Note { text: "Settle", at: opened - 1ms }
-  saved = [
-    earlier,
-    Note { ..earlier, saved_at: earlier.at },
-    Note { ..earlier, is_edited: true, saved_at: earlier.at },
-    Note { ..earlier, is_edited: true, saved_at: opened },
-    Note { ..earlier, is_edited: true },
-    Note { ..earlier, at: opened },
-  ]
-  expect saved.map(it => is_withheld(db, (1, "n", "ann"), it))
-    == [false, false, false, true, true, true]
-  expect saved.all(it => not is_withheld(db, (1, "n", "bo"), it))
-  expect saved.all(it => not is_withheld(db, (3, "n", "ann"), it))
 }
 
 // List what a lower role may use after `except`, so that a route that's added later is refused too.

@@ -13,6 +13,7 @@ import ./outside { Since }
 import ./preview
 import ./roles { Role }
 import ./rows { MatterId, NoteKey, NoteText, Reason }
+import ./sealed_notes
 import ./staffing { Place, Receipt }
 import ./state { State }
 
@@ -111,7 +112,7 @@ pub fn a_note_carries_no_secret_across_a_wall(
   spec is_written = not identical(db.notes.row(key), before.notes.row(key))
   prove if is_written { key.0 == id and key.2 == author_id }
   prove if is_written {
-    access.saved_note(db, key)?.saved_at is some(saved_at)
+    sealed_notes.saved_note(db, key)?.saved_at is some(saved_at)
       and ((db.readings.row((author_id, other)) is some(opening) and opening.at <= saved_at)
         or (db.outside.row((author_id, other)) is some(known)
           and known.earliest.starts_at <= saved_at))
@@ -122,10 +123,10 @@ pub fn a_note_carries_no_secret_across_a_wall(
   }
 
   prove if is_written {
-    access.saved_note(db, key) is some(note) and access.must_be_withheld(db, key, note)
+    sealed_notes.saved_note(db, key) is some(note) and sealed_notes.must_be_withheld(db, key, note)
   }
 
-  listed = access.notes(db, Caller.of_query(reader), id) catch _ { return proof_only(true) }
+  listed = sealed_notes.fetch(db, Caller.of_query(reader), id) catch _ { return proof_only(true) }
   proof_only(if is_written { not listed.any(it => it.0 == key and it.1 is :readable(_)) })
 }
 
@@ -323,13 +324,16 @@ pub fn a_record_withholds_what_was_written_since_its_start(
   claim result
 
   if not are_opposed(db, key.0, known) { return proof_only(true) }
-  spec is_late = access.saved_note(db, key) is some(note)
+  spec is_late = sealed_notes.saved_note(db, key) is some(note)
     and (note.at >= since.starts_at or (note.saved_at is some(at) and at >= since.starts_at))
   _ = outside.record(officer, edit db, edit tx, key.2, known, since, reason) catch _ {
     return proof_only(true)
   }
 
-  listed = access.notes(db, Caller.of_query(reader), key.0) catch _ { return proof_only(true) }
+  listed = sealed_notes.fetch(db, Caller.of_query(reader), key.0) catch _ {
+    return proof_only(true)
+  }
+
   proof_only(if is_late { not listed.any(it => it.0 == key and it.1 is :readable(_)) })
 }
 

@@ -5,6 +5,7 @@ import ./access { Caller }
 import ./account
 import ./roles { Role }
 import ./rows { MatterId, NoteKey }
+import ./sealed_notes
 import ./state { State }
 
 const excerpt_length = 120
@@ -37,15 +38,15 @@ export query mine(user: User, db: State, _returns: Int = 0) -> List<Latest> {
 spec fn is_latest(db: State, id: MatterId, shown: Glimpse?) -> Bool {
   seen = shown else return db.notes.count_under(id) == 0
   any key: NoteKey {
-    key.0 == id and access.is_newest(db, key) and seen.is_of(db, key)
+    key.0 == id and sealed_notes.is_newest(db, key) and seen.is_of(db, key)
   }
 }
 
 spec fn Glimpse.is_of(self, db: State, key: NoteKey) -> Bool {
-  access.saved_note(db, key) is some(note)
+  sealed_notes.saved_note(db, key) is some(note)
     and @author == account.name_of(db, key.2)
     and @at == note.at
-    and if access.must_be_withheld(db, key, note) {
+    and if sealed_notes.must_be_withheld(db, key, note) {
       @excerpt is none and not @is_edited
     } else {
       @excerpt == excerpt(note.text) and @is_edited == note.is_edited
@@ -53,7 +54,7 @@ spec fn Glimpse.is_of(self, db: State, key: NoteKey) -> Bool {
 }
 
 fn glimpse(db: State, caller: Caller, id: MatterId) -> Glimpse? {
-  ((_, _, author_id), shown) = try access.notes(db, caller, id, extent: :latest).first()
+  ((_, _, author_id), shown) = try sealed_notes.fetch(db, caller, id, extent: :latest).first()
   author = account.name_of(db, author_id)
   match shown {
     :withheld(at) => Glimpse { author, at }

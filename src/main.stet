@@ -15,19 +15,19 @@ import server/members
 import server/password_reset
 import server/private_rows
 import server/saved_state
-import ./access
 import ./conflicts
 import ./guarantees
 import ./no_mark
 import ./people
 import ./routes
 import ./rows
+import ./sealed_notes
 import ./secrecy
 import ./staffing
 import ./state { database }
 
-// Only access.notes can look inside a saved note.
-claim never uses private_rows.read_as except [access.notes]
+// Only sealed_notes.fetch can look inside a saved note.
+claim never uses private_rows.read_as except [sealed_notes.fetch]
 
 // Nobody is assigned without a preview. Only staffing.assign makes an assignment, and the receipt
 // that it asks for can only come from the caller.

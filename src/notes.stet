@@ -5,6 +5,7 @@ import ./access { Caller }
 import ./account
 import ./roles { Role }
 import ./rows { MatterId, Note, NoteKey, NoteText }
+import ./sealed_notes
 import ./state { State }
 
 // A note as its author saw it, when they chose to delete it.
@@ -48,7 +49,7 @@ export query list(
     }
   }
 
-  access.notes(db, Caller.of_query(user), matter_id).map(((key, shown)) => {
+  sealed_notes.fetch(db, Caller.of_query(user), matter_id).map(((key, shown)) => {
     (_, id, author_id) = key
     author = account.name_of(db, author_id)
     match shown {
@@ -73,10 +74,10 @@ spec fn is_saved(
   shown: ListedNote,
 ) -> Bool {
   key = (matter_id, shown.id, author_id)
-  access.saved_note(db, key) is some(note)
+  sealed_notes.saved_note(db, key) is some(note)
     and shown.author == account.name_of(db, author_id)
     and shown.at == note.at
-    and if access.must_be_withheld(db, key, note) {
+    and if sealed_notes.must_be_withheld(db, key, note) {
       shown.note is none and not shown.is_edited and not shown.is_mine
     } else {
       shown.note == Written { matter_id, id: shown.id, text: note.text }
@@ -89,7 +90,7 @@ export mutation add(edit db: State, edit tx: Tx, matter_id: MatterId, text: Note
   access.check_has_opened(db, Caller.of_change(tx), matter_id)
   id = tx.new_id()
   note = Note { text, at: tx.now, saved_at: time_of_writing(db, tx) }
-  db.notes.insert((matter_id, id, tx.user_id), access.sealed(matter_id, note))
+  db.notes.insert((matter_id, id, tx.user_id), sealed_notes.seal(matter_id, note))
 }
 
 export mutation update(
@@ -105,7 +106,7 @@ export mutation update(
     // If the clock has been set back, the note may still hold what an earlier edit put there.
     saved_at = max(time_of_writing(db, tx), saved.saved_at else saved.at)
     edited = Note { ..saved, text, is_edited: true, saved_at }
-    db.notes.put((matter_id, id, tx.user_id), access.sealed(matter_id, edited))
+    db.notes.put((matter_id, id, tx.user_id), sealed_notes.seal(matter_id, edited))
   }
 
   text
@@ -119,7 +120,7 @@ export mutation delete(edit db: State, edit tx: Tx, seen: Seen<Written>) {
 }
 
 fn own_note(db: State, caller: Caller, matter_id: MatterId, id: Str) -> Note {
-  ((_, _, author_id), shown) = access.notes(db, caller, matter_id)
+  ((_, _, author_id), shown) = sealed_notes.fetch(db, caller, matter_id)
       .first_where(((key, _)) => key.1 == id)
     else fail calls.not_found("That note has been deleted.")
   if author_id != caller.id { fail calls.forbidden("Only its author can change a note.") }

@@ -14,7 +14,7 @@ import ./preview
 import ./roles { Role }
 import ./rows { MatterId, NoteKey, NoteText, Reason }
 import ./sealed_notes
-import ./staffing { Place, Receipt }
+import ./staffing { Receipt }
 import ./state { State }
 
 fn is_shown_notes(user: User, db: State, id: MatterId) -> Bool {
@@ -29,6 +29,8 @@ fn knows(db: State, person_id: Text, id: MatterId) -> Bool {
 fn are_opposed(db: State, one: MatterId, other: MatterId) -> Bool {
   one != other and (db.conflicts.has((one, other)) or db.conflicts.has((other, one)))
 }
+
+// ## Who is shown notes
 
 pub fn notes_are_only_shown_to_a_recorded_reader(user: User, db: State, id: MatterId) -> Bool
     fails nothing {
@@ -65,21 +67,28 @@ pub fn a_tile_only_tells_a_recorded_reader_of_one_side(
     and not (are_opposed(db, id, other) and knows(db, user.id, other))
 }
 
-pub fn a_new_conflict_blocks_whoever_knows_both_sides(
+pub fn a_record_shows_nobody_more_notes(
   officer: Staff,
   edit db: State,
   edit tx: Tx,
-  user: User,
-  one: MatterId,
-  other: MatterId,
+  person_id: Text,
+  known: MatterId,
+  since: Since,
   reason: Reason,
+  user: User,
+  id: MatterId,
 ) -> Bool fails nothing {
   claim result
 
-  if not (knows(db, user.id, one) and knows(db, user.id, other)) { return true }
-  _ = conflicts.record(officer, edit db, edit tx, one, other, reason) catch _ { return true }
-  not is_shown_notes(user, db, one) and not is_shown_notes(user, db, other)
+  was_shown = is_shown_notes(user, db, id)
+  _ = outside.record(officer, edit db, edit tx, person_id, known, since, reason) catch _ {
+    return true
+  }
+
+  was_shown or not is_shown_notes(user, db, id)
 }
+
+// ## Which notes are withheld
 
 pub type Writing = add(NoteText) | update(note_id: Text, Edit<NoteText>)
 
@@ -129,6 +138,82 @@ pub fn a_note_carries_no_secret_across_a_wall(
   listed = sealed_notes.fetch(db, Caller.of_query(reader), id) catch _ { return proof_only(true) }
   proof_only(if is_written { not listed.any(it => it.0 == key and it.1 is :readable(_)) })
 }
+
+// The notes were there first, and the record reaches back to them.
+pub fn a_record_withholds_what_was_written_since_its_start(
+  officer: Staff,
+  edit db: State,
+  edit tx: Tx,
+  key: NoteKey,
+  known: MatterId,
+  since: Since,
+  reason: Reason,
+  reader: User,
+) -> ProofOnly<Bool> fails nothing {
+  claim result
+
+  if not are_opposed(db, key.0, known) { return proof_only(true) }
+  spec is_late = sealed_notes.saved_note(db, key) is some(note)
+    and (note.at >= since.starts_at or (note.saved_at is some(at) and at >= since.starts_at))
+  _ = outside.record(officer, edit db, edit tx, key.2, known, since, reason) catch _ {
+    return proof_only(true)
+  }
+
+  listed = sealed_notes.fetch(db, Caller.of_query(reader), key.0) catch _ {
+    return proof_only(true)
+  }
+
+  proof_only(if is_late { not listed.any(it => it.0 == key and it.1 is :readable(_)) })
+}
+
+// ## Walls and blocks
+
+pub fn a_new_conflict_blocks_whoever_knows_both_sides(
+  officer: Staff,
+  edit db: State,
+  edit tx: Tx,
+  user: User,
+  one: MatterId,
+  other: MatterId,
+  reason: Reason,
+) -> Bool fails nothing {
+  claim result
+
+  if not (knows(db, user.id, one) and knows(db, user.id, other)) { return true }
+  _ = conflicts.record(officer, edit db, edit tx, one, other, reason) catch _ { return true }
+  not is_shown_notes(user, db, one) and not is_shown_notes(user, db, other)
+}
+
+// `State.rules` keeps the record and the conflict for good, so this holds from then on. The caller
+// may send anything, as from a screen that was already open.
+pub fn outside_knowledge_keeps_someone_from_the_other_side(
+  officer: Staff,
+  edit db: State,
+  edit officers_tx: Tx,
+  edit lawyers_tx: Tx,
+  user: User,
+  known: MatterId,
+  previewed: Seen<Receipt>,
+  warned: Seen<Warning>,
+) -> Bool fails nothing {
+  claim result
+
+  id = warned.value.id
+  if not (db.outside.has((user.id, known)) and are_opposed(db, known, id)) { return true }
+  if lawyers_tx.user_id != user.id
+      or (previewed.value.lawyer_id, previewed.value.matter_id) != (user.id, id) {
+    return true
+  }
+
+  if is_shown_notes(user, db, id) { return false }
+  staffing.assign(officer, edit db, edit officers_tx, previewed) catch _ {
+    desk.open(edit db, edit lawyers_tx, warned) catch _ { return true }
+  }
+
+  false
+}
+
+// ## What will close
 
 // It's accepted exactly when it comes with the receipt for the preview as that is now.
 pub fn an_assignment_needs_the_current_preview(
@@ -190,29 +275,47 @@ pub fn a_preview_comes_true(
   has_closed and is_named == is_available
 }
 
-pub fn an_unread_assignment_leaves_no_mark(
+pub fn opening_closes_just_what_was_foretold(
+  edit db: State,
+  edit tx: Tx,
+  seen: Seen<Warning>,
+  other: MatterId,
+) -> Bool fails nothing {
+  claim result
+
+  foretold =
+    db.is_walled(tx.user_id, other) or preview.would_close(db, tx.user_id, seen.value.id).has(other)
+  desk.open(edit db, edit tx, seen) catch _ { return true }
+  db.is_walled(tx.user_id, other) == foretold
+}
+
+pub fn a_record_closes_and_blocks_just_what_was_foretold(
   officer: Staff,
   edit db: State,
   edit tx: Tx,
-  previewed: Seen<Receipt>,
-  place: Seen<Place>,
-) -> ProofOnly<Bool> fails nothing {
+  person_id: Text,
+  id: MatterId,
+  since: Since,
+  reason: Reason,
+  other: MatterId,
+) -> Bool fails nothing {
   claim result
 
-  seat = (previewed.value.lawyer_id, previewed.value.matter_id)
-  if db.readings.has(seat) or seat != (place.value.lawyer_id, place.value.matter_id) {
-    return proof_only(true)
+  shown = outside.forecast(officer, db, person_id, id) catch _ { return true }
+  (was_closed, knew) = (db.is_walled(person_id, other), knows(db, person_id, id))
+  blocks = outside.record(officer, edit db, edit tx, person_id, id, since, reason) catch _ {
+    return true
   }
 
-  before = copy db
-  staffing.assign(officer, edit db, edit tx, previewed) catch _ { return proof_only(true) }
-  staffing.withdraw(officer, edit db, edit tx, place) catch _ { return proof_only(true) }
-  proof_only(
-    identical(db, State { ..before, assignments: db.assignments })
-      and db.assignments.differs_only_at(before.assignments, seat)
-      and not db.assignments.has(seat),
-  )
+  is_new_block = not knew and are_opposed(db, id, other) and knows(db, person_id, other)
+  shown.preview.closures.any(it => it.matter.id == other)
+      == (db.is_walled(person_id, other) and not was_closed)
+    and shown.blocks.any(it => it.id == other) == is_new_block
+    and blocks.any(it => it.id == other) == is_new_block
 }
+
+// ## Leaving a matter
+// no_mark.stet proves that an assignment which ends unread leaves no mark.
 
 pub type Removal = withdrawing | archiving
 
@@ -242,122 +345,4 @@ pub fn nobody_who_was_shown_as_unread_leaves_having_read(
   }
 
   not db.readings.has(seat)
-}
-
-pub fn opening_closes_just_what_was_foretold(
-  edit db: State,
-  edit tx: Tx,
-  seen: Seen<Warning>,
-  other: MatterId,
-) -> Bool fails nothing {
-  claim result
-
-  foretold =
-    db.is_walled(tx.user_id, other) or preview.would_close(db, tx.user_id, seen.value.id).has(other)
-  desk.open(edit db, edit tx, seen) catch _ { return true }
-  db.is_walled(tx.user_id, other) == foretold
-}
-
-// ## Outside knowledge
-
-// `State.rules` keeps the record and the conflict for good, so this holds from then on. The caller
-// may send anything, as from a screen that was already open.
-pub fn outside_knowledge_keeps_someone_from_the_other_side(
-  officer: Staff,
-  edit db: State,
-  edit officers_tx: Tx,
-  edit lawyers_tx: Tx,
-  user: User,
-  known: MatterId,
-  previewed: Seen<Receipt>,
-  warned: Seen<Warning>,
-) -> Bool fails nothing {
-  claim result
-
-  id = warned.value.id
-  if not (db.outside.has((user.id, known)) and are_opposed(db, known, id)) { return true }
-  if lawyers_tx.user_id != user.id
-      or (previewed.value.lawyer_id, previewed.value.matter_id) != (user.id, id) {
-    return true
-  }
-
-  if is_shown_notes(user, db, id) { return false }
-  staffing.assign(officer, edit db, edit officers_tx, previewed) catch _ {
-    desk.open(edit db, edit lawyers_tx, warned) catch _ { return true }
-  }
-
-  false
-}
-
-pub fn a_record_shows_nobody_more_notes(
-  officer: Staff,
-  edit db: State,
-  edit tx: Tx,
-  person_id: Text,
-  known: MatterId,
-  since: Since,
-  reason: Reason,
-  user: User,
-  id: MatterId,
-) -> Bool fails nothing {
-  claim result
-
-  was_shown = is_shown_notes(user, db, id)
-  _ = outside.record(officer, edit db, edit tx, person_id, known, since, reason) catch _ {
-    return true
-  }
-
-  was_shown or not is_shown_notes(user, db, id)
-}
-
-// The notes were there first, and the record reaches back to them.
-pub fn a_record_withholds_what_was_written_since_its_start(
-  officer: Staff,
-  edit db: State,
-  edit tx: Tx,
-  key: NoteKey,
-  known: MatterId,
-  since: Since,
-  reason: Reason,
-  reader: User,
-) -> ProofOnly<Bool> fails nothing {
-  claim result
-
-  if not are_opposed(db, key.0, known) { return proof_only(true) }
-  spec is_late = sealed_notes.saved_note(db, key) is some(note)
-    and (note.at >= since.starts_at or (note.saved_at is some(at) and at >= since.starts_at))
-  _ = outside.record(officer, edit db, edit tx, key.2, known, since, reason) catch _ {
-    return proof_only(true)
-  }
-
-  listed = sealed_notes.fetch(db, Caller.of_query(reader), key.0) catch _ {
-    return proof_only(true)
-  }
-
-  proof_only(if is_late { not listed.any(it => it.0 == key and it.1 is :readable(_)) })
-}
-
-pub fn a_record_closes_and_blocks_just_what_was_foretold(
-  officer: Staff,
-  edit db: State,
-  edit tx: Tx,
-  person_id: Text,
-  id: MatterId,
-  since: Since,
-  reason: Reason,
-  other: MatterId,
-) -> Bool fails nothing {
-  claim result
-
-  shown = outside.forecast(officer, db, person_id, id) catch _ { return true }
-  (was_closed, knew) = (db.is_walled(person_id, other), knows(db, person_id, id))
-  blocks = outside.record(officer, edit db, edit tx, person_id, id, since, reason) catch _ {
-    return true
-  }
-
-  is_new_block = not knew and are_opposed(db, id, other) and knows(db, person_id, other)
-  shown.preview.closures.any(it => it.matter.id == other)
-      == (db.is_walled(person_id, other) and not was_closed)
-    and shown.blocks.any(it => it.id == other) == is_new_block
-    and blocks.any(it => it.id == other) == is_new_block
 }

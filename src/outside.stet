@@ -7,7 +7,7 @@ import ./labels { MatterLabel, PersonLabel }
 import ./matters
 import ./preview { Preview }
 import ./roster
-import ./rows { Event, MatterId, OutsideKnowledge, OutsideRecord, Reason, Sides }
+import ./rows { MatterId, OutsideKnowledge, OutsideRecord, Reason, Sides }
 import ./state { State }
 
 // No time zone has ever been further than this from UTC.
@@ -130,8 +130,9 @@ export mutation record(
 
   // The reply to an edit has the note's text, and would be sent again if the edit were repeated.
   if not blocks.is_empty() { tx.withhold_stored_responses(person_id) }
-  recorded = Event.knew_outside(person_id, id, day, reason)
-  db.log_with_blocks(tx, recorded, blocks.map(sides => (person_id, sides)))
+  blocked = blocks.map(sides => (person_id, sides))
+  prove every sides: Sides { blocked.has((person_id, sides)) == blocks.has(sides) }
+  db.log_with_blocks(tx, :knew_outside(person_id, id, day, reason), blocked)
   if blocks.is_empty() { [] } else { known_against(db, person_id, id) }
 }
 

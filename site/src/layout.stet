@@ -7,7 +7,7 @@ import widgets/dialog
 import widgets/toasts
 import widgets/tooltips
 import ../../src/account
-import ./absence { WarnWithoutQuoting }
+import ./lost_edits { WarnWithoutQuoting }
 import ./sign_in { SignInAgain }
 import ./wording
 

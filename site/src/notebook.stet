@@ -9,10 +9,16 @@ import widgets/relative_time { RelativeTime }
 import ../../src/notes { ListedNote, Written }
 import ./absence { WhyHidden }
 import ./layout { AskBeforeLosing }
+import ./lost_edits { KeepOutOfWarnings }
 
 pub view Notebook(matter_id: Int) {
   live answer = Server.notes.list(matter_id, _returns: absence.returns)
   live listed = absence.last_answer(@answer)
+
+  // `last_answer` keeps the notes through any failure, so that an edit outlasts an outage or a
+  // sign-in. After a refusal they aren't coming back, so they go at once, without waiting for the
+  // screen to hear why. This is only read once there are notes, since `failure` panics while the
+  // server draws the screen, which it does without this query.
   live is_refused = @answer.failure?.kind is some(:forbidden | :not_found)
 
   <div class="stack notebook">
@@ -109,12 +115,7 @@ view NoteCard(entry: ListedNote, note: Written, is_stale: Bool) {
 view NoteEditor(note: Written, is_stale: Bool, on.close) {
   var draft = Draft.of(note.text)
 
-  task keep_out_of_warnings {
-    restart on is_stale, @draft.text()
-
-    absence.set_stale_edit(note.id, if is_stale { @draft.text() } else { none })
-  }
-
+  <KeepOutOfWarnings note_id={note.id} text={@draft.text()} is_stale={is_stale}/>
   <form
     id="note-{note.id}"
     autocomplete="off"

@@ -3,7 +3,7 @@ import widgets/dialog { Dialog }
 import widgets/toasts
 import ../../src/conflicts { Impact }
 import ../../src/labels { MatterLabel, PersonLabel }
-import ./layout { AskBeforeLosing, Field }
+import ./layout { Field, PrivateForm }
 import ./pickers { MatterPicker }
 import ./wording
 
@@ -36,9 +36,8 @@ view OpponentPicker(id: Int, on.pick: MatterLabel, on.close) {
 view ConflictForm(matter: MatterLabel, other: MatterLabel, on.back, on.close) {
   live impact = Server.conflicts.impact_of(matter.id, other.id)
 
-  <form
+  <PrivateForm
     id="conflict"
-    autocomplete="off"
     on.submit={
       blocked = await Server.conflicts.record(matter.id, other.id, form)
       announce(blocked)
@@ -57,12 +56,11 @@ view ConflictForm(matter: MatterLabel, other: MatterLabel, on.back, on.close) {
       <p class="muted" role="status">"Waiting for the server to say whom this would affect…"</p>
     }
     <Field label="Reason, which only officers see" name="reason" required autofocus/>
-    <AskBeforeLosing form_id="conflict"/>
     <footer>
       <button type="button" on.click={on.back()}>"Back"</button>
       <button class="primary" disabled={@impact is none}>"Record conflict"</button>
     </footer>
-  </form>
+  </PrivateForm>
 }
 
 view Consequences(impact: Impact, near: MatterLabel, far: MatterLabel) {

@@ -3,14 +3,13 @@ import widgets/dialog { Dialog }
 import widgets/toasts
 import ../../src/people
 import ../../src/roles { Role }
-import ./layout { AskBeforeLosing, Field }
+import ./layout { Field, PrivateForm }
 import ./wording
 
 pub view InviteDialog(is_admin: Bool, on.close) {
   <Dialog aria-label="Invite a colleague" on.close={on.close()}>
-    <form
+    <PrivateForm
       id="invitation"
-      autocomplete="off"
       on.submit={
         await Server.people.invite(form)
         toasts.show("The invitation is on its way.", kind: :success)
@@ -32,11 +31,10 @@ pub view InviteDialog(is_admin: Bool, on.close) {
         </select>
       </label>
       if is_admin { <small class="muted">{wording.powers(:admin)}</small> }
-      <AskBeforeLosing form_id="invitation"/>
       <footer>
         <button type="button" on.click={on.close()}>"Cancel"</button>
         <button class="primary">"Invite"</button>
       </footer>
-    </form>
+    </PrivateForm>
   </Dialog>
 }

@@ -18,7 +18,7 @@ pub view Layout(children: view()) {
 
   // An invisible screen keeps its typing and its scroll position. Nearly all that's typed here is a
   // client's business, so none of it is stored on the device. This only stops the page from storing
-  // it. To stop the browser too, each form and search says `autocomplete="off"`.
+  // it. To stop the browser too, PrivateForm and each search say `autocomplete="off"`.
   <div class.signed-out={Server.session_ended} data-never-store="">children()</div>
   <WarnWithoutQuoting/>
 
@@ -92,13 +92,16 @@ pub view Lobby(children: view()) {
   </main>
 }
 
-// Goes in each form for the firm's business, since Layout keeps its typing off the device.
-pub view AskBeforeLosing(form_id: Str) {
+// Each form for the firm's business is one of these. Neither the page nor the browser keeps what's
+// typed in it, so it asks before that's left behind.
+pub view PrivateForm(id: HtmlName, children: view(), ...form) {
   task ask {
-    run while form_state.is_dirty(form_id)
+    run while form_state.is_dirty(id)
 
     await router.ask_before_leaving("Leave without saving what you've typed?")
   }
+
+  <form id={id} autocomplete="off" ...>children()</form>
 }
 
 // An input and its label. If what's typed is refused, Stet puts the reason after the label, inside

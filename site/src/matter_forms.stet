@@ -3,15 +3,14 @@ import editing { Draft }
 import router
 import widgets/dialog { Dialog }
 import ../../src/matters { Details }
-import ./layout { AskBeforeLosing, Field }
+import ./layout { Field, PrivateForm }
 
 pub view NewMatterDialog(on.close) {
   var draft = Draft<Details>.blank()
 
   <Dialog aria-label="List a matter" on.close={on.close()}>
-    <form
+    <PrivateForm
       id="new-matter"
-      autocomplete="off"
       edits={edit @draft}
       key={1}
       on.submit={
@@ -21,12 +20,11 @@ pub view NewMatterDialog(on.close) {
     >
       <h2>"List a matter"</h2>
       <DetailsFields details={edit @draft}/>
-      <AskBeforeLosing form_id="new-matter"/>
       <footer>
         <button type="button" on.click={on.close()}>"Cancel"</button>
         <button class="primary">"List matter"</button>
       </footer>
-    </form>
+    </PrivateForm>
   </Dialog>
 }
 
@@ -34,9 +32,8 @@ pub view EditMatterDialog(id: Int, details: Details, on.close) {
   var draft = Draft.of(details)
 
   <Dialog aria-label="Edit this matter" on.close={on.close()}>
-    <form
+    <PrivateForm
       id="edited-matter"
-      autocomplete="off"
       edits={edit @draft}
       key={id}
       on.submit={
@@ -46,12 +43,11 @@ pub view EditMatterDialog(id: Int, details: Details, on.close) {
     >
       <h2>"Edit this matter"</h2>
       <DetailsFields details={edit @draft}/>
-      <AskBeforeLosing form_id="edited-matter"/>
       <footer>
         <button type="button" on.click={on.close()}>"Cancel"</button>
         <button class="primary">"Save"</button>
       </footer>
-    </form>
+    </PrivateForm>
   </Dialog>
 }
 

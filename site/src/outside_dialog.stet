@@ -10,7 +10,7 @@ import ../../src/matters
 import ../../src/outside { Forecast, Since }
 import ../../src/people { Person }
 import ../../src/rows { Reason }
-import ./layout { AskBeforeLosing, Field }
+import ./layout { Field, PrivateForm }
 import ./pickers { MatterPicker, PersonPicker }
 import ./preview_panel { Closures }
 import ./wording
@@ -77,9 +77,8 @@ view OutsideForm(person: PersonLabel, matter: MatterLabel, on.back, on.close) {
   live forecast = Server.outside.forecast(person.id, matter.id)
 
   // allow(unchecked-edit): the fields start blank, and a record replaces nothing.
-  <form
+  <PrivateForm
     id="outside-knowledge"
-    autocomplete="off"
     on.submit={
       await record(person, matter.id, form)
       on.close()
@@ -99,12 +98,11 @@ view OutsideForm(person: PersonLabel, matter: MatterLabel, on.back, on.close) {
     <Field label="Known since" name="day" type="date" required autofocus/>
     <Field label="Reason, which only officers see" name="reason" required/>
     if @forecast is some(forecast) { <Consequences forecast={forecast}/> }
-    <AskBeforeLosing form_id="outside-knowledge"/>
     <footer>
       <button type="button" on.click={on.back()}>"Back"</button>
       <button class="primary" disabled={@forecast is none}>"Record for good"</button>
     </footer>
-  </form>
+  </PrivateForm>
 }
 
 view Consequences(forecast: Forecast) {

@@ -3,8 +3,8 @@ import calls
 import icons { Icon }
 import locale
 import router
-import extra/data_table { Query }
-import ../../src/trail
+import extra/data_table { Query, ServerPage }
+import ../../src/trail { Line }
 import ./layout { Shell }
 import ./parts { SearchableTable }
 
@@ -17,27 +17,23 @@ view TrailScreen(
   edit page: Int = 1,
   edit page_size: Int = 25,
 ) at "/trail" in Shell {
-  live search = @searches.get(matter) else ""
-  live query = Query { search: @search, page: @page, page_size: @page_size }
+  live query = Query { search: @searches.get(matter) else "", page: @page, page_size: @page_size }
 
-  // A screen can only await what's in its address, so a search has a query of its own.
   live unsearched =
     await Server.trail.page(Query { page: @page, page_size: @page_size }, matter_id: matter)
-  live searched = Server.trail.page(@query, matter_id: matter)
-  live latest = calls.keep_previous(@searched)
-  live found = if @search.is_empty() { @unsearched } else { @latest.value else @unsearched }
+  live lines = narrowed(@unsearched, @query, matter)
   live columns = [
     data_table.column("text", "What", sortable: false, cell_class: "wrap"),
     data_table.column("actor", "Who", sortable: false),
     data_table.column("at", "When", sortable: false),
   ]
   live table = data_table.table(
-    @found.rows,
+    @lines.page.rows,
     line => "{line.number}",
     @columns,
     @query,
-    server_total: @found.total,
-    is_loading: @found.query != @query,
+    server_total: @lines.page.total,
+    is_loading: @lines.page.query != @query,
     on.query: show(value),
   )
 
@@ -79,4 +75,16 @@ view TrailScreen(
       }
     }
   </SearchableTable>
+}
+
+// The page of lines to show. A screen can only await what's in its address, so a search needs a
+// query of its own. Its last answer stays while the next is on its way.
+helper narrowed(unsearched: ServerPage<Line>, query: Query, matter: Int?) {
+  live answer = Server.trail.page(query, matter_id: matter)
+  live kept = calls.keep_previous(@answer)
+  pub live page: ServerPage<Line> = if query.search.is_empty() {
+    unsearched
+  } else {
+    @kept.value else unsearched
+  }
 }

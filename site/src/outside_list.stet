@@ -1,8 +1,7 @@
 // The records of outside knowledge, on a person's page or a matter's.
-import avatar { Avatar }
 import locale
 import ../../src/outside { Listed }
-import ./tie_list { Subject }
+import ./parts { Subject, SubjectRow }
 
 pub view OutsideList(subject: Subject, listed: [Listed]) {
   if listed.is_empty() {
@@ -10,15 +9,8 @@ pub view OutsideList(subject: Subject, listed: [Listed]) {
   }
   <ul class="list ties" id="outside">
     for known in listed key (known.person.id, known.matter.id) {
-      <li>
-        if subject is :person { <Avatar name={known.person.name}/> }
-        <div>
-          match subject {
-            :person => <a href="/people/{known.person.id}"><b>{known.person.name}</b></a>
-            :matter => <a href="/matters/{known.matter.id}">
-              <b>{known.matter.title}</b> " · {known.matter.client}"
-            </a>
-          }
+      <SubjectRow subject={subject} person={known.person} matter={known.matter}>
+        view details() {
           for i, record in known.records key i {
             <p class="record">
               "Since {locale.date(record.day)}: {record.reason} "
@@ -28,13 +20,13 @@ pub view OutsideList(subject: Subject, listed: [Listed]) {
               </small>
             </p>
           }
-        </div>
+        }
         if known.acknowledged_at is some(at) {
           <span class="badge success">"Acknowledged {locale.date_time(at)}"</span>
         } else {
           <span class="badge warning">"Not yet acknowledged"</span>
         }
-      </li>
+      </SubjectRow>
     }
   </ul>
 }

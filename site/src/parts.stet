@@ -1,4 +1,5 @@
 // Small pieces that several screens draw.
+import avatar { Avatar }
 import fields
 import icons { Icon }
 import extra/data_table
@@ -10,6 +11,30 @@ pub view MatterName(matter: MatterLabel) {
   <span class="two-lines">
     <b>{matter.title}</b> " " <small>{wording.reference(matter)}</small>
   </span>
+}
+
+// Whether a list names the person or the matter in each row. Its screen is about the other.
+pub type Subject = person | matter
+
+// A row of such a list. `details` go under the name, and the children at the row's end.
+pub view SubjectRow(
+  subject: Subject,
+  person: PersonLabel,
+  matter: MatterLabel,
+  details: view(),
+  children: view(),
+) {
+  <li>
+    if subject is :person { <Avatar name={person.name}/> }
+    <div>
+      match subject {
+        :person => <a href="/people/{person.id}"><b>{person.name}</b></a>
+        :matter => <a href="/matters/{matter.id}"><b>{matter.title}</b> " · {matter.client}"</a>
+      }
+      details()
+    </div>
+    children()
+  </li>
 }
 
 // A line of a `<dl class="name-groups">`. It's left out if there's nobody in it.

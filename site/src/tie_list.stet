@@ -1,31 +1,18 @@
 // People and where they stand with matters, with a button to withdraw each assignment.
-import avatar { Avatar }
 import calls
 import widgets/dialog
 import widgets/toasts
 import ../../src/staffing { Place }
 import ../../src/ties { Tie }
-import ./parts { StandingBadge }
+import ./parts { StandingBadge, Subject, SubjectRow }
 import ./wording
-
-// Which end of each tie a list names.
-pub type Subject = person | matter
 
 pub view TieList(subject: Subject, ties: [Tie], empty: Str, ...ul) {
   if ties.is_empty() { <p class="empty">{empty}</p> }
   <ul class="list ties" ...>
     for tie in ties key (tie.lawyer.id, tie.matter.id) {
-      <li>
-        if subject is :person { <Avatar name={tie.lawyer.name}/> }
-        <div>
-          match subject {
-            :person => <a href="/people/{tie.lawyer.id}"><b>{tie.lawyer.name}</b></a>
-            :matter => <a href="/matters/{tie.matter.id}">
-              <b>{tie.matter.title}</b> " · {tie.matter.client}"
-            </a>
-          }
-          <small>{explanation(tie)}</small>
-        </div>
+      <SubjectRow subject={subject} person={tie.lawyer} matter={tie.matter}>
+        view details() { <small>{explanation(tie)}</small> }
         <span class="row">
           if not tie.is_practicing {
             // Outside knowledge can tie someone to a matter who has never been a lawyer here.
@@ -38,7 +25,7 @@ pub view TieList(subject: Subject, ties: [Tie], empty: Str, ...ul) {
           <StandingBadge standing={tie.standing}/>
           if tie.place is some(place) { <WithdrawButton tie={tie} place={place}/> }
         </span>
-      </li>
+      </SubjectRow>
     }
   </ul>
 }

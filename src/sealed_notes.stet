@@ -136,7 +136,7 @@ fn was_saved_since(note: Note, since: Moment) -> Bool {
 // ## What has to be shown
 // These are for claims, and share nothing with the code above.
 
-// Rule 17 in NOTES.md. This reads the tables itself, so that a mistake in walls.stet wouldn't
+// Rule 8 in NOTES.md. This reads the tables itself, so that a mistake in walls.stet wouldn't
 // change it too.
 pub spec fn must_be_withheld(db: State, key: NoteKey, note: Note) -> Bool {
   any other: MatterId {

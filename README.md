@@ -61,7 +61,7 @@ These hold for the calls that there are today. They're in src/guarantees.stet, a
 The compiler also checks that no other code makes an assignment or uses Stet's usual calls for changing an account (src/main.stet). It wouldn't catch code that forged an assignment or a fingerprint by decoding bytes.
 
 ## What's only tested
-`stet test --scripts` runs the tests, which need Chromium and Python 3.9 or later. Two tests of touch and of a phone's layout only run with `--browser`.
+`stet test --scripts` runs the tests, which need Chromium and Python 3.9 or later. Two tests, of touch and of a phone's layout, only run if you give their file, as in `stet test src/tiles.tests --browser`.
 
 - Everything about the page is only tested. That includes its words and figures, its searches, how soon it catches up, its warnings about unsaved typing, and what it leaves on the device. It also includes hiding a tab's notes after an absence, showing a conflict's consequences before it's sent, and sending back just what the officer was shown.
 - The order of each list is only tested, and so are the trail's wording, looking up an author's name, and cutting a tile's note to one line.
